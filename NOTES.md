@@ -1,0 +1,21 @@
+# Notes
+
+## Open questions about the spec
+- **Which ballast, when several work?** The spec doesn't say. We take the one nearest the middle of
+  the range that works, so that an error in weighing does the least harm. Battery life is estimated,
+  but it doesn't steer the choice.
+- **What if no ballast surfaces, not even none?** The spec assumes that one does. We recommend
+  nothing, and say how many grams too heavy the float is.
+- **What is depth measured in?** We use decibars of pressure (about a metre each), as floats and
+  their profiles do.
+- **What tolerance?** The spec gives none. We use 0.01 g of ballast, 0.01 cm³ of oil, and 0.1% of
+  time and energy.
+
+## Rules that must always hold
+1. The ballast I'm told to fit is exactly the sum of weights that I have.
+2. With that ballast, my float surfaces in every profile that I supplied.
+3. If some choice of my weights also reaches the target in every profile, I'm given one that does.
+   If none does, I'm told how far short the float stops.
+4. The bladder never holds more or less oil than its range allows.
+5. A dive in a SIMD lane matches the plain version within tolerance, whatever is in the other lanes.
+6. The battery lasts at least the promised number of cycles in each profile.
