@@ -1,0 +1,74 @@
+// The water that's expected along the drift, read from CSV with a row for each sample.
+import csv
+import ./design { Dbar }
+import ./seawater { Celsius, Salinity }
+
+// Floats stop measuring a few metres down, so the water above the first sample is taken to be like
+// it. A longer gap could hide the light surface water that decides whether a float gets up.
+const max_first_dbar = 10
+
+// A sensor at the surface may read a little below zero.
+type Pressure = F64 where -5.0 <= it <= 12_000.0, "must be -5 to 12000"
+
+pub data Sample { dbar: Pressure, celsius: Celsius, salinity: Salinity }
+
+// `parse` gives samples that get strictly deeper, and go at least as deep as the target.
+pub data Profile { name: Text, samples: List<Sample> }
+
+data Row { profile: Text, pressure_dbar: Pressure, temperature_c: Celsius, salinity_psu: Salinity }
+Row is csv.Csv
+
+pub type Problem =
+  | no_profiles
+  | repeats_pressure(name: Text, dbar: F64)
+  | starts_too_deep(name: Text, dbar: F64)
+  | ends_too_shallow(name: Text, dbar: F64)
+
+pub Problem is Shown {
+  fn text(self) -> Text {
+    match self {
+      :no_profiles => "there are no profiles"
+      :repeats_pressure(name, dbar) => "profile \"{name}\" has two samples at {dbar} dbar"
+      :starts_too_deep(name, dbar) =>
+        "profile \"{name}\" starts at {dbar} dbar, and needs a sample in the top {max_first_dbar}"
+      :ends_too_shallow(name, dbar) => "profile \"{name}\" ends at {dbar} dbar, above the target"
+    }
+  }
+}
+
+// Returns the profiles in the order in which they first appear. The rows may come in any order.
+pub fn parse(text: Str, target: Dbar) -> List<Profile> {
+  var samples_by_name = Map<Text, List<Sample>>(), reader = csv.named_reader(text, ',')
+  while reader.next() {
+    row = reader.decode<Row>(csv.RecordOptions { trim_cells: true })
+    sample = Sample {
+      dbar: row.pressure_dbar,
+      celsius: row.temperature_c,
+      salinity: row.salinity_psu,
+    }
+
+    samples_by_name.get_or_insert(row.profile, []).push(sample)
+  }
+
+  if samples_by_name.is_empty() { fail Problem.no_profiles }
+
+  var profiles = List<Profile>()
+  for name, samples in take samples_by_name { profiles.push(sorted_profile(name, samples, target)) }
+  profiles
+}
+
+fn sorted_profile(take name: Text, take samples: List<Sample>, target: Dbar) -> Profile {
+  require not samples.is_empty()
+
+  samples.sort_by(sample => sample.dbar)
+  for i in 1..samples.size {
+    if samples[i].dbar == samples[i - 1].dbar {
+      fail Problem.repeats_pressure(name, samples[i].dbar)
+    }
+  }
+
+  (top, bottom) = (samples[0].dbar, samples[samples.size - 1].dbar)
+  if top > F64(max_first_dbar) { fail Problem.starts_too_deep(name, top) }
+  if bottom < F64(target) { fail Problem.ends_too_shallow(name, bottom) }
+  Profile { name, samples }
+}

@@ -1,0 +1,40 @@
+const header = "profile,pressure_dbar,temperature_c,salinity_psu\n"
+
+fn refusal(text: Str) -> Text {
+  _ = parse(text, 100) catch e { return "{e}" }
+  "accepted"
+}
+
+test "rows may be mixed, and in any order" {
+  expect parse("{header}b,100,4,35\na,0,20,34\nb, 2.5 ,9,33\na,120,5,35\n", 100) == [
+    Profile { name: "b", samples: [sample(2.5, 9.0, 33.0), sample(100.0, 4.0, 35.0)] },
+    Profile { name: "a", samples: [sample(0.0, 20.0, 34.0), sample(120.0, 5.0, 35.0)] },
+  ]
+}
+
+fn sample(dbar: F64, celsius: F64, salinity: F64) -> Sample { Sample { dbar, celsius, salinity } }
+
+test "columns are found by name, and others are ignored" {
+  text = "salinity_psu,oxygen,profile,temperature_c,pressure_dbar\r\n35,,\"a, b\",4,1\r\n"
+  expect parse(text, 1) == [Profile { name: "a, b", samples: [sample(1.0, 4.0, 35.0)] }]
+}
+
+test "water that wasn't supplied isn't made up" {
+  expect refusal(header) == "there are no profiles"
+  expect refusal("{header}a,0,4,35\na,99.9,4,35")
+    == `profile "a" ends at 99.9 dbar, above the target`
+  expect refusal("{header}a,10.5,4,35\na,100,4,35")
+    == `profile "a" starts at 10.5 dbar, and needs a sample in the top 10`
+  expect refusal("{header}a,0,4,35\na,100,4,35\na,0,5,35")
+    == `profile "a" has two samples at 0 dbar`
+}
+
+test "a bad cell is refused with its line" {
+  expect refusal("{header}a,0,4,35\na,100,99999,35") == "temperature_c: must be -3 to 40, on line 3"
+  expect refusal("{header}a,0,4,NaN") == "salinity_psu: must be 0 to 42, on line 2"
+  expect refusal("{header}a,0,4,") == "salinity_psu: is empty, but must be a number, on line 2"
+  expect refusal("{header}a,0,4")
+    == "a row has a different number of cells than the header, on line 2"
+  expect refusal("profile,depth\na,0")
+    .starts_with("pressure_dbar: there's no column with this name")
+}
