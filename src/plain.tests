@@ -1,0 +1,122 @@
+// The plain version of a dive, which the lanes are tested against. It flies one float in F64, works
+// in grams of force, and shares only the equation of state with the program.
+import ./design { Design, Grams }
+import ./dive { Dive }
+import ./profiles { Profile }
+import ./seawater
+
+const gravity = 980.665  // cm/s²
+const stall_speed = 1.0  // cm/s
+
+// The float at one pressure.
+data Place {
+  density: F64,           // g/cm³
+  lift_without_oil: F64,  // g
+  drag: F64,              // g, at a speed of 1 cm/s
+}
+
+fn place_at(float: Design, profile: Profile, ballast: Grams, dbar: Int) -> Place {
+  pressure = F64(dbar)
+  below = profile.samples.first_where(sample => sample.dbar >= pressure) else panic("too shallow")
+  above = profile.samples.last_where(sample => sample.dbar < pressure) else below
+  share = if above.dbar < below.dbar {
+    (pressure - above.dbar) / (below.dbar - above.dbar)
+  } else {
+    0.0
+  }
+
+  celsius = above.celsius + share * (below.celsius - above.celsius)
+  salinity = above.salinity + share * (below.salinity - above.salinity)
+  density = 1.0 / seawater.specific_volume(celsius, salinity, pressure)
+
+  hull = float.hull
+  shrinkage = hull.shrinkage_per_c * (hull.reference_temperature_c - celsius)
+    + hull.shrinkage_per_dbar * pressure
+  var volume = hull.volume_cm3 * (1.0 - shrinkage)
+  if ballast > 0 and float.weight_density_g_per_cm3 is some(weight_density) {
+    volume += F64(ballast) / weight_density
+  }
+
+  Place {
+    density,
+    lift_without_oil: density * volume - F64(float.mass_g) - F64(ballast),
+    drag: 0.5 * density * hull.drag_area_cm2 / gravity,
+  }
+}
+
+fn Place.lift(self, oil: F64) -> F64 { @lift_without_oil + @density * oil }
+
+fn Place.oil_for_lift(self, lift: F64) -> F64 { (lift - @lift_without_oil) / @density }
+
+fn Place.drag_at(self, speed: F64) -> F64 { @drag * speed * speed }
+
+// The time to cross one decibar, at the speed at which drag balances the force.
+fn Place.crossing_time(self, force: F64) -> F64 {
+  height = 100_000.0 / (@density * gravity)  // A decibar is 100,000 dyn/cm².
+  height / (force / @drag).sqrt()
+}
+
+fn pump_cost(float: Design, cm3: F64, dbar: Int) -> F64 {
+  work = (cm3 * 1e-6) * (F64(dbar) * 1e4)  // m³ times pascals
+  cm3 * float.pump.base_j_per_cm3 + work / float.pump.efficiency
+}
+
+pub fn fly(float: Design, profile: Profile, ballast: Grams) -> Dive {
+  (empty, full) = (F64(float.bladder.min_cm3), F64(float.bladder.max_cm3))
+  speed = float.mission.speed_m_per_s * 100.0
+
+  // Descent. The valve lets out just enough oil to keep the float at its speed.
+  var oil = full, deepest = 0, descent_s = 0.0
+  for dbar in 0..=float.mission.target_dbar {
+    here = place_at(float, profile, ballast, dbar)
+    oil = here.oil_for_lift(-here.drag_at(speed)).clamp(empty, oil)
+    if -here.lift(empty) < here.drag_at(stall_speed) { break }
+    descent_s += here.crossing_time(-here.lift(oil))
+    deepest = dbar
+  }
+
+  // Parking. The pump makes the float neutral.
+  least_oil = oil
+  oil = place_at(float, profile, ballast, deepest).oil_for_lift(0.0).clamp(oil, full)
+  parked_oil = oil
+  var pump_j = pump_cost(float, oil - least_oil, deepest)
+
+  // Ascent. The pump adds just enough oil to keep the float at its speed.
+  var surfaces = true, ascent_s = 0.0
+  for dbar in reverse 0..deepest + 1 {
+    here = place_at(float, profile, ballast, dbar)
+    before = oil
+    oil = here.oil_for_lift(here.drag_at(speed)).clamp(oil, full)
+    pump_j += pump_cost(float, oil - before, dbar)
+    if here.lift(full) < max(here.drag_at(stall_speed), float.mission.reserve_lift_g) {
+      surfaces = false
+      break
+    }
+
+    ascent_s += here.crossing_time(here.lift(oil))
+  }
+
+  // Transmission. A full bladder holds the antenna out of the water.
+  var transmit_s = 0.0
+  if surfaces {
+    pump_j += pump_cost(float, full - oil, 0)
+    oil = full
+    transmit_s = float.mission.transmit_minutes * 60.0
+  }
+
+  pump_s = (oil - least_oil) / float.pump.flow_cm3_per_s
+  Dive {
+    deepest_dbar: deepest,
+    surfaces,
+    least_oil_cm3: F32(least_oil),
+    parked_oil_cm3: F32(parked_oil),
+    final_oil_cm3: F32(oil),
+    descent_s,
+    ascent_s,
+    pump_j,
+    cycle_j: pump_j
+      + float.power.moving_w * (descent_s + ascent_s + pump_s)
+      + float.power.parked_w * float.mission.park_hours * 3600.0
+      + float.power.transmitting_w * transmit_s,
+  }
+}
