@@ -1,0 +1,41 @@
+import ./fixtures { example_drift, example_float, water }
+
+fn volume_at(celsius: F64, salinity: F64, dbar: F64) -> F32 {
+  F32(seawater.specific_volume(celsius, salinity, dbar))
+}
+
+test "each lane follows its own samples" {
+  var float = example_float()
+  float.mission.target_dbar = 20
+  late = water("late", [(4.0, 20.0, 30.0), (20.0, 4.0, 34.0)])
+  dense = water("dense", [
+    (-1.0, 9.0, 0.0),
+    (0.2, 9.0, 0.0),
+    (0.5, 2.0, 30.0),
+    (1.5, 4.0, 32.0),
+    (99.0, 4.0, 32.0),
+  ])
+  levels = tabulate(float, [late, dense])
+
+  expect levels.size == 21
+  expect levels[0].specific_volume[0] == volume_at(20.0, 30.0, 0.0)
+  expect levels[8].specific_volume[0] == volume_at(16.0, 31.0, 8.0)
+  expect levels[20].specific_volume[0] == volume_at(4.0, 34.0, 20.0)
+  expect levels[0].specific_volume[1] == volume_at(9.0, 0.0, 0.0)
+  expect levels[1].specific_volume[1] == volume_at(3.0, 31.0, 1.0)
+  expect levels[1].specific_volume[lanes - 1] == volume_at(3.0, 31.0, 1.0)
+}
+
+test "the hull shrinks with cold and pressure" {
+  // At 2000 dbar and 3.2 °C, the hull has lost 120 cm³ to pressure and 28.98 cm³ to cold.
+  level = tabulate(example_float(), example_drift())[2000]
+  displaced = 25_250.0 * seawater.specific_volume(3.2, 34.92, 2000.0)
+  expect F64(level.neutral_oil[0]).is_near(displaced - (25_000.0 - 148.98), 1e-3)
+}
+
+test "samples that are as close as numbers can be don't spoil a level" {
+  var float = example_float()
+  float.mission.target_dbar = 1
+  thin = water("thin", [(-5e-324, 0.0, 42.0), (0.0, 40.0, 0.0), (1.0, 4.0, 35.0)])
+  expect tabulate(float, [thin])[0].specific_volume[0] == volume_at(40.0, 0.0, 0.0)
+}
