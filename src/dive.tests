@@ -1,5 +1,5 @@
-import ./design { Design, Grams }
-import ./fixtures { example_drift, example_float, water }
+import random
+import ./fixtures { any_drift, any_float, example_drift, example_float, grams, water }
 import ./plain
 import ./profiles { Profile }
 
@@ -16,7 +16,14 @@ fn uniform_water() -> Profile {
   water("uniform", [(0.0, 4.9988, 35.0), (100.0, 4.9988, 35.0)])
 }
 
-fn fly_rigid(ballast: Grams) -> Dive { plain.fly(rigid_float(), uniform_water(), ballast) }
+// Flies a lane, and compares it with the plain version on the way.
+fn fly_one(float: Design, profile: Profile, ballast: Grams) -> Dive {
+  dive = fly(float, column.tabulate(float, [profile]), [ballast; lanes])[0]
+  expect_plain(dive, float, profile, ballast)
+  dive
+}
+
+fn fly_rigid(ballast: Grams) -> Dive { fly_one(rigid_float(), uniform_water(), ballast) }
 
 test "a whole cycle matches a calculation by hand" {
   dive = fly_rigid(600)
@@ -56,7 +63,7 @@ test "a thin layer of light water traps a float that could float above it" {
     (51.0, 5.0, 35.0),
     (100.0, 5.0, 35.0),
   ])
-  expect not plain.fly(rigid_float(), lens, 600).surfaces
+  expect not fly_one(rigid_float(), lens, 600).surfaces
 }
 
 test "weights outside the hull displace water" {
@@ -64,6 +71,79 @@ test "weights outside the hull displace water" {
   float.weight_density_g_per_cm3 = 11.34
 
   // Lead loses 9.06% of its weight in this water, so the limit rises from 812.96 g to 893.98 g.
-  expect plain.fly(float, uniform_water(), 893.5).surfaces
-  expect not plain.fly(float, uniform_water(), 894.5).surfaces
+  expect fly_one(float, uniform_water(), 893.5).surfaces
+  expect not fly_one(float, uniform_water(), 894.5).surfaces
+}
+
+// A float that's just stopping may go on a long way with a little more ballast. So a lane is
+// compared with plain dives whose ballasts are a tolerance to either side of its own.
+fn expect_plain(dive: Dive, float: Design, profile: Profile, ballast: Grams) {
+  tolerance = plain.tolerance(float, ballast)
+  light = plain.fly(float, profile, ballast - tolerance)
+  exact = plain.fly(float, profile, ballast)
+  heavy = plain.fly(float, profile, ballast + tolerance)
+  expect light.deepest_dbar <= dive.deepest_dbar <= heavy.deepest_dbar
+  expect dive.surfaces == light.surfaces or dive.surfaces == heavy.surfaces
+
+  // The other figures can only be compared with a dive that turned at the same level.
+  if light.deepest_dbar != heavy.deepest_dbar or light.surfaces != heavy.surfaces { return }
+  for i, figure in oils(dive) { expect figure.is_near(oils(exact)[i], F64(tolerance)) }
+  for i, figure in costs(dive) {
+    expected = [costs(light)[i], costs(exact)[i], costs(heavy)[i]]
+    expect expected.any(cost => cost * 0.999 <= figure)
+      and expected.any(cost => figure <= cost * 1.001)
+  }
+}
+
+fn oils(dive: Dive) -> [F64; 3] {
+  [F64(dive.least_oil_cm3), F64(dive.parked_oil_cm3), F64(dive.final_oil_cm3)]
+}
+
+fn costs(dive: Dive) -> [F64; 4] { [dive.descent_s, dive.ascent_s, dive.pump_j, dive.cycle_j] }
+
+// Ballasts from too light to sink to too heavy to rise.
+fn any_ballasts(edit rng: random.Rng, float: Design, levels: [Level]) -> [Grams; lanes] {
+  var ballasts = [Grams(0); lanes]
+  for k, edit ballast in ballasts {
+    oil = F64(float.bladder.max_cm3) * (1.4 * rng.float() - 0.2)
+    ballast = grams(oil - F64(levels[0].neutral_oil[k]))
+  }
+
+  ballasts
+}
+
+test "every lane matches the plain version" (seed: u64) {
+  var rng = random.new(seed)
+  float = any_float(edit rng, 120)
+  drift = any_drift(edit rng, lanes, float.mission.target_dbar)
+  levels = column.tabulate(float, drift)
+  ballasts = any_ballasts(edit rng, float, levels)
+  for k, dive in fly(float, levels, ballasts) { expect_plain(dive, float, drift[k], ballasts[k]) }
+}
+
+test "the example's dives match the plain version" {
+  for profile in example_drift() {
+    for ballast in [Grams(0), 400, 540, 600, 700, 900] {
+      _ = fly_one(example_float(), profile, ballast)
+    }
+  }
+}
+
+test "the deepest dive matches the plain version" {
+  var float = example_float()
+  (float.mission.target_dbar, float.bladder.max_cm3) = (10_000, 1000.0)
+  trench = water("trench", [(0.0, 28.0, 34.5), (1000.0, 4.0, 34.5), (10_000.0, 2.4, 34.7)])
+  dive = fly_one(float, trench, 1000)
+  expect dive.deepest_dbar == 10_000 and dive.surfaces
+}
+
+test "a lane isn't affected by the others" (seed: u64) {
+  var rng = random.new(seed)
+  float = any_float(edit rng, 120)
+  drift = any_drift(edit rng, lanes, float.mission.target_dbar)
+  levels = column.tabulate(float, drift)
+  ballasts = any_ballasts(edit rng, float, levels)
+  k = rng.below(lanes)
+  alone = fly(float, column.tabulate(float, [drift[k]]), [ballasts[k]; lanes])[0]
+  expect fly(float, levels, ballasts)[k] == alone
 }

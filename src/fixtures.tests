@@ -1,5 +1,6 @@
 // Floats and water for the tests of several modules.
-import ./design { Design }
+import random
+import ./design { Design, Grams }
 import ./profiles { Profile, Sample }
 
 pub const example_json: Str = embed "../examples/float.json"
@@ -15,4 +16,58 @@ pub fn water(name: Str, samples: [(F64, F64, F64)]) -> Profile {
     name,
     samples: samples.map(((dbar, celsius, salinity)) => Sample { dbar, celsius, salinity }),
   }
+}
+
+fn uniform(edit rng: random.Rng, low: F64, high: F64) -> F64 { low + (high - low) * rng.float() }
+
+pub fn grams(value: F64) -> Grams { Grams.from_float(value, :half_even) else panic("too heavy") }
+
+// A float of 1 to 900 litres that needs a ballast of about 2% of its mass. Its hull may be stiffer
+// or softer than water, and its bladder may be too small for the dive.
+pub fn any_float(edit rng: random.Rng, max_dbar: design.Dbar) -> Design {
+  var float = example_float()
+  volume = rng.choice([1e3, 2.5e4, 2.5e4, 9e5]) else panic("there are choices")
+  float.hull.volume_cm3 = volume
+  float.mass_g = grams(volume * uniform(edit rng, 1.0, 1.03))
+  float.hull.shrinkage_per_c = uniform(edit rng, 0.0, 2e-4)
+  float.hull.shrinkage_per_dbar = uniform(edit rng, 0.0, if rng.chance(0.3) { 5e-5 } else { 4e-6 })
+  float.hull.drag_area_cm2 = uniform(edit rng, 0.1, 0.5) * volume.pow(2.0 / 3.0)
+  empty = volume * uniform(edit rng, 0.0, 0.002)
+  float.bladder = design.Bladder {
+    min_cm3: F32(empty),
+    max_cm3: F32(empty + volume * uniform(edit rng, 0.001, 0.03)),
+  }
+
+  float.mission.target_dbar = rng.between(1, max_dbar)
+  float.mission.speed_m_per_s = uniform(edit rng, 0.02, 0.3)
+  float.mission.reserve_lift_g = if rng.chance(0.3) {
+    0.0
+  } else {
+    volume * uniform(edit rng, 0.0, 0.002)
+  }
+
+  if rng.chance(0.5) {
+    float.weight_density_g_per_cm3 = uniform(edit rng, 2.0, 20.0)
+  }
+
+  float
+}
+
+// Water that wanders, so it often has light layers below heavy ones.
+pub fn any_profile(edit rng: random.Rng, name: Str, target: design.Dbar) -> Profile {
+  var dbar = uniform(edit rng, -1.0, 10.0), samples = List<(F64, F64, F64)>()
+  var celsius = uniform(edit rng, 0.0, 25.0), salinity = uniform(edit rng, 33.0, 36.0)
+  loop {
+    samples.push((dbar, celsius, salinity))
+    if dbar >= F64(target) { return water(name, samples) }
+    dbar += uniform(edit rng, 0.1, if rng.chance(0.5) { 3.0 } else { 1.0 + F64(target) / 5.0 })
+    celsius = (celsius + uniform(edit rng, -2.0, 1.0)).clamp(-2.0, 35.0)
+    salinity = (salinity + uniform(edit rng, -0.5, 0.7)).clamp(0.0, 42.0)
+  }
+}
+
+pub fn any_drift(edit rng: random.Rng, count: Size, target: design.Dbar) -> List<Profile> {
+  var drift = List<Profile>()
+  for i in 0..count { drift.push(any_profile(edit rng, "p{i}", target)) }
+  drift
 }

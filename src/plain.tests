@@ -120,3 +120,10 @@ pub fn fly(float: Design, profile: Profile, ballast: Grams) -> Dive {
       + float.power.transmitting_w * transmit_s,
   }
 }
+
+// How far a lane may be from this version, in grams of ballast or cm³ of oil: 0.01, and a millionth
+// of the ballast and the bladder, since an F32 has seven digits.
+pub fn tolerance(float: Design, ballast: Grams) -> Grams {
+  scale = F64(ballast).abs() + F64(float.bladder.max_cm3)
+  0.01 + (Grams.from_float(scale * 1e-6, :half_even) else panic("too heavy"))
+}
