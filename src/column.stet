@@ -2,6 +2,7 @@
 //
 // A float's mass and displacement agree to a few parts in a thousand, and only their difference
 // matters. That is taken here, once and in F64, so the dives lose nothing by running in F32.
+import parallel
 import ./design { Design }
 import ./profiles { Profile }
 import ./seawater
@@ -74,3 +75,15 @@ pub simd fn tabulate(float: Design, group: [Profile]) -> List<Level> {
 
 // For a share from 0 to 1, rounding can't make this negative unless an end is.
 inline fn between(top: F64, bottom: F64, share: F64) -> F64 { top + share * (bottom - top) }
+
+// Shares the profiles among the cores, a group of lanes at a time, and joins the results in order.
+pub fn map_groups<T: Owned>(drift: [Profile], f: pure fn([Profile]) -> List<T>) -> List<T> {
+  by_group = parallel.filled_by(
+    drift.size.ceil_div(lanes),
+    index => f(drift[index * lanes..].first_items(lanes)),
+  )
+
+  var results = List<T>()
+  for part in take by_group { results.append(part) }
+  results
+}

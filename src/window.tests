@@ -1,0 +1,64 @@
+import random
+import ./fixtures { any_drift, any_float, example_drift, example_float, water }
+import ./plain
+
+// The plain version changes its answer within a tolerance of each edge.
+fn expect_edges(float: Design, drift: [Profile]) {
+  windows = search(float, drift)
+  expect windows.size == drift.size
+
+  target = float.mission.target_dbar
+  for i, profile in drift {
+    (lightest, heaviest) = (windows[i].lightest, windows[i].heaviest)
+    slack = plain.tolerance(float, max(lightest.abs(), heaviest.abs()))
+    expect plain.fly(float, profile, lightest + slack).deepest_dbar == target
+    expect plain.fly(float, profile, lightest - 0.01 - slack).deepest_dbar < target
+    expect plain.fly(float, profile, heaviest - slack).surfaces
+    expect not plain.fly(float, profile, heaviest + 0.01 + slack).surfaces
+  }
+}
+
+test "the example's edges are the plain version's" {
+  expect_edges(example_float(), example_drift())
+}
+
+test "each profile's edges are the plain version's" (seed: u64) {
+  var rng = random.new(seed)
+  float = any_float(edit rng, 40)
+  expect_edges(float, any_drift(edit rng, rng.between(1, 35), float.mission.target_dbar))
+}
+
+// This takes floats from the whole of a Design's ranges, however unlike a real one they are.
+test "the lanes change their answers at the edges, and nowhere else" (drawn: Design, seed: u64) {
+  var rng = random.new(seed), float = copy drawn
+  float.mission.target_dbar = 1 + float.mission.target_dbar % 30
+  drift = any_drift(edit rng, 1, float.mission.target_dbar)
+  window = search(float, drift)[0]
+
+  var ballasts = [window.lightest; lanes]
+  for k, edit ballast in ballasts {
+    edge = if k % 2 == 0 { window.lightest } else { window.heaviest }
+    ballast = edge + Grams.units(rng.between(-2, 2) * Int(10).pow(k / 4))
+  }
+
+  for k, flown in dive.fly(float, column.tabulate(float, drift), ballasts) {
+    expect (flown.deepest_dbar == float.mission.target_dbar) == (ballasts[k] >= window.lightest)
+    expect flown.surfaces == (ballasts[k] <= window.heaviest)
+    expect flown.cycle_j.is_finite() and flown.cycle_j >= 0.0
+    if flown.surfaces { expect flown.cycle_j > 0.0 }  // A stuck float doesn't pay to transmit.
+  }
+}
+
+test "the search starts wide enough for the most extreme floats" {
+  var float = example_float()
+  float.mass_g = each(Grams(0.01), 1_000_000)
+  float.hull.volume_cm3 = each(0.001, 1e6)
+  (float.hull.shrinkage_per_c, float.hull.reference_temperature_c) = (1e-3, -3.0)
+  (float.hull.drag_area_cm2, float.mission.reserve_lift_g) = (1e6, 1e6)
+  float.bladder = design.Bladder { min_cm3: each(F32(0), 999_999.0), max_cm3: 1e6 }
+  float.weight_density_g_per_cm3 = 2.0
+  float.mission.target_dbar = 2
+  salinity = each(0.0, 42.0)
+  window = search(float, [water("hot", [(0.0, 40.0, salinity), (2.0, 40.0, salinity)])])[0]
+  expect window.lightest.abs() < 5_000_000 and window.heaviest.abs() < 5_000_000
+}
