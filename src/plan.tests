@@ -1,0 +1,98 @@
+import random
+import ./design { Weight }
+import ./fixtures { any_drift, any_float, example_drift, example_float, grams }
+import ./plain
+
+test "the example gets a ballast near the middle of its range" {
+  float = example_float()
+  plan = recommend(float, example_drift())
+  expect plan.short_count(float) == 0
+
+  // The plume has both the lightest surface and the saltiest deep water.
+  expect (plan.lightest.profile, plan.heaviest.profile) == (3, 3)
+  expect (plan.load.grams * 2 - plan.lightest.grams - plan.heaviest.grams).abs() < 5
+}
+
+test "coarse weights fall short instead of sinking the float" {
+  var float = example_float()
+  float.weights = [Weight { grams: 350, count: 2 }]
+  plan = recommend(float, example_drift())
+  expect plan.load.grams == 350 and plan.short_count(float) == 4
+}
+
+test "shedding just the reported grams lets a heavy float surface" {
+  var float = example_float()
+  float.mass_g = 26_000
+  _ = recommend(float, example_drift()) catch TooHeavy(too_heavy) {
+    float.mass_g -= too_heavy.grams
+    expect recommend(float, example_drift()).load.grams == 0
+    float.mass_g += 0.01
+    expect recommend(float, example_drift()) fails TooHeavy { grams: 0.01, profile: 3 }
+    return
+  }
+
+  expect false
+}
+
+test "a cycle that the battery can't finish isn't counted" {
+  var float = example_float()
+  float.power.battery_wh = 1.0
+  expect cycles(float, 1200.0) == 3 and cycles(float, 1200.1) == 2 and cycles(float, 3601.0) == 0
+}
+
+// The rules in NOTES.md, checked by flying every choice of weights in the plain version.
+test "no other choice of weights does better" (seed: u64) {
+  var rng = random.new(seed), float = any_float(edit rng, 25)
+  drift = any_drift(edit rng, rng.choice([1, 2, 3, 17]) else 1, float.mission.target_dbar)
+  (large, small) = (any_weight(edit rng, float, 0.012), any_weight(edit rng, float, 0.003))
+  float.weights = [large, small]
+
+  plan = recommend(float, drift) catch too_heavy {
+    expect not plain.fly(float, drift[too_heavy.profile], plain.tolerance(float, 0)).surfaces
+    return
+  }
+
+  expect plan.windows[plan.lightest.profile].lightest == plan.lightest.grams
+  expect plan.windows[plan.heaviest.profile].heaviest == plan.heaviest.grams
+  expect plan.windows.all(
+    each => each.lightest <= plan.lightest.grams and each.heaviest >= plan.heaviest.grams
+  )
+
+  ballast = plan.load.grams
+  slack = plain.tolerance(float, ballast)
+  expect ballast == large.grams * plan.load.counts[0] + small.grams * plan.load.counts[1]
+  expect plan.load.counts[0] <= large.count and plan.load.counts[1] <= small.count
+  expect drift.all(profile => plain.fly(float, profile, ballast - slack).surfaces)
+
+  depth = plan.dives[plan.shallowest()].deepest_dbar
+  expect least_depth(float, drift, ballast - slack)
+    <= depth
+    <= least_depth(float, drift, ballast + slack)
+  expect (plan.short_count(float) == 0) == (depth == float.mission.target_dbar)
+  for i in 0..=large.count {
+    for j in 0..=small.count {
+      other = large.grams * i + small.grams * j
+      if drift.all(profile => plain.fly(float, profile, other + slack).surfaces) {
+        expect least_depth(float, drift, other - slack) <= depth
+      }
+    }
+  }
+
+  promised = F64(cycles(float, plan.dives[plan.costliest()].cycle_j))
+  for profile in drift {
+    cycle_j = min(
+      plain.fly(float, profile, ballast - slack).cycle_j,
+      plain.fly(float, profile, ballast + slack).cycle_j,
+    )
+    expect promised * cycle_j * 0.999 <= float.power.battery_wh * 3600.0
+  }
+}
+
+fn any_weight(edit rng: random.Rng, float: Design, share: F64) -> Weight {
+  Weight { grams: grams(float.hull.volume_cm3 * share * (0.1 + rng.float())), count: rng.below(4) }
+}
+
+fn least_depth(float: Design, drift: [Profile], ballast: Grams) -> Int {
+  drift.map(profile => plain.fly(float, profile, ballast).deepest_dbar).min()
+    else panic("no profiles")
+}
