@@ -1,0 +1,72 @@
+// Puts a plan into words.
+import printf
+import ./design { Design }
+import ./plan { Plan, TooHeavy }
+import ./profiles { Profile }
+
+pub fn summary(float: Design, drift: [Profile], chosen: Plan) -> Text {
+  [
+    weights(float, chosen),
+    outcome(float, drift, chosen),
+    margins(drift, chosen),
+    battery(float, drift, chosen),
+  ].join("\n")
+}
+
+pub fn too_heavy(drift: [Profile], excess: TooHeavy) -> Text {
+  "No ballast is safe. Even with none, the float is {excess.grams} g too heavy to surface in {name(drift, excess.profile)}.\n"
+}
+
+fn name(drift: [Profile], index: Size) -> Text {
+  "\"{printf.replace_control_chars(drift[index].name)}\""
+}
+
+fn weights(float: Design, chosen: Plan) -> Text {
+  var text = "Ballast: {chosen.load.grams} g\n"
+  for kind, count in chosen.load.counts {
+    if count > 0 { text.add("  {count} x {float.weights[kind].grams} g\n") }
+  }
+
+  text
+}
+
+fn outcome(float: Design, drift: [Profile], chosen: Plan) -> Text {
+  (target, short_count) = (float.mission.target_dbar, chosen.short_count(float))
+  of_all = "of {drift.size.with_noun("profile", "profiles")}"
+  surfaces = "Surfaces in {drift.size} {of_all}.\n"
+  reaches = "Reaches {target} dbar in {drift.size - short_count} {of_all}.\n"
+  if short_count == 0 { return surfaces + reaches }
+
+  worst = chosen.shallowest()
+  depth = chosen.dives[worst].deepest_dbar
+  (lightest, heaviest) = (chosen.lightest.grams, chosen.heaviest.grams)
+  cause = if lightest <= heaviest {
+    "No sum of these weights is from {lightest} to {heaviest} g."
+  } else {
+    "No ballast can do both, since the bladder's range is {lightest - heaviest} g of lift too small."
+  }
+
+  "{surfaces}{reaches}SHORTFALL: {target - depth} dbar. It stops at {depth} dbar in {name(drift, worst)}.\n{cause}\n"
+}
+
+fn margins(drift: [Profile], chosen: Plan) -> Text {
+  (ballast, lightest, heaviest) = (chosen.load.grams, chosen.lightest, chosen.heaviest)
+  depth_margin = if ballast >= lightest.grams {
+    "{ballast - lightest.grams} g to spare"
+  } else {
+    "{lightest.grams - ballast} g short"
+  }
+
+  "To reach depth: at least {lightest.grams} g, in {name(drift, lightest.profile)} ({depth_margin})\n"
+    + "To surface: at most {heaviest.grams} g, in {name(drift, heaviest.profile)} ({heaviest.grams - ballast} g to spare)\n"
+}
+
+fn battery(float: Design, drift: [Profile], chosen: Plan) -> Text {
+  costliest = chosen.costliest()
+  "Battery: {life(float, chosen.dives[costliest].cycle_j)} in the costliest profile, {name(drift, costliest)}\n"
+    + "         {life(float, chosen.mean_cycle_j())} if it meets them all equally often\n"
+}
+
+fn life(float: Design, cycle_j: F64) -> Text {
+  "{plan.cycles(float, cycle_j).with_noun("cycle", "cycles")} of {(cycle_j / 1000.0).to_fixed(2)} kJ"
+}
