@@ -1,4 +1,4 @@
-// ballast FLOAT PROFILES
+// ballast FLOAT PROFILES [--dives]
 //
 // Reads a float's design and the water along its drift, and prints the ballast to fit.
 import cli
@@ -13,6 +13,7 @@ import ./report
 data Options {
   float: cli.File,           // the float, its mission and the available weights, as JSON
   profiles: cli.FileOrDash,  // the water, as CSV, or - for standard input
+  dives: Bool,               // after the report, print each profile's dive as CSV
 }
 
 Options is cli.Cli { float as "FLOAT", profiles as "PROFILES" }
@@ -47,10 +48,9 @@ fn run(options: Options) -> (Status, Text) {
     return (:too_heavy, report.too_heavy(drift, excess))
   }
 
-  (
-    if chosen.short_count(float) == 0 { :success } else { :shortfall },
-    report.summary(float, drift, chosen),
-  )
+  var output = report.summary(float, drift, chosen)
+  if options.dives { output.add("\n{report.dives(float, drift, chosen)}") }
+  (if chosen.short_count(float) == 0 { :success } else { :shortfall }, output)
 }
 
 fn report_error(status: Status, message: Str) -> u8 {

@@ -42,6 +42,20 @@ test "recommends weights for the example" with scenarios {
   })
 }
 
+test "--dives adds a row for each profile" with scenarios {
+  rows = """
+    profile,lightest_g,heaviest_g,deepest_dbar,least_oil_cm3,parked_oil_cm3,descent_hours,ascent_hours,pump_j,cycle_j,cycles
+    labrador-sea,530.02,779.79,2000,42.8,55.2,6.10,6.10,6670,16915,234
+    gulf-stream,529.87,739.64,2000,42.9,55.3,6.10,6.10,6874,17122,231
+    equator,530.25,711.44,2000,42.6,55.0,6.10,6.10,7074,17322,228
+    amazon-plume,530.45,620.23,2000,42.4,54.8,6.10,6.10,7092,17340,228
+    """
+  with_tool(() => {
+    expect run_command("float.json drift.csv --dives")
+      == CommandResult { stdout: "{example_report}\n{rows}\n" }
+  })
+}
+
 test "reports the shortfall of a bladder that's too small" with scenarios {
   expected = """
     Ballast: 466.70 g

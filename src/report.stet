@@ -1,4 +1,5 @@
 // Puts a plan into words.
+import csv
 import printf
 import ./design { Design }
 import ./plan { Plan, TooHeavy }
@@ -69,4 +70,30 @@ fn battery(float: Design, drift: [Profile], chosen: Plan) -> Text {
 
 fn life(float: Design, cycle_j: F64) -> Text {
   "{plan.cycles(float, cycle_j).with_noun("cycle", "cycles")} of {(cycle_j / 1000.0).to_fixed(2)} kJ"
+}
+
+// A row for each profile, with its own range of ballast and its dive with the recommended one.
+pub fn dives(float: Design, drift: [Profile], chosen: Plan) -> Text {
+  var sheet = csv.Writer.for_programs(',', line_ending: :lf)
+  sheet.write_row([
+    "profile", "lightest_g", "heaviest_g", "deepest_dbar", "least_oil_cm3", "parked_oil_cm3",
+    "descent_hours", "ascent_hours", "pump_j", "cycle_j", "cycles",
+  ])
+  for i, flown in chosen.dives {
+    sheet.write_row([
+      printf.replace_control_chars(drift[i].name),
+      "{chosen.windows[i].lightest}",
+      "{chosen.windows[i].heaviest}",
+      "{flown.deepest_dbar}",
+      F64(flown.least_oil_cm3).to_fixed(1),
+      F64(flown.parked_oil_cm3).to_fixed(1),
+      (flown.descent_s / 3600.0).to_fixed(2),
+      (flown.ascent_s / 3600.0).to_fixed(2),
+      flown.pump_j.to_fixed(0),
+      flown.cycle_j.to_fixed(0),
+      "{plan.cycles(float, flown.cycle_j)}",
+    ])
+  }
+
+  sheet.take_text()
 }
