@@ -40,6 +40,21 @@ data Controls {
   cruise_oil: F32,  // the excess that gives the mission's speed
   stall_oil: F32,
   reserve_g: F32,
+  weight_cm3_per_gram: F32,
+}
+
+// The excess of oil that drag balances at 1 cm/s.
+fn drag_oil(float: Design) -> F64 { 0.5 * float.hull.drag_area_cm2 / gravity }
+
+fn controls_of(float: Design) -> Controls {
+  speed = float.mission.speed_m_per_s * 100.0
+  Controls {
+    bladder: float.bladder,
+    cruise_oil: F32(drag_oil(float) * speed * speed),
+    stall_oil: F32(drag_oil(float) * stall_speed * stall_speed),
+    reserve_g: F32(float.mission.reserve_lift_g),
+    weight_cm3_per_gram: F32(float.weight_density_g_per_cm3.map(density => 1.0 / density) else 0.0),
+  }
 }
 
 data Descent {
@@ -146,24 +161,14 @@ simd fn ascend(
 pub fn fly(float: Design, levels: [Level], ballasts: [Grams; lanes]) -> [Dive; lanes] {
   require not levels.is_empty()
 
-  drag = 0.5 * float.hull.drag_area_cm2 / gravity  // cm³ of oil, at 1 cm/s
-  speed = float.mission.speed_m_per_s * 100.0
-  controls = Controls {
-    bladder: float.bladder,
-    cruise_oil: F32(drag * speed * speed),
-    stall_oil: F32(drag * stall_speed * stall_speed),
-    reserve_g: F32(float.mission.reserve_lift_g),
-  }
-
-  outside = if float.weight_density_g_per_cm3 is some(density) {
-    F32(1.0 / density)
-  } else {
-    F32(0)
-  }
-
+  controls = controls_of(float)
   loads = Loads {
     grams: arrays.map(ballasts, ballast => F32(ballast)),
-    cm3_per_gram: arrays.map(ballasts, ballast => if ballast > 0 { outside } else { F32(0) }),
+    cm3_per_gram: arrays.map(ballasts, ballast => if ballast > 0 {
+      controls.weight_cm3_per_gram
+    } else {
+      F32(0)
+    }),
   }
 
   descent = descend(controls, levels, loads)
@@ -179,7 +184,7 @@ pub fn fly(float: Design, levels: [Level], ballasts: [Grams; lanes]) -> [Dive; l
 
   // A level is 100,000 dyn/cm² thick, and the speed in cm/s is the root of the excess over the
   // drag.
-  seconds_per_pace = 100_000.0 / gravity * drag.sqrt()
+  seconds_per_pace = 100_000.0 / gravity * drag_oil(float).sqrt()
   arrays.filled_by<lanes, Dive>(k => {
     surfaces = ascent.is_stuck[k] == 0
     final_oil = if surfaces { float.bladder.max_cm3 } else { ascent.oil[k] }
@@ -210,4 +215,31 @@ fn electronics_j(float: Design, moving_s: F64, does_transmit: Bool) -> F64 {
   power.moving_w * moving_s
     + power.parked_w * mission.park_hours * 3600.0
     + power.transmitting_w * transmit_s
+}
+
+// Estimates each lane's lightest ballast that reaches the last level, and its heaviest that rises
+// through them all. It only tells the search where to start, so a poor estimate just costs time.
+pub simd fn estimate_edges(float: Design, levels: [Level]) -> (Row, Row) {
+  controls = controls_of(float)
+  var lightest = [-F32.infinity(); lanes], heaviest = [F32.infinity(); lanes]
+  for level in levels {
+    for k in 0..lanes {
+      volume = level.specific_volume[k]
+      reserve_oil = controls.reserve_g * volume
+      spare = if reserve_oil > controls.stall_oil { reserve_oil } else { controls.stall_oil }
+      to_sink = controls.bladder.min_cm3 + controls.stall_oil - level.neutral_oil[k]
+      to_rise = controls.bladder.max_cm3 - spare - level.neutral_oil[k]
+      least = ballast_for(to_sink, volume, controls)
+      most = ballast_for(to_rise, volume, controls)
+      lightest[k] = if least > lightest[k] { least } else { lightest[k] }
+      heaviest[k] = if most < heaviest[k] { most } else { heaviest[k] }
+    }
+  }
+
+  (lightest, heaviest)
+}
+
+// The ballast that adds this much to the neutral oil.
+inline fn ballast_for(oil: F32, specific_volume: F32, controls: Controls) -> F32 {
+  oil / (specific_volume - if oil > 0.0 { controls.weight_cm3_per_gram } else { 0.0 })
 }

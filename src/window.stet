@@ -1,7 +1,7 @@
 // Finds the range of ballast that works in each profile, whatever weights there are.
 //
 // More ballast never makes a dive shallower, and never frees a float that was stuck. So each lane
-// can bisect for the two edges of its own profile's range.
+// can close in on the two edges of its own profile's range.
 import arrays
 import ./column { lanes }
 import ./design { Design, Grams }
@@ -20,11 +20,27 @@ pub data Window {
 }
 
 // Two ballasts with an edge between them.
-data Bracket { light: Grams = -decisive, heavy: Grams = decisive }
+data Bracket { guess: Grams, light: Grams = -decisive, heavy: Grams = decisive }
 
 fn Bracket.is_closed(self) -> Bool { @heavy - @light <= 0.01 }
 
-fn Bracket.middle(self) -> Grams { (@light + @heavy).div(2, :down) }
+fn Bracket.around(guess: F32) -> Bracket {
+  Bracket {
+    guess: Grams.from_float(F64(guess), :half_even) else panic("a design's ranges bound it"),
+  }
+}
+
+// Tries the guess, then steps away from it twice as far each time, and then bisects.
+fn Bracket.next_try(self) -> Grams {
+  middle = (@light + @heavy).div(2, :down)
+  if @guess <= @light {
+    min(@light + max(@light - @guess, 0.01), middle)
+  } else if @guess >= @heavy {
+    max(@heavy - max(@guess - @heavy, 0.01), middle)
+  } else {
+    @guess
+  }
+}
 
 fn Bracket.narrow(edit self, tried: Grams, is_past_edge: Bool) {
   if not (@light < tried < @heavy) { return }
@@ -33,11 +49,12 @@ fn Bracket.narrow(edit self, tried: Grams, is_past_edge: Bool) {
 
 fn search_group(float: Design, group: [Profile]) -> List<Window> {
   levels = column.tabulate(float, group)
-  var reaching = [Bracket {}; lanes], sticking = [Bracket {}; lanes]
+  (lightest, heaviest) = dive.estimate_edges(float, levels)
+  var reaching = arrays.map(lightest, guess => Bracket.around(guess))
+  var sticking = arrays.map(heaviest, guess => Bracket.around(guess))
   while not (reaching.all(each => each.is_closed()) and sticking.all(each => each.is_closed())) {
-    // A dive says something about both edges, so the two searches share their early rounds.
     ballasts = arrays.filled_by<lanes, Grams>(k => {
-      if reaching[k].is_closed() { sticking[k].middle() } else { reaching[k].middle() }
+      if reaching[k].is_closed() { sticking[k].next_try() } else { reaching[k].next_try() }
     })
 
     for k, flown in dive.fly(float, levels, ballasts) {

@@ -62,3 +62,34 @@ test "the search starts wide enough for the most extreme floats" {
   window = search(float, [water("hot", [(0.0, 40.0, salinity), (2.0, 40.0, salinity)])])[0]
   expect window.lightest.abs() < 5_000_000 and window.heaviest.abs() < 5_000_000
 }
+
+test "a bracket closes on its edge from any guess, and quickly from a good one" (
+  guess: i32,
+  edge: i32,
+) {
+  first_heavy = Grams.units(Int(edge) / 3)
+  for (start, max_tries) in [
+    (Grams.units(Int(guess)), 64),
+    (first_heavy, 2),
+    (first_heavy - 0.01, 2),
+  ] {
+    var bracket = Bracket { guess: start }, tries = 0
+    while not bracket.is_closed() {
+      tried = bracket.next_try()
+      bracket.narrow(tried, tried >= first_heavy)
+      tries += 1
+      expect tries <= max_tries
+    }
+
+    expect (bracket.light, bracket.heavy) == (first_heavy - 0.01, first_heavy)
+  }
+}
+
+test "the example's edges are estimated to a hundredth of a gram" {
+  (float, drift) = (example_float(), example_drift())
+  (lightest, heaviest) = dive.estimate_edges(float, column.tabulate(float, drift))
+  for k, window in search(float, drift) {
+    expect F64(lightest[k]).is_near(F64(window.lightest), 0.011)
+    expect F64(heaviest[k]).is_near(F64(window.heaviest), 0.011)
+  }
+}
