@@ -1,5 +1,7 @@
 // The water that's expected along the drift, read from CSV with a row for each sample.
 import csv
+import parallel
+import csv/split
 import ./design { Dbar }
 import ./seawater { Celsius, Salinity }
 
@@ -36,8 +38,7 @@ pub Problem is Shown {
   }
 }
 
-// Returns the profiles in the order in which they first appear. The rows may come in any order.
-pub fn parse(text: Str, target: Dbar) -> List<Profile> {
+fn read_samples(text: Str) -> Map<Text, List<Sample>> {
   var samples_by_name = Map<Text, List<Sample>>(), reader = csv.named_reader(text, ',')
   while reader.next() {
     row = reader.decode<Row>(csv.RecordOptions { trim_cells: true })
@@ -50,6 +51,36 @@ pub fn parse(text: Str, target: Dbar) -> List<Profile> {
     samples_by_name.get_or_insert(row.profile, []).push(sample)
   }
 
+  samples_by_name
+}
+
+// Reads a piece of the text on each core. A failure's line number is only that within its piece.
+fn read_samples_in_pieces(text: Str, piece_bytes: Size) -> Map<Text, List<Sample>> {
+  require piece_bytes > 0
+
+  var writer = csv.Writer.for_programs(',')
+  writer.write_row(csv.named_reader(text, ',').names)
+  header = writer.take_text()
+  bounds = [0] + split.split_offsets(text.bytes, piece_bytes) + [text.size]
+  pieces = parallel.filled_by(bounds.size - 1, i => {
+    piece = text.slice(bounds[i], bounds[i + 1]) else panic("a row ends between characters")
+    if i == 0 { read_samples(piece) } else { read_samples(header + piece) }
+  })
+
+  var samples_by_name = Map<Text, List<Sample>>()
+  for piece in take pieces {
+    for name, samples in take piece { samples_by_name.get_or_insert(name, []).append(samples) }
+  }
+
+  samples_by_name
+}
+
+// Returns the profiles in the order in which they first appear. The rows may come in any order.
+pub fn parse(text: Str, target: Dbar, piece_bytes: Size = 1 << 20) -> List<Profile> {
+  require piece_bytes > 0
+
+  // If a piece fails, reading from the top finds the first mistake, and its true line.
+  samples_by_name = read_samples_in_pieces(text, piece_bytes) catch _ { read_samples(text) }
   if samples_by_name.is_empty() { fail Problem.no_profiles }
 
   var profiles = List<Profile>()

@@ -38,3 +38,20 @@ test "a bad cell is refused with its line" {
   expect refusal("profile,depth\na,0")
     .starts_with("pressure_dbar: there's no column with this name")
 }
+
+test "the size of the pieces changes neither the profiles nor an error's line" {
+  rows = "b,100,4,35\r\n\n\"é\n,\",0,20,34\nb,2.5,9,33\n\"é\n,\",120,5,35\nb,50,6,34"
+  text = "{each("", "\n\n")}{header}{rows}"
+  piece_bytes = each(1..90)
+  expect parse(text, 100, piece_bytes) == parse(text, 100)
+  expect parse(text, 100).map(profile => profile.samples.size) == [3, 2]
+  expect parse("{header}{rows}\nb,60,99,34\nb,70,98,34", 100, piece_bytes) fails csv.RecordError {
+    line: 10,
+    ..,
+  }
+}
+
+test "a valid text is read in pieces, without falling back" {
+  rows = "a,0,4,35\nb,0,5,35\na,100,6,35\n"
+  expect read_samples_in_pieces(header + rows, each(1..90)) == read_samples(header + rows)
+}
