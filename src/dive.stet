@@ -84,23 +84,35 @@ inline fn pace(specific_volume: F32, excess_oil: F32, stall_oil: F32) -> F32 {
   specific_volume / (if excess_oil > stall_oil { excess_oil } else { stall_oil }).sqrt()
 }
 
+spec fn holds(bladder: Bladder, oil: F32) -> Bool { bladder.min_cm3 <= oil <= bladder.max_cm3 }
+
 // The valve: moves the oil down toward `wanted`, as far as the bladder allows.
 inline fn drained(oil: F32, wanted: F32, bladder: Bladder) -> F32 {
+  proved require holds(bladder, oil)
+  claim holds(bladder, result) and result <= oil
+
   allowed = if wanted > bladder.min_cm3 { wanted } else { bladder.min_cm3 }
   if allowed < oil { allowed } else { oil }
 }
 
 // The pump: moves the oil up toward `wanted`, as far as the bladder allows.
 inline fn pumped(oil: F32, wanted: F32, bladder: Bladder) -> F32 {
+  proved require holds(bladder, oil)
+  claim holds(bladder, result) and result >= oil
+
   allowed = if wanted < bladder.max_cm3 { wanted } else { bladder.max_cm3 }
   if allowed > oil { allowed } else { oil }
 }
 
 simd fn descend(controls: Controls, levels: [Level], loads: Loads) -> Descent {
+  claim every k in 0..lanes { holds(controls.bladder, result.oil[k]) }
+
   bladder = controls.bladder
   var oil: Row = [bladder.max_cm3; lanes], total_pace = [F32(0); lanes]
   var is_sinking = [u32(1); lanes], levels_passed = [u32(0); lanes]
   for level in levels {
+    invariant every k in 0..lanes { holds(bladder, oil[k]) }
+
     // A lane that has stopped has already emptied its bladder, so its oil needs no mask.
     for k in 0..lanes {
       neutral = neutral_oil(level, loads, k)
@@ -127,10 +139,15 @@ simd fn ascend(
   deepest: [u32; lanes],
   parked_oil: Row,
 ) -> Ascent {
+  proved require every k in 0..lanes { holds(controls.bladder, parked_oil[k]) }
+  claim every k in 0..lanes { holds(controls.bladder, result.oil[k]) }
+
   bladder = controls.bladder
   var oil = parked_oil, total_pace = [F32(0); lanes], oil_dbar = [F32(0); lanes]
   var is_stuck = [u32(0); lanes]
   for index, level in reverse levels {
+    invariant every k in 0..lanes { holds(bladder, oil[k]) }
+
     dbar = u32(index)
     for k in 0..lanes {
       is_rising = (dbar <= deepest[k]) & (is_stuck[k] == 0)
@@ -160,6 +177,12 @@ simd fn ascend(
 // of the hull.
 pub fn fly(float: Design, levels: [Level], ballasts: [Grams; lanes]) -> [Dive; lanes] {
   require not levels.is_empty()
+
+  claim every flown in result {
+    holds(float.bladder, flown.least_oil_cm3)
+      and holds(float.bladder, flown.parked_oil_cm3)
+      and holds(float.bladder, flown.final_oil_cm3)
+  }
 
   controls = controls_of(float)
   loads = Loads {
