@@ -6,7 +6,6 @@
 //
 // Forces are measured in cm³ of oil away from neutral. Drag and buoyancy both scale with the
 // water's density, so a given excess of oil means the same speed at any depth.
-import arrays
 import ./column { Level, Row, lanes }
 import ./design { Bladder, Design, Grams }
 
@@ -175,7 +174,7 @@ simd fn ascend(
 
 // Flies each lane's ballast through that lane's water. A negative ballast is mass that's taken out
 // of the hull.
-pub fn fly(float: Design, levels: [Level], ballasts: [Grams; lanes]) -> [Dive; lanes] {
+pub fn fly(float: Design, levels: [Level], ballasts: [Grams; lanes]) -> List<Dive> {
   require not levels.is_empty()
 
   claim every flown in result {
@@ -185,13 +184,10 @@ pub fn fly(float: Design, levels: [Level], ballasts: [Grams; lanes]) -> [Dive; l
   }
 
   controls = controls_of(float)
-  loads = Loads {
-    grams: arrays.map(ballasts, ballast => F32(ballast)),
-    cm3_per_gram: arrays.map(ballasts, ballast => if ballast > 0 {
-      controls.weight_cm3_per_gram
-    } else {
-      F32(0)
-    }),
+  var loads = Loads { grams: [0.0; lanes], cm3_per_gram: [0.0; lanes] }
+  for k, ballast in ballasts {
+    loads.grams[k] = F32(ballast)
+    if ballast > 0 { loads.cm3_per_gram[k] = controls.weight_cm3_per_gram }
   }
 
   descent = descend(controls, levels, loads)
@@ -208,7 +204,7 @@ pub fn fly(float: Design, levels: [Level], ballasts: [Grams; lanes]) -> [Dive; l
   // A level is 100,000 dyn/cm² thick, and the speed in cm/s is the root of the excess over the
   // drag.
   seconds_per_pace = 100_000.0 / gravity * drag_oil(float).sqrt()
-  arrays.filled_by<lanes, Dive>(k => {
+  List.filled_by(lanes, k => {
     surfaces = ascent.is_stuck[k] == 0
     final_oil = if surfaces { float.bladder.max_cm3 } else { ascent.oil[k] }
     pumped_cm3 = F64(final_oil) - F64(descent.oil[k])

@@ -2,7 +2,6 @@
 //
 // More ballast never makes a dive shallower, and never frees a float that was stuck. So each lane
 // can close in on the two edges of its own profile's range.
-import arrays
 import ./column { lanes }
 import ./design { Design, Grams }
 import ./dive
@@ -50,12 +49,17 @@ fn Bracket.narrow(edit self, tried: Grams, is_past_edge: Bool) {
 fn search_group(float: Design, group: [Profile]) -> List<Window> {
   levels = column.tabulate(float, group)
   (lightest, heaviest) = dive.estimate_edges(float, levels)
-  var reaching = arrays.map(lightest, guess => Bracket.around(guess))
-  var sticking = arrays.map(heaviest, guess => Bracket.around(guess))
+  var reaching = lightest.map(guess => Bracket.around(guess))
+  var sticking = heaviest.map(guess => Bracket.around(guess))
   while not (reaching.all(each => each.is_closed()) and sticking.all(each => each.is_closed())) {
-    ballasts = arrays.filled_by<lanes, Grams>(k => {
-      if reaching[k].is_closed() { sticking[k].next_try() } else { reaching[k].next_try() }
-    })
+    var ballasts = [Grams(0); lanes]
+    for k, edit ballast in ballasts {
+      ballast = if reaching[k].is_closed() {
+        sticking[k].next_try()
+      } else {
+        reaching[k].next_try()
+      }
+    }
 
     for k, flown in dive.fly(float, levels, ballasts) {
       reaching[k].narrow(ballasts[k], flown.deepest_dbar == float.mission.target_dbar)
