@@ -34,8 +34,8 @@ fn weights(float: Design, chosen: Plan) -> Text {
 fn outcome(float: Design, drift: [Profile], chosen: Plan) -> Text {
   (target, short_count) = (float.mission.target_dbar, chosen.short_count(float))
   of_all = "of {drift.size.with_noun("profile", "profiles")}"
-  surfaces = "Surfaces in {drift.size} {of_all}.\n"
-  reaches = "Reaches {target} dbar in {drift.size - short_count} {of_all}.\n"
+  surfaces = "Surfaces in {drift.size.with_commas()} {of_all}.\n"
+  reaches = "Reaches {target} dbar in {(drift.size - short_count).with_commas()} {of_all}.\n"
   if short_count == 0 { return surfaces + reaches }
 
   worst = chosen.shallowest()
