@@ -8,7 +8,7 @@
   nothing, and say how many grams too heavy the float is.
 - **What is depth measured in?** We use decibars of pressure (about a metre each), as floats and
   their profiles do.
-- **What tolerance?** The spec gives none. We use 0.01 g of ballast, 0.01 cm³ of oil, and 0.1% of
+- **What tolerance?** The spec gives none. We use about 0.01 g of ballast, 0.01 cm³ of oil, and 0.1% of
   time and energy.
 
 ## Rules that must always hold
@@ -19,3 +19,18 @@
 4. The bladder never holds more or less oil than its range allows.
 5. A dive in a SIMD lane matches the plain version within tolerance, whatever is in the other lanes.
 6. The battery lasts at least the promised number of cycles in each profile.
+
+## Other rules
+- Of two sums that are equally near the middle, the lighter is chosen. It's made with the fewest
+  pieces.
+- A negative limit in the report is mass that would have to come out of the hull.
+- The shortfall is that of the profile in which the float stops highest. Its battery life is for the
+  shortened dives.
+- Where profiles tie for a limit, the report names the first in the file.
+- The water above a profile's first sample is taken to be like that sample. Two samples at one
+  pressure are refused.
+- The target is a whole number of decibars up to 10,000, and the water is -3 to 40 °C and 0 to 42
+  psu, which is about as far as EOS-80 holds. src/design.stet has the other ranges.
+- A field that the float's file shouldn't have is refused, and so is a mass finer than 0.01 g.
+- The time that the pump runs is charged as moving time, on top of the travel. The valve is free.
+- The recommended ballast may be 0.00 g, with no weights listed.

@@ -13,6 +13,13 @@ test "the example gets a ballast near the middle of its range" {
   expect (plan.load.grams * 2 - plan.lightest.grams - plan.heaviest.grams).abs() < 5
 }
 
+test "a tie between profiles goes to the first" {
+  twin = example_drift()[1]
+  plan = recommend(example_float(), [twin, twin])
+  expect [plan.lightest.profile, plan.heaviest.profile, plan.shallowest(), plan.costliest()]
+    == [0; 4]
+}
+
 test "coarse weights fall short instead of sinking the float" {
   var float = example_float()
   float.weights = [Weight { grams: 350, count: 2 }]
