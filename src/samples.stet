@@ -1,0 +1,41 @@
+// One profile's samples, as a column for each measure, so that vector code can load 16 at once.
+import ./profiles { Profile, Sample }
+
+pub const block = 16
+
+// Each column holds `count` samples, and then repeats the last for at least `padding` more. It's
+// reused from one profile to the next, so it may be longer still.
+pub data Samples {
+  count: Size = 0,
+  dbar: List<F64> = [],
+  celsius: List<F64> = [],
+  salinity: List<F64> = [],
+}
+
+pub const padding = 2 * block
+
+// Makes room for a profile, whose values the caller then fills in.
+pub fn Samples.resize(edit self, count: Size) {
+  @count = count
+  size = count.round_up(block) + padding
+  if @dbar.size >= size { return }
+  @dbar.grow_to(size, 0.0)
+  @celsius.grow_to(size, 0.0)
+  @salinity.grow_to(size, 0.0)
+}
+
+pub fn Samples.load(edit self, profile: Profile) {
+  @resize(profile.samples.size)
+  for i in 0..@count + padding {
+    sample = profile.samples[min(i, @count - 1)]
+    (@dbar[i], @celsius[i], @salinity[i]) = (sample.dbar, sample.celsius, sample.salinity)
+  }
+}
+
+pub fn Samples.list(self) -> List<Sample> {
+  List.filled_by(@count, i => Sample {
+    dbar: @dbar[i],
+    celsius: @celsius[i],
+    salinity: @salinity[i],
+  })
+}
