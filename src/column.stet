@@ -4,6 +4,7 @@
 // matters. That is taken here, once and in F64, so the dives lose nothing by running in F32.
 import parallel
 import ./design { Design }
+import ./drift { Drift }
 import ./profiles { Profile }
 import ./seawater
 
@@ -77,10 +78,15 @@ pub simd fn tabulate(float: Design, group: [Profile]) -> List<Level> {
 inline fn between(top: F64, bottom: F64, share: F64) -> F64 { top + share * (bottom - top) }
 
 // Shares the profiles among the cores, a group of lanes at a time, and joins the results in order.
-pub fn map_groups<T: Owned>(drift: [Profile], f: pure fn([Profile]) -> List<T>) -> List<T> {
+pub fn map_groups<T: Owned>(drift: Drift, f: pure fn([Profile]) -> List<T>) -> List<T> {
   by_group = parallel.filled_by(
-    drift.size.ceil_div(lanes),
-    index => f(drift[index * lanes..].first_items(lanes)),
+    drift.size().ceil_div(lanes),
+    index => f(
+      List.filled_by(
+        min(lanes, drift.size() - index * lanes),
+        k => drift.profile(index * lanes + k),
+      )
+    ),
   )
 
   var results = List<T>()

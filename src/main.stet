@@ -2,11 +2,14 @@
 //
 // Reads a float's design and the water along its drift, and prints the ballast to fit.
 import cli
+import csv
 import io
 import system
-import ./design { Design }
+import ./archive
+import ./design { Dbar, Design }
+import ./drift { Drift }
 import ./plan
-import ./profiles { Profile }
+import ./profiles
 import ./report
 
 // Finds the ballast with which an ocean float reaches its target depth and still surfaces.
@@ -33,11 +36,39 @@ fn read_design(file: cli.File) -> Design {
   design.parse(source) catch e { fail BadInput { message: "{file}: {e}" } }
 }
 
-fn read_drift(file: cli.FileOrDash, float: Design) -> List<Profile> {
-  bytes = io.reader_or_stdin(file.path()).read_all() catch e { fail BadInput { message: "{e}" } }
-  text = bytes.utf8() else fail BadInput { message: "{file}: it isn't UTF-8" }
-  profiles.parse(text, float.mission.target_dbar) catch e {
-    fail BadInput { message: "{file}: {e}" }
+// A regular file is read in place. Anything else can only be read once, so it's read whole.
+fn read_profiles(path: Path?, target: Dbar) -> Drift {
+  opened = if path is some(name) { io.open(name) } else { io.open_stdin() }
+  some(file) = take opened else return parse_bytes(io.stdin().read_all(), target)
+  stat = file.stat()
+  if stat.kind is not :file { return parse_bytes(file.into_reader().read_all(), target) }
+
+  archive.read(stat.size, target, archive.Sizes {}, (at, edit into) => {
+    (file.read_at(at, edit into) catch _ { return false }) == into.size
+  }) else parse_plainly(file.into_reader().read_all(), target)
+}
+
+fn parse_bytes(bytes: [u8], target: Dbar) -> Drift {
+  archive.read_bytes(bytes, target, archive.Sizes {}) else parse_plainly(bytes, target)
+}
+
+data NotUtf8 {}
+
+fn parse_plainly(bytes: [u8], target: Dbar) -> Drift {
+  :loose(profiles.parse(bytes.utf8() else fail NotUtf8 {}, target))
+}
+
+fn read_drift(file: cli.FileOrDash, float: Design) -> Drift {
+  read_profiles(file.path(), float.mission.target_dbar) catch e {
+    message = match e {
+      io.Error(error) => "{error}"
+      NotUtf8(_) => "{file}: it isn't UTF-8"
+      profiles.Problem(problem) => "{file}: {problem}"
+      csv.ParseError(error) => "{file}: {error}"
+      csv.RecordError(error) => "{file}: {error}"
+    }
+
+    fail BadInput { message }
   }
 }
 

@@ -133,7 +133,7 @@ test "damaged profiles are refused or flown, and never crash" (position: u16, ne
   if new_byte is some(byte) { bytes[index] = byte } else { bytes.truncate(index) }
   float.mission.target_dbar = 20
 
-  drift = profiles.parse(bytes.utf8_lossy(), float.mission.target_dbar) catch _ { return }
+  drift = parse_bytes(bytes.utf8_lossy(), float.mission.target_dbar) catch _ { return }
   chosen = plan.recommend(float, drift) catch _ { return }
   expect report.summary(float, drift, chosen).starts_with("Ballast: ")
 }

@@ -3,7 +3,7 @@ import ./column { lanes }
 import ./design { Design, Grams }
 import ./dive { Dive }
 import ./kit { Load }
-import ./profiles { Profile }
+import ./drift { Drift }
 import ./window { Window }
 
 // A limit on the ballast, and the index of the first profile that sets it.
@@ -21,12 +21,12 @@ pub data Plan {
 // The float would be lost in this profile even with no ballast, unless it shed these grams.
 pub data TooHeavy { grams: Grams, profile: Size }
 
-pub fn recommend(float: Design, drift: [Profile]) -> Plan {
-  require not drift.is_empty()
+pub fn recommend(float: Design, drift: Drift) -> Plan {
+  require drift.size() > 0
 
   claim if succeeds { result.load.is_made_of(float.weights) }
   claim if succeeds {
-    result.dives.size == drift.size and result.dives.all(flown => flown.surfaces)
+    result.dives.size == drift.size() and result.dives.all(flown => flown.surfaces)
   }
 
   windows = window.search(float, drift)
@@ -46,7 +46,7 @@ pub fn recommend(float: Design, drift: [Profile]) -> Plan {
     copy flown[..group.size]
   })
 
-  if dives.size != drift.size or not dives.all(flown => flown.surfaces) {
+  if dives.size != drift.size() or not dives.all(flown => flown.surfaces) {
     panic("a ballast that's lighter than one that surfaced got stuck")
   }
 

@@ -2,10 +2,11 @@ import random
 import ./design { Weight }
 import ./fixtures { any_drift, any_float, example_drift, example_float, grams }
 import ./plain
+import ./profiles
 
 test "the example gets a ballast near the middle of its range" {
   float = example_float()
-  plan = recommend(float, example_drift())
+  plan = recommend(float, :loose(example_drift()))
   expect plan.short_count(float) == 0
 
   // The plume has both the lightest surface and the saltiest deep water.
@@ -15,7 +16,7 @@ test "the example gets a ballast near the middle of its range" {
 
 test "a tie between profiles goes to the first" {
   twin = example_drift()[1]
-  plan = recommend(example_float(), [twin, twin])
+  plan = recommend(example_float(), :loose([twin, twin]))
   expect [plan.lightest.profile, plan.heaviest.profile, plan.shallowest(), plan.costliest()]
     == [0; 4]
 }
@@ -23,18 +24,18 @@ test "a tie between profiles goes to the first" {
 test "coarse weights fall short instead of sinking the float" {
   var float = example_float()
   float.weights = [Weight { grams: 350, count: 2 }]
-  plan = recommend(float, example_drift())
+  plan = recommend(float, :loose(example_drift()))
   expect plan.load.grams == 350 and plan.short_count(float) == 4
 }
 
 test "shedding just the reported grams lets a heavy float surface" {
   var float = example_float()
   float.mass_g = 26_000
-  _ = recommend(float, example_drift()) catch TooHeavy(too_heavy) {
+  _ = recommend(float, :loose(example_drift())) catch TooHeavy(too_heavy) {
     float.mass_g -= too_heavy.grams
-    expect recommend(float, example_drift()).load.grams == 0
+    expect recommend(float, :loose(example_drift())).load.grams == 0
     float.mass_g += 0.01
-    expect recommend(float, example_drift()) fails TooHeavy { grams: 0.01, profile: 3 }
+    expect recommend(float, :loose(example_drift())) fails TooHeavy { grams: 0.01, profile: 3 }
     return
   }
 
@@ -54,7 +55,7 @@ test "no other choice of weights does better" (seed: u64) {
   (large, small) = (any_weight(edit rng, float, 0.012), any_weight(edit rng, float, 0.003))
   float.weights = [large, small]
 
-  plan = recommend(float, drift) catch too_heavy {
+  plan = recommend(float, :loose(drift)) catch too_heavy {
     expect not plain.fly(float, drift[too_heavy.profile], plain.tolerance(float, 0)).surfaces
     return
   }
@@ -99,7 +100,7 @@ fn any_weight(edit rng: random.Rng, float: Design, share: F64) -> Weight {
   Weight { grams: grams(float.hull.volume_cm3 * share * (0.1 + rng.float())), count: rng.below(4) }
 }
 
-fn least_depth(float: Design, drift: [Profile], ballast: Grams) -> Int {
+fn least_depth(float: Design, drift: [profiles.Profile], ballast: Grams) -> Int {
   drift.map(profile => plain.fly(float, profile, ballast).deepest_dbar).min()
     else panic("no profiles")
 }

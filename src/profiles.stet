@@ -7,10 +7,10 @@ import ./seawater { Celsius, Salinity }
 
 // Floats stop measuring a few metres down, so the water above the first sample is taken to be like
 // it. A longer gap could hide the light surface water that decides whether a float gets up.
-const max_first_dbar = 10
+pub const max_first_dbar = 10
 
 // A sensor at the surface may read a little below zero.
-type Pressure = F64 where -5.0 <= it <= 12_000.0, "must be -5 to 12000"
+pub type Pressure = F64 where -5.0 <= it <= 12_000.0, "must be -5 to 12000"
 
 pub data Sample { dbar: Pressure, celsius: Celsius, salinity: Salinity }
 

@@ -3,9 +3,9 @@ import csv
 import printf
 import ./design { Design }
 import ./plan { Plan, TooHeavy }
-import ./profiles { Profile }
+import ./drift { Drift }
 
-pub fn summary(float: Design, drift: [Profile], chosen: Plan) -> Text {
+pub fn summary(float: Design, drift: Drift, chosen: Plan) -> Text {
   [
     weights(float, chosen),
     outcome(float, drift, chosen),
@@ -14,12 +14,12 @@ pub fn summary(float: Design, drift: [Profile], chosen: Plan) -> Text {
   ].join("\n")
 }
 
-pub fn too_heavy(drift: [Profile], excess: TooHeavy) -> Text {
+pub fn too_heavy(drift: Drift, excess: TooHeavy) -> Text {
   "No ballast is safe. Even with none, the float is {excess.grams} g too heavy to surface in {name(drift, excess.profile)}.\n"
 }
 
-fn name(drift: [Profile], index: Size) -> Text {
-  "\"{printf.replace_control_chars(drift[index].name)}\""
+fn name(drift: Drift, index: Size) -> Text {
+  "\"{printf.replace_control_chars(drift.name(index))}\""
 }
 
 fn weights(float: Design, chosen: Plan) -> Text {
@@ -31,11 +31,11 @@ fn weights(float: Design, chosen: Plan) -> Text {
   text
 }
 
-fn outcome(float: Design, drift: [Profile], chosen: Plan) -> Text {
+fn outcome(float: Design, drift: Drift, chosen: Plan) -> Text {
   (target, short_count) = (float.mission.target_dbar, chosen.short_count(float))
-  of_all = "of {drift.size.with_noun("profile", "profiles")}"
-  surfaces = "Surfaces in {drift.size.with_commas()} {of_all}.\n"
-  reaches = "Reaches {target} dbar in {(drift.size - short_count).with_commas()} {of_all}.\n"
+  of_all = "of {drift.size().with_noun("profile", "profiles")}"
+  surfaces = "Surfaces in {drift.size().with_commas()} {of_all}.\n"
+  reaches = "Reaches {target} dbar in {(drift.size() - short_count).with_commas()} {of_all}.\n"
   if short_count == 0 { return surfaces + reaches }
 
   worst = chosen.shallowest()
@@ -50,7 +50,7 @@ fn outcome(float: Design, drift: [Profile], chosen: Plan) -> Text {
   "{surfaces}{reaches}SHORTFALL: {target - depth} dbar. It stops at {depth} dbar in {name(drift, worst)}.\n{cause}\n"
 }
 
-fn margins(drift: [Profile], chosen: Plan) -> Text {
+fn margins(drift: Drift, chosen: Plan) -> Text {
   (ballast, lightest, heaviest) = (chosen.load.grams, chosen.lightest, chosen.heaviest)
   depth_margin = if ballast >= lightest.grams {
     "{ballast - lightest.grams} g to spare"
@@ -62,7 +62,7 @@ fn margins(drift: [Profile], chosen: Plan) -> Text {
     + "To surface: at most {heaviest.grams} g, in {name(drift, heaviest.profile)} ({heaviest.grams - ballast} g to spare)\n"
 }
 
-fn battery(float: Design, drift: [Profile], chosen: Plan) -> Text {
+fn battery(float: Design, drift: Drift, chosen: Plan) -> Text {
   costliest = chosen.costliest()
   "Battery: {life(float, chosen.dives[costliest].cycle_j)} in the costliest profile, {name(drift, costliest)}\n"
     + "         {life(float, chosen.mean_cycle_j())} if it meets them all equally often\n"
@@ -73,7 +73,7 @@ fn life(float: Design, cycle_j: F64) -> Text {
 }
 
 // A row for each profile, with its own range of ballast and its dive with the recommended one.
-pub fn dives(float: Design, drift: [Profile], chosen: Plan) -> Text {
+pub fn dives(float: Design, drift: Drift, chosen: Plan) -> Text {
   var sheet = csv.Writer.for_programs(',', line_ending: :lf)
   sheet.write_row([
     "profile", "lightest_g", "heaviest_g", "deepest_dbar", "least_oil_cm3", "parked_oil_cm3",
@@ -81,7 +81,7 @@ pub fn dives(float: Design, drift: [Profile], chosen: Plan) -> Text {
   ])
   for i, flown in chosen.dives {
     sheet.write_row([
-      printf.replace_control_chars(drift[i].name),
+      printf.replace_control_chars(drift.name(i)),
       "{chosen.windows[i].lightest}",
       "{chosen.windows[i].heaviest}",
       "{flown.deepest_dbar}",

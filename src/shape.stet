@@ -161,7 +161,11 @@ pub inline fn Shape.fits(self, text: [u8]) -> Bool {
   @size > 0 and masks.bitmask_x64(k => text[k] -% @low[k] > @span[k]) == 0
 }
 
-pub inline fn Shape.name_in(self, text: [u8]) -> [u8] { text[Int(@name_start)..Int(@name_end)] }
+pub inline fn Shape.name_in(self, text: [u8]) -> [u8] {
+  from text
+
+  text[Int(@name_start)..Int(@name_end)]
+}
 
 // Reads rows from the start of `text` into `out`, for as long as they fit and have the first one's
 // name. Returns how many it read.

@@ -5,6 +5,7 @@
 import ./column { lanes }
 import ./design { Design, Grams }
 import ./dive
+import ./drift { Drift }
 import ./profiles { Profile }
 
 // Within the ranges of a Design, this much ballast sinks any float for good, and taking this much
@@ -74,6 +75,6 @@ fn search_group(float: Design, group: [Profile]) -> List<Window> {
 }
 
 // Returns a window for each profile.
-pub fn search(float: Design, drift: [Profile]) -> List<Window> {
+pub fn search(float: Design, drift: Drift) -> List<Window> {
   column.map_groups(drift, group => search_group(float, group))
 }

@@ -1,0 +1,110 @@
+import random
+import ./fixtures { example_csv, example_drift }
+import ./profiles { Profile }
+
+const header = "profile,pressure_dbar,temperature_c,salinity_psu\n"
+
+fn read_text(text: [u8], target: Dbar, sizes: Sizes = Sizes {}) -> List<Profile>? {
+  packed = try read_bytes(text, target, sizes)
+  List.filled_by(packed.size(), index => packed.profile(index))
+}
+
+test "the example is read as the plain reader reads it" {
+  expect read_text(example_csv, 2000) == example_drift()
+}
+
+test "each profile is read once, wherever the parts and the buffers end" {
+  rows = "\n\nb,0,4,35\r\nb,2.5,-1.25,33\n\r\nb,100,5,35\n\"é\",120,5,35\n\"é\",-0.5,20,34.001\nc,1,2,3\nc,101,2,3"
+  text = header + rows + each("", "\n", "\n\n")
+  sizes = Sizes { part_bytes: each(1..100), buffer_bytes: each(128, 131) }
+  expect read_text(text, 100, sizes) == profiles.parse(text, 100)
+}
+
+test "it gives up on a file that's wrong, or that has a profile in two places" {
+  rows = each(
+    "",
+    "a,0,4,35\na,99.9,4,35",
+    "a,10.1,4,35\na,100,4,35",
+    "a,0,4,35\na,100,4,35\na,0.0,5,35",
+    "a,-5.1,4,35\na,100,4,35",
+    "a,0,4,35\na,12000.1,4,35",
+    "a,0,-3.001,35\na,100,4,35",
+    "a,0,4,35\na,100,40.001,35",
+    "a,0,4,-0.001\na,100,4,35",
+    "a,0,4,35\na,100,4,42.001",
+    "a,0,4,35\na,100,4,35\r",
+    "a,0,4,35\na,100,4,35\n{"b".repeat(70)}",
+    "a,0,4,35\na,100,4,35\n{"b".repeat(700)}",
+    "a,0,4,35\na,100,4,35\nb,0,4,35\nb,100,4,35\na,1,4,35\na,101,4,35",
+  )
+  sizes = Sizes { part_bytes: each(7, 1000), buffer_bytes: 128 }
+  expect read_text(header + rows, 100, sizes) is none
+}
+
+test "it takes values at the very ends of their ranges" {
+  text = "{header}a,-5,-3,0\na,12000,40,42\n,10,0,0\n,100,0,0"
+  expect read_text(text, 100) == profiles.parse(text, 100)
+}
+
+test "it gives up if a read fails" {
+  expect read(example_csv.size, 2000, Sizes {}, (at, edit into) => {
+    into.copy_from(example_csv.bytes[at..][..into.size])
+    at == 0
+  }) is none
+}
+
+// A valid file in which each profile's rows are together, spelled in one of the common ways.
+fn any_archive(edit rng: random.Rng) -> Text {
+  var order = [0, 1, 2, 3, 4]
+  rng.shuffle(edit order)
+  (ending, quote) =
+    (if rng.chance(0.3) { "\r\n" } else { "\n" }, if rng.chance(0.2) { "\"" } else { "" })
+  names = ["profile", "pressure_dbar", "temperature_c", "salinity_psu", "flag"]
+  var text = order.map(column => names[column]).join(",") + ending
+  for index in 0..rng.between(1, 6) {
+    var rows = List<Text>(), dbar = rng.float() * 9.0 - 1.0
+    (places, gap) = (rng.below(5), if rng.chance(0.5) { 2.0 } else { 40.0 })
+    loop {
+      cells = [
+        "{quote}59001_{index}{quote}",
+        dbar.to_fixed(places),
+        (rng.float() * 15.0 - 3.0).to_fixed(rng.between(2, 4)),
+        (rng.float() * 42.0).to_fixed(3),
+        "x".repeat(rng.below(3)),
+      ]
+      rows.push(order.map(column => cells[column]).join(",") + ending)
+      if dbar >= 100.0 { break }
+      dbar += 1.1 + rng.float() * gap
+    }
+
+    if rng.chance(0.2) { rng.shuffle(edit rows) }
+    text.add(rows.join(""))
+  }
+
+  text
+}
+
+fn any_sizes(edit rng: random.Rng) -> Sizes {
+  Sizes { part_bytes: rng.between(200, 3000), buffer_bytes: rng.between(128, 1000) }
+}
+
+test "it reads ordinary files itself, and as the plain reader does" (seed: u64) {
+  var rng = random.new(seed)
+  text = any_archive(edit rng)
+  expect read_text(text, 100, any_sizes(edit rng)) == profiles.parse(text, 100)
+}
+
+test "whatever it makes of a damaged file, the plain reader agrees" (seed: u64, any_byte: u8) {
+  var rng = random.new(seed), bytes = any_archive(edit rng).into_bytes()
+  new_byte = rng.choice(concat([",\"\r\n\t -+.0e", [any_byte; 4]])) else panic("there are choices")
+  at = rng.below(bytes.size)
+  match rng.below(3) {
+    0 => bytes[at] = new_byte
+    1 => bytes.insert(at, new_byte)
+    else => bytes.remove(at)
+  }
+
+  if read_text(bytes, 100, any_sizes(edit rng)) is some(found) {
+    expect found == profiles.parse(bytes.utf8() else panic("it took bad UTF-8"), 100)
+  }
+}

@@ -1,0 +1,72 @@
+// All the profiles, kept so that each can be flown more than once.
+import ./packing
+import ./profiles { Profile }
+import ./samples { Samples }
+
+// Packed profiles, one after another. Each is its name's size in a byte, its name, its number of
+// samples in four bytes, and its three columns.
+pub type Page = List<u8>
+
+// Where a packed profile starts.
+pub data Place { page: u32, at: u32 }
+
+// Profiles are packed, at about 3 bytes a sample, unless the plain reader had to read them.
+pub type Drift = packed(pages: List<Page>, places: List<Place>) | loose(List<Profile>)
+
+// The room that `start_profile` needs, beyond the name.
+pub const heading_bytes = 5
+
+// Writes what comes before a profile's columns at the start of `out`, and returns its size.
+pub fn start_profile(edit out: [u8], name: [u8], count: u32) -> Size {
+  out[0] = u8(name.size)
+  out[1..][..name.size].copy_from(name)
+  out.store_le32(1 + name.size, count)
+  heading_bytes + name.size
+}
+
+// A packed profile. The columns go on to the end of the page.
+data Entry { name: [u8], count: Size, columns: [u8] }
+
+inline fn entry_at(pages: [Page], place: Place) -> Entry {
+  bytes = pages[Int(place.page)][Int(place.at)..]
+  name_size = Int(bytes[0])
+  Entry {
+    name: bytes[1..][..name_size],
+    count: Int(bytes.load_le32(1 + name_size)),
+    columns: bytes[heading_bytes + name_size..],
+  }
+}
+
+pub fn Drift.size(self) -> Size {
+  match self {
+    :packed(_, places) => places.size
+    :loose(profiles) => profiles.size
+  }
+}
+
+pub fn Drift.name(self, index: Size) -> Str {
+  match self {
+    :packed(pages, places) =>
+      entry_at(pages, places[index]).name.utf8() else panic("names are checked as they're read")
+    :loose(profiles) => profiles[index].name
+  }
+}
+
+pub fn Drift.load(self, index: Size, edit samples: Samples) {
+  match self {
+    :packed(pages, places) => {
+      Entry { count, columns, .. } = entry_at(pages, places[index])
+      samples.resize(count)
+      var at = packing.unpack(columns, count, edit samples.dbar)
+      at += packing.unpack(columns[at..], count, edit samples.celsius)
+      _ = packing.unpack(columns[at..], count, edit samples.salinity)
+    }
+    :loose(profiles) => samples.load(profiles[index])
+  }
+}
+
+pub fn Drift.profile(self, index: Size) -> Profile {
+  var samples = Samples {}
+  @load(index, edit samples)
+  Profile { name: @name(index), samples: samples.list() }
+}
