@@ -1,12 +1,9 @@
 // The water under a group of floats, one profile to a SIMD lane, tabulated at every decibar.
-//
-// A float's mass and displacement agree to a few parts in a thousand, and only their difference
-// matters. That is taken here, once and in F64, so the dives lose nothing by running in F32.
 import parallel
 import ./design { Design }
 import ./drift { Drift }
-import ./profiles { Profile }
-import ./seawater
+import ./samples { Samples }
+import ./strip
 
 pub const lanes = 16
 
@@ -17,79 +14,118 @@ pub data Level {
   specific_volume: Row,  // cm³ of water to the gram
 }
 
-// For each lane, the two samples that the current pressure lies between.
-data Segments {
-  next: [Size; lanes] = [0; lanes],
-  top_dbar: [F64; lanes] = [0.0; lanes],
-  bottom_dbar: [F64; lanes] = [-1.0; lanes],
-  top_celsius: [F64; lanes] = [0.0; lanes],
-  bottom_celsius: [F64; lanes] = [0.0; lanes],
-  top_salinity: [F64; lanes] = [0.0; lanes],
-  bottom_salinity: [F64; lanes] = [0.0; lanes],
+// Its memory is reused from one group to the next.
+pub type Table {
+  level_count: Size,
+  blocks: List<Level>,  // the levels, and then as many as make a multiple of `lanes`
+  samples: Samples = Samples {},
+  // Each lane's strip, one after another.
+  strip_size: Size,
+  oils: List<F32>,
+  volumes: List<F32>,
 }
 
-inline fn Segments.advance(edit self, lane: Size, profile: Profile, dbar: F64) {
-  require lane < lanes
-
-  var next = @next[lane]
-  while profile.samples[next].dbar < dbar { next += 1 }
-  @next[lane] = next
-
-  // Above the first sample, both ends have its water, and any top that's higher will do.
-  (top, bottom) = (profile.samples[max(next - 1, 0)], profile.samples[next])
-  (@top_dbar[lane], @bottom_dbar[lane]) = (if next == 0 { -1.0 } else { top.dbar }, bottom.dbar)
-  (@top_celsius[lane], @bottom_celsius[lane]) = (top.celsius, bottom.celsius)
-  (@top_salinity[lane], @bottom_salinity[lane]) = (top.salinity, bottom.salinity)
+pub fn Table.new(float: Design) -> Table {
+  (level_count, strip_size) = (float.mission.target_dbar + 1, strip.size_for(float))
+  empty = Level { neutral_oil: [0.0; lanes], specific_volume: [0.0; lanes] }
+  Table {
+    level_count,
+    blocks: List.filled(level_count.round_up(lanes), empty),
+    strip_size,
+    oils: List.filled(lanes * strip_size, 0.0),
+    volumes: List.filled(lanes * strip_size, 0.0),
+  }
 }
 
-// Returns a level for each decibar from the surface to the target. Spare lanes repeat the last
-// profile.
-pub simd fn tabulate(float: Design, group: [Profile]) -> List<Level> {
+// A level for each decibar from the surface to the target.
+pub fn Table.levels(self) -> [Level] { @blocks[..@level_count] }
+
+// Tabulates the profiles that have these indexes. Spare lanes repeat the last.
+pub fn Table.fill(edit self, float: Design, drift: Drift, group: [Size]) {
   require 1 <= group.size <= lanes
 
-  (hull, mass) = (float.hull, F64(float.mass_g))
-  var levels = List<Level>(), at = Segments {}
-  levels.reserve(float.mission.target_dbar + 1)
-  for step in 0..=float.mission.target_dbar {
-    dbar = F64(step)
-    for k in 0..lanes {
-      if at.bottom_dbar[k] < dbar { at.advance(k, group[min(k, group.size - 1)], dbar) }
-    }
-
-    var neutral_oil = [F32(0); lanes], specific_volume = [F32(0); lanes]
-    for k in 0..lanes {
-      share = (dbar - at.top_dbar[k]) / (at.bottom_dbar[k] - at.top_dbar[k])
-      celsius = between(at.top_celsius[k], at.bottom_celsius[k], share)
-      salinity = between(at.top_salinity[k], at.bottom_salinity[k], share)
-      volume = seawater.specific_volume(celsius, salinity, dbar)
-      shrinkage = hull.shrinkage_per_c * (hull.reference_temperature_c - celsius)
-        + hull.shrinkage_per_dbar * dbar
-      neutral_oil[k] = F32(mass * volume - hull.volume_cm3 * (1.0 - shrinkage))
-      specific_volume[k] = F32(volume)
-    }
-
-    levels.push(Level { neutral_oil, specific_volume })
+  size = @strip_size
+  for lane, index in group {
+    drift.load(index, edit @samples)
+    strip.fill(
+      float,
+      @samples,
+      edit @oils[lane * size..][..size],
+      edit @volumes[lane * size..][..size],
+    )
   }
 
-  levels
+  for lane in group.size..lanes {
+    @oils.copy_items((lane - 1) * size, lane * size, size)
+    @volumes.copy_items((lane - 1) * size, lane * size, size)
+  }
+
+  interleave(@oils, @volumes, size, edit @blocks)
 }
 
-// For a share from 0 to 1, rounding can't make this negative unless an end is.
-inline fn between(top: F64, bottom: F64, share: F64) -> F64 { top + share * (bottom - top) }
+simd fn interleave(oils: [F32], volumes: [F32], strip_size: Size, edit levels: [Level]) {
+  for first in 0..levels.size by lanes {
+    edit block = levels[first..][..lanes]
+    oil_rows = transposed(oils[first..], strip_size)
+    for i in 0..lanes { block[i].neutral_oil = oil_rows[i] }
+    volume_rows = transposed(volumes[first..], strip_size)
+    for i in 0..lanes { block[i].specific_volume = volume_rows[i] }
+  }
+}
 
-// Shares the profiles among the cores, a group of lanes at a time, and joins the results in order.
-pub fn map_groups<T: Owned>(drift: Drift, f: pure fn([Profile]) -> List<T>) -> List<T> {
-  by_group = parallel.filled_by(
-    drift.size().ceil_div(lanes),
-    index => f(
-      List.filled_by(
-        min(lanes, drift.size() - index * lanes),
-        k => drift.profile(index * lanes + k),
-      )
-    ),
-  )
+// Turns the first 16 levels of each strip into a row for each level.
+inline fn transposed(strips: [F32], strip_size: Size) -> [Row; lanes] {
+  var rows = [[F32(0); lanes]; lanes]
+  for lane in 0..lanes {
+    levels = strips[lane * strip_size..][..lanes]
+    for i in 0..lanes { rows[lane][i] = levels[i] }
+  }
+
+  // Four perfect shuffles of the 256 values swap the two halves of each one's index.
+  for _ in 0..4 {
+    var next = [[F32(0); lanes]; lanes]
+    for j in 0..lanes / 2 {
+      next[2 * j] = zipped(rows[j], rows[j + lanes / 2], 0)
+      next[2 * j + 1] = zipped(rows[j], rows[j + lanes / 2], lanes / 2)
+    }
+
+    for j in 0..lanes { rows[j] = next[j] }
+  }
+
+  rows
+}
+
+inline fn zipped(a: Row, b: Row, first: Size) -> Row {
+  var both = [F32(0); lanes]
+  for k in 0..lanes {
+    both[k] = if k % 2 == 0 { a[first + k / 2] } else { b[first + k / 2] }
+  }
+
+  both
+}
+
+// Shares these profiles among the cores, a group of lanes at a time. `f` gets a group's levels and
+// returns a result for each lane. Returns those of the profiles, in order.
+pub fn map_groups<T: Owned>(
+  float: Design,
+  drift: Drift,
+  indexes: [Size],
+  f: pure fn([Level]) -> List<T>,
+) -> List<T> {
+  batch_size = lanes * (indexes.size / 256).clamp(1, 32)
+  by_batch = parallel.map(indexes.chunks(batch_size).list(), batch => {
+    var table = Table.new(float), results = List<T>()
+    for group in batch.chunks(lanes) {
+      table.fill(float, drift, group)
+      var found = f(table.levels())
+      found.truncate(group.size)
+      results.append(found)
+    }
+
+    results
+  })
 
   var results = List<T>()
-  for part in take by_group { results.append(part) }
+  for part in take by_batch { results.append(part) }
   results
 }

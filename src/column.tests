@@ -1,4 +1,7 @@
-import ./fixtures { example_drift, example_float, water }
+import random
+import ./fixtures { any_drift, any_float, example_drift, example_float, tabulate, water }
+import ./plain_column
+import ./seawater
 
 fn volume_at(celsius: F64, salinity: F64, dbar: F64) -> F32 {
   F32(seawater.specific_volume(celsius, salinity, dbar))
@@ -38,4 +41,35 @@ test "samples that are as close as numbers can be don't spoil a level" {
   float.mission.target_dbar = 1
   thin = water("thin", [(-5e-324, 0.0, 42.0), (0.0, 40.0, 0.0), (1.0, 4.0, 35.0)])
   expect tabulate(float, [thin])[0].specific_volume[0] == volume_at(40.0, 0.0, 0.0)
+}
+
+test "the example's table is the plain one" {
+  expect tabulate(example_float(), example_drift())
+    == plain_column.tabulate(example_float(), example_drift())
+}
+
+test "every level is the plain one, to the last bit" (seed: u64) {
+  var rng = random.new(seed)
+  float = any_float(edit rng, 300)
+  var group = any_drift(edit rng, 2, float.mission.target_dbar)
+  for _ in 0..rng.below(lanes - 1) {
+    group.push(fixtures.any_smooth_profile(edit rng, "smooth", float.mission.target_dbar))
+  }
+
+  expect tabulate(float, group) == plain_column.tabulate(float, group)
+}
+
+test "a table is the plain one for any float at all" (drawn: Design, seed: u64) {
+  var rng = random.new(seed), float = copy drawn
+  float.mission.target_dbar = 1 + float.mission.target_dbar % 200
+  group = [fixtures.any_smooth_profile(edit rng, "smooth", float.mission.target_dbar)]
+  expect tabulate(float, group) == plain_column.tabulate(float, group)
+}
+
+test "one sample is enough for a shallow dive, and so are a great many" {
+  var float = example_float()
+  float.mission.target_dbar = 7
+  fine = List.filled_by(800, i => (F64(i - 99) / 100.0, F64(i % 7), F64(i % 40)))
+  group = [water("one", [(7.0, 4.0, 35.0)]), water("fine", fine)]
+  expect tabulate(float, group) == plain_column.tabulate(float, group)
 }

@@ -1,5 +1,5 @@
 import random
-import ./fixtures { any_drift, any_float, example_drift, example_float, grams, water }
+import ./fixtures { any_drift, any_float, example_drift, example_float, grams, tabulate, water }
 import ./plain
 import ./profiles { Profile }
 
@@ -18,7 +18,7 @@ fn uniform_water() -> Profile {
 
 // Flies a lane, and compares it with the plain version on the way.
 fn fly_one(float: Design, profile: Profile, ballast: Grams) -> Dive {
-  dive = fly(float, column.tabulate(float, [profile]), [ballast; lanes])[0]
+  dive = fly(float, tabulate(float, [profile]), [ballast; lanes])[0]
   expect_plain(dive, float, profile, ballast)
   dive
 }
@@ -116,7 +116,7 @@ test "every lane matches the plain version" (seed: u64) {
   var rng = random.new(seed)
   float = any_float(edit rng, 120)
   drift = any_drift(edit rng, lanes, float.mission.target_dbar)
-  levels = column.tabulate(float, drift)
+  levels = tabulate(float, drift)
   ballasts = any_ballasts(edit rng, float, levels)
   for k, dive in fly(float, levels, ballasts) { expect_plain(dive, float, drift[k], ballasts[k]) }
 }
@@ -141,9 +141,9 @@ test "a lane isn't affected by the others" (seed: u64) {
   var rng = random.new(seed)
   float = any_float(edit rng, 120)
   drift = any_drift(edit rng, lanes, float.mission.target_dbar)
-  levels = column.tabulate(float, drift)
+  levels = tabulate(float, drift)
   ballasts = any_ballasts(edit rng, float, levels)
   k = rng.below(lanes)
-  alone = fly(float, column.tabulate(float, [drift[k]]), [ballasts[k]; lanes])[0]
+  alone = fly(float, tabulate(float, [drift[k]]), [ballasts[k]; lanes])[0]
   expect fly(float, levels, ballasts)[k] == alone
 }

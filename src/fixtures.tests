@@ -1,5 +1,6 @@
 // Floats and water for the tests of several modules.
 import random
+import ./column { Level, Table }
 import ./design { Design, Grams }
 import ./profiles { Profile, Sample }
 
@@ -16,6 +17,12 @@ pub fn water(name: Str, samples: [(F64, F64, F64)]) -> Profile {
     name,
     samples: samples.map(((dbar, celsius, salinity)) => Sample { dbar, celsius, salinity }),
   }
+}
+
+pub fn tabulate(float: Design, group: [Profile]) -> List<Level> {
+  var table = Table.new(float)
+  table.fill(float, :loose(group), List.filled_by(group.size, i => i))
+  table.levels()
 }
 
 fn uniform(edit rng: random.Rng, low: F64, high: F64) -> F64 { low + (high - low) * rng.float() }
@@ -70,4 +77,22 @@ pub fn any_drift(edit rng: random.Rng, count: Size, target: design.Dbar) -> List
   var drift = List<Profile>()
   for i in 0..count { drift.push(any_profile(edit rng, "p{i}", target)) }
   drift
+}
+
+// Water that changes slowly, as the real sea does, in a mix of long, short and tiny segments.
+pub fn any_smooth_profile(edit rng: random.Rng, name: Str, target: design.Dbar) -> Profile {
+  var dbar = uniform(edit rng, -5.0, 10.0).round(), samples = List<(F64, F64, F64)>()
+  var celsius = uniform(edit rng, -3.0, 40.0)
+  var salinity = uniform(edit rng, -2.0, 44.0).clamp(0.0, 42.0)
+  (longest, roughness) =
+    (F64(target) * uniform(edit rng, 0.01, 0.4), 10.0.pow(uniform(edit rng, -2.5, 0.7)))
+  loop {
+    samples.push((dbar, celsius, salinity))
+    if dbar >= F64(target) and rng.chance(0.7) or dbar == 12_000.0 { return water(name, samples) }
+    gap = rng.choice([1e-9, 0.3, 2.0, longest, longest]) else panic("there are choices")
+    dbar =
+      min(dbar + gap * if rng.chance(0.3) { 1.0 } else { uniform(edit rng, 0.5, 1.5) }, 12_000.0)
+    celsius = (celsius + roughness * uniform(edit rng, -1.0, 0.7)).clamp(-3.0, 40.0)
+    salinity = (salinity + roughness * uniform(edit rng, -0.2, 0.2)).clamp(0.0, 42.0)
+  }
 }

@@ -41,10 +41,12 @@ pub fn recommend(float: Design, drift: Drift) -> Plan {
   load = kit.choose(float.weights, lightest.grams, heaviest.grams)
 
   // The search may never have tried this very ballast, so it's flown before it's recommended.
-  dives = column.map_groups(drift, group => {
-    flown = dive.fly(float, column.tabulate(float, group), [load.grams; lanes])
-    copy flown[..group.size]
-  })
+  dives = column.map_groups(
+    float,
+    drift,
+    List.filled_by(drift.size(), i => i),
+    levels => dive.fly(float, levels, [load.grams; lanes]),
+  )
 
   if dives.size != drift.size() or not dives.all(flown => flown.surfaces) {
     panic("a ballast that's lighter than one that surfaced got stuck")

@@ -2,11 +2,10 @@
 //
 // More ballast never makes a dive shallower, and never frees a float that was stuck. So each lane
 // can close in on the two edges of its own profile's range.
-import ./column { lanes }
+import ./column { Level, lanes }
 import ./design { Design, Grams }
 import ./dive
 import ./drift { Drift }
-import ./profiles { Profile }
 
 // Within the ranges of a Design, this much ballast sinks any float for good, and taking this much
 // away leaves any float on the surface.
@@ -47,8 +46,7 @@ fn Bracket.narrow(edit self, tried: Grams, is_past_edge: Bool) {
   if is_past_edge { @heavy = tried } else { @light = tried }
 }
 
-fn search_group(float: Design, group: [Profile]) -> List<Window> {
-  levels = column.tabulate(float, group)
+fn search_group(float: Design, levels: [Level]) -> List<Window> {
   (lightest, heaviest) = dive.estimate_edges(float, levels)
   var reaching = lightest.map(guess => Bracket.around(guess))
   var sticking = heaviest.map(guess => Bracket.around(guess))
@@ -68,13 +66,15 @@ fn search_group(float: Design, group: [Profile]) -> List<Window> {
     }
   }
 
-  List.filled_by(group.size, k => Window {
-    lightest: reaching[k].heavy,
-    heaviest: sticking[k].light,
-  })
+  List.filled_by(lanes, k => Window { lightest: reaching[k].heavy, heaviest: sticking[k].light })
 }
 
 // Returns a window for each profile.
 pub fn search(float: Design, drift: Drift) -> List<Window> {
-  column.map_groups(drift, group => search_group(float, group))
+  column.map_groups(
+    float,
+    drift,
+    List.filled_by(drift.size(), i => i),
+    levels => search_group(float, levels),
+  )
 }

@@ -1,9 +1,10 @@
 import random
-import ./fixtures { any_drift, any_float, example_drift, example_float, water }
+import ./fixtures { any_drift, any_float, example_drift, example_float, tabulate, water }
 import ./plain
+import ./profiles
 
 // The plain version changes its answer within a tolerance of each edge.
-fn expect_edges(float: Design, drift: [Profile]) {
+fn expect_edges(float: Design, drift: [profiles.Profile]) {
   windows = search(float, :loose(drift))
   expect windows.size == drift.size
 
@@ -41,7 +42,7 @@ test "the lanes change their answers at the edges, and nowhere else" (drawn: Des
     ballast = edge + Grams.units(rng.between(-2, 2) * Int(10).pow(k / 4))
   }
 
-  for k, flown in dive.fly(float, column.tabulate(float, drift), ballasts) {
+  for k, flown in dive.fly(float, tabulate(float, drift), ballasts) {
     expect (flown.deepest_dbar == float.mission.target_dbar) == (ballasts[k] >= window.lightest)
     expect flown.surfaces == (ballasts[k] <= window.heaviest)
     expect flown.cycle_j.is_finite() and flown.cycle_j >= 0.0
@@ -87,7 +88,7 @@ test "a bracket closes on its edge from any guess, and quickly from a good one" 
 
 test "the example's edges are estimated to a hundredth of a gram" {
   (float, drift) = (example_float(), example_drift())
-  (lightest, heaviest) = dive.estimate_edges(float, column.tabulate(float, drift))
+  (lightest, heaviest) = dive.estimate_edges(float, tabulate(float, drift))
   for k, window in search(float, :loose(drift)) {
     expect F64(lightest[k]).is_near(F64(window.lightest), 0.011)
     expect F64(heaviest[k]).is_near(F64(window.heaviest), 0.011)
