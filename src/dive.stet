@@ -34,7 +34,7 @@ data Loads {
 }
 
 // What all the lanes share.
-data Controls {
+pub data Controls {
   bladder: Bladder,
   cruise_oil: F32,  // the excess that gives the mission's speed
   stall_oil: F32,
@@ -45,7 +45,7 @@ data Controls {
 // The excess of oil that drag balances at 1 cm/s.
 fn drag_oil(float: Design) -> F64 { 0.5 * float.hull.drag_area_cm2 / gravity }
 
-fn controls_of(float: Design) -> Controls {
+pub fn controls_of(float: Design) -> Controls {
   speed = float.mission.speed_m_per_s * 100.0
   Controls {
     bladder: float.bladder,
@@ -243,19 +243,22 @@ pub simd fn estimate_edges(float: Design, levels: [Level]) -> (Row, Row) {
   var lightest = [-F32.infinity(); lanes], heaviest = [F32.infinity(); lanes]
   for level in levels {
     for k in 0..lanes {
-      volume = level.specific_volume[k]
-      reserve_oil = controls.reserve_g * volume
-      spare = if reserve_oil > controls.stall_oil { reserve_oil } else { controls.stall_oil }
-      to_sink = controls.bladder.min_cm3 + controls.stall_oil - level.neutral_oil[k]
-      to_rise = controls.bladder.max_cm3 - spare - level.neutral_oil[k]
-      least = ballast_for(to_sink, volume, controls)
-      most = ballast_for(to_rise, volume, controls)
+      (least, most) = edges_at(controls, level.neutral_oil[k], level.specific_volume[k])
       lightest[k] = if least > lightest[k] { least } else { lightest[k] }
       heaviest[k] = if most < heaviest[k] { most } else { heaviest[k] }
     }
   }
 
   (lightest, heaviest)
+}
+
+// About the least ballast that sinks through a level, and the most that rises through it.
+pub inline fn edges_at(controls: Controls, neutral_oil: F32, volume: F32) -> (F32, F32) {
+  reserve_oil = controls.reserve_g * volume
+  spare = if reserve_oil > controls.stall_oil { reserve_oil } else { controls.stall_oil }
+  to_sink = controls.bladder.min_cm3 + controls.stall_oil - neutral_oil
+  to_rise = controls.bladder.max_cm3 - spare - neutral_oil
+  (ballast_for(to_sink, volume, controls), ballast_for(to_rise, volume, controls))
 }
 
 // The ballast that adds this much to the neutral oil.

@@ -19,9 +19,11 @@ pub fn water(name: Str, samples: [(F64, F64, F64)]) -> Profile {
   }
 }
 
+pub fn indexes_of(drift: [Profile]) -> List<Size> { List.filled_by(drift.size, i => i) }
+
 pub fn tabulate(float: Design, group: [Profile]) -> List<Level> {
   var table = Table.new(float)
-  table.fill(float, :loose(group), List.filled_by(group.size, i => i))
+  table.fill(float, :loose(group), indexes_of(group))
   table.levels()
 }
 

@@ -75,7 +75,7 @@ fn read_drift(file: cli.FileOrDash, float: Design) -> Drift {
 fn run(options: Options) -> (Status, Text) {
   float = read_design(options.float)
   drift = read_drift(options.profiles, float)
-  chosen = plan.recommend(float, drift) catch excess {
+  chosen = plan.recommend(float, drift, with_windows: options.dives) catch excess {
     return (:too_heavy, report.too_heavy(drift, excess))
   }
 

@@ -4,24 +4,21 @@ import ./design { Design, Grams }
 import ./dive { Dive }
 import ./kit { Load }
 import ./drift { Drift }
+import ./limits { Limit, Limits }
 import ./window { Window }
-
-// A limit on the ballast, and the index of the first profile that sets it.
-pub data Limit { grams: Grams, profile: Size }
 
 pub data Plan {
   lightest: Limit,  // that reaches the target in every profile
   heaviest: Limit,  // that surfaces in every profile
   load: Load,
-  // One for each profile.
-  windows: List<Window>,
-  dives: List<Dive>,
+  dives: List<Dive>,      // one for each profile
+  windows: List<Window>,  // likewise, if they were asked for
 }
 
 // The float would be lost in this profile even with no ballast, unless it shed these grams.
 pub data TooHeavy { grams: Grams, profile: Size }
 
-pub fn recommend(float: Design, drift: Drift) -> Plan {
+pub fn recommend(float: Design, drift: Drift, with_windows: Bool = false) -> Plan {
   require drift.size() > 0
 
   claim if succeeds { result.load.is_made_of(float.weights) }
@@ -29,24 +26,18 @@ pub fn recommend(float: Design, drift: Drift) -> Plan {
     result.dives.size == drift.size() and result.dives.all(flown => flown.surfaces)
   }
 
-  windows = window.search(float, drift)
-  hardest_to_sink = windows.find_max_by(each => each.lightest) else panic("there's a profile")
-  hardest_to_lift = windows.find_min_by(each => each.heaviest) else panic("there's a profile")
-  lightest = Limit { grams: windows[hardest_to_sink].lightest, profile: hardest_to_sink }
-  heaviest = Limit { grams: windows[hardest_to_lift].heaviest, profile: hardest_to_lift }
+  Limits { lightest, heaviest } = limits.find(float, drift)
   if heaviest.grams < 0 {
-    fail TooHeavy { grams: -heaviest.grams, profile: hardest_to_lift }
+    fail TooHeavy { grams: -heaviest.grams, profile: heaviest.profile }
   }
 
   load = kit.choose(float.weights, lightest.grams, heaviest.grams)
 
   // The search may never have tried this very ballast, so it's flown before it's recommended.
-  dives = column.map_groups(
-    float,
-    drift,
-    List.filled_by(drift.size(), i => i),
-    levels => dive.fly(float, levels, [load.grams; lanes]),
-  )
+  indexes: List<Size> = List.filled_by(drift.size(), i => i)
+  dives =
+    column.map_groups(float, drift, indexes, levels => dive.fly(float, levels, [load.grams; lanes]))
+  windows: List<Window> = if with_windows { window.search(float, drift, indexes) } else { [] }
 
   if dives.size != drift.size() or not dives.all(flown => flown.surfaces) {
     panic("a ballast that's lighter than one that surfaced got stuck")

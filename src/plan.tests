@@ -55,7 +55,7 @@ test "no other choice of weights does better" (seed: u64) {
   (large, small) = (any_weight(edit rng, float, 0.012), any_weight(edit rng, float, 0.003))
   float.weights = [large, small]
 
-  plan = recommend(float, :loose(drift)) catch too_heavy {
+  plan = recommend(float, :loose(drift), with_windows: true) catch too_heavy {
     expect not plain.fly(float, drift[too_heavy.profile], plain.tolerance(float, 0)).surfaces
     return
   }

@@ -32,6 +32,24 @@ pub fn Samples.load(edit self, profile: Profile) {
   }
 }
 
+// Ends the profile at this pressure, which has to be no deeper than its last sample.
+pub fn Samples.cut_at(edit self, dbar: F64) {
+  var last = @count - 1
+  while last > 0 and @dbar[last - 1] >= dbar { last -= 1 }
+
+  above = max(last - 1, 0)
+  share = if last == 0 { 0.0 } else { (dbar - @dbar[above]) / (@dbar[last] - @dbar[above]) }
+  celsius = between(@celsius[above], @celsius[last], share)
+  salinity = between(@salinity[above], @salinity[last], share)
+  @count = last + 1
+  @dbar[last..][..1 + padding].fill(dbar)
+  @celsius[last..][..1 + padding].fill(celsius)
+  @salinity[last..][..1 + padding].fill(salinity)
+}
+
+// For a share from 0 to 1, rounding can't make this negative unless an end is.
+pub inline fn between(top: F64, bottom: F64, share: F64) -> F64 { top + share * (bottom - top) }
+
 pub fn Samples.list(self) -> List<Sample> {
   List.filled_by(@count, i => Sample {
     dbar: @dbar[i],

@@ -8,3 +8,13 @@ test "a short profile leaves nothing of a longer one in its padding" {
     expect samples.dbar[samples.count..][..padding].all(dbar => dbar == 2000.0)
   }
 }
+
+test "a profile is cut between two samples, at one or above the first" {
+  profile = fixtures.water("cut", [(4.0, 20.0, 30.0), (20.0, 4.0, 34.0), (30.0, 2.0, 35.0)])
+  (dbar, count, celsius) = each((2.0, 1, 20.0), (8.0, 2, 16.0), (20.0, 2, 4.0), (30.0, 3, 2.0))
+  var samples = Samples {}
+  samples.load(profile)
+  samples.cut_at(dbar)
+  expect samples.count == count and samples.dbar[count - 1] == dbar
+  expect samples.celsius[count - 1..][..1 + padding].all(value => value == celsius)
+}

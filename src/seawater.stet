@@ -8,12 +8,12 @@ pub const max_dbar = 10_000
 
 // Returns the volume of a gram of water, in cm³. It has no branches, so a loop that calls it can be
 // vectorized. If `is_fused`, it takes half the instructions, and its last few bits differ.
-pub inline fn specific_volume(
-  celsius: F64,
-  salinity: F64,
-  dbar: F64,
+pub inline fn specific_volume<T: Float>(
+  celsius: T,
+  salinity: T,
+  dbar: T,
   is_fused: Bool = false,
-) -> F64 {
+) -> T {
   // The equation uses the 1968 temperature scale, and instruments the 1990.
   t = Variable { value: celsius * 1.00024, is_fused }
   s = Variable { value: salinity, is_fused }
@@ -51,18 +51,18 @@ pub inline fn specific_volume(
 }
 
 // What a polynomial is in. Its methods take the coefficients, from the constant one up.
-data Variable { value: F64, is_fused: Bool }
+data Variable<T> { value: T, is_fused: Bool }
 
-inline fn Variable.linear(self, a: F64, b: F64) -> F64 {
+inline fn Variable.linear<T: Float>(self, a: T, b: T) -> T {
   if @is_fused { @value.mul_add(b, a) } else { a + @value * b }
 }
 
-inline fn Variable.quadratic(self, a: F64, b: F64, c: F64) -> F64 { @linear(a, @linear(b, c)) }
+inline fn Variable.quadratic<T: Float>(self, a: T, b: T, c: T) -> T { @linear(a, @linear(b, c)) }
 
-inline fn Variable.cubic(self, a: F64, b: F64, c: F64, d: F64) -> F64 {
+inline fn Variable.cubic<T: Float>(self, a: T, b: T, c: T, d: T) -> T {
   @linear(a, @quadratic(b, c, d))
 }
 
-inline fn Variable.quartic(self, a: F64, b: F64, c: F64, d: F64, e: F64) -> F64 {
+inline fn Variable.quartic<T: Float>(self, a: T, b: T, c: T, d: T, e: T) -> T {
   @linear(a, @cubic(b, c, d, e))
 }

@@ -6,7 +6,7 @@ import hint
 import masks
 import ./curve { Curves, Hull, batch }
 import ./design { Design }
-import ./samples { Samples, block }
+import ./samples { Samples, between, block }
 import ./seawater
 
 // Where a batch of segments spans fewer decibars than this, fitting curves costs more than it
@@ -169,6 +169,3 @@ inline fn ends_of(
 
   (tops, ends)
 }
-
-// For a share from 0 to 1, rounding can't make this negative unless an end is.
-inline fn between(top: F64, bottom: F64, share: F64) -> F64 { top + share * (bottom - top) }

@@ -46,7 +46,8 @@ fn Bracket.narrow(edit self, tried: Grams, is_past_edge: Bool) {
   if is_past_edge { @heavy = tried } else { @light = tried }
 }
 
-fn search_group(float: Design, levels: [Level]) -> List<Window> {
+// Returns a window for each lane.
+pub fn search_group(float: Design, levels: [Level]) -> List<Window> {
   (lightest, heaviest) = dive.estimate_edges(float, levels)
   var reaching = lightest.map(guess => Bracket.around(guess))
   var sticking = heaviest.map(guess => Bracket.around(guess))
@@ -69,12 +70,7 @@ fn search_group(float: Design, levels: [Level]) -> List<Window> {
   List.filled_by(lanes, k => Window { lightest: reaching[k].heavy, heaviest: sticking[k].light })
 }
 
-// Returns a window for each profile.
-pub fn search(float: Design, drift: Drift) -> List<Window> {
-  column.map_groups(
-    float,
-    drift,
-    List.filled_by(drift.size(), i => i),
-    levels => search_group(float, levels),
-  )
+// Returns a window for each of the profiles that have these indexes.
+pub fn search(float: Design, drift: Drift, indexes: [Size]) -> List<Window> {
+  column.map_groups(float, drift, indexes, levels => search_group(float, levels))
 }

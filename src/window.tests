@@ -1,11 +1,13 @@
 import random
-import ./fixtures { any_drift, any_float, example_drift, example_float, tabulate, water }
+import ./fixtures {
+  any_drift, any_float, example_drift, example_float, indexes_of, tabulate, water,
+}
 import ./plain
 import ./profiles
 
 // The plain version changes its answer within a tolerance of each edge.
 fn expect_edges(float: Design, drift: [profiles.Profile]) {
-  windows = search(float, :loose(drift))
+  windows = search(float, :loose(drift), indexes_of(drift))
   expect windows.size == drift.size
 
   target = float.mission.target_dbar
@@ -34,7 +36,7 @@ test "the lanes change their answers at the edges, and nowhere else" (drawn: Des
   var rng = random.new(seed), float = copy drawn
   float.mission.target_dbar = 1 + float.mission.target_dbar % 30
   drift = any_drift(edit rng, 1, float.mission.target_dbar)
-  window = search(float, :loose(drift))[0]
+  window = search(float, :loose(drift), indexes_of(drift))[0]
 
   var ballasts = [window.lightest; lanes]
   for k, edit ballast in ballasts {
@@ -60,7 +62,8 @@ test "the search starts wide enough for the most extreme floats" {
   float.weight_density_g_per_cm3 = 2.0
   float.mission.target_dbar = 2
   salinity = each(0.0, 42.0)
-  window = search(float, :loose([water("hot", [(0.0, 40.0, salinity), (2.0, 40.0, salinity)])]))[0]
+  window =
+    search(float, :loose([water("hot", [(0.0, 40.0, salinity), (2.0, 40.0, salinity)])]), [0])[0]
   expect window.lightest.abs() < 5_000_000 and window.heaviest.abs() < 5_000_000
 }
 
@@ -89,7 +92,7 @@ test "a bracket closes on its edge from any guess, and quickly from a good one" 
 test "the example's edges are estimated to a hundredth of a gram" {
   (float, drift) = (example_float(), example_drift())
   (lightest, heaviest) = dive.estimate_edges(float, tabulate(float, drift))
-  for k, window in search(float, :loose(drift)) {
+  for k, window in search(float, :loose(drift), indexes_of(drift)) {
     expect F64(lightest[k]).is_near(F64(window.lightest), 0.011)
     expect F64(heaviest[k]).is_near(F64(window.heaviest), 0.011)
   }

@@ -1,0 +1,166 @@
+// Finds the profiles that set the two limits on the ballast.
+//
+// A profile's exact window takes a table of its water. But its samples alone give a range of
+// ballast that certainly works in it, so most profiles can be ruled out by that.
+import ./design { Design, Grams }
+import ./dive
+import ./drift { Drift }
+import ./curve { Hull }
+import ./samples { Samples, block }
+import ./seawater
+import ./window
+
+// A limit on the ballast, and the index of the first profile that sets it.
+pub data Limit { grams: Grams, profile: Size }
+
+pub data Limits {
+  lightest: Limit,  // that reaches the target in every profile
+  heaviest: Limit,  // that surfaces in every profile
+}
+
+// Any ballast from `lightest` up reaches the target, and any up to `heaviest` surfaces.
+data SureRange { lightest: F32, heaviest: F32 }
+
+const batch_size = 512
+
+pub fn find(float: Design, drift: Drift) -> Limits {
+  require drift.size() > 0
+
+  var ranges = List.filled(drift.size(), SureRange { lightest: 0.0, heaviest: 0.0 })
+  ranges.parallel_chunks(batch_size, (first, edit batch) => {
+    var samples = Samples {}
+    for i, edit range in batch {
+      drift.load(first + i, edit samples)
+      samples.cut_at(F64(float.mission.target_dbar))
+      range = sure_range(float, samples)
+    }
+  })
+
+  hardest_to_sink = ranges.find_max_by(range => range.lightest) else panic("there's a profile")
+  hardest_to_lift = ranges.find_min_by(range => range.heaviest) else panic("there's a profile")
+  likely = among(float, drift, [hardest_to_sink, hardest_to_lift])
+
+  // A window's edges are whole hundredths of a gram, so they may be that far inside a sure range.
+  (low, high) = (F64(likely.lightest.grams - 0.01), F64(likely.heaviest.grams + 0.01))
+  var contenders = List<Size>()
+  for index, range in ranges {
+    if F64(range.lightest) >= low or F64(range.heaviest) <= high { contenders.push(index) }
+  }
+
+  among(float, drift, contenders)
+}
+
+fn among(float: Design, drift: Drift, indexes: [Size]) -> Limits {
+  windows = window.search(float, drift, indexes)
+  hardest_to_sink = windows.find_max_by(each => each.lightest) else panic("there's a profile")
+  hardest_to_lift = windows.find_min_by(each => each.heaviest) else panic("there's a profile")
+  Limits {
+    lightest: Limit { grams: windows[hardest_to_sink].lightest, profile: indexes[hardest_to_sink] },
+    heaviest: Limit { grams: windows[hardest_to_lift].heaviest, profile: indexes[hardest_to_lift] },
+  }
+}
+
+type Block = [F32; block]
+
+// If the specific volume went in a straight line from one sample to the next, the ballasts that
+// just sink and just rise would be at their worst at a sample. This allows for how far it can bend.
+simd fn sure_range(float: Design, samples: Samples) -> SureRange {
+  (controls, hull, mass) = (dive.controls_of(float), Hull.of(float), F32(float.mass_g))
+  (at_zero, per_c, per_dbar) = (F32(hull.at_zero), F32(hull.per_c), F32(hull.per_dbar))
+  other_terms = 2.0 * at_zero + controls.bladder.max_cm3 + controls.stall_oil + mass
+  grams_per_cm3 = 1.0 / (least_volume - controls.weight_cm3_per_gram)
+
+  var lightest = [-F32.infinity(); block], heaviest = [F32.infinity(); block]
+  var last_dbar = [F32(0); block], last_change = [F32(0); block]
+  var last_celsius = [F32(samples.celsius[0]); block]
+  var last_salinity = [F32(samples.salinity[0]); block]
+  for first in 0..=samples.count by block {
+    // The surface comes before the first sample, so each lane has the sample before its own.
+    (next_dbar, next_celsius, next_salinity) = (
+      block_at(samples.dbar, first),
+      block_at(samples.celsius, first),
+      block_at(samples.salinity, first),
+    )
+    (dbar, celsius, salinity) = (
+      delayed(last_dbar, next_dbar),
+      delayed(last_celsius, next_celsius),
+      delayed(last_salinity, next_salinity),
+    )
+    var change = [F32(0); block]
+    for k in 0..block {
+      change[k] = change_of(
+        next_dbar[k] - dbar[k],
+        next_celsius[k] - celsius[k],
+        next_salinity[k] - salinity[k],
+      )
+    }
+
+    change_above = delayed(last_change, change)
+    for k in 0..block {
+      volume = seawater.specific_volume(celsius[k], salinity[k], dbar[k], true)
+      neutral = mass.mul_add(volume, -per_c.mul_add(celsius[k], per_dbar.mul_add(dbar[k], at_zero)))
+      (least, most) = dive.edges_at(controls, neutral, volume)
+
+      larger = if change[k] > change_above[k] { change[k] } else { change_above[k] }
+      volume_error = larger.mul_add(larger, volume_rounding)
+      weight = mass + controls.reserve_g + least.abs() + most.abs()
+      margin = weight.mul_add(volume_error, other_terms * oil_rounding) * grams_per_cm3
+      lightest[k] = if least + margin > lightest[k] { least + margin } else { lightest[k] }
+      heaviest[k] = if most - margin < heaviest[k] { most - margin } else { heaviest[k] }
+    }
+
+    for k in 0..block {
+      (last_dbar[k], last_change[k]) = (next_dbar[k], change[k])
+      (last_celsius[k], last_salinity[k]) = (next_celsius[k], next_salinity[k])
+    }
+  }
+
+  SureRange { lightest: extreme(lightest, 1.0), heaviest: extreme(heaviest, -1.0) }
+}
+
+// No water has fewer cm³ to the gram.
+const least_volume: F32 = 0.9
+
+// What F32s lose of the specific volume, with the sharper bend that it has in nearly fresh water.
+const volume_rounding: F32 = 8e-7
+
+// What they lose of the other terms of a level's oil, here and in a dive, as a share of those.
+const oil_rounding: F32 = 2e-7
+
+// The square of this bounds how far the specific volume is from a straight line along a segment.
+// It's a quarter of a bound on the equation's second Taylor term, anywhere in its range.
+inline fn change_of(dbar: F32, celsius: F32, salinity: F32) -> F32 {
+  celsius.abs().mul_add(1.65e-3, salinity.abs().mul_add(1e-3, dbar.abs() * 5e-6))
+}
+
+inline fn block_at(column: [F64], first: Size) -> Block {
+  values = column[first..][..block]
+  var row = [F32(0); block]
+  for k in 0..block { row[k] = F32(values[k]) }
+  row
+}
+
+// The last value of one block, and then all but the last of the next.
+inline fn delayed(last: Block, next: Block) -> Block {
+  var row = [F32(0); block]
+  for k in 0..block {
+    row[k] = if k == 0 { last[block - 1] } else { next[k - 1] }
+  }
+
+  row
+}
+
+// The greatest of the values if `sign` is 1, and the least if it's -1.
+inline fn extreme(values: Block, sign: F32) -> F32 {
+  var best = [F32(0); block]
+  for k in 0..block { best[k] = values[k] * sign }
+  for distance in [8, 4, 2, 1] {
+    var other = [F32(0); block]
+    for k in 0..block { other[k] = best[k ^ distance] }
+    for k in 0..block {
+      best[k] = if other[k] > best[k] { other[k] } else { best[k] }
+    }
+  }
+
+  best[0] * sign
+}
