@@ -6,6 +6,7 @@
 //
 // Forces are measured in cm³ of oil away from neutral. Drag and buoyancy both scale with the
 // water's density, so a given excess of oil means the same speed at any depth.
+import masks
 import ./column { Level, Row, lanes }
 import ./design { Bladder, Design, Grams }
 
@@ -56,10 +57,20 @@ pub fn controls_of(float: Design) -> Controls {
   }
 }
 
+fn Loads.of(controls: Controls, ballasts: [Grams; lanes]) -> Loads {
+  var loads = Loads { grams: [0.0; lanes], cm3_per_gram: [0.0; lanes] }
+  for k, ballast in ballasts {
+    loads.grams[k] = F32(ballast)
+    if ballast > 0 { loads.cm3_per_gram[k] = controls.weight_cm3_per_gram }
+  }
+
+  loads
+}
+
 data Descent {
   levels_passed: [u32; lanes],
   oil: Row,
-  pace: Row,  // the sum of `pace` over those levels
+  pace: Row,  // the sum over those levels
 }
 
 data Ascent {
@@ -77,10 +88,27 @@ inline fn neutral_oil(level: Level, loads: Loads, k: Size) -> F32 {
   level.neutral_oil[k] + loads.grams[k] * (level.specific_volume[k] - loads.cm3_per_gram[k])
 }
 
-// The time to cross a level, up to a factor that's the same for all of them.
-inline fn pace(specific_volume: F32, excess_oil: F32, stall_oil: F32) -> F32 {
-  // Only a stopped lane's excess is really below `stall_oil`, and its pace isn't used.
-  specific_volume / (if excess_oil > stall_oil { excess_oil } else { stall_oil }).sqrt()
+inline fn can_sink(controls: Controls, neutral: F32) -> Bool {
+  neutral - controls.bladder.min_cm3 >= controls.stall_oil
+}
+
+inline fn can_rise(controls: Controls, neutral: F32, specific_volume: F32) -> Bool {
+  spare = controls.bladder.max_cm3 - neutral
+  (spare >= controls.stall_oil) & (spare >= controls.reserve_g * specific_volume)
+}
+
+// Each lane's speed, up to a factor that's the same for all of them. The time to cross a level, up
+// to another, is its specific volume over this, which is called its pace.
+data Speeds { excess_oil: Row = [-1.0; lanes], roots: Row = [1.0; lanes] }
+
+// At most levels every lane is holding the mission's speed, so the slow square root is skipped.
+inline fn Speeds.set(edit self, excess_oil: Row, stall_oil: F32) {
+  if masks.bitmask_x16(k => excess_oil[k] == @excess_oil[k]) == 0xffff { return }
+
+  for k in 0..lanes {
+    @excess_oil[k] = excess_oil[k]
+    @roots[k] = (if excess_oil[k] > stall_oil { excess_oil[k] } else { stall_oil }).sqrt()
+  }
 }
 
 spec fn holds(bladder: Bladder, oil: F32) -> Bool { bladder.min_cm3 <= oil <= bladder.max_cm3 }
@@ -108,22 +136,23 @@ simd fn descend(controls: Controls, levels: [Level], loads: Loads) -> Descent {
 
   bladder = controls.bladder
   var oil: Row = [bladder.max_cm3; lanes], total_pace = [F32(0); lanes]
-  var is_sinking = [u32(1); lanes], levels_passed = [u32(0); lanes]
+  var is_sinking = [u32(1); lanes], levels_passed = [u32(0); lanes], speeds = Speeds {}
   for level in levels {
     invariant every k in 0..lanes { holds(bladder, oil[k]) }
 
     // A lane that has stopped has already emptied its bladder, so its oil needs no mask.
+    var excess_oil = [F32(0); lanes]
     for k in 0..lanes {
       neutral = neutral_oil(level, loads, k)
       oil[k] = drained(oil[k], neutral - controls.cruise_oil, bladder)
-      is_sinking[k] = if neutral - bladder.min_cm3 >= controls.stall_oil {
-        is_sinking[k]
-      } else {
-        0
-      }
+      is_sinking[k] = if can_sink(controls, neutral) { is_sinking[k] } else { 0 }
+      excess_oil[k] = if is_sinking[k] != 0 { neutral - oil[k] } else { 0.0 }
+    }
 
-      step = pace(level.specific_volume[k], neutral - oil[k], controls.stall_oil)
-      total_pace[k] += if is_sinking[k] != 0 { step } else { 0.0 }
+    speeds.set(excess_oil, controls.stall_oil)
+    for k in 0..lanes {
+      pace = level.specific_volume[k] / speeds.roots[k]
+      total_pace[k] = if is_sinking[k] != 0 { total_pace[k] + pace } else { total_pace[k] }
       levels_passed[k] = levels_passed[k] +% is_sinking[k]
     }
   }
@@ -143,11 +172,12 @@ simd fn ascend(
 
   bladder = controls.bladder
   var oil = parked_oil, total_pace = [F32(0); lanes], oil_dbar = [F32(0); lanes]
-  var is_stuck = [u32(0); lanes]
+  var is_stuck = [u32(0); lanes], speeds = Speeds {}
   for index, level in reverse levels {
     invariant every k in 0..lanes { holds(bladder, oil[k]) }
 
     dbar = u32(index)
+    var excess_oil = [F32(0); lanes], is_moving = [u32(0); lanes]
     for k in 0..lanes {
       is_rising = (dbar <= deepest[k]) & (is_stuck[k] == 0)
       neutral = neutral_oil(level, loads, k)
@@ -160,12 +190,16 @@ simd fn ascend(
       oil_dbar[k] += (after - oil[k]) * F32(dbar)
       oil[k] = after
 
-      spare = bladder.max_cm3 - neutral
-      can_rise =
-        (spare >= controls.stall_oil) & (spare >= controls.reserve_g * level.specific_volume[k])
-      is_stuck[k] = if is_rising & (not can_rise) { 1 } else { is_stuck[k] }
-      step = pace(level.specific_volume[k], after - neutral, controls.stall_oil)
-      total_pace[k] += if is_rising & can_rise { step } else { 0.0 }
+      has_lift = can_rise(controls, neutral, level.specific_volume[k])
+      is_stuck[k] = if is_rising & (not has_lift) { 1 } else { is_stuck[k] }
+      is_moving[k] = if is_rising & has_lift { 1 } else { 0 }
+      excess_oil[k] = if is_rising { after - neutral } else { 0.0 }
+    }
+
+    speeds.set(excess_oil, controls.stall_oil)
+    for k in 0..lanes {
+      pace = level.specific_volume[k] / speeds.roots[k]
+      total_pace[k] = if is_moving[k] != 0 { total_pace[k] + pace } else { total_pace[k] }
     }
   }
 
@@ -184,12 +218,7 @@ pub fn fly(float: Design, levels: [Level], ballasts: [Grams; lanes]) -> List<Div
   }
 
   controls = controls_of(float)
-  var loads = Loads { grams: [0.0; lanes], cm3_per_gram: [0.0; lanes] }
-  for k, ballast in ballasts {
-    loads.grams[k] = F32(ballast)
-    if ballast > 0 { loads.cm3_per_gram[k] = controls.weight_cm3_per_gram }
-  }
-
+  loads = Loads.of(controls, ballasts)
   descent = descend(controls, levels, loads)
 
   var deepest = [u32(0); lanes], parked_oil = [F32(0); lanes]
@@ -236,12 +265,75 @@ fn electronics_j(float: Design, moving_s: F64, does_transmit: Bool) -> F64 {
     + power.transmitting_w * transmit_s
 }
 
+// Which lanes `fly` would find to pass every level, and which to surface, with a bit for each.
+pub data Outcomes { reaches: u16, surfaces: u16 }
+
+// It takes a third of the time, since it doesn't follow the oil or the clock.
+pub simd fn outcomes(float: Design, levels: [Level], ballasts: [Grams; lanes]) -> Outcomes {
+  controls = controls_of(float)
+  loads = Loads.of(controls, ballasts)
+  var sinking: u16 = 0xffff, stuck: u16 = 0
+  for index, level in levels {
+    var neutral = [F32(0); lanes]
+    for k in 0..lanes { neutral[k] = neutral_oil(level, loads, k) }
+    sinking &= masks.bitmask_x16(k => can_sink(controls, neutral[k]))
+
+    // Even a float that never sinks has to rise at the surface.
+    here = if index == 0 { 0xffff } else { sinking }
+    stuck |= here
+      & ~masks.bitmask_x16(k => can_rise(controls, neutral[k], level.specific_volume[k]))
+  }
+
+  Outcomes { reaches: sinking, surfaces: ~stuck }
+}
+
+// The levels that may stop a lane from sinking with its `light` ballast, or from rising with its
+// `heavy` one, along with the surface. The rest can't change an outcome between the two.
+pub simd fn risky_levels(float: Design, levels: [Level], light: Row, heavy: Row) -> List<Level> {
+  controls = controls_of(float)
+  var least_oil = [F32(0); lanes], most_oil = [F32(0); lanes], lifted = [F32(0); lanes]
+  for k in 0..lanes {
+    // A level that's near either limit has terms no larger than this, so a millionth covers
+    // rounding.
+    size = light[k].abs()
+      + heavy[k].abs()
+      + controls.bladder.max_cm3
+      + controls.reserve_g
+      + controls.stall_oil
+    margin = controls.stall_oil + size * 1e-6
+    least_oil[k] = controls.bladder.min_cm3 + displaced_oil(light[k], controls) + margin
+    most_oil[k] = controls.bladder.max_cm3 + displaced_oil(heavy[k], controls) - margin
+    lifted[k] = heavy[k] + controls.reserve_g
+  }
+
+  var risky: List<Level> = [levels[0]]
+  for level in levels[1..] {
+    too_light = masks.bitmask_x16(
+      k => light[k].mul_add(level.specific_volume[k], level.neutral_oil[k]) < least_oil[k]
+    )
+    too_heavy = masks.bitmask_x16(
+      k => lifted[k].mul_add(level.specific_volume[k], level.neutral_oil[k]) > most_oil[k]
+    )
+    if (too_light | too_heavy) != 0 { risky.push(level) }
+  }
+
+  risky
+}
+
+inline fn displaced_oil(ballast: F32, controls: Controls) -> F32 {
+  if ballast > 0.0 { ballast * controls.weight_cm3_per_gram } else { 0.0 }
+}
+
 // Estimates each lane's lightest ballast that reaches the last level, and its heaviest that rises
-// through them all. It only tells the search where to start, so a poor estimate just costs time.
-pub simd fn estimate_edges(float: Design, levels: [Level]) -> (Row, Row) {
+// through them all, from every `stride`th level up from the last. It only tells the search where to
+// start, so a poor estimate just costs time.
+pub simd fn estimate_edges(float: Design, levels: [Level], stride: Size = 1) -> (Row, Row) {
+  require stride > 0
+
   controls = controls_of(float)
   var lightest = [-F32.infinity(); lanes], heaviest = [F32.infinity(); lanes]
-  for level in levels {
+  for step in 0..=(levels.size - 1).ceil_div(stride) {
+    level = levels[max(levels.size - 1 - step * stride, 0)]
     for k in 0..lanes {
       (least, most) = edges_at(controls, level.neutral_oil[k], level.specific_volume[k])
       lightest[k] = if least > lightest[k] { least } else { lightest[k] }

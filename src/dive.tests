@@ -147,3 +147,15 @@ test "a lane isn't affected by the others" (seed: u64) {
   alone = fly(float, tabulate(float, [drift[k]]), [ballasts[k]; lanes])[0]
   expect fly(float, levels, ballasts)[k] == alone
 }
+
+test "a lane's outcome is that of its whole dive" (seed: u64) {
+  var rng = random.new(seed)
+  float = any_float(edit rng, 120)
+  levels = tabulate(float, any_drift(edit rng, lanes, float.mission.target_dbar))
+  ballasts = any_ballasts(edit rng, float, levels)
+  found = outcomes(float, levels, ballasts)
+  for k, dive in fly(float, levels, ballasts) {
+    expect ((found.reaches >> k) & 1 == 1) == (dive.deepest_dbar == float.mission.target_dbar)
+    expect ((found.surfaces >> k) & 1 == 1) == dive.surfaces
+  }
+}

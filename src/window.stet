@@ -2,7 +2,7 @@
 //
 // More ballast never makes a dive shallower, and never frees a float that was stuck. So each lane
 // can close in on the two edges of its own profile's range.
-import ./column { Level, lanes }
+import ./column { Level, Row, lanes }
 import ./design { Design, Grams }
 import ./dive
 import ./drift { Drift }
@@ -46,8 +46,8 @@ fn Bracket.narrow(edit self, tried: Grams, is_past_edge: Bool) {
   if is_past_edge { @heavy = tried } else { @light = tried }
 }
 
-// Returns a window for each lane.
-pub fn search_group(float: Design, levels: [Level]) -> List<Window> {
+// Returns a window for each lane, as if there were only these levels.
+fn search_levels(float: Design, levels: [Level]) -> List<Window> {
   (lightest, heaviest) = dive.estimate_edges(float, levels)
   var reaching = lightest.map(guess => Bracket.around(guess))
   var sticking = heaviest.map(guess => Bracket.around(guess))
@@ -61,14 +61,53 @@ pub fn search_group(float: Design, levels: [Level]) -> List<Window> {
       }
     }
 
-    for k, flown in dive.fly(float, levels, ballasts) {
-      reaching[k].narrow(ballasts[k], flown.deepest_dbar == float.mission.target_dbar)
-      sticking[k].narrow(ballasts[k], not flown.surfaces)
+    found = dive.outcomes(float, levels, ballasts)
+    for k, ballast in ballasts {
+      reaching[k].narrow(ballast, (found.reaches >> k) & 1 == 1)
+      sticking[k].narrow(ballast, (found.surfaces >> k) & 1 == 0)
     }
   }
 
   List.filled_by(lanes, k => Window { lightest: reaching[k].heavy, heaviest: sticking[k].light })
 }
+
+// A first estimate of the edges only looks at one level in this many.
+const stride = 64
+
+// Returns a window for each lane.
+//
+// Only a few levels come near to stopping a float, so it searches those that matter between two
+// ballasts. If a window's edges turn out to be between them, it's the window of the whole table.
+pub fn search_group(float: Design, levels: [Level]) -> List<Window> {
+  (lightest, heaviest) = dive.estimate_edges(float, levels, stride)
+  var light = [F32(0); lanes], heavy = [F32(0); lanes]
+  for k in 0..lanes {
+    (light[k], heavy[k]) = (below(lower(lightest[k], heaviest[k])), above(heaviest[k]))
+  }
+
+  for _ in 0..2 {
+    windows = search_levels(float, dive.risky_levels(float, levels, light, heavy))
+    var is_settled = true
+    for k, window in windows {
+      (least, most) = (F32(min(window.lightest, window.heaviest)), F32(window.heaviest))
+      if least < light[k] { (light[k], is_settled) = (below(least), false) }
+      if most > heavy[k] { (heavy[k], is_settled) = (above(most), false) }
+    }
+
+    if is_settled { return windows }
+  }
+
+  search_levels(float, levels)
+}
+
+fn lower(a: F32, b: F32) -> F32 {
+  if a < b { a } else { b }
+}
+
+// These leave room for an estimate's error.
+fn below(grams: F32) -> F32 { grams - (0.02 + grams.abs() * 1e-6) }
+
+fn above(grams: F32) -> F32 { grams + (0.02 + grams.abs() * 1e-6) }
 
 // Returns a window for each of the profiles that have these indexes.
 pub fn search(float: Design, drift: Drift, indexes: [Size]) -> List<Window> {

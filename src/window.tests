@@ -97,3 +97,13 @@ test "the example's edges are estimated to a hundredth of a gram" {
     expect F64(heaviest[k]).is_near(F64(window.heaviest), 0.011)
   }
 }
+
+test "the levels that matter give the windows of the whole table" (drawn: Design, seed: u64) {
+  var rng = random.new(seed)
+  var float = if rng.chance(0.2) { copy drawn } else { any_float(edit rng, 1) }
+  float.mission.target_dbar = rng.between(1, 200)
+  var group = any_drift(edit rng, rng.below(3), float.mission.target_dbar)
+  group.push(fixtures.any_smooth_profile(edit rng, "smooth", float.mission.target_dbar))
+  levels = tabulate(float, group)
+  expect search_group(float, levels) == search_levels(float, levels)
+}
