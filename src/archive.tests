@@ -1,12 +1,17 @@
 import random
 import ./fixtures { example_csv, example_drift }
 import ./profiles { Profile }
+import ./samples { Samples }
 
 const header = "profile,pressure_dbar,temperature_c,salinity_psu\n"
 
 fn read_text(text: [u8], target: Dbar, sizes: Sizes = Sizes {}) -> List<Profile>? {
   packed = try read_bytes(text, target, sizes)
-  List.filled_by(packed.size(), index => packed.profile(index))
+  var samples = Samples {}
+  List.filled_by(packed.size(), index => {
+    packed.load(index, edit samples)
+    Profile { name: packed.name(index), samples: fixtures.list_of(samples) }
+  })
 }
 
 test "the example is read as the plain reader reads it" {

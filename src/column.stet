@@ -1,5 +1,4 @@
 // The water under a group of floats, one profile to a SIMD lane, tabulated at every decibar.
-import parallel
 import ./design { Design }
 import ./drift { Drift }
 import ./samples { Samples }
@@ -104,28 +103,19 @@ inline fn zipped(a: Row, b: Row, first: Size) -> Row {
   both
 }
 
-// Shares these profiles among the cores, a group of lanes at a time. `f` gets a group's levels and
-// returns a result for each lane. Returns those of the profiles, in order.
-pub fn map_groups<T: Owned>(
-  float: Design,
-  drift: Drift,
-  indexes: [Size],
-  f: pure fn([Level]) -> List<T>,
-) -> List<T> {
-  batch_size = lanes * (indexes.size / 256).clamp(1, 32)
-  by_batch = parallel.map(indexes.chunks(batch_size).list(), batch => {
-    var table = Table.new(float), results = List<T>()
-    for group in batch.chunks(lanes) {
-      table.fill(float, drift, group)
-      var found = f(table.levels())
-      found.truncate(group.size)
-      results.append(found)
-    }
+// How many profiles a core takes at a time. A few are spread thinly, and many share a table.
+pub fn batch_size(count: Size) -> Size { lanes * (count / 256).clamp(1, 32) }
 
-    results
-  })
-
-  var results = List<T>()
-  for part in take by_batch { results.append(part) }
-  results
+// Tabulates these profiles a group at a time. `f` gets the group's levels, and for each lane that's
+// in use, its position in `indexes`.
+//
+// Profiles with many samples tend to have noisy water, which slows all the lanes that they fly
+// with. So they're put together.
+pub inline fn each_group(float: Design, drift: Drift, indexes: [Size], f: fn([Level], [Size])) {
+  var table = Table.new(float), positions: List<Size> = List.filled_by(indexes.size, i => i)
+  positions.sort_by_int(i => u64(drift.sample_count(indexes[i])).bit_width())
+  for group in positions.chunks(lanes) {
+    table.fill(float, drift, group.map(i => indexes[i]))
+    f(table.levels(), group)
+  }
 }

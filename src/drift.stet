@@ -52,6 +52,13 @@ pub fn Drift.name(self, index: Size) -> Str {
   }
 }
 
+pub fn Drift.sample_count(self, index: Size) -> Size {
+  match self {
+    :packed(pages, places) => entry_at(pages, places[index]).count
+    :loose(profiles) => profiles[index].samples.size
+  }
+}
+
 pub fn Drift.load(self, index: Size, edit samples: Samples) {
   match self {
     :packed(pages, places) => {
@@ -63,10 +70,4 @@ pub fn Drift.load(self, index: Size, edit samples: Samples) {
     }
     :loose(profiles) => samples.load(profiles[index])
   }
-}
-
-pub fn Drift.profile(self, index: Size) -> Profile {
-  var samples = Samples {}
-  @load(index, edit samples)
-  Profile { name: @name(index), samples: samples.list() }
 }

@@ -3,6 +3,7 @@ import random
 import ./column { Level, Table }
 import ./design { Design, Grams }
 import ./profiles { Profile, Sample }
+import ./samples { Samples }
 
 pub const example_json: Str = embed "../examples/float.json"
 pub const example_csv: Str = embed "../examples/drift.csv"
@@ -17,6 +18,14 @@ pub fn water(name: Str, samples: [(F64, F64, F64)]) -> Profile {
     name,
     samples: samples.map(((dbar, celsius, salinity)) => Sample { dbar, celsius, salinity }),
   }
+}
+
+pub fn list_of(samples: Samples) -> List<Sample> {
+  List.filled_by(samples.count, i => Sample {
+    dbar: samples.dbar[i],
+    celsius: samples.celsius[i],
+    salinity: samples.salinity[i],
+  })
 }
 
 pub fn indexes_of(drift: [Profile]) -> List<Size> { List.filled_by(drift.size, i => i) }

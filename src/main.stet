@@ -4,11 +4,12 @@
 import cli
 import csv
 import io
+import parallel
 import system
 import ./archive
 import ./design { Dbar, Design }
 import ./drift { Drift }
-import ./plan
+import ./plan { Plan }
 import ./profiles
 import ./report
 
@@ -72,16 +73,36 @@ fn read_drift(file: cli.FileOrDash, float: Design) -> Drift {
   }
 }
 
-fn run(options: Options) -> (Status, Text) {
+// The rows of --dives are made on all cores, and only this many pieces are held at once.
+const rows_per_piece = 512
+const pieces_at_once = 16
+
+fn print_dives<E>(float: Design, drift: Drift, chosen: Plan, print: fn([u8]) fails E) {
+  print("\n{report.dives_header}")
+  for first in 0..drift.size() by rows_per_piece * pieces_at_once {
+    pieces = parallel.filled_by(pieces_at_once, index => {
+      start = min(first + index * rows_per_piece, drift.size())
+      report.dive_rows(float, drift, chosen, start, min(start + rows_per_piece, drift.size()))
+    })
+
+    print(pieces.join(""))
+  }
+}
+
+fn run(options: Options) -> Status {
   float = read_design(options.float)
   drift = read_drift(options.profiles, float)
-  chosen = plan.recommend(float, drift, with_windows: options.dives) catch excess {
-    return (:too_heavy, report.too_heavy(drift, excess))
+  chosen = plan.recommend(float, drift, with_details: options.dives) catch excess {
+    io.with_stdout(print => print(report.too_heavy(drift, excess)))
+    return :too_heavy
   }
 
-  var output = report.summary(float, drift, chosen)
-  if options.dives { output.add("\n{report.dives(float, drift, chosen)}") }
-  (if chosen.short_count(float) == 0 { :success } else { :shortfall }, output)
+  io.with_stdout(print => {
+    print(report.summary(float, drift, chosen))
+    if options.dives { print_dives(float, drift, chosen, print) }
+  })
+
+  if chosen.short_count(float) == 0 { :success } else { :shortfall }
 }
 
 fn report_error(status: Status, message: Str) -> u8 {
@@ -90,9 +111,11 @@ fn report_error(status: Status, message: Str) -> u8 {
 
 fn main() -> u8 {
   options = cli.read<Options>("ballast") catch e { return cli.report(e) }
-  (status, output) = run(options) catch e { return report_error(:bad_input, e.message) }
-  io.with_stdout(printer => printer(output)) catch e {
-    return report_error(:output_lost, "the output is incomplete: {e.text()}")
+  status = run(options) catch e {
+    return match e {
+      BadInput(bad) => report_error(:bad_input, bad.message)
+      io.Error(error) => report_error(:output_lost, "the output is incomplete: {error.text()}")
+    }
   }
 
   status.code

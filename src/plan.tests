@@ -42,6 +42,21 @@ test "shedding just the reported grams lets a heavy float surface" {
   expect false
 }
 
+test "each profile of several batches gets its own dive, with or without the details" {
+  var rng = random.new(1), float = example_float()
+  float.mission.target_dbar = 20
+  float.mass_g = 25_000
+  drift = any_drift(edit rng, 40, 20)
+  plan = recommend(float, :loose(drift), with_details: true)
+  expect recommend(float, :loose(drift)) == Plan { ..plan, details: [] }
+  for i, profile in drift {
+    levels = fixtures.tabulate(float, [profile])
+    alone = dive.fly(float, levels, [plan.load.grams; lanes])[0]
+    expect plan.dives[i] == outcome_of(alone)
+    expect plan.details[i] == detail_of(alone, window.search_group(float, levels)[0])
+  }
+}
+
 test "a cycle that the battery can't finish isn't counted" {
   var float = example_float()
   float.power.battery_wh = 1.0
@@ -55,15 +70,16 @@ test "no other choice of weights does better" (seed: u64) {
   (large, small) = (any_weight(edit rng, float, 0.012), any_weight(edit rng, float, 0.003))
   float.weights = [large, small]
 
-  plan = recommend(float, :loose(drift), with_windows: true) catch too_heavy {
+  plan = recommend(float, :loose(drift), with_details: true) catch too_heavy {
     expect not plain.fly(float, drift[too_heavy.profile], plain.tolerance(float, 0)).surfaces
     return
   }
 
-  expect plan.windows[plan.lightest.profile].lightest == plan.lightest.grams
-  expect plan.windows[plan.heaviest.profile].heaviest == plan.heaviest.grams
-  expect plan.windows.all(
-    each => each.lightest <= plan.lightest.grams and each.heaviest >= plan.heaviest.grams
+  expect plan.details[plan.lightest.profile].window.lightest == plan.lightest.grams
+  expect plan.details[plan.heaviest.profile].window.heaviest == plan.heaviest.grams
+  expect plan.details.all(
+    each => each.window.lightest <= plan.lightest.grams
+      and each.window.heaviest >= plan.heaviest.grams
   )
 
   ballast = plan.load.grams

@@ -1,9 +1,9 @@
 // Puts a plan into words.
-import csv
 import printf
 import ./design { Design }
 import ./plan { Plan, TooHeavy }
 import ./drift { Drift }
+import ./sheet { Sheet }
 
 pub fn summary(float: Design, drift: Drift, chosen: Plan) -> Text {
   [
@@ -39,7 +39,7 @@ fn outcome(float: Design, drift: Drift, chosen: Plan) -> Text {
   if short_count == 0 { return surfaces + reaches }
 
   worst = chosen.shallowest()
-  depth = chosen.dives[worst].deepest_dbar
+  depth = Int(chosen.dives[worst].deepest_dbar)
   (lightest, heaviest) = (chosen.lightest.grams, chosen.heaviest.grams)
   cause = if lightest <= heaviest {
     "No sum of these weights is from {lightest} to {heaviest} g."
@@ -72,28 +72,27 @@ fn life(float: Design, cycle_j: F64) -> Text {
   "{plan.cycles(float, cycle_j).with_noun("cycle", "cycles")} of {(cycle_j / 1000.0).to_fixed(2)} kJ"
 }
 
-// A row for each profile, with its own range of ballast and its dive with the recommended one.
-pub fn dives(float: Design, drift: Drift, chosen: Plan) -> Text {
-  var sheet = csv.Writer.for_programs(',', line_ending: :lf)
-  sheet.write_row([
-    "profile", "lightest_g", "heaviest_g", "deepest_dbar", "least_oil_cm3", "parked_oil_cm3",
-    "descent_hours", "ascent_hours", "pump_j", "cycle_j", "cycles",
-  ])
-  for i, flown in chosen.dives {
-    sheet.write_row([
-      printf.replace_control_chars(drift.name(i)),
-      "{chosen.windows[i].lightest}",
-      "{chosen.windows[i].heaviest}",
-      "{flown.deepest_dbar}",
-      F64(flown.least_oil_cm3).to_fixed(1),
-      F64(flown.parked_oil_cm3).to_fixed(1),
-      (flown.descent_s / 3600.0).to_fixed(2),
-      (flown.ascent_s / 3600.0).to_fixed(2),
-      flown.pump_j.to_fixed(0),
-      flown.cycle_j.to_fixed(0),
-      "{plan.cycles(float, flown.cycle_j)}",
-    ])
+pub const dives_header = "profile,lightest_g,heaviest_g,deepest_dbar,least_oil_cm3,parked_oil_cm3,descent_hours,ascent_hours,pump_j,cycle_j,cycles\n"
+
+// A row of CSV for each profile from `start` to `end`, with its own range of ballast and its dive
+// with the recommended one.
+pub fn dive_rows(float: Design, drift: Drift, chosen: Plan, start: Size, end: Size) -> List<u8> {
+  var rows = Sheet.new(end - start)
+  for i in start..end {
+    (outcome, detail) = (chosen.dives[i], chosen.details[i])
+    rows.add_name(drift.name(i))
+    rows.add_units(detail.window.lightest.units, 2)
+    rows.add_units(detail.window.heaviest.units, 2)
+    rows.add_units(outcome.deepest_dbar, 0)
+    rows.add_rounded(F64(detail.least_oil_cm3), 1)
+    rows.add_rounded(F64(detail.parked_oil_cm3), 1)
+    rows.add_rounded(detail.descent_s / 3600.0, 2)
+    rows.add_rounded(detail.ascent_s / 3600.0, 2)
+    rows.add_rounded(detail.pump_j, 0)
+    rows.add_rounded(outcome.cycle_j, 0)
+    rows.add_units(plan.cycles(float, outcome.cycle_j), 0)
+    rows.end_row()
   }
 
-  sheet.take_text()
+  rows.into_bytes()
 }

@@ -1,5 +1,5 @@
 // One profile's samples, as a column for each measure, so that vector code can load 16 at once.
-import ./profiles { Profile, Sample }
+import ./profiles { Profile }
 
 pub const block = 16
 
@@ -49,11 +49,3 @@ pub fn Samples.cut_at(edit self, dbar: F64) {
 
 // For a share from 0 to 1, rounding can't make this negative unless an end is.
 pub inline fn between(top: F64, bottom: F64, share: F64) -> F64 { top + share * (bottom - top) }
-
-pub fn Samples.list(self) -> List<Sample> {
-  List.filled_by(@count, i => Sample {
-    dbar: @dbar[i],
-    celsius: @celsius[i],
-    salinity: @salinity[i],
-  })
-}

@@ -111,5 +111,13 @@ fn above(grams: F32) -> F32 { grams + (0.02 + grams.abs() * 1e-6) }
 
 // Returns a window for each of the profiles that have these indexes.
 pub fn search(float: Design, drift: Drift, indexes: [Size]) -> List<Window> {
-  column.map_groups(float, drift, indexes, levels => search_group(float, levels))
+  var windows = List.filled(indexes.size, Window { lightest: 0, heaviest: 0 })
+  windows.parallel_chunks(column.batch_size(indexes.size), (first, edit batch) => {
+    column.each_group(float, drift, indexes[first..][..batch.size], (levels, positions) => {
+      found = search_group(float, levels)
+      for k, position in positions { batch[position] = found[k] }
+    })
+  })
+
+  windows
 }
