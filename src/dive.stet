@@ -67,6 +67,17 @@ fn Loads.of(controls: Controls, ballasts: [Grams; lanes]) -> Loads {
   loads
 }
 
+// A set of lanes, with a bit for each.
+pub type Lanes = u16
+
+const all_lanes: Lanes = 0xffff
+
+pub inline fn has(set: Lanes, k: Size) -> Bool {
+  require k < lanes
+
+  (set >> k) & 1 == 1
+}
+
 data Descent {
   levels_passed: [u32; lanes],
   oil: Row,
@@ -74,7 +85,7 @@ data Descent {
 }
 
 data Ascent {
-  is_stuck: [u32; lanes],
+  stuck: Lanes,
   oil: Row,
   pace: Row,
   oil_dbar: Row,  // the sum of each cm³ pumped, times the pressure against it
@@ -103,7 +114,7 @@ data Speeds { excess_oil: Row = [-1.0; lanes], roots: Row = [1.0; lanes] }
 
 // At most levels every lane is holding the mission's speed, so the slow square root is skipped.
 inline fn Speeds.set(edit self, excess_oil: Row, stall_oil: F32) {
-  if masks.bitmask_x16(k => excess_oil[k] == @excess_oil[k]) == 0xffff { return }
+  if masks.bitmask_x16(k => excess_oil[k] == @excess_oil[k]) == all_lanes { return }
 
   for k in 0..lanes {
     @excess_oil[k] = excess_oil[k]
@@ -136,24 +147,27 @@ simd fn descend(controls: Controls, levels: [Level], loads: Loads) -> Descent {
 
   bladder = controls.bladder
   var oil: Row = [bladder.max_cm3; lanes], total_pace = [F32(0); lanes]
-  var is_sinking = [u32(1); lanes], levels_passed = [u32(0); lanes], speeds = Speeds {}
+  var sinking = all_lanes, levels_passed = [u32(0); lanes], speeds = Speeds {}
   for level in levels {
     invariant every k in 0..lanes { holds(bladder, oil[k]) }
 
     // A lane that has stopped has already emptied its bladder, so its oil needs no mask.
-    var excess_oil = [F32(0); lanes]
+    var neutral = [F32(0); lanes], excess_oil = [F32(0); lanes]
     for k in 0..lanes {
-      neutral = neutral_oil(level, loads, k)
-      oil[k] = drained(oil[k], neutral - controls.cruise_oil, bladder)
-      is_sinking[k] = if can_sink(controls, neutral) { is_sinking[k] } else { 0 }
-      excess_oil[k] = if is_sinking[k] != 0 { neutral - oil[k] } else { 0.0 }
+      neutral[k] = neutral_oil(level, loads, k)
+      oil[k] = drained(oil[k], neutral[k] - controls.cruise_oil, bladder)
+    }
+
+    sinking &= masks.bitmask_x16(k => can_sink(controls, neutral[k]))
+    for k in 0..lanes {
+      excess_oil[k] = if has(sinking, k) { neutral[k] - oil[k] } else { 0.0 }
     }
 
     speeds.set(excess_oil, controls.stall_oil)
     for k in 0..lanes {
       pace = level.specific_volume[k] / speeds.roots[k]
-      total_pace[k] = if is_sinking[k] != 0 { total_pace[k] + pace } else { total_pace[k] }
-      levels_passed[k] = levels_passed[k] +% is_sinking[k]
+      total_pace[k] = if has(sinking, k) { total_pace[k] + pace } else { total_pace[k] }
+      levels_passed[k] = if has(sinking, k) { levels_passed[k] +% 1 } else { levels_passed[k] }
     }
   }
 
@@ -172,38 +186,39 @@ simd fn ascend(
 
   bladder = controls.bladder
   var oil = parked_oil, total_pace = [F32(0); lanes], oil_dbar = [F32(0); lanes]
-  var is_stuck = [u32(0); lanes], speeds = Speeds {}
-  for index, level in reverse levels {
+  var stuck: Lanes = 0, speeds = Speeds {}
+  var dbar = [F32(levels.size); lanes], start = [F32(0); lanes]
+  for k in 0..lanes { start[k] = F32(deepest[k]) }
+  for level in reverse levels {
     invariant every k in 0..lanes { holds(bladder, oil[k]) }
 
-    dbar = u32(index)
-    var excess_oil = [F32(0); lanes], is_moving = [u32(0); lanes]
+    for k in 0..lanes { dbar[k] -= 1.0 }
+    rising = masks.bitmask_x16(k => dbar[k] <= start[k]) & ~stuck
+    var neutral = [F32(0); lanes], excess_oil = [F32(0); lanes]
     for k in 0..lanes {
-      is_rising = (dbar <= deepest[k]) & (is_stuck[k] == 0)
-      neutral = neutral_oil(level, loads, k)
-      after = if is_rising {
-        pumped(oil[k], neutral + controls.cruise_oil, bladder)
+      neutral[k] = neutral_oil(level, loads, k)
+      after = if has(rising, k) {
+        pumped(oil[k], neutral[k] + controls.cruise_oil, bladder)
       } else {
         oil[k]
       }
 
-      oil_dbar[k] += (after - oil[k]) * F32(dbar)
+      oil_dbar[k] += (after - oil[k]) * dbar[k]
       oil[k] = after
-
-      has_lift = can_rise(controls, neutral, level.specific_volume[k])
-      is_stuck[k] = if is_rising & (not has_lift) { 1 } else { is_stuck[k] }
-      is_moving[k] = if is_rising & has_lift { 1 } else { 0 }
-      excess_oil[k] = if is_rising { after - neutral } else { 0.0 }
+      excess_oil[k] = if has(rising, k) { after - neutral[k] } else { 0.0 }
     }
 
+    moving =
+      rising & masks.bitmask_x16(k => can_rise(controls, neutral[k], level.specific_volume[k]))
+    stuck |= rising ^ moving
     speeds.set(excess_oil, controls.stall_oil)
     for k in 0..lanes {
       pace = level.specific_volume[k] / speeds.roots[k]
-      total_pace[k] = if is_moving[k] != 0 { total_pace[k] + pace } else { total_pace[k] }
+      total_pace[k] = if has(moving, k) { total_pace[k] + pace } else { total_pace[k] }
     }
   }
 
-  Ascent { is_stuck, oil, pace: total_pace, oil_dbar }
+  Ascent { stuck, oil, pace: total_pace, oil_dbar }
 }
 
 // Flies each lane's ballast through that lane's water. A negative ballast is mass that's taken out
@@ -234,7 +249,7 @@ pub fn fly(float: Design, levels: [Level], ballasts: [Grams; lanes]) -> List<Div
   // drag.
   seconds_per_pace = 100_000.0 / gravity * drag_oil(float).sqrt()
   List.filled_by(lanes, k => {
-    surfaces = ascent.is_stuck[k] == 0
+    surfaces = not has(ascent.stuck, k)
     final_oil = if surfaces { float.bladder.max_cm3 } else { ascent.oil[k] }
     pumped_cm3 = F64(final_oil) - F64(descent.oil[k])
     oil_dbar = F64(parked_oil[k] - descent.oil[k]) * F64(deepest[k]) + F64(ascent.oil_dbar[k])
@@ -265,21 +280,21 @@ fn electronics_j(float: Design, moving_s: F64, does_transmit: Bool) -> F64 {
     + power.transmitting_w * transmit_s
 }
 
-// Which lanes `fly` would find to pass every level, and which to surface, with a bit for each.
-pub data Outcomes { reaches: u16, surfaces: u16 }
+// Which lanes `fly` would find to pass every level, and which to surface.
+pub data Outcomes { reaches: Lanes, surfaces: Lanes }
 
 // It takes a third of the time, since it doesn't follow the oil or the clock.
 pub simd fn outcomes(float: Design, levels: [Level], ballasts: [Grams; lanes]) -> Outcomes {
   controls = controls_of(float)
   loads = Loads.of(controls, ballasts)
-  var sinking: u16 = 0xffff, stuck: u16 = 0
+  var sinking = all_lanes, stuck: Lanes = 0
   for index, level in levels {
     var neutral = [F32(0); lanes]
     for k in 0..lanes { neutral[k] = neutral_oil(level, loads, k) }
     sinking &= masks.bitmask_x16(k => can_sink(controls, neutral[k]))
 
     // Even a float that never sinks has to rise at the surface.
-    here = if index == 0 { 0xffff } else { sinking }
+    here = if index == 0 { all_lanes } else { sinking }
     stuck |= here
       & ~masks.bitmask_x16(k => can_rise(controls, neutral[k], level.specific_volume[k]))
   }

@@ -155,7 +155,7 @@ test "a lane's outcome is that of its whole dive" (seed: u64) {
   ballasts = any_ballasts(edit rng, float, levels)
   found = outcomes(float, levels, ballasts)
   for k, dive in fly(float, levels, ballasts) {
-    expect ((found.reaches >> k) & 1 == 1) == (dive.deepest_dbar == float.mission.target_dbar)
-    expect ((found.surfaces >> k) & 1 == 1) == dive.surfaces
+    expect has(found.reaches, k) == (dive.deepest_dbar == float.mission.target_dbar)
+    expect has(found.surfaces, k) == dive.surfaces
   }
 }

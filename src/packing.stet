@@ -32,25 +32,34 @@ pub data Extent { least: i32, most: i32, least_step: i32, most_step: i32 }
 
 // Each number less the one before it.
 inline fn steps_of(previous: Block, numbers: Block) -> Block {
-  var steps = [i32(0); block]
+  var before = [i32(0); block], steps = [i32(0); block]
   for k in 0..block {
-    steps[k] = if k == 0 { previous[block - 1] } else { numbers[k - 1] }
+    before[k] = if k == 0 { previous[block - 1] } else { numbers[k - 1] }
   }
 
-  for k in 0..block { steps[k] = numbers[k] -% steps[k] }
+  for k in 0..block { steps[k] = numbers[k] -% before[k] }
   steps
 }
 
 // Whether the number in lane `k` of the block that starts at `at` is one of those that have a step.
 inline fn has_step(at: Size, k: Size, count: Size) -> Bool {
-  (i32(k) >= (if at == 0 { 1 } else { 0 })) & (i32(k) < i32(min(count - at, block)))
+  // The subtraction wraps for the first number, which has none.
+  u32.wrap(at) +% u32(k) -% 1 < u32.wrap(count) -% 1
+}
+
+// Copies a block into a vector.
+inline fn loaded(numbers: Block) -> Block {
+  var row = [i32(0); block]
+  for k in 0..block { row[k] = numbers[k] }
+  row
 }
 
 // The last block has to be filled up with copies of the last number.
-pub inline fn extent_of(blocks: [Block], count: Size) -> Extent {
-  var least = blocks[0], most = blocks[0], previous = blocks[0]
+pub simd fn extent_of(blocks: [Block], count: Size) -> Extent {
+  var least = [i32.max_value(); block], most = [i32.min_value(); block], previous = [i32(0); block]
   var least_step = [i32.max_value(); block], most_step = [i32.min_value(); block]
-  for index, numbers in blocks {
+  for index in 0..blocks.size {
+    numbers = loaded(blocks[index])
     steps = steps_of(previous, numbers)
     for k in 0..block {
       (least[k], most[k]) = (min(least[k], numbers[k]), max(most[k], numbers[k]))
@@ -59,7 +68,7 @@ pub inline fn extent_of(blocks: [Block], count: Size) -> Extent {
       most_step[k] = if counts { max(most_step[k], steps[k]) } else { most_step[k] }
     }
 
-    previous = numbers
+    for k in 0..block { previous[k] = numbers[k] }
   }
 
   Extent {
@@ -90,7 +99,7 @@ inline fn packed_bytes(count: Size, width: Width) -> Size {
 }
 
 // Writes a column at the start of `out`, and returns the bytes that it takes.
-pub inline fn pack(
+pub simd fn pack(
   edit out: [u8],
   blocks: [Block],
   count: Size,
@@ -104,8 +113,9 @@ pub inline fn pack(
   out.store_le32(4, u32.wrap(least_step))
   (out[8], out[9]) = (u8(width), u8(places))
 
-  var previous = blocks[0]
-  for index, numbers in blocks {
+  var previous = [i32(0); block]
+  for index in 0..blocks.size {
+    numbers = loaded(blocks[index])
     steps = steps_of(previous, numbers)
     var extras = [u32(0); block]
     for k in 0..block {
@@ -118,7 +128,7 @@ pub inline fn pack(
 
     at = header_bytes + index * 2 * width
     store_block(edit out[at..at + slack_bytes], extras, width)
-    previous = numbers
+    for k in 0..block { previous[k] = numbers[k] }
   }
 
   packed_bytes(count, width)
@@ -196,7 +206,7 @@ pub simd fn unpack(bytes: [u8], count: Size, edit out: [F64]) -> Size {
 
     sums = add_earlier(add_earlier(add_earlier(add_earlier(numbers, 1), 2), 4), 8)
     for k in 0..block { numbers[k] = sums[k] +% last[k] }
-    for k in 0..block { last[k] = numbers[block - 1] }
+    for k in 0..block { last[k] = last[k] +% sums[block - 1] }
 
     edit values = out[index * block..][..block]
     for k in 0..block { values[k] = divide(F64(numbers[k]), scale, unit) }

@@ -63,8 +63,8 @@ fn search_levels(float: Design, levels: [Level]) -> List<Window> {
 
     found = dive.outcomes(float, levels, ballasts)
     for k, ballast in ballasts {
-      reaching[k].narrow(ballast, (found.reaches >> k) & 1 == 1)
-      sticking[k].narrow(ballast, (found.surfaces >> k) & 1 == 0)
+      reaching[k].narrow(ballast, dive.has(found.reaches, k))
+      sticking[k].narrow(ballast, not dive.has(found.surfaces, k))
     }
   }
 
