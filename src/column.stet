@@ -2,7 +2,7 @@
 import ./design { Design }
 import ./drift { Drift }
 import ./samples { Samples }
-import ./strip
+import ./strip { Filler }
 
 pub const lanes = 16
 
@@ -18,6 +18,7 @@ pub type Table {
   level_count: Size,
   blocks: List<Level>,  // the levels, and then as many as make a multiple of `lanes`
   samples: Samples = Samples {},
+  filler: Filler = Filler.new(),
   // Each lane's strip, one after another.
   strip_size: Size,
   oils: List<F32>,
@@ -46,7 +47,7 @@ pub fn Table.fill(edit self, float: Design, drift: Drift, group: [Size]) {
   size = @strip_size
   for lane, index in group {
     drift.load(index, edit @samples)
-    strip.fill(
+    @filler.fill(
       float,
       @samples,
       edit @oils[lane * size..][..size],

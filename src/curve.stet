@@ -7,28 +7,36 @@ import ./design { Design }
 import ./samples { Samples }
 import ./seawater
 
-// The segments that are fitted at once.
+// Segments are fitted a vector of this many at a time, and a few such batches in a row.
 pub const batch = 8
+pub const max_batches = 8
 
-// The parts of a curve that are constant and linear in x, the decibars from its center. `base` and
-// `slope` have so few bits that `base + slope * x` is exact. What they leave is so small that an
-// F32 holds it well, and its constant part is from `low` to `high`.
+// A number for each segment.
+type Column<T> = [T; batch * max_batches]
+
+// The parts of a curve that are constant and linear in x, the whole decibars from its center.
+// `base` and `slope` have so few bits that `base + slope * x` is exact. What they leave is so small
+// that an F32 holds it well, and its constant part is from `low` to `high`.
 pub data Lines {
-  base: [F32; batch] = [0.0; batch],
-  slope: [F32; batch] = [0.0; batch],
-  fine_slope: [F32; batch] = [0.0; batch],
-  low: [F32; batch] = [0.0; batch],
-  high: [F32; batch] = [0.0; batch],
+  base: Column<F32> = [0.0; batch * max_batches],
+  slope: Column<F32> = [0.0; batch * max_batches],
+  fine_slope: Column<F32> = [0.0; batch * max_batches],
+  low: Column<F32> = [0.0; batch * max_batches],
+  high: Column<F32> = [0.0; batch * max_batches],
 }
 
 pub data Curves {
-  center: [F32; batch] = [0.0; batch],  // a whole number of decibars
+  // Each has the levels from its start to the next one's.
+  starts: [i32; batch * max_batches + 1] = [0; batch * max_batches + 1],
+  start_x: Column<F32> = [0.0; batch * max_batches],
   volume: Lines = Lines {},
   oil: Lines = Lines {},
   // The volume's higher terms. The oil's are these times the float's mass.
-  square: [F32; batch] = [0.0; batch],
-  cube: [F32; batch] = [0.0; batch],
-  fourth: [F32; batch] = [0.0; batch],
+  square: Column<F32> = [0.0; batch * max_batches],
+  cube: Column<F32> = [0.0; batch * max_batches],
+  fourth: Column<F32> = [0.0; batch * max_batches],
+  // The specific volume at each segment's nodes, apart from its top.
+  nodes: [Column<F64>; 4] = [[0.0; batch * max_batches]; 4],
 }
 
 // The hull's volume in cm³, which is linear in the temperature and the pressure.
@@ -43,20 +51,26 @@ pub fn Hull.of(float: Design) -> Hull {
   }
 }
 
-// The specific volume at a batch of samples, from `first`.
-pub inline fn volumes_at(samples: Samples, first: Size) -> [F64; batch] {
-  (dbar, celsius, salinity) = columns_at(samples, first)
-  var volumes = [0.0; batch]
+inline fn Hull.at(self, celsius: F64, dbar: F64) -> F64 {
+  @per_c.mul_add(celsius, @per_dbar.mul_add(dbar, @at_zero))
+}
+
+// A measure along a batch of segments.
+data Spans { middle: [F64; batch], half: [F64; batch] }
+
+inline fn Spans.of(column: [F64], first: Size) -> Spans {
+  (tops, ends) = (row_at(column, first), row_at(column, first + 1))
+  var spans = Spans { middle: [0.0; batch], half: [0.0; batch] }
   for k in 0..batch {
-    volumes[k] = seawater.specific_volume(celsius[k], salinity[k], dbar[k], true)
+    spans.half[k] = (ends[k] - tops[k]) * 0.5
+    spans.middle[k] = tops[k] + spans.half[k]
   }
 
-  volumes
+  spans
 }
 
-inline fn columns_at(samples: Samples, first: Size) -> ([F64; batch], [F64; batch], [F64; batch]) {
-  (row_at(samples.dbar, first), row_at(samples.celsius, first), row_at(samples.salinity, first))
-}
+// A segment runs from -1 to 1.
+inline fn Spans.at(self, k: Size, position: F64) -> F64 { @half[k].mul_add(position, @middle[k]) }
 
 inline fn row_at(column: [F64], first: Size) -> [F64; batch] {
   values = column[first..][..batch]
@@ -65,76 +79,113 @@ inline fn row_at(column: [F64], first: Size) -> [F64; batch] {
   row
 }
 
-// With a segment running from -1 to 1, the curve meets the equation at 0, ±1 and ± this.
+// A curve meets the equation at 0, ±1 and ± this.
 const node = 0.7071067811865476
 
-// Fits the segments that start at sample `first` and those after it. `above` is the specific volume
-// at that sample. Returns it at the last segment's end.
-pub inline fn Curves.fit(
+// Fits batches of segments, of which the first starts at sample `first`.
+//
+// Each stage is a long chain of instructions. They get a loop each, so that the processor can work
+// on several batches at once.
+pub simd fn Curves.fit(edit self, float: Design, samples: Samples, first: Size, batches: Size) {
+  require batches <= max_batches
+
+  var above = seawater.specific_volume(
+    samples.celsius[first],
+    samples.salinity[first],
+    samples.dbar[first],
+    true,
+  )
+  for index in 0..batches { @sample_nodes(samples, first + index * batch, index * batch) }
+
+  (mass, hull, end) = (F64(float.mass_g), Hull.of(float), F64(float.mission.target_dbar + 1))
+  for index in 0..batches {
+    at = index * batch
+    @fit_batch(mass, hull, end, samples, first + at, at, above)
+    above = @nodes[3][at + batch - 1]
+  }
+
+  @starts[batches * batch] =
+    i32(level_below(samples.dbar[first + batches * batch], end).to_int_clamped(0, 16_384))
+}
+
+// The first level below a pressure, or `end` if that's less.
+inline fn level_below(dbar: F64, end: F64) -> F64 {
+  level = dbar.floor() + 1.0
+  if level < 0.0 { 0.0 } else if level < end { level } else { end }
+}
+
+inline fn Curves.sample_nodes(edit self, samples: Samples, first: Size, at: Size) {
+  require at <= batch * (max_batches - 1)
+
+  dbar = Spans.of(samples.dbar, first)
+  (celsius, salinity) = (Spans.of(samples.celsius, first), Spans.of(samples.salinity, first))
+  var t = [0.0; 4 * batch], s = [0.0; 4 * batch], p = [0.0; 4 * batch], volumes = [0.0; 4 * batch]
+  for j, position in [-node, 0.0, node, 1.0] {
+    for k in 0..batch {
+      i = j * batch + k
+      (t[i], s[i], p[i]) = (celsius.at(k, position), salinity.at(k, position), dbar.at(k, position))
+    }
+  }
+
+  for i in 0..4 * batch {
+    volumes[i] = seawater.specific_volume(t[i], s[i], p[i], true)
+  }
+
+  for j in 0..4 {
+    for k in 0..batch { @nodes[j][at + k] = volumes[j * batch + k] }
+  }
+}
+
+// `above` is the specific volume at the top of the first segment.
+inline fn Curves.fit_batch(
   edit self,
   mass: F64,
   hull: Hull,
+  end: F64,
   samples: Samples,
   first: Size,
+  at: Size,
   above: F64,
-) -> F64 {
-  (top_dbar, top_celsius, top_salinity) = columns_at(samples, first)
-  (end_dbar, end_celsius, end_salinity) = columns_at(samples, first + 1)
-  ends = volumes_at(samples, first + 1)
+) {
+  require at <= batch * (max_batches - 1)
+
+  (top_dbar, dbar) = (row_at(samples.dbar, first), Spans.of(samples.dbar, first))
+  (celsius, salinity) = (Spans.of(samples.celsius, first), Spans.of(samples.salinity, first))
+  (upper, middle) = (row_at(@nodes[0], at), row_at(@nodes[1], at))
+  (lower, ends) = (row_at(@nodes[2], at), row_at(@nodes[3], at))
   var tops = [0.0; batch]
   for k in 0..batch {
     tops[k] = if k == 0 { above } else { ends[k - 1] }
   }
 
   for k in 0..batch {
-    dbar = Span.of(top_dbar[k], end_dbar[k])
-    celsius = Span.of(top_celsius[k], end_celsius[k])
-    salinity = Span.of(top_salinity[k], end_salinity[k])
-    through = Quartic.through(
-      tops[k],
-      seawater.specific_volume(celsius.at(-node), salinity.at(-node), dbar.at(-node), true),
-      seawater.specific_volume(celsius.middle, salinity.middle, dbar.middle, true),
-      seawater.specific_volume(celsius.at(node), salinity.at(node), dbar.at(node), true),
-      ends[k],
-    )
-
     // One division gives both inverses. Fresh water makes them NaN, and so every level doubtful.
-    freshest = salinity.middle - salinity.half.abs()
-    inverse = 1.0 / (dbar.half * freshest)
+    (half, freshest) = (dbar.half[k], salinity.middle[k] - salinity.half[k].abs())
+    inverse = 1.0 / (half * freshest)
     per_dbar = inverse * freshest
-    center = dbar.middle.round_half_even()
-    offset = (center - top_dbar[k]) - dbar.half
+    center = dbar.middle[k].round_half_even()
+    offset = (center - top_dbar[k]) - half
+    through = Quartic.through(tops[k], upper[k], middle[k], lower[k], ends[k])
     volume = through.scaled(per_dbar).shifted(offset)
 
-    reach = dbar.half + 0.5
-    bend = volume.a4.abs().mul_add(reach, volume.a3.abs()).mul_add(reach, volume.a2.abs()) * reach
-      * reach
-    error = bend.mul_add(
-      f32_error,
-      fit_error(dbar.half, celsius.half, salinity.half * (inverse * dbar.half)),
-    )
-    @volume.set(k, volume.a0, volume.a1, reach, error)
+    reach = half + 0.5
+    miss = fit_error(half, celsius.half[k], salinity.half[k] * (inverse * half))
+    error = volume.max_bend(reach).mul_add(f32_error, miss)
+    @volume.set(at + k, volume.a0, volume.a1, reach, error)
 
-    warming = celsius.half * per_dbar
-    hull_base = hull.per_c.mul_add(
-      warming.mul_add(offset, celsius.middle),
-      hull.per_dbar.mul_add(center, hull.at_zero),
-    )
+    warming = celsius.half[k] * per_dbar
+    hull_base = hull.at(warming.mul_add(offset, celsius.middle[k]), center)
     hull_slope = hull.per_c.mul_add(warming, hull.per_dbar)
-    oil_error = mass.mul_add(error, hull.at_zero * f64_error)
-    @oil.set(
-      k,
-      mass.mul_add(volume.a0, -hull_base),
-      mass.mul_add(volume.a1, -hull_slope),
-      reach,
-      oil_error,
-    )
+    (oil, oil_slope) = (mass.mul_add(volume.a0, -hull_base), mass.mul_add(volume.a1, -hull_slope))
+    @oil.set(at + k, oil, oil_slope, reach, mass.mul_add(error, hull.at_zero * f64_error))
 
-    (@square[k], @cube[k], @fourth[k]) = (F32(volume.a2), F32(volume.a3), F32(volume.a4))
-    @center[k] = F32(center)
+    @square[at + k] = F32(volume.a2)
+    @cube[at + k] = F32(volume.a3)
+    @fourth[at + k] = F32(volume.a4)
+    start = level_below(top_dbar[k], end)
+    @start_x[at + k] = F32(start - center)
+    @starts[at + k] = i32(start.to_int_clamped(0, 16_384))
   }
-
-  ends[batch - 1]
 }
 
 // What rounding can do to a result, as a share of its terms: about a hundred F64 roundings, here
@@ -154,7 +205,7 @@ inline fn fit_error(dbar: F64, celsius: F64, salinity: F64) -> F64 {
 }
 
 inline fn Lines.set(edit self, k: Size, constant: F64, slope: F64, reach: F64, error: F64) {
-  require k < batch
+  require k < batch * max_batches
 
   // Adding and removing this rounds off the bits that an F32 as large as the line couldn't hold.
   rounder = slope.abs().mul_add(reach, constant.abs()) * 2_147_483_648.0
@@ -164,16 +215,6 @@ inline fn Lines.set(edit self, k: Size, constant: F64, slope: F64, reach: F64, e
   (@base[k], @slope[k], @fine_slope[k]) = (F32(base), F32(coarse_slope), F32(fine_slope))
   (@low[k], @high[k]) = (F32(rest - margin), F32(rest + margin))
 }
-
-// A measure along a segment, which runs from -1 to 1.
-data Span { middle: F64, half: F64 }
-
-inline fn Span.of(top: F64, end: F64) -> Span {
-  half = (end - top) * 0.5
-  Span { middle: top + half, half }
-}
-
-inline fn Span.at(self, position: F64) -> F64 { @half.mul_add(position, @middle) }
 
 data Quartic { a0: F64, a1: F64, a2: F64, a3: F64, a4: F64 }
 
@@ -185,6 +226,11 @@ inline fn Quartic.through(top: F64, upper: F64, middle: F64, lower: F64, end: F6
   a2 = inner_even.mul_add(4.0, -outer_even)
   a1 = inner_odd.mul_add(2.0, -outer_odd)
   Quartic { a0: middle, a1, a2, a3: outer_odd - a1, a4: outer_even - a2 }
+}
+
+// The most that its terms above the linear one can add up to, within `reach` of 0.
+inline fn Quartic.max_bend(self, reach: F64) -> F64 {
+  @a4.abs().mul_add(reach, @a3.abs()).mul_add(reach, @a2.abs()) * (reach * reach)
 }
 
 // Its value at x is this one's at x times `factor`.
@@ -214,7 +260,7 @@ pub data Bounds { low: F32, high: F32 }
 
 // The specific volume and the neutral oil, `x` decibars from the center of curve `k`.
 pub inline fn Curves.at(self, k: Size, x: F32, mass: F32) -> (Bounds, Bounds) {
-  require k < batch
+  require k < batch * max_batches
 
   bend = @fourth[k].mul_add(x, @cube[k]).mul_add(x, @square[k])
   (
@@ -224,7 +270,7 @@ pub inline fn Curves.at(self, k: Size, x: F32, mass: F32) -> (Bounds, Bounds) {
 }
 
 inline fn Lines.at(self, k: Size, x: F32, fine_slope: F32) -> Bounds {
-  require k < batch
+  require k < batch * max_batches
 
   coarse = @slope[k].mul_add(x, @base[k])
   Bounds {

@@ -2,12 +2,14 @@ import random
 import ./fixtures { any_float, water }
 
 // Fits one segment, and returns how many of its levels are in doubt.
-fn expect_bounded(float: Design, top: (F64, F64, F64), end: (F64, F64, F64)) -> Size {
+fn expect_bounded(given: Design, top: (F64, F64, F64), end: (F64, F64, F64)) -> Size {
+  var float = copy given
+  float.mission.target_dbar = 10_000
   var samples = Samples {}, curves = Curves {}, doubts = 0
   samples.load(water("segment", [top, end]))
   (mass, hull) = (F64(float.mass_g), float.hull)
-  _ = curves.fit(mass, Hull.of(float), samples, 0, volumes_at(samples, 0)[0])
-  for level in top.0.ceil().to_int_clamped()..=end.0.floor().to_int_clamped() {
+  curves.fit(float, samples, 0, 1)
+  for level in Int(curves.starts[0])..Int(curves.starts[1]) {
     dbar = F64(level)
     share = (dbar - top.0) / (end.0 - top.0)
     celsius = top.1 + share * (end.1 - top.1)
@@ -16,7 +18,7 @@ fn expect_bounded(float: Design, top: (F64, F64, F64), end: (F64, F64, F64)) -> 
       + hull.shrinkage_per_dbar * dbar
     oil = mass * volume - hull.volume_cm3 * (1.0 - shrinkage)
 
-    (volumes, oils) = curves.at(0, F32(dbar) - curves.center[0], F32(mass))
+    (volumes, oils) = curves.at(0, curves.start_x[0] + F32(level - curves.starts[0]), F32(mass))
     expect not (F32(volume) < volumes.low or F32(volume) > volumes.high)
     expect not (F32(oil) < oils.low or F32(oil) > oils.high)
     if volumes.low != volumes.high or oils.low != oils.high { doubts += 1 }
@@ -27,7 +29,7 @@ fn expect_bounded(float: Design, top: (F64, F64, F64), end: (F64, F64, F64)) -> 
 
 test "the equation's values are within a curve's bounds" (seed: u64) {
   var rng = random.new(seed), float = any_float(edit rng, 1)
-  top = (rng.float() * 11_000.0, rng.float() * 43.0 - 3.0, rng.float() * 42.0)
+  top = (rng.float() * 9_900.0, rng.float() * 43.0 - 3.0, rng.float() * 42.0)
   end = (
     top.0 + 300.0.pow(rng.float() * 1.5 - 0.5),
     (top.1 + (rng.float() - 0.5) * 80.0.pow(rng.float() * 2.0 - 1.0)).clamp(-3.0, 40.0),
@@ -49,7 +51,7 @@ test "the bounds hold from each corner of the equation's range" {
     each((-3.0, 1.0), (40.0, 36.0), (-3.0, 40.0)),
     each((0.0, 0.5), (0.1, 0.2), (42.0, 30.0), (35.0, 35.0)),
   )
-  dbar = each(-5.0, 11_950.0)
+  dbar = each(-5.0, 9_950.0)
   _ = expect_bounded(
     fixtures.example_float(),
     (dbar, celsius.0, salinity.0),

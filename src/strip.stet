@@ -2,9 +2,8 @@
 //
 // A float's mass and displacement agree to a few parts in a thousand, and only their difference
 // matters. That is taken here, in F64, so the dives lose nothing by running in F32.
-import hint
 import masks
-import ./curve { Curves, Hull, batch }
+import ./curve { Curves, batch, max_batches }
 import ./design { Design }
 import ./samples { Samples, between, block }
 import ./seawater
@@ -16,85 +15,118 @@ const min_fitted_dbar = 40.0
 // The room that a strip needs. Levels are written a block at a time, and go past the target.
 pub fn size_for(float: Design) -> Size { (float.mission.target_dbar + 1).round_up(block) + block }
 
-// Fills in the oil that would make the float neutral with no ballast, and the specific volume.
-pub simd fn fill(float: Design, samples: Samples, edit oils: [F32], edit volumes: [F32]) {
-  (mass, hull, end) = (F64(float.mass_g), Hull.of(float), float.mission.target_dbar + 1)
-  var curves = Curves {}, next = Cursor { level: 0, segment: 0 }, above: F64? = none
-  while next.level < end {
-    span = samples.dbar[next.segment + batch] - samples.dbar[next.segment]
-    if span < min_fitted_dbar or F64(next.level) <= samples.dbar[0] {
-      next = work_out(float, samples, next, edit oils, edit volumes)
-      above = none
-      continue
-    }
+// The most levels that are interpolated before the equation of state is applied to them.
+const max_run = 256
 
-    top_volume = above else curve.volumes_at(samples, next.segment)[0]
-    above = curves.fit(mass, hull, samples, next.segment, top_volume)
-    ends = levels_after(samples.dbar[next.segment + 1..][..batch], end)
-    var level = next.level
-    for k in 0..batch {
-      while level < Int(ends[k]) {
-        if not follow(curves, k, level, F32(mass), edit oils, edit volumes) {
-          hint.cold_path()
-          _ = work_out(
-            float,
-            samples,
-            Cursor { level, segment: next.segment + k },
-            edit oils,
-            edit volumes,
-          )
-        }
-
-        level += block
-      }
-
-      level = max(Int(ends[k]), next.level)
-    }
-
-    next = Cursor { level, segment: next.segment + batch }
-  }
+// Scratch space, which is reused from one profile to the next.
+pub type Filler {
+  curves: Curves = Curves {},
+  celsius: [F64; max_run + 2 * block] = [0.0; max_run + 2 * block],
+  salinity: [F64; max_run + 2 * block] = [0.0; max_run + 2 * block],
 }
+
+pub fn Filler.new() -> Filler { Filler {} }
 
 // The first level that's still to do, and the sample that starts its segment or an earlier one.
 data Cursor { level: Size, segment: Size }
 
-// The first level below each of these pressures, or `end` if that's less.
-inline fn levels_after(dbar: [F64], end: Size) -> [i32; batch] {
-  require dbar.size == batch
-
-  var levels = [i32(0); batch]
-  for k in 0..batch {
-    levels[k] = min(i32(dbar[k].floor().to_int_clamped(-8, 16_384)) + 1, i32(end))
+// Fills in the oil that would make the float neutral with no ballast, and the specific volume.
+pub fn Filler.fill(
+  edit self,
+  float: Design,
+  samples: Samples,
+  edit oils: [F32],
+  edit volumes: [F32],
+) {
+  end = float.mission.target_dbar + 1
+  var next = Cursor { level: 0, segment: 0 }
+  while next.level < end {
+    next = if suits_curves(samples, next) {
+      @follow_curves(float, samples, next.segment, edit oils, edit volumes)
+    } else {
+      @work_out(float, samples, next, min(next.level + max_run, end), edit oils, edit volumes)
+    }
   }
-
-  levels
 }
 
-// Reads a block of levels off curve `k`, and says whether they're certainly right.
-inline fn follow(
+inline fn spans_enough(samples: Samples, segment: Size) -> Bool {
+  samples.dbar[segment + batch] - samples.dbar[segment] >= min_fitted_dbar
+}
+
+// No curve covers the water above the first sample.
+inline fn suits_curves(samples: Samples, next: Cursor) -> Bool {
+  spans_enough(samples, next.segment) and F64(next.level) > samples.dbar[0]
+}
+
+// Does the levels in a run of segments, from the one that starts at sample `first`.
+simd fn Filler.follow_curves(
+  edit self,
+  float: Design,
+  samples: Samples,
+  first: Size,
+  edit oils: [F32],
+  edit volumes: [F32],
+) -> Cursor {
+  var batches: Size = 1
+  while batches < max_batches
+      and first + batches * batch < samples.count
+      and samples.dbar[first + batches * batch] < F64(float.mission.target_dbar)
+      and spans_enough(samples, first + batches * batch) {
+    batches += 1
+  }
+
+  @curves.fit(float, samples, first, batches)
+  var next = Cursor { level: Int(@curves.starts[0]), segment: 0 }
+  (count, mass) = (batches * batch, F32(float.mass_g))
+  loop {
+    doubt = follow(@curves, next, count, mass, edit oils, edit volumes) else break
+    from = Cursor { level: doubt.level, segment: first + doubt.segment }
+    _ = @work_out(float, samples, from, doubt.level + 1, edit oils, edit volumes)
+    next = Cursor { level: doubt.level + block, segment: doubt.segment }
+  }
+
+  Cursor { level: Int(@curves.starts[count]), segment: first + count }
+}
+
+// Reads levels off the first `count` curves, a block at a time, and stops at a block that's in
+// doubt. Here a Cursor's segment is a curve.
+simd fn follow(
   curves: Curves,
-  k: Size,
-  level: Size,
+  from: Cursor,
+  count: Size,
   mass: F32,
   edit oils: [F32],
   edit volumes: [F32],
-) -> Bool {
-  require k < batch
+) -> Cursor? {
+  require count <= batch * max_batches, oils.size == volumes.size
 
-  start = F32(level) - curves.center[k]
-  var oil = [F32(0); block]
-  var volume = [F32(0); block]
-  var other_oil = [F32(0); block]
-  var other_volume = [F32(0); block]
-  for i in 0..block {
-    (volume_bounds, oil_bounds) = curves.at(k, start + F32(i), mass)
-    (volume[i], other_volume[i]) = (volume_bounds.low, volume_bounds.high)
-    (oil[i], other_oil[i]) = (oil_bounds.low, oil_bounds.high)
+  var skipped = from.level - curves.starts[from.segment]
+  for k in from.segment..count {
+    var level = Int(curves.starts[k]) + skipped, x = [F32(0); block]
+    for i in 0..block { x[i] = curves.start_x[k] + F32(skipped) + F32(i) }
+    skipped = 0
+    end = Int(curves.starts[k + 1])
+    while level < end {
+      oils.prefetch(level + 6 * block)
+      volumes.prefetch(level + 6 * block)
+      var oil = [F32(0); block], other_oil = [F32(0); block]
+      var volume = [F32(0); block], other_volume = [F32(0); block]
+      for i in 0..block {
+        (volume_bounds, oil_bounds) = curves.at(k, x[i], mass)
+        (volume[i], other_volume[i]) = (volume_bounds.low, volume_bounds.high)
+        (oil[i], other_oil[i]) = (oil_bounds.low, oil_bounds.high)
+        x[i] += F32(block)
+      }
+
+      certain = masks.bitmask_x16(i => (volume[i] == other_volume[i]) & (oil[i] == other_oil[i]))
+      if certain != 0xffff { return Cursor { level, segment: k } }
+      store(edit oils, level, oil)
+      store(edit volumes, level, volume)
+      level += block
+    }
   }
 
-  store(edit oils, level, oil)
-  store(edit volumes, level, volume)
-  masks.bitmask_x16(i => (volume[i] == other_volume[i]) & (oil[i] == other_oil[i])) == 0xffff
+  none
 }
 
 inline fn store(edit strip: [F32], level: Size, values: [F32; block]) {
@@ -102,15 +134,54 @@ inline fn store(edit strip: [F32], level: Size, values: [F32; block]) {
   for i in 0..block { place[i] = values[i] }
 }
 
-// Works out a block of levels by the equation of state, and returns where to go on. It may be
-// fewer, since it only looks at a block of segments.
-simd fn work_out(
+// Works out levels by the equation of state, until it reaches `end` or water that suits curves.
+simd fn Filler.work_out(
+  edit self,
   float: Design,
   samples: Samples,
   from: Cursor,
+  end: Size,
   edit oils: [F32],
   edit volumes: [F32],
 ) -> Cursor {
+  var next = copy from
+  loop {
+    at = next.level - from.level
+    next = interpolate(samples, next, edit @celsius[at..][..block], edit @salinity[at..][..block])
+    if next.level >= end or suits_curves(samples, next) { break }
+  }
+
+  (hull, mass) = (float.hull, F64(float.mass_g))
+  for level in from.level..next.level by block {
+    (celsius, salinity) =
+      (@celsius[level - from.level..][..block], @salinity[level - from.level..][..block])
+    var oil = [F32(0); block], volume = [F32(0); block]
+    for i in 0..block {
+      dbar = F64(level) + F64(i)
+      specific_volume = seawater.specific_volume(celsius[i], salinity[i], dbar)
+      shrinkage = hull.shrinkage_per_c * (hull.reference_temperature_c - celsius[i])
+        + hull.shrinkage_per_dbar * dbar
+      oil[i] = F32(mass * specific_volume - hull.volume_cm3 * (1.0 - shrinkage))
+      volume[i] = F32(specific_volume)
+    }
+
+    store(edit oils, level, oil)
+    store(edit volumes, level, volume)
+  }
+
+  next
+}
+
+// Finds the water at a block of levels, and returns where to go on. It may get through fewer, since
+// it only looks at a block of segments.
+inline fn interpolate(
+  samples: Samples,
+  from: Cursor,
+  edit celsius: [F64],
+  edit salinity: [F64],
+) -> Cursor {
+  require celsius.size == block, salinity.size == block
+
   var dbar = [0.0; block], segments = [u32(0); block]
   for i in 0..block { dbar[i] = F64(from.level) + F64(i) }
 
@@ -129,29 +200,25 @@ simd fn work_out(
   (top_dbar, end_dbar) = ends_of(samples.dbar, from.segment, segments)
   (top_celsius, end_celsius) = ends_of(samples.celsius, from.segment, segments)
   (top_salinity, end_salinity) = ends_of(samples.salinity, from.segment, segments)
-  (hull, mass) = (float.hull, F64(float.mass_g))
-  var oil = [F32(0); block], volume = [F32(0); block]
+  var t = [0.0; block], s = [0.0; block]
   for i in 0..block {
     // Above the first sample, the water is like it.
     ratio = (dbar[i] - top_dbar[i]) / (end_dbar[i] - top_dbar[i])
     share = if dbar[i] > top_dbar[i] { ratio } else { 0.0 }
-    celsius = between(top_celsius[i], end_celsius[i], share)
-    salinity = between(top_salinity[i], end_salinity[i], share)
-    specific_volume = seawater.specific_volume(celsius, salinity, dbar[i])
-    shrinkage = hull.shrinkage_per_c * (hull.reference_temperature_c - celsius)
-      + hull.shrinkage_per_dbar * dbar[i]
-    oil[i] = F32(mass * specific_volume - hull.volume_cm3 * (1.0 - shrinkage))
-    volume[i] = F32(specific_volume)
+    t[i] = between(top_celsius[i], end_celsius[i], share)
+    s[i] = between(top_salinity[i], end_salinity[i], share)
   }
 
-  store(edit oils, from.level, oil)
-  store(edit volumes, from.level, volume)
+  for i in 0..block { celsius[i] = t[i] }
+  for i in 0..block { salinity[i] = s[i] }
 
-  level = Int(
-    F32(from.level + block - 1).min_ignoring_nan(floors[block - 1]).to_int_clamped(-8, 16_384)
-  ) + 1
+  var level = from.level + block
+  if ends[block - 1] < F64(level) {
+    level = max(ends[block - 1].floor().to_int_clamped(-8, 16_384) + 1, from.level)
+  }
+
   passed = masks.bitmask_x16(i => floors[i] < F32(level)).count_ones()
-  Cursor { level: max(level, from.level), segment: from.segment + passed }
+  Cursor { level, segment: from.segment + passed }
 }
 
 // A measure at the top and the end of each of these segments, which count from `first`.
