@@ -63,42 +63,52 @@ pub fn Table.fill(edit self, float: Design, drift: Drift, group: [Size]) {
   interleave(@oils, @volumes, size, edit @blocks)
 }
 
+const half = lanes / 2
+
 simd fn interleave(oils: [F32], volumes: [F32], strip_size: Size, edit levels: [Level]) {
-  for first in 0..levels.size by lanes {
-    edit block = levels[first..][..lanes]
-    oil_rows = transposed(oils[first..], strip_size)
-    for i in 0..lanes { block[i].neutral_oil = oil_rows[i] }
-    volume_rows = transposed(volumes[first..], strip_size)
-    for i in 0..lanes { block[i].specific_volume = volume_rows[i] }
+  require oils.size == lanes * strip_size, volumes.size == oils.size, levels.size <= strip_size
+
+  for first in 0..levels.size - (half - 1) by half {
+    oil_rows = transposed(oils, strip_size, first)
+    for i in 0..half { levels[first + i].neutral_oil = oil_rows[i] }
+    volume_rows = transposed(volumes, strip_size, first)
+    for i in 0..half { levels[first + i].specific_volume = volume_rows[i] }
   }
 }
 
-// Turns the first 16 levels of each strip into a row for each level.
-inline fn transposed(strips: [F32], strip_size: Size) -> [Row; lanes] {
-  var rows = [[F32(0); lanes]; lanes]
-  for lane in 0..lanes {
-    levels = strips[lane * strip_size..][..lanes]
-    for i in 0..lanes { rows[lane][i] = levels[i] }
+// Turns eight levels of each strip into a row for each level.
+inline fn transposed(strips: [F32], strip_size: Size, first: Size) -> [Row; half] {
+  require strips.size == lanes * strip_size, first + half <= strip_size
+
+  // The left halves of the rows have the first eight strips, and the right halves the others.
+  var rows = [[F32(0); lanes]; half]
+  for j in 0..half {
+    for i in 0..half { rows[j][i] = strips[j * strip_size + first + i] }
+    for i in 0..half {
+      rows[j][half + i] = strips[(half + j) * strip_size + first + i]
+    }
   }
 
-  // Four perfect shuffles of the 256 values swap the two halves of each one's index.
-  for _ in 0..4 {
-    var next = [[F32(0); lanes]; lanes]
-    for j in 0..lanes / 2 {
-      next[2 * j] = zipped(rows[j], rows[j + lanes / 2], 0)
-      next[2 * j + 1] = zipped(rows[j], rows[j + lanes / 2], lanes / 2)
+  // Three perfect shuffles of each half's 64 values swap their rows and columns.
+  for _ in 0..3 {
+    var next = [[F32(0); lanes]; half]
+    for j in 0..half / 2 {
+      next[2 * j] = zipped(rows[j], rows[j + half / 2], 0)
+      next[2 * j + 1] = zipped(rows[j], rows[j + half / 2], half / 2)
     }
 
-    for j in 0..lanes { rows[j] = next[j] }
+    for j in 0..half { rows[j] = next[j] }
   }
 
   rows
 }
 
+// In each half, takes values from `a` and `b` in turn, starting at `first`.
 inline fn zipped(a: Row, b: Row, first: Size) -> Row {
   var both = [F32(0); lanes]
   for k in 0..lanes {
-    both[k] = if k % 2 == 0 { a[first + k / 2] } else { b[first + k / 2] }
+    source = k / half * half + first + k % half / 2
+    both[k] = if k % 2 == 0 { a[source] } else { b[source] }
   }
 
   both

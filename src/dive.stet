@@ -221,6 +221,87 @@ simd fn ascend(
   Ascent { stuck, oil, pace: total_pace, oil_dbar }
 }
 
+// What `descend` returns if no lane stops, or none if one does. It takes fewer instructions, since
+// it has no masks.
+simd fn descend_freely(controls: Controls, levels: [Level], loads: Loads) -> Descent? {
+  require not levels.is_empty()
+
+  claim if result is some(descent) {
+    every k in 0..lanes { holds(controls.bladder, descent.oil[k]) }
+  }
+
+  // A float that stops mostly can't sink at the last level, and that's quick to see.
+  var least_neutral = [F32(0); lanes]
+  for k in 0..lanes {
+    least_neutral[k] = neutral_oil(levels[levels.size - 1], loads, k)
+  }
+
+  if masks.bitmask_x16(k => can_sink(controls, least_neutral[k])) != all_lanes { return none }
+
+  bladder = controls.bladder
+  var oil: Row = [bladder.max_cm3; lanes], total_pace = [F32(0); lanes], speeds = Speeds {}
+  for level in levels {
+    invariant every k in 0..lanes { holds(bladder, oil[k]) }
+
+    var excess_oil = [F32(0); lanes]
+    for k in 0..lanes {
+      neutral = neutral_oil(level, loads, k)
+      least_neutral[k] = if neutral < least_neutral[k] { neutral } else { least_neutral[k] }
+      oil[k] = drained(oil[k], neutral - controls.cruise_oil, bladder)
+      excess_oil[k] = neutral - oil[k]
+    }
+
+    speeds.set(excess_oil, controls.stall_oil)
+    for k in 0..lanes { total_pace[k] += level.specific_volume[k] / speeds.roots[k] }
+  }
+
+  if masks.bitmask_x16(k => can_sink(controls, least_neutral[k])) != all_lanes { return none }
+  Descent { levels_passed: [u32(levels.size); lanes], oil, pace: total_pace }
+}
+
+// What `ascend` returns if every lane rises from the last level, or none if one may get stuck.
+simd fn ascend_freely(
+  controls: Controls,
+  levels: [Level],
+  loads: Loads,
+  parked_oil: Row,
+) -> Ascent? {
+  proved require every k in 0..lanes { holds(controls.bladder, parked_oil[k]) }
+  claim if result is some(ascent) {
+    every k in 0..lanes { holds(controls.bladder, ascent.oil[k]) }
+  }
+
+  bladder = controls.bladder
+  var oil = parked_oil, total_pace = [F32(0); lanes], oil_dbar = [F32(0); lanes], speeds = Speeds {}
+  var dbar = [F32(levels.size); lanes]
+  var most_neutral = [-F32.infinity(); lanes]
+  var most_volume = [F32(0); lanes]
+  for level in reverse levels {
+    invariant every k in 0..lanes { holds(bladder, oil[k]) }
+
+    var excess_oil = [F32(0); lanes]
+    for k in 0..lanes {
+      (neutral, volume) = (neutral_oil(level, loads, k), level.specific_volume[k])
+      most_neutral[k] = if neutral > most_neutral[k] { neutral } else { most_neutral[k] }
+      most_volume[k] = if volume > most_volume[k] { volume } else { most_volume[k] }
+      after = pumped(oil[k], neutral + controls.cruise_oil, bladder)
+      dbar[k] -= 1.0
+      oil_dbar[k] += (after - oil[k]) * dbar[k]
+      oil[k] = after
+      excess_oil[k] = after - neutral
+    }
+
+    speeds.set(excess_oil, controls.stall_oil)
+    for k in 0..lanes { total_pace[k] += level.specific_volume[k] / speeds.roots[k] }
+  }
+
+  if masks.bitmask_x16(k => can_rise(controls, most_neutral[k], most_volume[k])) != all_lanes {
+    return none
+  }
+
+  Ascent { stuck: 0, oil, pace: total_pace, oil_dbar }
+}
+
 // Flies each lane's ballast through that lane's water. A negative ballast is mass that's taken out
 // of the hull.
 pub fn fly(float: Design, levels: [Level], ballasts: [Grams; lanes]) -> List<Dive> {
@@ -234,7 +315,8 @@ pub fn fly(float: Design, levels: [Level], ballasts: [Grams; lanes]) -> List<Div
 
   controls = controls_of(float)
   loads = Loads.of(controls, ballasts)
-  descent = descend(controls, levels, loads)
+  free_descent = descend_freely(controls, levels, loads)
+  descent = free_descent else descend(controls, levels, loads)
 
   var deepest = [u32(0); lanes], parked_oil = [F32(0); lanes]
   for k in 0..lanes {
@@ -243,7 +325,13 @@ pub fn fly(float: Design, levels: [Level], ballasts: [Grams; lanes]) -> List<Div
       pumped(descent.oil[k], neutral_oil(levels[Int(deepest[k])], loads, k), float.bladder)
   }
 
-  ascent = ascend(controls, levels, loads, deepest, parked_oil)
+  free_ascent = if free_descent is none {
+    none
+  } else {
+    ascend_freely(controls, levels, loads, parked_oil)
+  }
+
+  ascent = free_ascent else ascend(controls, levels, loads, deepest, parked_oil)
 
   // A level is 100,000 dyn/cm² thick, and the speed in cm/s is the root of the excess over the
   // drag.

@@ -159,3 +159,24 @@ test "a lane's outcome is that of its whole dive" (seed: u64) {
     expect has(found.surfaces, k) == dive.surfaces
   }
 }
+
+test "lanes that all get through fly as they would with masks" (seed: u64) {
+  var rng = random.new(seed)
+  float = any_float(edit rng, 120)
+  levels = tabulate(float, any_drift(edit rng, rng.between(1, 2), float.mission.target_dbar))
+  controls = controls_of(float)
+  loads = Loads.of(controls, [any_ballasts(edit rng, float, levels)[0]; lanes])
+  descent = descend(controls, levels, loads)
+  all_pass = descent.levels_passed.all(count => count == levels.size)
+  expect descend_freely(controls, levels, loads) == if all_pass { descent } else { none }
+  if ascend_freely(controls, levels, loads, descent.oil) is some(ascent) {
+    expect ascent == ascend(controls, levels, loads, [u32(levels.size - 1); lanes], descent.oil)
+  }
+}
+
+test "the example's dives need no masks" {
+  (float, controls) = (example_float(), controls_of(example_float()))
+  (levels, loads) = (tabulate(float, example_drift()), Loads.of(controls, [Grams(576.7); lanes]))
+  descent = descend_freely(controls, levels, loads) else panic("a lane stopped")
+  expect ascend_freely(controls, levels, loads, descent.oil) is not none
+}
