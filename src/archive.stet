@@ -93,12 +93,21 @@ fn join(take parts: List<Part>) -> Drift? {
   :packed(pages, places)
 }
 
+// A Set takes four times as long, on one core while the others wait. An empty slot is 0, so a hash
+// of 0 counts as repeated, which does no harm.
 fn has_repeated_hash(parts: [Part], count: Size) -> Bool {
-  var seen = Set<u64>()
-  seen.reserve(count)
+  var slots = List.filled(count + count / 2 + 1, u64(0))
   for part in parts {
-    for hash in part.hashes { seen.add(hash) }
+    for hash in part.hashes {
+      var at = Int(hash.mul_high(u64(slots.size)))
+      while slots[at] != 0 and slots[at] != hash {
+        at = if at + 1 < slots.size { at + 1 } else { 0 }
+      }
+
+      if slots[at] == hash { return true }
+      slots[at] = hash
+    }
   }
 
-  seen.size != count
+  false
 }

@@ -123,8 +123,13 @@ pub fn batch_size(count: Size) -> Size { lanes * (count / 256).clamp(1, 32) }
 // Profiles with many samples tend to have noisy water, which slows all the lanes that they fly
 // with. So they're put together.
 pub inline fn each_group(float: Design, drift: Drift, indexes: [Size], f: fn([Level], [Size])) {
-  var table = Table.new(float), positions: List<Size> = List.filled_by(indexes.size, i => i)
-  positions.sort_by_int(i => u64(drift.sample_count(indexes[i])).bit_width())
+  var table = Table.new(float), positions = List<Size>(), dense = List<Size>()
+  for position, index in indexes {
+    is_dense = drift.sample_count(index) > float.mission.target_dbar / 8
+    if is_dense { dense.push(position) } else { positions.push(position) }
+  }
+
+  positions.append(dense)
   for group in positions.chunks(lanes) {
     table.fill(float, drift, group.map(i => indexes[i]))
     f(table.levels(), group)

@@ -195,6 +195,7 @@ pub simd fn unpack(bytes: [u8], count: Size, edit out: [F64]) -> Size {
   var last = [i32.wrap(bytes.load_le32(0)); block]
   for index in 0..count.ceil_div(block) {
     source = bytes[header_bytes + index * 2 * width..][..slack_bytes]
+    bytes.prefetch(index * 2 * width + 512)
     left = i32(min(count - index * block, block))
     var window = [u8(0); 64], spread = [u8(0); 64], numbers = [i32(0); block]
     for k in 0..64 { window[k] = source[k] }

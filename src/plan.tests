@@ -46,7 +46,8 @@ test "each profile of several batches gets its own dive, with or without the det
   var rng = random.new(1), float = example_float()
   float.mission.target_dbar = 20
   float.mass_g = 25_000
-  drift = any_drift(edit rng, 40, 20)
+  var drift = any_drift(edit rng, 40, 20)
+  drift[3] = fixtures.water("sparse", [(0.0, 9.0, 35.0), (20.0, 8.0, 35.0)])
   plan = recommend(float, :loose(drift), with_details: true)
   expect recommend(float, :loose(drift)) == Plan { ..plan, details: [] }
   for i, profile in drift {
