@@ -73,3 +73,10 @@ test "one sample is enough for a shallow dive, and so are a great many" {
   group = [water("one", [(7.0, 4.0, 35.0)]), water("fine", fine)]
   expect tabulate(float, group) == plain_column.tabulate(float, group)
 }
+
+test "samples that are closer than the levels don't carry a strip past its end" {
+  var float = example_float()
+  float.mission.target_dbar = each(14..50)
+  group = [water("fine", List.filled_by(70, i => (F64(i) * 0.8, F64(i % 7), 35.0)))]
+  expect tabulate(float, group) == plain_column.tabulate(float, group)
+}

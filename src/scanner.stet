@@ -3,7 +3,6 @@
 // It only takes profiles that are valid and have their rows together, and fails with `Unusual` at
 // anything else. A profile belongs to the part in which the row before its first row starts. So a
 // scanner skips the profile that it starts in, and runs past its part's end to finish the last.
-import hint
 import xxh
 import ./design { Dbar }
 import ./drift { Page }
@@ -62,7 +61,6 @@ pub simd fn Scanner.scan(edit self, text: [u8], offset: Size) -> Size {
     rest = text[at..]
     slot = Int(shape.outline(rest) >> (64 - shape_bits))
     if not @shapes[slot].fits(rest) {
-      hint.cold_path()
       size = shape.row_size(rest)
       if size > row_bytes {
         if rest.size >= 2 * row_bytes { fail Unusual {} }
@@ -100,7 +98,6 @@ pub simd fn Scanner.scan(edit self, text: [u8], offset: Size) -> Size {
 }
 
 fn Scanner.learn_shape(edit self, slot: Size, line: [u8]) {
-  hint.no_inline()
   before = @places
   learned = Shape.of(line, @header, edit @places)
   if @places != before {

@@ -152,7 +152,7 @@ simd fn Filler.work_out(
   }
 
   (hull, mass) = (float.hull, F64(float.mass_g))
-  for level in from.level..next.level by block {
+  for level in from.level..min(next.level, float.mission.target_dbar + 1) by block {
     (celsius, salinity) =
       (@celsius[level - from.level..][..block], @salinity[level - from.level..][..block])
     var oil = [F32(0); block], volume = [F32(0); block]
