@@ -76,7 +76,12 @@ test "one sample is enough for a shallow dive, and so are a great many" {
 
 test "samples that are closer than the levels don't carry a strip past its end" {
   var float = example_float()
-  float.mission.target_dbar = each(14..50)
-  group = [water("fine", List.filled_by(70, i => (F64(i) * 0.8, F64(i % 7), 35.0)))]
+  float.mission.target_dbar = 111
+
+  // The curves end at a level that isn't a multiple of a block, and the close samples follow.
+  start = F64(each(64..80))
+  sparse = List.filled_by(12, i => (start * F64(i) / 12.0, 4.0, 35.0))
+  close = List.filled_by(90, i => (start + F64(i) * 0.8, F64(i % 7), 35.0))
+  group = [water("mixed", sparse + close)]
   expect tabulate(float, group) == plain_column.tabulate(float, group)
 }

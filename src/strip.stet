@@ -44,7 +44,7 @@ pub fn Filler.fill(
     next = if suits_curves(samples, next) {
       @follow_curves(float, samples, next.segment, edit oils, edit volumes)
     } else {
-      @work_out(float, samples, next, min(next.level + max_run, end), edit oils, edit volumes)
+      @work_out(float, samples, next, min(next.level + max_run, end), true, edit oils, edit volumes)
     }
   }
 }
@@ -78,11 +78,15 @@ simd fn Filler.follow_curves(
   @curves.fit(float, samples, first, batches)
   var next = Cursor { level: Int(@curves.starts[0]), segment: 0 }
   (count, mass) = (batches * batch, F32(float.mass_g))
-  loop {
-    doubt = follow(@curves, next, count, mass, edit oils, edit volumes) else break
+  var last_doubted: Size? = none
+  while follow(@curves, next, count, mass, edit oils, edit volumes) is some(doubt) {
+    // A second doubt suggests that the curve is too rough, so more of its levels are worked out.
+    curve_end = Int(@curves.starts[doubt.segment + 1])
+    end = min(doubt.level + if doubt.segment == last_doubted { max_run } else { 1 }, curve_end)
     from = Cursor { level: doubt.level, segment: first + doubt.segment }
-    _ = @work_out(float, samples, from, doubt.level + 1, edit oils, edit volumes)
-    next = Cursor { level: doubt.level + block, segment: doubt.segment }
+    reached = @work_out(float, samples, from, end, false, edit oils, edit volumes)
+    next = Cursor { level: reached.level, segment: doubt.segment }
+    last_doubted = doubt.segment
   }
 
   Cursor { level: Int(@curves.starts[count]), segment: first + count }
@@ -134,13 +138,15 @@ inline fn store(edit strip: [F32], level: Size, values: [F32; block]) {
   for i in 0..block { place[i] = values[i] }
 }
 
-// Works out levels by the equation of state, until it reaches `end` or water that suits curves.
+// Works out levels by the equation of state, until it reaches `end` or, if `prefers_curves`, water
+// that suits them.
 simd fn Filler.work_out(
   edit self,
   float: Design,
   samples: Samples,
   from: Cursor,
   end: Size,
+  prefers_curves: Bool,
   edit oils: [F32],
   edit volumes: [F32],
 ) -> Cursor {
@@ -148,7 +154,7 @@ simd fn Filler.work_out(
   loop {
     at = next.level - from.level
     next = interpolate(samples, next, edit @celsius[at..][..block], edit @salinity[at..][..block])
-    if next.level >= end or suits_curves(samples, next) { break }
+    if next.level >= end or prefers_curves and suits_curves(samples, next) { break }
   }
 
   (hull, mass) = (float.hull, F64(float.mass_g))
