@@ -42,6 +42,18 @@ test "recommends weights for the example" with scenarios {
   })
 }
 
+test "a file that only the plain reader takes gets the same report" with scenarios {
+  unusual = each(
+    example_csv.replace(",2000,", ",2e3,"),
+    example_csv.replace("equator,60,26.5,36.20\n", "") + "equator,60,26.5,36.20\n",
+  )
+  with_tool(() => {
+    write_file("unusual.csv", unusual)
+    expect run_command("float.json unusual.csv") == CommandResult { stdout: example_report }
+    expect run_command("float.json -", input: unusual) == CommandResult { stdout: example_report }
+  })
+}
+
 test "--dives adds a row for each profile" with scenarios {
   rows = """
     profile,lightest_g,heaviest_g,deepest_dbar,least_oil_cm3,parked_oil_cm3,descent_hours,ascent_hours,pump_j,cycle_j,cycles

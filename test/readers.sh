@@ -1,0 +1,40 @@
+#!/bin/sh
+# Reads an archive of several parts in place, through a pipe and by the plain reader. All three have
+# to print the same.
+set -eu
+
+float=$(dirname "$0")/../examples/float.json
+
+# One profile in 13 has a sample every 2 dbar, and the rest have 70.
+awk 'BEGIN {
+  srand(1)
+  print "profile,pressure_dbar,temperature_c,salinity_psu"
+  for (i = 0; i < 3000; i++) {
+    top = 1 + 4 * rand(); warmth = 28 * rand(); salt = 33.5 + 2 * rand()
+    count = i % 13 == 0 ? 1002 : 70
+    for (j = 0; j < count; j++) {
+      p = top + (count > 70 ? 2 * j : 0.3 * j + 0.42 * j * j)
+      share = exp(-p / 400)
+      printf "%d_%03d,%.1f,%.3f,%.3f\n", 5900000 + i / 200, i % 200, p,
+        warmth * share - 1 + 0.02 * rand(), 34.7 + (salt - 34.7) * share + 0.004 * rand()
+    }
+  }
+}' > drift.csv
+
+"$PROGRAM" "$float" drift.csv --dives > in_place
+grep -qxF 'Reaches 2000 dbar in 3,000 of 3,000 profiles.' in_place
+
+cat drift.csv | "$PROGRAM" "$float" - --dives | cmp - in_place
+
+# Only the plain reader takes an exponent.
+sed '$s/$/e0/' drift.csv > unusual.csv
+"$PROGRAM" "$float" unusual.csv --dives | cmp - in_place
+
+# The limits are found from a few profiles, and have to be the extremes of all the rows.
+awk -F '[ ,]+' '
+  /^To reach depth:/ { lightest = $6 }
+  /^To surface:/ { heaviest = $5 }
+  /^59/ && (!rows || $2 > most) { most = $2 }
+  /^59/ && (!rows++ || $3 < least) { least = $3 }
+  END { exit !(rows == 3000 && most == lightest && least == heaviest) }
+' in_place
