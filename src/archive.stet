@@ -93,7 +93,7 @@ fn join(take parts: List<Part>) -> Drift? {
   :packed(pages, places)
 }
 
-// A Set takes four times as long, on one core while the others wait. An empty slot is 0, so a hash
+// This runs on one core while the others wait, and a Set is slower. An empty slot is 0, so a hash
 // of 0 counts as repeated, which does no harm.
 fn has_repeated_hash(parts: [Part], count: Size) -> Bool {
   var slots = List.filled(count + count / 2 + 1, u64(0))

@@ -2,7 +2,7 @@
 // instructions in place of the equation of state.
 //
 // Each comes with a bound on its error. Where the whole of that margin rounds to one F32, that's
-// the F32 that the equation would give. It does at all but about one level in 10,000.
+// the F32 that the equation would give. In ordinary water, few levels are left in doubt.
 import ./design { Design }
 import ./samples { Samples }
 import ./seawater

@@ -371,7 +371,7 @@ fn electronics_j(float: Design, moving_s: F64, does_transmit: Bool) -> F64 {
 // Which lanes `fly` would find to pass every level, and which to surface.
 pub data Outcomes { reaches: Lanes, surfaces: Lanes }
 
-// It takes a third of the time, since it doesn't follow the oil or the clock.
+// It's quicker than `fly`, since it doesn't follow the oil or the clock.
 pub simd fn outcomes(float: Design, levels: [Level], ballasts: [Grams; lanes]) -> Outcomes {
   controls = controls_of(float)
   loads = Loads.of(controls, ballasts)

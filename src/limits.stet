@@ -2,10 +2,10 @@
 //
 // A profile's exact window takes a table of its water. But its samples alone give a range of
 // ballast that certainly works in it, so most profiles can be ruled out by that.
+import ./curve { Hull }
 import ./design { Design, Grams }
 import ./dive
 import ./drift { Drift }
-import ./curve { Hull }
 import ./samples { Samples, block }
 import ./seawater
 import ./window

@@ -3,8 +3,8 @@ import parallel
 import ./column { lanes }
 import ./design { Design, Grams }
 import ./dive { Dive }
-import ./kit { Load }
 import ./drift { Drift }
+import ./kit { Load }
 import ./limits { Limit, Limits }
 import ./window { Window }
 

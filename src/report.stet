@@ -1,8 +1,8 @@
 // Puts a plan into words.
 import printf
 import ./design { Design }
-import ./plan { Plan, TooHeavy }
 import ./drift { Drift }
+import ./plan { Plan, TooHeavy }
 import ./sheet { Sheet }
 
 pub fn summary(float: Design, drift: Drift, chosen: Plan) -> Text {

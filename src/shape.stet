@@ -85,7 +85,7 @@ fn cells_of(row: [u8]) -> List<Cell> {
 // Works out the shape of `line`, which includes its line ending. `places` has the decimal places
 // that each measure is counted in, and grows if this row has more.
 pub fn Shape.of(line: [u8], header: Header, edit places: [Places; measure_count]) -> Shape {
-  require 1 <= line.size <= row_bytes
+  require 1 <= line.size <= row_bytes, line[line.size - 1] == '\n'
 
   cells = cells_of(line.strip_suffix("\r\n") else line[..line.size - 1])
   if cells.size != header.roles.size { fail Unusual {} }
