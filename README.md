@@ -73,10 +73,30 @@ This leaves out inertia, currents, the sea floor, the oil's own compression, tri
 (which a hull that's softer than water needs), and the battery's self-discharge.
 [src/plain.tests](src/plain.tests) has the model as one plain function.
 
+## Speed
+
 Sixteen SIMD lanes each fly their own ballast and profile, on every core. On four cores with AVX-512,
-100,000 profiles to 2000 dbar take 0.5 s, and 10,000 profiles of 500 samples take 0.3 s. Choosing the
-weights takes about 1 MB for each kilogram of ballast, so the four tonnes that the input's ranges
-allow can take 3 GB and 13 s.
+an archive of 700 MB (162,000 profiles and 22 million samples) takes about 0.3 s and 81 MB to 2000
+dbar, or 0.35 s and 90 MB with `--dives`. With only AVX2 it takes about 0.45 s.
+
+| Stage | How it saves time | Where |
+|-|-|-|
+| Reading | A row that's spelled like the last is read by a few vector instructions. Samples are kept at about 3 bytes each | archive, scanner, shape, packing |
+| The two limits | A profile's samples give a range of ballast that's sure to work, and only the profiles that could set a limit are searched | limits, window |
+| The water | Most levels are read off a curve whose error is bounded. Any level in doubt is worked out by EOS-80 | curve, strip, column |
+| The dives | Every profile is flown a decibar at a time, without masks if no lane stops | dive |
+
+These shortcuts are meant to change no figure at all. Some input misses them, and gets the same
+answer more slowly:
+- The quick reader needs each profile's rows to be together, rows of up to 64 bytes, and plain
+  decimals of up to 8 digits. Any other file, and one with a mistake, goes to the plain reader, which
+  takes about 3 s and twice the file's size in memory for that archive.
+- A pipe is held in memory while it's read. A file, or `- < file`, isn't.
+- Water that's sampled as coarsely as the example's suits no curve, and 100,000 such profiles take
+  0.5 s.
+
+Choosing the weights takes about 1 MB for each kilogram of ballast, so the four tonnes that the
+input's ranges allow can take 3 GB and 13 s.
 
 ## What's proved, and what isn't
 
@@ -93,6 +113,10 @@ allow can take 3 GB and 13 s.
 - No other choice of weights that surfaces everywhere gets deeper in its worst profile, and the
   shortfall and the battery's life are right. These are compared with flying every choice in the
   plain version.
+- The shortcuts change nothing. The quick reader is compared with the plain one, each table of water
+  with [a plain one](src/plain_column.tests) to the last bit, and the limits with searching every
+  profile. The bounds on a curve's error and on a sure range come from EOS-80's derivatives, which
+  were evaluated on a grid over its range.
 - Reading the input, giving each lane its own profile's water, and printing the report.
 
 Nothing here has been compared with a real float.
