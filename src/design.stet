@@ -6,6 +6,13 @@ import ./seawater { Celsius }
 // Ballast is counted in hundredths of a gram, so that weights add up exactly.
 pub type Grams = Decimal(2)
 
+// Within the ranges of a Design, this much ballast sinks any float for good, and taking this much
+// away leaves any float on the surface.
+pub const decisive: Grams = 10_000_000
+
+// A negative ballast is mass that's taken out of the hull.
+pub type Ballast = Grams where -decisive <= it <= decisive
+
 pub type Mass = Grams where 0.01 <= it <= 1_000_000, "must be 0.01 to 1000000"
 pub type Dbar = Int where 1 <= it <= seawater.max_dbar
 pub type Count = Int where 0 <= it <= 1_000_000

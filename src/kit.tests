@@ -37,13 +37,13 @@ test "a large stock isn't searched beyond the limit" {
   expect choose([weight(1_000_000, 1_000_000), weight(0.01, 1_000_000)], 9, 11).counts == [0, 1000]
 }
 
-test "the check refuses a wrong sum, a weight that isn't in stock, and a missing count" {
+test "the claims refuse a wrong sum, a weight that isn't in stock, and a missing count" {
   weights = [weight(5, 2), weight(1, 1)]
-  expect Load { counts: [2, 1], grams: 11 }.is_made_of(weights)
-  expect not Load { counts: [2, 1], grams: 11.01 }.is_made_of(weights)
-  expect not Load { counts: [1, 2], grams: 7 }.is_made_of(weights)
-  expect not Load { counts: [1, -1], grams: 4 }.is_made_of(weights)
-  expect not Load { counts: [2], grams: 10 }.is_made_of(weights)
+  claim Load { counts: [2, 1], grams: 11 }.is_made_of(weights)
+  claim not Load { counts: [2, 1], grams: 11.01 }.is_made_of(weights)
+  claim not Load { counts: [1, 2], grams: 7 }.is_made_of(weights)
+  claim not Load { counts: [1, -1], grams: 4 }.is_made_of(weights)
+  claim not Load { counts: [2], grams: 10 }.is_made_of(weights)
 }
 
 test "agrees with trying every choice of weights" (seed: u64) {
@@ -66,4 +66,10 @@ test "agrees with trying every choice of weights" (seed: u64) {
   } else {
     expect allowed.all(((grams, _)) => grams <= load.grams)
   }
+}
+
+test "the widest range and the largest stock don't overflow" {
+  weights = [weight(1_000_000, 1_000_000), weight(500_000, 1_000_000)]
+  expect choose(weights, decisive, decisive) == Load { counts: [10, 0], grams: decisive }
+  expect choose(weights, -decisive, decisive).grams == 0
 }

@@ -3,13 +3,9 @@
 // More ballast never makes a dive shallower, and never frees a float that was stuck. So each lane
 // can close in on the two edges of its own profile's range.
 import ./column { Level, Row, lanes }
-import ./design { Design, Grams }
+import ./design { Design, Grams, decisive }
 import ./dive
 import ./drift { Drift }
-
-// Within the ranges of a Design, this much ballast sinks any float for good, and taking this much
-// away leaves any float on the surface.
-const decisive: Grams = 10_000_000
 
 // Either edge is negative if mass has to come out of the hull. If `lightest` is above `heaviest`,
 // no ballast does both jobs.
