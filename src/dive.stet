@@ -182,7 +182,7 @@ simd fn ascend(
   parked_oil: Row,
 ) -> Ascent {
   proved require every k in 0..lanes { holds(controls.bladder, parked_oil[k]) }
-  claim every k in 0..lanes { holds(controls.bladder, result.oil[k]) }
+  claim every k in 0..lanes { parked_oil[k] <= result.oil[k] <= controls.bladder.max_cm3 }
 
   bladder = controls.bladder
   var oil = parked_oil, total_pace = [F32(0); lanes], oil_dbar = [F32(0); lanes]
@@ -190,7 +190,7 @@ simd fn ascend(
   var dbar = [F32(levels.size); lanes], start = [F32(0); lanes]
   for k in 0..lanes { start[k] = F32(deepest[k]) }
   for level in reverse levels {
-    invariant every k in 0..lanes { holds(bladder, oil[k]) }
+    invariant every k in 0..lanes { parked_oil[k] <= oil[k] <= bladder.max_cm3 }
 
     for k in 0..lanes { dbar[k] -= 1.0 }
     rising = masks.bitmask_x16(k => dbar[k] <= start[k]) & ~stuck
@@ -268,7 +268,7 @@ simd fn ascend_freely(
 ) -> Ascent? {
   proved require every k in 0..lanes { holds(controls.bladder, parked_oil[k]) }
   claim if result is some(ascent) {
-    every k in 0..lanes { holds(controls.bladder, ascent.oil[k]) }
+    every k in 0..lanes { parked_oil[k] <= ascent.oil[k] <= controls.bladder.max_cm3 }
   }
 
   bladder = controls.bladder
@@ -277,7 +277,7 @@ simd fn ascend_freely(
   var most_neutral = [-F32.infinity(); lanes]
   var most_volume = [F32(0); lanes]
   for level in reverse levels {
-    invariant every k in 0..lanes { holds(bladder, oil[k]) }
+    invariant every k in 0..lanes { parked_oil[k] <= oil[k] <= bladder.max_cm3 }
 
     var excess_oil = [F32(0); lanes]
     for k in 0..lanes {
@@ -308,9 +308,11 @@ pub fn fly(float: Design, levels: [Level], ballasts: [Grams; lanes]) -> List<Div
   require not levels.is_empty()
 
   claim every flown in result {
-    holds(float.bladder, flown.least_oil_cm3)
-      and holds(float.bladder, flown.parked_oil_cm3)
-      and holds(float.bladder, flown.final_oil_cm3)
+    float.bladder.min_cm3
+      <= flown.least_oil_cm3
+      <= flown.parked_oil_cm3
+      <= flown.final_oil_cm3
+      <= float.bladder.max_cm3
   }
 
   controls = controls_of(float)
