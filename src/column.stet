@@ -1,8 +1,9 @@
 // The water under a group of floats, one profile to a SIMD lane, tabulated at every decibar.
+import masks
 import ./design { Design }
 import ./drift { Drift }
-import ./samples { Samples }
-import ./strip { Filler }
+import ./strip
+import ./layers { Layer, Scratch, is_water_of, layers_of }
 
 pub const lanes = 16
 
@@ -13,19 +14,43 @@ pub data Level {
   specific_volume: Row,  // cm³ of water to the gram
 }
 
+pub spec fn Level.layer(self, k: Int) -> Layer {
+  require 0 <= k < lanes
+
+  Layer { neutral_oil: @neutral_oil[k], specific_volume: @specific_volume[k] }
+}
+
+spec fn Level.is_plausible(self) -> Bool {
+  every k in 0..lanes { @layer(k).is_plausible() }
+}
+
+// The water in one lane.
+pub spec fn lane_of(levels: [Level], k: Int) -> [Layer] {
+  require 0 <= k < lanes
+
+  levels.map(level => level.layer(k))
+}
+
+pub spec fn is_plausible(levels: [Level]) -> Bool {
+  every k in 0..lanes { layers.is_plausible(lane_of(levels, k)) }
+}
+
 // Its memory is reused from one group to the next.
 pub type Table {
-  level_count: Size,
+  pub readonly level_count: Size,
   blocks: List<Level>,  // the levels, and then as many as make a multiple of `lanes`
-  samples: Samples = Samples {},
-  filler: Filler = Filler.new(),
+  scratch: Scratch = Scratch {},
   // Each lane's strip, one after another.
   strip_size: Size,
   oils: List<F32>,
   volumes: List<F32>,
 }
+  claim @level_count <= @blocks.size <= @strip_size and @blocks.size % lanes == 0
+  claim @oils.size == lanes * @strip_size and @volumes.size == @oils.size
 
 pub fn Table.new(float: Design) -> Table {
+  claim result.level_count == float.mission.target_dbar + 1
+
   (level_count, strip_size) = (float.mission.target_dbar + 1, strip.size_for(float))
   empty = Level { neutral_oil: [0.0; lanes], specific_volume: [0.0; lanes] }
   Table {
@@ -43,42 +68,132 @@ pub fn Table.levels(self) -> [Level] { @blocks[..@level_count] }
 // Tabulates the profiles that have these indexes. Spare lanes repeat the last.
 pub fn Table.fill(edit self, float: Design, drift: Drift, group: [Size]) {
   require 1 <= group.size <= lanes
+  proved require @level_count == float.mission.target_dbar + 1
+
+  claim @level_count == old @level_count and is_plausible(@levels())
+  claim every k, index in group { is_water_of(float, drift, index, lane_of(@levels(), k)) }
 
   size = @strip_size
-  for lane, index in group {
-    drift.load(index, edit @samples)
-    @filler.fill(
-      float,
-      @samples,
-      edit @oils[lane * size..][..size],
-      edit @volumes[lane * size..][..size],
-    )
+  for lane in 0..lanes {
+    invariant @oils.size == lanes * size and @volumes.size == lanes * size
+    invariant every k in 0..lane {
+      layers.can_fill(
+        float,
+        drift,
+        group[min(k, group.size - 1)],
+        strip_of(float, @oils, @volumes, size, k),
+      )
+    }
+
+    spec oils = @oils
+    spec volumes = @volumes
+    if lane < group.size {
+      layers.fill(
+        float,
+        drift,
+        group[lane],
+        edit @scratch,
+        edit @oils[lane * size..][..size],
+        edit @volumes[lane * size..][..size],
+      )
+    } else {
+      @oils.copy_items((lane - 1) * size, lane * size, size)
+      @volumes.copy_items((lane - 1) * size, lane * size, size)
+      prove identical(
+        strip_of(float, @oils, @volumes, size, lane),
+        strip_of(float, oils, volumes, size, lane - 1),
+      )
+    }
+
+    prove every k in 0..lane {
+      identical(strip_of(float, @oils, @volumes, size, k), strip_of(float, oils, volumes, size, k))
+    } by {
+      prove (k + 1) * size <= lane * size
+    }
   }
 
-  for lane in group.size..lanes {
-    @oils.copy_items((lane - 1) * size, lane * size, size)
-    @volumes.copy_items((lane - 1) * size, lane * size, size)
+  interleave(@oils, @volumes, size, @level_count, edit @blocks)
+  prove every k in 0..lanes {
+    identical(lane_of(@blocks[..@level_count], k), strip_of(float, @oils, @volumes, size, k))
   }
+}
 
-  interleave(@oils, @volumes, size, edit @blocks)
+spec fn strip_of(float: Design, oils: [F32], volumes: [F32], size: Size, k: Int) -> [Layer] {
+  require 0 <= k < lanes, oils.size == lanes * size, volumes.size == oils.size
+
+  layers_of(float, oils[k * size..][..size], volumes[k * size..][..size])
 }
 
 const half = lanes / 2
 
-simd fn interleave(oils: [F32], volumes: [F32], strip_size: Size, edit levels: [Level]) {
+// It checks the first `count` levels while it has them in registers, since a NaN would fly as if
+// nothing were wrong.
+simd fn interleave(
+  oils: [F32],
+  volumes: [F32],
+  strip_size: Size,
+  count: Size,
+  edit levels: [Level],
+) {
   require oils.size == lanes * strip_size, volumes.size == oils.size, levels.size <= strip_size
+  proved require levels.size % half == 0
+
+  claim every i in 0..levels.size {
+    is_row_of(oils, strip_size, i, levels[i].neutral_oil)
+      and is_row_of(volumes, strip_size, i, levels[i].specific_volume)
+  }
+
+  claim every i in 0..min(count, levels.size) { levels[i].is_plausible() }
 
   for first in 0..levels.size - (half - 1) by half {
+    invariant every i in 0..min(count, first) { levels[i].is_plausible() }
+    invariant first % half == 0
+    invariant every i in 0..first {
+      is_row_of(oils, strip_size, i, levels[i].neutral_oil)
+        and is_row_of(volumes, strip_size, i, levels[i].specific_volume)
+    }
+
+    spec before = levels
     oil_rows = transposed(oils, strip_size, first)
-    for i in 0..half { levels[first + i].neutral_oil = oil_rows[i] }
     volume_rows = transposed(volumes, strip_size, first)
-    for i in 0..half { levels[first + i].specific_volume = volume_rows[i] }
+    var passed: u16 = 0xffff
+    for i in 0..half {
+      invariant if passed == 0xffff {
+        every j in first..min(count, first + i) { levels[j].is_plausible() }
+      }
+
+      invariant every j in 0..first { identical(levels[j], before[j]) }
+      invariant every j in first..first + i {
+        is_row_of(oils, strip_size, j, levels[j].neutral_oil)
+          and is_row_of(volumes, strip_size, j, levels[j].specific_volume)
+      }
+
+      levels[first + i] = Level { neutral_oil: oil_rows[i], specific_volume: volume_rows[i] }
+      plausible = plausible_lanes(oil_rows[i], volume_rows[i])
+      passed &= if first + i < count { plausible } else { 0xffff }
+    }
+
+    if passed != 0xffff { panic("no water is like this") }
   }
+}
+
+inline fn plausible_lanes(oil: Row, volume: Row) -> u16 {
+  claim (result == 0xffff) == Level { neutral_oil: oil, specific_volume: volume }.is_plausible()
+
+  masks.bitmask_x16(k => (oil[k].abs() <= 2e6) & (volume[k] >= 0.9) & (volume[k] <= 1.1))
+}
+
+spec fn is_row_of(strips: [F32], strip_size: Size, level: Int, row: Row) -> Bool {
+  strips.size == lanes * strip_size
+    and 0 <= level < strip_size
+    and every k in 0..lanes { identical(row[k], strips[k * strip_size + level]) }
 }
 
 // Turns eight levels of each strip into a row for each level.
 inline fn transposed(strips: [F32], strip_size: Size, first: Size) -> [Row; half] {
   require strips.size == lanes * strip_size, first + half <= strip_size
+
+  claim every i in 0..half { is_row_of(strips, strip_size, first + i, result[i]) }
 
   // The left halves of the rows have the first eight strips, and the right halves the others.
   var rows = [[F32(0); lanes]; half]

@@ -85,3 +85,23 @@ test "samples that are closer than the levels don't carry a strip past its end" 
   group = [water("mixed", sparse + close)]
   expect tabulate(float, group) == plain_column.tabulate(float, group)
 }
+
+test "the most extreme floats and water pass the check on a table" {
+  var float = example_float()
+  float.mass_g = each(design.Grams(0.01), 1_000_000)
+  float.hull.volume_cm3 = each(0.001, 1e6)
+  (float.hull.shrinkage_per_c, float.hull.reference_temperature_c) = (1e-3, each(-3.0, 40.0))
+  (float.hull.shrinkage_per_dbar, float.mission.target_dbar) = (5e-5, 10_000)
+  corners = [(-3.0, 0.0), (-3.0, 42.0), (40.0, 0.0), (40.0, 42.0)].map(((t, s)) => water("corner", [
+    (0.0, t, s),
+    (10_000.0, t, s),
+  ]))
+  expect tabulate(float, corners).size == 10_001
+}
+
+test "the check finds a lane that can't be water" {
+  var oil: Row = [0.0; lanes], volume: Row = [1.0; lanes]
+  expect plausible_lanes(oil, volume) == 0xffff
+  (oil[1], oil[2], volume[3], volume[4]) = (F32.nan(), -3e6, F32.nan(), 0.0)
+  expect plausible_lanes(oil, volume) == 0xffe1
+}
