@@ -7,8 +7,9 @@
 // Forces are measured in cm³ of oil away from neutral. Drag and buoyancy both scale with the
 // water's density, so a given excess of oil means the same speed at any depth.
 import masks
-import ./column { Level, Row, lanes }
-import ./design { Bladder, Design, Grams }
+import ./column { Level, Row, lane_of, lanes }
+import ./design { Ballast, Bladder, Design }
+import ./model { Craft, craft }
 
 const gravity = 980.665  // cm/s²
 const stall_speed = 1.0  // cm/s. A float that can't go this fast has stopped.
@@ -53,18 +54,67 @@ pub fn controls_of(float: Design) -> Controls {
     cruise_oil: F32(drag_oil(float) * speed * speed),
     stall_oil: F32(drag_oil(float) * stall_speed * stall_speed),
     reserve_g: F32(float.mission.reserve_lift_g),
-    weight_cm3_per_gram: F32(float.weight_density_g_per_cm3.map(density => 1.0 / density) else 0.0),
+    weight_cm3_per_gram: float.weight_density_g_per_cm3.map(density => F32(1.0 / density)) else 0.0,
   }
 }
 
-fn Loads.of(controls: Controls, ballasts: [Grams; lanes]) -> Loads {
+fn Loads.of(controls: Controls, ballasts: [Ballast; lanes]) -> Loads {
+  claim every k in 0..lanes {
+    identical(result.grams[k], F32(F64(ballasts[k].units) / 100.0))
+      and identical(
+        result.cm3_per_gram[k],
+        if ballasts[k] > 0 { controls.weight_cm3_per_gram } else { 0.0 },
+      )
+  }
+
   var loads = Loads { grams: [0.0; lanes], cm3_per_gram: [0.0; lanes] }
   for k, ballast in ballasts {
-    loads.grams[k] = F32(ballast)
+    loads.grams[k] = F32(F64(ballast.units) / 100.0)
     if ballast > 0 { loads.cm3_per_gram[k] = controls.weight_cm3_per_gram }
   }
 
   loads
+}
+
+spec fn craft_in(controls: Controls, loads: Loads, k: Int) -> Craft {
+  require 0 <= k < lanes
+
+  Craft {
+    empty: controls.bladder.min_cm3,
+    full: controls.bladder.max_cm3,
+    stall_oil: controls.stall_oil,
+    cruise_oil: controls.cruise_oil,
+    reserve_g: controls.reserve_g,
+    grams: loads.grams[k],
+    cm3_per_gram: loads.cm3_per_gram[k],
+  }
+}
+
+// No lane has a number that could lead to a NaN.
+spec fn is_in_range(controls: Controls, levels: [Level], loads: Loads) -> Bool {
+  column.is_plausible(levels) and every k in 0..lanes { craft_in(controls, loads, k).is_in_range() }
+}
+
+proof fn neutrals_are_in_range(controls: Controls, levels: [Level], loads: Loads, dbar: Int) {
+  require is_in_range(controls, levels, loads), 0 <= dbar < levels.size
+
+  claim every k in 0..lanes { -1e8 <= neutral_oil(levels[dbar], loads, k) <= 1e8 } by {
+    model.neutral_is_in_range(craft_in(controls, loads, k), lane_of(levels, k)[dbar])
+  }
+}
+
+fn set_up(float: Design, ballasts: [Ballast; lanes]) -> (Controls, Loads) {
+  claim every k in 0..lanes {
+    identical(craft_in(result.0, result.1, k), craft(float, ballasts[k]))
+      and craft_in(result.0, result.1, k).is_in_range()
+  }
+
+  prove every k in 0..lanes { craft(float, ballasts[k]).is_in_range() } by {
+    model.craft_is_in_range(float, ballasts[k])
+  }
+
+  controls = controls_of(float)
+  (controls, Loads.of(controls, ballasts))
 }
 
 // A set of lanes, with a bit for each.
@@ -143,12 +193,21 @@ inline fn pumped(oil: F32, wanted: F32, bladder: Bladder) -> F32 {
 }
 
 simd fn descend(controls: Controls, levels: [Level], loads: Loads) -> Descent {
+  proved require is_in_range(controls, levels, loads)
   claim every k in 0..lanes { holds(controls.bladder, result.oil[k]) }
+  claim every k in 0..lanes {
+    result.levels_passed[k] == craft_in(controls, loads, k).passed(lane_of(levels, k))
+  }
 
   bladder = controls.bladder
   var oil: Row = [bladder.max_cm3; lanes], total_pace = [F32(0); lanes]
   var sinking = all_lanes, levels_passed = [u32(0); lanes], speeds = Speeds {}
-  for level in levels {
+  for dbar, level in levels {
+    invariant every k in 0..lanes {
+      levels_passed[k] == min(dbar, craft_in(controls, loads, k).passed(lane_of(levels, k)))
+        and has(sinking, k) == (levels_passed[k] == dbar)
+    }
+
     invariant every k in 0..lanes { holds(bladder, oil[k]) }
 
     // A lane that has stopped has already emptied its bladder, so its oil needs no mask.
@@ -182,18 +241,29 @@ simd fn ascend(
   parked_oil: Row,
 ) -> Ascent {
   proved require every k in 0..lanes { holds(controls.bladder, parked_oil[k]) }
+  proved require is_in_range(controls, levels, loads)
+  proved require every k in 0..lanes {
+    deepest[k] == craft_in(controls, loads, k).deepest_dbar(lane_of(levels, k))
+  }
+
   claim every k in 0..lanes { parked_oil[k] <= result.oil[k] <= controls.bladder.max_cm3 }
+  claim every k in 0..lanes {
+    has(result.stuck, k) != craft_in(controls, loads, k).surfaces(lane_of(levels, k))
+  }
 
   bladder = controls.bladder
   var oil = parked_oil, total_pace = [F32(0); lanes], oil_dbar = [F32(0); lanes]
   var stuck: Lanes = 0, speeds = Speeds {}
-  var dbar = [F32(levels.size); lanes], start = [F32(0); lanes]
-  for k in 0..lanes { start[k] = F32(deepest[k]) }
-  for level in reverse levels {
+  for dbar, level in reverse levels {
+    invariant every k in 0..lanes {
+      has(stuck, k) == any i in dbar..levels.size {
+        i <= deepest[k] and not craft_in(controls, loads, k).rises_through(lane_of(levels, k)[i])
+      }
+    }
+
     invariant every k in 0..lanes { parked_oil[k] <= oil[k] <= bladder.max_cm3 }
 
-    for k in 0..lanes { dbar[k] -= 1.0 }
-    rising = masks.bitmask_x16(k => dbar[k] <= start[k]) & ~stuck
+    rising = masks.bitmask_x16(k => u32.wrap(dbar) <= deepest[k]) & ~stuck
     var neutral = [F32(0); lanes], excess_oil = [F32(0); lanes]
     for k in 0..lanes {
       neutral[k] = neutral_oil(level, loads, k)
@@ -203,7 +273,7 @@ simd fn ascend(
         oil[k]
       }
 
-      oil_dbar[k] += (after - oil[k]) * dbar[k]
+      oil_dbar[k] += (after - oil[k]) * F32(dbar)
       oil[k] = after
       excess_oil[k] = if has(rising, k) { after - neutral[k] } else { 0.0 }
     }
@@ -226,11 +296,20 @@ simd fn ascend(
 simd fn descend_freely(controls: Controls, levels: [Level], loads: Loads) -> Descent? {
   require not levels.is_empty()
 
+  proved require is_in_range(controls, levels, loads)
+  claim if result is some(descent) {
+    every k in 0..lanes {
+      descent.levels_passed[k] == levels.size
+        and craft_in(controls, loads, k).reaches(lane_of(levels, k))
+    }
+  }
+
   claim if result is some(descent) {
     every k in 0..lanes { holds(controls.bladder, descent.oil[k]) }
   }
 
   // A float that stops mostly can't sink at the last level, and that's quick to see.
+  proof neutrals_are_in_range(controls, levels, loads, levels.size - 1)
   var least_neutral = [F32(0); lanes]
   for k in 0..lanes {
     least_neutral[k] = neutral_oil(levels[levels.size - 1], loads, k)
@@ -240,11 +319,28 @@ simd fn descend_freely(controls: Controls, levels: [Level], loads: Loads) -> Des
 
   bladder = controls.bladder
   var oil: Row = [bladder.max_cm3; lanes], total_pace = [F32(0); lanes], speeds = Speeds {}
-  for level in levels {
+  for dbar, level in levels {
+    invariant every k in 0..lanes {
+      -1e8 <= least_neutral[k] <= 1e8 and every i in 0..dbar {
+        least_neutral[k] <= craft_in(controls, loads, k).neutral_oil(lane_of(levels, k)[i])
+      }
+    }
+
     invariant every k in 0..lanes { holds(bladder, oil[k]) }
 
+    spec least_above = least_neutral
+    proof neutrals_are_in_range(controls, levels, loads, dbar)
     var excess_oil = [F32(0); lanes]
     for k in 0..lanes {
+      invariant every j in 0..lanes {
+        if j < k {
+          -1e8 <= least_neutral[j] <= least_above[j]
+            and least_neutral[j] <= neutral_oil(level, loads, j)
+        } else {
+          identical(least_neutral[j], least_above[j])
+        }
+      }
+
       neutral = neutral_oil(level, loads, k)
       least_neutral[k] = if neutral < least_neutral[k] { neutral } else { least_neutral[k] }
       oil[k] = drained(oil[k], neutral - controls.cruise_oil, bladder)
@@ -256,6 +352,10 @@ simd fn descend_freely(controls: Controls, levels: [Level], loads: Loads) -> Des
   }
 
   if masks.bitmask_x16(k => can_sink(controls, least_neutral[k])) != all_lanes { return none }
+  prove every k in 0..lanes { craft_in(controls, loads, k).reaches(lane_of(levels, k)) } by {
+    model.sinks_through_all(craft_in(controls, loads, k), lane_of(levels, k), least_neutral[k])
+  }
+
   Descent { levels_passed: [u32(levels.size); lanes], oil, pace: total_pace }
 }
 
@@ -267,16 +367,28 @@ simd fn ascend_freely(
   parked_oil: Row,
 ) -> Ascent? {
   proved require every k in 0..lanes { holds(controls.bladder, parked_oil[k]) }
+  proved require is_in_range(controls, levels, loads)
+  claim if result is some(ascent) {
+    ascent.stuck == 0
+      and every k in 0..lanes { craft_in(controls, loads, k).surfaces(lane_of(levels, k)) }
+  }
+
   claim if result is some(ascent) {
     every k in 0..lanes { parked_oil[k] <= ascent.oil[k] <= controls.bladder.max_cm3 }
   }
 
   bladder = controls.bladder
   var oil = parked_oil, total_pace = [F32(0); lanes], oil_dbar = [F32(0); lanes], speeds = Speeds {}
-  var dbar = [F32(levels.size); lanes]
   var most_neutral = [-F32.infinity(); lanes]
   var most_volume = [F32(0); lanes]
-  for level in reverse levels {
+  for dbar, level in reverse levels {
+    invariant every k in 0..lanes {
+      most_neutral[k] <= 1e8 and 0.0 <= most_volume[k] <= 1.1 and every i in dbar..levels.size {
+        craft_in(controls, loads, k).neutral_oil(lane_of(levels, k)[i]) <= most_neutral[k]
+          and lane_of(levels, k)[i].specific_volume <= most_volume[k]
+      }
+    }
+
     invariant every k in 0..lanes { parked_oil[k] <= oil[k] <= bladder.max_cm3 }
 
     var excess_oil = [F32(0); lanes]
@@ -285,8 +397,7 @@ simd fn ascend_freely(
       most_neutral[k] = if neutral > most_neutral[k] { neutral } else { most_neutral[k] }
       most_volume[k] = if volume > most_volume[k] { volume } else { most_volume[k] }
       after = pumped(oil[k], neutral + controls.cruise_oil, bladder)
-      dbar[k] -= 1.0
-      oil_dbar[k] += (after - oil[k]) * dbar[k]
+      oil_dbar[k] += (after - oil[k]) * F32(dbar)
       oil[k] = after
       excess_oil[k] = after - neutral
     }
@@ -299,13 +410,29 @@ simd fn ascend_freely(
     return none
   }
 
+  prove every k in 0..lanes { craft_in(controls, loads, k).surfaces(lane_of(levels, k)) } by {
+    model.rises_through_all(
+      craft_in(controls, loads, k),
+      lane_of(levels, k),
+      most_neutral[k],
+      most_volume[k],
+    )
+  }
+
   Ascent { stuck: 0, oil, pace: total_pace, oil_dbar }
 }
 
 // Flies each lane's ballast through that lane's water. A negative ballast is mass that's taken out
 // of the hull.
-pub fn fly(float: Design, levels: [Level], ballasts: [Grams; lanes]) -> List<Dive> {
+pub fn fly(float: Design, levels: [Level], ballasts: [Ballast; lanes]) -> List<Dive> {
   require not levels.is_empty()
+  proved require column.is_plausible(levels)
+
+  claim result.size == lanes
+  claim every k, flown in result {
+    flown.deepest_dbar == craft(float, ballasts[k]).deepest_dbar(lane_of(levels, k))
+      and flown.surfaces == craft(float, ballasts[k]).surfaces(lane_of(levels, k))
+  }
 
   claim every flown in result {
     float.bladder.min_cm3
@@ -315,8 +442,7 @@ pub fn fly(float: Design, levels: [Level], ballasts: [Grams; lanes]) -> List<Div
       <= float.bladder.max_cm3
   }
 
-  controls = controls_of(float)
-  loads = Loads.of(controls, ballasts)
+  (controls, loads) = set_up(float, ballasts)
   free_descent = descend_freely(controls, levels, loads)
   descent = free_descent else descend(controls, levels, loads)
 
@@ -374,11 +500,26 @@ fn electronics_j(float: Design, moving_s: F64, does_transmit: Bool) -> F64 {
 pub data Outcomes { reaches: Lanes, surfaces: Lanes }
 
 // It's quicker than `fly`, since it doesn't follow the oil or the clock.
-pub simd fn outcomes(float: Design, levels: [Level], ballasts: [Grams; lanes]) -> Outcomes {
-  controls = controls_of(float)
-  loads = Loads.of(controls, ballasts)
+pub simd fn outcomes(float: Design, levels: [Level], ballasts: [Ballast; lanes]) -> Outcomes {
+  claim every k in 0..lanes {
+    has(result.reaches, k) == craft(float, ballasts[k]).reaches(lane_of(levels, k))
+      and has(result.surfaces, k) == craft(float, ballasts[k]).surfaces(lane_of(levels, k))
+  }
+
+  (controls, loads) = set_up(float, ballasts)
   var sinking = all_lanes, stuck: Lanes = 0
   for index, level in levels {
+    invariant every k in 0..lanes {
+      has(sinking, k) == (index <= craft_in(controls, loads, k).passed(lane_of(levels, k)))
+    }
+
+    invariant every k in 0..lanes {
+      has(stuck, k) == any i in 0..index {
+        i <= craft_in(controls, loads, k).deepest_dbar(lane_of(levels, k))
+          and not craft_in(controls, loads, k).rises_through(lane_of(levels, k)[i])
+      }
+    }
+
     var neutral = [F32(0); lanes]
     for k in 0..lanes { neutral[k] = neutral_oil(level, loads, k) }
     sinking &= masks.bitmask_x16(k => can_sink(controls, neutral[k]))

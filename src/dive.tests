@@ -1,4 +1,5 @@
 import random
+import ./design { Grams }
 import ./fixtures { any_drift, any_float, example_drift, example_float, grams, tabulate, water }
 import ./plain
 import ./profiles { Profile }
@@ -17,13 +18,13 @@ fn uniform_water() -> Profile {
 }
 
 // Flies a lane, and compares it with the plain version on the way.
-fn fly_one(float: Design, profile: Profile, ballast: Grams) -> Dive {
+fn fly_one(float: Design, profile: Profile, ballast: Ballast) -> Dive {
   dive = fly(float, tabulate(float, [profile]), [ballast; lanes])[0]
   expect_plain(dive, float, profile, ballast)
   dive
 }
 
-fn fly_rigid(ballast: Grams) -> Dive { fly_one(rigid_float(), uniform_water(), ballast) }
+fn fly_rigid(ballast: Ballast) -> Dive { fly_one(rigid_float(), uniform_water(), ballast) }
 
 test "a whole cycle matches a calculation by hand" {
   dive = fly_rigid(600)
@@ -102,8 +103,8 @@ fn oils(dive: Dive) -> [F64; 3] {
 fn costs(dive: Dive) -> [F64; 4] { [dive.descent_s, dive.ascent_s, dive.pump_j, dive.cycle_j] }
 
 // Ballasts from too light to sink to too heavy to rise.
-fn any_ballasts(edit rng: random.Rng, float: Design, levels: [Level]) -> [Grams; lanes] {
-  var ballasts = [Grams(0); lanes]
+fn any_ballasts(edit rng: random.Rng, float: Design, levels: [Level]) -> [Ballast; lanes] {
+  var ballasts: [Ballast; lanes] = [0; lanes]
   for k, edit ballast in ballasts {
     oil = F64(float.bladder.max_cm3) * (1.4 * rng.float() - 0.2)
     ballast = grams(oil - F64(levels[0].neutral_oil[k]))
@@ -176,7 +177,7 @@ test "lanes that all get through fly as they would with masks" (seed: u64) {
 
 test "the example's dives need no masks" {
   (float, controls) = (example_float(), controls_of(example_float()))
-  (levels, loads) = (tabulate(float, example_drift()), Loads.of(controls, [Grams(576.7); lanes]))
+  (levels, loads) = (tabulate(float, example_drift()), Loads.of(controls, [576.7; lanes]))
   descent = descend_freely(controls, levels, loads) else panic("a lane stopped")
   expect ascend_freely(controls, levels, loads, descent.oil) is not none
 }

@@ -1,7 +1,7 @@
 // Recommends a ballast for a whole drift.
 import parallel
 import ./column { lanes }
-import ./design { Design, Grams }
+import ./design { Ballast, Design, Grams }
 import ./dive { Dive }
 import ./drift { Drift }
 import ./kit { Load }
@@ -59,7 +59,7 @@ pub fn recommend(float: Design, drift: Drift, with_details: Bool = false) -> Pla
 fn fly_all(
   float: Design,
   drift: Drift,
-  ballast: Grams,
+  ballast: Ballast,
   with_details: Bool,
 ) -> (List<Outcome>, List<Detail>) {
   (count, size) = (drift.size(), column.batch_size(drift.size()))

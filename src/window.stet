@@ -3,7 +3,7 @@
 // More ballast never makes a dive shallower, and never frees a float that was stuck. So each lane
 // can close in on the two edges of its own profile's range.
 import ./column { Level, Row, lanes }
-import ./design { Design, Grams, decisive }
+import ./design { Ballast, Design, Grams, decisive }
 import ./dive
 import ./drift { Drift }
 
@@ -48,7 +48,7 @@ fn search_levels(float: Design, levels: [Level]) -> List<Window> {
   var reaching = lightest.map(guess => Bracket.around(guess))
   var sticking = heaviest.map(guess => Bracket.around(guess))
   while not (reaching.all(each => each.is_closed()) and sticking.all(each => each.is_closed())) {
-    var ballasts = [Grams(0); lanes]
+    var ballasts: [Ballast; lanes] = [0; lanes]
     for k, edit ballast in ballasts {
       ballast = if reaching[k].is_closed() {
         sticking[k].next_try()

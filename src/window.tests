@@ -38,7 +38,7 @@ test "the lanes change their answers at the edges, and nowhere else" (drawn: Des
   drift = any_drift(edit rng, 1, float.mission.target_dbar)
   window = search(float, :loose(drift), indexes_of(drift))[0]
 
-  var ballasts = [window.lightest; lanes]
+  var ballasts: [Ballast; lanes] = [window.lightest; lanes]
   for k, edit ballast in ballasts {
     edge = if k % 2 == 0 { window.lightest } else { window.heaviest }
     ballast = edge + Grams.units(rng.between(-2, 2) * Int(10).pow(k / 4))
