@@ -160,15 +160,32 @@ inline fn can_rise(controls: Controls, neutral: F32, specific_volume: F32) -> Bo
 
 // Each lane's speed, up to a factor that's the same for all of them. The time to cross a level, up
 // to another, is its specific volume over this, which is called its pace.
-data Speeds { excess_oil: Row = [-1.0; lanes], roots: Row = [1.0; lanes] }
+data Speeds { excess_oil: Row, roots: Row }
+
+inline fn root_of(excess_oil: F32, stall_oil: F32) -> F32 {
+  (if excess_oil > stall_oil { excess_oil } else { stall_oil }).sqrt()
+}
+
+spec fn Speeds.are_for(self, excess_oil: Row, stall_oil: F32) -> Bool {
+  every k in 0..lanes { identical(@roots[k], root_of(excess_oil[k], stall_oil)) }
+}
+
+inline fn Speeds.at_rest(stall_oil: F32) -> Speeds {
+  claim result.are_for(result.excess_oil, stall_oil)
+
+  Speeds { excess_oil: [0.0; lanes], roots: [root_of(0.0, stall_oil); lanes] }
+}
 
 // At most levels every lane is holding the mission's speed, so the slow square root is skipped.
 inline fn Speeds.set(edit self, excess_oil: Row, stall_oil: F32) {
+  proved require stall_oil > 0.0 and @are_for(@excess_oil, stall_oil)
+  claim @are_for(excess_oil, stall_oil) and @are_for(@excess_oil, stall_oil)
+
   if masks.bitmask_x16(k => excess_oil[k] == @excess_oil[k]) == all_lanes { return }
 
   for k in 0..lanes {
     @excess_oil[k] = excess_oil[k]
-    @roots[k] = (if excess_oil[k] > stall_oil { excess_oil[k] } else { stall_oil }).sqrt()
+    @roots[k] = root_of(excess_oil[k], stall_oil)
   }
 }
 
@@ -192,16 +209,72 @@ inline fn pumped(oil: F32, wanted: F32, bladder: Bladder) -> F32 {
   if allowed > oil { allowed } else { oil }
 }
 
+// The model's descent and ascent in lane k, as far as the top of the level at `dbar`.
+spec fn descent_in(
+  controls: Controls,
+  levels: [Level],
+  loads: Loads,
+  k: Int,
+  dbar: Int,
+) -> model.Descent {
+  require 0 <= k < lanes, 0 <= dbar <= levels.size
+
+  craft_in(controls, loads, k).descent(lane_of(levels, k), dbar)
+}
+
+spec fn ascent_in(
+  controls: Controls,
+  levels: [Level],
+  loads: Loads,
+  k: Int,
+  dbar: Int,
+) -> model.Ascent {
+  require 0 <= k < lanes, 0 <= dbar <= levels.size, 1 <= levels.size <= 10_001
+
+  craft_in(controls, loads, k).ascent(lane_of(levels, k), dbar)
+}
+
+spec fn Descent.is_right(self, controls: Controls, levels: [Level], loads: Loads) -> Bool {
+  every k in 0..lanes {
+    @levels_passed[k] == craft_in(controls, loads, k).passed(lane_of(levels, k))
+      and identical(
+        model.Descent { oil: @oil[k], pace: @pace[k] },
+        descent_in(controls, levels, loads, k, levels.size),
+      )
+  }
+}
+
+spec fn Ascent.is_right(self, controls: Controls, levels: [Level], loads: Loads) -> Bool {
+  1 <= levels.size <= 10_001 and every k in 0..lanes {
+    identical(
+      model.Ascent {
+        oil: @oil[k],
+        pace: @pace[k],
+        oil_dbar: @oil_dbar[k],
+        is_stuck: has(@stuck, k),
+      },
+      ascent_in(controls, levels, loads, k, 0),
+    )
+  }
+}
+
+spec fn is_parked(controls: Controls, levels: [Level], loads: Loads, oil: Row) -> Bool {
+  1 <= levels.size <= 10_001 and every k in 0..lanes {
+    holds(controls.bladder, oil[k])
+      and identical(oil[k], craft_in(controls, loads, k).parked_oil(lane_of(levels, k)))
+  }
+}
+
 simd fn descend(controls: Controls, levels: [Level], loads: Loads) -> Descent {
   proved require is_in_range(controls, levels, loads)
   claim every k in 0..lanes { holds(controls.bladder, result.oil[k]) }
-  claim every k in 0..lanes {
-    result.levels_passed[k] == craft_in(controls, loads, k).passed(lane_of(levels, k))
-  }
+  claim result.is_right(controls, levels, loads)
 
   bladder = controls.bladder
   var oil: Row = [bladder.max_cm3; lanes], total_pace = [F32(0); lanes]
-  var sinking = all_lanes, levels_passed = [u32(0); lanes], speeds = Speeds {}
+  var sinking = all_lanes
+  var levels_passed = [u32(0); lanes]
+  var speeds = Speeds.at_rest(controls.stall_oil)
   for dbar, level in levels {
     invariant every k in 0..lanes {
       levels_passed[k] == min(dbar, craft_in(controls, loads, k).passed(lane_of(levels, k)))
@@ -209,8 +282,19 @@ simd fn descend(controls: Controls, levels: [Level], loads: Loads) -> Descent {
     }
 
     invariant every k in 0..lanes { holds(bladder, oil[k]) }
+    invariant speeds.are_for(speeds.excess_oil, controls.stall_oil)
+    invariant every k in 0..lanes {
+      identical(
+        model.Descent { oil: oil[k], pace: total_pace[k] },
+        descent_in(controls, levels, loads, k, dbar),
+      )
+    }
 
     // A lane that has stopped has already emptied its bladder, so its oil needs no mask.
+    prove every k in 0..lanes { has(sinking, k) or oil[k] == bladder.min_cm3 } by {
+      model.stops_empty(craft_in(controls, loads, k), lane_of(levels, k), dbar)
+    }
+
     var neutral = [F32(0); lanes], excess_oil = [F32(0); lanes]
     for k in 0..lanes {
       neutral[k] = neutral_oil(level, loads, k)
@@ -240,42 +324,51 @@ simd fn ascend(
   deepest: [u32; lanes],
   parked_oil: Row,
 ) -> Ascent {
-  proved require every k in 0..lanes { holds(controls.bladder, parked_oil[k]) }
-  proved require is_in_range(controls, levels, loads)
+  proved require is_in_range(controls, levels, loads),
+    is_parked(controls, levels, loads, parked_oil)
   proved require every k in 0..lanes {
     deepest[k] == craft_in(controls, loads, k).deepest_dbar(lane_of(levels, k))
   }
 
   claim every k in 0..lanes { parked_oil[k] <= result.oil[k] <= controls.bladder.max_cm3 }
-  claim every k in 0..lanes {
-    has(result.stuck, k) != craft_in(controls, loads, k).surfaces(lane_of(levels, k))
-  }
+  claim result.is_right(controls, levels, loads)
 
   bladder = controls.bladder
   var oil = parked_oil, total_pace = [F32(0); lanes], oil_dbar = [F32(0); lanes]
-  var stuck: Lanes = 0, speeds = Speeds {}
+  var stuck: Lanes = 0, speeds = Speeds.at_rest(controls.stall_oil)
   for dbar, level in reverse levels {
     invariant every k in 0..lanes {
-      has(stuck, k) == any i in dbar..levels.size {
-        i <= deepest[k] and not craft_in(controls, loads, k).rises_through(lane_of(levels, k)[i])
-      }
+      identical(
+        model.Ascent {
+          oil: oil[k],
+          pace: total_pace[k],
+          oil_dbar: oil_dbar[k],
+          is_stuck: has(stuck, k),
+        },
+        ascent_in(controls, levels, loads, k, dbar),
+      )
     }
+
+    invariant speeds.are_for(speeds.excess_oil, controls.stall_oil)
 
     invariant every k in 0..lanes { parked_oil[k] <= oil[k] <= bladder.max_cm3 }
 
     rising = masks.bitmask_x16(k => u32.wrap(dbar) <= deepest[k]) & ~stuck
+    oil_below = oil
     var neutral = [F32(0); lanes], excess_oil = [F32(0); lanes]
     for k in 0..lanes {
       neutral[k] = neutral_oil(level, loads, k)
-      after = if has(rising, k) {
+      oil[k] = if has(rising, k) {
         pumped(oil[k], neutral[k] + controls.cruise_oil, bladder)
       } else {
         oil[k]
       }
+    }
 
-      oil_dbar[k] += (after - oil[k]) * F32(dbar)
-      oil[k] = after
-      excess_oil[k] = if has(rising, k) { after - neutral[k] } else { 0.0 }
+    for k in 0..lanes {
+      work = oil_dbar[k] + (oil[k] - oil_below[k]) * F32(dbar)
+      oil_dbar[k] = if has(rising, k) { work } else { oil_dbar[k] }
+      excess_oil[k] = if has(rising, k) { oil[k] - neutral[k] } else { 0.0 }
     }
 
     moving =
@@ -298,14 +391,9 @@ simd fn descend_freely(controls: Controls, levels: [Level], loads: Loads) -> Des
 
   proved require is_in_range(controls, levels, loads)
   claim if result is some(descent) {
-    every k in 0..lanes {
-      descent.levels_passed[k] == levels.size
-        and craft_in(controls, loads, k).reaches(lane_of(levels, k))
+    descent.is_right(controls, levels, loads) and every k in 0..lanes {
+      descent.levels_passed[k] == levels.size and holds(controls.bladder, descent.oil[k])
     }
-  }
-
-  claim if result is some(descent) {
-    every k in 0..lanes { holds(controls.bladder, descent.oil[k]) }
   }
 
   // A float that stops mostly can't sink at the last level, and that's quick to see.
@@ -318,7 +406,9 @@ simd fn descend_freely(controls: Controls, levels: [Level], loads: Loads) -> Des
   if masks.bitmask_x16(k => can_sink(controls, least_neutral[k])) != all_lanes { return none }
 
   bladder = controls.bladder
-  var oil: Row = [bladder.max_cm3; lanes], total_pace = [F32(0); lanes], speeds = Speeds {}
+  var oil: Row = [bladder.max_cm3; lanes]
+  var total_pace = [F32(0); lanes]
+  var speeds = Speeds.at_rest(controls.stall_oil)
   for dbar, level in levels {
     invariant every k in 0..lanes {
       -1e8 <= least_neutral[k] <= 1e8 and every i in 0..dbar {
@@ -327,8 +417,17 @@ simd fn descend_freely(controls: Controls, levels: [Level], loads: Loads) -> Des
     }
 
     invariant every k in 0..lanes { holds(bladder, oil[k]) }
+    invariant speeds.are_for(speeds.excess_oil, controls.stall_oil)
+    invariant every k in 0..lanes {
+      if craft_in(controls, loads, k).reaches(lane_of(levels, k)) {
+        identical(
+          model.Descent { oil: oil[k], pace: total_pace[k] },
+          descent_in(controls, levels, loads, k, dbar),
+        )
+      }
+    }
 
-    spec least_above = least_neutral
+    spec (least_above, oil_above) = (least_neutral, oil)
     proof neutrals_are_in_range(controls, levels, loads, dbar)
     var excess_oil = [F32(0); lanes]
     for k in 0..lanes {
@@ -336,8 +435,14 @@ simd fn descend_freely(controls: Controls, levels: [Level], loads: Loads) -> Des
         if j < k {
           -1e8 <= least_neutral[j] <= least_above[j]
             and least_neutral[j] <= neutral_oil(level, loads, j)
+            and holds(bladder, oil[j])
+            and identical(
+              oil[j],
+              drained(oil_above[j], neutral_oil(level, loads, j) - controls.cruise_oil, bladder),
+            )
+            and identical(excess_oil[j], neutral_oil(level, loads, j) - oil[j])
         } else {
-          identical(least_neutral[j], least_above[j])
+          identical(least_neutral[j], least_above[j]) and identical(oil[j], oil_above[j])
         }
       }
 
@@ -366,19 +471,19 @@ simd fn ascend_freely(
   loads: Loads,
   parked_oil: Row,
 ) -> Ascent? {
-  proved require every k in 0..lanes { holds(controls.bladder, parked_oil[k]) }
-  proved require is_in_range(controls, levels, loads)
+  proved require is_in_range(controls, levels, loads),
+    is_parked(controls, levels, loads, parked_oil)
+  proved require every k in 0..lanes { craft_in(controls, loads, k).reaches(lane_of(levels, k)) }
   claim if result is some(ascent) {
-    ascent.stuck == 0
-      and every k in 0..lanes { craft_in(controls, loads, k).surfaces(lane_of(levels, k)) }
-  }
-
-  claim if result is some(ascent) {
-    every k in 0..lanes { parked_oil[k] <= ascent.oil[k] <= controls.bladder.max_cm3 }
+    ascent.is_right(controls, levels, loads)
+      and every k in 0..lanes { parked_oil[k] <= ascent.oil[k] <= controls.bladder.max_cm3 }
   }
 
   bladder = controls.bladder
-  var oil = parked_oil, total_pace = [F32(0); lanes], oil_dbar = [F32(0); lanes], speeds = Speeds {}
+  var oil = parked_oil
+  var total_pace = [F32(0); lanes]
+  var oil_dbar = [F32(0); lanes]
+  var speeds = Speeds.at_rest(controls.stall_oil)
   var most_neutral = [-F32.infinity(); lanes]
   var most_volume = [F32(0); lanes]
   for dbar, level in reverse levels {
@@ -390,17 +495,28 @@ simd fn ascend_freely(
     }
 
     invariant every k in 0..lanes { parked_oil[k] <= oil[k] <= bladder.max_cm3 }
+    invariant speeds.are_for(speeds.excess_oil, controls.stall_oil)
+    invariant every k in 0..lanes {
+      if craft_in(controls, loads, k).surfaces(lane_of(levels, k)) {
+        identical(
+          model.Ascent { oil: oil[k], pace: total_pace[k], oil_dbar: oil_dbar[k], is_stuck: false },
+          ascent_in(controls, levels, loads, k, dbar),
+        )
+      }
+    }
 
+    oil_below = oil
     var excess_oil = [F32(0); lanes]
     for k in 0..lanes {
       (neutral, volume) = (neutral_oil(level, loads, k), level.specific_volume[k])
       most_neutral[k] = if neutral > most_neutral[k] { neutral } else { most_neutral[k] }
       most_volume[k] = if volume > most_volume[k] { volume } else { most_volume[k] }
       after = pumped(oil[k], neutral + controls.cruise_oil, bladder)
-      oil_dbar[k] += (after - oil[k]) * F32(dbar)
       oil[k] = after
       excess_oil[k] = after - neutral
     }
+
+    for k in 0..lanes { oil_dbar[k] += (oil[k] - oil_below[k]) * F32(dbar) }
 
     speeds.set(excess_oil, controls.stall_oil)
     for k in 0..lanes { total_pace[k] += level.specific_volume[k] / speeds.roots[k] }
@@ -430,8 +546,7 @@ pub fn fly(float: Design, levels: [Level], ballasts: [Ballast; lanes]) -> List<D
 
   claim result.size == lanes
   claim every k, flown in result {
-    flown.deepest_dbar == craft(float, ballasts[k]).deepest_dbar(lane_of(levels, k))
-      and flown.surfaces == craft(float, ballasts[k]).surfaces(lane_of(levels, k))
+    identical(flown, model.dive_in(float, lane_of(levels, k), ballasts[k]))
   }
 
   claim every flown in result {
@@ -453,6 +568,7 @@ pub fn fly(float: Design, levels: [Level], ballasts: [Ballast; lanes]) -> List<D
       pumped(descent.oil[k], neutral_oil(levels[Int(deepest[k])], loads, k), float.bladder)
   }
 
+  prove is_parked(controls, levels, loads, parked_oil)
   free_ascent = if free_descent is none {
     none
   } else {

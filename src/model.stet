@@ -3,7 +3,10 @@
 // match exactly.
 //
 // The water has a layer for each decibar, from the surface to the target.
+part proofs/model
+
 import ./design { Ballast, Design }
+import ./dive { Dive }
 import ./layers { Layer }
 
 const gravity = 980.665  // cm/s²
@@ -74,6 +77,102 @@ pub spec fn Craft.surfaces(self, water: [Layer]) -> Bool {
   }
 }
 
+// The time to cross a layer, up to a factor that's the same for all of them.
+spec fn Craft.pace(self, layer: Layer, force: F32) -> F32 {
+  layer.specific_volume / (if force > @stall_oil { force } else { @stall_oil }).sqrt()
+}
+
+spec fn Craft.drained(self, oil: F32, wanted: F32) -> F32 {
+  allowed = if wanted > @empty { wanted } else { @empty }
+  if allowed < oil { allowed } else { oil }
+}
+
+spec fn Craft.pumped(self, oil: F32, wanted: F32) -> F32 {
+  allowed = if wanted < @full { wanted } else { @full }
+  if allowed > oil { allowed } else { oil }
+}
+
+pub spec data Descent { oil: F32, pace: F32 }
+
+// The descent, as far as the top of the layer at `dbar`.
+pub spec fn Craft.descent(self, water: [Layer], dbar: Int) -> Descent {
+  require 0 <= dbar <= water.size
+
+  if dbar == 0 { return Descent { oil: @full, pace: 0.0 } }
+  (above, layer) = (@descent(water, dbar - 1), water[dbar - 1])
+  if dbar - 1 > @passed(water) { return above }
+
+  oil = @drained(above.oil, @neutral_oil(layer) - @cruise_oil)
+  if not @sinks_through(layer) { return Descent { oil, pace: above.pace } }
+  Descent { oil, pace: above.pace + @pace(layer, @neutral_oil(layer) - oil) }
+}
+
+pub spec fn Craft.parked_oil(self, water: [Layer]) -> F32 {
+  require water.size > 0
+
+  @pumped(@descent(water, water.size).oil, @neutral_oil(water[@deepest_dbar(water)]))
+}
+
+pub spec data Ascent { oil: F32, pace: F32, oil_dbar: F32, is_stuck: Bool }
+
+// The ascent, likewise.
+pub spec fn Craft.ascent(self, water: [Layer], dbar: Int) -> Ascent {
+  require 0 <= dbar <= water.size, 1 <= water.size <= 10_001
+  decreases water.size - dbar
+
+  claim result.is_stuck == any i in dbar..@deepest_dbar(water) + 1 { not @rises_through(water[i]) }
+
+  if dbar > @deepest_dbar(water) {
+    return Ascent { oil: @parked_oil(water), pace: 0.0, oil_dbar: 0.0, is_stuck: false }
+  }
+
+  (below, layer) = (@ascent(water, dbar + 1), water[dbar])
+  if below.is_stuck { return below }
+
+  oil = @pumped(below.oil, @neutral_oil(layer) + @cruise_oil)
+  oil_dbar = below.oil_dbar + (oil - below.oil) * F32(dbar)
+  if not @rises_through(layer) {
+    return Ascent { oil, pace: below.pace, oil_dbar, is_stuck: true }
+  }
+
+  pace = below.pace + @pace(layer, oil - @neutral_oil(layer))
+  Ascent { oil, pace, oil_dbar, is_stuck: false }
+}
+
+// A whole cycle.
+pub spec fn dive_in(float: Design, water: [Layer], ballast: Ballast) -> Dive {
+  require 1 <= water.size <= 10_001
+
+  (flier, pump, power) = (craft(float, ballast), float.pump, float.power)
+  (down, up) = (flier.descent(water, water.size), flier.ascent(water, 0))
+  (deepest_dbar, surfaces) = (flier.deepest_dbar(water), flier.surfaces(water))
+  parked_oil = flier.parked_oil(water)
+  final_oil = if surfaces { flier.full } else { up.oil }
+
+  // A cm³ takes a hundredth of a joule for each decibar.
+  pumped_cm3 = F64(final_oil) - F64(down.oil)
+  oil_dbar = F64(parked_oil - down.oil) * F64(deepest_dbar) + F64(up.oil_dbar)
+  pump_j = pumped_cm3 * pump.base_j_per_cm3 + oil_dbar * 0.01 / pump.efficiency
+
+  seconds_per_pace = 100_000.0 / gravity * drag_oil(float).sqrt()
+  (descent_s, ascent_s) = (F64(down.pace) * seconds_per_pace, F64(up.pace) * seconds_per_pace)
+  transmit_s = if surfaces { float.mission.transmit_minutes * 60.0 } else { 0.0 }
+  electronics_j = power.moving_w * (descent_s + ascent_s + pumped_cm3 / pump.flow_cm3_per_s)
+    + power.parked_w * float.mission.park_hours * 3600.0
+    + power.transmitting_w * transmit_s
+  Dive {
+    deepest_dbar,
+    surfaces,
+    least_oil_cm3: down.oil,
+    parked_oil_cm3: parked_oil,
+    final_oil_cm3: final_oil,
+    descent_s,
+    ascent_s,
+    pump_j,
+    cycle_j: pump_j + electronics_j,
+  }
+}
+
 // What the ranges of a Design come to.
 pub spec fn Craft.is_in_range(self) -> Bool {
   0.0 <= @empty < @full <= 1e6
@@ -82,42 +181,4 @@ pub spec fn Craft.is_in_range(self) -> Bool {
     and 0.0 <= @reserve_g <= 1e6
     and -2e7 <= @grams <= 2e7
     and 0.0 <= @cm3_per_gram <= 0.5
-}
-
-pub proof fn craft_is_in_range(float: Design, ballast: Ballast) {
-  claim craft(float, ballast).is_in_range()
-}
-
-pub proof fn neutral_is_in_range(craft: Craft, layer: Layer) {
-  require craft.is_in_range(), layer.is_plausible()
-
-  claim -1e8 <= craft.neutral_oil(layer) <= 1e8
-}
-
-// It's enough to test the least neutral oil of any layer.
-pub proof fn sinks_through_all(craft: Craft, water: [Layer], least: F32) {
-  require craft.is_in_range(), least - craft.empty >= craft.stall_oil
-  require every layer in water { least <= craft.neutral_oil(layer) }
-
-  claim craft.reaches(water)
-
-  prove every layer in water { craft.sinks_through(layer) } by {
-    prove least - craft.empty <= craft.neutral_oil(layer) - craft.empty
-  }
-}
-
-// Or the most, along with the most specific volume.
-pub proof fn rises_through_all(craft: Craft, water: [Layer], most: F32, most_volume: F32) {
-  require craft.is_in_range(), layers.is_plausible(water), most_volume <= 1.1
-  require craft.full - most >= craft.stall_oil, craft.full - most >= craft.reserve_g * most_volume
-  require every layer in water {
-    craft.neutral_oil(layer) <= most and layer.specific_volume <= most_volume
-  }
-
-  claim every layer in water { craft.rises_through(layer) }
-
-  prove every layer in water { craft.rises_through(layer) } by {
-    prove craft.full - most <= craft.full - craft.neutral_oil(layer)
-    prove craft.reserve_g * layer.specific_volume <= craft.reserve_g * most_volume
-  }
 }
