@@ -651,39 +651,88 @@ pub simd fn outcomes(float: Design, levels: [Level], ballasts: [Ballast; lanes])
 
 // The levels that may stop a lane from sinking with its `light` ballast, or from rising with its
 // `heavy` one, along with the surface. The rest can't change an outcome between the two.
-pub simd fn risky_levels(float: Design, levels: [Level], light: Row, heavy: Row) -> List<Level> {
-  controls = controls_of(float)
-  var least_oil = [F32(0); lanes], most_oil = [F32(0); lanes], lifted = [F32(0); lanes]
-  for k in 0..lanes {
-    // A level that's near either limit has terms no larger than this, so a millionth covers
-    // rounding.
-    size = light[k].abs()
-      + heavy[k].abs()
-      + controls.bladder.max_cm3
-      + controls.reserve_g
-      + controls.stall_oil
-    margin = controls.stall_oil + size * 1e-6
-    least_oil[k] = controls.bladder.min_cm3 + displaced_oil(light[k], controls) + margin
-    most_oil[k] = controls.bladder.max_cm3 + displaced_oil(heavy[k], controls) - margin
-    lifted[k] = heavy[k] + controls.reserve_g
+pub simd fn risky_levels(
+  float: Design,
+  levels: [Level],
+  light: [Ballast; lanes],
+  heavy: [Ballast; lanes],
+) -> List<Level> {
+  proved require column.is_plausible(levels)
+  claim column.is_plausible(result)
+  claim every k in 0..lanes {
+    model.are_alike(float, lane_of(result, k), lane_of(levels, k), light[k], heavy[k])
   }
 
+  (controls, light_loads) = set_up(float, light)
+  (_, heavy_loads) = set_up(float, heavy)
   var risky: List<Level> = [levels[0]]
-  for level in levels[1..] {
-    too_light = masks.bitmask_x16(
-      k => light[k].mul_add(level.specific_volume[k], level.neutral_oil[k]) < least_oil[k]
+  prove identical(risky[..], levels[..1])
+  for dbar in 1..levels.size {
+    invariant 1 <= risky.size <= dbar and column.is_plausible(risky)
+    invariant every k in 0..lanes {
+      model.are_alike(float, lane_of(risky, k), lane_of(levels[..dbar], k), light[k], heavy[k])
+    }
+
+    level = levels[dbar]
+    prove every k in 0..lanes {
+      lane_of(levels, k)[dbar].is_plausible() and level.layer(k).is_plausible()
+    }
+
+    prove every k in 0..lanes {
+      identical(lane_of(levels[..dbar + 1], k), lane_of(levels[..dbar], k) + [level.layer(k)])
+    }
+
+    harmless = masks.bitmask_x16(
+      k => can_sink(controls, neutral_oil(level, light_loads, k))
+        & can_rise(controls, neutral_oil(level, heavy_loads, k), level.specific_volume[k])
     )
-    too_heavy = masks.bitmask_x16(
-      k => lifted[k].mul_add(level.specific_volume[k], level.neutral_oil[k]) > most_oil[k]
-    )
-    if (too_light | too_heavy) != 0 { risky.push(level) }
+    if harmless == all_lanes {
+      prove every k in 0..lanes {
+        model.are_alike(
+          float,
+          lane_of(levels[..dbar], k),
+          lane_of(levels[..dbar + 1], k),
+          light[k],
+          heavy[k],
+        )
+      } by {
+        model.skipping_a_layer(
+          float,
+          lane_of(levels[..dbar], k),
+          level.layer(k),
+          light[k],
+          heavy[k],
+        )
+      }
+    } else {
+      prove every k in 0..lanes {
+        identical(lane_of(risky + [level], k), lane_of(risky, k) + [level.layer(k)])
+      }
+
+      prove every k in 0..lanes {
+        model.are_alike(
+          float,
+          lane_of(risky + [level], k),
+          lane_of(levels[..dbar + 1], k),
+          light[k],
+          heavy[k],
+        )
+      } by {
+        model.keeping_a_layer(
+          float,
+          lane_of(risky, k),
+          lane_of(levels[..dbar], k),
+          level.layer(k),
+          light[k],
+          heavy[k],
+        )
+      }
+
+      risky.push(level)
+    }
   }
 
   risky
-}
-
-inline fn displaced_oil(ballast: F32, controls: Controls) -> F32 {
-  if ballast > 0.0 { ballast * controls.weight_cm3_per_gram } else { 0.0 }
 }
 
 // Estimates each lane's lightest ballast that reaches the last level, and its heaviest that rises

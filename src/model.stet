@@ -5,7 +5,7 @@
 // The water has a layer for each decibar, from the surface to the target.
 part proofs/model
 
-import ./design { Ballast, Design }
+import ./design { Ballast, Design, Grams, decisive }
 import ./dive { Dive }
 import ./layers { Layer }
 
@@ -75,6 +75,16 @@ pub spec fn Craft.surfaces(self, water: [Layer]) -> Bool {
   every dbar, layer in water {
     if dbar <= @deepest_dbar(water) { @rises_through(layer) }
   }
+}
+
+// This ballast reaches the target, as does any heavier one, and no lighter one does.
+pub spec fn is_lightest(float: Design, water: [Layer], grams: Grams) -> Bool {
+  every ballast: Ballast { craft(float, ballast).reaches(water) == (ballast >= grams) }
+}
+
+// This ballast surfaces, as does any lighter one, and no heavier one does.
+pub spec fn is_heaviest(float: Design, water: [Layer], grams: Grams) -> Bool {
+  every ballast: Ballast { craft(float, ballast).surfaces(water) == (ballast <= grams) }
 }
 
 // The time to cross a layer, up to a factor that's the same for all of them.

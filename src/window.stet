@@ -2,27 +2,31 @@
 //
 // More ballast never makes a dive shallower, and never frees a float that was stuck. So each lane
 // can close in on the two edges of its own profile's range.
-import ./column { Level, Row, lanes }
+import ./column { Level, Row, lane_of, lanes }
 import ./design { Ballast, Design, Grams, decisive }
 import ./dive
 import ./drift { Drift }
+import ./layers { Layer }
+import ./model { craft }
 
 // Either edge is negative if mass has to come out of the hull. If `lightest` is above `heaviest`,
 // no ballast does both jobs.
 pub data Window {
-  lightest: Grams,  // that reaches the target
-  heaviest: Grams,  // that surfaces
+  lightest: Ballast,  // that reaches the target
+  heaviest: Ballast,  // that surfaces
+}
+
+pub spec fn Window.is_right(self, float: Design, water: [Layer]) -> Bool {
+  model.is_lightest(float, water, @lightest) and model.is_heaviest(float, water, @heaviest)
 }
 
 // Two ballasts with an edge between them.
-data Bracket { guess: Grams, light: Grams = -decisive, heavy: Grams = decisive }
+data Bracket { guess: Grams, light: Ballast = -decisive, heavy: Ballast = decisive }
 
 fn Bracket.is_closed(self) -> Bool { @heavy - @light <= 0.01 }
 
-fn Bracket.around(guess: F32) -> Bracket {
-  Bracket {
-    guess: Grams.from_float(F64(guess), :half_even) else panic("a design's ranges bound it"),
-  }
+fn grams_of(estimate: F32) -> Grams {
+  Grams.from_float(F64(estimate), :half_even) else panic("a design's ranges bound it")
 }
 
 // Tries the guess, then steps away from it twice as far each time, and then bisects.
@@ -42,12 +46,39 @@ fn Bracket.narrow(edit self, tried: Grams, is_past_edge: Bool) {
   if is_past_edge { @heavy = tried } else { @light = tried }
 }
 
+spec fn are_around_edges(
+  float: Design,
+  water: [Layer],
+  reaching: Bracket,
+  sticking: Bracket,
+) -> Bool {
+  not craft(float, reaching.light).reaches(water)
+    and craft(float, reaching.heavy).reaches(water)
+    and craft(float, sticking.light).surfaces(water)
+    and not craft(float, sticking.heavy).surfaces(water)
+}
+
 // Returns a window for each lane, as if there were only these levels.
 fn search_levels(float: Design, levels: [Level]) -> List<Window> {
+  proved require column.is_plausible(levels)
+  claim result.size == lanes
+    and every k in 0..lanes { result[k].is_right(float, lane_of(levels, k)) }
+
   (lightest, heaviest) = dive.estimate_edges(float, levels)
-  var reaching = lightest.map(guess => Bracket.around(guess))
-  var sticking = heaviest.map(guess => Bracket.around(guess))
+  var reaching = lightest.map(guess => Bracket { guess: grams_of(guess) })
+  var sticking = heaviest.map(guess => Bracket { guess: grams_of(guess) })
+  prove every k in 0..lanes {
+    are_around_edges(float, lane_of(levels, k), reaching[k], sticking[k])
+  } by {
+    model.decisive_is_enough(float, lane_of(levels, k))
+  }
+
   while not (reaching.all(each => each.is_closed()) and sticking.all(each => each.is_closed())) {
+    invariant reaching.size == lanes and sticking.size == lanes
+    invariant every k in 0..lanes {
+      are_around_edges(float, lane_of(levels, k), reaching[k], sticking[k])
+    }
+
     var ballasts: [Ballast; lanes] = [0; lanes]
     for k, edit ballast in ballasts {
       ballast = if reaching[k].is_closed() {
@@ -59,9 +90,24 @@ fn search_levels(float: Design, levels: [Level]) -> List<Window> {
 
     found = dive.outcomes(float, levels, ballasts)
     for k, ballast in ballasts {
+      invariant reaching.size == lanes and sticking.size == lanes
+      invariant every j in 0..lanes {
+        are_around_edges(float, lane_of(levels, j), reaching[j], sticking[j])
+      }
+
       reaching[k].narrow(ballast, dive.has(found.reaches, k))
       sticking[k].narrow(ballast, not dive.has(found.surfaces, k))
     }
+  }
+
+  prove every k in 0..lanes {
+    Window { lightest: reaching[k].heavy, heaviest: sticking[k].light }.is_right(
+      float,
+      lane_of(levels, k),
+    )
+  } by {
+    model.lightest_is_between(float, lane_of(levels, k), reaching[k].light, reaching[k].heavy)
+    model.heaviest_is_between(float, lane_of(levels, k), sticking[k].light, sticking[k].heavy)
   }
 
   List.filled_by(lanes, k => Window { lightest: reaching[k].heavy, heaviest: sticking[k].light })
@@ -75,35 +121,56 @@ const stride = 64
 // Only a few levels come near to stopping a float, so it searches those that matter between two
 // ballasts. If a window's edges turn out to be between them, it's the window of the whole table.
 pub fn search_group(float: Design, levels: [Level]) -> List<Window> {
+  proved require column.is_plausible(levels)
+  claim result.size == lanes
+    and every k in 0..lanes { result[k].is_right(float, lane_of(levels, k)) }
+
   (lightest, heaviest) = dive.estimate_edges(float, levels, stride)
-  var light = [F32(0); lanes], heavy = [F32(0); lanes]
+  var light: [Ballast; lanes] = [0; lanes], heavy: [Ballast; lanes] = [0; lanes]
   for k in 0..lanes {
-    (light[k], heavy[k]) = (below(lower(lightest[k], heaviest[k])), above(heaviest[k]))
+    (least, most) = (grams_of(lightest[k]), grams_of(heaviest[k]))
+    (light[k], heavy[k]) = (below(min(least, most)), above(most))
   }
 
   for _ in 0..2 {
-    windows = search_levels(float, dive.risky_levels(float, levels, light, heavy))
-    var is_settled = true
-    for k, window in windows {
-      (least, most) = (F32(min(window.lightest, window.heaviest)), F32(window.heaviest))
-      if least < light[k] { (light[k], is_settled) = (below(least), false) }
-      if most > heavy[k] { (heavy[k], is_settled) = (above(most), false) }
+    risky = dive.risky_levels(float, levels, light, heavy)
+    windows = search_levels(float, risky)
+    if (every k in 0..lanes { windows[k].is_between(light[k], heavy[k]) }) {
+      prove every k in 0..lanes { windows[k].is_right(float, lane_of(levels, k)) } by {
+        model.edges_are_alike(
+          float,
+          lane_of(risky, k),
+          lane_of(levels, k),
+          light[k],
+          heavy[k],
+          windows[k].lightest,
+          windows[k].heaviest,
+        )
+      }
+
+      return windows
     }
 
-    if is_settled { return windows }
+    for k, window in windows {
+      light[k] = min(light[k], below(min(window.lightest, window.heaviest)))
+      heavy[k] = max(heavy[k], above(window.heaviest))
+    }
   }
 
   search_levels(float, levels)
 }
 
-fn lower(a: F32, b: F32) -> F32 {
-  if a < b { a } else { b }
+// `lightest` may be above `heavy`, since more ballast can't stop a float from sinking.
+fn Window.is_between(self, light: Grams, heavy: Grams) -> Bool {
+  light < @lightest and light <= @heaviest < heavy
 }
 
 // These leave room for an estimate's error.
-fn below(grams: F32) -> F32 { grams - (0.02 + grams.abs() * 1e-6) }
+fn below(grams: Grams) -> Ballast { (grams - leeway(grams)).clamp(-decisive, decisive) }
 
-fn above(grams: F32) -> F32 { grams + (0.02 + grams.abs() * 1e-6) }
+fn above(grams: Grams) -> Ballast { (grams + leeway(grams)).clamp(-decisive, decisive) }
+
+fn leeway(grams: Grams) -> Grams { grams.abs().div(1_000_000, :down) + 0.03 }
 
 // Returns a window for each of the profiles that have these indexes.
 pub fn search(float: Design, drift: Drift, indexes: [Size]) -> List<Window> {

@@ -53,3 +53,220 @@ pub proof fn stops_empty(craft: Craft, water: [Layer], dbar: Int) {
     prove if neutral - craft.empty < craft.stall_oil { neutral - craft.cruise_oil <= craft.empty }
   }
 }
+
+// Even after rounding, and even where the ballast changes from none to some outside the hull.
+proof fn heavier_needs_more_oil(float: Design, layer: Layer, light: Ballast, heavy: Ballast) {
+  require layer.is_plausible(), light <= heavy
+
+  claim craft(float, light).neutral_oil(layer) <= craft(float, heavy).neutral_oil(layer)
+
+  craft_is_in_range(float, light)
+  craft_is_in_range(float, heavy)
+  spec (a, b) = (craft(float, light), craft(float, heavy))
+  spec (per_a, per_b) =
+    (layer.specific_volume - a.cm3_per_gram, layer.specific_volume - b.cm3_per_gram)
+  prove F64(light.units) / 100.0 <= F64(heavy.units) / 100.0
+  prove a.grams <= b.grams
+  prove 0.3 <= per_a <= 1.2 and 0.3 <= per_b <= 1.2
+  if light <= 0 < heavy {
+    prove a.grams <= 0.0 <= b.grams
+    prove a.grams * per_a <= 0.0 <= b.grams * per_b
+  } else {
+    prove identical(per_a, per_b)
+    prove a.grams * per_a <= b.grams * per_a
+  }
+
+  prove a.grams * per_a <= b.grams * per_b
+}
+
+pub proof fn heavier_in_a_layer(float: Design, layer: Layer, light: Ballast, heavy: Ballast) {
+  require layer.is_plausible(), light <= heavy
+
+  claim if craft(float, light).sinks_through(layer) { craft(float, heavy).sinks_through(layer) }
+  claim if craft(float, heavy).rises_through(layer) { craft(float, light).rises_through(layer) }
+
+  heavier_needs_more_oil(float, layer, light, heavy)
+  spec (a, b) = (craft(float, light).neutral_oil(layer), craft(float, heavy).neutral_oil(layer))
+  prove a - float.bladder.min_cm3 <= b - float.bladder.min_cm3
+  prove float.bladder.max_cm3 - b <= float.bladder.max_cm3 - a
+}
+
+// More ballast never makes a dive shallower, and never frees a float that was stuck.
+pub proof fn heavier_sinks(float: Design, water: [Layer], light: Ballast, heavy: Ballast) {
+  require layers.is_plausible(water), light <= heavy
+
+  claim craft(float, light).passed(water) <= craft(float, heavy).passed(water)
+  claim if craft(float, heavy).surfaces(water) { craft(float, light).surfaces(water) }
+
+  spec (a, b) = (craft(float, light), craft(float, heavy))
+  prove every layer in water {
+    (not a.sinks_through(layer) or b.sinks_through(layer))
+      and (not b.rises_through(layer) or a.rises_through(layer))
+  } by {
+    heavier_in_a_layer(float, layer, light, heavy)
+  }
+}
+
+pub proof fn decisive_is_enough(float: Design, water: [Layer]) {
+  require layers.is_plausible(water)
+
+  claim craft(float, decisive).reaches(water) and not craft(float, decisive).surfaces(water)
+  claim craft(float, -decisive).surfaces(water) and not craft(float, -decisive).reaches(water)
+
+  craft_is_in_range(float, decisive)
+  craft_is_in_range(float, -decisive)
+  spec (light, heavy) = (craft(float, -decisive), craft(float, decisive))
+  prove light.grams == -1e7 and heavy.grams == 1e7
+  prove every layer in water {
+    heavy.sinks_through(layer) and not heavy.rises_through(layer)
+  } by {
+    prove heavy.neutral_oil(layer) >= 1.9e6
+  }
+
+  prove every layer in water {
+    light.rises_through(layer) and not light.sinks_through(layer)
+  } by {
+    prove light.neutral_oil(layer) <= -1.9e6
+  }
+
+  prove not light.sinks_through(water[0]) and not heavy.rises_through(water[0])
+}
+
+// Two ballasts that are next to each other are enough to place an edge.
+pub proof fn lightest_is_between(float: Design, water: [Layer], light: Ballast, heavy: Ballast) {
+  require layers.is_plausible(water), heavy.units - light.units <= 1
+  require not craft(float, light).reaches(water), craft(float, heavy).reaches(water)
+
+  claim is_lightest(float, water, heavy)
+
+  prove every ballast: Ballast { craft(float, ballast).reaches(water) == (ballast >= heavy) } by {
+    if ballast >= heavy {
+      heavier_sinks(float, water, heavy, ballast)
+    } else {
+      heavier_sinks(float, water, ballast, light)
+    }
+  }
+}
+
+pub proof fn heaviest_is_between(float: Design, water: [Layer], light: Ballast, heavy: Ballast) {
+  require layers.is_plausible(water), heavy.units - light.units <= 1
+  require craft(float, light).surfaces(water), not craft(float, heavy).surfaces(water)
+
+  claim is_heaviest(float, water, light)
+
+  prove every ballast: Ballast { craft(float, ballast).surfaces(water) == (ballast <= light) } by {
+    if ballast <= light {
+      heavier_sinks(float, water, ballast, light)
+    } else {
+      heavier_sinks(float, water, heavy, ballast)
+    }
+  }
+}
+
+// Two columns of water give the same outcomes for the ballasts from `light` to `heavy`, and agree
+// on whether any heavier one reaches the target.
+pub spec fn are_alike(
+  float: Design,
+  a: [Layer],
+  b: [Layer],
+  light: Ballast,
+  heavy: Ballast,
+) -> Bool {
+  every ballast: Ballast {
+    if ballast >= light {
+      craft(float, ballast).reaches(a) == craft(float, ballast).reaches(b)
+        and (ballast > heavy
+          or craft(float, ballast).surfaces(a) == craft(float, ballast).surfaces(b))
+    }
+  }
+}
+
+proof fn one_layer_deeper(craft: Craft, water: [Layer], layer: Layer) {
+  require water.size > 0
+
+  claim craft.reaches(water + [layer]) == (craft.reaches(water) and craft.sinks_through(layer))
+  claim craft.surfaces(water + [layer])
+    == (craft.surfaces(water)
+      and (not craft.reaches(water + [layer]) or craft.rises_through(layer)))
+
+  spec deeper = water + [layer]
+  prove every i in 0..water.size { identical(deeper[i], water[i]) }
+  prove identical(deeper[water.size], layer)
+  prove craft.passed(deeper)
+    == craft.passed(water) + if craft.reaches(water) and craft.sinks_through(layer) { 1 } else { 0 }
+}
+
+pub proof fn keeping_a_layer(
+  float: Design,
+  kept: [Layer],
+  water: [Layer],
+  layer: Layer,
+  light: Ballast,
+  heavy: Ballast,
+) {
+  require kept.size > 0, water.size > 0, are_alike(float, kept, water, light, heavy)
+
+  claim are_alike(float, kept + [layer], water + [layer], light, heavy)
+
+  prove every ballast: Ballast {
+    if ballast >= light {
+      craft(float, ballast).reaches(kept + [layer])
+          == craft(float, ballast).reaches(water + [layer])
+        and (ballast > heavy
+          or craft(float, ballast).surfaces(kept + [layer])
+            == craft(float, ballast).surfaces(water + [layer]))
+    }
+  } by {
+    one_layer_deeper(craft(float, ballast), kept, layer)
+    one_layer_deeper(craft(float, ballast), water, layer)
+  }
+}
+
+pub proof fn skipping_a_layer(
+  float: Design,
+  water: [Layer],
+  layer: Layer,
+  light: Ballast,
+  heavy: Ballast,
+) {
+  require water.size > 0, layer.is_plausible()
+  require craft(float, light).sinks_through(layer), craft(float, heavy).rises_through(layer)
+
+  claim are_alike(float, water, water + [layer], light, heavy)
+
+  prove every ballast: Ballast {
+    if ballast >= light {
+      craft(float, ballast).reaches(water) == craft(float, ballast).reaches(water + [layer])
+        and (ballast > heavy
+          or craft(float, ballast).surfaces(water)
+            == craft(float, ballast).surfaces(water + [layer]))
+    }
+  } by {
+    one_layer_deeper(craft(float, ballast), water, layer)
+    heavier_in_a_layer(float, layer, light, ballast)
+    if ballast <= heavy { heavier_in_a_layer(float, layer, ballast, heavy) }
+  }
+}
+
+// Edges that are between the two ballasts are the same in both.
+pub proof fn edges_are_alike(
+  float: Design,
+  kept: [Layer],
+  water: [Layer],
+  light: Ballast,
+  heavy: Ballast,
+  lightest: Ballast,
+  heaviest: Ballast,
+) {
+  require layers.is_plausible(water), are_alike(float, kept, water, light, heavy)
+  require is_lightest(float, kept, lightest), is_heaviest(float, kept, heaviest)
+  require light < lightest, light <= heaviest < heavy
+
+  claim is_lightest(float, water, lightest) and is_heaviest(float, water, heaviest)
+
+  prove not craft(float, lightest - 0.01).reaches(kept) and craft(float, lightest).reaches(kept)
+
+  lightest_is_between(float, water, lightest - 0.01, lightest)
+  prove craft(float, heaviest).surfaces(kept) and not craft(float, heaviest + 0.01).surfaces(kept)
+  heaviest_is_between(float, water, heaviest, heaviest + 0.01)
+}
