@@ -232,21 +232,20 @@ inline fn zipped(a: Row, b: Row, first: Size) -> Row {
 // How many profiles a core takes at a time. A few are spread thinly, and many share a table.
 pub fn batch_size(count: Size) -> Size { lanes * (count / 256).clamp(1, 32) }
 
-// Tabulates these profiles a group at a time. `f` gets the group's levels, and for each lane that's
-// in use, its position in `indexes`.
+// The order in which to tabulate these profiles, as positions in `indexes`.
 //
 // Profiles with many samples tend to have noisy water, which slows all the lanes that they fly
 // with. So they're put together.
-pub inline fn each_group(float: Design, drift: Drift, indexes: [Size], f: fn([Level], [Size])) {
-  var table = Table.new(float), positions = List<Size>(), dense = List<Size>()
+pub fn flying_order(float: Design, drift: Drift, indexes: [Size]) -> List<Size> {
+  claim every position in 0..indexes.size { result.has(position) }
+
+  var sparse = List<Size>(), dense = List<Size>()
   for position, index in indexes {
+    invariant every done in 0..position { sparse.has(done) or dense.has(done) }
+
     is_dense = drift.sample_count(index) > float.mission.target_dbar / 8
-    if is_dense { dense.push(position) } else { positions.push(position) }
+    if is_dense { dense.push(position) } else { sparse.push(position) }
   }
 
-  positions.append(dense)
-  for group in positions.chunks(lanes) {
-    table.fill(float, drift, group.map(i => indexes[i]))
-    f(table.levels(), group)
-  }
+  sparse + dense
 }

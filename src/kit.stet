@@ -5,7 +5,7 @@ import bitset { BitSet }
 import ./design { Ballast, Grams, Weight, decisive }
 
 // `counts` says how many to take of each of the kit's weights.
-pub data Load { counts: List<Int>, grams: Grams }
+pub data Load { counts: List<Int>, grams: Ballast }
 
 pub spec fn Load.is_made_of(self, weights: [Weight]) -> Bool {
   is_in_stock(weights, @counts) and @grams.units == hundredths(weights, @counts, weights.size)

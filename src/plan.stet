@@ -1,10 +1,12 @@
 // Recommends a ballast for a whole drift.
 import parallel
-import ./column { lanes }
+import ./column { Table, lane_of, lanes }
 import ./design { Ballast, Design, Grams }
 import ./dive { Dive }
 import ./drift { Drift }
 import ./kit { Load }
+import ./layers { Layer, is_water_of }
+import ./model
 import ./limits { Limit, Limits }
 import ./window { Window }
 
@@ -40,6 +42,10 @@ pub fn recommend(float: Design, drift: Drift, with_details: Bool = false) -> Pla
     result.dives.size == drift.size() and result.dives.all(flown => flown.surfaces)
   }
 
+  claim if succeeds {
+    every i, flown in result.dives { flown.is_of(float, drift, i, result.load.grams) }
+  }
+
   Limits { lightest, heaviest } = limits.find(float, drift)
   if heaviest.grams < 0 {
     fail TooHeavy { grams: -heaviest.grams, profile: heaviest.profile }
@@ -56,32 +62,142 @@ pub fn recommend(float: Design, drift: Drift, with_details: Bool = false) -> Pla
   Plan { lightest, heaviest, load, dives, details }
 }
 
+// What came of flying this ballast in this profile's own water.
+pub spec fn Outcome.is_of(
+  self,
+  float: Design,
+  drift: Drift,
+  index: Size,
+  ballast: Ballast,
+) -> Bool {
+  any water: List<Layer> {
+    is_water_of(float, drift, index, water) and @is_right(float, water, ballast)
+  }
+}
+
+spec fn Outcome.is_right(self, float: Design, water: [Layer], ballast: Ballast) -> Bool {
+  require layers.is_plausible(water)
+
+  flown = model.dive_in(float, water, ballast)
+  @surfaces == flown.surfaces
+    and @deepest_dbar == flown.deepest_dbar
+    and identical(@cycle_j, flown.cycle_j)
+}
+
+// The same for the whole of a profile's row in --dives.
+spec fn is_row_of(
+  float: Design,
+  drift: Drift,
+  index: Size,
+  ballast: Ballast,
+  outcome: Outcome,
+  detail: Detail,
+) -> Bool {
+  any water: List<Layer> {
+    is_water_of(float, drift, index, water)
+      and outcome.is_right(float, water, ballast)
+      and detail.is_right(float, water, ballast)
+  }
+}
+
+spec fn Detail.is_right(self, float: Design, water: [Layer], ballast: Ballast) -> Bool {
+  require layers.is_plausible(water)
+
+  flown = model.dive_in(float, water, ballast)
+  @window.is_right(float, water)
+    and identical((@least_oil_cm3, @parked_oil_cm3), (flown.least_oil_cm3, flown.parked_oil_cm3))
+    and identical((@descent_s, @ascent_s, @pump_j), (flown.descent_s, flown.ascent_s, flown.pump_j))
+}
+
+// Whether item `i` of these lists is about the profile at `index`. There may be no details.
+spec fn is_flown(
+  float: Design,
+  drift: Drift,
+  index: Size,
+  ballast: Ballast,
+  outcomes: [Outcome],
+  details: [Detail],
+  i: Int,
+) -> Bool {
+  0 <= i < outcomes.size
+    and outcomes[i].is_of(float, drift, index, ballast)
+    and (i >= details.size or is_row_of(float, drift, index, ballast, outcomes[i], details[i]))
+}
+
 fn fly_all(
   float: Design,
   drift: Drift,
   ballast: Ballast,
   with_details: Bool,
 ) -> (List<Outcome>, List<Detail>) {
+  claim result.0.size == drift.size()
+    and result.1.size == if with_details { drift.size() } else { 0 }
+  claim every i in 0..drift.size() { is_flown(float, drift, i, ballast, result.0, result.1, i) }
+
   (count, size) = (drift.size(), column.batch_size(drift.size()))
   var outcomes = List.filled(count, Outcome {})
   var details = List.filled(if with_details { count } else { 0 }, Detail {})
   parallel.each_index(count.ceil_div(size), batch => {
+    invariant every i in 0..min(batch * size, count) {
+      is_flown(float, drift, i, ballast, outcomes, details, i)
+    }
+
     edit batch_outcomes = outcomes.chunk_up_to(batch, size)
     var batch_details = List.filled(if with_details { batch_outcomes.size } else { 0 }, Detail {})
-    indexes: List<Size> = List.filled_by(batch_outcomes.size, i => batch * size + i)
-    column.each_group(float, drift, indexes, (levels, positions) => {
-      flown = dive.fly(float, levels, [ballast; lanes])
-      for k, position in positions { batch_outcomes[position] = outcome_of(flown[k]) }
-      if with_details {
-        windows = window.search_group(float, levels)
-        for k, position in positions { batch_details[position] = detail_of(flown[k], windows[k]) }
-      }
-    })
-
+    fly_batch(float, drift, batch * size, ballast, edit batch_outcomes, edit batch_details)
     if with_details { details.chunk_up_to(batch, size).copy_from(batch_details) }
   })
 
   (outcomes, details)
+}
+
+// Flies the profiles from `start` on. It skips the details if their list is empty.
+fn fly_batch(
+  float: Design,
+  drift: Drift,
+  start: Size,
+  ballast: Ballast,
+  edit outcomes: [Outcome],
+  edit details: [Detail],
+) {
+  require start + outcomes.size <= drift.size()
+
+  claim every i in 0..outcomes.size {
+    is_flown(float, drift, start + i, ballast, outcomes, details, i)
+  }
+
+  var table = Table.new(float)
+  indexes: List<Size> = List.filled_by(outcomes.size, i => start + i)
+  order = column.flying_order(float, drift, indexes)
+  for first in 0..order.size by lanes {
+    invariant table.level_count == float.mission.target_dbar + 1
+    invariant every i in order[..first] {
+      i < outcomes.size and is_flown(float, drift, start + i, ballast, outcomes, details, i)
+    }
+
+    group = order[first..].first_items(lanes)
+    table.fill(float, drift, group.map(i => indexes[i]))
+    flown = dive.fly(float, table.levels(), [ballast; lanes])
+    windows = if details.is_empty() {
+      List<Window>()
+    } else {
+      window.search_group(float, table.levels())
+    }
+
+    for k, position in group {
+      invariant every i in order[..first + k] {
+        i < outcomes.size and is_flown(float, drift, start + i, ballast, outcomes, details, i)
+      }
+
+      outcomes[position] = outcome_of(flown[k])
+      if not details.is_empty() { details[position] = detail_of(flown[k], windows[k]) }
+      spec water = lane_of(table.levels(), k)
+      prove is_water_of(float, drift, start + position, water)
+      prove outcomes[position].is_right(float, water, ballast)
+      prove details.is_empty() or details[position].is_right(float, water, ballast)
+      prove is_flown(float, drift, start + position, ballast, outcomes, details, position)
+    }
+  }
 }
 
 fn outcome_of(flown: Dive) -> Outcome {

@@ -2,11 +2,11 @@
 //
 // More ballast never makes a dive shallower, and never frees a float that was stuck. So each lane
 // can close in on the two edges of its own profile's range.
-import ./column { Level, Row, lane_of, lanes }
+import ./column { Level, Row, Table, lane_of, lanes }
 import ./design { Ballast, Design, Grams, decisive }
 import ./dive
 import ./drift { Drift }
-import ./layers { Layer }
+import ./layers { Layer, is_water_of }
 import ./model { craft }
 
 // Either edge is negative if mass has to come out of the hull. If `lightest` is above `heaviest`,
@@ -172,15 +172,49 @@ fn above(grams: Grams) -> Ballast { (grams + leeway(grams)).clamp(-decisive, dec
 
 fn leeway(grams: Grams) -> Grams { grams.abs().div(1_000_000, :down) + 0.03 }
 
+pub spec fn Window.is_of(self, float: Design, drift: Drift, index: Size) -> Bool {
+  any water: List<Layer> {
+    is_water_of(float, drift, index, water) and @is_right(float, water)
+  }
+}
+
 // Returns a window for each of the profiles that have these indexes.
 pub fn search(float: Design, drift: Drift, indexes: [Size]) -> List<Window> {
+  claim result.size == indexes.size
+  claim every i in 0..indexes.size { result[i].is_of(float, drift, indexes[i]) }
+
   var windows = List.filled(indexes.size, Window { lightest: 0, heaviest: 0 })
   windows.parallel_chunks(column.batch_size(indexes.size), (first, edit batch) => {
-    column.each_group(float, drift, indexes[first..][..batch.size], (levels, positions) => {
-      found = search_group(float, levels)
-      for k, position in positions { batch[position] = found[k] }
-    })
+    search_batch(float, drift, indexes[first..][..batch.size], edit batch)
   })
 
   windows
+}
+
+fn search_batch(float: Design, drift: Drift, indexes: [Size], edit windows: [Window]) {
+  require windows.size == indexes.size
+
+  claim every i in 0..indexes.size { windows[i].is_of(float, drift, indexes[i]) }
+
+  var table = Table.new(float)
+  order = column.flying_order(float, drift, indexes)
+  for first in 0..order.size by lanes {
+    invariant table.level_count == float.mission.target_dbar + 1
+    invariant every i in order[..first] {
+      i < indexes.size and windows[i].is_of(float, drift, indexes[i])
+    }
+
+    group = order[first..].first_items(lanes)
+    table.fill(float, drift, group.map(i => indexes[i]))
+    found = search_group(float, table.levels())
+    for k, position in group {
+      invariant every i in order[..first + k] {
+        i < indexes.size and windows[i].is_of(float, drift, indexes[i])
+      }
+
+      prove is_water_of(float, drift, indexes[position], lane_of(table.levels(), k))
+      prove found[k].is_of(float, drift, indexes[position])
+      windows[position] = found[k]
+    }
+  }
 }
