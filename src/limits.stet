@@ -3,19 +3,45 @@
 // A profile's exact window takes a table of its water. But its samples alone give a range of
 // ballast that certainly works in it, so most profiles can be ruled out by that.
 import ./curve { Hull }
-import ./design { Design, Grams }
+import ./design { Ballast, Design }
 import ./dive
 import ./drift { Drift }
+import ./layers { Layer, is_water_of }
+import ./model
 import ./samples { Samples, block }
 import ./seawater
-import ./window
+import ./window { Window }
 
 // A limit on the ballast, and the index of the first profile that sets it.
-pub data Limit { grams: Grams, profile: Size }
+pub data Limit { grams: Ballast, profile: Size }
 
 pub data Limits {
   lightest: Limit,  // that reaches the target in every profile
   heaviest: Limit,  // that surfaces in every profile
+}
+
+// Each limit is exactly that of the profile that it names. That no other profile has a tighter one
+// rests on the sure ranges, which are only tested.
+pub spec fn Limits.are_real(self, float: Design, drift: Drift) -> Bool {
+  @lightest.is_lightest(float, drift) and @heaviest.is_heaviest(float, drift)
+}
+
+pub spec fn Limit.is_lightest(self, float: Design, drift: Drift) -> Bool {
+  @profile < drift.size() and any water: List<Layer> {
+    is_water_of(float, drift, @profile, water) and model.is_lightest(float, water, @grams)
+  }
+}
+
+pub spec fn Limit.is_heaviest(self, float: Design, drift: Drift) -> Bool {
+  @profile < drift.size() and any water: List<Layer> {
+    is_water_of(float, drift, @profile, water) and model.is_heaviest(float, water, @grams)
+  }
+}
+
+// Narrows the limits to a profile's window, if they aren't inside it already.
+pub fn Limits.tighten(edit self, profile: Size, to: Window) {
+  if to.lightest > @lightest.grams { @lightest = Limit { grams: to.lightest, profile } }
+  if to.heaviest < @heaviest.grams { @heaviest = Limit { grams: to.heaviest, profile } }
 }
 
 // Any ballast from `lightest` up reaches the target, and any up to `heaviest` surfaces.
@@ -25,6 +51,8 @@ const batch_size = 512
 
 pub fn find(float: Design, drift: Drift) -> Limits {
   require drift.size() > 0
+
+  claim result.are_real(float, drift)
 
   var ranges = List.filled(drift.size(), SureRange { lightest: 0.0, heaviest: 0.0 })
   ranges.parallel_chunks(batch_size, (first, edit batch) => {
@@ -44,13 +72,19 @@ pub fn find(float: Design, drift: Drift) -> Limits {
   (low, high) = (F64(likely.lightest.grams - 0.01), F64(likely.heaviest.grams + 0.01))
   var contenders = List<Size>()
   for index, range in ranges {
+    invariant every contender in contenders { contender < drift.size() }
+
     if F64(range.lightest) >= low or F64(range.heaviest) <= high { contenders.push(index) }
   }
 
   among(float, drift, contenders)
 }
 
-fn among(float: Design, drift: Drift, indexes: [Size]) -> Limits {
+// The limits that just these profiles set.
+pub fn among(float: Design, drift: Drift, indexes: [Size]) -> Limits {
+  proved require every index in indexes { index < drift.size() }
+  claim result.are_real(float, drift)
+
   windows = window.search(float, drift, indexes)
   hardest_to_sink = windows.find_max_by(each => each.lightest) else panic("there's a profile")
   hardest_to_lift = windows.find_min_by(each => each.heaviest) else panic("there's a profile")

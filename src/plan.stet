@@ -1,4 +1,6 @@
 // Recommends a ballast for a whole drift.
+part proofs/plan
+
 import parallel
 import ./column { Table, lane_of, lanes }
 import ./design { Ballast, Design, Grams }
@@ -6,7 +8,7 @@ import ./dive { Dive }
 import ./drift { Drift }
 import ./kit { Load }
 import ./layers { Layer, is_water_of }
-import ./model
+import ./model { craft }
 import ./limits { Limit, Limits }
 import ./window { Window }
 
@@ -37,29 +39,133 @@ pub data TooHeavy { grams: Grams, profile: Size }
 pub fn recommend(float: Design, drift: Drift, with_details: Bool = false) -> Plan {
   require drift.size() > 0
 
-  claim if succeeds { result.load.is_made_of(float.weights) }
   claim if succeeds {
-    result.dives.size == drift.size() and result.dives.all(flown => flown.surfaces)
+    result.keeps_the_rules(float, drift) and result.has_rows(float, drift, with_details)
   }
 
+  claim if fails TooHeavy(excess) { excess.is_right(float, drift) }
+
+  settle(float, drift, limits.find(float, drift), with_details)
+}
+
+// Rules 1 to 3 of NOTES.md.
+pub spec fn Plan.keeps_the_rules(self, float: Design, drift: Drift) -> Bool {
+  @load.is_made_of(float.weights)
+    and @dives.size == drift.size()
+    and (every i, flown in @dives { flown.is_of(float, drift, i, @load.grams) and flown.surfaces })
+    and (every other: Load {
+      if other.is_made_of(float.weights) { is_no_better(float, drift, other.grams, @dives) }
+    })
+    and @lightest.is_lightest(float, drift)
+    and @heaviest.is_heaviest(float, drift)
+}
+
+// The worst dive with this ballast is lost, or is no deeper than any of these.
+spec fn is_no_better(float: Design, drift: Drift, ballast: Ballast, dives: [Outcome]) -> Bool {
+  every flown in dives {
+    is_lost_or_stops_by(float, drift, ballast, flown.deepest_dbar)
+  }
+}
+
+spec fn is_lost_or_stops_by(float: Design, drift: Drift, ballast: Ballast, dbar: Int) -> Bool {
+  any index in 0..drift.size() {
+    any water: List<Layer> {
+      is_water_of(float, drift, index, water)
+        and (not craft(float, ballast).surfaces(water)
+          or craft(float, ballast).deepest_dbar(water) <= dbar)
+    }
+  }
+}
+
+spec fn Plan.has_rows(self, float: Design, drift: Drift, with_details: Bool) -> Bool {
+  @details.size == (if with_details { @dives.size } else { 0 })
+    and every i, detail in @details { is_row_of(float, drift, i, @load.grams, @dives[i], detail) }
+}
+
+spec fn TooHeavy.is_right(self, float: Design, drift: Drift) -> Bool {
+  0 < @grams <= design.decisive
+    and Limit { grams: -@grams, profile: @profile }.is_heaviest(float, drift)
+}
+
+// Chooses a ballast within the limits, and flies it in every profile.
+//
+// The first flight always bears the limits out, unless a sure range was wrong and hid a tighter
+// one. Then it's flown again with every profile's window, so the rules don't depend on those
+// ranges.
+fn settle(float: Design, drift: Drift, proposed: Limits, with_details: Bool) -> Plan {
+  proved require proposed.are_real(float, drift)
   claim if succeeds {
-    every i, flown in result.dives { flown.is_of(float, drift, i, result.load.grams) }
+    result.keeps_the_rules(float, drift) and result.has_rows(float, drift, with_details)
   }
 
-  Limits { lightest, heaviest } = limits.find(float, drift)
-  if heaviest.grams < 0 {
-    fail TooHeavy { grams: -heaviest.grams, profile: heaviest.profile }
+  claim if fails TooHeavy(excess) { excess.is_right(float, drift) }
+
+  var bounds = proposed, with_windows = with_details
+  loop {
+    invariant bounds.are_real(float, drift) and (with_windows or not with_details)
+    decreases (
+      if with_windows { 0 } else { 1 },
+      bounds.heaviest.grams.units - bounds.lightest.grams.units + 2 * design.decisive.units,
+    )
+
+    Limits { lightest, heaviest } = bounds
+    if heaviest.grams < 0 {
+      fail TooHeavy { grams: -heaviest.grams, profile: heaviest.profile }
+    }
+
+    load = kit.choose(float.weights, lightest.grams, heaviest.grams)
+    (dives, details) = fly_all(float, drift, load.grams, with_windows)
+    promised_dbar = if load.grams >= lightest.grams { float.mission.target_dbar } else { 0 }
+    if dives.all(flown => flown.surfaces and flown.deepest_dbar >= promised_dbar) {
+      prove every other: Load {
+        if other.is_made_of(float.weights) { is_no_better(float, drift, other.grams, dives) }
+      } by {
+        prove other.grams > heaviest.grams
+          or other.grams <= load.grams
+          or load.grams >= lightest.grams
+        prove every i, flown in dives {
+          is_lost_or_stops_by(float, drift, other.grams, flown.deepest_dbar)
+        } by {
+          prove is_flown(float, drift, i, load.grams, dives, details, i)
+          if other.grams > heaviest.grams {
+            heavier_is_lost(float, drift, heaviest, other.grams, flown.deepest_dbar)
+          } else {
+            lighter_is_no_deeper(float, drift, i, flown, load.grams, other.grams)
+          }
+        }
+      }
+
+      return Plan {
+        lightest,
+        heaviest,
+        load,
+        dives,
+        details: if with_details { details } else { [] },
+      }
+    }
+
+    for i, detail in details {
+      invariant bounds.are_real(float, drift)
+      invariant bounds.lightest.grams >= lightest.grams and bounds.heaviest.grams <= heaviest.grams
+      invariant every j in 0..i {
+        details[j].window.lightest <= bounds.lightest.grams
+          and details[j].window.heaviest >= bounds.heaviest.grams
+      }
+
+      prove is_flown(float, drift, i, load.grams, dives, details, i)
+      bounds.tighten(i, detail.window)
+    }
+
+    prove every i, detail in details {
+      dives[i].surfaces == (load.grams <= detail.window.heaviest)
+        and (dives[i].deepest_dbar >= float.mission.target_dbar)
+          == (load.grams >= detail.window.lightest)
+    } by {
+      dive_fits_window(float, drift, i, load.grams, dives[i], detail)
+    }
+
+    with_windows = true
   }
-
-  load = kit.choose(float.weights, lightest.grams, heaviest.grams)
-
-  // The search may never have tried this very ballast, so it's flown before it's recommended.
-  (dives, details) = fly_all(float, drift, load.grams, with_details)
-  if dives.size != drift.size() or not dives.all(flown => flown.surfaces) {
-    panic("a ballast that's lighter than one that surfaced got stuck")
-  }
-
-  Plan { lightest, heaviest, load, dives, details }
 }
 
 // What came of flying this ballast in this profile's own water.

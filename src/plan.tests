@@ -58,6 +58,30 @@ test "each profile of several batches gets its own dive, with or without the det
   }
 }
 
+// Limits from the Labrador Sea alone stand in for a sure range that wrongly ruled out the plume.
+test "a limit that was missed is found by the flight" {
+  var float = example_float()
+  if each(false, true) { float.weights = [Weight { grams: 530.2, count: 1 }] }  // Just too light.
+  (drift, with_details) = (Drift.loose(example_drift()), each(false, true))
+  missed = limits.among(float, drift, [0])
+  expect settle(float, drift, missed, with_details) == recommend(float, drift, with_details)
+}
+
+test "any one profile's limits lead to as deep a dive as the true ones" (seed: u64) {
+  var rng = random.new(seed), float = any_float(edit rng, 25)
+  drift = Drift.loose(any_drift(edit rng, 5, float.mission.target_dbar))
+  float.weights = [any_weight(edit rng, float, 0.012), any_weight(edit rng, float, 0.003)]
+  missed = limits.among(float, drift, [rng.below(5)])
+  best = recommend(float, drift) catch _ {
+    expect settle(float, drift, missed, false) fails TooHeavy { .. }
+    return
+  }
+
+  plan = settle(float, drift, missed, false)
+  expect plan.dives.all(flown => flown.surfaces)
+  expect plan.dives[plan.shallowest()].deepest_dbar == best.dives[best.shallowest()].deepest_dbar
+}
+
 test "a cycle that the battery can't finish isn't counted" {
   var float = example_float()
   float.power.battery_wh = 1.0
