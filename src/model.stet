@@ -149,27 +149,37 @@ pub spec fn Craft.ascent(self, water: [Layer], dbar: Int) -> Ascent {
   Ascent { oil, pace, oil_dbar, is_stuck: false }
 }
 
+spec fn seconds(float: Design, pace: F32) -> F64 {
+  F64(pace) * (100_000.0 / gravity * drag_oil(float).sqrt())
+}
+
+// A cm³ takes a hundredth of a joule for each decibar that it's pumped against.
+spec fn pump_energy(float: Design, cm3: F64, oil_dbar: F64) -> F64 {
+  cm3 * float.pump.base_j_per_cm3 + oil_dbar * 0.01 / float.pump.efficiency
+}
+
+spec fn electronics_energy(float: Design, moving_s: F64, surfaces: Bool) -> F64 {
+  transmit_s = if surfaces { float.mission.transmit_minutes * 60.0 } else { 0.0 }
+  float.power.moving_w * moving_s
+    + float.power.parked_w * float.mission.park_hours * 3600.0
+    + float.power.transmitting_w * transmit_s
+}
+
 // A whole cycle.
 pub spec fn dive_in(float: Design, water: [Layer], ballast: Ballast) -> Dive {
   require 1 <= water.size <= 10_001
 
-  (flier, pump, power) = (craft(float, ballast), float.pump, float.power)
+  flier = craft(float, ballast)
   (down, up) = (flier.descent(water, water.size), flier.ascent(water, 0))
   (deepest_dbar, surfaces) = (flier.deepest_dbar(water), flier.surfaces(water))
   parked_oil = flier.parked_oil(water)
   final_oil = if surfaces { flier.full } else { up.oil }
 
-  // A cm³ takes a hundredth of a joule for each decibar.
   pumped_cm3 = F64(final_oil) - F64(down.oil)
   oil_dbar = F64(parked_oil - down.oil) * F64(deepest_dbar) + F64(up.oil_dbar)
-  pump_j = pumped_cm3 * pump.base_j_per_cm3 + oil_dbar * 0.01 / pump.efficiency
-
-  seconds_per_pace = 100_000.0 / gravity * drag_oil(float).sqrt()
-  (descent_s, ascent_s) = (F64(down.pace) * seconds_per_pace, F64(up.pace) * seconds_per_pace)
-  transmit_s = if surfaces { float.mission.transmit_minutes * 60.0 } else { 0.0 }
-  electronics_j = power.moving_w * (descent_s + ascent_s + pumped_cm3 / pump.flow_cm3_per_s)
-    + power.parked_w * float.mission.park_hours * 3600.0
-    + power.transmitting_w * transmit_s
+  pump_j = pump_energy(float, pumped_cm3, oil_dbar)
+  (descent_s, ascent_s) = (seconds(float, down.pace), seconds(float, up.pace))
+  moving_s = descent_s + ascent_s + pumped_cm3 / float.pump.flow_cm3_per_s
   Dive {
     deepest_dbar,
     surfaces,
@@ -179,7 +189,7 @@ pub spec fn dive_in(float: Design, water: [Layer], ballast: Ballast) -> Dive {
     descent_s,
     ascent_s,
     pump_j,
-    cycle_j: pump_j + electronics_j,
+    cycle_j: pump_j + electronics_energy(float, moving_s, surfaces),
   }
 }
 

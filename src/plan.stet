@@ -31,6 +31,7 @@ pub data Plan {
   load: Load,
   dives: List<Outcome>,   // one for each profile
   details: List<Detail>,  // likewise, if they were asked for
+  promised_cycles: Int,   // that the battery lasts in every profile
 }
 
 // The float would be lost in this profile even with no ballast, unless it shed these grams.
@@ -48,7 +49,7 @@ pub fn recommend(float: Design, drift: Drift, with_details: Bool = false) -> Pla
   settle(float, drift, limits.find(float, drift), with_details)
 }
 
-// Rules 1 to 3 of NOTES.md.
+// Rules 1, 2, 3 and 6 of NOTES.md.
 pub spec fn Plan.keeps_the_rules(self, float: Design, drift: Drift) -> Bool {
   @load.is_made_of(float.weights)
     and @dives.size == drift.size()
@@ -56,6 +57,7 @@ pub spec fn Plan.keeps_the_rules(self, float: Design, drift: Drift) -> Bool {
     and (every other: Load {
       if other.is_made_of(float.weights) { is_no_better(float, drift, other.grams, @dives) }
     })
+    and is_battery_life(float, @dives, @promised_cycles)
     and @lightest.is_lightest(float, drift)
     and @heaviest.is_heaviest(float, drift)
 }
@@ -135,12 +137,18 @@ fn settle(float: Design, drift: Drift, proposed: Limits, with_details: Bool) -> 
         }
       }
 
+      prove every i, flown in dives { 1e-5 <= flown.cycle_j <= 1e30 } by {
+        prove is_flown(float, drift, i, load.grams, dives, details, i)
+        cycle_is_in_range(float, drift, i, flown, load.grams)
+      }
+
       return Plan {
         lightest,
         heaviest,
         load,
         dives,
         details: if with_details { details } else { [] },
+        promised_cycles: cycles_in_all(float, dives),
       }
     }
 
@@ -336,6 +344,41 @@ pub fn Plan.mean_cycle_j(self) -> F64 { @dives.sum(flown => flown.cycle_j) / F64
 
 // The whole cycles that the battery can pay for.
 pub fn cycles(float: Design, cycle_j: F64) -> Int {
+  claim if 1e-5 <= cycle_j <= 1e30 {
+    can_pay_for(float, result, cycle_j) and not can_spare(float, result + 1, cycle_j)
+  }
+
   (float.power.battery_wh * 3600.0 / cycle_j).floor().to_int()
     else panic("transmitting takes energy")
+}
+
+// These two leave a part in a trillion for the rounding of a division.
+spec fn can_pay_for(float: Design, count: Int, cycle_j: F64) -> Bool {
+  0 <= count <= 1 << 52 and F64(count) * cycle_j <= float.power.battery_wh * 3600.0 * (1.0 + 1e-12)
+}
+
+spec fn can_spare(float: Design, count: Int, cycle_j: F64) -> Bool {
+  0 <= count <= 1 << 52 and F64(count) * cycle_j < float.power.battery_wh * 3600.0 * (1.0 - 1e-12)
+}
+
+// The cycles that the battery can pay for in every profile.
+fn cycles_in_all(float: Design, dives: [Outcome]) -> Int {
+  proved require dives.size > 0 and every flown in dives { 1e-5 <= flown.cycle_j <= 1e30 }
+  claim never panics
+  claim is_battery_life(float, dives, result)
+
+  costliest = dives.max_by(flown => flown.cycle_j) else panic("there's a profile")
+  count = cycles(float, costliest.cycle_j)
+  prove every flown in dives { can_pay_for(float, count, flown.cycle_j) } by {
+    prove flown.cycle_j <= costliest.cycle_j
+    prove F64(count) * flown.cycle_j <= F64(count) * costliest.cycle_j
+  }
+
+  count
+}
+
+// Rule 6, and that the promise isn't needlessly low.
+spec fn is_battery_life(float: Design, dives: [Outcome], count: Int) -> Bool {
+  (every flown in dives { can_pay_for(float, count, flown.cycle_j) })
+    and any flown in dives { not can_spare(float, count + 1, flown.cycle_j) }
 }

@@ -127,7 +127,8 @@ test "no other choice of weights does better" (seed: u64) {
     }
   }
 
-  promised = F64(cycles(float, plan.dives[plan.costliest()].cycle_j))
+  expect plan.promised_cycles == cycles(float, plan.dives[plan.costliest()].cycle_j)
+  promised = F64(plan.promised_cycles)
   for profile in drift {
     cycle_j = min(
       plain.fly(float, profile, ballast - slack).cycle_j,

@@ -63,13 +63,13 @@ fn margins(drift: Drift, chosen: Plan) -> Text {
 }
 
 fn battery(float: Design, drift: Drift, chosen: Plan) -> Text {
-  costliest = chosen.costliest()
-  "Battery: {life(float, chosen.dives[costliest].cycle_j)} in the costliest profile, {name(drift, costliest)}\n"
-    + "         {life(float, chosen.mean_cycle_j())} if it meets them all equally often\n"
+  (costliest, mean_j) = (chosen.costliest(), chosen.mean_cycle_j())
+  "Battery: {life(chosen.promised_cycles, chosen.dives[costliest].cycle_j)} in the costliest profile, {name(drift, costliest)}\n"
+    + "         {life(plan.cycles(float, mean_j), mean_j)} if it meets them all equally often\n"
 }
 
-fn life(float: Design, cycle_j: F64) -> Text {
-  "{plan.cycles(float, cycle_j).with_noun("cycle", "cycles")} of {(cycle_j / 1000.0).to_fixed(2)} kJ"
+fn life(cycles: Int, cycle_j: F64) -> Text {
+  "{cycles.with_noun("cycle", "cycles")} of {(cycle_j / 1000.0).to_fixed(2)} kJ"
 }
 
 pub const dives_header = "profile,lightest_g,heaviest_g,deepest_dbar,least_oil_cm3,parked_oil_cm3,descent_hours,ascent_hours,pump_j,cycle_j,cycles\n"

@@ -270,3 +270,139 @@ pub proof fn edges_are_alike(
   prove craft(float, heaviest).surfaces(kept) and not craft(float, heaviest + 0.01).surfaces(kept)
   heaviest_is_between(float, water, heaviest, heaviest + 0.01)
 }
+
+proof fn pace_is_in_range(craft: Craft, layer: Layer, force: F32) {
+  require craft.is_in_range(), layer.is_plausible()
+
+  claim 0.0 <= craft.pace(layer, force) <= 4e3
+
+  prove (if force > craft.stall_oil { force } else { craft.stall_oil }).sqrt() >= 3e-4
+}
+
+proof fn descent_is_in_range(craft: Craft, water: [Layer], dbar: Int) {
+  require craft.is_in_range(), layers.is_plausible(water), 0 <= dbar <= water.size
+
+  claim 0.0 <= F64(craft.descent(water, dbar).pace) <= F64(dbar) * 5e3
+
+  if dbar > 0 {
+    descent_is_in_range(craft, water, dbar - 1)
+    spec layer = water[dbar - 1]
+    pace_is_in_range(craft, layer, craft.neutral_oil(layer) - craft.descent(water, dbar).oil)
+    sum_grows(
+      craft.descent(water, dbar - 1).pace,
+      craft.pace(layer, craft.neutral_oil(layer) - craft.descent(water, dbar).oil),
+      dbar - 1,
+      5e3,
+    )
+  }
+}
+
+proof fn ascent_is_in_range(craft: Craft, water: [Layer], dbar: Int) {
+  require craft.is_in_range(), layers.is_plausible(water), 0 <= dbar <= water.size
+  decreases water.size - dbar
+
+  claim craft.empty
+    <= craft.descent(water, water.size).oil
+    <= craft.parked_oil(water)
+    <= craft.ascent(water, dbar).oil
+    <= craft.full
+  claim 0.0 <= F64(craft.ascent(water, dbar).pace) <= F64(water.size - dbar) * 5e3
+  claim 0.0 <= F64(craft.ascent(water, dbar).oil_dbar) <= F64(water.size - dbar) * 2e10
+
+  stops_empty(craft, water, water.size)
+  if dbar <= craft.deepest_dbar(water) {
+    ascent_is_in_range(craft, water, dbar + 1)
+    spec (below, layer, oil) =
+      (craft.ascent(water, dbar + 1), water[dbar], craft.ascent(water, dbar).oil)
+    prove craft.empty <= below.oil <= oil <= craft.full
+    pace_is_in_range(craft, layer, oil - craft.neutral_oil(layer))
+    sum_grows(
+      below.pace,
+      craft.pace(layer, oil - craft.neutral_oil(layer)),
+      water.size - dbar - 1,
+      5e3,
+    )
+    prove 0.0 <= (oil - below.oil) * F32(dbar) <= 1.1e10
+    sum_grows(below.oil_dbar, (oil - below.oil) * F32(dbar), water.size - dbar - 1, 2e10)
+  }
+}
+
+// The terms leave room for the sum's rounding.
+proof fn sum_grows(sum: F32, term: F32, count: Int, each: F64) {
+  require 0 <= count <= 10_001, each == 5e3 or each == 2e10
+  require 0.0 <= F64(sum) <= F64(count) * each, 0.0 <= F64(term) <= 0.9 * each
+
+  claim 0.0 <= F64(sum + term) <= F64(count + 1) * each
+  claim F64(sum) <= F64(count + 1) * each
+}
+
+// No part of a dive gives energy back, and no figure is infinite or NaN.
+pub proof fn costs_are_in_range(float: Design, water: [Layer], ballast: Ballast) {
+  require layers.is_plausible(water)
+
+  claim 0.0
+    <= dive_in(float, water, ballast).pump_j
+    <= dive_in(float, water, ballast).cycle_j
+    <= 1e30
+  claim if dive_in(float, water, ballast).surfaces {
+    dive_in(float, water, ballast).cycle_j >= 1e-5
+  }
+
+  spec (flier, flown) = (craft(float, ballast), dive_in(float, water, ballast))
+  craft_is_in_range(float, ballast)
+  descent_is_in_range(flier, water, water.size)
+  ascent_is_in_range(flier, water, 0)
+  spec (down, up) = (flier.descent(water, water.size), flier.ascent(water, 0))
+  prove 0.0 <= down.oil <= flown.parked_oil_cm3 <= flown.final_oil_cm3 <= 1e6
+  prove 0.0 <= down.pace <= 1e8 and 0.0 <= up.pace <= 1e8 and 0.0 <= up.oil_dbar <= 1e15
+  seconds_are_in_range(float, down.pace)
+  seconds_are_in_range(float, up.pace)
+  spec cm3 = F64(flown.final_oil_cm3) - F64(down.oil)
+  spec oil_dbar = F64(flown.parked_oil_cm3 - down.oil) * F64(flown.deepest_dbar) + F64(up.oil_dbar)
+  pumping_is_in_range(
+    down.oil, flown.parked_oil_cm3, flown.final_oil_cm3, flown.deepest_dbar, up.oil_dbar,
+  )
+  energy_is_in_range(float, cm3, oil_dbar, flown.descent_s, flown.ascent_s, flown.surfaces)
+}
+
+proof fn seconds_are_in_range(float: Design, pace: F32) {
+  require 0.0 <= pace <= 1e8
+
+  claim 0.0 <= seconds(float, pace) <= 1e13
+
+  prove 0.0 <= drag_oil(float).sqrt() <= 30.0
+}
+
+proof fn pumping_is_in_range(least: F32, parked: F32, last: F32, dbar: Int, rising: F32) {
+  require 0.0 <= least <= parked <= last <= 1e6, 0 <= dbar <= 10_001, 0.0 <= rising <= 1e15
+
+  claim 0.0 <= F64(last) - F64(least) <= 2e6
+  claim 0.0 <= F64(parked - least) * F64(dbar) + F64(rising) <= 1e16
+
+  prove 0.0 <= parked - least <= 2e6
+}
+
+proof fn energy_is_in_range(
+  float: Design,
+  cm3: F64,
+  oil_dbar: F64,
+  descent_s: F64,
+  ascent_s: F64,
+  surfaces: Bool,
+) {
+  require 0.0 <= cm3 <= 2e6,
+    0.0 <= oil_dbar <= 1e16,
+    0.0 <= descent_s <= 1e13,
+    0.0 <= ascent_s <= 1e13
+
+  spec pump_j = pump_energy(float, cm3, oil_dbar)
+  spec moving_s = descent_s + ascent_s + cm3 / float.pump.flow_cm3_per_s
+  claim 0.0 <= pump_j <= pump_j + electronics_energy(float, moving_s, surfaces) <= 1e30
+  claim if surfaces {
+    pump_j + electronics_energy(float, moving_s, surfaces) >= 1e-5
+  }
+
+  prove 0.0 <= pump_j <= 1e20 and 0.0 <= moving_s <= 1e14
+  prove 0.0 <= electronics_energy(float, moving_s, surfaces) <= 1e25
+  prove if surfaces { electronics_energy(float, moving_s, surfaces) >= 5e-5 }
+}

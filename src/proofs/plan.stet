@@ -43,3 +43,23 @@ proof fn dive_fits_window(
   claim flown.surfaces == (ballast <= detail.window.heaviest)
   claim (flown.deepest_dbar >= float.mission.target_dbar) == (ballast >= detail.window.lightest)
 }
+
+proof fn cycle_is_in_range(
+  float: Design,
+  drift: Drift,
+  index: Size,
+  flown: Outcome,
+  ballast: Ballast,
+) {
+  require flown.is_of(float, drift, index, ballast), flown.surfaces
+
+  claim 1e-5 <= flown.cycle_j <= 1e30
+
+  prove every water: List<Layer> {
+    if is_water_of(float, drift, index, water) and flown.is_right(float, water, ballast) {
+      1e-5 <= flown.cycle_j <= 1e30
+    }
+  } by {
+    model.costs_are_in_range(float, water, ballast)
+  }
+}
