@@ -1,9 +1,9 @@
 // The plain version of a dive, which the lanes are tested against. It flies one float in F64, works
-// in grams of force, and shares only the equation of state with the program.
+// in grams of force, and shares no code with the program.
 import ./design { Design, Grams }
 import ./dive { Dive }
+import ./plain_seawater
 import ./profiles { Profile }
-import ./seawater
 
 const gravity = 980.665  // cm/s²
 const stall_speed = 1.0  // cm/s
@@ -27,7 +27,7 @@ fn place_at(float: Design, profile: Profile, ballast: Grams, dbar: Int) -> Place
 
   celsius = above.celsius + share * (below.celsius - above.celsius)
   salinity = above.salinity + share * (below.salinity - above.salinity)
-  density = 1.0 / seawater.specific_volume(celsius, salinity, pressure)
+  density = plain_seawater.density(celsius, salinity, pressure)
 
   hull = float.hull
   shrinkage = hull.shrinkage_per_c * (hull.reference_temperature_c - celsius)
