@@ -168,24 +168,42 @@ inline fn Curves.fit_batch(
     through = Quartic.through(tops[k], upper[k], middle[k], lower[k], ends[k])
     volume = through.scaled(per_dbar).shifted(offset)
 
-    reach = half + 0.5
-    miss = fit_error(half, celsius.half[k], salinity.half[k] * (inverse * half))
-    error = volume.max_bend(reach).mul_add(f32_error, miss)
-    @volume.set(at + k, volume.a0, volume.a1, reach, error)
-
     warming = celsius.half[k] * per_dbar
     hull_base = hull.at(warming.mul_add(offset, celsius.middle[k]), center)
     hull_slope = hull.per_c.mul_add(warming, hull.per_dbar)
-    (oil, oil_slope) = (mass.mul_add(volume.a0, -hull_base), mass.mul_add(volume.a1, -hull_slope))
-    @oil.set(at + k, oil, oil_slope, reach, mass.mul_add(error, hull.at_zero * f64_error))
+    miss = fit_error(half, celsius.half[k], salinity.half[k] * (inverse * half))
+    @set(at + k, volume, half + 0.5, miss, mass, HullLine {
+      base: hull_base,
+      slope: hull_slope,
+      size: hull.at_zero,
+    })
 
-    @square[at + k] = F32(volume.a2)
-    @cube[at + k] = F32(volume.a3)
-    @fourth[at + k] = F32(volume.a4)
     start = level_below(top_dbar[k], end)
     @start_x[at + k] = F32(start - center)
     @starts[at + k] = i32(start.to_int_clamped(0, 16_384))
   }
+}
+
+// The hull's volume along a curve, and the size of the terms that that was worked out from.
+data HullLine { base: F64, slope: F64, size: F64 }
+
+// Rounds a curve to F32s. Within `reach` of its center, `volume` is off by no more than `miss`.
+inline fn Curves.set(
+  edit self,
+  k: Size,
+  volume: Quartic,
+  reach: F64,
+  miss: F64,
+  mass: F64,
+  hull: HullLine,
+) {
+  require k < batch * max_batches
+
+  error = volume.max_bend(reach).mul_add(f32_error, miss)
+  @volume.set(k, volume.a0, volume.a1, reach, error)
+  (oil, oil_slope) = (mass.mul_add(volume.a0, -hull.base), mass.mul_add(volume.a1, -hull.slope))
+  @oil.set(k, oil, oil_slope, reach, mass.mul_add(error, hull.size * f64_error))
+  (@square[k], @cube[k], @fourth[k]) = (F32(volume.a2), F32(volume.a3), F32(volume.a4))
 }
 
 // What rounding can do to a result, as a share of its terms: about a hundred F64 roundings, here

@@ -1,6 +1,8 @@
 import random
 import ./fixtures { any_drift, any_float, any_smooth_profile, example_drift, example_float, water }
+import ./plain_seawater
 import ./profiles { Profile }
+import ./taylor { Point }
 
 fn range_of(float: Design, profile: Profile) -> SureRange {
   var samples = Samples {}
@@ -61,4 +63,79 @@ test "the limits are those of all the windows, and a tie goes to the first" (see
   var drift = any_mixed_drift(edit rng, rng.between(1, 8), float.mission.target_dbar)
   drift.append(drift.reversed())
   expect find(float, :loose(drift)) == among(float, :loose(drift), fixtures.indexes_of(drift))
+}
+
+fn allowed_bend(change: Point) -> F64 {
+  F64(change_of(F32(change.dbar), F32(change.celsius), F32(change.salinity))).powi(2)
+}
+
+// A curve is within a quarter of its largest second Taylor term of its chord.
+test "the bound on a bend follows from the equation's second derivatives, in salt water" {
+  for at in taylor.grid([1.0, 4.0, 15.0, 30.0, 42.0]) {
+    for change in taylor.changes(Point { celsius: 6.0, salinity: 10.0, dbar: 2000.0 }) {
+      expect taylor.series(at, change)[2].abs() / 4.0 <= allowed_bend(change)
+    }
+  }
+}
+
+// The most that a segment strays from its chord, beyond what `change_of` allows.
+fn excess_bend(top: Point, change: Point) -> F64 {
+  volumes = List.filled_by(10, i => {
+    x = F64(i) / 9.0
+    1.0 / plain_seawater.density(
+      top.celsius + x * change.celsius,
+      top.salinity + x * change.salinity,
+      top.dbar + x * change.dbar,
+    )
+  })
+
+  gaps = List.filled_by(
+    10,
+    i => (volumes[i] - samples.between(volumes[0], volumes[9], F64(i) / 9.0)).abs(),
+  )
+  (gaps.max() else panic("there are some")) - allowed_bend(change)
+}
+
+// The second derivative has no bound in fresh water, so there the bend itself is measured.
+test "the allowance on the volume covers both rounding and nearly fresh water" {
+  var bend = 0.0, rounding = 0.0, rng = random.new(1)
+  for top in taylor.grid([0.0, 0.1]) {
+    for salinity in [0.1, 0.3, 0.5, 0.7, 1.0, 3.0] {
+      for celsius in [-0.1, 0.0, 0.1] {
+        bend = max(bend, excess_bend(top, Point { celsius, salinity, dbar: 0.0 }))
+      }
+    }
+  }
+
+  for _ in 0..20_000 {
+    (t, s, p) = (43.0 * rng.float() - 3.0, 42.0 * rng.float(), 10_000.0 * rng.float())
+    (rough, exact) =
+      (seawater.specific_volume(F32(t), F32(s), F32(p), true), seawater.specific_volume(t, s, p))
+    rounding = max(rounding, (F64(rough) - exact).abs())
+    expect exact > F64(least_volume)
+  }
+
+  // A table rounds the volume once more, and a dive rounds its product with the ballast.
+  expect bend + rounding + 2.0 * F64(F32.epsilon()) <= F64(volume_rounding)
+}
+
+// In even water the margin is all for rounding, and a large float makes that more than 0.01 g.
+test "a sure range allows for rounding, whichever of a float's terms is the largest" {
+  var rng = random.new(1), float = example_float()
+  float.mission.target_dbar = 1
+  for _ in 0..300 {
+    sizes = List.filled_by(5, _ => rng.float() * if rng.chance(0.5) { 9e5 } else { 10.0 })
+    (float.mass_g, float.hull.volume_cm3) = (fixtures.grams(1.0 + sizes[0]), 1.0 + sizes[1])
+    if rng.chance(0.5) { float.mass_g = fixtures.grams(float.hull.volume_cm3 * 1.02) }
+    float.bladder = design.Bladder {
+      min_cm3: F32(sizes[2]),
+      max_cm3: F32(sizes[2] + 1.0 + 0.1 * sizes[3]),
+    }
+
+    float.mission.reserve_lift_g = sizes[4]
+    float.weight_density_g_per_cm3 = if rng.chance(0.5) { 2.0 } else { none }
+    expect_sure(float, List.filled_by(4, _ => water("even", [
+      (1.0, 43.0 * rng.float() - 3.0, 42.0 * rng.float()),
+    ])))
+  }
 }
