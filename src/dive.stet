@@ -544,6 +544,7 @@ pub fn fly(float: Design, levels: [Level], ballasts: [Ballast; lanes]) -> List<D
   require not levels.is_empty()
   proved require column.is_plausible(levels)
 
+  claim never panics
   claim result.size == lanes
   claim every k, flown in result {
     identical(flown, model.dive_in(float, lane_of(levels, k), ballasts[k]))

@@ -105,11 +105,8 @@ fn settle(float: Design, drift: Drift, proposed: Limits, with_details: Bool) -> 
   var bounds = proposed, with_windows = with_details
   loop {
     invariant bounds.are_real(float, drift) and (with_windows or not with_details)
-    decreases (
-      if with_windows { 0 } else { 1 },
-      bounds.heaviest.grams.units - bounds.lightest.grams.units + 2 * design.decisive.units,
-    )
 
+    spec room = room_to_retry(bounds, with_windows)
     Limits { lightest, heaviest } = bounds
     if heaviest.grams < 0 {
       fail TooHeavy { grams: -heaviest.grams, profile: heaviest.profile }
@@ -119,26 +116,17 @@ fn settle(float: Design, drift: Drift, proposed: Limits, with_details: Bool) -> 
     (dives, details) = fly_all(float, drift, load.grams, with_windows)
     promised_dbar = if load.grams >= lightest.grams { float.mission.target_dbar } else { 0 }
     if dives.all(flown => flown.surfaces and flown.deepest_dbar >= promised_dbar) {
+      prove every i, flown in dives { flown.is_of(float, drift, i, load.grams) } by {
+        prove is_flown(float, drift, i, load.grams, dives, details, i)
+      }
+
       prove every other: Load {
         if other.is_made_of(float.weights) { is_no_better(float, drift, other.grams, dives) }
       } by {
-        prove other.grams > heaviest.grams
-          or other.grams <= load.grams
-          or load.grams >= lightest.grams
-        prove every i, flown in dives {
-          is_lost_or_stops_by(float, drift, other.grams, flown.deepest_dbar)
-        } by {
-          prove is_flown(float, drift, i, load.grams, dives, details, i)
-          if other.grams > heaviest.grams {
-            heavier_is_lost(float, drift, heaviest, other.grams, flown.deepest_dbar)
-          } else {
-            lighter_is_no_deeper(float, drift, i, flown, load.grams, other.grams)
-          }
-        }
+        other_is_no_better(float, drift, heaviest, dives, load.grams, other.grams)
       }
 
       prove every i, flown in dives { 1e-5 <= flown.cycle_j <= 1e30 } by {
-        prove is_flown(float, drift, i, load.grams, dives, details, i)
         cycle_is_in_range(float, drift, i, flown, load.grams)
       }
 
@@ -173,6 +161,9 @@ fn settle(float: Design, drift: Drift, proposed: Limits, with_details: Bool) -> 
     }
 
     with_windows = true
+
+    // So it can't go round for ever. A `decreases` wouldn't be checked here.
+    prove 0 <= room_to_retry(bounds, with_windows) < room
   }
 }
 

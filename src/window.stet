@@ -20,13 +20,19 @@ pub spec fn Window.is_right(self, float: Design, water: [Layer]) -> Bool {
   model.is_lightest(float, water, @lightest) and model.is_heaviest(float, water, @heaviest)
 }
 
+// A guess needn't be inside its bracket. This range only rules out overflow.
+type Guess = Grams where -100_000_000 <= it <= 100_000_000
+
 // Two ballasts with an edge between them.
-data Bracket { guess: Grams, light: Ballast = -decisive, heavy: Ballast = decisive }
+data Bracket { guess: Guess, light: Ballast = -decisive, heavy: Ballast = decisive }
 
 fn Bracket.is_closed(self) -> Bool { @heavy - @light <= 0.01 }
 
-fn grams_of(estimate: F32) -> Grams {
-  Grams.from_float(F64(estimate), :half_even) else panic("a design's ranges bound it")
+// A poor estimate just costs time, so any will do.
+fn grams_of(estimate: F32) -> Ballast {
+  Grams.units(
+    (F64(estimate) * 100.0).round_half_even().to_int_clamped(-decisive.units, decisive.units)
+  )
 }
 
 // Tries the guess, then steps away from it twice as far each time, and then bisects.
@@ -122,6 +128,7 @@ const stride = 64
 // ballasts. If a window's edges turn out to be between them, it's the window of the whole table.
 pub fn search_group(float: Design, levels: [Level]) -> List<Window> {
   proved require column.is_plausible(levels)
+  claim never panics
   claim result.size == lanes
     and every k in 0..lanes { result[k].is_right(float, lane_of(levels, k)) }
 
@@ -166,11 +173,11 @@ fn Window.is_between(self, light: Grams, heavy: Grams) -> Bool {
 }
 
 // These leave room for an estimate's error.
-fn below(grams: Grams) -> Ballast { (grams - leeway(grams)).clamp(-decisive, decisive) }
+fn below(grams: Ballast) -> Ballast { (grams - leeway(grams)).clamp(-decisive, decisive) }
 
-fn above(grams: Grams) -> Ballast { (grams + leeway(grams)).clamp(-decisive, decisive) }
+fn above(grams: Ballast) -> Ballast { (grams + leeway(grams)).clamp(-decisive, decisive) }
 
-fn leeway(grams: Grams) -> Grams { grams.abs().div(1_000_000, :down) + 0.03 }
+fn leeway(grams: Ballast) -> Grams { grams.abs().div(1_000_000, :down) + 0.03 }
 
 pub spec fn Window.is_of(self, float: Design, drift: Drift, index: Size) -> Bool {
   any water: List<Layer> {

@@ -30,6 +30,33 @@ proof fn lighter_is_no_deeper(
   }
 }
 
+proof fn other_is_no_better(
+  float: Design,
+  drift: Drift,
+  heaviest: Limit,
+  dives: [Outcome],
+  ballast: Ballast,
+  other: Ballast,
+) {
+  require heaviest.is_heaviest(float, drift), dives.size == drift.size()
+  require every i, flown in dives { flown.is_of(float, drift, i, ballast) }
+  require other > heaviest.grams
+    or other <= ballast
+    or every flown in dives { flown.deepest_dbar >= float.mission.target_dbar }
+
+  claim is_no_better(float, drift, other, dives)
+
+  prove every i, flown in dives {
+    is_lost_or_stops_by(float, drift, other, flown.deepest_dbar)
+  } by {
+    if other > heaviest.grams {
+      heavier_is_lost(float, drift, heaviest, other, flown.deepest_dbar)
+    } else {
+      lighter_is_no_deeper(float, drift, i, flown, ballast, other)
+    }
+  }
+}
+
 proof fn dive_fits_window(
   float: Design,
   drift: Drift,
@@ -62,4 +89,9 @@ proof fn cycle_is_in_range(
   } by {
     model.costs_are_in_range(float, water, ballast)
   }
+}
+
+spec fn room_to_retry(bounds: Limits, with_windows: Bool) -> Int {
+  width = bounds.heaviest.grams.units - bounds.lightest.grams.units
+  width + 2 * design.decisive.units + if with_windows { 0 } else { 1 }
 }
