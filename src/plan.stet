@@ -320,10 +320,15 @@ fn detail_of(flown: Dive, window: Window) -> Detail {
 
 // The number of profiles in which the float stops above the target.
 pub fn Plan.short_count(self, float: Design) -> Size {
+  claim (result == 0) == every flown in @dives { flown.deepest_dbar >= float.mission.target_dbar }
+
   @dives.count(flown => flown.deepest_dbar < float.mission.target_dbar)
 }
 
 pub fn Plan.shallowest(self) -> Size {
+  claim result < @dives.size
+    and every flown in @dives { @dives[result].deepest_dbar <= flown.deepest_dbar }
+
   @dives.find_min_by(flown => flown.deepest_dbar) else panic("there's a profile")
 }
 
