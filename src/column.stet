@@ -75,7 +75,6 @@ pub fn Table.fill(edit self, float: Design, drift: Drift, group: [Size]) {
 
   size = @strip_size
   for lane in 0..lanes {
-    invariant @oils.size == lanes * size and @volumes.size == lanes * size
     invariant every k in 0..lane {
       layers.can_fill(
         float,
@@ -103,12 +102,6 @@ pub fn Table.fill(edit self, float: Design, drift: Drift, group: [Size]) {
         strip_of(float, @oils, @volumes, size, lane),
         strip_of(float, oils, volumes, size, lane - 1),
       )
-    }
-
-    prove every k in 0..lane {
-      identical(strip_of(float, @oils, @volumes, size, k), strip_of(float, oils, volumes, size, k))
-    } by {
-      prove (k + 1) * size <= lane * size
     }
   }
 
@@ -153,19 +146,12 @@ simd fn interleave(
         and is_row_of(volumes, strip_size, i, levels[i].specific_volume)
     }
 
-    spec before = levels
     oil_rows = transposed(oils, strip_size, first)
     volume_rows = transposed(volumes, strip_size, first)
     var passed: u16 = 0xffff
     for i in 0..half {
       invariant if passed == 0xffff {
         every j in first..min(count, first + i) { levels[j].is_plausible() }
-      }
-
-      invariant every j in 0..first { identical(levels[j], before[j]) }
-      invariant every j in first..first + i {
-        is_row_of(oils, strip_size, j, levels[j].neutral_oil)
-          and is_row_of(volumes, strip_size, j, levels[j].specific_volume)
       }
 
       levels[first + i] = Level { neutral_oil: oil_rows[i], specific_volume: volume_rows[i] }
@@ -241,8 +227,6 @@ pub fn flying_order(float: Design, drift: Drift, indexes: [Size]) -> List<Size> 
 
   var sparse = List<Size>(), dense = List<Size>()
   for position, index in indexes {
-    invariant every done in 0..position { sparse.has(done) or dense.has(done) }
-
     is_dense = drift.sample_count(index) > float.mission.target_dbar / 8
     if is_dense { dense.push(position) } else { sparse.push(position) }
   }

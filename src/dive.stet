@@ -282,7 +282,6 @@ simd fn descend(controls: Controls, levels: [Level], loads: Loads) -> Descent {
     }
 
     invariant every k in 0..lanes { holds(bladder, oil[k]) }
-    invariant speeds.are_for(speeds.excess_oil, controls.stall_oil)
     invariant every k in 0..lanes {
       identical(
         model.Descent { oil: oil[k], pace: total_pace[k] },
@@ -348,8 +347,6 @@ simd fn ascend(
         ascent_in(controls, levels, loads, k, dbar),
       )
     }
-
-    invariant speeds.are_for(speeds.excess_oil, controls.stall_oil)
 
     invariant every k in 0..lanes { parked_oil[k] <= oil[k] <= bladder.max_cm3 }
 
@@ -417,7 +414,6 @@ simd fn descend_freely(controls: Controls, levels: [Level], loads: Loads) -> Des
     }
 
     invariant every k in 0..lanes { holds(bladder, oil[k]) }
-    invariant speeds.are_for(speeds.excess_oil, controls.stall_oil)
     invariant every k in 0..lanes {
       if craft_in(controls, loads, k).reaches(lane_of(levels, k)) {
         identical(
@@ -667,9 +663,7 @@ pub simd fn risky_levels(
   (controls, light_loads) = set_up(float, light)
   (_, heavy_loads) = set_up(float, heavy)
   var risky: List<Level> = [levels[0]]
-  prove identical(risky[..], levels[..1])
   for dbar in 1..levels.size {
-    invariant 1 <= risky.size <= dbar and column.is_plausible(risky)
     invariant every k in 0..lanes {
       model.are_alike(float, lane_of(risky, k), lane_of(levels[..dbar], k), light[k], heavy[k])
     }

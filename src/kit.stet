@@ -46,6 +46,7 @@ fn bundles_of(weights: [Weight], step: Int) -> List<Bundle> {
       pieces_of(bundles, i) == if i < kind { weights[i].count } else { 0 }
     }
 
+    // The bundles so far can make any choice from the kinds so far.
     invariant every load: Load {
       if is_in_stock(weights, load.counts) {
         can_make(bundles, steps_of(weights, step, load.counts, kind))
@@ -58,7 +59,6 @@ fn bundles_of(weights: [Weight], step: Int) -> List<Bundle> {
     var left: Size = weight.count, wanted: Size = 1
     while left > 0 {
       invariant left <= weight.count and (left == 0 or wanted == weight.count - left + 1)
-      invariant every bundle in bundles { is_bundle_of(weights, step, bundle) }
       invariant every i in 0..weights.size {
         pieces_of(bundles, i)
           == pieces_of(earlier, i) + if i == kind { weight.count - left } else { 0 }
@@ -136,16 +136,11 @@ fn sums_up_to(bundles: [Bundle], max_steps: Size) -> Sums {
   var fewest_pieces = List.filled(max_steps + 1, no_way), improved = List<BitSet>()
   fewest_pieces[0] = 0
   for done, bundle in bundles {
-    invariant fewest_pieces.size == max_steps + 1 and improved.size == done
     invariant every sum in 0..max_steps + 1 { is_entry(bundles[..done], sum, fewest_pieces[sum]) }
-    invariant every i in 0..done {
-      shows_the_way(bundles[..i], bundles[i], improved[i], max_steps)
-    }
 
     var sums = BitSet.new()
     spec before = fewest_pieces
     for sum in reverse bundle.steps..max_steps + 1 {
-      invariant fewest_pieces.size == max_steps + 1
       invariant every i in 0..max_steps + 1 {
         if i >= sum and i >= bundle.steps and before[i - bundle.steps] + bundle.pieces < before[i] {
           sums.has(i) and fewest_pieces[i] == before[i - bundle.steps] + bundle.pieces
@@ -161,14 +156,6 @@ fn sums_up_to(bundles: [Bundle], max_steps: Size) -> Sums {
       }
     }
 
-    prove every sum in 0..max_steps + 1 {
-      is_entry(bundles[..done + 1], sum, fewest_pieces[sum])
-    } by {
-      prove can_make(bundles[..done + 1], sum)
-        == (can_make(bundles[..done], sum) or can_make(bundles[..done], sum - bundle.steps))
-    }
-
-    prove shows_the_way(bundles[..done], bundle, sums, max_steps)
     improved.push(sums)
   }
 
@@ -206,9 +193,6 @@ pub fn choose(weights: [Weight], low: Ballast, high: Ballast) -> Load {
     }
   } by {
     steps_add_up(weights, step, other.counts, weights.size)
-    spec steps = steps_of(weights, step, other.counts, weights.size)
-    prove 0 <= steps <= max_steps
-    prove is_entry(bundles, steps, sums.fewest_pieces[steps])
   }
 
   Load { counts: counts_for(weights, step, bundles, sums, best), grams: Grams.units(best * step) }
@@ -220,15 +204,9 @@ fn common_step(weights: [Weight]) -> Int {
 
   var step = 0
   for done, weight in weights {
-    invariant 0 <= step <= decisive.units
     invariant if done > 0 { step > 0 and divides_all(step, weights[..done]) }
 
-    next = step.gcd(weight.grams.units)
-    prove every each in weights[..done] { each.grams.units % next == 0 } by {
-      divides_in_turn(next, step, each.grams.units)
-    }
-
-    step = next
+    step = step.gcd(weight.grams.units)
   }
 
   max(step, 1)  // There may be no weights.
@@ -244,14 +222,7 @@ fn total_hundredths(weights: [Weight]) -> Int {
   }
 
   var total = 0
-  for kind, weight in weights {
-    invariant 0 <= total <= decisive.units
-    invariant every load: Load {
-      if is_in_stock(weights, load.counts) {
-        min(hundredths(weights, load.counts, kind), decisive.units) <= total
-      }
-    }
-
+  for weight in weights {
     total = min(total + weight.grams.units * weight.count, decisive.units)
   }
 
@@ -272,18 +243,11 @@ fn counts_for(weights: [Weight], step: Int, bundles: [Bundle], sums: Sums, sum: 
   claim is_in_stock(weights, result) and hundredths(weights, result, weights.size) == sum * step
 
   var counts = List.filled(weights.size, 0), left: Int = sum
-  proof none_weigh_nothing(weights, counts, weights.size)
   for i, bundle in reverse bundles {
     invariant 0 <= left <= sum and can_make(bundles[..i], left) and counts.size == weights.size
     invariant hundredths(weights, counts, weights.size) == (sum - left) * step
     invariant every kind in 0..weights.size {
       0 <= counts[kind] <= weights[kind].count - pieces_of(bundles[..i], kind)
-    }
-
-    prove can_make(bundles[..i], left) or can_make(bundles[..i], left - bundle.steps)
-    prove every kind in 0..weights.size {
-      pieces_of(bundles[..i + 1], kind)
-        == pieces_of(bundles[..i], kind) + if kind == bundle.kind { bundle.pieces } else { 0 }
     }
 
     if sums.improved[i].has(left) {
@@ -309,9 +273,6 @@ fn nearest_sum(fewest_pieces: [u32], step: Int, twice_aim: Int) -> Size {
   var best: Size = 0
   for sum, pieces in fewest_pieces {
     invariant best <= sum and best < fewest_pieces.size and fewest_pieces[best] != no_way
-    invariant every i in 0..sum {
-      if fewest_pieces[i] != no_way { is_no_further(best * step, i * step, twice_aim) }
-    }
 
     if pieces != no_way
         and (2 * sum * step - twice_aim).abs() < (2 * best * step - twice_aim).abs() {

@@ -72,8 +72,6 @@ pub fn find(float: Design, drift: Drift) -> Limits {
   (low, high) = (F64(likely.lightest.grams - 0.01), F64(likely.heaviest.grams + 0.01))
   var contenders = List<Size>()
   for index, range in ranges {
-    invariant every contender in contenders { contender < drift.size() }
-
     if F64(range.lightest) >= low or F64(range.heaviest) <= high { contenders.push(index) }
   }
 

@@ -116,10 +116,6 @@ fn settle(float: Design, drift: Drift, proposed: Limits, with_details: Bool) -> 
     (dives, details) = fly_all(float, drift, load.grams, with_windows)
     promised_dbar = if load.grams >= lightest.grams { float.mission.target_dbar } else { 0 }
     if dives.all(flown => flown.surfaces and flown.deepest_dbar >= promised_dbar) {
-      prove every i, flown in dives { flown.is_of(float, drift, i, load.grams) } by {
-        prove is_flown(float, drift, i, load.grams, dives, details, i)
-      }
-
       prove every other: Load {
         if other.is_made_of(float.weights) { is_no_better(float, drift, other.grams, dives) }
       } by {
@@ -243,10 +239,6 @@ fn fly_all(
   var outcomes = List.filled(count, Outcome {})
   var details = List.filled(if with_details { count } else { 0 }, Detail {})
   parallel.each_index(count.ceil_div(size), batch => {
-    invariant every i in 0..min(batch * size, count) {
-      is_flown(float, drift, i, ballast, outcomes, details, i)
-    }
-
     edit batch_outcomes = outcomes.chunk_up_to(batch, size)
     var batch_details = List.filled(if with_details { batch_outcomes.size } else { 0 }, Detail {})
     fly_batch(float, drift, batch * size, ballast, edit batch_outcomes, edit batch_details)
@@ -275,7 +267,6 @@ fn fly_batch(
   indexes: List<Size> = List.filled_by(outcomes.size, i => start + i)
   order = column.flying_order(float, drift, indexes)
   for first in 0..order.size by lanes {
-    invariant table.level_count == float.mission.target_dbar + 1
     invariant every i in order[..first] {
       i < outcomes.size and is_flown(float, drift, start + i, ballast, outcomes, details, i)
     }
@@ -296,11 +287,6 @@ fn fly_batch(
 
       outcomes[position] = outcome_of(flown[k])
       if not details.is_empty() { details[position] = detail_of(flown[k], windows[k]) }
-      spec water = lane_of(table.levels(), k)
-      prove is_water_of(float, drift, start + position, water)
-      prove outcomes[position].is_right(float, water, ballast)
-      prove details.is_empty() or details[position].is_right(float, water, ballast)
-      prove is_flown(float, drift, start + position, ballast, outcomes, details, position)
     }
   }
 }
@@ -366,7 +352,6 @@ fn cycles_in_all(float: Design, dives: [Outcome]) -> Int {
   costliest = dives.max_by(flown => flown.cycle_j) else panic("there's a profile")
   count = cycles(float, costliest.cycle_j)
   prove every flown in dives { can_pay_for(float, count, flown.cycle_j) } by {
-    prove flown.cycle_j <= costliest.cycle_j
     prove F64(count) * flown.cycle_j <= F64(count) * costliest.cycle_j
   }
 

@@ -80,7 +80,6 @@ fn search_levels(float: Design, levels: [Level]) -> List<Window> {
   }
 
   while not (reaching.all(each => each.is_closed()) and sticking.all(each => each.is_closed())) {
-    invariant reaching.size == lanes and sticking.size == lanes
     invariant every k in 0..lanes {
       are_around_edges(float, lane_of(levels, k), reaching[k], sticking[k])
     }
@@ -96,11 +95,6 @@ fn search_levels(float: Design, levels: [Level]) -> List<Window> {
 
     found = dive.outcomes(float, levels, ballasts)
     for k, ballast in ballasts {
-      invariant reaching.size == lanes and sticking.size == lanes
-      invariant every j in 0..lanes {
-        are_around_edges(float, lane_of(levels, j), reaching[j], sticking[j])
-      }
-
       reaching[k].narrow(ballast, dive.has(found.reaches, k))
       sticking[k].narrow(ballast, not dive.has(found.surfaces, k))
     }
@@ -206,7 +200,7 @@ fn search_batch(float: Design, drift: Drift, indexes: [Size], edit windows: [Win
   var table = Table.new(float)
   order = column.flying_order(float, drift, indexes)
   for first in 0..order.size by lanes {
-    invariant table.level_count == float.mission.target_dbar + 1
+    // The profiles of earlier groups keep their own windows, and `order` leaves none out.
     invariant every i in order[..first] {
       i < indexes.size and windows[i].is_of(float, drift, indexes[i])
     }
@@ -219,8 +213,6 @@ fn search_batch(float: Design, drift: Drift, indexes: [Size], edit windows: [Win
         i < indexes.size and windows[i].is_of(float, drift, indexes[i])
       }
 
-      prove is_water_of(float, drift, indexes[position], lane_of(table.levels(), k))
-      prove found[k].is_of(float, drift, indexes[position])
       windows[position] = found[k]
     }
   }

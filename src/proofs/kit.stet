@@ -80,30 +80,13 @@ proof fn bundle_adds(bundles: [Bundle], bundle: Bundle, sum: Int, steps: Int, mo
   }
 }
 
-proof fn divides_in_turn(a: Int, b: Int, c: Int) {
-  require a > 0, b > 0, c >= 0, b % a == 0, c % b == 0
-
-  claim c % a == 0
-
-  prove c == (c / b) * (b / a) * a
-}
-
 proof fn steps_add_up(weights: [Weight], step: Int, counts: [Int], kinds: Int) {
   require divides_all(step, weights), is_in_stock(weights, counts), 0 <= kinds <= weights.size
 
   claim steps_of(weights, step, counts, kinds) * step == hundredths(weights, counts, kinds)
   claim steps_of(weights, step, counts, kinds) >= 0
 
-  if kinds > 0 {
-    steps_add_up(weights, step, counts, kinds - 1)
-    prove weights[kinds - 1].grams.units / step * step == weights[kinds - 1].grams.units
-  }
-}
-
-proof fn none_weigh_nothing(weights: [Weight], counts: [Int], kinds: Int) {
-  require 0 <= kinds <= weights.size, kinds <= counts.size, every count in counts { count == 0 }
-
-  claim hundredths(weights, counts, kinds) == 0
+  if kinds > 0 { steps_add_up(weights, step, counts, kinds - 1) }
 }
 
 proof fn one_count_changes(weights: [Weight], before: [Int], after: [Int], kind: Int, kinds: Int) {

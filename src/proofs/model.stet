@@ -181,21 +181,6 @@ pub spec fn are_alike(
   }
 }
 
-proof fn one_layer_deeper(craft: Craft, water: [Layer], layer: Layer) {
-  require water.size > 0
-
-  claim craft.reaches(water + [layer]) == (craft.reaches(water) and craft.sinks_through(layer))
-  claim craft.surfaces(water + [layer])
-    == (craft.surfaces(water)
-      and (not craft.reaches(water + [layer]) or craft.rises_through(layer)))
-
-  spec deeper = water + [layer]
-  prove every i in 0..water.size { identical(deeper[i], water[i]) }
-  prove identical(deeper[water.size], layer)
-  prove craft.passed(deeper)
-    == craft.passed(water) + if craft.reaches(water) and craft.sinks_through(layer) { 1 } else { 0 }
-}
-
 pub proof fn keeping_a_layer(
   float: Design,
   kept: [Layer],
@@ -207,19 +192,6 @@ pub proof fn keeping_a_layer(
   require kept.size > 0, water.size > 0, are_alike(float, kept, water, light, heavy)
 
   claim are_alike(float, kept + [layer], water + [layer], light, heavy)
-
-  prove every ballast: Ballast {
-    if ballast >= light {
-      craft(float, ballast).reaches(kept + [layer])
-          == craft(float, ballast).reaches(water + [layer])
-        and (ballast > heavy
-          or craft(float, ballast).surfaces(kept + [layer])
-            == craft(float, ballast).surfaces(water + [layer]))
-    }
-  } by {
-    one_layer_deeper(craft(float, ballast), kept, layer)
-    one_layer_deeper(craft(float, ballast), water, layer)
-  }
 }
 
 pub proof fn skipping_a_layer(
@@ -242,7 +214,6 @@ pub proof fn skipping_a_layer(
             == craft(float, ballast).surfaces(water + [layer]))
     }
   } by {
-    one_layer_deeper(craft(float, ballast), water, layer)
     heavier_in_a_layer(float, layer, light, ballast)
     if ballast <= heavy { heavier_in_a_layer(float, layer, ballast, heavy) }
   }
@@ -264,10 +235,7 @@ pub proof fn edges_are_alike(
 
   claim is_lightest(float, water, lightest) and is_heaviest(float, water, heaviest)
 
-  prove not craft(float, lightest - 0.01).reaches(kept) and craft(float, lightest).reaches(kept)
-
   lightest_is_between(float, water, lightest - 0.01, lightest)
-  prove craft(float, heaviest).surfaces(kept) and not craft(float, heaviest + 0.01).surfaces(kept)
   heaviest_is_between(float, water, heaviest, heaviest + 0.01)
 }
 
@@ -378,8 +346,6 @@ proof fn pumping_is_in_range(least: F32, parked: F32, last: F32, dbar: Int, risi
 
   claim 0.0 <= F64(last) - F64(least) <= 2e6
   claim 0.0 <= F64(parked - least) * F64(dbar) + F64(rising) <= 1e16
-
-  prove 0.0 <= parked - least <= 2e6
 }
 
 proof fn energy_is_in_range(

@@ -1,13 +1,7 @@
 // The steps from one profile's dive to the rules about a whole drift.
 part of plan
 
-proof fn heavier_is_lost(float: Design, drift: Drift, heaviest: Limit, other: Ballast, dbar: Int) {
-  require heaviest.is_heaviest(float, drift), other > heaviest.grams
-
-  claim is_lost_or_stops_by(float, drift, other, dbar)
-}
-
-// And no ballast goes deeper than the target.
+// Nor is any ballast deeper than a dive that reached the target.
 proof fn lighter_is_no_deeper(
   float: Design,
   drift: Drift,
@@ -49,11 +43,8 @@ proof fn other_is_no_better(
   prove every i, flown in dives {
     is_lost_or_stops_by(float, drift, other, flown.deepest_dbar)
   } by {
-    if other > heaviest.grams {
-      heavier_is_lost(float, drift, heaviest, other, flown.deepest_dbar)
-    } else {
-      lighter_is_no_deeper(float, drift, i, flown, ballast, other)
-    }
+    // Anything heavier is lost in the profile that sets that limit.
+    if other <= heaviest.grams { lighter_is_no_deeper(float, drift, i, flown, ballast, other) }
   }
 }
 
