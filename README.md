@@ -83,7 +83,7 @@ dbar, or 0.35 s and 90 MB with `--dives`. With only AVX2 it takes about 0.45 s.
 |-|-|-|
 | Reading | A row that's spelled like the last is read by a few vector instructions. Samples are kept at about 3 bytes each | archive, scanner, shape, packing |
 | The two limits | A profile's samples give a range of ballast that's sure to work, and only the profiles that could set a limit are searched | limits, window |
-| The water | Most levels are read off a curve whose error is bounded. Any level in doubt is worked out by EOS-80 | curve, strip, column |
+| The water | Most levels are read off a curve whose error is bounded. Any level in doubt is worked out by EOS-80 | curve, strip, layers, column |
 | The dives | Every profile is flown a decibar at a time, without masks if no lane stops | dive |
 
 These shortcuts are meant to change no figure at all. Some input misses them, and gets the same
@@ -100,23 +100,53 @@ input's ranges allow can take 3 GB and 13 s.
 
 ## What's proved, and what isn't
 
-**Proved:** the valve and the pump never take the bladder outside its range, in any lane.
+The proofs start from each profile's table of water, a row for each decibar, and end at the plan
+that the report is printed from. They're about the dive in [src/model.stet](src/model.stet), which is
+the model above for one float, rounded as the lanes round.
 
-**Checked on every run,** with a proof that a recommendation can't skip the check:
+**Proved,** for every float and drift that gets an answer:
 - The ballast is the exact sum of the weights chosen, and you have that many of each.
-- That ballast is flown once more for each profile, and every one of those dives surfaces.
+- With that ballast the float surfaces in every profile: at each level from where it stops up to the
+  surface, a full bladder gives it the reserve and 1 cm/s.
+- No other choice of your weights surfaces everywhere and gets deeper in its worst profile. So if one
+  reaches the target everywhere, the recommended one does. (This covers choices of up to ten tonnes,
+  and that much sinks any float for good.)
+- A float is only called too heavy if it can't surface with no ballast in the profile that's named,
+  and it's too heavy there by just the grams given.
+- The oil stays in the bladder's range at every level, and never falls after the descent. No dive's
+  energy is negative, infinite or NaN.
+- The battery pays for the promised cycles in every profile, and has no whole cycle to spare in the
+  costliest. Both allow a part in a trillion for rounding.
+- Each profile's dive is flown with the recommended ballast in that profile's own table. Its depth,
+  oil, time and energy are the model's to the last bit, whatever is in the other lanes.
+- Each limit is exact, to 0.01 g, for the profile that it names, and so is each row's range in
+  `--dives`.
+- Choosing the weights, flying a table and searching it never panic, given enough memory.
+
+None of that relies on the ranges that rule profiles out of the search. If the last flight contradicts
+the limits, they're tightened and the weights are chosen again, which can't go on for ever.
+
+**Checked on every run:** each table's numbers are finite and within what water can be, which is all
+that the proofs know about them. Indexes and sums elsewhere in the program have run-time guards. Any of
+these stops it with a panic, and no test reaches one.
 
 **Only tested:**
-- The lanes match the plain version: to 0.01 g of ballast and 0.01 cm³ of oil (plus a millionth of
-  the ballast and the bladder's size), and to 0.1% in time and energy. The plain version is checked
-  against a dive worked out by hand, and the density against its published values.
-- No other choice of weights that surfaces everywhere gets deeper in its worst profile, and the
-  shortfall and the battery's life are right. These are compared with flying every choice in the
-  plain version.
-- The shortcuts change nothing. The quick reader is compared with the plain one, each table of water
-  with [a plain one](src/plain_column.tests) to the last bit, and the limits with searching every
-  profile. The bounds on a curve's error and on a sure range come from EOS-80's derivatives, which
-  were evaluated on a grid over its range.
-- Reading the input, giving each lane its own profile's water, and printing the report.
+- A table holds its profile's water, the same each time. It's compared with
+  [a plain one](src/plain_column.tests) to the last bit, even when its memory starts out as junk. The
+  proofs take each table as it comes, so all that they say of a profile rests on this.
+- The model matches [the plain version](src/plain.tests), which uses F64 and shares no code with it: to
+  0.01 g of ballast and 0.01 cm³ of oil (plus a millionth of the ballast and the bladder's size), and
+  to 0.1% in time and energy. The plain version is checked against a dive worked out by hand.
+- The density is EOS-80's. It's compared with 17 published values, with a second version of the
+  equation all over its range, and with a later standard for fresh water.
+- No other profile has a tighter limit than the two that are reported. If one did, the ballast could
+  be off the middle of the range, or a float that's too heavy could be so by more than is reported.
+- The error bounds of the shortcuts. Those on a curve's fit and on a sure range's bend are worked out
+  again from [EOS-80's derivatives](src/taylor.tests), on a grid. Those on rounding are measured on
+  random input, apart from `oil_rounding` in limits.stet, which the allowance beside it hides.
+- The weights are the fewest pieces that make their sum, a tie between profiles goes to the first, and
+  the battery's life for an equal mix of profiles is right.
+- Reading the input, where the quick reader is compared with the plain one, and printing the report,
+  whose figures are read back and flown in the plain version.
 
 Nothing here has been compared with a real float.
