@@ -119,7 +119,7 @@ spec fn strip_of(float: Design, oils: [F32], volumes: [F32], size: Size, k: Int)
 
 const half = lanes / 2
 
-// It checks the first `count` levels while it has them in registers, since a NaN would fly as if
+// It checks the first `count` levels while they're still in the cache, since a NaN would fly as if
 // nothing were wrong.
 simd fn interleave(
   oils: [F32],
@@ -147,15 +147,17 @@ simd fn interleave(
     }
 
     oil_rows = transposed(oils, strip_size, first)
+    for i in 0..half { levels[first + i].neutral_oil = oil_rows[i] }
     volume_rows = transposed(volumes, strip_size, first)
+    for i in 0..half { levels[first + i].specific_volume = volume_rows[i] }
+
     var passed: u16 = 0xffff
     for i in 0..half {
       invariant if passed == 0xffff {
         every j in first..min(count, first + i) { levels[j].is_plausible() }
       }
 
-      levels[first + i] = Level { neutral_oil: oil_rows[i], specific_volume: volume_rows[i] }
-      plausible = plausible_lanes(oil_rows[i], volume_rows[i])
+      plausible = plausible_lanes(levels[first + i].neutral_oil, levels[first + i].specific_volume)
       passed &= if first + i < count { plausible } else { 0xffff }
     }
 
