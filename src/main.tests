@@ -54,6 +54,14 @@ test "a file that only the plain reader takes gets the same report" with scenari
   })
 }
 
+test "a surface sample that reads below zero still sets the limit" with scenarios {
+  with_tool(() => {
+    low_reading = example_csv.replace("amazon-plume,0,", "amazon-plume,-2,")
+    expect run_command("float.json -", input: low_reading)
+      == CommandResult { stdout: example_report }
+  })
+}
+
 test "--dives adds a row for each profile" with scenarios {
   rows = """
     profile,lightest_g,heaviest_g,deepest_dbar,least_oil_cm3,parked_oil_cm3,descent_hours,ascent_hours,pump_j,cycle_j,cycles
