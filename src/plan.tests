@@ -82,6 +82,26 @@ test "any one profile's limits lead to as deep a dive as the true ones" (seed: u
   expect plan.dives[plan.shallowest()].deepest_dbar == best.dives[best.shallowest()].deepest_dbar
 }
 
+// The plain version gets one surface sample at a time, so it has none to choose between.
+test "the heaviest ballast surfaces in every water that was sampled at the surface" (seed: u64) {
+  var rng = random.new(seed)
+  float = any_float(edit rng, 25)
+  celsius = 30.0 * rng.float()
+  below = [(1.0, celsius, 35.0), (25.0, 0.5 * celsius, 35.5)]
+  var surface = List<(F64, F64, F64)>(), dbar = -5.0 * rng.float()
+  for _ in 0..rng.between(1, 40) {
+    surface.push((dbar, celsius, 30.0 + 6.0 * rng.float()))
+    if dbar == 0.0 { break }
+    dbar = if rng.chance(0.1) { 0.0 } else { 0.8 * dbar }
+  }
+
+  heaviest = limits.find(float, :loose([fixtures.water("all", surface + below)])).heaviest.grams
+  slack = plain.tolerance(float, heaviest)
+  alone = surface.map(((_, t, s)) => fixtures.water("one", [(0.0, t, s)] + below))
+  expect alone.all(profile => plain.fly(float, profile, heaviest - slack).surfaces)
+  expect alone.any(profile => not plain.fly(float, profile, heaviest + 0.01 + slack).surfaces)
+}
+
 test "a cycle that the battery can't finish isn't counted" {
   var float = example_float()
   float.power.battery_wh = 1.0
