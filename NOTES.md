@@ -29,6 +29,7 @@
 - Where profiles tie for a limit, the report names the first in the file.
 - The water above a profile's first sample is taken to be like that sample. Two samples at one
   pressure are refused.
+- A sample at -5 to 0 dbar was taken at the surface. If there are several, the lightest water counts.
 - The target is a whole number of decibars up to 10,000, and the water is -3 to 40 °C and 0 to 42
   psu, which is about as far as EOS-80 holds. src/design.stet has the other ranges.
 - A field that the float's file shouldn't have is refused, and so is a mass finer than 0.01 g.

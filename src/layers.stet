@@ -48,6 +48,7 @@ fn work_out(
   edit volumes: [F32],
 ) {
   drift.load(index, edit scratch.samples)
+  scratch.samples.merge_surface()
   scratch.filler.fill(float, scratch.samples, edit oils, edit volumes)
 }
 

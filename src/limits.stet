@@ -59,6 +59,7 @@ pub fn find(float: Design, drift: Drift) -> Limits {
     var samples = Samples {}
     for i, edit range in batch {
       drift.load(first + i, edit samples)
+      samples.merge_surface()
       samples.cut_at(F64(float.mission.target_dbar))
       range = sure_range(float, samples)
     }

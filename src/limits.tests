@@ -7,6 +7,7 @@ import ./taylor { Point }
 fn range_of(float: Design, profile: Profile) -> SureRange {
   var samples = Samples {}
   samples.load(profile)
+  samples.merge_surface()
   samples.cut_at(F64(float.mission.target_dbar))
   sure_range(float, samples)
 }

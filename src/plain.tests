@@ -3,7 +3,7 @@
 import ./design { Design, Grams }
 import ./dive { Dive }
 import ./plain_seawater
-import ./profiles { Profile }
+import ./profiles { Profile, Sample }
 
 const gravity = 980.665  // cm/s²
 const stall_speed = 1.0  // cm/s
@@ -13,6 +13,15 @@ data Place {
   density: F64,           // g/cm³
   lift_without_oil: F64,  // g
   drag: F64,              // g, at a speed of 1 cm/s
+}
+
+// The surface has the lightest water that was sampled at 0 dbar or less.
+pub fn from_surface(profile: Profile) -> Profile {
+  surface = profile.samples.filter(sample => sample.dbar <= 0.0)
+  lightest = surface.min_by(sample => plain_seawater.density(sample.celsius, sample.salinity, 0.0))
+    else return profile
+  below = profile.samples.filter(sample => sample.dbar > 0.0)
+  Profile { ..profile, samples: [Sample { ..lightest, dbar: 0.0 }] + below }
 }
 
 fn place_at(float: Design, profile: Profile, ballast: Grams, dbar: Int) -> Place {
@@ -61,7 +70,8 @@ fn pump_cost(float: Design, cm3: F64, dbar: Int) -> F64 {
   cm3 * float.pump.base_j_per_cm3 + work / float.pump.efficiency
 }
 
-pub fn fly(float: Design, profile: Profile, ballast: Grams) -> Dive {
+pub fn fly(float: Design, sampled: Profile, ballast: Grams) -> Dive {
+  profile = from_surface(sampled)
   (empty, full) = (F64(float.bladder.min_cm3), F64(float.bladder.max_cm3))
   speed = float.mission.speed_m_per_s * 100.0
 

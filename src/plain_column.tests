@@ -2,6 +2,7 @@
 // program's tables are tested to be the same, to the last bit.
 import ./column { Level, lanes }
 import ./design { Design }
+import ./plain
 import ./profiles { Profile }
 import ./seawater
 
@@ -32,9 +33,10 @@ inline fn Segments.advance(edit self, lane: Size, profile: Profile, dbar: F64) {
 
 // Returns a level for each decibar from the surface to the target. Spare lanes repeat the last
 // profile.
-pub fn tabulate(float: Design, group: [Profile]) -> List<Level> {
-  require 1 <= group.size <= lanes
+pub fn tabulate(float: Design, sampled: [Profile]) -> List<Level> {
+  require 1 <= sampled.size <= lanes
 
+  group = sampled.map(plain.from_surface)
   (hull, mass) = (float.hull, F64(float.mass_g))
   var levels = List<Level>(), at = Segments {}
   levels.reserve(float.mission.target_dbar + 1)

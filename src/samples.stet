@@ -1,5 +1,6 @@
 // One profile's samples, as a column for each measure, so that vector code can load 16 at once.
 import ./profiles { Profile }
+import ./seawater
 
 pub const block = 16
 
@@ -30,6 +31,21 @@ pub fn Samples.load(edit self, profile: Profile) {
     sample = profile.samples[min(i, @count - 1)]
     (@dbar[i], @celsius[i], @salinity[i]) = (sample.dbar, sample.celsius, sample.salinity)
   }
+}
+
+// A sample that reads below zero was taken at the surface. Leaves one sample there, with the
+// lightest of their waters, since the float has to rise through that. The profile has to go deeper.
+pub fn Samples.merge_surface(edit self) {
+  if @dbar[0] >= 0.0 { return }
+
+  last = @dbar[..@count].partition_point(dbar => dbar <= 0.0) - 1
+  volumes = List.filled_by(last + 1, i => seawater.specific_volume(@celsius[i], @salinity[i], 0.0))
+  lightest = volumes.find_max_by(volume => volume) else panic("there's a sample")
+  (@dbar[last], @celsius[last], @salinity[last]) = (0.0, @celsius[lightest], @salinity[lightest])
+  @count -= last
+  @dbar.copy_items(last, 0, @count + padding)
+  @celsius.copy_items(last, 0, @count + padding)
+  @salinity.copy_items(last, 0, @count + padding)
 }
 
 // Ends the profile at this pressure, which has to be no deeper than its last sample.
