@@ -101,6 +101,23 @@ test "reports the shortfall of a bladder that's too small" with scenarios {
   })
 }
 
+// The figures are from an F64 model: 67.395 cm³ at the surface, and 134.448 cm³ at the target.
+test "says how much lift a bladder lacks, for outside weights or a soft hull" with scenarios {
+  with_tool(() => {
+    small = example_json.replace(`"max_cm3": 400`, `"max_cm3": 250`)
+    write_file(
+      "outside.json",
+      small.replace(`"weights"`, `"weight_density_g_per_cm3": 2.7, "weights"`),
+    )
+    expect run_command("outside.json drift.csv").stdout.contains("is 68.71 g of lift too small")
+
+    write_file("soft.json", example_json.replace("2.4e-6", "1.5e-5"))
+    gulf = example_csv.lines().filter(line => line.starts_with("p") or line.starts_with("gulf"))
+    expect run_command("soft.json -", input: gulf.join("\n")).stdout
+      .contains("is 139.42 g of lift too small")
+  })
+}
+
 test "says when it's the weights that fall short" with scenarios {
   with_tool(() => {
     outcome = run_changed(`"count": `, `"count": 0 }, { "grams": 1000, "count": `)
