@@ -1,6 +1,7 @@
 import random
 import ./design { Grams, Weight }
 import ./fixtures { any_drift, any_float, grams }
+import ./limits
 import ./plain
 
 // The words of the line that has this start, after it.
@@ -60,4 +61,29 @@ test "what's printed holds in the plain version" (seed: u64) {
   if heavy.all(flown => flown.surfaces) {
     expect (light + heavy).any(flown => (cycles + 1.0) * flown.cycle_j * 1.001 > battery_j)
   }
+}
+
+// Whether some ballast reaches the target and surfaces everywhere, with this much more oil.
+fn can_do_both(given: Design, drift: Drift, more_cm3: F64) -> Bool {
+  var float = copy given
+  float.bladder.max_cm3 += F32(max(more_cm3, 0.0))
+  found = limits.find(float, drift)
+  found.lightest.grams <= found.heaviest.grams
+}
+
+test "a bladder that's larger by the lift that it lacks is just enough" (seed: u64) {
+  var rng = random.new(seed), float = any_float(edit rng, 60)
+  drift = Drift.loose(any_drift(edit rng, rng.between(1, 40), float.mission.target_dbar))
+  float.mass_g = grams(float.hull.volume_cm3 * 0.99)
+  float.bladder.max_cm3 =
+    float.bladder.min_cm3 + F32(float.hull.volume_cm3 * 0.004 * rng.float()) + 0.1
+  chosen = plan.recommend(float, drift) catch _ { return }
+  words = words_after(summary(float, drift, chosen), "No ballast can do both,")
+  expect (words is none) == can_do_both(float, drift, 0.0)
+
+  // A gram of this water takes up 0.96 to 0.99 cm³.
+  lacking = F64(grams_in((words else return)[5]))
+  slack = F64(plain.tolerance(float, chosen.lightest.grams))
+  expect can_do_both(float, drift, 0.99 * lacking + slack)
+  expect not can_do_both(float, drift, 0.96 * lacking - slack)
 }
