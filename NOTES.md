@@ -26,6 +26,8 @@
 - A negative limit in the report is mass that would have to come out of the hull.
 - The shortfall is that of the profile in which the float stops highest. Its battery life is for the
   shortened dives.
+- The lift by which a bladder is too small is what it lacks to bring back the lightest ballast that
+  reaches the target, in the worst profile, rounded up to 0.01 g.
 - Where profiles tie for a limit, the report names the first in the file.
 - The water above a profile's first sample is taken to be like that sample. Two samples at one
   pressure are refused.

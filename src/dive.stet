@@ -646,6 +646,28 @@ pub simd fn outcomes(float: Design, levels: [Level], ballasts: [Ballast; lanes])
   Outcomes { reaches: sinking, surfaces: ~stuck }
 }
 
+// The most grams of lift that a full bladder lacks to raise this ballast, in any lane at any level.
+pub simd fn lacking_lift(float: Design, levels: [Level], ballast: Ballast) -> F32 {
+  (controls, loads) = set_up(float, [ballast; lanes])
+  var most = [F32(0); lanes]
+  for level in levels {
+    for k in 0..lanes {
+      volume = level.specific_volume[k]
+      spare = controls.bladder.max_cm3 - neutral_oil(level, loads, k)
+      lacking = (oil_to_rise(controls, volume) - spare) / volume
+      most[k] = if lacking > most[k] { lacking } else { most[k] }
+    }
+  }
+
+  most.max() else panic("there are lanes")
+}
+
+// The excess of oil that gives both the reserve and 1 cm/s.
+inline fn oil_to_rise(controls: Controls, specific_volume: F32) -> F32 {
+  reserve_oil = controls.reserve_g * specific_volume
+  if reserve_oil > controls.stall_oil { reserve_oil } else { controls.stall_oil }
+}
+
 // The levels that may stop a lane from sinking with its `light` ballast, or from rising with its
 // `heavy` one, along with the surface. The rest can't change an outcome between the two.
 pub simd fn risky_levels(
@@ -752,10 +774,8 @@ pub simd fn estimate_edges(float: Design, levels: [Level], stride: Size = 1) -> 
 
 // About the least ballast that sinks through a level, and the most that rises through it.
 pub inline fn edges_at(controls: Controls, neutral_oil: F32, volume: F32) -> (F32, F32) {
-  reserve_oil = controls.reserve_g * volume
-  spare = if reserve_oil > controls.stall_oil { reserve_oil } else { controls.stall_oil }
   to_sink = controls.bladder.min_cm3 + controls.stall_oil - neutral_oil
-  to_rise = controls.bladder.max_cm3 - spare - neutral_oil
+  to_rise = controls.bladder.max_cm3 - oil_to_rise(controls, volume) - neutral_oil
   (ballast_for(to_sink, volume, controls), ballast_for(to_rise, volume, controls))
 }
 

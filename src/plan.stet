@@ -311,6 +311,29 @@ pub fn Plan.short_count(self, float: Design) -> Size {
   @dives.count(flown => flown.deepest_dbar < float.mission.target_dbar)
 }
 
+// The lift that the bladder lacks to bring back the lightest ballast that reaches the target.
+//
+// The gap between the limits doesn't tell that. Weights outside the hull need less lift than they
+// weigh, and 0.01 g more may take a soft hull from the surface to far below where it can rise.
+pub fn Plan.lacking_lift(self, float: Design, drift: Drift) -> Grams {
+  require drift.size() > 0
+
+  indexes: List<Size> = List.filled_by(drift.size(), index => index)
+  size = column.batch_size(indexes.size)
+  lacking = parallel.filled_by(indexes.size.ceil_div(size), batch => {
+    var table = Table.new(float), most = F32(0)
+    for group in indexes[batch * size..].first_items(size).chunks(lanes) {
+      table.fill(float, drift, group)
+      most = max(most, dive.lacking_lift(float, table.levels(), @lightest.grams))
+    }
+
+    most
+  })
+
+  most = lacking.max() else panic("there's a profile")
+  Grams.from_float(F64(most), :up) else panic("a table's numbers are in range")
+}
+
 pub fn Plan.shallowest(self) -> Size {
   claim result < @dives.size
     and every flown in @dives { @dives[result].deepest_dbar <= flown.deepest_dbar }

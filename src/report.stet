@@ -44,7 +44,7 @@ fn outcome(float: Design, drift: Drift, chosen: Plan) -> Text {
   cause = if lightest <= heaviest {
     "No sum of these weights is from {lightest} to {heaviest} g."
   } else {
-    "No ballast can do both, since the bladder's range is {lightest - heaviest} g of lift too small."
+    "No ballast can do both, since the bladder's range is {chosen.lacking_lift(float, drift)} g of lift too small."
   }
 
   "{surfaces}{reaches}SHORTFALL: {target - depth} dbar. It stops at {depth} dbar in {name(drift, worst)}.\n{cause}\n"
