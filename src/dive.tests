@@ -43,6 +43,13 @@ test "a whole cycle matches a calculation by hand" {
   expect (dive.cycle_j - dive.pump_j).is_near(0.15 * (2226.6 + 1079.6) + 1641.6 + 1800.0, 1.0)
 }
 
+test "a dive to 10 dbar goes 9.92 m each way" {
+  var float = rigid_float()
+  float.mission.target_dbar = 10
+  dive = fly_one(float, uniform_water(), 600)
+  expect dive.descent_s.is_near(110.25, 0.05) and dive.ascent_s.is_near(110.25, 0.05)
+}
+
 test "a gram decides whether the float surfaces" {
   // A full float displaces 26,102.96 g, which leaves 812.96 g for ballast after the reserve.
   expect fly_rigid(812.5).surfaces
