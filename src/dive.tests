@@ -50,6 +50,29 @@ test "a dive to 10 dbar goes 9.92 m each way" {
   expect dive.descent_s.is_near(110.25, 0.05) and dive.ascent_s.is_near(110.25, 0.05)
 }
 
+// The seconds that it takes to go this deep in `uniform_water`, at the mission's speed.
+fn travel_s(float: Design, dbar: Int) -> F64 {
+  kg_per_m3 = 1027.675 + 0.00463 * F64(dbar) / 2.0
+  F64(dbar) * 1e4 / (kg_per_m3 * 9.80665) / float.mission.speed_m_per_s
+}
+
+test "each way takes the depth that's reached over the speed" (seed: u64) {
+  var rng = random.new(seed), float = rigid_float()
+  float.mission.target_dbar = rng.between(1, 100)
+  float.mission.speed_m_per_s = 0.02 + 0.2 * rng.float()
+
+  // This ballast holds the speed both ways. A lighter one stops short, and holds it on the way up.
+  var ballasts: [Ballast; lanes] = [600; lanes]
+  if rng.chance(0.5) { ballasts[1] = grams(450.0 + 15.0 * rng.float()) }
+  dives = fly(float, tabulate(float, [uniform_water()]), ballasts)
+  expected = travel_s(float, float.mission.target_dbar)
+  expect dives[0].descent_s.is_near(expected, 0.001 * expected)
+  for dive in dives {
+    ascent_s = travel_s(float, dive.deepest_dbar)
+    expect dive.ascent_s.is_near(ascent_s, 0.001 * ascent_s)
+  }
+}
+
 test "a gram decides whether the float surfaces" {
   // A full float displaces 26,102.96 g, which leaves 812.96 g for ballast after the reserve.
   expect fly_rigid(812.5).surfaces
