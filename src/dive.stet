@@ -158,8 +158,9 @@ inline fn can_rise(controls: Controls, neutral: F32, specific_volume: F32) -> Bo
   (spare >= controls.stall_oil) & (spare >= controls.reserve_g * specific_volume)
 }
 
-// Each lane's speed, up to a factor that's the same for all of them. The time to cross a level, up
-// to another, is its specific volume over this, which is called its pace.
+// Each lane's speed, up to a factor that's the same for all of them. The time to cross the decibar
+// above a level, up to another, is its specific volume over this, which is called its pace. The
+// surface has no decibar above it, and so no pace.
 data Speeds { excess_oil: Row, roots: Row }
 
 inline fn root_of(excess_oil: F32, stall_oil: F32) -> F32 {
@@ -306,9 +307,10 @@ simd fn descend(controls: Controls, levels: [Level], loads: Loads) -> Descent {
     }
 
     speeds.set(excess_oil, controls.stall_oil)
+    timed: Lanes = if dbar > 0 { sinking } else { 0 }
     for k in 0..lanes {
       pace = level.specific_volume[k] / speeds.roots[k]
-      total_pace[k] = if has(sinking, k) { total_pace[k] + pace } else { total_pace[k] }
+      total_pace[k] = if has(timed, k) { total_pace[k] + pace } else { total_pace[k] }
       levels_passed[k] = if has(sinking, k) { levels_passed[k] +% 1 } else { levels_passed[k] }
     }
   }
@@ -372,9 +374,10 @@ simd fn ascend(
       rising & masks.bitmask_x16(k => can_rise(controls, neutral[k], level.specific_volume[k]))
     stuck |= rising ^ moving
     speeds.set(excess_oil, controls.stall_oil)
+    timed: Lanes = if dbar > 0 { moving } else { 0 }
     for k in 0..lanes {
       pace = level.specific_volume[k] / speeds.roots[k]
-      total_pace[k] = if has(moving, k) { total_pace[k] + pace } else { total_pace[k] }
+      total_pace[k] = if has(timed, k) { total_pace[k] + pace } else { total_pace[k] }
     }
   }
 
@@ -449,7 +452,9 @@ simd fn descend_freely(controls: Controls, levels: [Level], loads: Loads) -> Des
     }
 
     speeds.set(excess_oil, controls.stall_oil)
-    for k in 0..lanes { total_pace[k] += level.specific_volume[k] / speeds.roots[k] }
+    if dbar > 0 {
+      for k in 0..lanes { total_pace[k] += level.specific_volume[k] / speeds.roots[k] }
+    }
   }
 
   if masks.bitmask_x16(k => can_sink(controls, least_neutral[k])) != all_lanes { return none }
@@ -515,7 +520,9 @@ simd fn ascend_freely(
     for k in 0..lanes { oil_dbar[k] += (oil[k] - oil_below[k]) * F32(dbar) }
 
     speeds.set(excess_oil, controls.stall_oil)
-    for k in 0..lanes { total_pace[k] += level.specific_volume[k] / speeds.roots[k] }
+    if dbar > 0 {
+      for k in 0..lanes { total_pace[k] += level.specific_volume[k] / speeds.roots[k] }
+    }
   }
 
   if masks.bitmask_x16(k => can_rise(controls, most_neutral[k], most_volume[k])) != all_lanes {

@@ -35,12 +35,12 @@ test "a whole cycle matches a calculation by hand" {
   expect F64(dive.least_oil_cm3).is_near(130.1, 0.1)
   expect dive.final_oil_cm3 == 400.0
 
-  // 101 steps of 0.992 m, at 0.09 m/s.
-  expect dive.descent_s.is_near(1113.3, 0.5) and dive.ascent_s.is_near(1113.3, 0.5)
+  // 100 steps of 0.992 m, at 0.09 m/s.
+  expect dive.descent_s.is_near(1102.3, 0.5) and dive.ascent_s.is_near(1102.3, 0.5)
 
   // 269.9 cm³ at 8 J. Of that, 24.8 cm³ is against 100 dbar and 11.3 against about 50, at 40%.
   expect dive.pump_j.is_near(2159.2 + 62.0 + 14.0, 1.0)
-  expect (dive.cycle_j - dive.pump_j).is_near(0.15 * (2226.6 + 1079.6) + 1641.6 + 1800.0, 1.0)
+  expect (dive.cycle_j - dive.pump_j).is_near(0.15 * (2204.6 + 1079.6) + 1641.6 + 1800.0, 1.0)
 }
 
 test "a dive to 10 dbar goes 9.92 m each way" {

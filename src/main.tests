@@ -65,10 +65,10 @@ test "a surface sample that reads below zero still sets the limit" with scenario
 test "--dives adds a row for each profile" with scenarios {
   rows = """
     profile,lightest_g,heaviest_g,deepest_dbar,least_oil_cm3,parked_oil_cm3,descent_hours,ascent_hours,pump_j,cycle_j,cycles
-    labrador-sea,530.02,779.79,2000,42.8,55.2,6.10,6.10,6670,16915,234
-    gulf-stream,529.87,739.64,2000,42.9,55.3,6.10,6.10,6874,17122,231
-    equator,530.25,711.44,2000,42.6,55.0,6.10,6.10,7074,17322,228
-    amazon-plume,530.45,620.23,2000,42.4,54.8,6.10,6.10,7092,17340,228
+    labrador-sea,530.02,779.79,2000,42.8,55.2,6.10,6.10,6670,16911,234
+    gulf-stream,529.87,739.64,2000,42.9,55.3,6.10,6.10,6874,17119,231
+    equator,530.25,711.44,2000,42.6,55.0,6.10,6.10,7074,17319,228
+    amazon-plume,530.45,620.23,2000,42.4,54.8,6.10,6.10,7092,17337,228
     """
   with_tool(() => {
     expect run_command("float.json drift.csv --dives")
@@ -91,8 +91,8 @@ test "reports the shortfall of a bladder that's too small" with scenarios {
     To reach depth: at least 530.45 g, in "amazon-plume" (63.75 g short)
     To surface: at most 467.31 g, in "amazon-plume" (0.61 g to spare)
 
-    Battery: 404 cycles of 9.80 kJ in the costliest profile, "equator"
-             414 cycles of 9.54 kJ if it meets them all equally often
+    Battery: 404 cycles of 9.79 kJ in the costliest profile, "equator"
+             415 cycles of 9.54 kJ if it meets them all equally often
 
     """
   with_tool(() => {

@@ -87,7 +87,8 @@ pub spec fn is_heaviest(float: Design, water: [Layer], grams: Grams) -> Bool {
   every ballast: Ballast { craft(float, ballast).surfaces(water) == (ballast <= grams) }
 }
 
-// The time to cross a layer, up to a factor that's the same for all of them.
+// The time to cross the decibar above a layer, up to a factor that's the same for all of them. The
+// surface has none above it.
 spec fn Craft.pace(self, layer: Layer, force: F32) -> F32 {
   layer.specific_volume / (if force > @stall_oil { force } else { @stall_oil }).sqrt()
 }
@@ -113,7 +114,7 @@ pub spec fn Craft.descent(self, water: [Layer], dbar: Int) -> Descent {
   if dbar - 1 > @passed(water) { return above }
 
   oil = @drained(above.oil, @neutral_oil(layer) - @cruise_oil)
-  if not @sinks_through(layer) { return Descent { oil, pace: above.pace } }
+  if dbar - 1 == 0 or not @sinks_through(layer) { return Descent { oil, pace: above.pace } }
   Descent { oil, pace: above.pace + @pace(layer, @neutral_oil(layer) - oil) }
 }
 
@@ -145,7 +146,7 @@ pub spec fn Craft.ascent(self, water: [Layer], dbar: Int) -> Ascent {
     return Ascent { oil, pace: below.pace, oil_dbar, is_stuck: true }
   }
 
-  pace = below.pace + @pace(layer, oil - @neutral_oil(layer))
+  pace = if dbar == 0 { below.pace } else { below.pace + @pace(layer, oil - @neutral_oil(layer)) }
   Ascent { oil, pace, oil_dbar, is_stuck: false }
 }
 

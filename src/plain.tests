@@ -59,7 +59,7 @@ fn Place.oil_for_lift(self, lift: F64) -> F64 { (lift - @lift_without_oil) / @de
 
 fn Place.drag_at(self, speed: F64) -> F64 { @drag * speed * speed }
 
-// The time to cross one decibar, at the speed at which drag balances the force.
+// The time to cross the decibar above here, at the speed at which drag balances the force.
 fn Place.crossing_time(self, force: F64) -> F64 {
   height = 100_000.0 / (@density * gravity)  // A decibar is 100,000 dyn/cm².
   height / (force / @drag).sqrt()
@@ -81,7 +81,7 @@ pub fn fly(float: Design, sampled: Profile, ballast: Grams) -> Dive {
     here = place_at(float, profile, ballast, dbar)
     oil = here.oil_for_lift(-here.drag_at(speed)).clamp(empty, oil)
     if -here.lift(empty) < here.drag_at(stall_speed) { break }
-    descent_s += here.crossing_time(-here.lift(oil))
+    if dbar > 0 { descent_s += here.crossing_time(-here.lift(oil)) }
     deepest = dbar
   }
 
@@ -103,7 +103,7 @@ pub fn fly(float: Design, sampled: Profile, ballast: Grams) -> Dive {
       break
     }
 
-    ascent_s += here.crossing_time(here.lift(oil))
+    if dbar > 0 { ascent_s += here.crossing_time(here.lift(oil)) }
   }
 
   // Transmission. A full bladder holds the antenna out of the water.
