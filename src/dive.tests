@@ -50,6 +50,13 @@ test "a dive to 10 dbar goes 9.92 m each way" {
   expect dive.descent_s.is_near(110.25, 0.05) and dive.ascent_s.is_near(110.25, 0.05)
 }
 
+test "a float with very little drag still goes at the mission's speed" {
+  var float = rigid_float()
+  float.hull.drag_area_cm2 = 0.001
+  dive = fly_one(float, uniform_water(), 600)
+  expect dive.descent_s.is_near(1102.3, 0.5) and dive.ascent_s.is_near(1102.3, 0.5)
+}
+
 // The seconds that it takes to go this deep in `uniform_water`, at the mission's speed.
 fn travel_s(float: Design, dbar: Int) -> F64 {
   kg_per_m3 = 1027.675 + 0.00463 * F64(dbar) / 2.0
