@@ -67,6 +67,9 @@ test "each way takes the depth that's reached over the speed" (seed: u64) {
   var rng = random.new(seed), float = rigid_float()
   float.mission.target_dbar = rng.between(1, 100)
   float.mission.speed_m_per_s = 0.02 + 0.2 * rng.float()
+  if rng.chance(0.5) {
+    float.hull.drag_area_cm2 = 0.001 * 300_000.0.pow(rng.float())
+  }
 
   // This ballast holds the speed both ways. A lighter one stops short, and holds it on the way up.
   var ballasts: [Ballast; lanes] = [600; lanes]
