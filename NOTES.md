@@ -9,7 +9,9 @@
 - **What is depth measured in?** We use decibars of pressure (about a metre each), as floats and
   their profiles do.
 - **What tolerance?** The spec gives none. We use about 0.01 g of ballast, 0.01 cm³ of oil, and 0.1% of
-  time and energy.
+  time and energy. The lanes' seven digits can't always give that 0.1% if the drag at the mission's
+  speed, in grams, is under a five-thousandth of the ballast plus the bladder's size. (The example's is
+  an eightieth.) The worst seen is 2%. Should such a float be refused?
 
 ## Rules that must always hold
 1. The ballast I'm told to fit is exactly the sum of weights that I have.

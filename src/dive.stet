@@ -210,6 +210,16 @@ inline fn pumped(oil: F32, wanted: F32, bladder: Bladder) -> F32 {
   if allowed > oil { allowed } else { oil }
 }
 
+// What drives a lane down, and up. With the oil that it wanted, that's just `cruise_oil`, which may
+// be too small beside the oil for a subtraction to give it back.
+inline fn sinking_force(neutral: F32, oil: F32, cruise_oil: F32) -> F32 {
+  if oil == neutral - cruise_oil { cruise_oil } else { neutral - oil }
+}
+
+inline fn rising_force(neutral: F32, oil: F32, cruise_oil: F32) -> F32 {
+  if oil == neutral + cruise_oil { cruise_oil } else { oil - neutral }
+}
+
 // The model's descent and ascent in lane k, as far as the top of the level at `dbar`.
 spec fn descent_in(
   controls: Controls,
@@ -303,7 +313,8 @@ simd fn descend(controls: Controls, levels: [Level], loads: Loads) -> Descent {
 
     sinking &= masks.bitmask_x16(k => can_sink(controls, neutral[k]))
     for k in 0..lanes {
-      excess_oil[k] = if has(sinking, k) { neutral[k] - oil[k] } else { 0.0 }
+      force = sinking_force(neutral[k], oil[k], controls.cruise_oil)
+      excess_oil[k] = if has(sinking, k) { force } else { 0.0 }
     }
 
     speeds.set(excess_oil, controls.stall_oil)
@@ -367,7 +378,8 @@ simd fn ascend(
     for k in 0..lanes {
       work = oil_dbar[k] + (oil[k] - oil_below[k]) * F32(dbar)
       oil_dbar[k] = if has(rising, k) { work } else { oil_dbar[k] }
-      excess_oil[k] = if has(rising, k) { oil[k] - neutral[k] } else { 0.0 }
+      force = rising_force(neutral[k], oil[k], controls.cruise_oil)
+      excess_oil[k] = if has(rising, k) { force } else { 0.0 }
     }
 
     moving =
@@ -439,7 +451,10 @@ simd fn descend_freely(controls: Controls, levels: [Level], loads: Loads) -> Des
               oil[j],
               drained(oil_above[j], neutral_oil(level, loads, j) - controls.cruise_oil, bladder),
             )
-            and identical(excess_oil[j], neutral_oil(level, loads, j) - oil[j])
+            and identical(
+              excess_oil[j],
+              sinking_force(neutral_oil(level, loads, j), oil[j], controls.cruise_oil),
+            )
         } else {
           identical(least_neutral[j], least_above[j]) and identical(oil[j], oil_above[j])
         }
@@ -448,7 +463,7 @@ simd fn descend_freely(controls: Controls, levels: [Level], loads: Loads) -> Des
       neutral = neutral_oil(level, loads, k)
       least_neutral[k] = if neutral < least_neutral[k] { neutral } else { least_neutral[k] }
       oil[k] = drained(oil[k], neutral - controls.cruise_oil, bladder)
-      excess_oil[k] = neutral - oil[k]
+      excess_oil[k] = sinking_force(neutral, oil[k], controls.cruise_oil)
     }
 
     speeds.set(excess_oil, controls.stall_oil)
@@ -514,7 +529,7 @@ simd fn ascend_freely(
       most_volume[k] = if volume > most_volume[k] { volume } else { most_volume[k] }
       after = pumped(oil[k], neutral + controls.cruise_oil, bladder)
       oil[k] = after
-      excess_oil[k] = after - neutral
+      excess_oil[k] = rising_force(neutral, after, controls.cruise_oil)
     }
 
     for k in 0..lanes { oil_dbar[k] += (oil[k] - oil_below[k]) * F32(dbar) }

@@ -162,6 +162,22 @@ test "every lane matches the plain version" (seed: u64) {
   for k, dive in fly(float, levels, ballasts) { expect_plain(dive, float, drift[k], ballasts[k]) }
 }
 
+// Below this share an F32 is too coarse for a float that coasts, as NOTES.md says.
+test "so does any lane whose drag is a five-thousandth of its ballast and bladder" (seed: u64) {
+  var rng = random.new(seed), float = any_float(edit rng, 120)
+  float.hull.drag_area_cm2 = 0.1 * 1e7.pow(rng.float())
+  float.mission.speed_m_per_s = 0.02 * 100.0.pow(rng.float())
+  drift = any_drift(edit rng, lanes, float.mission.target_dbar)
+  levels = tabulate(float, drift)
+  ballasts = any_ballasts(edit rng, float, levels)
+  for k, dive in fly(float, levels, ballasts) {
+    scale = F64(ballasts[k]).abs() + F64(float.bladder.max_cm3)
+    if F64(controls_of(float).cruise_oil) >= scale / 5000.0 {
+      expect_plain(dive, float, drift[k], ballasts[k])
+    }
+  }
+}
+
 test "the example's dives match the plain version" {
   for profile in example_drift() {
     for ballast in [Grams(0), 400, 540, 600, 700, 900] {

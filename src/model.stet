@@ -103,6 +103,15 @@ spec fn Craft.pumped(self, oil: F32, wanted: F32) -> F32 {
   if allowed > oil { allowed } else { oil }
 }
 
+// What drives it down, and up. With the oil that it wanted, that's just `cruise_oil`.
+spec fn Craft.sinking_force(self, layer: Layer, oil: F32) -> F32 {
+  if oil == @neutral_oil(layer) - @cruise_oil { @cruise_oil } else { @neutral_oil(layer) - oil }
+}
+
+spec fn Craft.rising_force(self, layer: Layer, oil: F32) -> F32 {
+  if oil == @neutral_oil(layer) + @cruise_oil { @cruise_oil } else { oil - @neutral_oil(layer) }
+}
+
 pub spec data Descent { oil: F32, pace: F32 }
 
 // The descent, as far as the top of the layer at `dbar`.
@@ -115,7 +124,7 @@ pub spec fn Craft.descent(self, water: [Layer], dbar: Int) -> Descent {
 
   oil = @drained(above.oil, @neutral_oil(layer) - @cruise_oil)
   if dbar - 1 == 0 or not @sinks_through(layer) { return Descent { oil, pace: above.pace } }
-  Descent { oil, pace: above.pace + @pace(layer, @neutral_oil(layer) - oil) }
+  Descent { oil, pace: above.pace + @pace(layer, @sinking_force(layer, oil)) }
 }
 
 pub spec fn Craft.parked_oil(self, water: [Layer]) -> F32 {
@@ -146,7 +155,7 @@ pub spec fn Craft.ascent(self, water: [Layer], dbar: Int) -> Ascent {
     return Ascent { oil, pace: below.pace, oil_dbar, is_stuck: true }
   }
 
-  pace = if dbar == 0 { below.pace } else { below.pace + @pace(layer, oil - @neutral_oil(layer)) }
+  pace = if dbar == 0 { below.pace } else { below.pace + @pace(layer, @rising_force(layer, oil)) }
   Ascent { oil, pace, oil_dbar, is_stuck: false }
 }
 

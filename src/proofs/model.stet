@@ -255,10 +255,10 @@ proof fn descent_is_in_range(craft: Craft, water: [Layer], dbar: Int) {
   if dbar > 0 {
     descent_is_in_range(craft, water, dbar - 1)
     spec layer = water[dbar - 1]
-    pace_is_in_range(craft, layer, craft.neutral_oil(layer) - craft.descent(water, dbar).oil)
+    pace_is_in_range(craft, layer, craft.sinking_force(layer, craft.descent(water, dbar).oil))
     sum_grows(
       craft.descent(water, dbar - 1).pace,
-      craft.pace(layer, craft.neutral_oil(layer) - craft.descent(water, dbar).oil),
+      craft.pace(layer, craft.sinking_force(layer, craft.descent(water, dbar).oil)),
       dbar - 1,
       5e3,
     )
@@ -283,10 +283,10 @@ proof fn ascent_is_in_range(craft: Craft, water: [Layer], dbar: Int) {
     spec (below, layer, oil) =
       (craft.ascent(water, dbar + 1), water[dbar], craft.ascent(water, dbar).oil)
     prove craft.empty <= below.oil <= oil <= craft.full
-    pace_is_in_range(craft, layer, oil - craft.neutral_oil(layer))
+    pace_is_in_range(craft, layer, craft.rising_force(layer, oil))
     sum_grows(
       below.pace,
-      craft.pace(layer, oil - craft.neutral_oil(layer)),
+      craft.pace(layer, craft.rising_force(layer, oil)),
       water.size - dbar - 1,
       5e3,
     )
