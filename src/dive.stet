@@ -521,9 +521,33 @@ simd fn ascend_freely(
       }
     }
 
+    spec (most_below, volume_below) = (most_neutral, most_volume)
+    proof neutrals_are_in_range(controls, levels, loads, dbar)
     oil_below = oil
     var excess_oil = [F32(0); lanes]
     for k in 0..lanes {
+      invariant every j in 0..lanes {
+        if j < k {
+          most_below[j] <= most_neutral[j] <= 1e8
+            and neutral_oil(level, loads, j) <= most_neutral[j]
+            and volume_below[j] <= most_volume[j] <= 1.1
+            and level.specific_volume[j] <= most_volume[j]
+            and parked_oil[j] <= oil[j] <= bladder.max_cm3
+            and identical(
+              oil[j],
+              pumped(oil_below[j], neutral_oil(level, loads, j) + controls.cruise_oil, bladder),
+            )
+            and identical(
+              excess_oil[j],
+              rising_force(neutral_oil(level, loads, j), oil[j], controls.cruise_oil),
+            )
+        } else {
+          identical(most_neutral[j], most_below[j])
+            and identical(most_volume[j], volume_below[j])
+            and identical(oil[j], oil_below[j])
+        }
+      }
+
       (neutral, volume) = (neutral_oil(level, loads, k), level.specific_volume[k])
       most_neutral[k] = if neutral > most_neutral[k] { neutral } else { most_neutral[k] }
       most_volume[k] = if volume > most_volume[k] { volume } else { most_volume[k] }
