@@ -1,4 +1,5 @@
 // These tests run the real main on a simulated machine.
+import sim
 import server/scenarios { CommandResult, run_command, start_command, write_file }
 import ./fixtures { example_csv, example_json }
 
@@ -153,6 +154,26 @@ test "bad input is refused with its file's name" with scenarios {
     write_file("latin.csv", [u8(0xe9)])
     expect run_command("float.json latin.csv") == refused("latin.csv: it isn't UTF-8")
     expect run_command("float.json").exit_code == 2
+  })
+}
+
+// Both versions have the plume, but the new one's first bytes are a whole drift without it.
+test "profiles that are rewritten while they're read aren't mixed" with scenarios {
+  plume = example_csv.lines().filter(line => line.starts_with("amazon")).join("\n")
+  longer = example_csv.replace("amazon-plume", "salty-tropic").replace("31.50", "35.50") + plume
+  operation = each(1..=12)
+  with_tool(() => {
+    (outcome, rewrite) = sim.pause_at_file_operation(
+      operation,
+      1m,
+      () => run_command("float.json drift.csv"),
+      _ => write_file("drift.csv", longer),
+    )
+
+    if operation == 12 { expect rewrite is none }  // So no operation was left out.
+    expect outcome == CommandResult { stdout: example_report }
+      or outcome == run_command("float.json drift.csv")
+      or outcome == refused(`"drift.csv": it changed while it was being read`)
   })
 }
 
