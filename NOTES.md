@@ -36,6 +36,7 @@
 - A sample at -5 to 0 dbar was taken at the surface. If there are several, the lightest water counts.
 - The target is a whole number of decibars up to 10,000, and the water is -3 to 40 °C and 0 to 42
   psu, which is about as far as EOS-80 holds. src/design.stet has the other ranges.
+- A file of profiles that changes while it's being read is refused.
 - A field that the float's file shouldn't have is refused, and so is a mass finer than 0.01 g.
 - The time that the pump runs is charged as moving time, on top of the travel. The valve is free.
 - The recommended ballast may be 0.00 g, with no weights listed.

@@ -41,12 +41,13 @@ fn read_design(file: cli.File) -> Design {
 fn read_profiles(path: Path?, target: Dbar) -> Drift {
   opened = if path is some(name) { io.open(name) } else { io.open_stdin() }
   some(file) = take opened else return parse_bytes(io.stdin().read_all(), target)
-  stat = file.stat()
-  if stat.kind is not :file { return parse_bytes(file.into_reader().read_all(), target) }
+  if file.stat().kind is not :file { return parse_bytes(file.into_reader().read_all(), target) }
 
-  archive.read(stat.size, target, archive.Sizes {}, (at, edit into) => {
-    (file.read_at(at, edit into) catch _ { return false }) == into.size
-  }) else parse_plainly(file.into_reader().read_all(), target)
+  file.fail_if_changed(() => {
+    archive.read(file.size(), target, archive.Sizes {}, (at, edit into) => {
+      (file.read_at(at, edit into) catch _ { return false }) == into.size
+    }) else parse_plainly(file.reader().read_all(), target)
+  })
 }
 
 fn parse_bytes(bytes: [u8], target: Dbar) -> Drift {

@@ -173,7 +173,7 @@ test "profiles that are rewritten while they're read aren't mixed" with scenario
     if operation == 12 { expect rewrite is none }  // So no operation was left out.
     expect outcome == CommandResult { stdout: example_report }
       or outcome == run_command("float.json drift.csv")
-      or outcome == refused(`"drift.csv": it changed while it was being read`)
+      or outcome == refused(`"drift.csv": it has changed since it was read`)
   })
 }
 
