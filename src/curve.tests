@@ -168,6 +168,23 @@ test "the bound on rounding allows for every rounding going the same way" {
   expect (1.0 + F64(F32.epsilon()) / 2.0).powi(7) - 1.0 < f32_error
 }
 
+// Roundings seldom all go one way, so comparing values misses a margin that's a few times too
+// small.
+test "a fitted curve's margin covers that at its farthest level" (seed: u64) {
+  var rng = random.new(seed), float = fixtures.example_float()
+  float.mission.target_dbar = 10_000
+  (t, s, top) = (43.0 * rng.float() - 3.0, 1.0 + 41.0 * rng.float(), 9000.0 * rng.float())
+  var samples = Samples {}, curves = Curves {}
+  samples.load(water("even", [(top, t, s), (top + 200.0 + 200.0 * rng.float(), t, s)]))
+  curves.fit(float, samples, 0, 1)
+
+  first_x = F64(curves.start_x[0])
+  x = max(-first_x, first_x + F64(curves.starts[1] - curves.starts[0] - 1))
+  terms = F64(curves.volume.fine_slope[0]).abs() * x + F64(curves.square[0]).abs() * x * x
+  margin = (F64(curves.volume.high[0]) - F64(curves.volume.low[0])) / 2.0
+  expect margin >= 7.0 * F64(F32.epsilon()) / 2.0 * terms
+}
+
 // With no change along a segment, all that a curve can miss by is the F64s' rounding.
 test "the fused equation and a fit round by less than their bound" {
   var rng = random.new(1)
