@@ -1,6 +1,18 @@
 # Notes
 
 ## Open questions about the spec
+- **Should a shortfall keep a margin?** We give the heaviest ballast that surfaces, even if a lighter
+  one gets as deep. With a hull that's softer than water, that may surface only because it stops early,
+  and the reserve is then no protection. With `shrinkage_per_dbar` at 1.5e-5, the example's float in
+  the Gulf Stream may carry 380.25 g. With 0.01 g more it sinks to the target, and is 139 g short of
+  rising. The alternative is to stay the reserve's weight below such an edge.
+- **Should a hull that's softer than water be refused, or warned of?** It can't park without trimming,
+  which we leave out, so its battery life is too high. The report doesn't say so.
+- **Is a first sample at 10 dbar shallow enough?** We take the water above it to be the same. If the
+  example's plume is cut to start there, the limit rises from 620 g to 651 g, which uses up 30 g of the
+  40 g reserve with no warning. The alternative is to ask for a shallower sample, or to warn.
+- **Does a layer that's thinner than a decibar count?** Below the surface we only look at whole
+  decibars, since a float is about that long. Light water between two of them doesn't stop it.
 - **Which ballast, when several work?** The spec doesn't say. We take the one nearest the middle of
   the range that works, so that an error in weighing does the least harm. Battery life is estimated,
   but it doesn't steer the choice.

@@ -49,13 +49,14 @@ Depth is given as pressure, in decibars. A decibar is about a metre.
 | `bladder` | The least and most oil that it can hold |
 | `pump` | A cm³ costs `base_j_per_cm3`, plus its work against the pressure divided by `efficiency` |
 | `power` | The battery's usable energy, and the electronics' draw in each phase |
-| `mission.reserve_lift_g` | What a full bladder must have to spare, all the way up, for a dive to count as surfacing. Allow for the antenna and for your own errors, since a shortfall's ballast may leave no other margin |
+| `mission.reserve_lift_g` | What a full bladder must have to spare, all the way up, for a dive to count as surfacing. Allow for the antenna and for your own errors, since a shortfall's ballast may leave no other margin. If the hull is softer than water, even this may not cover a shortfall's ballast being 0.01 g over (see NOTES.md) |
 | `weights` | What you have, to 0.01 g |
 | `weight_density_g_per_cm3` | Give this only if the weights go outside the hull, where they displace water |
 
 **The profiles** are CSV, as in [examples/drift.csv](examples/drift.csv), or `-` for standard input.
-Rows may come in any order, and other columns are ignored. Each profile needs a sample in the top 10
-dbar, and one at or below the target. The water between samples is interpolated.
+Rows may come in any order, so each cast needs a name of its own. Other columns are ignored. Each
+profile needs a sample in the top 10 dbar, and one at or below the target. The water between samples is
+interpolated.
 
 ## The model
 
@@ -95,8 +96,9 @@ answer more slowly:
 - Water that's sampled as coarsely as the example's suits no curve, and 100,000 such profiles take
   0.5 s.
 
-Choosing the weights takes about 1 MB for each kilogram of ballast, so the four tonnes that the
-input's ranges allow can take 3 GB and 13 s.
+Choosing the weights takes about 1 MB for each kilogram of ballast if there are a few kinds, so the
+four tonnes that the input's ranges allow can take 3 GB and 13 s. More kinds take more: 21 kg from
+2,000 kinds, with 1,000 of each, takes 4.5 GB and 17 s.
 
 ## What's proved, and what isn't
 
@@ -106,8 +108,8 @@ the model above for one float, rounded as the lanes round.
 
 **Proved,** for every float and drift that gets an answer:
 - The ballast is the exact sum of the weights chosen, and you have that many of each.
-- With that ballast the float surfaces in every profile: at each level from where it stops up to the
-  surface, a full bladder gives it the reserve and 1 cm/s.
+- With that ballast the float surfaces in every profile: at each whole decibar from where it stops up
+  to the surface, a full bladder gives it the reserve and 1 cm/s.
 - No other choice of your weights surfaces everywhere and gets deeper in its worst profile. So if one
   reaches the target everywhere, the recommended one does. (This covers choices of up to ten tonnes,
   and that much sinks any float for good.)
@@ -136,7 +138,8 @@ these stops it with a panic, and no test reaches one.
   proofs take each table as it comes, so all that they say of a profile rests on this.
 - The model matches [the plain version](src/plain.tests), which uses F64 and shares no code with it: to
   0.01 g of ballast and 0.01 cm³ of oil (plus a millionth of the ballast and the bladder's size), and
-  to 0.1% in time and energy. The plain version is checked against a dive worked out by hand.
+  to 0.1% in time and energy. A float with next to no drag can miss that 0.1% (see NOTES.md). The plain
+  version is checked against a dive worked out by hand.
 - The density is EOS-80's. It's compared with 17 published values, with a second version of the
   equation all over its range, and with a later standard for fresh water.
 - No other profile has a tighter limit than the two that are reported. If one did, the ballast could
@@ -144,6 +147,7 @@ these stops it with a panic, and no test reaches one.
 - The error bounds of the shortcuts. Those on a curve's fit and on a sure range's bend are worked out
   again from [EOS-80's derivatives](src/taylor.tests), on a grid. Those on rounding are measured on
   random input, apart from `oil_rounding` in limits.stet, which the allowance beside it hides.
+- The lift by which a bladder is too small, and which water counts as the surface's.
 - The weights are the fewest pieces that make their sum, a tie between profiles goes to the first, and
   the battery's life for an equal mix of profiles is right.
 - Reading the input, where the quick reader is compared with the plain one, and printing the report,

@@ -2,7 +2,7 @@
 // in one profile. plain.tests states the same model one dive at a time.
 //
 // The lanes step through pressure and not through time. So they all read the same level at once,
-// with no gathers, and no step can jump over a layer of light water.
+// with no gathers, and no step can jump over a layer of light water that's a decibar thick.
 //
 // Forces are measured in cm³ of oil away from neutral. Drag and buoyancy both scale with the
 // water's density, so a given excess of oil means the same speed at any depth.
