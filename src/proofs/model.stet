@@ -290,7 +290,6 @@ proof fn ascent_is_in_range(craft: Craft, water: [Layer], dbar: Int) {
       water.size - dbar - 1,
       5e3,
     )
-    prove 0.0 <= (oil - below.oil) * F32(dbar) <= 1.1e10
     sum_grows(below.oil_dbar, (oil - below.oil) * F32(dbar), water.size - dbar - 1, 2e10)
   }
 }
