@@ -119,6 +119,15 @@ test "says how much lift a bladder lacks, for outside weights or a soft hull" wi
   })
 }
 
+// With 370.89 g this float sinks to the target in the plume, and can't rise from there.
+test "a soft hull's ballast stays a reserve away from losing the float" with scenarios {
+  with_tool(() => {
+    report = run_changed("2.4e-6", "1.5e-5").stdout
+    expect report.starts_with("Ballast: 328.35 g\n")
+    expect report.contains(`To surface: at most 330.88 g, in "amazon-plume"`)
+  })
+}
+
 test "says when it's the weights that fall short" with scenarios {
   with_tool(() => {
     outcome = run_changed(`"count": `, `"count": 0 }, { "grams": 1000, "count": `)
