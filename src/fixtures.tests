@@ -71,6 +71,22 @@ pub fn any_float(edit rng: random.Rng, max_dbar: design.Dbar) -> Design {
   float
 }
 
+// One with a reserve, whose bladder is often too small for the dive or for its soft hull. Its
+// weights can make any ballast, to a 200,000th of its mass.
+pub fn any_marginal_float(edit rng: random.Rng, max_dbar: design.Dbar) -> Design {
+  var float = any_float(edit rng, max_dbar)
+  volume = float.hull.volume_cm3
+  float.mass_g = grams(volume * uniform(edit rng, 1.0, 1.02))
+  if rng.chance(0.7) {
+    float.hull.shrinkage_per_dbar = uniform(edit rng, 1e-5, 5e-5)
+  }
+
+  float.bladder.max_cm3 = float.bladder.min_cm3 + F32(volume * uniform(edit rng, 0.0005, 0.004))
+  float.mission.reserve_lift_g = volume * uniform(edit rng, 0.0, 0.001)
+  float.weights = [design.Weight { grams: grams(0.01 + volume * 5e-6), count: 20_000 }]
+  float
+}
+
 // Water that wanders, so it often has light layers below heavy ones.
 pub fn any_profile(edit rng: random.Rng, name: Str, target: design.Dbar) -> Profile {
   var dbar = uniform(edit rng, -1.0, 10.0), samples = List<(F64, F64, F64)>()
@@ -87,6 +103,20 @@ pub fn any_profile(edit rng: random.Rng, name: Str, target: design.Dbar) -> Prof
 pub fn any_drift(edit rng: random.Rng, count: Size, target: design.Dbar) -> List<Profile> {
   var drift = List<Profile>()
   for i in 0..count { drift.push(any_profile(edit rng, "p{i}", target)) }
+  drift
+}
+
+// The same with its changes scaled down, often so far that a soft hull outweighs them.
+pub fn any_calm_drift(edit rng: random.Rng, count: Size, target: design.Dbar) -> List<Profile> {
+  var drift = any_drift(edit rng, count, target)
+  scale = rng.float().powi(3)
+  for edit profile in drift {
+    for edit sample in profile.samples {
+      sample.celsius = 10.0 + scale * (sample.celsius - 10.0)
+      sample.salinity = 35.0 + scale * (sample.salinity - 35.0)
+    }
+  }
+
   drift
 }
 

@@ -77,6 +77,25 @@ pub spec fn Craft.surfaces(self, water: [Layer]) -> Bool {
   }
 }
 
+// Likewise, if the float's mass is more than was given, by `extra_g`.
+pub spec fn Craft.sinks_through_with(self, layer: Layer, extra_g: F32) -> Bool {
+  @neutral_oil(layer) + extra_g * layer.specific_volume - @empty >= @stall_oil
+}
+
+// What the reserve is for. If the float is heavier by less than that, a full bladder has more lift
+// than the extra mass takes, at the surface and at every layer that it sinks to.
+pub spec fn Craft.forgives_errors(self, water: [Layer]) -> Bool {
+  every extra_g: F32 {
+    if 0.0 <= extra_g < @reserve_g {
+      every dbar, layer in water {
+        if dbar == 0 or (every i in 0..=dbar { @sinks_through_with(water[i], extra_g) }) {
+          F64(@full - @neutral_oil(layer)) > F64(extra_g) * F64(layer.specific_volume)
+        }
+      }
+    }
+  }
+}
+
 // This ballast reaches the target, as does any heavier one, and no lighter one does.
 pub spec fn is_lightest(float: Design, water: [Layer], grams: Grams) -> Bool {
   every ballast: Ballast { craft(float, ballast).reaches(water) == (ballast >= grams) }

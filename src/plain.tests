@@ -131,6 +131,16 @@ pub fn fly(float: Design, sampled: Profile, ballast: Grams) -> Dive {
   }
 }
 
+// The least lift that a full bladder gives, in grams, from where the float stops up to the surface.
+pub fn least_lift(float: Design, sampled: Profile, ballast: Grams) -> F64 {
+  profile = from_surface(sampled)
+  lifts = List.filled_by(
+    fly(float, sampled, ballast).deepest_dbar + 1,
+    dbar => place_at(float, profile, ballast, dbar).lift(F64(float.bladder.max_cm3)),
+  )
+  lifts.min() else panic("there's a surface")
+}
+
 // How far a lane may be from this version, in grams of ballast or cm³ of oil: 0.01, and a millionth
 // of the ballast and the bladder, since an F32 has seven digits.
 pub fn tolerance(float: Design, ballast: Grams) -> Grams {

@@ -44,9 +44,23 @@ pub fn recommend(float: Design, drift: Drift, with_details: Bool = false) -> Pla
     result.keeps_the_rules(float, drift) and result.has_rows(float, drift, with_details)
   }
 
+  claim if succeeds {
+    every index in 0..drift.size() { comes_back(float, drift, index, result.load.grams) }
+  }
+
   claim if fails TooHeavy(excess) { excess.is_right(float, drift) }
 
   settle(float, drift, limits.find(float, drift), with_details)
+}
+
+// The float surfaces in this profile, and has lift all the way up even if it's heavier than was
+// given, by less than its reserve.
+spec fn comes_back(float: Design, drift: Drift, index: Size, ballast: Ballast) -> Bool {
+  any water: List<Layer> {
+    is_water_of(float, drift, index, water)
+      and craft(float, ballast).surfaces(water)
+      and craft(float, ballast).forgives_errors(water)
+  }
 }
 
 // Rules 1, 2, 3 and 6 of NOTES.md.

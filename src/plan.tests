@@ -1,6 +1,8 @@
 import random
 import ./design { Weight }
-import ./fixtures { any_drift, any_float, example_drift, example_float, grams }
+import ./fixtures {
+  any_calm_drift, any_drift, any_float, any_marginal_float, example_drift, example_float, grams,
+}
 import ./plain
 import ./profiles
 
@@ -100,6 +102,20 @@ test "the heaviest ballast surfaces in every water that was sampled at the surfa
   alone = surface.map(((_, t, s)) => fixtures.water("one", [(0.0, t, s)] + below))
   expect alone.all(profile => plain.fly(float, profile, heaviest - slack).surfaces)
   expect alone.any(profile => not plain.fly(float, profile, heaviest + 0.01 + slack).surfaces)
+}
+
+test "a float that's heavier by less than its reserve still has lift all the way up" (seed: u64) {
+  var rng = random.new(seed), float = any_marginal_float(edit rng, 60)
+  drift = any_calm_drift(edit rng, rng.between(1, 3), float.mission.target_dbar)
+  ballast = (recommend(float, :loose(drift)) catch _ { return }).load.grams
+  slack = plain.tolerance(float, ballast)
+  for share in [0.0, rng.float(), 1.0] {
+    var heavier = copy float
+    heavier.mass_g += grams(share * float.mission.reserve_lift_g) - 0.01
+    for profile in drift {
+      expect plain.least_lift(heavier, profile, ballast - slack) > 0.0
+    }
+  }
 }
 
 test "a cycle that the battery can't finish isn't counted" {
