@@ -1,11 +1,6 @@
 # Notes
 
 ## Open questions about the spec
-- **Should a shortfall keep a margin?** We give the heaviest ballast that surfaces, even if a lighter
-  one gets as deep. With a hull that's softer than water, that may surface only because it stops early,
-  and the reserve is then no protection. With `shrinkage_per_dbar` at 1.5e-5, the example's float in
-  the Gulf Stream may carry 380.25 g. With 0.01 g more it sinks to the target, and is 139 g short of
-  rising. The alternative is to stay the reserve's weight below such an edge.
 - **Should a hull that's softer than water be refused, or warned of?** It can't park without trimming,
   which we leave out, so its battery life is too high. The report doesn't say so.
 - **Is a first sample at 10 dbar shallow enough?** We take the water above it to be the same. If the
@@ -27,12 +22,19 @@
 
 ## Rules that must always hold
 1. The ballast I'm told to fit is exactly the sum of weights that I have.
-2. With that ballast, my float surfaces in every profile that I supplied.
-3. If some choice of my weights also reaches the target in every profile, I'm given one that does.
-   If none does, I'm told how far short the float stops.
+2. With that ballast, my float surfaces in every profile that I supplied. A ballast only counts as
+   surfacing, and the code calls it *safe*, if it passes this test: from where the float would stop if
+   it were heavier by its reserve, a full bladder gives it, at its true mass, the reserve and 1 cm/s at
+   each whole decibar up to the surface.
+3. No other choice of my weights passes that test everywhere and gets deeper in its worst profile. So
+   if one also reaches the target in every profile, I'm given one that does. If none does, I'm told how
+   far short the float stops.
 4. The bladder never holds more or less oil than its range allows.
 5. A dive in a SIMD lane matches the plain version within tolerance, whatever is in the other lanes.
 6. The battery lasts at least the promised number of cycles in each profile.
+7. If my float turns out heavier than I said by less than its reserve, then with the recommended
+   ballast a full bladder still gives it lift at every level, from wherever it stops to the surface, in
+   every profile.
 
 ## Other rules
 - Of two sums that are equally near the middle, the lighter is chosen. It's made with the fewest

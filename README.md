@@ -49,7 +49,7 @@ Depth is given as pressure, in decibars. A decibar is about a metre.
 | `bladder` | The least and most oil that it can hold |
 | `pump` | A cm³ costs `base_j_per_cm3`, plus its work against the pressure divided by `efficiency` |
 | `power` | The battery's usable energy, and the electronics' draw in each phase |
-| `mission.reserve_lift_g` | What a full bladder must have to spare, all the way up, for a dive to count as surfacing. Allow for the antenna and for your own errors, since a shortfall's ballast may leave no other margin. If the hull is softer than water, even this may not cover a shortfall's ballast being 0.01 g over (see NOTES.md) |
+| `mission.reserve_lift_g` | What a full bladder must have to spare, all the way up, for a dive to count as surfacing. A float that's heavier than you said by less than this still has lift all the way up. Allow for the antenna and for your own errors, since a shortfall's ballast may leave no other margin |
 | `weights` | What you have, to 0.01 g |
 | `weight_density_g_per_cm3` | Give this only if the weights go outside the hull, where they displace water |
 
@@ -70,7 +70,17 @@ buoyancy.
    full bladder doesn't give it both the reserve and 1 cm/s.
 4. **Transmission.** It fills the bladder, and transmits.
 
-This leaves out inertia, currents, the sea floor, the oil's own compression, trimming while parked
+A float that's a little heavier may sink much deeper, above all if its hull is softer than water. So a
+ballast only counts as surfacing in a profile if it passes this test:
+1. Find where the float would stop on its way down if `mass_g` were larger by `reserve_lift_g`. That's
+   never below the target.
+2. At each whole decibar from there to the surface, a full bladder must give the float, at its true
+   mass, both the reserve and 1 cm/s.
+
+That sets the "To surface" limit, each row's `heaviest_g`, the choice of weights, and whether and by how
+much a float is too heavy. The dives that are reported are flown at the true mass.
+
+The model leaves out inertia, currents, the sea floor, the oil's own compression, trimming while parked
 (which a hull that's softer than water needs), and the battery's self-discharge.
 [src/plain.tests](src/plain.tests) has the model as one plain function.
 

@@ -19,6 +19,8 @@ pub data Dive {
   deepest_dbar: Int,
   // If this is false, the other figures stop where the float got stuck.
   surfaces: Bool,
+  // It could also rise from where it would have stopped if it were heavier by its reserve.
+  is_safe: Bool,
   // The oil only falls on the way down and only rises after that, so these cover the whole cycle.
   least_oil_cm3: F32,
   parked_oil_cm3: F32,
@@ -620,6 +622,9 @@ pub fn fly(float: Design, levels: [Level], ballasts: [Ballast; lanes]) -> List<D
 
   ascent = free_ascent else ascend(controls, levels, loads, deepest, parked_oil)
 
+  // A heavier float can't go below the target, so a dive that got there has shown if it's safe.
+  safe = if free_descent is none { outcomes(float, levels, ballasts).safe } else { ~ascent.stuck }
+
   // A level is 100,000 dyn/cm² thick, and the speed in cm/s is the root of the excess over the
   // drag.
   seconds_per_pace = 100_000.0 / gravity * drag_oil(float).sqrt()
@@ -636,6 +641,7 @@ pub fn fly(float: Design, levels: [Level], ballasts: [Ballast; lanes]) -> List<D
     Dive {
       deepest_dbar: Int(deepest[k]),
       surfaces,
+      is_safe: has(safe, k),
       least_oil_cm3: descent.oil[k],
       parked_oil_cm3: parked_oil[k],
       final_oil_cm3: final_oil,
@@ -655,26 +661,31 @@ fn electronics_j(float: Design, moving_s: F64, does_transmit: Bool) -> F64 {
     + power.transmitting_w * transmit_s
 }
 
-// Which lanes `fly` would find to pass every level, and which to surface.
-pub data Outcomes { reaches: Lanes, surfaces: Lanes }
+// Which lanes pass every level, and which are safe.
+pub data Outcomes { reaches: Lanes, safe: Lanes }
 
 // It's quicker than `fly`, since it doesn't follow the oil or the clock.
 pub simd fn outcomes(float: Design, levels: [Level], ballasts: [Ballast; lanes]) -> Outcomes {
   claim every k in 0..lanes {
     has(result.reaches, k) == craft(float, ballasts[k]).reaches(lane_of(levels, k))
-      and has(result.surfaces, k) == craft(float, ballasts[k]).surfaces(lane_of(levels, k))
+      and has(result.safe, k) == craft(float, ballasts[k]).is_safe(lane_of(levels, k))
   }
 
   (controls, loads) = set_up(float, ballasts)
-  var sinking = all_lanes, stuck: Lanes = 0
+  var sinking = all_lanes, sinking_if_heavier = all_lanes, stuck: Lanes = 0
   for index, level in levels {
     invariant every k in 0..lanes {
       has(sinking, k) == (index <= craft_in(controls, loads, k).passed(lane_of(levels, k)))
     }
 
     invariant every k in 0..lanes {
+      has(sinking_if_heavier, k)
+        == (index <= craft_in(controls, loads, k).passed_if_heavier(lane_of(levels, k)))
+    }
+
+    invariant every k in 0..lanes {
       has(stuck, k) == any i in 0..index {
-        i <= craft_in(controls, loads, k).deepest_dbar(lane_of(levels, k))
+        (i == 0 or i < craft_in(controls, loads, k).passed_if_heavier(lane_of(levels, k)))
           and not craft_in(controls, loads, k).rises_through(lane_of(levels, k)[i])
       }
     }
@@ -682,14 +693,17 @@ pub simd fn outcomes(float: Design, levels: [Level], ballasts: [Ballast; lanes])
     var neutral = [F32(0); lanes]
     for k in 0..lanes { neutral[k] = neutral_oil(level, loads, k) }
     sinking &= masks.bitmask_x16(k => can_sink(controls, neutral[k]))
+    sinking_if_heavier &= masks.bitmask_x16(
+      k => can_sink(controls, neutral[k] + controls.reserve_g * level.specific_volume[k])
+    )
 
     // Even a float that never sinks has to rise at the surface.
-    here = if index == 0 { all_lanes } else { sinking }
+    here = if index == 0 { all_lanes } else { sinking_if_heavier }
     stuck |= here
       & ~masks.bitmask_x16(k => can_rise(controls, neutral[k], level.specific_volume[k]))
   }
 
-  Outcomes { reaches: sinking, surfaces: ~stuck }
+  Outcomes { reaches: sinking, safe: ~stuck }
 }
 
 // The most grams of lift that a full bladder lacks to raise this ballast, in any lane at any level.

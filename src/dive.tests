@@ -125,6 +125,7 @@ fn expect_plain(dive: Dive, float: Design, profile: Profile, ballast: Grams) {
   heavy = plain.fly(float, profile, ballast + tolerance)
   expect light.deepest_dbar <= dive.deepest_dbar <= heavy.deepest_dbar
   expect dive.surfaces == light.surfaces or dive.surfaces == heavy.surfaces
+  expect dive.is_safe == light.is_safe or dive.is_safe == heavy.is_safe
 
   // The other figures can only be compared with a dive that turned at the same level.
   if light.deepest_dbar != heavy.deepest_dbar or light.surfaces != heavy.surfaces { return }
@@ -213,7 +214,7 @@ test "a lane's outcome is that of its whole dive" (seed: u64) {
   found = outcomes(float, levels, ballasts)
   for k, dive in fly(float, levels, ballasts) {
     expect has(found.reaches, k) == (dive.deepest_dbar == float.mission.target_dbar)
-    expect has(found.surfaces, k) == dive.surfaces
+    expect has(found.safe, k) == dive.is_safe
   }
 }
 

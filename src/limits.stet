@@ -17,7 +17,7 @@ pub data Limit { grams: Ballast, profile: Size }
 
 pub data Limits {
   lightest: Limit,  // that reaches the target in every profile
-  heaviest: Limit,  // that surfaces in every profile
+  heaviest: Limit,  // that's safe in every profile
 }
 
 // Each limit is exactly that of the profile that it names. That no other profile has a tighter one
@@ -44,7 +44,7 @@ pub fn Limits.tighten(edit self, profile: Size, to: Window) {
   if to.heaviest < @heaviest.grams { @heaviest = Limit { grams: to.heaviest, profile } }
 }
 
-// Any ballast from `lightest` up reaches the target, and any up to `heaviest` surfaces.
+// Any ballast from `lightest` up reaches the target, and any up to `heaviest` is safe.
 data SureRange { lightest: F32, heaviest: F32 }
 
 const batch_size = 512

@@ -38,6 +38,12 @@ test "a sure range holds for any float at all" (drawn: Design, seed: u64) {
   expect_sure(float, any_mixed_drift(edit rng, 8, float.mission.target_dbar))
 }
 
+test "a sure range holds for a float that's near its limits" (seed: u64) {
+  var rng = random.new(seed)
+  float = fixtures.any_marginal_float(edit rng, 60)
+  expect_sure(float, fixtures.any_calm_drift(edit rng, 8, float.mission.target_dbar))
+}
+
 test "a sure range allows for water that's densest between two samples" {
   var float = example_float()
   (float.hull.shrinkage_per_c, float.hull.shrinkage_per_dbar) = (0.0, 5e-6)

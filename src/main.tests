@@ -119,12 +119,156 @@ test "says how much lift a bladder lacks, for outside weights or a soft hull" wi
   })
 }
 
+// Runs the example with these changes to its float, in the profiles whose names start with `only`.
+fn run_with(changes: [(Str, Str)], only: Str = "", options: Str = "") -> CommandResult {
+  var float: Text = example_json
+  for (from, to) in changes { float = float.replace(from, to) }
+  write_file("changed.json", float)
+  rows = example_csv.lines().filter(line => line.starts_with("profile,") or line.starts_with(only))
+  run_command("changed.json - {options}", input: rows.join("\n"))
+}
+
 // With 370.89 g this float sinks to the target in the plume, and can't rise from there.
 test "a soft hull's ballast stays a reserve away from losing the float" with scenarios {
+  expected = """
+    Ballast: 328.35 g
+      3 x 100.00 g
+      1 x 28.35 g
+
+    Surfaces in 4 of 4 profiles.
+    Reaches 2000 dbar in 0 of 4 profiles.
+    SHORTFALL: 2000 dbar. It stops at 0 dbar in "labrador-sea".
+    No ballast can do both, since the bladder's range is 178.38 g of lift too small.
+
+    To reach depth: at least 419.22 g, in "labrador-sea" (90.87 g short)
+    To surface: at most 330.88 g, in "amazon-plume" (2.53 g to spare)
+
+    Battery: 571 cycles of 6.93 kJ in the costliest profile, "amazon-plume"
+             579 cycles of 6.83 kJ if it meets them all equally often
+
+    """
   with_tool(() => {
-    report = run_changed("2.4e-6", "1.5e-5").stdout
-    expect report.starts_with("Ballast: 328.35 g\n")
-    expect report.contains(`To surface: at most 330.88 g, in "amazon-plume"`)
+    expect run_with([("2.4e-6", "1.5e-5")]) == CommandResult { exit_code: 1, stdout: expected }
+  })
+}
+
+test "a row's heaviest ballast keeps the reserve too" with scenarios {
+  expected = """
+    Ballast: 340.05 g
+      1 x 250.00 g
+      3 x 28.35 g
+      1 x 5.00 g
+
+    Surfaces in 1 of 1 profile.
+    Reaches 2000 dbar in 0 of 1 profile.
+    SHORTFALL: 2000 dbar. It stops at 0 dbar in "gulf-stream".
+    No ballast can do both, since the bladder's range is 139.42 g of lift too small.
+
+    To reach depth: at least 380.26 g, in "gulf-stream" (40.21 g short)
+    To surface: at most 340.25 g, in "gulf-stream" (0.20 g to spare)
+
+    Battery: 582 cycles of 6.80 kJ in the costliest profile, "gulf-stream"
+             582 cycles of 6.80 kJ if it meets them all equally often
+
+    profile,lightest_g,heaviest_g,deepest_dbar,least_oil_cm3,parked_oil_cm3,descent_hours,ascent_hours,pump_j,cycle_j,cycles
+    gulf-stream,380.26,340.25,0,10.0,10.0,0.00,0.00,3120,6796,582
+
+    """
+  with_tool(() => {
+    expect run_with([("2.4e-6", "1.5e-5")], only: "gulf", options: "--dives")
+      == CommandResult { exit_code: 1, stdout: expected }
+  })
+}
+
+test "it takes more of a weight outside the hull to make up the reserve" with scenarios {
+  expected = """
+    Ballast: 543.35 g
+      2 x 250.00 g
+      1 x 28.35 g
+      3 x 5.00 g
+
+    Surfaces in 1 of 1 profile.
+    Reaches 2000 dbar in 0 of 1 profile.
+    SHORTFALL: 2000 dbar. It stops at 0 dbar in "equator".
+    No ballast can do both, since the bladder's range is 128.58 g of lift too small.
+
+    To reach depth: at least 608.52 g, in "equator" (65.17 g short)
+    To surface: at most 543.95 g, in "equator" (0.60 g to spare)
+
+    Battery: 582 cycles of 6.80 kJ in the costliest profile, "equator"
+             582 cycles of 6.80 kJ if it meets them all equally often
+
+    """
+  with_tool(() => {
+    expect run_with(
+      [
+        ("2.4e-6", "1.5e-5"),
+        ("25000", "25005"),
+        (`"weights"`, `"weight_density_g_per_cm3": 2.7, "weights"`),
+      ],
+      only: "equator",
+    ) == CommandResult { exit_code: 1, stdout: expected }
+  })
+}
+
+test "a soft hull's limit comes from a profile that it couldn't rise in" with scenarios {
+  expected = """
+    Ballast: 345.05 g
+      1 x 250.00 g
+      3 x 28.35 g
+      2 x 5.00 g
+
+    Surfaces in 4 of 4 profiles.
+    Reaches 2000 dbar in 0 of 4 profiles.
+    SHORTFALL: 2000 dbar. It stops at 0 dbar in "labrador-sea".
+    No ballast can do both, since the bladder's range is 74.70 g of lift too small.
+
+    To reach depth: at least 420.24 g, in "labrador-sea" (75.19 g short)
+    To surface: at most 345.54 g, in "gulf-stream" (0.49 g to spare)
+
+    Battery: 568 cycles of 6.97 kJ in the costliest profile, "amazon-plume"
+             578 cycles of 6.84 kJ if it meets them all equally often
+
+    """
+  with_tool(() => {
+    expect run_with([("2.4e-6", "1.3e-5"), ("25000", "25001")])
+      == CommandResult { exit_code: 1, stdout: expected }
+  })
+}
+
+test "with no reserve, a soft hull gets no margin" with scenarios {
+  expected = """
+    Ballast: 378.35 g
+      1 x 250.00 g
+      1 x 100.00 g
+      1 x 28.35 g
+
+    Surfaces in 1 of 1 profile.
+    Reaches 2000 dbar in 0 of 1 profile.
+    SHORTFALL: 2000 dbar. It stops at 0 dbar in "gulf-stream".
+    No ballast can do both, since the bladder's range is 99.59 g of lift too small.
+
+    To reach depth: at least 381.28 g, in "gulf-stream" (2.93 g short)
+    To surface: at most 381.27 g, in "gulf-stream" (2.92 g to spare)
+
+    Battery: 582 cycles of 6.80 kJ in the costliest profile, "gulf-stream"
+             582 cycles of 6.80 kJ if it meets them all equally often
+
+    """
+  with_tool(() => {
+    expect run_with(
+      [("2.4e-6", "1.5e-5"), ("25000", "25001"), (`"reserve_lift_g": 40`, `"reserve_lift_g": 0`)],
+      only: "gulf",
+    ) == CommandResult { exit_code: 1, stdout: expected }
+  })
+}
+
+test "a soft hull that's within its reserve of being lost is too heavy" with scenarios {
+  with_tool(() => {
+    expect run_with([("2.4e-6", "1.5e-5"), ("25250", "25600")]) == CommandResult {
+      exit_code: 3,
+      stdout: "No ballast is safe. Even with none, the float is 19.12 g too heavy to surface in \"amazon-plume\".\n",
+    }
   })
 }
 

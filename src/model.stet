@@ -77,9 +77,25 @@ pub spec fn Craft.surfaces(self, water: [Layer]) -> Bool {
   }
 }
 
-// Likewise, if the float's mass is more than was given, by `extra_g`.
+// `sinks_through`, if the float's mass is `extra_g` more than was given.
 pub spec fn Craft.sinks_through_with(self, layer: Layer, extra_g: F32) -> Bool {
   @neutral_oil(layer) + extra_g * layer.specific_volume - @empty >= @stall_oil
+}
+
+pub spec fn Craft.passed_if_heavier(self, water: [Layer]) -> Int {
+  claim 0 <= result <= water.size
+  claim every dbar in 0..result { @sinks_through_with(water[dbar], @reserve_g) }
+  claim result == water.size or not @sinks_through_with(water[result], @reserve_g)
+
+  water.find_where(layer => not @sinks_through_with(layer, @reserve_g)) else water.size
+}
+
+// The test that a ballast has to pass. At its true mass, the float rises through every layer from
+// where it would stop if it were heavier by its reserve.
+pub spec fn Craft.is_safe(self, water: [Layer]) -> Bool {
+  every dbar, layer in water {
+    if dbar == 0 or dbar < @passed_if_heavier(water) { @rises_through(layer) }
+  }
 }
 
 // What the reserve is for. If the float is heavier by less than that, a full bladder has more lift
@@ -101,9 +117,9 @@ pub spec fn is_lightest(float: Design, water: [Layer], grams: Grams) -> Bool {
   every ballast: Ballast { craft(float, ballast).reaches(water) == (ballast >= grams) }
 }
 
-// This ballast surfaces, as does any lighter one, and no heavier one does.
+// This ballast is safe, as is any lighter one, and no heavier one is.
 pub spec fn is_heaviest(float: Design, water: [Layer], grams: Grams) -> Bool {
-  every ballast: Ballast { craft(float, ballast).surfaces(water) == (ballast <= grams) }
+  every ballast: Ballast { craft(float, ballast).is_safe(water) == (ballast <= grams) }
 }
 
 // The time to cross the decibar above a layer, up to a factor that's the same for all of them. The
@@ -212,6 +228,7 @@ pub spec fn dive_in(float: Design, water: [Layer], ballast: Ballast) -> Dive {
   Dive {
     deepest_dbar,
     surfaces,
+    is_safe: flier.is_safe(water),
     least_oil_cm3: down.oil,
     parked_oil_cm3: parked_oil,
     final_oil_cm3: final_oil,

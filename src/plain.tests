@@ -70,6 +70,25 @@ fn pump_cost(float: Design, cm3: F64, dbar: Int) -> F64 {
   cm3 * float.pump.base_j_per_cm3 + work / float.pump.efficiency
 }
 
+// Whether the float can rise from where it would stop if its mass were larger by its reserve.
+fn is_safe(float: Design, profile: Profile, ballast: Grams) -> Bool {
+  (empty, full) = (F64(float.bladder.min_cm3), F64(float.bladder.max_cm3))
+  reserve = float.mission.reserve_lift_g
+  var deepest = 0
+  for dbar in 0..=float.mission.target_dbar {
+    here = place_at(float, profile, ballast, dbar)
+    if reserve - here.lift(empty) < here.drag_at(stall_speed) { break }
+    deepest = dbar
+  }
+
+  for dbar in 0..=deepest {
+    here = place_at(float, profile, ballast, dbar)
+    if here.lift(full) < max(here.drag_at(stall_speed), reserve) { return false }
+  }
+
+  true
+}
+
 pub fn fly(float: Design, sampled: Profile, ballast: Grams) -> Dive {
   profile = from_surface(sampled)
   (empty, full) = (F64(float.bladder.min_cm3), F64(float.bladder.max_cm3))
@@ -118,6 +137,7 @@ pub fn fly(float: Design, sampled: Profile, ballast: Grams) -> Dive {
   Dive {
     deepest_dbar: deepest,
     surfaces,
+    is_safe: is_safe(float, profile, ballast),
     least_oil_cm3: F32(least_oil),
     parked_oil_cm3: F32(parked_oil),
     final_oil_cm3: F32(oil),

@@ -13,7 +13,7 @@ import ./limits { Limit, Limits }
 import ./window { Window }
 
 // What the summary needs to know of a dive.
-pub data Outcome { cycle_j: F64 = 0.0, deepest_dbar: u16 = 0, surfaces: Bool = false }
+pub data Outcome { cycle_j: F64 = 0.0, deepest_dbar: u16 = 0, is_safe: Bool = false }
 
 // The rest of what's listed about a profile.
 pub data Detail {
@@ -27,14 +27,14 @@ pub data Detail {
 
 pub data Plan {
   lightest: Limit,  // that reaches the target in every profile
-  heaviest: Limit,  // that surfaces in every profile
+  heaviest: Limit,  // that's safe in every profile
   load: Load,
   dives: List<Outcome>,   // one for each profile
   details: List<Detail>,  // likewise, if they were asked for
   promised_cycles: Int,   // that the battery lasts in every profile
 }
 
-// The float would be lost in this profile even with no ballast, unless it shed these grams.
+// The float wouldn't be safe in this profile even with no ballast, unless it shed these grams.
 pub data TooHeavy { grams: Grams, profile: Size }
 
 pub fn recommend(float: Design, drift: Drift, with_details: Bool = false) -> Plan {
@@ -67,7 +67,7 @@ spec fn comes_back(float: Design, drift: Drift, index: Size, ballast: Ballast) -
 pub spec fn Plan.keeps_the_rules(self, float: Design, drift: Drift) -> Bool {
   @load.is_made_of(float.weights)
     and @dives.size == drift.size()
-    and (every i, flown in @dives { flown.is_of(float, drift, i, @load.grams) and flown.surfaces })
+    and (every i, flown in @dives { flown.is_of(float, drift, i, @load.grams) and flown.is_safe })
     and (every other: Load {
       if other.is_made_of(float.weights) { is_no_better(float, drift, other.grams, @dives) }
     })
@@ -76,18 +76,18 @@ pub spec fn Plan.keeps_the_rules(self, float: Design, drift: Drift) -> Bool {
     and @heaviest.is_heaviest(float, drift)
 }
 
-// The worst dive with this ballast is lost, or is no deeper than any of these.
+// The worst dive with this ballast isn't safe, or is no deeper than any of these.
 spec fn is_no_better(float: Design, drift: Drift, ballast: Ballast, dives: [Outcome]) -> Bool {
   every flown in dives {
-    is_lost_or_stops_by(float, drift, ballast, flown.deepest_dbar)
+    is_unsafe_or_stops_by(float, drift, ballast, flown.deepest_dbar)
   }
 }
 
-spec fn is_lost_or_stops_by(float: Design, drift: Drift, ballast: Ballast, dbar: Int) -> Bool {
+spec fn is_unsafe_or_stops_by(float: Design, drift: Drift, ballast: Ballast, dbar: Int) -> Bool {
   any index in 0..drift.size() {
     any water: List<Layer> {
       is_water_of(float, drift, index, water)
-        and (not craft(float, ballast).surfaces(water)
+        and (not craft(float, ballast).is_safe(water)
           or craft(float, ballast).deepest_dbar(water) <= dbar)
     }
   }
@@ -129,7 +129,7 @@ fn settle(float: Design, drift: Drift, proposed: Limits, with_details: Bool) -> 
     load = kit.choose(float.weights, lightest.grams, heaviest.grams)
     (dives, details) = fly_all(float, drift, load.grams, with_windows)
     promised_dbar = if load.grams >= lightest.grams { float.mission.target_dbar } else { 0 }
-    if dives.all(flown => flown.surfaces and flown.deepest_dbar >= promised_dbar) {
+    if dives.all(flown => flown.is_safe and flown.deepest_dbar >= promised_dbar) {
       prove every other: Load {
         if other.is_made_of(float.weights) { is_no_better(float, drift, other.grams, dives) }
       } by {
@@ -163,7 +163,7 @@ fn settle(float: Design, drift: Drift, proposed: Limits, with_details: Bool) -> 
     }
 
     prove every i, detail in details {
-      dives[i].surfaces == (load.grams <= detail.window.heaviest)
+      dives[i].is_safe == (load.grams <= detail.window.heaviest)
         and (dives[i].deepest_dbar >= float.mission.target_dbar)
           == (load.grams >= detail.window.lightest)
     } by {
@@ -194,7 +194,7 @@ spec fn Outcome.is_right(self, float: Design, water: [Layer], ballast: Ballast) 
   require layers.is_plausible(water)
 
   flown = model.dive_in(float, water, ballast)
-  @surfaces == flown.surfaces
+  @is_safe == flown.is_safe
     and @deepest_dbar == flown.deepest_dbar
     and identical(@cycle_j, flown.cycle_j)
 }
@@ -306,11 +306,7 @@ fn fly_batch(
 }
 
 fn outcome_of(flown: Dive) -> Outcome {
-  Outcome {
-    cycle_j: flown.cycle_j,
-    deepest_dbar: u16(flown.deepest_dbar),
-    surfaces: flown.surfaces,
-  }
+  Outcome { cycle_j: flown.cycle_j, deepest_dbar: u16(flown.deepest_dbar), is_safe: flown.is_safe }
 }
 
 fn detail_of(flown: Dive, window: Window) -> Detail {

@@ -69,6 +69,18 @@ test "a limit that was missed is found by the flight" {
   expect settle(float, drift, missed, with_details) == recommend(float, drift, with_details)
 }
 
+// With the Labrador Sea's limit the float comes back everywhere, but only at just its given mass.
+test "so is one that only a heavier float would meet" {
+  var float = example_float()
+  float.hull.shrinkage_per_dbar = 1.5e-5
+  float.weights = [Weight { grams: 175, count: 2 }]
+  drift = Drift.loose(example_drift())
+  missed = limits.among(float, drift, [0])
+  expect missed.heaviest.grams >= 350
+  expect example_drift().all(profile => plain.fly(float, profile, 350).surfaces)
+  expect settle(float, drift, missed, false).load.grams == 175
+}
+
 test "any one profile's limits lead to as deep a dive as the true ones" (seed: u64) {
   var rng = random.new(seed), float = any_float(edit rng, 25)
   drift = Drift.loose(any_drift(edit rng, 5, float.mission.target_dbar))
@@ -80,7 +92,7 @@ test "any one profile's limits lead to as deep a dive as the true ones" (seed: u
   }
 
   plan = settle(float, drift, missed, false)
-  expect plan.dives.all(flown => flown.surfaces)
+  expect plan.dives.all(flown => flown.is_safe)
   expect plan.dives[plan.shallowest()].deepest_dbar == best.dives[best.shallowest()].deepest_dbar
 }
 
@@ -100,8 +112,8 @@ test "the heaviest ballast surfaces in every water that was sampled at the surfa
   heaviest = limits.find(float, :loose([fixtures.water("all", surface + below)])).heaviest.grams
   slack = plain.tolerance(float, heaviest)
   alone = surface.map(((_, t, s)) => fixtures.water("one", [(0.0, t, s)] + below))
-  expect alone.all(profile => plain.fly(float, profile, heaviest - slack).surfaces)
-  expect alone.any(profile => not plain.fly(float, profile, heaviest + 0.01 + slack).surfaces)
+  expect alone.all(profile => plain.fly(float, profile, heaviest - slack).is_safe)
+  expect alone.any(profile => not plain.fly(float, profile, heaviest + 0.01 + slack).is_safe)
 }
 
 test "a float that's heavier by less than its reserve still has lift all the way up" (seed: u64) {
@@ -124,6 +136,18 @@ test "a cycle that the battery can't finish isn't counted" {
   expect cycles(float, 1200.0) == 3 and cycles(float, 1200.1) == 2 and cycles(float, 3601.0) == 0
 }
 
+test "a shortfall gets the heaviest sum that's safe in every profile" (seed: u64) {
+  var rng = random.new(seed), float = any_marginal_float(edit rng, 60)
+  drift = any_calm_drift(edit rng, rng.between(1, 3), float.mission.target_dbar)
+  plan = recommend(float, :loose(drift)) catch _ { return }
+  (ballast, step) = (plan.load.grams, float.weights[0].grams)
+  slack = plain.tolerance(float, ballast)
+  expect drift.all(profile => plain.fly(float, profile, ballast - slack).is_safe)
+  if plan.short_count(float) > 0 {
+    expect drift.any(profile => not plain.fly(float, profile, ballast + step + slack).is_safe)
+  }
+}
+
 // The rules in NOTES.md, checked by flying every choice of weights in the plain version.
 test "no other choice of weights does better" (seed: u64) {
   var rng = random.new(seed), float = any_float(edit rng, 25)
@@ -132,7 +156,7 @@ test "no other choice of weights does better" (seed: u64) {
   float.weights = [large, small]
 
   plan = recommend(float, :loose(drift), with_details: true) catch too_heavy {
-    expect not plain.fly(float, drift[too_heavy.profile], plain.tolerance(float, 0)).surfaces
+    expect not plain.fly(float, drift[too_heavy.profile], plain.tolerance(float, 0)).is_safe
     return
   }
 
@@ -147,7 +171,7 @@ test "no other choice of weights does better" (seed: u64) {
   slack = plain.tolerance(float, ballast)
   expect ballast == large.grams * plan.load.counts[0] + small.grams * plan.load.counts[1]
   expect plan.load.counts[0] <= large.count and plan.load.counts[1] <= small.count
-  expect drift.all(profile => plain.fly(float, profile, ballast - slack).surfaces)
+  expect drift.all(profile => plain.fly(float, profile, ballast - slack).is_safe)
 
   depth = plan.dives[plan.shallowest()].deepest_dbar
   expect least_depth(float, drift, ballast - slack)
@@ -157,7 +181,7 @@ test "no other choice of weights does better" (seed: u64) {
   for i in 0..=large.count {
     for j in 0..=small.count {
       other = large.grams * i + small.grams * j
-      if drift.all(profile => plain.fly(float, profile, other + slack).surfaces) {
+      if drift.all(profile => plain.fly(float, profile, other + slack).is_safe) {
         expect least_depth(float, drift, other - slack) <= depth
       }
     }

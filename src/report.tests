@@ -43,7 +43,7 @@ test "what's printed holds in the plain version" (seed: u64) {
   slack = plain.tolerance(float, ballast)
   light = drift.map(profile => plain.fly(float, profile, ballast - slack))
   heavy = drift.map(profile => plain.fly(float, profile, ballast + slack))
-  expect light.all(flown => flown.surfaces)
+  expect light.all(flown => flown.surfaces and flown.is_safe)
   expect light.count(flown => flown.deepest_dbar == target)
     <= whole((try words_after(text, "Reaches {target} dbar in"))[0])
     <= heavy.count(flown => flown.deepest_dbar == target)

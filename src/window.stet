@@ -13,7 +13,7 @@ import ./model { craft }
 // no ballast does both jobs.
 pub data Window {
   lightest: Ballast,  // that reaches the target
-  heaviest: Ballast,  // that surfaces
+  heaviest: Ballast,  // that's safe
 }
 
 pub spec fn Window.is_right(self, float: Design, water: [Layer]) -> Bool {
@@ -60,8 +60,8 @@ spec fn are_around_edges(
 ) -> Bool {
   not craft(float, reaching.light).reaches(water)
     and craft(float, reaching.heavy).reaches(water)
-    and craft(float, sticking.light).surfaces(water)
-    and not craft(float, sticking.heavy).surfaces(water)
+    and craft(float, sticking.light).is_safe(water)
+    and not craft(float, sticking.heavy).is_safe(water)
 }
 
 // Returns a window for each lane, as if there were only these levels.
@@ -96,7 +96,7 @@ fn search_levels(float: Design, levels: [Level]) -> List<Window> {
     found = dive.outcomes(float, levels, ballasts)
     for k, ballast in ballasts {
       reaching[k].narrow(ballast, dive.has(found.reaches, k))
-      sticking[k].narrow(ballast, not dive.has(found.surfaces, k))
+      sticking[k].narrow(ballast, not dive.has(found.safe, k))
     }
   }
 

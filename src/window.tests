@@ -1,6 +1,7 @@
 import random
 import ./fixtures {
-  any_drift, any_float, example_drift, example_float, indexes_of, tabulate, water,
+  any_calm_drift, any_drift, any_float, any_marginal_float, example_drift, example_float,
+  indexes_of, tabulate, water,
 }
 import ./plain
 import ./profiles
@@ -16,8 +17,8 @@ fn expect_edges(float: Design, drift: [profiles.Profile]) {
     slack = plain.tolerance(float, max(lightest.abs(), heaviest.abs()))
     expect plain.fly(float, profile, lightest + slack).deepest_dbar == target
     expect plain.fly(float, profile, lightest - 0.01 - slack).deepest_dbar < target
-    expect plain.fly(float, profile, heaviest - slack).surfaces
-    expect not plain.fly(float, profile, heaviest + 0.01 + slack).surfaces
+    expect plain.fly(float, profile, heaviest - slack).is_safe
+    expect not plain.fly(float, profile, heaviest + 0.01 + slack).is_safe
   }
 }
 
@@ -29,6 +30,12 @@ test "each profile's edges are the plain version's" (seed: u64) {
   var rng = random.new(seed)
   float = any_float(edit rng, 40)
   expect_edges(float, any_drift(edit rng, rng.between(1, 35), float.mission.target_dbar))
+}
+
+test "so are those of a float that's near its limits" (seed: u64) {
+  var rng = random.new(seed)
+  float = any_marginal_float(edit rng, 60)
+  expect_edges(float, any_calm_drift(edit rng, rng.between(1, 5), float.mission.target_dbar))
 }
 
 // This takes floats from the whole of a Design's ranges, however unlike a real one they are.
@@ -46,7 +53,7 @@ test "the lanes change their answers at the edges, and nowhere else" (drawn: Des
 
   for k, flown in dive.fly(float, tabulate(float, drift), ballasts) {
     expect (flown.deepest_dbar == float.mission.target_dbar) == (ballasts[k] >= window.lightest)
-    expect flown.surfaces == (ballasts[k] <= window.heaviest)
+    expect flown.is_safe == (ballasts[k] <= window.heaviest)
     expect flown.cycle_j.is_finite() and flown.cycle_j >= 0.0
     if flown.surfaces { expect flown.cycle_j > 0.0 }  // A stuck float doesn't pay to transmit.
   }

@@ -13,7 +13,7 @@ proof fn lighter_is_no_deeper(
   require index < drift.size(), flown.is_of(float, drift, index, ballast)
   require other <= ballast or flown.deepest_dbar >= float.mission.target_dbar
 
-  claim is_lost_or_stops_by(float, drift, other, flown.deepest_dbar)
+  claim is_unsafe_or_stops_by(float, drift, other, flown.deepest_dbar)
 
   prove every water: List<Layer> {
     if is_water_of(float, drift, index, water) and flown.is_right(float, water, ballast) {
@@ -41,9 +41,9 @@ proof fn other_is_no_better(
   claim is_no_better(float, drift, other, dives)
 
   prove every i, flown in dives {
-    is_lost_or_stops_by(float, drift, other, flown.deepest_dbar)
+    is_unsafe_or_stops_by(float, drift, other, flown.deepest_dbar)
   } by {
-    // Anything heavier is lost in the profile that sets that limit.
+    // Anything heavier isn't safe in the profile that sets that limit.
     if other <= heaviest.grams { lighter_is_no_deeper(float, drift, i, flown, ballast, other) }
   }
 }
@@ -58,7 +58,7 @@ proof fn dive_fits_window(
 ) {
   require is_row_of(float, drift, index, ballast, flown, detail)
 
-  claim flown.surfaces == (ballast <= detail.window.heaviest)
+  claim flown.is_safe == (ballast <= detail.window.heaviest)
   claim (flown.deepest_dbar >= float.mission.target_dbar) == (ballast >= detail.window.lightest)
 }
 
@@ -69,7 +69,7 @@ proof fn cycle_is_in_range(
   flown: Outcome,
   ballast: Ballast,
 ) {
-  require flown.is_of(float, drift, index, ballast), flown.surfaces
+  require flown.is_of(float, drift, index, ballast), flown.is_safe
 
   claim 1e-5 <= flown.cycle_j <= 1e30
 
