@@ -138,6 +138,7 @@ data Descent {
 
 data Ascent {
   stuck: Lanes,
+  safe: Lanes,
   oil: Row,
   pace: Row,
   oil_dbar: Row,  // the sum of each cm³ pumped, times the pressure against it
@@ -153,6 +154,11 @@ inline fn neutral_oil(level: Level, loads: Loads, k: Size) -> F32 {
 
 inline fn can_sink(controls: Controls, neutral: F32) -> Bool {
   neutral - controls.bladder.min_cm3 >= controls.stall_oil
+}
+
+// If the float's mass were larger by its reserve.
+inline fn can_sink_if_heavier(controls: Controls, neutral: F32, specific_volume: F32) -> Bool {
+  can_sink(controls, neutral + controls.reserve_g * specific_volume)
 }
 
 inline fn can_rise(controls: Controls, neutral: F32, specific_volume: F32) -> Bool {
@@ -267,7 +273,7 @@ spec fn Ascent.is_right(self, controls: Controls, levels: [Level], loads: Loads)
         is_stuck: has(@stuck, k),
       },
       ascent_in(controls, levels, loads, k, 0),
-    )
+    ) and has(@safe, k) == craft_in(controls, loads, k).is_safe(lane_of(levels, k))
   }
 }
 
@@ -349,7 +355,7 @@ simd fn ascend(
 
   bladder = controls.bladder
   var oil = parked_oil, total_pace = [F32(0); lanes], oil_dbar = [F32(0); lanes]
-  var stuck: Lanes = 0, speeds = Speeds.at_rest(controls.stall_oil)
+  var stuck: Lanes = 0, trapped: Lanes = 0, speeds = Speeds.at_rest(controls.stall_oil)
   for dbar, level in reverse levels {
     invariant every k in 0..lanes {
       identical(
@@ -364,6 +370,9 @@ simd fn ascend(
     }
 
     invariant every k in 0..lanes { parked_oil[k] <= oil[k] <= bladder.max_cm3 }
+    invariant every k in 0..lanes {
+      has(trapped, k) == craft_in(controls, loads, k).is_trapped_from(lane_of(levels, k), dbar)
+    }
 
     rising = masks.bitmask_x16(k => u32.wrap(dbar) <= deepest[k]) & ~stuck
     oil_below = oil
@@ -384,8 +393,13 @@ simd fn ascend(
       excess_oil[k] = if has(rising, k) { force } else { 0.0 }
     }
 
-    moving =
-      rising & masks.bitmask_x16(k => can_rise(controls, neutral[k], level.specific_volume[k]))
+    lifted = masks.bitmask_x16(k => can_rise(controls, neutral[k], level.specific_volume[k]))
+    sinks_if_heavier =
+      masks.bitmask_x16(k => can_sink_if_heavier(controls, neutral[k], level.specific_volume[k]))
+    trapped = sinks_if_heavier & (trapped | ~lifted)
+    if dbar == 0 { trapped |= ~lifted }
+
+    moving = rising & lifted
     stuck |= rising ^ moving
     speeds.set(excess_oil, controls.stall_oil)
     timed: Lanes = if dbar > 0 { moving } else { 0 }
@@ -395,7 +409,7 @@ simd fn ascend(
     }
   }
 
-  Ascent { stuck, oil, pace: total_pace, oil_dbar }
+  Ascent { stuck, safe: ~trapped, oil, pace: total_pace, oil_dbar }
 }
 
 // What `descend` returns if no lane stops, or none if one does. It takes fewer instructions, since
@@ -579,7 +593,7 @@ simd fn ascend_freely(
     )
   }
 
-  Ascent { stuck: 0, oil, pace: total_pace, oil_dbar }
+  Ascent { stuck: 0, safe: all_lanes, oil, pace: total_pace, oil_dbar }
 }
 
 // Flies each lane's ballast through that lane's water. A negative ballast is mass that's taken out
@@ -622,9 +636,6 @@ pub fn fly(float: Design, levels: [Level], ballasts: [Ballast; lanes]) -> List<D
 
   ascent = free_ascent else ascend(controls, levels, loads, deepest, parked_oil)
 
-  // A heavier float can't go below the target, so a dive that got there has shown if it's safe.
-  safe = if free_descent is none { outcomes(float, levels, ballasts).safe } else { ~ascent.stuck }
-
   // A level is 100,000 dyn/cm² thick, and the speed in cm/s is the root of the excess over the
   // drag.
   seconds_per_pace = 100_000.0 / gravity * drag_oil(float).sqrt()
@@ -641,7 +652,7 @@ pub fn fly(float: Design, levels: [Level], ballasts: [Ballast; lanes]) -> List<D
     Dive {
       deepest_dbar: Int(deepest[k]),
       surfaces,
-      is_safe: has(safe, k),
+      is_safe: has(ascent.safe, k),
       least_oil_cm3: descent.oil[k],
       parked_oil_cm3: parked_oil[k],
       final_oil_cm3: final_oil,
@@ -664,18 +675,25 @@ fn electronics_j(float: Design, moving_s: F64, does_transmit: Bool) -> F64 {
 // Which lanes pass every level, and which are safe.
 pub data Outcomes { reaches: Lanes, safe: Lanes }
 
-// It's quicker than `fly`, since it doesn't follow the oil or the clock.
-pub simd fn outcomes(float: Design, levels: [Level], ballasts: [Ballast; lanes]) -> Outcomes {
+// Tries two ballasts in each lane, one for each question. It's quicker than `fly`, since it doesn't
+// follow the oil or the clock.
+pub simd fn outcomes(
+  float: Design,
+  levels: [Level],
+  to_reach: [Ballast; lanes],
+  to_be_safe: [Ballast; lanes],
+) -> Outcomes {
   claim every k in 0..lanes {
-    has(result.reaches, k) == craft(float, ballasts[k]).reaches(lane_of(levels, k))
-      and has(result.safe, k) == craft(float, ballasts[k]).is_safe(lane_of(levels, k))
+    has(result.reaches, k) == craft(float, to_reach[k]).reaches(lane_of(levels, k))
+      and has(result.safe, k) == craft(float, to_be_safe[k]).is_safe(lane_of(levels, k))
   }
 
-  (controls, loads) = set_up(float, ballasts)
+  (controls, reaching_loads) = set_up(float, to_reach)
+  (_, loads) = set_up(float, to_be_safe)
   var sinking = all_lanes, sinking_if_heavier = all_lanes, stuck: Lanes = 0
   for index, level in levels {
     invariant every k in 0..lanes {
-      has(sinking, k) == (index <= craft_in(controls, loads, k).passed(lane_of(levels, k)))
+      has(sinking, k) == (index <= craft_in(controls, reaching_loads, k).passed(lane_of(levels, k)))
     }
 
     invariant every k in 0..lanes {
@@ -690,11 +708,12 @@ pub simd fn outcomes(float: Design, levels: [Level], ballasts: [Ballast; lanes])
       }
     }
 
+    sinking &= masks.bitmask_x16(k => can_sink(controls, neutral_oil(level, reaching_loads, k)))
+
     var neutral = [F32(0); lanes]
     for k in 0..lanes { neutral[k] = neutral_oil(level, loads, k) }
-    sinking &= masks.bitmask_x16(k => can_sink(controls, neutral[k]))
     sinking_if_heavier &= masks.bitmask_x16(
-      k => can_sink(controls, neutral[k] + controls.reserve_g * level.specific_volume[k])
+      k => can_sink_if_heavier(controls, neutral[k], level.specific_volume[k])
     )
 
     // Even a float that never sinks has to rise at the surface.
@@ -812,20 +831,29 @@ pub simd fn risky_levels(
   risky
 }
 
-// Estimates each lane's lightest ballast that reaches the last level, and its heaviest that rises
-// through them all, from every `stride`th level up from the last. It only tells the search where to
-// start, so a poor estimate just costs time.
+// Estimates each lane's lightest ballast that reaches the last level, and its heaviest that's safe,
+// from the surface and every `stride`th level that leads to the last. It only tells the search
+// where to start, so a poor estimate just costs time.
 pub simd fn estimate_edges(float: Design, levels: [Level], stride: Size = 1) -> (Row, Row) {
   require stride > 0
 
   controls = controls_of(float)
   var lightest = [-F32.infinity(); lanes], heaviest = [F32.infinity(); lanes]
-  for step in 0..=(levels.size - 1).ceil_div(stride) {
-    level = levels[max(levels.size - 1 - step * stride, 0)]
+  var lightest_if_heavier = [-F32.infinity(); lanes]  // that gets as far as this level
+  for step in reverse 0..(levels.size - 1).ceil_div(stride) + 1 {
+    dbar = max(levels.size - 1 - step * stride, 0)
+    level = levels[dbar]
     for k in 0..lanes {
-      (least, most) = edges_at(controls, level.neutral_oil[k], level.specific_volume[k])
+      (neutral, volume) = (level.neutral_oil[k], level.specific_volume[k])
+      (least, most) = edges_at(controls, neutral, volume)
       lightest[k] = if least > lightest[k] { least } else { lightest[k] }
-      heaviest[k] = if most < heaviest[k] { most } else { heaviest[k] }
+
+      // A level that it can't rise through only counts if the heavier float gets there.
+      (to_pass, _) = edges_at(controls, neutral + controls.reserve_g * volume, volume)
+      to_get_here = if to_pass > lightest_if_heavier[k] { to_pass } else { lightest_if_heavier[k] }
+      lightest_if_heavier[k] = to_get_here
+      limit = if dbar > 0 and to_get_here > most { to_get_here } else { most }
+      heaviest[k] = if limit < heaviest[k] { limit } else { heaviest[k] }
     }
   }
 

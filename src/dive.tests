@@ -211,10 +211,23 @@ test "a lane's outcome is that of its whole dive" (seed: u64) {
   float = any_float(edit rng, 120)
   levels = tabulate(float, any_drift(edit rng, lanes, float.mission.target_dbar))
   ballasts = any_ballasts(edit rng, float, levels)
-  found = outcomes(float, levels, ballasts)
+  found = outcomes(float, levels, ballasts, ballasts)
   for k, dive in fly(float, levels, ballasts) {
     expect has(found.reaches, k) == (dive.deepest_dbar == float.mission.target_dbar)
     expect has(found.safe, k) == dive.is_safe
+  }
+}
+
+test "so is that of a float that's near its limits, and both are the plain version's" (seed: u64) {
+  var rng = random.new(seed)
+  float = fixtures.any_marginal_float(edit rng, 60)
+  drift = fixtures.any_calm_drift(edit rng, lanes, float.mission.target_dbar)
+  levels = tabulate(float, drift)
+  ballasts = any_ballasts(edit rng, float, levels)
+  found = outcomes(float, levels, ballasts, ballasts)
+  for k, dive in fly(float, levels, ballasts) {
+    expect has(found.safe, k) == dive.is_safe
+    expect_plain(dive, float, drift[k], ballasts[k])
   }
 }
 

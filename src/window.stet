@@ -84,19 +84,15 @@ fn search_levels(float: Design, levels: [Level]) -> List<Window> {
       are_around_edges(float, lane_of(levels, k), reaching[k], sticking[k])
     }
 
-    var ballasts: [Ballast; lanes] = [0; lanes]
-    for k, edit ballast in ballasts {
-      ballast = if reaching[k].is_closed() {
-        sticking[k].next_try()
-      } else {
-        reaching[k].next_try()
-      }
+    var to_reach: [Ballast; lanes] = [0; lanes], to_be_safe: [Ballast; lanes] = [0; lanes]
+    for k in 0..lanes {
+      (to_reach[k], to_be_safe[k]) = (reaching[k].next_try(), sticking[k].next_try())
     }
 
-    found = dive.outcomes(float, levels, ballasts)
-    for k, ballast in ballasts {
-      reaching[k].narrow(ballast, dive.has(found.reaches, k))
-      sticking[k].narrow(ballast, not dive.has(found.safe, k))
+    found = dive.outcomes(float, levels, to_reach, to_be_safe)
+    for k in 0..lanes {
+      reaching[k].narrow(to_reach[k], dive.has(found.reaches, k))
+      sticking[k].narrow(to_be_safe[k], not dive.has(found.safe, k))
     }
   }
 
@@ -129,8 +125,10 @@ pub fn search_group(float: Design, levels: [Level]) -> List<Window> {
   (lightest, heaviest) = dive.estimate_edges(float, levels, stride)
   var light: [Ballast; lanes] = [0; lanes], heavy: [Ballast; lanes] = [0; lanes]
   for k in 0..lanes {
+    // A soft hull's `most` errs on the low side, as `least` does, but its edge is seldom above
+    // both.
     (least, most) = (grams_of(lightest[k]), grams_of(heaviest[k]))
-    (light[k], heavy[k]) = (below(min(least, most)), above(most))
+    (light[k], heavy[k]) = (below(min(least, most)), above(max(least, most)))
   }
 
   for _ in 0..2 {

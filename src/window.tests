@@ -105,6 +105,17 @@ test "the example's edges are estimated to a hundredth of a gram" {
   }
 }
 
+test "so are a soft hull's, which the search would otherwise have to feel for" {
+  var float = example_float()
+  float.hull.shrinkage_per_dbar = each(1.3e-5, 1.5e-5)
+  float.weight_density_g_per_cm3 = each(none, 2.7)
+  drift = example_drift()
+  (_, heaviest) = dive.estimate_edges(float, tabulate(float, drift))
+  for k, window in search(float, :loose(drift), indexes_of(drift)) {
+    expect F64(heaviest[k]).is_near(F64(window.heaviest), 0.011)
+  }
+}
+
 test "the levels that matter give the windows of the whole table" (drawn: Design, seed: u64) {
   var rng = random.new(seed)
   var float = if rng.chance(0.2) { copy drawn } else { any_float(edit rng, 1) }

@@ -54,6 +54,24 @@ pub proof fn stops_empty(craft: Craft, water: [Layer], dbar: Int) {
   }
 }
 
+// `is_safe` from the bottom up, as an ascent meets the layers: whether the heavier float, if it got
+// to the top of this layer, would go on to one that it can't rise through.
+pub spec fn Craft.is_trapped_from(self, water: [Layer], dbar: Int) -> Bool {
+  require 0 <= dbar <= water.size
+  decreases water.size - dbar
+
+  claim if dbar <= @passed_if_heavier(water) {
+    result == any i in dbar..water.size {
+      (i == 0 or i < @passed_if_heavier(water)) and not @rises_through(water[i])
+    }
+  }
+
+  if dbar == water.size { return false }
+  sinks = @sinks_through_with(water[dbar], @reserve_g)
+  ((dbar == 0 or sinks) and not @rises_through(water[dbar]))
+    or (sinks and @is_trapped_from(water, dbar + 1))
+}
+
 // Even after rounding, and even where the ballast changes from none to some outside the hull.
 proof fn heavier_needs_more_oil(float: Design, layer: Layer, light: Ballast, heavy: Ballast) {
   require layer.is_plausible(), light <= heavy
