@@ -118,12 +118,17 @@ the model above for one float, rounded as the lanes round.
 
 **Proved,** for every float and drift that gets an answer:
 - The ballast is the exact sum of the weights chosen, and you have that many of each.
-- With that ballast the float surfaces in every profile: at each whole decibar from where it stops up
-  to the surface, a full bladder gives it the reserve and 1 cm/s.
-- No other choice of your weights surfaces everywhere and gets deeper in its worst profile. So if one
-  reaches the target everywhere, the recommended one does. (This covers choices of up to ten tonnes,
-  and that much sinks any float for good.)
-- A float is only called too heavy if it can't surface with no ballast in the profile that's named,
+- That ballast passes the test above in every profile, and the float surfaces: at each whole decibar
+  from where it stops up to the surface, a full bladder gives it the reserve and 1 cm/s.
+- If the float is heavier than you said by less than its reserve, a full bladder still gives it lift at
+  each whole decibar from wherever it then stops to the surface, in every profile. This allows a
+  millionth of the extra mass for rounding, and doesn't promise 1 cm/s.
+- No other choice of your weights passes the test everywhere and gets deeper in its worst profile. So
+  if one also reaches the target everywhere, the recommended one does. (This covers choices of up to
+  ten tonnes, and that much sinks any float for good.)
+- If the reserve is 0, or the ballast reaches the target, the test asks no more than that the dive
+  itself surfaces.
+- A float is only called too heavy if it fails the test with no ballast in the profile that's named,
   and it's too heavy there by just the grams given.
 - The oil stays in the bladder's range at every level, and never falls after the descent. No dive's
   energy is negative, infinite or NaN.

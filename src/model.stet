@@ -98,18 +98,25 @@ pub spec fn Craft.is_safe(self, water: [Layer]) -> Bool {
   }
 }
 
-// What the reserve is for. If the float is heavier by less than that, a full bladder has more lift
-// than the extra mass takes, at the surface and at every layer that it sinks to.
+// What the reserve is for: the float gets back even if it's heavier by anything less than that.
 pub spec fn Craft.forgives_errors(self, water: [Layer]) -> Bool {
   every extra_g: F32 {
-    if 0.0 <= extra_g < @reserve_g {
-      every dbar, layer in water {
-        if dbar == 0 or (every i in 0..=dbar { @sinks_through_with(water[i], extra_g) }) {
-          F64(@full - @neutral_oil(layer)) > F64(extra_g) * F64(layer.specific_volume)
-        }
-      }
+    if 0.0 <= extra_g < @reserve_g { @forgives(water, extra_g) }
+  }
+}
+
+// With this extra mass, it has lift at the surface and at every layer that it sinks to.
+spec fn Craft.forgives(self, water: [Layer], extra_g: F32) -> Bool {
+  every dbar, layer in water {
+    if dbar == 0 or (every i in 0..=dbar { @sinks_through_with(water[i], extra_g) }) {
+      @lifts(layer, extra_g)
     }
   }
+}
+
+// A full bladder has more lift than this extra mass takes, bar a part in a million for rounding.
+spec fn Craft.lifts(self, layer: Layer, extra_g: F32) -> Bool {
+  F64(@full - @neutral_oil(layer)) > F64(extra_g) * F64(layer.specific_volume) * (1.0 - 1e-6)
 }
 
 // This ballast reaches the target, as does any heavier one, and no lighter one does.

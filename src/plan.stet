@@ -50,11 +50,16 @@ pub fn recommend(float: Design, drift: Drift, with_details: Bool = false) -> Pla
 
   claim if fails TooHeavy(excess) { excess.is_right(float, drift) }
 
-  settle(float, drift, limits.find(float, drift), with_details)
+  chosen = settle(float, drift, limits.find(float, drift), with_details)
+  prove every index in 0..drift.size() { comes_back(float, drift, index, chosen.load.grams) } by {
+    safe_dive_comes_back(float, drift, index, chosen.dives[index], chosen.load.grams)
+  }
+
+  chosen
 }
 
-// The float surfaces in this profile, and has lift all the way up even if it's heavier than was
-// given, by less than its reserve.
+// Rules 2 and 7. The float surfaces in this profile, and has lift all the way up even if it's
+// heavier than was given, by less than its reserve.
 spec fn comes_back(float: Design, drift: Drift, index: Size, ballast: Ballast) -> Bool {
   any water: List<Layer> {
     is_water_of(float, drift, index, water)

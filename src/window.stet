@@ -1,6 +1,6 @@
 // Finds the range of ballast that works in each profile, whatever weights there are.
 //
-// More ballast never makes a dive shallower, and never frees a float that was stuck. So each lane
+// More ballast never makes a dive shallower, and is never safer. So each lane
 // can close in on the two edges of its own profile's range.
 import ./column { Level, Row, Table, lane_of, lanes }
 import ./design { Ballast, Design, Grams, decisive }

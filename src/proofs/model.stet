@@ -101,24 +101,109 @@ pub proof fn heavier_in_a_layer(float: Design, layer: Layer, light: Ballast, hea
   require layer.is_plausible(), light <= heavy
 
   claim if craft(float, light).sinks_through(layer) { craft(float, heavy).sinks_through(layer) }
+  claim if craft(float, light).sinks_through_with(layer, craft(float, light).reserve_g) {
+    craft(float, heavy).sinks_through_with(layer, craft(float, heavy).reserve_g)
+  }
+
   claim if craft(float, heavy).rises_through(layer) { craft(float, light).rises_through(layer) }
 
   heavier_needs_more_oil(float, layer, light, heavy)
   spec (a, b) = (craft(float, light).neutral_oil(layer), craft(float, heavy).neutral_oil(layer))
   prove a - float.bladder.min_cm3 <= b - float.bladder.min_cm3
   prove float.bladder.max_cm3 - b <= float.bladder.max_cm3 - a
+  craft_is_in_range(float, light)
+  spec reserve_oil = craft(float, light).reserve_g * layer.specific_volume
+  prove 0.0 <= reserve_oil <= 2e6
+  prove a + reserve_oil <= b + reserve_oil
+  prove a + reserve_oil - float.bladder.min_cm3 <= b + reserve_oil - float.bladder.min_cm3
 }
 
-// More ballast never makes a dive shallower, and never frees a float that was stuck.
+// More mass never keeps a float from sinking.
+proof fn more_mass_sinks(craft: Craft, layer: Layer, extra_g: F32) {
+  require craft.is_in_range(), layer.is_plausible(), 0.0 <= extra_g <= craft.reserve_g
+
+  claim if craft.sinks_through(layer) or craft.sinks_through_with(layer, extra_g) {
+    craft.sinks_through_with(layer, craft.reserve_g)
+  }
+
+  neutral_is_in_range(craft, layer)
+  spec neutral = craft.neutral_oil(layer)
+  spec (less, more) = (extra_g * layer.specific_volume, craft.reserve_g * layer.specific_volume)
+  prove 0.0 <= less <= more <= 2e6
+  prove neutral <= neutral + less <= neutral + more
+  prove neutral - craft.empty <= neutral + less - craft.empty <= neutral + more - craft.empty
+}
+
+// A safe ballast surfaces. The test asks no more than that of one that reaches the target, or of a
+// float with no reserve.
+pub proof fn safe_ballast_surfaces(craft: Craft, water: [Layer]) {
+  require craft.is_in_range(), layers.is_plausible(water)
+
+  claim if craft.is_safe(water) { craft.surfaces(water) }
+  claim if craft.reaches(water) or craft.reserve_g == 0.0 {
+    craft.is_safe(water) == craft.surfaces(water)
+  }
+
+  prove every layer in water {
+    if craft.sinks_through(layer) { craft.sinks_through_with(layer, craft.reserve_g) }
+  } by {
+    more_mass_sinks(craft, layer, 0.0)
+  }
+
+  prove craft.passed(water) <= craft.passed_if_heavier(water)
+
+  if craft.reserve_g == 0.0 {
+    prove every layer in water {
+      craft.sinks_through(layer) == craft.sinks_through_with(layer, craft.reserve_g)
+    } by {
+      neutral_is_in_range(craft, layer)
+      prove craft.neutral_oil(layer) + craft.reserve_g * layer.specific_volume
+        == craft.neutral_oil(layer)
+    }
+  }
+}
+
+proof fn reserve_outweighs(craft: Craft, layer: Layer, extra_g: F32) {
+  require craft.is_in_range(), layer.is_plausible(), 0.0 <= extra_g < craft.reserve_g
+  require craft.rises_through(layer)
+
+  claim craft.lifts(layer, extra_g)
+
+  neutral_is_in_range(craft, layer)
+  spec (reserve, volume) = (craft.reserve_g, layer.specific_volume)
+  prove extra_g * volume <= reserve * volume
+  prove F64(extra_g * volume) + 1e-14 >= F64(extra_g) * F64(volume) * (1.0 - 2e-7)
+}
+
+pub proof fn safe_ballast_forgives_errors(craft: Craft, water: [Layer]) {
+  require craft.is_in_range(), layers.is_plausible(water), craft.is_safe(water)
+
+  claim craft.forgives_errors(water)
+
+  prove every extra_g: F32 {
+    if 0.0 <= extra_g < craft.reserve_g { craft.forgives(water, extra_g) }
+  } by {
+    spec stop = craft.passed_if_heavier(water)
+    if stop < water.size { more_mass_sinks(craft, water[stop], extra_g) }
+    prove every dbar, layer in water {
+      if craft.rises_through(layer) { craft.lifts(layer, extra_g) }
+    } by {
+      reserve_outweighs(craft, layer, extra_g)
+    }
+  }
+}
+
+// More ballast never makes a dive shallower, and is never safer.
 pub proof fn heavier_sinks(float: Design, water: [Layer], light: Ballast, heavy: Ballast) {
   require layers.is_plausible(water), light <= heavy
 
   claim craft(float, light).passed(water) <= craft(float, heavy).passed(water)
-  claim if craft(float, heavy).surfaces(water) { craft(float, light).surfaces(water) }
+  claim if craft(float, heavy).is_safe(water) { craft(float, light).is_safe(water) }
 
   spec (a, b) = (craft(float, light), craft(float, heavy))
   prove every layer in water {
     (not a.sinks_through(layer) or b.sinks_through(layer))
+      and (not a.sinks_through_with(layer, a.reserve_g) or b.sinks_through_with(layer, b.reserve_g))
       and (not b.rises_through(layer) or a.rises_through(layer))
   } by {
     heavier_in_a_layer(float, layer, light, heavy)
@@ -128,8 +213,8 @@ pub proof fn heavier_sinks(float: Design, water: [Layer], light: Ballast, heavy:
 pub proof fn decisive_is_enough(float: Design, water: [Layer]) {
   require layers.is_plausible(water)
 
-  claim craft(float, decisive).reaches(water) and not craft(float, decisive).surfaces(water)
-  claim craft(float, -decisive).surfaces(water) and not craft(float, -decisive).reaches(water)
+  claim craft(float, decisive).reaches(water) and not craft(float, decisive).is_safe(water)
+  claim craft(float, -decisive).is_safe(water) and not craft(float, -decisive).reaches(water)
 
   craft_is_in_range(float, decisive)
   craft_is_in_range(float, -decisive)
@@ -168,17 +253,21 @@ pub proof fn lightest_is_between(float: Design, water: [Layer], light: Ballast, 
 
 pub proof fn heaviest_is_between(float: Design, water: [Layer], light: Ballast, heavy: Ballast) {
   require layers.is_plausible(water), heavy.units - light.units <= 1
-  require craft(float, light).surfaces(water), not craft(float, heavy).surfaces(water)
+  require craft(float, light).is_safe(water), not craft(float, heavy).is_safe(water)
 
   claim is_heaviest(float, water, light)
 
-  prove every ballast: Ballast { craft(float, ballast).surfaces(water) == (ballast <= light) } by {
+  prove every ballast: Ballast { craft(float, ballast).is_safe(water) == (ballast <= light) } by {
     if ballast <= light {
       heavier_sinks(float, water, ballast, light)
     } else {
       heavier_sinks(float, water, heavy, ballast)
     }
   }
+}
+
+spec fn Craft.reaches_if_heavier(self, water: [Layer]) -> Bool {
+  @passed_if_heavier(water) == water.size
 }
 
 // Two columns of water give the same outcomes for the ballasts from `light` to `heavy`, and agree
@@ -193,8 +282,10 @@ pub spec fn are_alike(
   every ballast: Ballast {
     if ballast >= light {
       craft(float, ballast).reaches(a) == craft(float, ballast).reaches(b)
+        and craft(float, ballast).reaches_if_heavier(a)
+          == craft(float, ballast).reaches_if_heavier(b)
         and (ballast > heavy
-          or craft(float, ballast).surfaces(a) == craft(float, ballast).surfaces(b))
+          or craft(float, ballast).is_safe(a) == craft(float, ballast).is_safe(b))
     }
   }
 }
@@ -227,12 +318,15 @@ pub proof fn skipping_a_layer(
   prove every ballast: Ballast {
     if ballast >= light {
       craft(float, ballast).reaches(water) == craft(float, ballast).reaches(water + [layer])
+        and craft(float, ballast).reaches_if_heavier(water)
+          == craft(float, ballast).reaches_if_heavier(water + [layer])
         and (ballast > heavy
-          or craft(float, ballast).surfaces(water)
-            == craft(float, ballast).surfaces(water + [layer]))
+          or craft(float, ballast).is_safe(water) == craft(float, ballast).is_safe(water + [layer]))
     }
   } by {
     heavier_in_a_layer(float, layer, light, ballast)
+    craft_is_in_range(float, ballast)
+    more_mass_sinks(craft(float, ballast), layer, 0.0)
     if ballast <= heavy { heavier_in_a_layer(float, layer, ballast, heavy) }
   }
 }

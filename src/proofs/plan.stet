@@ -78,7 +78,31 @@ proof fn cycle_is_in_range(
       1e-5 <= flown.cycle_j <= 1e30
     }
   } by {
+    model.craft_is_in_range(float, ballast)
+    model.safe_ballast_surfaces(craft(float, ballast), water)
     model.costs_are_in_range(float, water, ballast)
+  }
+}
+
+proof fn safe_dive_comes_back(
+  float: Design,
+  drift: Drift,
+  index: Size,
+  flown: Outcome,
+  ballast: Ballast,
+) {
+  require flown.is_of(float, drift, index, ballast), flown.is_safe
+
+  claim comes_back(float, drift, index, ballast)
+
+  prove every water: List<Layer> {
+    if is_water_of(float, drift, index, water) and flown.is_right(float, water, ballast) {
+      craft(float, ballast).surfaces(water) and craft(float, ballast).forgives_errors(water)
+    }
+  } by {
+    model.craft_is_in_range(float, ballast)
+    model.safe_ballast_surfaces(craft(float, ballast), water)
+    model.safe_ballast_forgives_errors(craft(float, ballast), water)
   }
 }
 
