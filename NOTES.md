@@ -1,8 +1,6 @@
 # Notes
 
 ## Open questions about the spec
-- **Should a hull that's softer than water be refused, or warned of?** It can't park without trimming,
-  which we leave out, so its battery life is too high. The report doesn't say so.
 - **Is a first sample at 10 dbar shallow enough?** We take the water above it to be the same. If the
   example's plume is cut to start there, the limit rises from 620 g to 651 g, which uses up 30 g of the
   40 g reserve with no warning. The alternative is to ask for a shallower sample, or to warn.

@@ -26,6 +26,10 @@ It picks the sum of weights that's nearest the middle of the range that works. I
 range, it picks the heaviest that still surfaces everywhere, and reports the shortfall. Add `--dives`
 for a CSV row on each profile's dive.
 
+If `shrinkage_per_dbar` is more than 4e-6, a warning under the battery's lines says that the hull may be
+too soft to park without trimming, which the battery life leaves out. That threshold is only a rule of
+thumb, and the warning changes no figure and no exit code.
+
 | Exit code | Meaning |
 |-|-|
 | 0 | The ballast reaches the target and surfaces in every profile |

@@ -145,6 +145,7 @@ test "a soft hull's ballast stays a reserve away from losing the float" with sce
 
     Battery: 571 cycles of 6.93 kJ in the costliest profile, "amazon-plume"
              579 cycles of 6.83 kJ if it meets them all equally often
+    WARNING: This hull may be too soft to park without trimming, which the battery life leaves out.
 
     """
   with_tool(() => {
@@ -169,6 +170,7 @@ test "a row's heaviest ballast keeps the reserve too" with scenarios {
 
     Battery: 582 cycles of 6.80 kJ in the costliest profile, "gulf-stream"
              582 cycles of 6.80 kJ if it meets them all equally often
+    WARNING: This hull may be too soft to park without trimming, which the battery life leaves out.
 
     profile,lightest_g,heaviest_g,deepest_dbar,least_oil_cm3,parked_oil_cm3,descent_hours,ascent_hours,pump_j,cycle_j,cycles
     gulf-stream,380.26,340.25,0,10.0,10.0,0.00,0.00,3120,6796,582
@@ -197,6 +199,7 @@ test "it takes more of a weight outside the hull to make up the reserve" with sc
 
     Battery: 582 cycles of 6.80 kJ in the costliest profile, "equator"
              582 cycles of 6.80 kJ if it meets them all equally often
+    WARNING: This hull may be too soft to park without trimming, which the battery life leaves out.
 
     """
   with_tool(() => {
@@ -228,6 +231,7 @@ test "a soft hull's limit comes from a profile that it couldn't rise in" with sc
 
     Battery: 568 cycles of 6.97 kJ in the costliest profile, "amazon-plume"
              578 cycles of 6.84 kJ if it meets them all equally often
+    WARNING: This hull may be too soft to park without trimming, which the battery life leaves out.
 
     """
   with_tool(() => {
@@ -253,6 +257,7 @@ test "with no reserve, a soft hull gets no margin" with scenarios {
 
     Battery: 582 cycles of 6.80 kJ in the costliest profile, "gulf-stream"
              582 cycles of 6.80 kJ if it meets them all equally often
+    WARNING: This hull may be too soft to park without trimming, which the battery life leaves out.
 
     """
   with_tool(() => {
@@ -269,6 +274,52 @@ test "a soft hull that's within its reserve of being lost is too heavy" with sce
       exit_code: 3,
       stdout: "No ballast is safe. Even with none, the float is 19.12 g too heavy to surface in \"amazon-plume\".\n",
     }
+  })
+}
+
+test "warns that a soft hull's battery life leaves out trimming" with scenarios {
+  expected = """
+    Ballast: 520.00 g
+      2 x 250.00 g
+      4 x 5.00 g
+
+    Surfaces in 4 of 4 profiles.
+    Reaches 2000 dbar in 4 of 4 profiles.
+
+    To reach depth: at least 419.22 g, in "labrador-sea" (100.78 g to spare)
+    To surface: at most 620.23 g, in "amazon-plume" (100.23 g to spare)
+
+    Battery: 271 cycles of 14.59 kJ in the costliest profile, "labrador-sea"
+             278 cycles of 14.23 kJ if it meets them all equally often
+    WARNING: This hull may be too soft to park without trimming, which the battery life leaves out.
+
+    """
+  with_tool(() => {
+    expect run_changed("2.4e-6", "6e-6") == CommandResult { stdout: expected }
+  })
+}
+
+test "the warning starts just above 4e-6" with scenarios {
+  spelling = each("4e-6", "4e-06", "0.000004")
+  expected = """
+    Ballast: 533.35 g
+      2 x 250.00 g
+      1 x 28.35 g
+      1 x 5.00 g
+
+    Surfaces in 4 of 4 profiles.
+    Reaches 2000 dbar in 4 of 4 profiles.
+
+    To reach depth: at least 447.49 g, in "amazon-plume" (85.86 g to spare)
+    To surface: at most 620.23 g, in "amazon-plume" (86.88 g to spare)
+
+    Battery: 264 cycles of 15.00 kJ in the costliest profile, "amazon-plume"
+             266 cycles of 14.83 kJ if it meets them all equally often
+
+    """
+  with_tool(() => {
+    expect run_changed("2.4e-6", spelling) == CommandResult { stdout: expected }
+    expect run_changed("2.4e-6", "4.000001e-6").stdout.contains("WARNING")
   })
 }
 

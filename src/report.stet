@@ -66,7 +66,13 @@ fn battery(float: Design, drift: Drift, chosen: Plan) -> Text {
   (costliest, mean_j) = (chosen.costliest(), chosen.mean_cycle_j())
   "Battery: {life(chosen.promised_cycles, chosen.dives[costliest].cycle_j)} in the costliest profile, {name(drift, costliest)}\n"
     + "         {life(plan.cycles(float, mean_j), mean_j)} if it meets them all equally often\n"
+    + if float.hull.shrinkage_per_dbar > soft_shrinkage_per_dbar { soft_warning } else { "" }
 }
+
+// A rule of thumb: sea water itself shrinks by a little more than this.
+const soft_shrinkage_per_dbar = 4e-6
+
+const soft_warning = "WARNING: This hull may be too soft to park without trimming, which the battery life leaves out.\n"
 
 fn life(cycles: Int, cycle_j: F64) -> Text {
   "{cycles.with_noun("cycle", "cycles")} of {(cycle_j / 1000.0).to_fixed(2)} kJ"
