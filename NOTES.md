@@ -1,22 +1,7 @@
 # Notes
 
 ## Open questions about the spec
-- **Is a first sample at 10 dbar shallow enough?** We take the water above it to be the same. If the
-  example's plume is cut to start there, the limit rises from 620 g to 651 g, which uses up 30 g of the
-  40 g reserve with no warning. The alternative is to ask for a shallower sample, or to warn.
-- **Does a layer that's thinner than a decibar count?** Below the surface we only look at whole
-  decibars, since a float is about that long. Light water between two of them doesn't stop it.
-- **Which ballast, when several work?** The spec doesn't say. We take the one nearest the middle of
-  the range that works, so that an error in weighing does the least harm. Battery life is estimated,
-  but it doesn't steer the choice.
-- **What if no ballast surfaces, not even none?** The spec assumes that one does. We recommend
-  nothing, and say how many grams too heavy the float is.
-- **What is depth measured in?** We use decibars of pressure (about a metre each), as floats and
-  their profiles do.
-- **What tolerance?** The spec gives none. We use about 0.01 g of ballast, 0.01 cm³ of oil, and 0.1% of
-  time and energy. The lanes' seven digits can't always give that 0.1% if the drag at the mission's
-  speed, in grams, is under a five-thousandth of the ballast plus the bladder's size. (The example's is
-  an eightieth.) The worst seen is 2%. Should such a float be refused?
+None.
 
 ## Rules that must always hold
 1. The ballast I'm told to fit is exactly the sum of weights that I have.
@@ -35,16 +20,16 @@
    every profile.
 
 ## Other rules
-- Of two sums that are equally near the middle, the lighter is chosen. It's made with the fewest
-  pieces.
+- The battery's life doesn't steer the choice of ballast. Of two sums that are equally near the middle,
+  the lighter is chosen. It's made with the fewest pieces.
 - A negative limit in the report is mass that would have to come out of the hull.
 - The shortfall is that of the profile in which the float stops highest. Its battery life is for the
   shortened dives.
 - The lift by which a bladder is too small is what it lacks to bring back the lightest ballast that
   reaches the target, in the worst profile, rounded up to 0.01 g.
 - Where profiles tie for a limit, the report names the first in the file.
-- The water above a profile's first sample is taken to be like that sample. Two samples at one
-  pressure are refused.
+- Two samples at one pressure are refused.
+- Below the surface, only whole decibars count. Light water between two of them doesn't stop a float.
 - A sample at -5 to 0 dbar was taken at the surface. If there are several, the lightest water counts.
 - The target is a whole number of decibars up to 10,000, and the water is -3 to 40 °C and 0 to 42
   psu, which is about as far as EOS-80 holds. src/design.stet has the other ranges.

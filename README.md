@@ -60,7 +60,9 @@ Depth is given as pressure, in decibars. A decibar is about a metre.
 **The profiles** are CSV, as in [examples/drift.csv](examples/drift.csv), or `-` for standard input.
 Rows may come in any order, so each cast needs a name of its own. Other columns are ignored. Each
 profile needs a sample in the top 10 dbar, and one at or below the target. The water between samples is
-interpolated.
+interpolated, and the water above the first is taken to be like it. So lighter water up there is unseen,
+and can use up most of a reserve: if the example's plume is cut to start at 10 dbar, the limit rises by
+30 g of the 40.
 
 ## The model
 
@@ -157,8 +159,10 @@ these stops it with a panic, and no test reaches one.
   proofs take each table as it comes, so all that they say of a profile rests on this.
 - The model matches [the plain version](src/plain.tests), which uses F64 and shares no code with it: to
   0.01 g of ballast and 0.01 cm³ of oil (plus a millionth of the ballast and the bladder's size), and
-  to 0.1% in time and energy. A float with next to no drag can miss that 0.1% (see NOTES.md). The plain
-  version is checked against a dive worked out by hand.
+  to 0.1% in time and energy. Time and energy may miss that 0.1% if the drag at the mission's speed, in
+  grams, is under a five-thousandth of the ballast plus the bladder's size. (The example's is an
+  eightieth, and the worst miss seen is 2%.) Such a float isn't refused. The plain version is checked
+  against a dive worked out by hand.
 - The density is EOS-80's. It's compared with 17 published values, with a second version of the
   equation all over its range, and with a later standard for fresh water.
 - No other profile has a tighter limit than the two that are reported. If one did, the ballast could

@@ -163,7 +163,7 @@ test "every lane matches the plain version" (seed: u64) {
   for k, dive in fly(float, levels, ballasts) { expect_plain(dive, float, drift[k], ballasts[k]) }
 }
 
-// Below this share an F32 is too coarse for a float that coasts, as NOTES.md says.
+// Below this share an F32 is too coarse for a float that coasts, as README.md says.
 test "so does any lane whose drag is a five-thousandth of its ballast and bladder" (seed: u64) {
   var rng = random.new(seed), float = any_float(edit rng, 120)
   float.hull.drag_area_cm2 = 0.1 * 1e7.pow(rng.float())
