@@ -31,10 +31,21 @@ sed '$s/$/e0/' drift.csv > unusual.csv
 "$PROGRAM" "$float" unusual.csv --dives | cmp - in_place
 
 # The limits are found from a few profiles, and have to be the extremes of all the rows.
-awk -F '[ ,]+' '
-  /^To reach depth:/ { lightest = $6 }
-  /^To surface:/ { heaviest = $5 }
-  /^59/ && (!rows || $2 > most) { most = $2 }
-  /^59/ && (!rows++ || $3 < least) { least = $3 }
-  END { exit !(rows == 3000 && most == lightest && least == heaviest) }
-' in_place
+expect_extremes() {
+  awk -F '[ ,]+' '
+    /^To reach depth:/ { lightest = $6 }
+    /^To surface:/ { heaviest = $5 }
+    /^59/ && (!rows || $2 > most) { most = $2 }
+    /^59/ && (!rows++ || $3 < least) { least = $3 }
+    END { exit !(rows == 3000 && most == lightest && least == heaviest) }
+  ' "$1"
+}
+
+expect_extremes in_place
+
+# So are a soft hull's, which falls short.
+sed 's/2.4e-6/1.5e-5/' "$float" > soft.json
+code=0
+"$PROGRAM" soft.json drift.csv --dives > soft || code=$?
+[ "$code" = 1 ]
+expect_extremes soft

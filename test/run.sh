@@ -31,6 +31,11 @@ sed 's/"max_cm3": 400/"max_cm3": 250/' "$examples/float.json" > small.json
 expect_exit 1 "$PROGRAM" small.json - < "$examples/drift.csv"
 expect_text out 'SHORTFALL: 1206 dbar'
 
+sed 's/2.4e-6/1.5e-5/' "$examples/float.json" > soft.json
+expect_exit 1 "$PROGRAM" soft.json "$examples/drift.csv"
+expect_text out 'Ballast: 328.35 g'
+expect_text out 'at most 330.88 g'
+
 expect_exit 2 "$PROGRAM" missing "$examples/drift.csv"
 expect_text err 'no such file or folder'
 
