@@ -126,11 +126,8 @@ proof fn more_mass_sinks(craft: Craft, layer: Layer, extra_g: F32) {
     craft.sinks_through_with(layer, craft.reserve_g)
   }
 
-  neutral_is_in_range(craft, layer)
   spec neutral = craft.neutral_oil(layer)
   spec (less, more) = (extra_g * layer.specific_volume, craft.reserve_g * layer.specific_volume)
-  prove 0.0 <= less <= more <= 2e6
-  prove neutral <= neutral + less <= neutral + more
   prove neutral - craft.empty <= neutral + less - craft.empty <= neutral + more - craft.empty
 }
 
@@ -150,8 +147,6 @@ pub proof fn safe_ballast_surfaces(craft: Craft, water: [Layer]) {
     more_mass_sinks(craft, layer, 0.0)
   }
 
-  prove craft.passed(water) <= craft.passed_if_heavier(water)
-
   if craft.reserve_g == 0.0 {
     prove every layer in water {
       craft.sinks_through(layer) == craft.sinks_through_with(layer, craft.reserve_g)
@@ -161,18 +156,6 @@ pub proof fn safe_ballast_surfaces(craft: Craft, water: [Layer]) {
         == craft.neutral_oil(layer)
     }
   }
-}
-
-proof fn reserve_outweighs(craft: Craft, layer: Layer, extra_g: F32) {
-  require craft.is_in_range(), layer.is_plausible(), 0.0 <= extra_g < craft.reserve_g
-  require craft.rises_through(layer)
-
-  claim craft.lifts(layer, extra_g)
-
-  neutral_is_in_range(craft, layer)
-  spec (reserve, volume) = (craft.reserve_g, layer.specific_volume)
-  prove extra_g * volume <= reserve * volume
-  prove F64(extra_g * volume) + 1e-14 >= F64(extra_g) * F64(volume) * (1.0 - 2e-7)
 }
 
 pub proof fn safe_ballast_forgives_errors(craft: Craft, water: [Layer]) {
@@ -187,8 +170,6 @@ pub proof fn safe_ballast_forgives_errors(craft: Craft, water: [Layer]) {
     if stop < water.size { more_mass_sinks(craft, water[stop], extra_g) }
     prove every dbar, layer in water {
       if craft.rises_through(layer) { craft.lifts(layer, extra_g) }
-    } by {
-      reserve_outweighs(craft, layer, extra_g)
     }
   }
 }
