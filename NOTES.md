@@ -5,19 +5,23 @@ None.
 
 ## Rules that must always hold
 1. The ballast I'm told to fit is exactly the sum of weights that I have.
-2. With that ballast, my float surfaces in every profile that I supplied. A ballast only counts as
-   surfacing, and the code calls it *safe*, if it passes this test: from where the float would stop if
-   it were heavier by its reserve, a full bladder gives it, at its true mass, the reserve and 1 cm/s at
-   each whole decibar up to the surface.
+2. With that ballast, my float surfaces in every profile that I supplied, in both deep and shallow
+   cycles. A ballast only counts as surfacing, and the code calls it *safe*, if it passes this test:
+   from where the float would stop if it were heavier by its reserve, a full bladder gives it, at its
+   true mass, the reserve and 1 cm/s at each whole decibar up to the surface.
 3. No other choice of my weights passes that test everywhere and gets deeper in its worst profile. So
    if one also reaches the target in every profile, I'm given one that does. If none does, I'm told how
    far short the float stops.
-4. The bladder never holds more or less oil than its range allows.
-5. A dive in a SIMD lane matches the plain version within tolerance, whatever is in the other lanes.
-6. The battery lasts at least the promised number of cycles in each profile.
+4. The bladder never holds more or less oil than its range allows, in either kind of cycle.
+5. A dive of either kind in a SIMD lane matches the plain version within tolerance, whatever is in the
+   other lanes.
+6. The battery lasts at least the promised number of cycles, whichever of my profiles the float meets
+   on each cycle.
 7. If my float turns out heavier than I said by less than its reserve, then with the recommended
    ballast a full bladder still gives it lift at every level, from wherever it stops to the surface, in
    every profile.
+8. Parking elsewhere never changes the ballast. It, both limits, each row's range, the shortfall and the
+   exit code are worked out for `target_dbar`.
 
 ## Other rules
 - The battery's life doesn't steer the choice of ballast. Of two sums that are equally near the middle,
@@ -37,3 +41,7 @@ None.
 - A field that the float's file shouldn't have is refused, and so is a mass finer than 0.01 g.
 - The time that the pump runs is charged as moving time, on top of the travel. The valve is free.
 - The recommended ballast may be 0.00 g, with no weights listed.
+- `park_dbar` and `deep_every` may be left out, but not null. Without `park_dbar`, even a `deep_every`
+  of 1 is refused.
+- A float that gets to `park_dbar` and no deeper still tries the second descent of a deep cycle, and
+  pays to pump back the oil that it let out.
