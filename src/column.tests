@@ -61,7 +61,7 @@ test "every level is the plain one, to the last bit" (seed: u64) {
 
 test "a table is the plain one for any float at all" (drawn: Design, seed: u64) {
   var rng = random.new(seed), float = copy drawn
-  float.mission.target_dbar = 1 + float.mission.target_dbar % 200
+  fixtures.set_target(edit float, 1 + float.mission.target_dbar % 200)
   group = [fixtures.any_smooth_profile(edit rng, "smooth", float.mission.target_dbar)]
   expect tabulate(float, group) == plain_column.tabulate(float, group)
 }

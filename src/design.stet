@@ -70,11 +70,16 @@ pub data Mission {
   park_hours: Amount,
   transmit_minutes: Positive,
   reserve_lift_g: Amount,  // what a full bladder must have to spare, all the way up
-}
+  park_dbar: Dbar? = none,
+} where (park_dbar else target_dbar) <= target_dbar, "park_dbar must be 1 to target_dbar"
+
+// Where the float parks, unless it stops on the way.
+pub fn Mission.parking_dbar(self) -> Dbar { @park_dbar else @target_dbar }
 
 pub data Weight { grams: Mass, count: Count }
 
 pub Design is Json
+pub Mission is Json { null_is_none = false }
 
 // An unknown field is refused, since a misspelled one could leave the float with the wrong ballast.
 pub fn parse(source: [u8]) -> Design {

@@ -29,3 +29,13 @@ test "a misspelled field isn't ignored" {
   expect refusal(`"weights"`, `"weight_density": 11.3, "weights"`)
     .ends_with("isn't allowed here. Did you mean weight_density_g_per_cm3?")
 }
+
+// What comes of adding these fields to the example's mission.
+fn with_mission(fields: Str) -> Text { refusal(`"park_hours"`, "{fields}, \"park_hours\"") }
+
+test "park_dbar is a whole number from 1 to the target" {
+  expect with_mission(`"park_dbar": ` + each("1", "2000")) == "accepted"
+  expect with_mission(`"park_dbar": 2001`) == `"mission": park_dbar must be 1 to target_dbar`
+  expect with_mission(`"park_dbar": ` + each("0", "-5", "10001", "999.5", `"1000"`, "true", "null"))
+    .starts_with(`"mission.park_dbar": `)
+}

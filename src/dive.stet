@@ -1,5 +1,5 @@
-// One cycle of a float: descent, parking, ascent and transmission. Each SIMD lane flies one ballast
-// in one profile. plain.tests states the same model one dive at a time.
+// One cycle of a float: descent, parking, any second descent, ascent and transmission. Each SIMD
+// lane flies one ballast in one profile. plain.tests states the same model one dive at a time.
 //
 // The lanes step through pressure and not through time. So they all read the same level at once,
 // with no gathers, and no step can jump over a layer of light water that's a decibar thick.
@@ -16,16 +16,17 @@ const stall_speed = 1.0  // cm/s. A float that can't go this fast has stopped.
 const joules_per_cm3_dbar = 0.01
 
 pub data Dive {
+  parked_dbar: Int,
   deepest_dbar: Int,
   // If this is false, the other figures stop where the float got stuck.
   surfaces: Bool,
   // It could also rise from where it would have stopped if it were heavier by its reserve.
   is_safe: Bool,
-  // The oil only falls on the way down and only rises after that, so these cover the whole cycle.
-  least_oil_cm3: F32,
+  // The oil only falls on the way down and only rises otherwise, so these cover the whole cycle.
+  least_oil_cm3: F32,  // in either descent
   parked_oil_cm3: F32,
   final_oil_cm3: F32,
-  descent_s: F64,
+  descent_s: F64,  // for both descents
   ascent_s: F64,
   pump_j: F64,
   cycle_j: F64,
@@ -130,6 +131,9 @@ pub inline fn has(set: Lanes, k: Size) -> Bool {
   (set >> k) & 1 == 1
 }
 
+// A descent's first level, and the oil that it comes to it with.
+data Start { dbar: Size, oil: Row }
+
 data Descent {
   levels_passed: [u32; lanes],
   oil: Row,
@@ -228,42 +232,56 @@ inline fn rising_force(neutral: F32, oil: F32, cruise_oil: F32) -> F32 {
   if oil == neutral + cruise_oil { cruise_oil } else { oil - neutral }
 }
 
-// The model's descent and ascent in lane k, as far as the top of the level at `dbar`.
+// The model's descent and ascent in lane k, as far as the top of one of the levels.
 spec fn descent_in(
   controls: Controls,
   levels: [Level],
   loads: Loads,
+  start: Start,
   k: Int,
-  dbar: Int,
+  index: Int,
 ) -> model.Descent {
-  require 0 <= k < lanes, 0 <= dbar <= levels.size
+  require 0 <= k < lanes, 0 <= index <= levels.size
 
-  craft_in(controls, loads, k).descent(lane_of(levels, k), dbar)
+  craft_in(controls, loads, k).descent(lane_of(levels, k), start.dbar, start.oil[k], index)
 }
 
 spec fn ascent_in(
   controls: Controls,
   levels: [Level],
   loads: Loads,
+  start_oil: Row,
   k: Int,
   dbar: Int,
 ) -> model.Ascent {
   require 0 <= k < lanes, 0 <= dbar <= levels.size, 1 <= levels.size <= 10_001
 
-  craft_in(controls, loads, k).ascent(lane_of(levels, k), dbar)
+  craft_in(controls, loads, k).ascent(lane_of(levels, k), start_oil[k], dbar)
 }
 
-spec fn Descent.is_right(self, controls: Controls, levels: [Level], loads: Loads) -> Bool {
+spec fn Descent.is_right(
+  self,
+  controls: Controls,
+  levels: [Level],
+  loads: Loads,
+  start: Start,
+) -> Bool {
   every k in 0..lanes {
     @levels_passed[k] == craft_in(controls, loads, k).passed(lane_of(levels, k))
       and identical(
         model.Descent { oil: @oil[k], pace: @pace[k] },
-        descent_in(controls, levels, loads, k, levels.size),
+        descent_in(controls, levels, loads, start, k, levels.size),
       )
   }
 }
 
-spec fn Ascent.is_right(self, controls: Controls, levels: [Level], loads: Loads) -> Bool {
+spec fn Ascent.is_right(
+  self,
+  controls: Controls,
+  levels: [Level],
+  loads: Loads,
+  start_oil: Row,
+) -> Bool {
   1 <= levels.size <= 10_001 and every k in 0..lanes {
     identical(
       model.Ascent {
@@ -272,45 +290,48 @@ spec fn Ascent.is_right(self, controls: Controls, levels: [Level], loads: Loads)
         oil_dbar: @oil_dbar[k],
         is_stuck: has(@stuck, k),
       },
-      ascent_in(controls, levels, loads, k, 0),
+      ascent_in(controls, levels, loads, start_oil, k, 0),
     ) and has(@safe, k) == craft_in(controls, loads, k).is_safe(lane_of(levels, k))
   }
 }
 
-spec fn is_parked(controls: Controls, levels: [Level], loads: Loads, oil: Row) -> Bool {
-  1 <= levels.size <= 10_001 and every k in 0..lanes {
-    holds(controls.bladder, oil[k])
-      and identical(oil[k], craft_in(controls, loads, k).parked_oil(lane_of(levels, k)))
-  }
+spec fn holds_all(bladder: Bladder, oil: Row) -> Bool {
+  every k in 0..lanes { holds(bladder, oil[k]) }
 }
 
-simd fn descend(controls: Controls, levels: [Level], loads: Loads) -> Descent {
-  proved require is_in_range(controls, levels, loads)
-  claim every k in 0..lanes { holds(controls.bladder, result.oil[k]) }
-  claim result.is_right(controls, levels, loads)
+simd fn descend(controls: Controls, levels: [Level], loads: Loads, start: Start) -> Descent {
+  proved require is_in_range(controls, levels, loads), holds_all(controls.bladder, start.oil)
+  claim holds_all(controls.bladder, result.oil)
+  claim result.is_right(controls, levels, loads, start)
 
   bladder = controls.bladder
-  var oil: Row = [bladder.max_cm3; lanes], total_pace = [F32(0); lanes]
+  var oil = start.oil, total_pace = [F32(0); lanes]
   var sinking = all_lanes
   var levels_passed = [u32(0); lanes]
   var speeds = Speeds.at_rest(controls.stall_oil)
-  for dbar, level in levels {
+  for index, level in levels {
     invariant every k in 0..lanes {
-      levels_passed[k] == min(dbar, craft_in(controls, loads, k).passed(lane_of(levels, k)))
-        and has(sinking, k) == (levels_passed[k] == dbar)
+      levels_passed[k] == min(index, craft_in(controls, loads, k).passed(lane_of(levels, k)))
+        and has(sinking, k) == (levels_passed[k] == index)
     }
 
     invariant every k in 0..lanes { holds(bladder, oil[k]) }
     invariant every k in 0..lanes {
       identical(
         model.Descent { oil: oil[k], pace: total_pace[k] },
-        descent_in(controls, levels, loads, k, dbar),
+        descent_in(controls, levels, loads, start, k, index),
       )
     }
 
     // A lane that has stopped has already emptied its bladder, so its oil needs no mask.
     prove every k in 0..lanes { has(sinking, k) or oil[k] == bladder.min_cm3 } by {
-      model.stops_empty(craft_in(controls, loads, k), lane_of(levels, k), dbar)
+      model.stops_empty(
+        craft_in(controls, loads, k),
+        lane_of(levels, k),
+        start.dbar,
+        start.oil[k],
+        index,
+      )
     }
 
     var neutral = [F32(0); lanes], excess_oil = [F32(0); lanes]
@@ -326,7 +347,7 @@ simd fn descend(controls: Controls, levels: [Level], loads: Loads) -> Descent {
     }
 
     speeds.set(excess_oil, controls.stall_oil)
-    timed: Lanes = if dbar > 0 { sinking } else { 0 }
+    timed: Lanes = if start.dbar + index > 0 { sinking } else { 0 }
     for k in 0..lanes {
       pace = level.specific_volume[k] / speeds.roots[k]
       total_pace[k] = if has(timed, k) { total_pace[k] + pace } else { total_pace[k] }
@@ -342,19 +363,18 @@ simd fn ascend(
   levels: [Level],
   loads: Loads,
   deepest: [u32; lanes],
-  parked_oil: Row,
+  start_oil: Row,
 ) -> Ascent {
-  proved require is_in_range(controls, levels, loads),
-    is_parked(controls, levels, loads, parked_oil)
+  proved require is_in_range(controls, levels, loads), holds_all(controls.bladder, start_oil)
   proved require every k in 0..lanes {
     deepest[k] == craft_in(controls, loads, k).deepest_dbar(lane_of(levels, k))
   }
 
-  claim every k in 0..lanes { parked_oil[k] <= result.oil[k] <= controls.bladder.max_cm3 }
-  claim result.is_right(controls, levels, loads)
+  claim every k in 0..lanes { start_oil[k] <= result.oil[k] <= controls.bladder.max_cm3 }
+  claim result.is_right(controls, levels, loads, start_oil)
 
   bladder = controls.bladder
-  var oil = parked_oil, total_pace = [F32(0); lanes], oil_dbar = [F32(0); lanes]
+  var oil = start_oil, total_pace = [F32(0); lanes], oil_dbar = [F32(0); lanes]
   var stuck: Lanes = 0, trapped: Lanes = 0, speeds = Speeds.at_rest(controls.stall_oil)
   for dbar, level in reverse levels {
     invariant every k in 0..lanes {
@@ -365,11 +385,11 @@ simd fn ascend(
           oil_dbar: oil_dbar[k],
           is_stuck: has(stuck, k),
         },
-        ascent_in(controls, levels, loads, k, dbar),
+        ascent_in(controls, levels, loads, start_oil, k, dbar),
       )
     }
 
-    invariant every k in 0..lanes { parked_oil[k] <= oil[k] <= bladder.max_cm3 }
+    invariant every k in 0..lanes { start_oil[k] <= oil[k] <= bladder.max_cm3 }
     invariant every k in 0..lanes {
       has(trapped, k) == craft_in(controls, loads, k).is_trapped_from(lane_of(levels, k), dbar)
     }
@@ -414,12 +434,17 @@ simd fn ascend(
 
 // What `descend` returns if no lane stops, or none if one does. It takes fewer instructions, since
 // it has no masks.
-simd fn descend_freely(controls: Controls, levels: [Level], loads: Loads) -> Descent? {
+simd fn descend_freely(
+  controls: Controls,
+  levels: [Level],
+  loads: Loads,
+  start: Start,
+) -> Descent? {
   require not levels.is_empty()
 
-  proved require is_in_range(controls, levels, loads)
+  proved require is_in_range(controls, levels, loads), holds_all(controls.bladder, start.oil)
   claim if result is some(descent) {
-    descent.is_right(controls, levels, loads) and every k in 0..lanes {
+    descent.is_right(controls, levels, loads, start) and every k in 0..lanes {
       descent.levels_passed[k] == levels.size and holds(controls.bladder, descent.oil[k])
     }
   }
@@ -434,12 +459,12 @@ simd fn descend_freely(controls: Controls, levels: [Level], loads: Loads) -> Des
   if masks.bitmask_x16(k => can_sink(controls, least_neutral[k])) != all_lanes { return none }
 
   bladder = controls.bladder
-  var oil: Row = [bladder.max_cm3; lanes]
+  var oil = start.oil
   var total_pace = [F32(0); lanes]
   var speeds = Speeds.at_rest(controls.stall_oil)
-  for dbar, level in levels {
+  for index, level in levels {
     invariant every k in 0..lanes {
-      -1e8 <= least_neutral[k] <= 1e8 and every i in 0..dbar {
+      -1e8 <= least_neutral[k] <= 1e8 and every i in 0..index {
         least_neutral[k] <= craft_in(controls, loads, k).neutral_oil(lane_of(levels, k)[i])
       }
     }
@@ -449,13 +474,13 @@ simd fn descend_freely(controls: Controls, levels: [Level], loads: Loads) -> Des
       if craft_in(controls, loads, k).reaches(lane_of(levels, k)) {
         identical(
           model.Descent { oil: oil[k], pace: total_pace[k] },
-          descent_in(controls, levels, loads, k, dbar),
+          descent_in(controls, levels, loads, start, k, index),
         )
       }
     }
 
     spec (least_above, oil_above) = (least_neutral, oil)
-    proof neutrals_are_in_range(controls, levels, loads, dbar)
+    proof neutrals_are_in_range(controls, levels, loads, index)
     var excess_oil = [F32(0); lanes]
     for k in 0..lanes {
       invariant every j in 0..lanes {
@@ -483,7 +508,7 @@ simd fn descend_freely(controls: Controls, levels: [Level], loads: Loads) -> Des
     }
 
     speeds.set(excess_oil, controls.stall_oil)
-    if dbar > 0 {
+    if start.dbar + index > 0 {
       for k in 0..lanes { total_pace[k] += level.specific_volume[k] / speeds.roots[k] }
     }
   }
@@ -501,18 +526,17 @@ simd fn ascend_freely(
   controls: Controls,
   levels: [Level],
   loads: Loads,
-  parked_oil: Row,
+  start_oil: Row,
 ) -> Ascent? {
-  proved require is_in_range(controls, levels, loads),
-    is_parked(controls, levels, loads, parked_oil)
+  proved require is_in_range(controls, levels, loads), holds_all(controls.bladder, start_oil)
   proved require every k in 0..lanes { craft_in(controls, loads, k).reaches(lane_of(levels, k)) }
   claim if result is some(ascent) {
-    ascent.is_right(controls, levels, loads)
-      and every k in 0..lanes { parked_oil[k] <= ascent.oil[k] <= controls.bladder.max_cm3 }
+    ascent.is_right(controls, levels, loads, start_oil)
+      and every k in 0..lanes { start_oil[k] <= ascent.oil[k] <= controls.bladder.max_cm3 }
   }
 
   bladder = controls.bladder
-  var oil = parked_oil
+  var oil = start_oil
   var total_pace = [F32(0); lanes]
   var oil_dbar = [F32(0); lanes]
   var speeds = Speeds.at_rest(controls.stall_oil)
@@ -526,13 +550,13 @@ simd fn ascend_freely(
       }
     }
 
-    invariant every k in 0..lanes { parked_oil[k] <= oil[k] <= bladder.max_cm3 }
+    invariant every k in 0..lanes { start_oil[k] <= oil[k] <= bladder.max_cm3 }
     invariant speeds.are_for(speeds.excess_oil, controls.stall_oil)
     invariant every k in 0..lanes {
       if craft_in(controls, loads, k).surfaces(lane_of(levels, k)) {
         identical(
           model.Ascent { oil: oil[k], pace: total_pace[k], oil_dbar: oil_dbar[k], is_stuck: false },
-          ascent_in(controls, levels, loads, k, dbar),
+          ascent_in(controls, levels, loads, start_oil, k, dbar),
         )
       }
     }
@@ -548,7 +572,7 @@ simd fn ascend_freely(
             and neutral_oil(level, loads, j) <= most_neutral[j]
             and volume_below[j] <= most_volume[j] <= 1.1
             and level.specific_volume[j] <= most_volume[j]
-            and parked_oil[j] <= oil[j] <= bladder.max_cm3
+            and start_oil[j] <= oil[j] <= bladder.max_cm3
             and identical(
               oil[j],
               pumped(oil_below[j], neutral_oil(level, loads, j) + controls.cruise_oil, bladder),
@@ -596,8 +620,20 @@ simd fn ascend_freely(
   Ascent { stuck: 0, safe: all_lanes, oil, pace: total_pace, oil_dbar }
 }
 
-// Flies each lane's ballast through that lane's water. A negative ballast is mass that's taken out
-// of the hull.
+fn sink(controls: Controls, levels: [Level], loads: Loads, start: Start) -> Descent {
+  proved require is_in_range(controls, levels, loads), holds_all(controls.bladder, start.oil)
+  claim holds_all(controls.bladder, result.oil) and result.is_right(controls, levels, loads, start)
+
+  descend_freely(controls, levels, loads, start) else descend(controls, levels, loads, start)
+}
+
+// The levels from the surface to where the float is meant to park.
+pub fn upper_levels(float: Design, levels: [Level]) -> [Level] {
+  levels.first_items(float.mission.parking_dbar() + 1)
+}
+
+// Flies each lane's ballast through that lane's water. It's a deep cycle if there are levels below
+// the upper ones. A negative ballast is mass that's taken out of the hull.
 pub fn fly(float: Design, levels: [Level], ballasts: [Ballast; lanes]) -> List<Dive> {
   require not levels.is_empty()
   proved require column.is_plausible(levels)
@@ -617,24 +653,35 @@ pub fn fly(float: Design, levels: [Level], ballasts: [Ballast; lanes]) -> List<D
   }
 
   (controls, loads) = set_up(float, ballasts)
-  free_descent = descend_freely(controls, levels, loads)
-  descent = free_descent else descend(controls, levels, loads)
+  upper = upper_levels(float, levels)
+  first = sink(controls, upper, loads, Start { dbar: 0, oil: [float.bladder.max_cm3; lanes] })
 
-  var deepest = [u32(0); lanes], parked_oil = [F32(0); lanes]
+  var parked = [u32(0); lanes], parked_oil = [F32(0); lanes]
   for k in 0..lanes {
-    deepest[k] = max(descent.levels_passed[k], 1) - 1
+    parked[k] = max(first.levels_passed[k], 1) - 1
     parked_oil[k] =
-      pumped(descent.oil[k], neutral_oil(levels[Int(deepest[k])], loads, k), float.bladder)
+      pumped(first.oil[k], neutral_oil(upper[Int(parked[k])], loads, k), float.bladder)
   }
 
-  prove is_parked(controls, levels, loads, parked_oil)
-  free_ascent = if free_descent is none {
-    none
+  var deepest = copy parked, bottom_oil = copy parked_oil, second_pace = [F32(0); lanes]
+  if upper.size < levels.size {
+    second =
+      sink(controls, levels[upper.size..], loads, Start { dbar: upper.size, oil: parked_oil })
+    for k in 0..lanes {
+      if first.levels_passed[k] == upper.size {
+        deepest[k] = parked[k] + second.levels_passed[k]
+        (bottom_oil[k], second_pace[k]) = (second.oil[k], second.pace[k])
+      }
+    }
+  }
+
+  free_ascent = if deepest.all(dbar => dbar == levels.size - 1) {
+    ascend_freely(controls, levels, loads, bottom_oil)
   } else {
-    ascend_freely(controls, levels, loads, parked_oil)
+    none
   }
 
-  ascent = free_ascent else ascend(controls, levels, loads, deepest, parked_oil)
+  ascent = free_ascent else ascend(controls, levels, loads, deepest, bottom_oil)
 
   // A level is 100,000 dyn/cm² thick, and the speed in cm/s is the root of the excess over the
   // drag.
@@ -642,18 +689,21 @@ pub fn fly(float: Design, levels: [Level], ballasts: [Ballast; lanes]) -> List<D
   List.filled_by(lanes, k => {
     surfaces = not has(ascent.stuck, k)
     final_oil = if surfaces { float.bladder.max_cm3 } else { ascent.oil[k] }
-    pumped_cm3 = F64(final_oil) - F64(descent.oil[k])
-    oil_dbar = F64(parked_oil[k] - descent.oil[k]) * F64(deepest[k]) + F64(ascent.oil_dbar[k])
+
+    // What the second descent let out has to be pumped again.
+    pumped_cm3 = F64(final_oil) - F64(first.oil[k]) + (F64(parked_oil[k]) - F64(bottom_oil[k]))
+    oil_dbar = F64(parked_oil[k] - first.oil[k]) * F64(parked[k]) + F64(ascent.oil_dbar[k])
     pump_j = pumped_cm3 * float.pump.base_j_per_cm3
       + oil_dbar * joules_per_cm3_dbar / float.pump.efficiency
-    descent_s = F64(descent.pace[k]) * seconds_per_pace
+    descent_s = F64(first.pace[k] + second_pace[k]) * seconds_per_pace
     ascent_s = F64(ascent.pace[k]) * seconds_per_pace
     moving_s = descent_s + ascent_s + pumped_cm3 / float.pump.flow_cm3_per_s
     Dive {
+      parked_dbar: Int(parked[k]),
       deepest_dbar: Int(deepest[k]),
       surfaces,
       is_safe: has(ascent.safe, k),
-      least_oil_cm3: descent.oil[k],
+      least_oil_cm3: if bottom_oil[k] < first.oil[k] { bottom_oil[k] } else { first.oil[k] },
       parked_oil_cm3: parked_oil[k],
       final_oil_cm3: final_oil,
       descent_s,

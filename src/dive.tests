@@ -1,6 +1,8 @@
 import random
 import ./design { Grams }
-import ./fixtures { any_drift, any_float, example_drift, example_float, grams, tabulate, water }
+import ./fixtures {
+  any_drift, any_float, example_drift, example_float, grams, park_anywhere, tabulate, water,
+}
 import ./plain
 import ./profiles { Profile }
 
@@ -41,6 +43,49 @@ test "a whole cycle matches a calculation by hand" {
   // 269.9 cm³ at 8 J. Of that, 24.8 cm³ is against 100 dbar and 11.3 against about 50, at 40%.
   expect dive.pump_j.is_near(2159.2 + 62.0 + 14.0, 1.0)
   expect (dive.cycle_j - dive.pump_j).is_near(0.15 * (2204.6 + 1079.6) + 1641.6 + 1800.0, 1.0)
+}
+
+fn parked_at_50() -> Design {
+  var float = rigid_float()
+  float.mission.park_dbar = 50
+  float
+}
+
+test "so does a deep cycle that parks halfway" {
+  (dive, direct) = (fly_one(parked_at_50(), uniform_water(), 600), fly_rigid(600))
+  expect dive.surfaces and dive.parked_dbar == 50 and dive.deepest_dbar == 100
+  expect F64(dive.parked_oil_cm3).is_near(148.2, 0.1)
+  expect F64(dive.least_oil_cm3).is_near(130.1, 0.1)
+  expect dive.descent_s.is_near(1102.3, 0.5) and dive.ascent_s.is_near(1102.3, 0.5)
+
+  // Parking pumps 12.39 cm³ more, at 8 J and against 50 dbar, and that takes 49.6 s.
+  expect (dive.pump_j - direct.pump_j).is_near(99.1 + 15.5, 0.1)
+  expect (dive.cycle_j - direct.cycle_j).is_near(99.1 + 15.5 + 0.15 * 49.6, 0.1)
+}
+
+test "a second descent that gains no depth still empties the bladder" {
+  dive = fly_one(parked_at_50(), uniform_water(), 458.17)
+  direct = fly_rigid(458.17)
+  expect dive.parked_dbar == 50 and dive.deepest_dbar == 50 and dive.parked_oil_cm3 > 10.1
+
+  // So the oil for parking is pumped twice, at 8 J and against 50 dbar.
+  expect (dive.pump_j - direct.pump_j).is_near(9.25 * (F64(dive.parked_oil_cm3) - 10.0), 0.001)
+}
+
+test "a float that stops above its parking depth has no second descent" {
+  var float = rigid_float()
+  float.mission.park_dbar = each(51, 99, 100)
+  expect fly_one(float, uniform_water(), 458.17) == fly_rigid(458.17)
+}
+
+test "a soft hull has its least oil in the first descent" {
+  var float = parked_at_50()
+  float.hull.shrinkage_per_dbar = 2e-5
+
+  // It's neutral with 153.9 cm³ at the surface, and with 25 less 5.7 cm³ more at 50 dbar.
+  dive = fly_one(float, uniform_water(), 600)
+  expect F64(dive.least_oil_cm3).is_near(153.9 - 12.39, 0.1)
+  expect F64(dive.parked_oil_cm3).is_near(173.2, 0.1)
 }
 
 test "a dive to 10 dbar goes 9.92 m each way" {
@@ -124,6 +169,7 @@ fn expect_plain(dive: Dive, float: Design, profile: Profile, ballast: Grams) {
   exact = plain.fly(float, profile, ballast)
   heavy = plain.fly(float, profile, ballast + tolerance)
   expect light.deepest_dbar <= dive.deepest_dbar <= heavy.deepest_dbar
+  expect light.parked_dbar <= dive.parked_dbar <= heavy.parked_dbar
   expect dive.surfaces == light.surfaces or dive.surfaces == heavy.surfaces
   expect dive.is_safe == light.is_safe or dive.is_safe == heavy.is_safe
 
@@ -155,8 +201,8 @@ fn any_ballasts(edit rng: random.Rng, float: Design, levels: [Level]) -> [Ballas
 }
 
 test "every lane matches the plain version" (seed: u64) {
-  var rng = random.new(seed)
-  float = any_float(edit rng, 120)
+  var rng = random.new(seed), float = any_float(edit rng, 120)
+  park_anywhere(edit rng, edit float)
   drift = any_drift(edit rng, lanes, float.mission.target_dbar)
   levels = tabulate(float, drift)
   ballasts = any_ballasts(edit rng, float, levels)
@@ -166,6 +212,7 @@ test "every lane matches the plain version" (seed: u64) {
 // Below this share an F32 is too coarse for a float that coasts, as README.md says.
 test "so does any lane whose drag is a five-thousandth of its ballast and bladder" (seed: u64) {
   var rng = random.new(seed), float = any_float(edit rng, 120)
+  park_anywhere(edit rng, edit float)
   float.hull.drag_area_cm2 = 0.1 * 1e7.pow(rng.float())
   float.mission.speed_m_per_s = 0.02 * 100.0.pow(rng.float())
   drift = any_drift(edit rng, lanes, float.mission.target_dbar)
@@ -180,24 +227,25 @@ test "so does any lane whose drag is a five-thousandth of its ballast and bladde
 }
 
 test "the example's dives match the plain version" {
+  var float = example_float()
+  if each(false, true) { float.mission.park_dbar = 1000 }
   for profile in example_drift() {
-    for ballast in [Grams(0), 400, 540, 600, 700, 900] {
-      _ = fly_one(example_float(), profile, ballast)
-    }
+    for ballast in [Grams(0), 400, 540, 600, 700, 900] { _ = fly_one(float, profile, ballast) }
   }
 }
 
 test "the deepest dive matches the plain version" {
   var float = example_float()
   (float.mission.target_dbar, float.bladder.max_cm3) = (10_000, 1000.0)
+  if each(false, true) { float.mission.park_dbar = 1000 }
   trench = water("trench", [(0.0, 28.0, 34.5), (1000.0, 4.0, 34.5), (10_000.0, 2.4, 34.7)])
   dive = fly_one(float, trench, 1000)
   expect dive.deepest_dbar == 10_000 and dive.surfaces
 }
 
 test "a lane isn't affected by the others" (seed: u64) {
-  var rng = random.new(seed)
-  float = any_float(edit rng, 120)
+  var rng = random.new(seed), float = any_float(edit rng, 120)
+  park_anywhere(edit rng, edit float)
   drift = any_drift(edit rng, lanes, float.mission.target_dbar)
   levels = tabulate(float, drift)
   ballasts = any_ballasts(edit rng, float, levels)
@@ -207,8 +255,8 @@ test "a lane isn't affected by the others" (seed: u64) {
 }
 
 test "a lane's outcome is that of its whole dive" (seed: u64) {
-  var rng = random.new(seed)
-  float = any_float(edit rng, 120)
+  var rng = random.new(seed), float = any_float(edit rng, 120)
+  park_anywhere(edit rng, edit float)
   levels = tabulate(float, any_drift(edit rng, lanes, float.mission.target_dbar))
   ballasts = any_ballasts(edit rng, float, levels)
   found = outcomes(float, levels, ballasts, ballasts)
@@ -219,8 +267,8 @@ test "a lane's outcome is that of its whole dive" (seed: u64) {
 }
 
 test "so is that of a float that's near its limits, and both are the plain version's" (seed: u64) {
-  var rng = random.new(seed)
-  float = fixtures.any_marginal_float(edit rng, 60)
+  var rng = random.new(seed), float = fixtures.any_marginal_float(edit rng, 60)
+  park_anywhere(edit rng, edit float)
   drift = fixtures.any_calm_drift(edit rng, lanes, float.mission.target_dbar)
   levels = tabulate(float, drift)
   ballasts = any_ballasts(edit rng, float, levels)
@@ -231,15 +279,23 @@ test "so is that of a float that's near its limits, and both are the plain versi
   }
 }
 
+fn from_surface(float: Design) -> Start { Start { dbar: 0, oil: [float.bladder.max_cm3; lanes] } }
+
 test "lanes that all get through fly as they would with masks" (seed: u64) {
   var rng = random.new(seed)
   float = any_float(edit rng, 120)
   levels = tabulate(float, any_drift(edit rng, rng.between(1, 2), float.mission.target_dbar))
   controls = controls_of(float)
   loads = Loads.of(controls, [any_ballasts(edit rng, float, levels)[0]; lanes])
-  descent = descend(controls, levels, loads)
+  var start = from_surface(float)
+  if rng.chance(0.5) {
+    (empty, full) = (float.bladder.min_cm3, float.bladder.max_cm3)
+    start = Start { dbar: 1, oil: [empty + F32(0.9 * rng.float()) * (full - empty); lanes] }
+  }
+
+  descent = descend(controls, levels, loads, start)
   all_pass = descent.levels_passed.all(count => count == levels.size)
-  expect descend_freely(controls, levels, loads) == if all_pass { descent } else { none }
+  expect descend_freely(controls, levels, loads, start) == if all_pass { descent } else { none }
   if ascend_freely(controls, levels, loads, descent.oil) is some(ascent) {
     expect ascent == ascend(controls, levels, loads, [u32(levels.size - 1); lanes], descent.oil)
   }
@@ -248,6 +304,7 @@ test "lanes that all get through fly as they would with masks" (seed: u64) {
 test "the example's dives need no masks" {
   (float, controls) = (example_float(), controls_of(example_float()))
   (levels, loads) = (tabulate(float, example_drift()), Loads.of(controls, [576.7; lanes]))
-  descent = descend_freely(controls, levels, loads) else panic("a lane stopped")
+  descent =
+    descend_freely(controls, levels, loads, from_surface(float)) else panic("a lane stopped")
   expect ascend_freely(controls, levels, loads, descent.oil) is not none
 }

@@ -87,6 +87,23 @@ pub fn any_marginal_float(edit rng: random.Rng, max_dbar: design.Dbar) -> Design
   float
 }
 
+// A mission can't park below its target, so that's raised along with it.
+pub fn set_target(edit float: Design, target: design.Dbar) {
+  float.mission.park_dbar = float.mission.park_dbar.map(dbar => min(dbar, target))
+  float.mission.target_dbar = target
+}
+
+// Mostly gives the mission a depth to park at, which is often the least or one of the greatest.
+pub fn park_anywhere(edit rng: random.Rng, edit float: Design) {
+  if rng.chance(0.3) { return }
+  target = float.mission.target_dbar
+  float.mission.park_dbar = if rng.chance(0.7) {
+    rng.between(1, target)
+  } else {
+    rng.choice([1, max(target - 1, 1), target]) else panic("there are choices")
+  }
+}
+
 // Water that wanders, so it often has light layers below heavy ones.
 pub fn any_profile(edit rng: random.Rng, name: Str, target: design.Dbar) -> Profile {
   var dbar = uniform(edit rng, -1.0, 10.0), samples = List<(F64, F64, F64)>()

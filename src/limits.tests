@@ -34,7 +34,7 @@ test "a sure range is inside its profile's window" (seed: u64) {
 
 test "a sure range holds for any float at all" (drawn: Design, seed: u64) {
   var rng = random.new(seed), float = copy drawn
-  float.mission.target_dbar = 1 + float.mission.target_dbar % 30
+  fixtures.set_target(edit float, 1 + float.mission.target_dbar % 30)
   expect_sure(float, any_mixed_drift(edit rng, 8, float.mission.target_dbar))
 }
 

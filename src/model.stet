@@ -156,39 +156,66 @@ spec fn Craft.rising_force(self, layer: Layer, oil: F32) -> F32 {
 
 pub spec data Descent { oil: F32, pace: F32 }
 
-// The descent, as far as the top of the layer at `dbar`.
-pub spec fn Craft.descent(self, water: [Layer], dbar: Int) -> Descent {
-  require 0 <= dbar <= water.size
+// A descent that starts with `start_oil`, as far as the top of `water[index]`. This water's first
+// layer is the one at `top_dbar`.
+pub spec fn Craft.descent(
+  self,
+  water: [Layer],
+  top_dbar: Int,
+  start_oil: F32,
+  index: Int,
+) -> Descent {
+  require 0 <= index <= water.size
 
-  if dbar == 0 { return Descent { oil: @full, pace: 0.0 } }
-  (above, layer) = (@descent(water, dbar - 1), water[dbar - 1])
-  if dbar - 1 > @passed(water) { return above }
+  if index == 0 { return Descent { oil: start_oil, pace: 0.0 } }
+  (above, layer) = (@descent(water, top_dbar, start_oil, index - 1), water[index - 1])
+  if index - 1 > @passed(water) { return above }
 
   oil = @drained(above.oil, @neutral_oil(layer) - @cruise_oil)
-  if dbar - 1 == 0 or not @sinks_through(layer) { return Descent { oil, pace: above.pace } }
+  if top_dbar + index - 1 == 0 or not @sinks_through(layer) {
+    return Descent { oil, pace: above.pace }
+  }
+
   Descent { oil, pace: above.pace + @pace(layer, @sinking_force(layer, oil)) }
 }
 
-pub spec fn Craft.parked_oil(self, water: [Layer]) -> F32 {
-  require water.size > 0
+// The layers from the surface to where the float is meant to park.
+pub spec fn upper_water(float: Design, water: [Layer]) -> [Layer] {
+  water[..min(float.mission.parking_dbar() + 1, water.size)]
+}
 
-  @pumped(@descent(water, water.size).oil, @neutral_oil(water[@deepest_dbar(water)]))
+pub spec fn Craft.first_descent(self, upper: [Layer]) -> Descent {
+  @descent(upper, 0, @full, upper.size)
+}
+
+pub spec fn Craft.parked_oil(self, upper: [Layer]) -> F32 {
+  require upper.size > 0
+
+  @pumped(@first_descent(upper).oil, @neutral_oil(upper[@deepest_dbar(upper)]))
+}
+
+// If it parked where it was meant to, it goes on through any layers below.
+pub spec fn Craft.second_descent(self, upper: [Layer], lower: [Layer]) -> Descent {
+  require upper.size > 0
+
+  if not @reaches(upper) { return Descent { oil: @parked_oil(upper), pace: 0.0 } }
+  @descent(lower, upper.size, @parked_oil(upper), lower.size)
 }
 
 pub spec data Ascent { oil: F32, pace: F32, oil_dbar: F32, is_stuck: Bool }
 
-// The ascent, likewise.
-pub spec fn Craft.ascent(self, water: [Layer], dbar: Int) -> Ascent {
+// An ascent that starts with `start_oil`, as far as the top of the layer at `dbar`.
+pub spec fn Craft.ascent(self, water: [Layer], start_oil: F32, dbar: Int) -> Ascent {
   require 0 <= dbar <= water.size, 1 <= water.size <= 10_001
   decreases water.size - dbar
 
   claim result.is_stuck == any i in dbar..@deepest_dbar(water) + 1 { not @rises_through(water[i]) }
 
   if dbar > @deepest_dbar(water) {
-    return Ascent { oil: @parked_oil(water), pace: 0.0, oil_dbar: 0.0, is_stuck: false }
+    return Ascent { oil: start_oil, pace: 0.0, oil_dbar: 0.0, is_stuck: false }
   }
 
-  (below, layer) = (@ascent(water, dbar + 1), water[dbar])
+  (below, layer) = (@ascent(water, start_oil, dbar + 1), water[dbar])
   if below.is_stuck { return below }
 
   oil = @pumped(below.oil, @neutral_oil(layer) + @cruise_oil)
@@ -217,26 +244,29 @@ spec fn electronics_energy(float: Design, moving_s: F64, surfaces: Bool) -> F64 
     + float.power.transmitting_w * transmit_s
 }
 
-// A whole cycle.
+// A whole cycle, which is a deep one if the water goes on below where the float is meant to park.
 pub spec fn dive_in(float: Design, water: [Layer], ballast: Ballast) -> Dive {
   require 1 <= water.size <= 10_001
 
   flier = craft(float, ballast)
-  (down, up) = (flier.descent(water, water.size), flier.ascent(water, 0))
+  upper = upper_water(float, water)
+  (first, second) = (flier.first_descent(upper), flier.second_descent(upper, water[upper.size..]))
+  up = flier.ascent(water, second.oil, 0)
   (deepest_dbar, surfaces) = (flier.deepest_dbar(water), flier.surfaces(water))
-  parked_oil = flier.parked_oil(water)
+  (parked_dbar, parked_oil) = (flier.deepest_dbar(upper), flier.parked_oil(upper))
   final_oil = if surfaces { flier.full } else { up.oil }
 
-  pumped_cm3 = F64(final_oil) - F64(down.oil)
-  oil_dbar = F64(parked_oil - down.oil) * F64(deepest_dbar) + F64(up.oil_dbar)
+  pumped_cm3 = F64(final_oil) - F64(first.oil) + (F64(parked_oil) - F64(second.oil))
+  oil_dbar = F64(parked_oil - first.oil) * F64(parked_dbar) + F64(up.oil_dbar)
   pump_j = pump_energy(float, pumped_cm3, oil_dbar)
-  (descent_s, ascent_s) = (seconds(float, down.pace), seconds(float, up.pace))
+  (descent_s, ascent_s) = (seconds(float, first.pace + second.pace), seconds(float, up.pace))
   moving_s = descent_s + ascent_s + pumped_cm3 / float.pump.flow_cm3_per_s
   Dive {
+    parked_dbar,
     deepest_dbar,
     surfaces,
     is_safe: flier.is_safe(water),
-    least_oil_cm3: down.oil,
+    least_oil_cm3: if second.oil < first.oil { second.oil } else { first.oil },
     parked_oil_cm3: parked_oil,
     final_oil_cm3: final_oil,
     descent_s,

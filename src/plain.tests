@@ -89,29 +89,48 @@ fn is_safe(float: Design, profile: Profile, ballast: Grams) -> Bool {
   true
 }
 
+// A float on its way down.
+data Sinking { oil: F64, deepest: Int = 0, seconds: F64 = 0.0 }
+
+// The valve lets out just enough oil to keep the float at its speed.
+fn Sinking.descend(edit self, float: Design, profile: Profile, ballast: Grams, from: Int, to: Int) {
+  (empty, speed) = (F64(float.bladder.min_cm3), float.mission.speed_m_per_s * 100.0)
+  for dbar in from..=to {
+    here = place_at(float, profile, ballast, dbar)
+    @oil = here.oil_for_lift(-here.drag_at(speed)).clamp(empty, @oil)
+    if -here.lift(empty) < here.drag_at(stall_speed) { break }
+    if dbar > 0 { @seconds += here.crossing_time(-here.lift(@oil)) }
+    @deepest = dbar
+  }
+}
+
+// A deep cycle.
 pub fn fly(float: Design, sampled: Profile, ballast: Grams) -> Dive {
   profile = from_surface(sampled)
-  (empty, full) = (F64(float.bladder.min_cm3), F64(float.bladder.max_cm3))
-  speed = float.mission.speed_m_per_s * 100.0
+  (full, speed) = (F64(float.bladder.max_cm3), float.mission.speed_m_per_s * 100.0)
+  target = float.mission.target_dbar
+  park = float.mission.park_dbar else target
 
-  // Descent. The valve lets out just enough oil to keep the float at its speed.
-  var oil = full, deepest = 0, descent_s = 0.0
-  for dbar in 0..=float.mission.target_dbar {
-    here = place_at(float, profile, ballast, dbar)
-    oil = here.oil_for_lift(-here.drag_at(speed)).clamp(empty, oil)
-    if -here.lift(empty) < here.drag_at(stall_speed) { break }
-    if dbar > 0 { descent_s += here.crossing_time(-here.lift(oil)) }
-    deepest = dbar
-  }
+  // Descent.
+  var down = Sinking { oil: full }
+  down.descend(float, profile, ballast, 0, park)
+  (first_oil, parked_dbar) = (down.oil, down.deepest)
 
   // Parking. The pump makes the float neutral.
-  least_oil = oil
-  oil = place_at(float, profile, ballast, deepest).oil_for_lift(0.0).clamp(oil, full)
-  parked_oil = oil
-  var pump_j = pump_cost(float, oil - least_oil, deepest)
+  parked_oil =
+    place_at(float, profile, ballast, parked_dbar).oil_for_lift(0.0).clamp(first_oil, full)
+  var pump_j = pump_cost(float, parked_oil - first_oil, parked_dbar)
+
+  // The second descent.
+  down.oil = parked_oil
+  if parked_dbar == park and target > park {
+    down.descend(float, profile, ballast, park + 1, target)
+  }
+
+  (deepest, descent_s) = (down.deepest, down.seconds)
 
   // Ascent. The pump adds just enough oil to keep the float at its speed.
-  var surfaces = true, ascent_s = 0.0
+  var oil = down.oil, surfaces = true, ascent_s = 0.0
   for dbar in reverse 0..deepest + 1 {
     here = place_at(float, profile, ballast, dbar)
     before = oil
@@ -133,12 +152,13 @@ pub fn fly(float: Design, sampled: Profile, ballast: Grams) -> Dive {
     transmit_s = float.mission.transmit_minutes * 60.0
   }
 
-  pump_s = (oil - least_oil) / float.pump.flow_cm3_per_s
+  pump_s = ((parked_oil - first_oil) + (oil - down.oil)) / float.pump.flow_cm3_per_s
   Dive {
+    parked_dbar,
     deepest_dbar: deepest,
     surfaces,
     is_safe: is_safe(float, profile, ballast),
-    least_oil_cm3: F32(least_oil),
+    least_oil_cm3: F32(min(first_oil, down.oil)),
     parked_oil_cm3: F32(parked_oil),
     final_oil_cm3: F32(oil),
     descent_s,

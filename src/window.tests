@@ -41,7 +41,7 @@ test "so are those of a float that's near its limits" (seed: u64) {
 // This takes floats from the whole of a Design's ranges, however unlike a real one they are.
 test "the lanes change their answers at the edges, and nowhere else" (drawn: Design, seed: u64) {
   var rng = random.new(seed), float = copy drawn
-  float.mission.target_dbar = 1 + float.mission.target_dbar % 30
+  fixtures.set_target(edit float, 1 + float.mission.target_dbar % 30)
   drift = any_drift(edit rng, 1, float.mission.target_dbar)
   window = search(float, :loose(drift), indexes_of(drift))[0]
 
@@ -119,7 +119,7 @@ test "so are a soft hull's, which the search would otherwise have to feel for" {
 test "the levels that matter give the windows of the whole table" (drawn: Design, seed: u64) {
   var rng = random.new(seed)
   var float = if rng.chance(0.2) { copy drawn } else { any_float(edit rng, 1) }
-  float.mission.target_dbar = rng.between(1, 200)
+  fixtures.set_target(edit float, rng.between(1, 200))
   var group = any_drift(edit rng, rng.below(3), float.mission.target_dbar)
   group.push(fixtures.any_smooth_profile(edit rng, "smooth", float.mission.target_dbar))
   levels = tabulate(float, group)

@@ -40,16 +40,18 @@ pub proof fn rises_through_all(craft: Craft, water: [Layer], most: F32, most_vol
 }
 
 // A float that has stopped sinking has emptied its bladder in trying.
-pub proof fn stops_empty(craft: Craft, water: [Layer], dbar: Int) {
-  require craft.is_in_range(), layers.is_plausible(water), 0 <= dbar <= water.size
+pub proof fn stops_empty(craft: Craft, water: [Layer], top_dbar: Int, start_oil: F32, index: Int) {
+  require craft.is_in_range(), layers.is_plausible(water), 0 <= index <= water.size
+  require craft.empty <= start_oil <= craft.full
 
-  claim craft.empty <= craft.descent(water, dbar).oil <= craft.full
-  claim if dbar > craft.passed(water) { craft.descent(water, dbar).oil == craft.empty }
+  spec oil = craft.descent(water, top_dbar, start_oil, index).oil
+  claim craft.empty <= oil <= start_oil
+  claim if index > craft.passed(water) { oil == craft.empty }
 
-  if dbar > 0 {
-    stops_empty(craft, water, dbar - 1)
-    neutral_is_in_range(craft, water[dbar - 1])
-    neutral = craft.neutral_oil(water[dbar - 1])
+  if index > 0 {
+    stops_empty(craft, water, top_dbar, start_oil, index - 1)
+    neutral_is_in_range(craft, water[index - 1])
+    neutral = craft.neutral_oil(water[index - 1])
     prove if neutral - craft.empty < craft.stall_oil { neutral - craft.cruise_oil <= craft.empty }
   }
 }
@@ -340,41 +342,39 @@ proof fn pace_is_in_range(craft: Craft, layer: Layer, force: F32) {
   prove (if force > craft.stall_oil { force } else { craft.stall_oil }).sqrt() >= 3e-4
 }
 
-proof fn descent_is_in_range(craft: Craft, water: [Layer], dbar: Int) {
-  require craft.is_in_range(), layers.is_plausible(water), 0 <= dbar <= water.size
+proof fn descent_is_in_range(
+  craft: Craft,
+  water: [Layer],
+  top_dbar: Int,
+  start_oil: F32,
+  index: Int,
+) {
+  require craft.is_in_range(), layers.is_plausible(water), 0 <= index <= water.size
 
-  claim 0.0 <= F64(craft.descent(water, dbar).pace) <= F64(dbar) * 5e3
+  spec here = craft.descent(water, top_dbar, start_oil, index)
+  claim 0.0 <= F64(here.pace) <= F64(index) * 5e3
 
-  if dbar > 0 {
-    descent_is_in_range(craft, water, dbar - 1)
-    spec layer = water[dbar - 1]
-    pace_is_in_range(craft, layer, craft.sinking_force(layer, craft.descent(water, dbar).oil))
-    sum_grows(
-      craft.descent(water, dbar - 1).pace,
-      craft.pace(layer, craft.sinking_force(layer, craft.descent(water, dbar).oil)),
-      dbar - 1,
-      5e3,
-    )
+  if index > 0 {
+    descent_is_in_range(craft, water, top_dbar, start_oil, index - 1)
+    spec (above, layer) = (craft.descent(water, top_dbar, start_oil, index - 1), water[index - 1])
+    pace_is_in_range(craft, layer, craft.sinking_force(layer, here.oil))
+    sum_grows(above.pace, craft.pace(layer, craft.sinking_force(layer, here.oil)), index - 1, 5e3)
   }
 }
 
-proof fn ascent_is_in_range(craft: Craft, water: [Layer], dbar: Int) {
+proof fn ascent_is_in_range(craft: Craft, water: [Layer], start_oil: F32, dbar: Int) {
   require craft.is_in_range(), layers.is_plausible(water), 0 <= dbar <= water.size
+  require craft.empty <= start_oil <= craft.full
   decreases water.size - dbar
 
-  claim craft.empty
-    <= craft.descent(water, water.size).oil
-    <= craft.parked_oil(water)
-    <= craft.ascent(water, dbar).oil
-    <= craft.full
-  claim 0.0 <= F64(craft.ascent(water, dbar).pace) <= F64(water.size - dbar) * 5e3
-  claim 0.0 <= F64(craft.ascent(water, dbar).oil_dbar) <= F64(water.size - dbar) * 2e10
+  spec here = craft.ascent(water, start_oil, dbar)
+  claim start_oil <= here.oil <= craft.full
+  claim 0.0 <= F64(here.pace) <= F64(water.size - dbar) * 5e3
+  claim 0.0 <= F64(here.oil_dbar) <= F64(water.size - dbar) * 2e10
 
-  stops_empty(craft, water, water.size)
   if dbar <= craft.deepest_dbar(water) {
-    ascent_is_in_range(craft, water, dbar + 1)
-    spec (below, layer, oil) =
-      (craft.ascent(water, dbar + 1), water[dbar], craft.ascent(water, dbar).oil)
+    ascent_is_in_range(craft, water, start_oil, dbar + 1)
+    spec (below, layer, oil) = (craft.ascent(water, start_oil, dbar + 1), water[dbar], here.oil)
     prove craft.empty <= below.oil <= oil <= craft.full
     pace_is_in_range(craft, layer, craft.rising_force(layer, oil))
     sum_grows(
@@ -410,34 +410,54 @@ pub proof fn costs_are_in_range(float: Design, water: [Layer], ballast: Ballast)
 
   spec (flier, flown) = (craft(float, ballast), dive_in(float, water, ballast))
   craft_is_in_range(float, ballast)
-  descent_is_in_range(flier, water, water.size)
-  ascent_is_in_range(flier, water, 0)
-  spec (down, up) = (flier.descent(water, water.size), flier.ascent(water, 0))
-  prove 0.0 <= down.oil <= flown.parked_oil_cm3 <= flown.final_oil_cm3 <= 1e6
-  prove 0.0 <= down.pace <= 1e8 and 0.0 <= up.pace <= 1e8 and 0.0 <= up.oil_dbar <= 1e15
-  seconds_are_in_range(float, down.pace)
+  spec upper = upper_water(float, water)
+  spec (lower, parked_oil) = (water[upper.size..], flier.parked_oil(upper))
+  spec (first, second) = (flier.first_descent(upper), flier.second_descent(upper, lower))
+  spec up = flier.ascent(water, second.oil, 0)
+  stops_empty(flier, upper, 0, flier.full, upper.size)
+  descent_is_in_range(flier, upper, 0, flier.full, upper.size)
+  prove flier.empty <= first.oil <= parked_oil <= flier.full
+  if lower.size > 0 {
+    stops_empty(flier, lower, upper.size, parked_oil, lower.size)
+    descent_is_in_range(flier, lower, upper.size, parked_oil, lower.size)
+  }
+
+  prove flier.empty <= second.oil <= parked_oil
+  ascent_is_in_range(flier, water, second.oil, 0)
+  prove 0.0 <= second.oil <= flown.final_oil_cm3 <= 1e6
+  prove 0.0 <= first.pace <= 6e7 and 0.0 <= second.pace <= 6e7
+  prove 0.0 <= up.pace <= 1e8 and 0.0 <= up.oil_dbar <= 1e15
+  seconds_are_in_range(float, first.pace + second.pace)
   seconds_are_in_range(float, up.pace)
-  spec cm3 = F64(flown.final_oil_cm3) - F64(down.oil)
-  spec oil_dbar = F64(flown.parked_oil_cm3 - down.oil) * F64(flown.deepest_dbar) + F64(up.oil_dbar)
+  spec cm3 = F64(flown.final_oil_cm3) - F64(first.oil) + (F64(parked_oil) - F64(second.oil))
+  spec oil_dbar = F64(parked_oil - first.oil) * F64(flown.parked_dbar) + F64(up.oil_dbar)
   pumping_is_in_range(
-    down.oil, flown.parked_oil_cm3, flown.final_oil_cm3, flown.deepest_dbar, up.oil_dbar,
+    first.oil, parked_oil, second.oil, flown.final_oil_cm3, flown.parked_dbar, up.oil_dbar,
   )
   energy_is_in_range(float, cm3, oil_dbar, flown.descent_s, flown.ascent_s, flown.surfaces)
 }
 
 proof fn seconds_are_in_range(float: Design, pace: F32) {
-  require 0.0 <= pace <= 1e8
+  require 0.0 <= pace <= 2e8
 
   claim 0.0 <= seconds(float, pace) <= 1e13
 
   prove 0.0 <= drag_oil(float).sqrt() <= 30.0
 }
 
-proof fn pumping_is_in_range(least: F32, parked: F32, last: F32, dbar: Int, rising: F32) {
-  require 0.0 <= least <= parked <= last <= 1e6, 0 <= dbar <= 10_001, 0.0 <= rising <= 1e15
+proof fn pumping_is_in_range(
+  first: F32,
+  parked: F32,
+  second: F32,
+  last: F32,
+  dbar: Int,
+  rising: F32,
+) {
+  require 0.0 <= first <= parked <= 1e6, 0.0 <= second <= parked, second <= last <= 1e6
+  require 0 <= dbar <= 10_001, 0.0 <= rising <= 1e15
 
-  claim 0.0 <= F64(last) - F64(least) <= 2e6
-  claim 0.0 <= F64(parked - least) * F64(dbar) + F64(rising) <= 1e16
+  claim 0.0 <= F64(last) - F64(first) + (F64(parked) - F64(second)) <= 3e6
+  claim 0.0 <= F64(parked - first) * F64(dbar) + F64(rising) <= 1e16
 }
 
 proof fn energy_is_in_range(
@@ -448,7 +468,7 @@ proof fn energy_is_in_range(
   ascent_s: F64,
   surfaces: Bool,
 ) {
-  require 0.0 <= cm3 <= 2e6,
+  require 0.0 <= cm3 <= 3e6,
     0.0 <= oil_dbar <= 1e16,
     0.0 <= descent_s <= 1e13,
     0.0 <= ascent_s <= 1e13
