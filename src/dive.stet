@@ -628,7 +628,7 @@ fn sink(controls: Controls, levels: [Level], loads: Loads, start: Start) -> Desc
 }
 
 // The levels from the surface to where the float is meant to park.
-pub fn upper_levels(float: Design, levels: [Level]) -> [Level] {
+fn upper_levels(float: Design, levels: [Level]) -> [Level] {
   levels.first_items(float.mission.parking_dbar() + 1)
 }
 
@@ -712,6 +712,20 @@ pub fn fly(float: Design, levels: [Level], ballasts: [Ballast; lanes]) -> List<D
       cycle_j: pump_j + electronics_j(float, moving_s, surfaces),
     }
   })
+}
+
+// Flies a cycle that has the parking depth as its target.
+pub fn fly_shallow(float: Design, levels: [Level], ballasts: [Ballast; lanes]) -> List<Dive> {
+  require not levels.is_empty()
+  proved require column.is_plausible(levels)
+
+  claim never panics
+  claim result.size == lanes
+  claim every k, flown in result {
+    identical(flown, model.shallow_dive_in(float, lane_of(levels, k), ballasts[k]))
+  }
+
+  fly(float, upper_levels(float, levels), ballasts)
 }
 
 fn electronics_j(float: Design, moving_s: F64, does_transmit: Bool) -> F64 {

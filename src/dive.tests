@@ -164,10 +164,14 @@ test "weights outside the hull displace water" {
 // A float that's just stopping may go on a long way with a little more ballast. So a lane is
 // compared with plain dives whose ballasts are a tolerance to either side of its own.
 fn expect_plain(dive: Dive, float: Design, profile: Profile, ballast: Grams) {
+  expect_near(dive, float, ballast, tried => plain.fly(float, profile, tried))
+}
+
+fn expect_near(dive: Dive, float: Design, ballast: Grams, fly_plainly: fn(Grams) -> Dive) {
   tolerance = plain.tolerance(float, ballast)
-  light = plain.fly(float, profile, ballast - tolerance)
-  exact = plain.fly(float, profile, ballast)
-  heavy = plain.fly(float, profile, ballast + tolerance)
+  light = fly_plainly(ballast - tolerance)
+  exact = fly_plainly(ballast)
+  heavy = fly_plainly(ballast + tolerance)
   expect light.deepest_dbar <= dive.deepest_dbar <= heavy.deepest_dbar
   expect light.parked_dbar <= dive.parked_dbar <= heavy.parked_dbar
   expect dive.surfaces == light.surfaces or dive.surfaces == heavy.surfaces
@@ -207,6 +211,21 @@ test "every lane matches the plain version" (seed: u64) {
   levels = tabulate(float, drift)
   ballasts = any_ballasts(edit rng, float, levels)
   for k, dive in fly(float, levels, ballasts) { expect_plain(dive, float, drift[k], ballasts[k]) }
+}
+
+test "so does a shallow cycle, which parks as the deep one does" (seed: u64) {
+  var rng = random.new(seed), float = any_float(edit rng, 120)
+  park_anywhere(edit rng, edit float)
+  drift = any_drift(edit rng, lanes, float.mission.target_dbar)
+  levels = tabulate(float, drift)
+  ballasts = any_ballasts(edit rng, float, levels)
+  deep = fly(float, levels, ballasts)
+  for k, dive in fly_shallow(float, levels, ballasts) {
+    expect_near(dive, float, ballasts[k], tried => plain.fly_shallow(float, drift[k], tried))
+    expect dive.deepest_dbar == deep[k].parked_dbar
+      and dive.parked_oil_cm3 == deep[k].parked_oil_cm3
+    expect dive.surfaces or not deep[k].surfaces
+  }
 }
 
 // Below this share an F32 is too coarse for a float that coasts, as README.md says.

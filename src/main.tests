@@ -323,6 +323,64 @@ test "the warning starts just above 4e-6" with scenarios {
   })
 }
 
+const all_profiles: List<Text> = ["labrador-sea", "gulf-stream", "equator", "amazon-plume"]
+
+// Runs the example with more fields in its mission and these other changes, in the named profiles.
+fn run_parked(
+  fields: Str,
+  changes: [(Str, Str)],
+  names: [Text],
+  options: Str = "",
+) -> CommandResult {
+  var float = example_json.replace(`"park_hours"`, "{fields}, \"park_hours\"")
+  for (from, to) in changes { float = float.replace(from, to) }
+  write_file("changed.json", float)
+  rows = example_csv.lines()
+    .filter(line => line.starts_with("profile,") or names.any(name => line.starts_with(name)))
+  run_command("changed.json - {options}", input: rows.join("\n"))
+}
+
+test "parks at one depth, and profiles from another" with scenarios {
+  expected = """
+    Ballast: 576.70 g
+      2 x 250.00 g
+      2 x 28.35 g
+      4 x 5.00 g
+
+    Surfaces in 2 of 2 profiles.
+    Parks at 1000 dbar in 2 of 2 profiles.
+    Reaches 2000 dbar in 2 of 2 profiles.
+
+    To reach depth: at least 531.37 g, in "amazon-plume" (45.33 g to spare)
+    To surface: at most 621.15 g, in "amazon-plume" (44.45 g to spare)
+
+    Battery: 299 cycles of 13.24 kJ in the costliest profile, "amazon-plume"
+             303 cycles of 13.03 kJ if it meets them all equally often
+
+    profile,lightest_g,heaviest_g,deepest_dbar,least_oil_cm3,parked_oil_cm3,descent_hours,ascent_hours,pump_j,cycle_j,cycles,parked_dbar,shallow_cycle_j
+    labrador-sea,530.95,780.71,2000,41.9,105.1,6.10,6.10,7108,12818,308,1000,8375
+    amazon-plume,531.37,621.15,2000,41.5,109.8,6.10,6.10,7530,13241,299,1000,8563
+
+    """
+  with_tool(() => {
+    changes: List<(Str, Str)> = [
+      ("25000", "25000.9"),
+      (`"base_j_per_cm3": 8`, `"base_j_per_cm3": 8.06`),
+      ("0.15", "0.05"),
+      ("228", "227.9"),
+    ]
+    expect run_parked(`"park_dbar": 1000`, changes, ["labrador-sea", "amazon-plume"], "--dives")
+      == CommandResult { stdout: expected }
+  })
+}
+
+test "parking below the target is refused" with scenarios {
+  with_tool(() => {
+    expect run_parked(`"park_dbar": 2001`, [("0.15", "0.05")], ["labrador-sea"])
+      == refused(`changed.json: "mission": park_dbar must be 1 to target_dbar`)
+  })
+}
+
 test "says when it's the weights that fall short" with scenarios {
   with_tool(() => {
     outcome = run_changed(`"count": `, `"count": 0 }, { "grams": 1000, "count": `)

@@ -276,6 +276,13 @@ pub spec fn dive_in(float: Design, water: [Layer], ballast: Ballast) -> Dive {
   }
 }
 
+// A cycle that has the parking depth as its target.
+pub spec fn shallow_dive_in(float: Design, water: [Layer], ballast: Ballast) -> Dive {
+  require 1 <= water.size <= 10_001
+
+  dive_in(float, upper_water(float, water), ballast)
+}
+
 // What the ranges of a Design come to.
 pub spec fn Craft.is_in_range(self) -> Bool {
   0.0 <= @empty < @full <= 1e6

@@ -171,6 +171,14 @@ pub fn fly(float: Design, sampled: Profile, ballast: Grams) -> Dive {
   }
 }
 
+// A shallow cycle is one with the parking depth as its target.
+pub fn fly_shallow(given: Design, sampled: Profile, ballast: Grams) -> Dive {
+  var float = copy given
+  float.mission.park_dbar = none
+  float.mission.target_dbar = given.mission.park_dbar else given.mission.target_dbar
+  fly(float, sampled, ballast)
+}
+
 // The least lift that a full bladder gives, in grams, from where the float stops up to the surface.
 pub fn least_lift(float: Design, sampled: Profile, ballast: Grams) -> F64 {
   profile = from_surface(sampled)

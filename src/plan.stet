@@ -12,8 +12,14 @@ import ./model { craft }
 import ./limits { Limit, Limits }
 import ./window { Window }
 
-// What the summary needs to know of a dive.
-pub data Outcome { cycle_j: F64 = 0.0, deepest_dbar: u16 = 0, is_safe: Bool = false }
+// What the summary needs to know of a profile's deep cycle, and what its shallow one costs.
+pub data Outcome {
+  cycle_j: F64 = 0.0,
+  shallow_cycle_j: F64 = 0.0,
+  parked_dbar: u16 = 0,
+  deepest_dbar: u16 = 0,
+  is_safe: Bool = false,
+}
 
 // The rest of what's listed about a profile.
 pub data Detail {
@@ -201,7 +207,9 @@ spec fn Outcome.is_right(self, float: Design, water: [Layer], ballast: Ballast) 
   flown = model.dive_in(float, water, ballast)
   @is_safe == flown.is_safe
     and @deepest_dbar == flown.deepest_dbar
+    and @parked_dbar == flown.parked_dbar
     and identical(@cycle_j, flown.cycle_j)
+    and identical(@shallow_cycle_j, model.shallow_dive_in(float, water, ballast).cycle_j)
 }
 
 // The same for the whole of a profile's row in --dives.
@@ -293,6 +301,12 @@ fn fly_batch(
     group = order[first..].first_items(lanes)
     table.fill(float, drift, group.map(i => indexes[i]))
     flown = dive.fly(float, table.levels(), [ballast; lanes])
+    shallow = if float.mission.parking_dbar() < float.mission.target_dbar {
+      dive.fly_shallow(float, table.levels(), [ballast; lanes])
+    } else {
+      copy flown
+    }
+
     windows = if details.is_empty() {
       List<Window>()
     } else {
@@ -304,14 +318,20 @@ fn fly_batch(
         i < outcomes.size and is_flown(float, drift, start + i, ballast, outcomes, details, i)
       }
 
-      outcomes[position] = outcome_of(flown[k])
+      outcomes[position] = outcome_of(flown[k], shallow[k])
       if not details.is_empty() { details[position] = detail_of(flown[k], windows[k]) }
     }
   }
 }
 
-fn outcome_of(flown: Dive) -> Outcome {
-  Outcome { cycle_j: flown.cycle_j, deepest_dbar: u16(flown.deepest_dbar), is_safe: flown.is_safe }
+fn outcome_of(deep: Dive, shallow: Dive) -> Outcome {
+  Outcome {
+    cycle_j: deep.cycle_j,
+    shallow_cycle_j: shallow.cycle_j,
+    parked_dbar: u16(deep.parked_dbar),
+    deepest_dbar: u16(deep.deepest_dbar),
+    is_safe: deep.is_safe,
+  }
 }
 
 fn detail_of(flown: Dive, window: Window) -> Detail {

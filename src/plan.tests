@@ -47,6 +47,7 @@ test "shedding just the reported grams lets a heavy float surface" {
 test "each profile of several batches gets its own dive, with or without the details" {
   var rng = random.new(1), float = example_float()
   float.mission.target_dbar = 20
+  if each(false, true) { float.mission.park_dbar = 8 }
   float.mass_g = 25_000
   var drift = any_drift(edit rng, 40, 20)
   drift[3] = fixtures.water("sparse", [(0.0, 9.0, 35.0), (20.0, 8.0, 35.0)])
@@ -55,9 +56,29 @@ test "each profile of several batches gets its own dive, with or without the det
   for i, profile in drift {
     levels = fixtures.tabulate(float, [profile])
     alone = dive.fly(float, levels, [plan.load.grams; lanes])[0]
-    expect plan.dives[i] == outcome_of(alone)
+    shallow = dive.fly_shallow(float, levels, [plan.load.grams; lanes])[0]
+    expect plan.dives[i] == outcome_of(alone, shallow)
     expect plan.details[i] == detail_of(alone, window.search_group(float, levels)[0])
   }
+}
+
+test "parking elsewhere never changes the ballast, the limits or the depths" (seed: u64) {
+  var rng = random.new(seed)
+  float = if rng.chance(0.5) { any_float(edit rng, 60) } else { any_marginal_float(edit rng, 60) }
+  drift = Drift.loose(any_calm_drift(edit rng, rng.between(1, 20), float.mission.target_dbar))
+  var parking = copy float
+  parking.mission.park_dbar = rng.between(1, float.mission.target_dbar)
+  before = recommend(float, drift, with_details: true) catch excess {
+    expect recommend(parking, drift) fails TooHeavy { grams: excess.grams, profile: excess.profile }
+    return
+  }
+
+  after = recommend(parking, drift, with_details: true)
+  expect (after.load, after.lightest, after.heaviest)
+    == (before.load, before.lightest, before.heaviest)
+  expect after.details.map(row => row.window) == before.details.map(row => row.window)
+  expect after.dives.map(flown => flown.deepest_dbar)
+    == before.dives.map(flown => flown.deepest_dbar)
 }
 
 // Limits from the Labrador Sea alone stand in for a sure range that wrongly ruled out the plume.

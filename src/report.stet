@@ -35,8 +35,15 @@ fn outcome(float: Design, drift: Drift, chosen: Plan) -> Text {
   (target, short_count) = (float.mission.target_dbar, chosen.short_count(float))
   of_all = "of {drift.size().with_noun("profile", "profiles")}"
   surfaces = "Surfaces in {drift.size().with_commas()} {of_all}.\n"
+  parks = if float.mission.park_dbar is some(dbar) {
+    count = chosen.dives.count(flown => flown.parked_dbar == dbar)
+    "Parks at {dbar} dbar in {count.with_commas()} {of_all}.\n"
+  } else {
+    ""
+  }
+
   reaches = "Reaches {target} dbar in {(drift.size() - short_count).with_commas()} {of_all}.\n"
-  if short_count == 0 { return surfaces + reaches }
+  if short_count == 0 { return surfaces + parks + reaches }
 
   worst = chosen.shallowest()
   depth = Int(chosen.dives[worst].deepest_dbar)
@@ -47,7 +54,7 @@ fn outcome(float: Design, drift: Drift, chosen: Plan) -> Text {
     "No ballast can do both, since the bladder's range is {chosen.lacking_lift(float, drift)} g of lift too small."
   }
 
-  "{surfaces}{reaches}SHORTFALL: {target - depth} dbar. It stops at {depth} dbar in {name(drift, worst)}.\n{cause}\n"
+  "{surfaces}{parks}{reaches}SHORTFALL: {target - depth} dbar. It stops at {depth} dbar in {name(drift, worst)}.\n{cause}\n"
 }
 
 fn margins(drift: Drift, chosen: Plan) -> Text {
@@ -78,7 +85,10 @@ fn life(cycles: Int, cycle_j: F64) -> Text {
   "{cycles.with_noun("cycle", "cycles")} of {(cycle_j / 1000.0).to_fixed(2)} kJ"
 }
 
-pub const dives_header = "profile,lightest_g,heaviest_g,deepest_dbar,least_oil_cm3,parked_oil_cm3,descent_hours,ascent_hours,pump_j,cycle_j,cycles\n"
+pub fn dives_header(float: Design) -> Text {
+  parking = if float.mission.park_dbar is none { "" } else { ",parked_dbar,shallow_cycle_j" }
+  "profile,lightest_g,heaviest_g,deepest_dbar,least_oil_cm3,parked_oil_cm3,descent_hours,ascent_hours,pump_j,cycle_j,cycles{parking}\n"
+}
 
 // A row of CSV for each profile from `start` to `end`, with its own range of ballast and its dive
 // with the recommended one.
@@ -97,6 +107,11 @@ pub fn dive_rows(float: Design, drift: Drift, chosen: Plan, start: Size, end: Si
     rows.add_rounded(detail.pump_j, 0)
     rows.add_rounded(outcome.cycle_j, 0)
     rows.add_units(plan.cycles(float, outcome.cycle_j), 0)
+    if float.mission.park_dbar is not none {
+      rows.add_units(outcome.parked_dbar, 0)
+      rows.add_rounded(outcome.shallow_cycle_j, 0)
+    }
+
     rows.end_row()
   }
 
