@@ -15,6 +15,7 @@ pub type Ballast = Grams where -decisive <= it <= decisive
 
 pub type Mass = Grams where 0.01 <= it <= 1_000_000, "must be 0.01 to 1000000"
 pub type Dbar = Int where 1 <= it <= seawater.max_dbar
+pub type Period = Int where 1 <= it <= 1000
 pub type Count = Int where 0 <= it <= 1_000_000
 
 type Amount = F64 where 0.0 <= it <= 1e6, "must be 0 to 1000000"
@@ -71,10 +72,16 @@ pub data Mission {
   transmit_minutes: Positive,
   reserve_lift_g: Amount,  // what a full bladder must have to spare, all the way up
   park_dbar: Dbar? = none,
-} where (park_dbar else target_dbar) <= target_dbar, "park_dbar must be 1 to target_dbar"
+  deep_every: Period? = none,
+}
+  where (park_dbar else target_dbar) <= target_dbar, "park_dbar must be 1 to target_dbar",
+    deep_every is none or park_dbar is not none, "deep_every needs park_dbar"
 
 // Where the float parks, unless it stops on the way.
 pub fn Mission.parking_dbar(self) -> Dbar { @park_dbar else @target_dbar }
+
+// The cycles from one deep one to the next.
+pub fn Mission.period(self) -> Period { @deep_every else 1 }
 
 pub data Weight { grams: Mass, count: Count }
 

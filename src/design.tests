@@ -39,3 +39,11 @@ test "park_dbar is a whole number from 1 to the target" {
   expect with_mission(`"park_dbar": ` + each("0", "-5", "10001", "999.5", `"1000"`, "true", "null"))
     .starts_with(`"mission.park_dbar": `)
 }
+
+test "deep_every is a whole number from 1 to 1000, and needs park_dbar" {
+  start = `"park_dbar": 1000, "deep_every": `
+  expect with_mission(start + each("1", "1000")) == "accepted"
+  expect with_mission(start + each("0", "-1", "1001", "2.5", `"4"`, "null"))
+    .starts_with(`"mission.deep_every": `)
+  expect with_mission(`"deep_every": ` + each("1", "4")) == `"mission": deep_every needs park_dbar`
+}

@@ -374,6 +374,221 @@ test "parks at one depth, and profiles from another" with scenarios {
   })
 }
 
+test "parking at the target is the old cycle" with scenarios {
+  expected = """
+    Ballast: 620.00 g
+      2 x 250.00 g
+      1 x 100.00 g
+      4 x 5.00 g
+
+    Surfaces in 1 of 1 profile.
+    Parks at 2000 dbar in 1 of 1 profile.
+    Reaches 2000 dbar in 1 of 1 profile.
+
+    To reach depth: at least 530.25 g, in "equator" (89.75 g to spare)
+    To surface: at most 711.44 g, in "equator" (91.44 g to spare)
+
+    Battery: 317 cycles of 12.46 kJ in the costliest profile, "equator"
+             317 cycles of 12.46 kJ if it meets them all equally often
+
+    profile,lightest_g,heaviest_g,deepest_dbar,least_oil_cm3,parked_oil_cm3,descent_hours,ascent_hours,pump_j,cycle_j,cycles,parked_dbar,shallow_cycle_j
+    equator,530.25,711.44,2000,84.3,96.7,6.10,6.10,6766,12464,317,2000,12464
+
+    """
+  with_tool(() => {
+    changes: List<(Str, Str)> = [
+      (`"base_j_per_cm3": 8`, `"base_j_per_cm3": 8.05`),
+      ("0.15", "0.05"),
+      ("228", "227.5"),
+    ]
+    expect run_parked(`"park_dbar": 2000, "deep_every": 1`, changes, ["equator"], "--dives")
+      == CommandResult { stdout: expected }
+  })
+}
+
+test "goes deep on every fourth cycle" with scenarios {
+  expected = """
+    Ballast: 576.70 g
+      2 x 250.00 g
+      2 x 28.35 g
+      4 x 5.00 g
+
+    Surfaces in 4 of 4 profiles.
+    Parks at 1000 dbar in 4 of 4 profiles.
+    Reaches 2000 dbar in 4 of 4 profiles.
+
+    To reach depth: at least 530.55 g, in "amazon-plume" (46.15 g to spare)
+    To surface: at most 620.33 g, in "amazon-plume" (43.63 g to spare)
+
+    Costliest deep cycle: 13.20 kJ, in "amazon-plume"
+    Costliest shallow cycle: 8.53 kJ, in "amazon-plume"
+    Battery: 408 cycles, 102 deep, whichever profiles it meets
+             412 cycles, 103 deep, if it meets them all equally often
+
+    """
+  with_tool(() => {
+    changes: List<(Str, Str)> = [
+      ("25000", "25000.1"),
+      (`"base_j_per_cm3": 8`, `"base_j_per_cm3": 7.96`),
+      ("1100", "1102"),
+      ("0.15", "0.05"),
+      ("228", "228.2"),
+    ]
+    expect run_parked(`"park_dbar": 1000, "deep_every": 4`, changes, all_profiles)
+      == CommandResult { stdout: expected }
+  })
+}
+
+test "the costliest deep and shallow cycles may be in different profiles" with scenarios {
+  expected = """
+    Ballast: 620.00 g
+      2 x 250.00 g
+      1 x 100.00 g
+      4 x 5.00 g
+
+    Surfaces in 2 of 2 profiles.
+    Parks at 1000 dbar in 2 of 2 profiles.
+    Reaches 2000 dbar in 2 of 2 profiles.
+
+    To reach depth: at least 530.25 g, in "equator" (89.75 g to spare)
+    To surface: at most 711.44 g, in "equator" (91.44 g to spare)
+
+    Costliest deep cycle: 12.88 kJ, in "equator"
+    Costliest shallow cycle: 8.20 kJ, in "gulf-stream"
+    Battery: 456 cycles, 46 deep, whichever profiles it meets
+             457 cycles, 46 deep, if it meets them all equally often
+
+    profile,lightest_g,heaviest_g,deepest_dbar,least_oil_cm3,parked_oil_cm3,descent_hours,ascent_hours,pump_j,cycle_j,cycles,parked_dbar,shallow_cycle_j
+    gulf-stream,529.87,739.64,2000,84.7,149.0,6.10,6.10,6969,12677,457,1000,8203
+    equator,530.25,711.44,2000,84.3,153.3,6.10,6.10,7169,12877,458,1000,8169
+
+    """
+  with_tool(() => {
+    changes: List<(Str, Str)> = [
+      (`"base_j_per_cm3": 8`, `"base_j_per_cm3": 8.03`),
+      ("0.15", "0.05"),
+      ("228", "228.6"),
+    ]
+    expect run_parked(
+      `"park_dbar": 1000, "deep_every": 10`,
+      changes,
+      ["gulf-stream", "equator"],
+      "--dives",
+    ) == CommandResult { stdout: expected }
+  })
+}
+
+test "a float may stop above, at or below its parking depth" with scenarios {
+  expected = """
+    Ballast: 478.35 g
+      1 x 250.00 g
+      2 x 100.00 g
+      1 x 28.35 g
+
+    Surfaces in 3 of 3 profiles.
+    Parks at 1025 dbar in 2 of 3 profiles.
+    Reaches 2000 dbar in 0 of 3 profiles.
+    SHORTFALL: 990 dbar. It stops at 1010 dbar in "labrador-sea".
+    No sum of these weights is from 530.25 to 711.44 g.
+
+    To reach depth: at least 530.25 g, in "equator" (51.90 g short)
+    To surface: at most 711.44 g, in "equator" (233.09 g to spare)
+
+    Costliest deep cycle: 9.48 kJ, in "equator"
+    Costliest shallow cycle: 9.13 kJ, in "equator"
+    Battery: 425 cycles, 213 deep, whichever profiles it meets
+             435 cycles, 218 deep, if it meets them all equally often
+
+    profile,lightest_g,heaviest_g,deepest_dbar,least_oil_cm3,parked_oil_cm3,descent_hours,ascent_hours,pump_j,cycle_j,cycles,parked_dbar,shallow_cycle_j
+    labrador-sea,530.02,779.79,1010,10.0,10.2,3.67,3.09,4140,8872,446,1010,8872
+    gulf-stream,529.87,739.64,1025,10.0,10.2,3.61,3.14,4365,9096,435,1025,9090
+    equator,530.25,711.44,1103,10.0,14.6,3.90,3.37,4656,9481,425,1025,9134
+
+    """
+  with_tool(() => {
+    changes: List<(Str, Str)> = [
+      (`"base_j_per_cm3": 8`, `"base_j_per_cm3": 8.05`),
+      ("0.15", "0.05"),
+      ("228", "227.5"),
+      (`"count": 2`, `"count": 1`),
+      (`100, "count": 4`, `100, "count": 2`),
+      (`"count": 3`, `"count": 1`),
+      (`"count": 4`, `"count": 0`),
+    ]
+    expect run_parked(
+      `"park_dbar": 1025, "deep_every": 2`,
+      changes,
+      ["labrador-sea", "gulf-stream", "equator"],
+      "--dives",
+    ) == CommandResult { exit_code: 1, stdout: expected }
+  })
+}
+
+test "a soft hull's warning goes under all four of the battery's lines" with scenarios {
+  expected = """
+    Ballast: 648.35 g
+      2 x 250.00 g
+      1 x 100.00 g
+      1 x 28.35 g
+      4 x 5.00 g
+
+    Surfaces in 2 of 2 profiles.
+    Parks at 500 dbar in 2 of 2 profiles.
+    Reaches 2000 dbar in 2 of 2 profiles.
+
+    To reach depth: at least 482.01 g, in "labrador-sea" (166.34 g to spare)
+    To surface: at most 814.46 g, in "gulf-stream" (166.11 g to spare)
+
+    Costliest deep cycle: 11.44 kJ, in "labrador-sea"
+    Costliest shallow cycle: 6.53 kJ, in "labrador-sea"
+    Battery: 484 cycles, 162 deep, whichever profiles it meets
+             492 cycles, 164 deep, if it meets them all equally often
+    WARNING: This hull may be too soft to park without trimming, which the battery life leaves out.
+
+    profile,lightest_g,heaviest_g,deepest_dbar,least_oil_cm3,parked_oil_cm3,descent_hours,ascent_hours,pump_j,cycle_j,cycles,parked_dbar,shallow_cycle_j
+    labrador-sea,482.01,814.65,2000,138.6,164.9,4.02,3.30,6631,11444,484,500,6533
+    gulf-stream,461.48,814.46,2000,156.2,170.6,4.42,3.38,6066,10961,501,500,6345
+
+    """
+  with_tool(() => {
+    changes: List<(Str, Str)> = [
+      ("25000", "25000.1"),
+      ("2.4e-6", "6e-6"),
+      (`"base_j_per_cm3": 8`, `"base_j_per_cm3": 8.06`),
+      ("0.15", "0.05"),
+      ("228", "227.8"),
+      (`"weights"`, `"weight_density_g_per_cm3": 7.9, "weights"`),
+    ]
+    expect run_parked(
+      `"park_dbar": 500, "deep_every": 3`,
+      changes,
+      ["labrador-sea", "gulf-stream"],
+      "--dives",
+    ) == CommandResult { stdout: expected }
+  })
+}
+
+test "counts of cycles have their nouns and commas" with scenarios {
+  with_tool(() => {
+    for (battery_wh, life) in [
+      ("0.001", "0 cycles, 0 deep"),
+      ("6", "1 cycle, 1 deep"),
+      ("11000", "2,843 cycles, 1,422 deep"),  // 1,421.9 times 17.39 and 10.46 kJ
+    ] {
+      outcome =
+        run_parked(`"park_dbar": 1000, "deep_every": 2`, [("1100", battery_wh)], ["equator"])
+      expect outcome.stdout.contains("Battery: {life}, whichever profiles it meets\n")
+    }
+  })
+}
+
+test "deep_every is refused without park_dbar" with scenarios {
+  with_tool(() => {
+    expect run_parked(`"deep_every": 4`, [("0.15", "0.05")], ["labrador-sea"])
+      == refused(`changed.json: "mission": deep_every needs park_dbar`)
+  })
+}
+
 test "parking below the target is refused" with scenarios {
   with_tool(() => {
     expect run_parked(`"park_dbar": 2001`, [("0.15", "0.05")], ["labrador-sea"])

@@ -174,9 +174,23 @@ pub fn fly(float: Design, sampled: Profile, ballast: Grams) -> Dive {
 // A shallow cycle is one with the parking depth as its target.
 pub fn fly_shallow(given: Design, sampled: Profile, ballast: Grams) -> Dive {
   var float = copy given
+  float.mission.deep_every = none
   float.mission.park_dbar = none
   float.mission.target_dbar = given.mission.park_dbar else given.mission.target_dbar
   fly(float, sampled, ballast)
+}
+
+// Pays for one cycle after another until it can't, and returns how many there were and how many
+// were deep. `cost` is told whether the next is deep.
+pub fn life(float: Design, cost: fn(Bool) -> F64) -> (Int, Int) {
+  var left_j = float.power.battery_wh * 3600.0, count = 0, deep_count = 0
+  loop {
+    is_deep = count % (float.mission.deep_every else 1) == 0
+    left_j -= cost(is_deep)
+    if left_j < 0.0 { return (count, deep_count) }
+    count += 1
+    if is_deep { deep_count += 1 }
+  }
 }
 
 // The least lift that a full bladder gives, in grams, from where the float stops up to the surface.

@@ -37,7 +37,7 @@ pub data Plan {
   load: Load,
   dives: List<Outcome>,   // one for each profile
   details: List<Detail>,  // likewise, if they were asked for
-  promised_cycles: Int,   // that the battery lasts in every profile
+  promised_cycles: Int,   // that the battery lasts, whichever profiles the float meets
 }
 
 // The float wouldn't be safe in this profile even with no ballast, unless it shed these grams.
@@ -147,7 +147,7 @@ fn settle(float: Design, drift: Drift, proposed: Limits, with_details: Bool) -> 
         other_is_no_better(float, drift, heaviest, dives, load.grams, other.grams)
       }
 
-      prove every i, flown in dives { 1e-5 <= flown.cycle_j <= 1e30 } by {
+      prove every i, flown in dives { flown.costs().are_in_range() } by {
         cycle_is_in_range(float, drift, i, flown, load.grams)
       }
 
@@ -380,44 +380,93 @@ pub fn Plan.costliest(self) -> Size {
   @dives.find_max_by(flown => flown.cycle_j) else panic("there's a profile")
 }
 
-pub fn Plan.mean_cycle_j(self) -> F64 { @dives.sum(flown => flown.cycle_j) / F64(@dives.size) }
+pub fn Plan.costliest_shallow(self) -> Size {
+  @dives.find_max_by(flown => flown.shallow_cycle_j) else panic("there's a profile")
+}
 
-// The whole cycles that the battery can pay for.
-pub fn cycles(float: Design, cycle_j: F64) -> Int {
-  claim if 1e-5 <= cycle_j <= 1e30 {
-    can_pay_for(float, result, cycle_j) and not can_spare(float, result + 1, cycle_j)
+// The energy of a cycle of each kind.
+pub data Costs { deep_j: F64, shallow_j: F64 }
+
+spec fn Costs.are_in_range(self) -> Bool { 1e-5 <= @deep_j <= 1e30 and 1e-5 <= @shallow_j <= 1e30 }
+
+pub fn Outcome.costs(self) -> Costs { Costs { deep_j: @cycle_j, shallow_j: @shallow_cycle_j } }
+
+pub fn Plan.mean_costs(self) -> Costs {
+  Costs {
+    deep_j: @dives.sum(flown => flown.cycle_j) / F64(@dives.size),
+    shallow_j: @dives.sum(flown => flown.shallow_cycle_j) / F64(@dives.size),
+  }
+}
+
+// The cycles before the first that the battery can't pay for in full.
+pub fn cycles(float: Design, costs: Costs) -> Int {
+  claim if costs.are_in_range() {
+    can_pay_for(float, result, costs) and not can_spare(float, result + 1, costs)
   }
 
-  (float.power.battery_wh * 3600.0 / cycle_j).floor().to_int()
-    else panic("transmitting takes energy")
+  // A round is a deep cycle and the shallow ones that follow it.
+  (battery_j, period) = (float.power.battery_wh * 3600.0, float.mission.period())
+  round_j = costs.deep_j + F64(period - 1) * costs.shallow_j
+  rounds = times_in(battery_j, round_j)
+  left_j = battery_j - F64(rounds) * round_j - costs.deep_j
+  if left_j < 0.0 { return rounds * period }
+
+  // The last round is unfinished, however `left_j` was rounded.
+  rounds * period + min(1 + times_in(left_j, costs.shallow_j), period - 1)
 }
 
-// These two leave a part in a trillion for the rounding of a division.
-spec fn can_pay_for(float: Design, count: Int, cycle_j: F64) -> Bool {
-  0 <= count <= 1 << 52 and F64(count) * cycle_j <= float.power.battery_wh * 3600.0 * (1.0 + 1e-12)
+fn times_in(budget_j: F64, each_j: F64) -> Int {
+  (budget_j / each_j).floor().to_int() else panic("transmitting takes energy")
 }
 
-spec fn can_spare(float: Design, count: Int, cycle_j: F64) -> Bool {
-  0 <= count <= 1 << 52 and F64(count) * cycle_j < float.power.battery_wh * 3600.0 * (1.0 - 1e-12)
+// How many of the first `count` cycles are deep.
+pub fn deep_cycles(float: Design, count: Int) -> Int { count.ceil_div(float.mission.period()) }
+
+// What the first `count` cycles take. The deep ones are the first, and each that's a whole number
+// of periods after it.
+spec fn energy_of(float: Design, count: Int, costs: Costs) -> F64 {
+  require 0 <= count <= 1 << 52
+
+  deep = if count == 0 { 0 } else { 1 + (count - 1) / (float.mission.deep_every else 1) }
+  F64(deep) * costs.deep_j + F64(count - deep) * costs.shallow_j
 }
 
-// The cycles that the battery can pay for in every profile.
+// These two leave a part in a trillion for rounding.
+spec fn can_pay_for(float: Design, count: Int, costs: Costs) -> Bool {
+  0 <= count <= 1 << 52
+    and energy_of(float, count, costs) <= float.power.battery_wh * 3600.0 * (1.0 + 1e-12)
+}
+
+spec fn can_spare(float: Design, count: Int, costs: Costs) -> Bool {
+  0 <= count <= 1 << 52
+    and energy_of(float, count, costs) < float.power.battery_wh * 3600.0 * (1.0 - 1e-12)
+}
+
+// The cycles that the battery can pay for, whichever profile the float meets on each.
 fn cycles_in_all(float: Design, dives: [Outcome]) -> Int {
-  proved require dives.size > 0 and every flown in dives { 1e-5 <= flown.cycle_j <= 1e30 }
+  proved require dives.size > 0 and every flown in dives { flown.costs().are_in_range() }
   claim never panics
   claim is_battery_life(float, dives, result)
 
-  costliest = dives.max_by(flown => flown.cycle_j) else panic("there's a profile")
-  count = cycles(float, costliest.cycle_j)
-  prove every flown in dives { can_pay_for(float, count, flown.cycle_j) } by {
-    prove F64(count) * flown.cycle_j <= F64(count) * costliest.cycle_j
-  }
-
-  count
+  deep = dives.max_by(flown => flown.cycle_j) else panic("there's a profile")
+  shallow = dives.max_by(flown => flown.shallow_cycle_j) else panic("there's a profile")
+  cycles(float, Costs { deep_j: deep.cycle_j, shallow_j: shallow.shallow_cycle_j })
 }
 
-// Rule 6, and that the promise isn't needlessly low.
+// Rule 6, and that the promise isn't needlessly low. The battery pays for just this many cycles if
+// each is charged as the costliest of its kind.
 spec fn is_battery_life(float: Design, dives: [Outcome], count: Int) -> Bool {
-  (every flown in dives { can_pay_for(float, count, flown.cycle_j) })
-    and any flown in dives { not can_spare(float, count + 1, flown.cycle_j) }
+  any worst: Costs {
+    are_costliest(dives, worst)
+      and can_pay_for(float, count, worst)
+      and not can_spare(float, count + 1, worst)
+  }
+}
+
+spec fn are_costliest(dives: [Outcome], worst: Costs) -> Bool {
+  (every flown in dives {
+    flown.cycle_j <= worst.deep_j and flown.shallow_cycle_j <= worst.shallow_j
+  })
+    and (any flown in dives { flown.cycle_j == worst.deep_j })
+    and any flown in dives { flown.shallow_cycle_j == worst.shallow_j }
 }

@@ -70,10 +70,27 @@ fn margins(drift: Drift, chosen: Plan) -> Text {
 }
 
 fn battery(float: Design, drift: Drift, chosen: Plan) -> Text {
-  (costliest, mean_j) = (chosen.costliest(), chosen.mean_cycle_j())
+  lines = if float.mission.period() == 1 {
+    deep_battery(float, drift, chosen)
+  } else {
+    mixed_battery(float, drift, chosen)
+  }
+
+  lines + if float.hull.shrinkage_per_dbar > soft_shrinkage_per_dbar { soft_warning } else { "" }
+}
+
+fn deep_battery(float: Design, drift: Drift, chosen: Plan) -> Text {
+  (costliest, mean) = (chosen.costliest(), chosen.mean_costs())
   "Battery: {life(chosen.promised_cycles, chosen.dives[costliest].cycle_j)} in the costliest profile, {name(drift, costliest)}\n"
-    + "         {life(plan.cycles(float, mean_j), mean_j)} if it meets them all equally often\n"
-    + if float.hull.shrinkage_per_dbar > soft_shrinkage_per_dbar { soft_warning } else { "" }
+    + "         {life(plan.cycles(float, mean), mean.deep_j)} if it meets them all equally often\n"
+}
+
+fn mixed_battery(float: Design, drift: Drift, chosen: Plan) -> Text {
+  (deep, shallow) = (chosen.costliest(), chosen.costliest_shallow())
+  "Costliest deep cycle: {kilojoules(chosen.dives[deep].cycle_j)}, in {name(drift, deep)}\n"
+    + "Costliest shallow cycle: {kilojoules(chosen.dives[shallow].shallow_cycle_j)}, in {name(drift, shallow)}\n"
+    + "Battery: {mixed_life(float, chosen.promised_cycles)}, whichever profiles it meets\n"
+    + "         {mixed_life(float, plan.cycles(float, chosen.mean_costs()))}, if it meets them all equally often\n"
 }
 
 // A rule of thumb: sea water itself shrinks by a little more than this.
@@ -82,8 +99,14 @@ const soft_shrinkage_per_dbar = 4e-6
 const soft_warning = "WARNING: This hull may be too soft to park without trimming, which the battery life leaves out.\n"
 
 fn life(cycles: Int, cycle_j: F64) -> Text {
-  "{cycles.with_noun("cycle", "cycles")} of {(cycle_j / 1000.0).to_fixed(2)} kJ"
+  "{cycles.with_noun("cycle", "cycles")} of {kilojoules(cycle_j)}"
 }
+
+fn mixed_life(float: Design, cycles: Int) -> Text {
+  "{cycles.with_noun("cycle", "cycles")}, {plan.deep_cycles(float, cycles).with_commas()} deep"
+}
+
+fn kilojoules(joules: F64) -> Text { "{(joules / 1000.0).to_fixed(2)} kJ" }
 
 pub fn dives_header(float: Design) -> Text {
   parking = if float.mission.park_dbar is none { "" } else { ",parked_dbar,shallow_cycle_j" }
@@ -106,7 +129,7 @@ pub fn dive_rows(float: Design, drift: Drift, chosen: Plan, start: Size, end: Si
     rows.add_rounded(detail.ascent_s / 3600.0, 2)
     rows.add_rounded(detail.pump_j, 0)
     rows.add_rounded(outcome.cycle_j, 0)
-    rows.add_units(plan.cycles(float, outcome.cycle_j), 0)
+    rows.add_units(plan.cycles(float, outcome.costs()), 0)
     if float.mission.park_dbar is not none {
       rows.add_units(outcome.parked_dbar, 0)
       rows.add_rounded(outcome.shallow_cycle_j, 0)

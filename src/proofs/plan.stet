@@ -71,11 +71,11 @@ proof fn cycle_is_in_range(
 ) {
   require flown.is_of(float, drift, index, ballast), flown.is_safe
 
-  claim 1e-5 <= flown.cycle_j <= 1e30
+  claim flown.costs().are_in_range()
 
   prove every water: List<Layer> {
     if is_water_of(float, drift, index, water) and flown.is_right(float, water, ballast) {
-      1e-5 <= flown.cycle_j <= 1e30
+      flown.costs().are_in_range()
     }
   } by {
     model.craft_is_in_range(float, ballast)
