@@ -6,9 +6,11 @@
 //
 // Forces are measured in cm³ of oil away from neutral. Drag and buoyancy both scale with the
 // water's density, so a given excess of oil means the same speed at any depth.
+import arrays
 import masks
 import ./column { Level, Row, lane_of, lanes }
 import ./design { Ballast, Bladder, Design }
+import ./layers { Layer }
 import ./model { Craft, craft }
 
 const gravity = 980.665  // cm/s²
@@ -627,6 +629,94 @@ fn sink(controls: Controls, levels: [Level], loads: Loads, start: Start) -> Desc
   descend_freely(controls, levels, loads, start) else descend(controls, levels, loads, start)
 }
 
+// All that comes before the ascent.
+data WayDown {
+  parked: [u32; lanes],  // the level where it parks
+  passed: [u32; lanes],  // the levels that it sinks through, in both descents
+  first_oil: Row,
+  parked_oil: Row,
+  last_oil: Row,  // after any second descent
+  first_pace: Row,
+  second_pace: Row,
+}
+
+spec fn WayDown.is_right(self, k: Int, flier: Craft, water: [Layer], upper_size: Size) -> Bool {
+  require 0 <= k < lanes, 1 <= upper_size <= water.size
+
+  (upper, lower) = (water[..upper_size], water[upper_size..])
+  @parked[k] == flier.deepest_dbar(upper)
+    and @passed[k] == flier.passed(water)
+    and identical(
+      model.Descent { oil: @first_oil[k], pace: @first_pace[k] },
+      flier.first_descent(upper),
+    )
+    and identical(@parked_oil[k], flier.parked_oil(upper))
+    and identical(
+      model.Descent { oil: @last_oil[k], pace: @second_pace[k] },
+      flier.second_descent(upper, lower),
+    )
+}
+
+// Descends through the first `upper_size` levels, parks, and descends through any others.
+fn go_down(controls: Controls, levels: [Level], loads: Loads, upper_size: Size) -> WayDown {
+  proved require is_in_range(controls, levels, loads), 1 <= upper_size <= levels.size
+  claim every k in 0..lanes {
+    result.is_right(k, craft_in(controls, loads, k), lane_of(levels, k), upper_size)
+  }
+
+  claim every k in 0..lanes {
+    controls.bladder.min_cm3
+        <= result.first_oil[k]
+        <= result.parked_oil[k]
+        <= controls.bladder.max_cm3
+      and holds(controls.bladder, result.last_oil[k])
+  }
+
+  (upper, lower, bladder) = (levels[..upper_size], levels[upper_size..], controls.bladder)
+  prove every k in 0..lanes {
+    identical(lane_of(upper, k), lane_of(levels, k)[..upper_size])
+      and identical(lane_of(lower, k), lane_of(levels, k)[upper_size..])
+  }
+
+  first = sink(controls, upper, loads, Start { dbar: 0, oil: [bladder.max_cm3; lanes] })
+  var parked = [u32(0); lanes], parked_oil = [F32(0); lanes]
+  for k in 0..lanes {
+    parked[k] = max(first.levels_passed[k], 1) - 1
+    parked_oil[k] = pumped(first.oil[k], neutral_oil(upper[Int(parked[k])], loads, k), bladder)
+  }
+
+  prove every k in 0..lanes {
+    identical(parked_oil[k], craft_in(controls, loads, k).parked_oil(lane_of(upper, k)))
+  }
+
+  var passed = first.levels_passed, last_oil = parked_oil, second_pace = [F32(0); lanes]
+  if not lower.is_empty() {
+    second = sink(controls, lower, loads, Start { dbar: upper_size, oil: parked_oil })
+    for k in 0..lanes {
+      if first.levels_passed[k] == upper_size {
+        passed[k] += second.levels_passed[k]
+        (last_oil[k], second_pace[k]) = (second.oil[k], second.pace[k])
+      }
+    }
+  }
+
+  prove every k in 0..lanes {
+    passed[k] == craft_in(controls, loads, k).passed(lane_of(levels, k))
+  } by {
+    model.parking_keeps_the_depth(craft_in(controls, loads, k), lane_of(levels, k), upper_size)
+  }
+
+  WayDown {
+    parked,
+    passed,
+    first_oil: first.oil,
+    parked_oil,
+    last_oil,
+    first_pace: first.pace,
+    second_pace,
+  }
+}
+
 // The levels from the surface to where the float is meant to park.
 fn upper_levels(float: Design, levels: [Level]) -> [Level] {
   levels.first_items(float.mission.parking_dbar() + 1)
@@ -645,43 +735,25 @@ pub fn fly(float: Design, levels: [Level], ballasts: [Ballast; lanes]) -> List<D
   }
 
   claim every flown in result {
-    float.bladder.min_cm3
-      <= flown.least_oil_cm3
-      <= flown.parked_oil_cm3
-      <= flown.final_oil_cm3
-      <= float.bladder.max_cm3
+    float.bladder.min_cm3 <= flown.least_oil_cm3 <= flown.parked_oil_cm3 <= float.bladder.max_cm3
+      and flown.least_oil_cm3 <= flown.final_oil_cm3 <= float.bladder.max_cm3
+  }
+
+  // Only a second descent lets oil out after parking.
+  claim if levels.size <= float.mission.parking_dbar() + 1 {
+    every flown in result { flown.parked_oil_cm3 <= flown.final_oil_cm3 }
   }
 
   (controls, loads) = set_up(float, ballasts)
-  upper = upper_levels(float, levels)
-  first = sink(controls, upper, loads, Start { dbar: 0, oil: [float.bladder.max_cm3; lanes] })
-
-  var parked = [u32(0); lanes], parked_oil = [F32(0); lanes]
-  for k in 0..lanes {
-    parked[k] = max(first.levels_passed[k], 1) - 1
-    parked_oil[k] =
-      pumped(first.oil[k], neutral_oil(upper[Int(parked[k])], loads, k), float.bladder)
-  }
-
-  var deepest = copy parked, bottom_oil = copy parked_oil, second_pace = [F32(0); lanes]
-  if upper.size < levels.size {
-    second =
-      sink(controls, levels[upper.size..], loads, Start { dbar: upper.size, oil: parked_oil })
-    for k in 0..lanes {
-      if first.levels_passed[k] == upper.size {
-        deepest[k] = parked[k] + second.levels_passed[k]
-        (bottom_oil[k], second_pace[k]) = (second.oil[k], second.pace[k])
-      }
-    }
-  }
-
-  free_ascent = if deepest.all(dbar => dbar == levels.size - 1) {
-    ascend_freely(controls, levels, loads, bottom_oil)
+  down = go_down(controls, levels, loads, upper_levels(float, levels).size)
+  deepest = arrays.map(down.passed, count => max(count, 1) - 1)
+  free_ascent = if down.passed.all(count => count == levels.size) {
+    ascend_freely(controls, levels, loads, down.last_oil)
   } else {
     none
   }
 
-  ascent = free_ascent else ascend(controls, levels, loads, deepest, bottom_oil)
+  ascent = free_ascent else ascend(controls, levels, loads, deepest, down.last_oil)
 
   // A level is 100,000 dyn/cm² thick, and the speed in cm/s is the root of the excess over the
   // drag.
@@ -690,21 +762,22 @@ pub fn fly(float: Design, levels: [Level], ballasts: [Ballast; lanes]) -> List<D
     surfaces = not has(ascent.stuck, k)
     final_oil = if surfaces { float.bladder.max_cm3 } else { ascent.oil[k] }
 
-    // What the second descent let out has to be pumped again.
-    pumped_cm3 = F64(final_oil) - F64(first.oil[k]) + (F64(parked_oil[k]) - F64(bottom_oil[k]))
-    oil_dbar = F64(parked_oil[k] - first.oil[k]) * F64(parked[k]) + F64(ascent.oil_dbar[k])
+    // The pump runs to park, and on the way up.
+    (first_oil, parked_oil, last_oil) = (down.first_oil[k], down.parked_oil[k], down.last_oil[k])
+    pumped_cm3 = F64(parked_oil) - F64(first_oil) + (F64(final_oil) - F64(last_oil))
+    oil_dbar = F64(parked_oil - first_oil) * F64(down.parked[k]) + F64(ascent.oil_dbar[k])
     pump_j = pumped_cm3 * float.pump.base_j_per_cm3
       + oil_dbar * joules_per_cm3_dbar / float.pump.efficiency
-    descent_s = F64(first.pace[k] + second_pace[k]) * seconds_per_pace
+    descent_s = F64(down.first_pace[k] + down.second_pace[k]) * seconds_per_pace
     ascent_s = F64(ascent.pace[k]) * seconds_per_pace
     moving_s = descent_s + ascent_s + pumped_cm3 / float.pump.flow_cm3_per_s
     Dive {
-      parked_dbar: Int(parked[k]),
+      parked_dbar: Int(down.parked[k]),
       deepest_dbar: Int(deepest[k]),
       surfaces,
       is_safe: has(ascent.safe, k),
-      least_oil_cm3: if bottom_oil[k] < first.oil[k] { bottom_oil[k] } else { first.oil[k] },
-      parked_oil_cm3: parked_oil[k],
+      least_oil_cm3: if last_oil < first_oil { last_oil } else { first_oil },
+      parked_oil_cm3: parked_oil,
       final_oil_cm3: final_oil,
       descent_s,
       ascent_s,

@@ -256,7 +256,7 @@ pub spec fn dive_in(float: Design, water: [Layer], ballast: Ballast) -> Dive {
   (parked_dbar, parked_oil) = (flier.deepest_dbar(upper), flier.parked_oil(upper))
   final_oil = if surfaces { flier.full } else { up.oil }
 
-  pumped_cm3 = F64(final_oil) - F64(first.oil) + (F64(parked_oil) - F64(second.oil))
+  pumped_cm3 = F64(parked_oil) - F64(first.oil) + (F64(final_oil) - F64(second.oil))
   oil_dbar = F64(parked_oil - first.oil) * F64(parked_dbar) + F64(up.oil_dbar)
   pump_j = pump_energy(float, pumped_cm3, oil_dbar)
   (descent_s, ascent_s) = (seconds(float, first.pace + second.pace), seconds(float, up.pace))

@@ -64,12 +64,13 @@ pub fn recommend(float: Design, drift: Drift, with_details: Bool = false) -> Pla
   chosen
 }
 
-// Rules 2 and 7. The float surfaces in this profile, and has lift all the way up even if it's
-// heavier than was given, by less than its reserve.
+// Rules 2 and 7. The float surfaces in this profile from both kinds of cycle, and has lift all the
+// way up even if it's heavier than was given, by less than its reserve.
 spec fn comes_back(float: Design, drift: Drift, index: Size, ballast: Ballast) -> Bool {
   any water: List<Layer> {
     is_water_of(float, drift, index, water)
       and craft(float, ballast).surfaces(water)
+      and craft(float, ballast).surfaces(model.upper_water(float, water))
       and craft(float, ballast).forgives_errors(water)
   }
 }
@@ -407,16 +408,31 @@ pub fn cycles(float: Design, costs: Costs) -> Int {
   // A round is a deep cycle and the shallow ones that follow it.
   (battery_j, period) = (float.power.battery_wh * 3600.0, float.mission.period())
   round_j = costs.deep_j + F64(period - 1) * costs.shallow_j
+  prove if costs.are_in_range() { 1e-5 <= round_j <= 1e34 }
   rounds = times_in(battery_j, round_j)
+  prove if costs.are_in_range() { 0 <= rounds <= 1 << 49 and 0.0 <= F64(rounds) * round_j }
   left_j = battery_j - F64(rounds) * round_j - costs.deep_j
-  if left_j < 0.0 { return rounds * period }
+  prove if costs.are_in_range() { left_j <= 4e9 }
+  more = if left_j < 0.0 { 0 } else { 1 + times_in(left_j, costs.shallow_j) }
+  proof if costs.are_in_range() { life_is_right(float, costs, rounds, more) }
+  prove if costs.are_in_range() { 0 <= rounds * period <= 1 << 49 }
 
   // The last round is unfinished, however `left_j` was rounded.
-  rounds * period + min(1 + times_in(left_j, costs.shallow_j), period - 1)
+  rounds * period + min(more, period - 1)
 }
 
 fn times_in(budget_j: F64, each_j: F64) -> Int {
+  claim if 0.0 <= budget_j <= 4e9 and 1e-5 <= each_j <= 1e34 {
+    is_times_in(budget_j, each_j, result)
+  }
+
   (budget_j / each_j).floor().to_int() else panic("transmitting takes energy")
+}
+
+spec fn is_times_in(budget_j: F64, each_j: F64, count: Int) -> Bool {
+  0 <= count <= 1 << 49
+    and F64(count) * each_j <= budget_j * (1.0 + 1e-14) + 1e-30
+    and F64(count) * each_j + each_j >= budget_j * (1.0 - 1e-14)
 }
 
 // How many of the first `count` cycles are deep.

@@ -133,6 +133,18 @@ proof fn more_mass_sinks(craft: Craft, layer: Layer, extra_g: F32) {
   prove neutral - craft.empty <= neutral + less - craft.empty <= neutral + more - craft.empty
 }
 
+// Parking on the way doesn't change where the float stops.
+pub proof fn parking_keeps_the_depth(craft: Craft, water: [Layer], size: Int) {
+  require 1 <= size <= water.size
+
+  claim craft.passed(water)
+    == if craft.reaches(water[..size]) {
+      size + craft.passed(water[size..])
+    } else {
+      craft.passed(water[..size])
+    }
+}
+
 // A safe ballast surfaces. The test asks no more than that of one that reaches the target, or of a
 // float with no reserve.
 pub proof fn safe_ballast_surfaces(craft: Craft, water: [Layer]) {
@@ -158,6 +170,14 @@ pub proof fn safe_ballast_surfaces(craft: Craft, water: [Layer]) {
         == craft.neutral_oil(layer)
     }
   }
+}
+
+pub proof fn shallow_cycle_surfaces(float: Design, water: [Layer], ballast: Ballast) {
+  require layers.is_plausible(water), craft(float, ballast).surfaces(water)
+
+  claim craft(float, ballast).surfaces(upper_water(float, water))
+
+  parking_keeps_the_depth(craft(float, ballast), water, upper_water(float, water).size)
 }
 
 pub proof fn safe_ballast_forgives_errors(craft: Craft, water: [Layer]) {
@@ -429,7 +449,7 @@ pub proof fn costs_are_in_range(float: Design, water: [Layer], ballast: Ballast)
   prove 0.0 <= up.pace <= 1e8 and 0.0 <= up.oil_dbar <= 1e15
   seconds_are_in_range(float, first.pace + second.pace)
   seconds_are_in_range(float, up.pace)
-  spec cm3 = F64(flown.final_oil_cm3) - F64(first.oil) + (F64(parked_oil) - F64(second.oil))
+  spec cm3 = F64(parked_oil) - F64(first.oil) + (F64(flown.final_oil_cm3) - F64(second.oil))
   spec oil_dbar = F64(parked_oil - first.oil) * F64(flown.parked_dbar) + F64(up.oil_dbar)
   pumping_is_in_range(
     first.oil, parked_oil, second.oil, flown.final_oil_cm3, flown.parked_dbar, up.oil_dbar,
@@ -456,8 +476,10 @@ proof fn pumping_is_in_range(
   require 0.0 <= first <= parked <= 1e6, 0.0 <= second <= parked, second <= last <= 1e6
   require 0 <= dbar <= 10_001, 0.0 <= rising <= 1e15
 
-  claim 0.0 <= F64(last) - F64(first) + (F64(parked) - F64(second)) <= 3e6
+  claim 0.0 <= F64(parked) - F64(first) + (F64(last) - F64(second)) <= 3e6
   claim 0.0 <= F64(parked - first) * F64(dbar) + F64(rising) <= 1e16
+
+  prove 0.0 <= F64(parked) - F64(first) <= 1.1e6 and 0.0 <= F64(last) - F64(second) <= 1.1e6
 }
 
 proof fn energy_is_in_range(

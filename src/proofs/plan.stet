@@ -81,6 +81,8 @@ proof fn cycle_is_in_range(
     model.craft_is_in_range(float, ballast)
     model.safe_ballast_surfaces(craft(float, ballast), water)
     model.costs_are_in_range(float, water, ballast)
+    model.shallow_cycle_surfaces(float, water, ballast)
+    model.costs_are_in_range(float, model.upper_water(float, water), ballast)
   }
 }
 
@@ -97,11 +99,14 @@ proof fn safe_dive_comes_back(
 
   prove every water: List<Layer> {
     if is_water_of(float, drift, index, water) and flown.is_right(float, water, ballast) {
-      craft(float, ballast).surfaces(water) and craft(float, ballast).forgives_errors(water)
+      craft(float, ballast).surfaces(water)
+        and craft(float, ballast).surfaces(model.upper_water(float, water))
+        and craft(float, ballast).forgives_errors(water)
     }
   } by {
     model.craft_is_in_range(float, ballast)
     model.safe_ballast_surfaces(craft(float, ballast), water)
+    model.shallow_cycle_surfaces(float, water, ballast)
     model.safe_ballast_forgives_errors(craft(float, ballast), water)
   }
 }
@@ -109,4 +114,150 @@ proof fn safe_dive_comes_back(
 spec fn room_to_retry(bounds: Limits, with_windows: Bool) -> Int {
   width = bounds.heaviest.grams.units - bounds.lightest.grams.units
   width + 2 * design.decisive.units + if with_windows { 0 } else { 1 }
+}
+
+spec fn round_energy(period: Int, costs: Costs) -> F64 {
+  require 1 <= period <= 1000
+
+  costs.deep_j + F64(period - 1) * costs.shallow_j
+}
+
+// The arithmetic of `cycles`.
+proof fn life_is_right(float: Design, costs: Costs, rounds: Int, more: Int) {
+  spec (battery_j, period) = (float.power.battery_wh * 3600.0, float.mission.period())
+  spec round_j = round_energy(period, costs)
+
+  require costs.are_in_range(), is_times_in(battery_j, round_j, rounds)
+
+  spec left_j = battery_j - F64(rounds) * round_j - costs.deep_j
+
+  require if left_j < 0.0 { more == 0 } else { is_times_in(left_j, costs.shallow_j, more - 1) }
+
+  spec last = min(more, period - 1)
+  claim 0 <= rounds * period <= 1 << 49 and can_pay_for(float, rounds * period + last, costs)
+  claim not can_spare(float, rounds * period + last + 1, costs)
+
+  prove 1e-5 <= round_j <= 1e34 and 3.0 <= battery_j <= 3.7e9
+  prove 0.0 <= F64(rounds) * round_j <= 4e9
+  rounds_are_few(rounds, period, costs)
+  rounds_add_up(float, rounds, last, costs)
+  rounds_add_up(float, rounds, last + 1, costs)
+  last_round_is_paid(battery_j, F64(rounds) * round_j, costs, more, last)
+  next_cycle_is_not(battery_j, F64(rounds) * round_j, costs, more, period)
+}
+
+spec fn part_energy(count: Int, costs: Costs) -> F64 {
+  require 0 <= count <= 1000
+
+  if count == 0 { 0.0 } else { costs.deep_j + F64(count - 1) * costs.shallow_j }
+}
+
+proof fn last_round_is_paid(battery_j: F64, whole_j: F64, costs: Costs, more: Int, last: Int) {
+  require costs.are_in_range(), 3.0 <= battery_j <= 3.7e9, 0 <= last <= min(more, 1000)
+  require 0.0 <= whole_j <= battery_j * (1.0 + 1e-14) + 1e-30
+
+  spec left_j = battery_j - whole_j - costs.deep_j
+
+  require if left_j < 0.0 { more == 0 } else { is_times_in(left_j, costs.shallow_j, more - 1) }
+
+  claim 0.0 <= whole_j + part_energy(last, costs) <= battery_j * (1.0 + 1e-13)
+
+  if last > 0 {
+    prove F64(last - 1) <= F64(more - 1)
+    prove 0.0 <= F64(last - 1) * costs.shallow_j <= F64(more - 1) * costs.shallow_j
+  }
+}
+
+proof fn next_cycle_is_not(battery_j: F64, whole_j: F64, costs: Costs, more: Int, period: Int) {
+  require costs.are_in_range(), 3.0 <= battery_j <= 3.7e9, 1 <= period <= 1000
+  require 0.0 <= whole_j <= 4e9, whole_j + round_energy(period, costs) >= battery_j * (1.0 - 1e-14)
+
+  spec left_j = battery_j - whole_j - costs.deep_j
+
+  require if left_j < 0.0 { more == 0 } else { is_times_in(left_j, costs.shallow_j, more - 1) }
+
+  claim battery_j * (1.0 - 1e-13) <= whole_j + part_energy(min(more, period - 1) + 1, costs) <= 1e35
+
+  if 0 < more < period - 1 {
+    prove F64(more) == F64(more - 1) + 1.0
+    prove F64(more) * costs.shallow_j >= left_j * (1.0 - 2e-14)
+    prove identical(
+      part_energy(min(more, period - 1) + 1, costs),
+      costs.deep_j + F64(more) * costs.shallow_j,
+    )
+    prove 0.0 <= F64(more) * costs.shallow_j <= 1e34
+    prove whole_j + (costs.deep_j + F64(more) * costs.shallow_j) >= battery_j * (1.0 - 1e-13)
+  } else if more > 0 {
+    prove identical(part_energy(min(more, period - 1) + 1, costs), round_energy(period, costs))
+    prove 0.0 <= round_energy(period, costs) <= 1e34
+  }
+}
+
+proof fn rounds_are_few(rounds: Int, period: Int, costs: Costs) {
+  require costs.are_in_range(), 1 <= period <= 1000, 0 <= rounds <= 1 << 49
+  require F64(rounds) * round_energy(period, costs) <= 4e9
+
+  claim rounds * period <= 1 << 49
+
+  prove round_energy(period, costs) >= F64(period) * 0.9e-5
+  prove F64(rounds) * F64(period) <= 5e14
+  prove F64(rounds * period) <= 5.1e14
+
+  is_few(rounds * period)
+}
+
+proof fn is_few(count: Int) {
+  require 0 <= count <= 1 << 60, F64(count) <= 5.1e14
+
+  claim count <= 1 << 49
+}
+
+// The energy of some whole rounds and `more` cycles, taken a round at a time.
+proof fn rounds_add_up(float: Design, rounds: Int, more: Int, costs: Costs) {
+  spec period = float.mission.period()
+
+  require costs.are_in_range(),
+    0 <= more <= period,
+    0 <= rounds <= 1 << 49,
+    rounds * period <= 1 << 49
+
+  spec total_j = F64(rounds) * round_energy(period, costs) + part_energy(more, costs)
+  claim total_j * (1.0 - 1e-14)
+    <= energy_of(float, rounds * period + more, costs)
+    <= total_j * (1.0 + 1e-14)
+
+  spec count = rounds * period + more
+  prove if count > 0 {
+    1 + (count - 1) / period == if more == 0 { rounds } else { rounds + 1 }
+  }
+
+  spec (deep, shallow) = if more == 0 {
+    (rounds, rounds * (period - 1))
+  } else {
+    (rounds + 1, rounds * (period - 1) + more - 1)
+  }
+
+  prove count - deep == shallow and 0 <= shallow <= 1 << 50
+  prove identical(
+    energy_of(float, count, costs),
+    F64(deep) * costs.deep_j + F64(shallow) * costs.shallow_j,
+  )
+  spec (r, n) = (F64(rounds), F64(period - 1))
+  if more == 0 {
+    regroup(r, n, 0.0, 0.0, F64(deep), F64(shallow), costs)
+  } else {
+    regroup(r, n, 1.0, F64(more - 1), F64(deep), F64(shallow), costs)
+  }
+}
+
+proof fn regroup(r: F64, n: F64, d: F64, s: F64, deep: F64, shallow: F64, costs: Costs) {
+  require costs.are_in_range(), r == 0.0 or 1.0 <= r <= 1e15, n == 0.0 or 1.0 <= n <= 1e3
+  require d == 0.0 or d == 1.0, s == 0.0 or 1.0 <= s <= 1e3
+  require (r + d) * (1.0 - 2e-15) <= deep <= (r + d) * (1.0 + 2e-15)
+  require (r * n + s) * (1.0 - 2e-15) <= shallow <= (r * n + s) * (1.0 + 2e-15)
+
+  spec total_j = r * (costs.deep_j + n * costs.shallow_j) + (d * costs.deep_j + s * costs.shallow_j)
+  claim total_j * (1.0 - 0.8e-14)
+    <= deep * costs.deep_j + shallow * costs.shallow_j
+    <= total_j * (1.0 + 0.8e-14)
 }
