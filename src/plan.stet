@@ -54,6 +54,14 @@ pub fn recommend(float: Design, drift: Drift, with_details: Bool = false) -> Pla
     every index in 0..drift.size() { comes_back(float, drift, index, result.load.grams) }
   }
 
+  claim if succeeds {
+    every route: List<Outcome> {
+      if route.size <= result.promised_cycles and is_route(result.dives, route) {
+        lasts_for(float, route)
+      }
+    }
+  }
+
   claim if fails TooHeavy(excess) { excess.is_right(float, drift) }
 
   chosen = settle(float, drift, limits.find(float, drift), with_details)
@@ -61,7 +69,51 @@ pub fn recommend(float: Design, drift: Drift, with_details: Bool = false) -> Pla
     safe_dive_comes_back(float, drift, index, chosen.dives[index], chosen.load.grams)
   }
 
+  prove every i, flown in chosen.dives { flown.costs().are_in_range() } by {
+    cycle_is_in_range(float, drift, i, flown, chosen.load.grams)
+  }
+
+  prove every route: List<Outcome> {
+    if route.size <= chosen.promised_cycles and is_route(chosen.dives, route) {
+      lasts_for(float, route)
+    }
+  } by {
+    if route.size <= 1 << 40 {
+      any_route_is_paid(float, chosen.dives, chosen.promised_cycles, route)
+    }
+  }
+
   chosen
+}
+
+// A route has a profile's outcome for each cycle.
+spec fn is_route(dives: [Outcome], route: [Outcome]) -> Bool {
+  every met in route {
+    any flown in dives { identical(met, flown) }
+  }
+}
+
+// Rule 6 as the float meets it, a cycle at a time. Each cycle adds a little room for rounding, so
+// this stops at a trillion.
+spec fn lasts_for(float: Design, route: [Outcome]) -> Bool {
+  route.size > 1 << 40
+    or spent_on(float, route, route.size)
+      <= float.power.battery_wh * 3600.0 * (1.0 + 2e-12) * room_for(route.size)
+}
+
+spec fn room_for(count: Int) -> F64 {
+  require 0 <= count <= 1 << 40
+
+  1.0 + F64(count) * 1e-14
+}
+
+spec fn spent_on(float: Design, route: [Outcome], count: Int) -> F64 {
+  require 0 <= count <= route.size
+
+  if count == 0 { return 0.0 }
+  met = route[count - 1]
+  is_deep = (count - 1) % (float.mission.deep_every else 1) == 0
+  spent_on(float, route, count - 1) + if is_deep { met.cycle_j } else { met.shallow_cycle_j }
 }
 
 // Rules 2 and 7. The float surfaces in this profile from both kinds of cycle, and has lift all the
