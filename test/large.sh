@@ -30,3 +30,18 @@ awk -F '[ ,]+' '
   /^p[0-9]/ && hundredths($2) <= ballast && ballast <= hundredths($3) { rows++ }
   END { exit !(ballast > 0 && sum == ballast && rows == 20000) }
 ' out
+
+# Parking elsewhere changes nothing up to the battery's lines, nor any row's range or depth.
+sed 's/"park_hours"/"park_dbar": 9999, "deep_every": 1000, &/' float.json > parked.json
+"$PROGRAM" parked.json drift.csv --dives > parked
+grep -qxF 'Parks at 9999 dbar in 20,000 of 20,000 profiles.' parked
+ballast_in() { grep -E '^(Ballast|  [0-9]|Surfaces|Reaches|To |p[0-9])' "$1" | cut -d , -f 1-4; }
+ballast_in out > before
+ballast_in parked | cmp - before
+
+# No profile alone gives fewer cycles than were promised.
+awk -F '[ ,]+' '
+  /^Battery:/ { promised = $2 }
+  /^p[0-9]/ && $11 >= promised && $12 == 9999 { rows++ }
+  END { exit !(promised > 0 && rows == 20000) }
+' parked

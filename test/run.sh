@@ -36,6 +36,16 @@ expect_exit 1 "$PROGRAM" soft.json "$examples/drift.csv"
 expect_text out 'Ballast: 328.35 g'
 expect_text out 'at most 330.88 g'
 
+sed 's/"park_hours"/"park_dbar": 1000, &/' "$examples/float.json" > parked.json
+expect_exit 0 "$PROGRAM" parked.json "$examples/drift.csv"
+expect_text out 'Ballast: 576.70 g'
+expect_text out 'Parks at 1000 dbar in 4 of 4 profiles.'
+expect_text out 'Battery: 223 cycles of'
+
+sed 's/"park_hours"/"deep_every": 4, &/' parked.json > mixed.json
+expect_exit 0 "$PROGRAM" mixed.json "$examples/drift.csv"
+expect_text out 'Battery: 314 cycles, 79 deep, whichever profiles it meets'
+
 expect_exit 2 "$PROGRAM" missing "$examples/drift.csv"
 expect_text err 'no such file or folder'
 
