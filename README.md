@@ -26,6 +26,27 @@ It picks the sum of weights that's nearest the middle of the range that works. I
 range, it picks the heaviest that still surfaces everywhere, and reports the shortfall. Add `--dives`
 for a CSV row on each profile's dive.
 
+To park above the target, give the mission a `park_dbar`. To go on to the target on only some cycles,
+add `deep_every`. Neither changes the ballast, the limits, the shortfall or the exit code. With 1000 and
+4, the example's report gains a line, and its battery has four:
+
+```text
+Parks at 1000 dbar in 4 of 4 profiles.
+
+Costliest deep cycle: 17.75 kJ, in "amazon-plume"
+Costliest shallow cycle: 10.86 kJ, in "amazon-plume"
+Battery: 314 cycles, 79 deep, whichever profiles it meets
+         316 cycles, 79 deep, if it meets them all equally often
+```
+
+The first figure for the battery charges every cycle as the costliest of its kind, and the second as the
+mean of its kind. The life ends at the first cycle that can't be paid for in full. If every cycle is
+deep, the battery keeps its two lines.
+
+With `park_dbar`, `--dives` ends each row with `parked_dbar`, where the float really parks, and
+`shallow_cycle_j`. The other columns are about the deep cycle, with `descent_hours` and `least_oil_cm3`
+covering both descents. But `cycles` is the life, deep and shallow together, in that profile alone.
+
 If `shrinkage_per_dbar` is more than 4e-6, a warning under the battery's lines says that the hull may be
 too soft to park without trimming, which the battery life leaves out. That threshold is only a rule of
 thumb, and the warning changes no figure and no exit code.
@@ -54,6 +75,8 @@ Depth is given as pressure, in decibars. A decibar is about a metre.
 | `pump` | A cm³ costs `base_j_per_cm3`, plus its work against the pressure divided by `efficiency` |
 | `power` | The battery's usable energy, and the electronics' draw in each phase |
 | `mission.reserve_lift_g` | What a full bladder must have to spare, all the way up, for a dive to count as surfacing. A float that's heavier than you said by less than this still has lift all the way up. Allow for the antenna and for your own errors, since a shortfall's ballast may leave no other margin |
+| `mission.park_dbar` | Optional. Where to park, a whole number from 1 to `target_dbar`, which is where it parks otherwise |
+| `mission.deep_every` | Optional, and needs `park_dbar`. A whole number from 1 to 1000, or 1 if it's left out. With 4, cycles 1, 5, 9 and so on are deep, and the rest are shallow |
 | `weights` | What you have, to 0.01 g |
 | `weight_density_g_per_cm3` | Give this only if the weights go outside the hull, where they displace water |
 
@@ -70,11 +93,13 @@ Density comes from EOS-80. A dive goes a decibar at a time, at the speed at whic
 buoyancy.
 
 1. **Descent.** The valve lets out just enough oil to hold the mission's speed. The float stops at
-   the target, or where an empty bladder can't keep it going at 1 cm/s.
+   the parking depth, or where an empty bladder can't keep it going at 1 cm/s.
 2. **Parking.** The pump makes it neutral there, and it sleeps.
-3. **Ascent.** The pump adds just enough oil to hold the speed. The float is lost if at any level a
+3. **Second descent,** in a deep cycle only. If the float got to the parking depth and the target is
+   deeper, it descends again in the same way, from the next decibar and with its parked oil.
+4. **Ascent.** The pump adds just enough oil to hold the speed. The float is lost if at any level a
    full bladder doesn't give it both the reserve and 1 cm/s.
-4. **Transmission.** It fills the bladder, and transmits.
+5. **Transmission.** It fills the bladder, and transmits.
 
 A float that's a little heavier may sink much deeper, above all if its hull is softer than water. So a
 ballast only counts as surfacing in a profile if it passes this test:
@@ -88,13 +113,14 @@ much a float is too heavy. The dives that are reported are flown at the true mas
 
 The model leaves out inertia, currents, the sea floor, the oil's own compression, trimming while parked
 (which a hull that's softer than water needs), and the battery's self-discharge.
-[src/plain.tests](src/plain.tests) has the model as one plain function.
+[src/plain.tests](src/plain.tests) has the model in plain code.
 
 ## Speed
 
 Sixteen SIMD lanes each fly their own ballast and profile, on every core. On four cores with AVX-512,
 an archive of 700 MB (162,000 profiles and 22 million samples) takes about 0.3 s and 81 MB to 2000
-dbar, or 0.35 s and 90 MB with `--dives`. With only AVX2 it takes about 0.45 s.
+dbar, or 0.35 s and 90 MB with `--dives`. With only AVX2 it takes about 0.45 s. Parking at 1000 dbar adds
+about a tenth.
 
 | Stage | How it saves time | Where |
 |-|-|-|
@@ -124,8 +150,9 @@ the model above for one float, rounded as the lanes round.
 
 **Proved,** for every float and drift that gets an answer:
 - The ballast is the exact sum of the weights chosen, and you have that many of each.
-- That ballast passes the test above in every profile, and the float surfaces: at each whole decibar
-  from where it stops up to the surface, a full bladder gives it the reserve and 1 cm/s.
+- That ballast passes the test above in every profile, and the float surfaces from both kinds of cycle:
+  at each whole decibar from where it stops up to the surface, a full bladder gives it the reserve and
+  1 cm/s.
 - If the float is heavier than you said by less than its reserve, a full bladder still gives it lift at
   each whole decibar from wherever it then stops to the surface, in every profile. This allows a
   millionth of the extra mass for rounding, and doesn't promise 1 cm/s.
@@ -136,12 +163,16 @@ the model above for one float, rounded as the lanes round.
   itself surfaces.
 - A float is only called too heavy if it fails the test with no ballast in the profile that's named,
   and it's too heavy there by just the grams given.
-- The oil stays in the bladder's range at every level, and never falls after the descent. No dive's
-  energy is negative, infinite or NaN.
-- The battery pays for the promised cycles in every profile, and has no whole cycle to spare in the
-  costliest. Both allow a part in a trillion for rounding.
-- Each profile's dive is flown with the recommended ballast in that profile's own table. Its depth,
-  oil, time and energy are the model's to the last bit, whatever is in the other lanes.
+- The oil stays in the bladder's range at every level of both kinds of cycle, and never falls on the
+  way up. No dive's energy is negative, infinite or NaN.
+- The battery pays for the promised cycles if each is the costliest of its kind, and then has no whole
+  cycle to spare. Both allow a part in a trillion for rounding.
+- So it lasts that long whichever profile the float meets on each cycle, adding them up one at a time.
+  This covers a trillion cycles, and allows two parts in a trillion, and one more for every hundred
+  cycles, for rounding.
+- Each profile's cycles, deep and shallow, are flown with the recommended ballast in that profile's own
+  table. Their depths, oil, time and energy are the model's to the last bit, whatever is in the other
+  lanes.
 - Each limit is exact, to 0.01 g, for the profile that it names, and so is each row's range in
   `--dives`.
 - Choosing the weights, flying a table and searching it never panic, given enough memory.
@@ -157,12 +188,12 @@ these stops it with a panic, and no test reaches one.
 - A table holds its profile's water, the same each time. It's compared with
   [a plain one](src/plain_column.tests) to the last bit, even when its memory starts out as junk. The
   proofs take each table as it comes, so all that they say of a profile rests on this.
-- The model matches [the plain version](src/plain.tests), which uses F64 and shares no code with it: to
-  0.01 g of ballast and 0.01 cm³ of oil (plus a millionth of the ballast and the bladder's size), and
-  to 0.1% in time and energy. Time and energy may miss that 0.1% if the drag at the mission's speed, in
-  grams, is under a five-thousandth of the ballast plus the bladder's size. (The example's is an
-  eightieth, and the worst miss seen is 2%.) Such a float isn't refused. The plain version is checked
-  against a dive worked out by hand.
+- The model matches [the plain version](src/plain.tests), which uses F64 and shares no code with it, in
+  both kinds of cycle: to 0.01 g of ballast and 0.01 cm³ of oil (plus a millionth of the ballast and the
+  bladder's size), and to 0.1% in time and energy. Time and energy may miss that 0.1% if the drag at the
+  mission's speed, in grams, is under a five-thousandth of the ballast plus the bladder's size. (The
+  example's is an eightieth, and the worst miss seen is 2%.) Such a float isn't refused. The plain
+  version is checked against a dive worked out by hand.
 - The density is EOS-80's. It's compared with 17 published values, with a second version of the
   equation all over its range, and with a later standard for fresh water.
 - No other profile has a tighter limit than the two that are reported. If one did, the ballast could
@@ -170,9 +201,11 @@ these stops it with a panic, and no test reaches one.
 - The error bounds of the shortcuts. Those on a curve's fit and on a sure range's bend are worked out
   again from [EOS-80's derivatives](src/taylor.tests), on a grid. Those on rounding are measured on
   random input, apart from `oil_rounding` in limits.stet, which the allowance beside it hides.
+- Parking elsewhere leaves the ballast as it was. The rules above hold wherever the float parks, but
+  they don't say which of several good sums is chosen.
 - The lift by which a bladder is too small, and which water counts as the surface's.
 - The weights are the fewest pieces that make their sum, a tie between profiles goes to the first, and
-  the battery's life for an equal mix of profiles is right.
+  the battery's life for an equal mix of profiles, and the counts of deep cycles, are right.
 - Reading the input, where the quick reader is compared with the plain one, and printing the report,
   whose figures are read back and flown in the plain version.
 
