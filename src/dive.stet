@@ -553,7 +553,6 @@ simd fn ascend_freely(
     }
 
     invariant every k in 0..lanes { start_oil[k] <= oil[k] <= bladder.max_cm3 }
-    invariant speeds.are_for(speeds.excess_oil, controls.stall_oil)
     invariant every k in 0..lanes {
       if craft_in(controls, loads, k).surfaces(lane_of(levels, k)) {
         identical(

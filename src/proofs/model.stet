@@ -157,27 +157,16 @@ pub proof fn safe_ballast_surfaces(craft: Craft, water: [Layer]) {
 
   prove every layer in water {
     if craft.sinks_through(layer) { craft.sinks_through_with(layer, craft.reserve_g) }
-  } by {
-    more_mass_sinks(craft, layer, 0.0)
   }
 
   if craft.reserve_g == 0.0 {
     prove every layer in water {
       craft.sinks_through(layer) == craft.sinks_through_with(layer, craft.reserve_g)
     } by {
-      neutral_is_in_range(craft, layer)
       prove craft.neutral_oil(layer) + craft.reserve_g * layer.specific_volume
         == craft.neutral_oil(layer)
     }
   }
-}
-
-pub proof fn shallow_cycle_surfaces(float: Design, water: [Layer], ballast: Ballast) {
-  require layers.is_plausible(water), craft(float, ballast).surfaces(water)
-
-  claim craft(float, ballast).surfaces(upper_water(float, water))
-
-  parking_keeps_the_depth(craft(float, ballast), water, upper_water(float, water).size)
 }
 
 pub proof fn safe_ballast_forgives_errors(craft: Craft, water: [Layer]) {

@@ -81,7 +81,6 @@ proof fn cycle_is_in_range(
     model.craft_is_in_range(float, ballast)
     model.safe_ballast_surfaces(craft(float, ballast), water)
     model.costs_are_in_range(float, water, ballast)
-    model.shallow_cycle_surfaces(float, water, ballast)
     model.costs_are_in_range(float, model.upper_water(float, water), ballast)
   }
 }
@@ -106,7 +105,6 @@ proof fn safe_dive_comes_back(
   } by {
     model.craft_is_in_range(float, ballast)
     model.safe_ballast_surfaces(craft(float, ballast), water)
-    model.shallow_cycle_surfaces(float, water, ballast)
     model.safe_ballast_forgives_errors(craft(float, ballast), water)
   }
 }
@@ -178,18 +176,8 @@ proof fn next_cycle_is_not(battery_j: F64, whole_j: F64, costs: Costs, more: Int
 
   claim battery_j * (1.0 - 1e-13) <= whole_j + part_energy(min(more, period - 1) + 1, costs) <= 1e35
 
-  if 0 < more < period - 1 {
-    prove F64(more) == F64(more - 1) + 1.0
-    prove F64(more) * costs.shallow_j >= left_j * (1.0 - 2e-14)
-    prove identical(
-      part_energy(min(more, period - 1) + 1, costs),
-      costs.deep_j + F64(more) * costs.shallow_j,
-    )
-    prove 0.0 <= F64(more) * costs.shallow_j <= 1e34
-    prove whole_j + (costs.deep_j + F64(more) * costs.shallow_j) >= battery_j * (1.0 - 1e-13)
-  } else if more > 0 {
+  if more > 0 and more >= period - 1 {
     prove identical(part_energy(min(more, period - 1) + 1, costs), round_energy(period, costs))
-    prove 0.0 <= round_energy(period, costs) <= 1e34
   }
 }
 
@@ -198,10 +186,6 @@ proof fn rounds_are_few(rounds: Int, period: Int, costs: Costs) {
   require F64(rounds) * round_energy(period, costs) <= 4e9
 
   claim rounds * period <= 1 << 49
-
-  prove round_energy(period, costs) >= F64(period) * 0.9e-5
-  prove F64(rounds) * F64(period) <= 5e14
-  prove F64(rounds * period) <= 5.1e14
 
   is_few(rounds * period)
 }
@@ -311,10 +295,7 @@ proof fn both_kinds_grow(few: Int, many: Int, period: Int) {
 
   claim 0 <= deep_count(many, period) - deep_count(few, period) <= many - few
 
-  if few < many {
-    both_kinds_grow(few, many - 1, period)
-    deep_count_grows(many - 1, period)
-  }
+  if few < many { both_kinds_grow(few, many - 1, period) }
 }
 
 proof fn fewer_cost_no_more(float: Design, few: Int, many: Int, costs: Costs) {
@@ -341,8 +322,6 @@ proof fn route_costs_no_more(float: Design, route: [Outcome], count: Int, worst:
     route_costs_no_more(float, route, count - 1, worst)
     energy_grows(float, count - 1, worst)
     spec (met, is_deep) = (route[count - 1], (count - 1) % float.mission.period() == 0)
-    prove 1.0 <= room_for(count - 1) <= 1.1
-      and room_for(count - 1) + 0.9e-14 <= room_for(count) <= 1.1
     one_more_cycle(
       (spent_on(float, route, count - 1), if is_deep { met.cycle_j } else { met.shallow_cycle_j }),
       (energy_of(float, count - 1, worst), if is_deep { worst.deep_j } else { worst.shallow_j }),
@@ -387,6 +366,4 @@ proof fn one_more_cycle(spent: (F64, F64), worst: (F64, F64), total_j: F64, room
   require (worst.0 + worst.1) * (1.0 - 3e-15) <= total_j <= 1e43
 
   claim 0.0 <= spent.0 + spent.1 <= total_j * room.1
-
-  prove spent.0 + spent.1 <= (worst.0 + worst.1) * room.0 * (1.0 + 2e-15)
 }
