@@ -6,7 +6,6 @@
 //
 // Forces are measured in cm³ of oil away from neutral. Drag and buoyancy both scale with the
 // water's density, so a given excess of oil means the same speed at any depth.
-import arrays
 import masks
 import ./column { Level, Row, lane_of, lanes }
 import ./design { Ballast, Bladder, Design }
@@ -745,7 +744,9 @@ pub fn fly(float: Design, levels: [Level], ballasts: [Ballast; lanes]) -> List<D
 
   (controls, loads) = set_up(float, ballasts)
   down = go_down(controls, levels, loads, upper_levels(float, levels).size)
-  deepest = arrays.map(down.passed, count => max(count, 1) - 1)
+  var deepest = [u32(0); lanes]
+  for k in 0..lanes { deepest[k] = max(down.passed[k], 1) - 1 }
+
   free_ascent = if down.passed.all(count => count == levels.size) {
     ascend_freely(controls, levels, loads, down.last_oil)
   } else {

@@ -181,7 +181,8 @@ pub spec fn Craft.descent(
 
 // The layers from the surface to where the float is meant to park.
 pub spec fn upper_water(float: Design, water: [Layer]) -> [Layer] {
-  water[..min(float.mission.parking_dbar() + 1, water.size)]
+  park_dbar = float.mission.park_dbar else float.mission.target_dbar
+  water[..min(park_dbar + 1, water.size)]
 }
 
 pub spec fn Craft.first_descent(self, upper: [Layer]) -> Descent {
