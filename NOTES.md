@@ -1,11 +1,15 @@
 # Notes
 
 ## Open questions about the spec
-None.
+- SPEC.md says that the ballast "surfaces in every supplied profile". The ticket on short profiles says
+  that they're left out, even of the "Surfaces" line and the battery's figures. So the rules below now
+  cover only the profiles that are kept. But a short cast still measured the surface. If it had the
+  lightest water, the float may not come up there, and the exit code is 0. Should the report warn of that?
 
 ## Rules that must always hold
+In these, "my profiles" and "every profile" mean those that aren't short.
 1. The ballast I'm told to fit is exactly the sum of weights that I have.
-2. With that ballast, my float surfaces in every profile that I supplied, in both deep and shallow
+2. With that ballast, my float surfaces in every one of my profiles, in both deep and shallow
    cycles. A ballast only counts as surfacing, and the code calls it *safe*, if it passes this test:
    from where the float would stop if it were heavier by its reserve, a full bladder gives it, at its
    true mass, the reserve and 1 cm/s at each whole decibar up to the surface.
@@ -22,6 +26,9 @@ None.
    every profile.
 8. Parking elsewhere never changes the ballast. It, both limits, each row's range, the shortfall and the
    exit code are worked out for `target_dbar`.
+9. A profile is *short* if its deepest sample is above `target_dbar`, wherever the float parks. I get the
+   answer that I'd get by deleting the short ones, and a report says how many there were. No other
+   profile is ever left out, and a mistake in a short one is still refused.
 
 ## Other rules
 - The battery's life doesn't steer the choice of ballast. Of two sums that are equally near the middle,
@@ -33,6 +40,9 @@ None.
   reaches the target, in the worst profile, rounded up to 0.01 g.
 - Where profiles tie for a limit, the report names the first in the file.
 - Two samples at one pressure are refused.
+- If every profile is short, the message is about the first, even if a later one starts too deep or has
+  two samples at one pressure.
+- A pressure is read to about 16 digits, so one that rounds to the target there isn't short.
 - Below the surface, only whole decibars count. Light water between two of them doesn't stop a float.
 - A sample at -5 to 0 dbar was taken at the surface. If there are several, the lightest water counts.
 - The target is a whole number of decibars up to 10,000, and the water is -3 to 40 °C and 0 to 42
