@@ -5,6 +5,7 @@
 import cores
 import ./design { Dbar }
 import ./drift { Drift, Page, Place }
+import ./profiles { Sifted }
 import ./scanner { Part, Scanner }
 import ./shape { Header, Unusual, row_bytes }
 
@@ -18,7 +19,7 @@ pub fn read(
   target: Dbar,
   sizes: Sizes,
   fill: concurrent fn(Size, edit [u8]) -> Bool,
-) -> Drift? {
+) -> Sifted<Drift>? {
   var top = List.filled(min(size, sizes.buffer_bytes), u8(0))
   if not fill(0, edit top) { return none }
   header_size = (try top.find('\n')) + 1
@@ -39,7 +40,7 @@ pub fn read(
   join(parts)
 }
 
-pub fn read_bytes(bytes: [u8], target: Dbar, sizes: Sizes) -> Drift? {
+pub fn read_bytes(bytes: [u8], target: Dbar, sizes: Sizes) -> Sifted<Drift>? {
   read(bytes.size, target, sizes, (at, edit into) => {
     into.copy_from(bytes[at..][..into.size])
     true
@@ -79,7 +80,7 @@ fn feed(
 }
 
 // Returns none if there are no profiles, or if one's rows may not all have been together.
-fn join(take parts: List<Part>) -> Drift? {
+fn join(take parts: List<Part>) -> Sifted<Drift>? {
   count = parts.sum(part => part.starts.size)
   if count == 0 or has_repeated_hash(parts, count) { return none }
 
@@ -90,7 +91,7 @@ fn join(take parts: List<Part>) -> Drift? {
     pages.push(take part.page)
   }
 
-  :packed(pages, places)
+  Sifted { kept: :packed(pages, places), left_out: [] }
 }
 
 // This runs on one core while the others wait, and a Set is slower. An empty slot is 0, so a hash

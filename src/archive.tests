@@ -5,17 +5,19 @@ import ./samples { Samples }
 
 const header = "profile,pressure_dbar,temperature_c,salinity_psu\n"
 
-fn read_text(text: [u8], target: Dbar, sizes: Sizes = Sizes {}) -> List<Profile>? {
-  packed = try read_bytes(text, target, sizes)
+fn read_text(text: [u8], target: Dbar, sizes: Sizes = Sizes {}) -> Sifted<List<Profile>>? {
+  Sifted { kept: packed, left_out } = try read_bytes(text, target, sizes)
   var samples = Samples {}
-  List.filled_by(packed.size(), index => {
+  kept = List.filled_by(packed.size(), index => {
     packed.load(index, edit samples)
     Profile { name: packed.name(index), samples: fixtures.list_of(samples) }
   })
+
+  Sifted { kept, left_out }
 }
 
 test "the example is read as the plain reader reads it" {
-  expect read_text(example_csv, 2000) == example_drift()
+  expect read_text(example_csv, 2000) == Sifted { kept: example_drift(), left_out: [] }
 }
 
 test "each profile is read once, wherever the parts and the buffers end" {

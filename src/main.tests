@@ -1,4 +1,5 @@
 // These tests run the real main on a simulated machine.
+import random
 import sim
 import server/scenarios { CommandResult, run_command, start_command, write_file }
 import ./fixtures { example_csv, example_json }
@@ -596,6 +597,259 @@ test "parking below the target is refused" with scenarios {
   })
 }
 
+// The example's rows for one profile.
+fn rows_of(name: Str) -> Text {
+  example_csv.lines().filter(line => line.starts_with(name)).map(line => "{line}\n").join("")
+}
+
+// A cast in cold water that ends at this pressure.
+fn cast_to(name: Str, dbar: Int) -> Text {
+  "{name},0,4.1,34.85\n{name},300,3.9,34.88\n{name},1000,3.5,34.89\n{name},{dbar},3.3,34.92\n"
+}
+
+// Runs the example's float with these changes, on these rows.
+fn run_rows(changes: [(Str, Str)], rows: [Text], options: Str = "") -> CommandResult {
+  var float: Text = example_json
+  for (from, to) in changes { float = float.replace(from, to) }
+  write_file("changed.json", float)
+  write_file("rows.csv", rows_of("profile,") + rows.join(""))
+  run_command("changed.json rows.csv {options}")
+}
+
+test "leaves out a short profile, and says so" with scenarios {
+  expected = """
+    Ballast: 576.70 g
+      2 x 250.00 g
+      2 x 28.35 g
+      4 x 5.00 g
+
+    Left out as too short: 1 of 5 profiles (the first is "irminger").
+    Surfaces in 4 of 4 profiles.
+    Reaches 2000 dbar in 4 of 4 profiles.
+
+    To reach depth: at least 530.55 g, in "amazon-plume" (46.15 g to spare)
+    To surface: at most 620.33 g, in "amazon-plume" (43.63 g to spare)
+
+    Battery: 309 cycles of 12.79 kJ in the costliest profile, "amazon-plume"
+             313 cycles of 12.62 kJ if it meets them all equally often
+
+    """
+  with_tool(() => {
+    changes: List<(Str, Str)> = [
+      ("25000", "25000.1"),
+      (`"base_j_per_cm3": 8`, `"base_j_per_cm3": 7.96`),
+      ("0.15", "0.05"),
+      ("228", "228.2"),
+    ]
+    rows = [
+      rows_of("labrador-sea"),
+      cast_to("irminger", 1990),
+      rows_of("gulf-stream"),
+      rows_of("equator"),
+      rows_of("amazon-plume"),
+    ]
+    expect run_rows(changes, rows) == CommandResult { stdout: expected }
+  })
+}
+
+test "names the short profile that appears first, and gives short ones no rows" with scenarios {
+  expected = """
+    Ballast: 620.00 g
+      2 x 250.00 g
+      1 x 100.00 g
+      4 x 5.00 g
+
+    Left out as too short: 2 of 4 profiles (the first is "rockall").
+    Surfaces in 2 of 2 profiles.
+    Reaches 2000 dbar in 2 of 2 profiles.
+
+    To reach depth: at least 530.25 g, in "equator" (89.75 g to spare)
+    To surface: at most 711.44 g, in "equator" (91.44 g to spare)
+
+    Battery: 317 cycles of 12.47 kJ in the costliest profile, "equator"
+             322 cycles of 12.26 kJ if it meets them all equally often
+
+    profile,lightest_g,heaviest_g,deepest_dbar,least_oil_cm3,parked_oil_cm3,descent_hours,ascent_hours,pump_j,cycle_j,cycles
+    equator,530.25,711.44,2000,84.3,96.7,6.10,6.10,6760,12465,317
+    labrador-sea,530.02,779.79,2000,84.5,96.9,6.10,6.10,6355,12059,328
+
+    """
+  rows = """
+    rockall,1999.9,3.3,34.92
+    irminger,0,4.1,34.85
+    irminger,300,3.9,34.88
+    irminger,1000,3.5,34.89
+    irminger,1500,3.3,34.92
+    equator,0,27.8,35.90
+    equator,60,26.5,36.20
+    equator,150,13.5,35.35
+    rockall,0,4.1,34.85
+    rockall,300,3.9,34.88
+    rockall,1000,3.5,34.89
+    labrador-sea,0,3.4,34.60
+    labrador-sea,200,3.6,34.80
+    labrador-sea,1000,3.5,34.86
+    labrador-sea,2000,3.2,34.92
+    equator,500,7.0,34.60
+    equator,1000,4.5,34.65
+    equator,2000,3.5,34.96
+    """
+  with_tool(() => {
+    changes: List<(Str, Str)> = [
+      (`"base_j_per_cm3": 8`, `"base_j_per_cm3": 8.03`),
+      ("0.15", "0.05"),
+      ("228", "228.6"),
+    ]
+    expect run_rows(changes, [rows], "--dives") == CommandResult { stdout: expected }
+  })
+}
+
+test "a profile is short whether it ends above or below the parking depth" with scenarios {
+  expected = """
+    Ballast: 576.70 g
+      2 x 250.00 g
+      2 x 28.35 g
+      4 x 5.00 g
+
+    Left out as too short: 2 of 4 profiles (the first is "irminger").
+    Surfaces in 2 of 2 profiles.
+    Parks at 1000 dbar in 2 of 2 profiles.
+    Reaches 2000 dbar in 2 of 2 profiles.
+
+    To reach depth: at least 531.37 g, in "amazon-plume" (45.33 g to spare)
+    To surface: at most 621.15 g, in "amazon-plume" (44.45 g to spare)
+
+    Costliest deep cycle: 13.24 kJ, in "amazon-plume"
+    Costliest shallow cycle: 8.56 kJ, in "amazon-plume"
+    Battery: 406 cycles, 102 deep, whichever profiles it meets
+             408 cycles, 102 deep, if it meets them all equally often
+
+    profile,lightest_g,heaviest_g,deepest_dbar,least_oil_cm3,parked_oil_cm3,descent_hours,ascent_hours,pump_j,cycle_j,cycles,parked_dbar,shallow_cycle_j
+    gulf-stream,530.80,740.56,2000,42.0,106.1,6.10,6.10,7312,13023,409,1000,8557
+    amazon-plume,531.37,621.15,2000,41.5,109.8,6.10,6.10,7530,13241,406,1000,8563
+
+    """
+  with_tool(() => {
+    changes: List<(Str, Str)> = [
+      ("25000", "25000.9"),
+      (`"base_j_per_cm3": 8`, `"base_j_per_cm3": 8.06`),
+      ("0.15", "0.05"),
+      ("228", `227.9, "park_dbar": 1000, "deep_every": 4`),
+    ]
+    rows = [
+      cast_to("irminger", 1500),
+      rows_of("gulf-stream"),
+      "rockall,0,4.1,34.85\nrockall,300,3.9,34.88\nrockall,600,3.3,34.92\n",
+      rows_of("amazon-plume"),
+    ]
+    expect run_rows(changes, rows, "--dives") == CommandResult { stdout: expected }
+  })
+}
+
+test "a shortfall is about the profiles that are kept" with scenarios {
+  expected = """
+    Ballast: 510.00 g
+      2 x 250.00 g
+      2 x 5.00 g
+
+    Left out as too short: 1 of 2 profiles (the first is "irminger").
+    Surfaces in 1 of 1 profile.
+    Reaches 2000 dbar in 0 of 1 profile.
+    SHORTFALL: 354 dbar. It stops at 1646 dbar in "equator".
+    No sum of these weights is from 530.25 to 711.44 g.
+
+    To reach depth: at least 530.25 g, in "equator" (20.25 g short)
+    To surface: at most 711.44 g, in "equator" (201.44 g to spare)
+
+    Battery: 356 cycles of 11.11 kJ in the costliest profile, "equator"
+             356 cycles of 11.11 kJ if it meets them all equally often
+
+    """
+  with_tool(() => {
+    changes: List<(Str, Str)> = [
+      (`"base_j_per_cm3": 8`, `"base_j_per_cm3": 7.93`),
+      ("0.15", "0.05"),
+      ("228", "228.7"),
+      (`100, "count": 4`, `100, "count": 0`),
+      (`"count": 3`, `"count": 0`),
+      (`"count": 4`, `"count": 2`),
+    ]
+    rows = [rows_of("equator"), cast_to("irminger", 1200)]
+    expect run_rows(changes, rows) == CommandResult { exit_code: 1, stdout: expected }
+  })
+}
+
+test "a float that's too heavy gets no line on short profiles" with scenarios {
+  with_tool(() => {
+    changes: List<(Str, Str)> = [
+      ("25250", "25900"),
+      (`"base_j_per_cm3": 8`, `"base_j_per_cm3": 7.93`),
+      ("0.15", "0.05"),
+      ("228", "228.7"),
+    ]
+    expect run_rows(changes, [cast_to("irminger", 1990), rows_of("amazon-plume")])
+      == CommandResult {
+        exit_code: 3,
+        stdout: "No ballast is safe. Even with none, the float is 29.77 g too heavy to surface in \"amazon-plume\".\n",
+      }
+  })
+}
+
+test "a file of nothing but short profiles is refused" with scenarios {
+  with_tool(() => {
+    expect run_rows([("0.15", "0.05")], [cast_to("irminger", 1990), cast_to("rockall", 1500)])
+      == refused(`rows.csv: profile "irminger" ends at 1990 dbar, above the target`)
+  })
+}
+
+test "a short profile with a mistake is refused" with scenarios {
+  with_tool(() => {
+    (good, short) = (rows_of("equator"), cast_to("irminger", 1500))
+    expect run_rows([("0.15", "0.05")], [good, short, "irminger,300,3.8,34.87\n"])
+      == refused(`rows.csv: profile "irminger" has two samples at 300 dbar`)
+    expect run_rows([("0.15", "0.05")], [good, short.replace("irminger,0,", "irminger,50,")])
+      == refused(`rows.csv: profile "irminger" starts at 50 dbar, and needs a sample in the top 10`)
+  })
+}
+
+test "short profiles are counted and named as on the other lines" with scenarios {
+  with_tool(() => {
+    short = List.filled_by(1200, i => "{Char(u8(27))}é{i},0,4,35\n")
+    expect run_rows([], short + [rows_of("equator")]).stdout.contains(
+      "\n\nLeft out as too short: 1,200 of 1,201 profiles (the first is \"\u{fffd}é0\").\nSurfaces"
+    )
+    expect run_rows([], [rows_of("equator"), cast_to("", 1990)]).stdout
+      .contains(`1 of 2 profiles (the first is "").`)
+  })
+}
+
+test "the answer is the one that deleting the short profiles gives" (seed: u64) with scenarios {
+  var rng = random.new(seed), all_rows = List<Text>(), deep_rows = List<Text>()
+  var short_names = List<Text>()
+  count = rng.between(2, 8)
+  for i in 0..count {
+    var profile = fixtures.any_profile(edit rng, "p{i}", 20)
+    is_cut = rng.chance(0.5) and short_names.size < count - 1
+    if is_cut { profile.samples.retain(sample => sample.dbar < 19.99) }
+    rows = profile.samples.map(
+      sample => "p{i},{sample.dbar.to_fixed(2)},{sample.celsius.to_fixed(3)},{sample.salinity.to_fixed(3)}\n"
+    )
+    all_rows.extend(rows)
+    if is_cut { short_names.push("p{i}") } else { deep_rows.extend(rows) }
+  }
+
+  first = short_names.first() else return
+  line = "Left out as too short: {short_names.size} of {count} profiles (the first is \"{first}\")."
+  with_tool(() => {
+    by_hand = run_rows([("2000", "20")], deep_rows, "--dives")
+    expect by_hand.stderr == ""
+    expect run_rows([("2000", "20")], all_rows, "--dives") == CommandResult {
+      ..by_hand,
+      stdout: by_hand.stdout.replace("Surfaces in", "{line}\nSurfaces in"),
+    }
+  })
+}
+
 test "says when it's the weights that fall short" with scenarios {
   with_tool(() => {
     outcome = run_changed(`"count": `, `"count": 0 }, { "grams": 1000, "count": `)
@@ -668,9 +922,15 @@ test "damaged profiles are refused or flown, and never crash" (position: u16, ne
   if new_byte is some(byte) { bytes[index] = byte } else { bytes.truncate(index) }
   float.mission.target_dbar = 20
 
-  drift = parse_bytes(bytes.utf8_lossy(), float.mission.target_dbar) catch _ { return }
+  Sifted { kept: drift, left_out } = parse_bytes(
+    bytes.utf8_lossy(),
+    float.mission.target_dbar,
+  ) catch _ {
+    return
+  }
+
   chosen = plan.recommend(float, drift) catch _ { return }
-  expect report.summary(float, drift, chosen).starts_with("Ballast: ")
+  expect report.summary(float, drift, left_out, chosen).starts_with("Ballast: ")
 }
 
 test "a reader that goes away ends the tool with 141" with scenarios {

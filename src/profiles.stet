@@ -14,8 +14,14 @@ pub type Pressure = F64 where -5.0 <= it <= 12_000.0, "must be -5 to 12000"
 
 pub data Sample { dbar: Pressure, celsius: Celsius, salinity: Salinity }
 
-// `parse` gives samples that get strictly deeper, and go at least as deep as the target.
+// Those that `parse` keeps have samples that get strictly deeper, and go at least to the target.
 pub data Profile { name: Text, samples: List<Sample> }
+
+// The profiles that go as deep as the target, and the names of those that are too short. Both are
+// in the order in which they first appear in the file.
+pub data Sifted<T> { kept: T, left_out: List<Text> }
+
+pub fn is_short(deepest_dbar: F64, target: Dbar) -> Bool { deepest_dbar < F64(target) }
 
 data Row { profile: Text, pressure_dbar: Pressure, temperature_c: Celsius, salinity_psu: Salinity }
 Row is csv.Csv
@@ -75,20 +81,28 @@ fn read_samples_in_pieces(text: Str, piece_bytes: Size) -> Map<Text, List<Sample
   samples_by_name
 }
 
-// Returns the profiles in the order in which they first appear. The rows may come in any order.
-pub fn parse(text: Str, target: Dbar, piece_bytes: Size = 1 << 20) -> List<Profile> {
+// The rows may come in any order. At least one profile is kept, or else the text is refused.
+pub fn parse(text: Str, target: Dbar, piece_bytes: Size = 1 << 20) -> Sifted<List<Profile>> {
   require piece_bytes > 0
 
   // If a piece fails, reading from the top finds the first mistake, and its true line.
   samples_by_name = read_samples_in_pieces(text, piece_bytes) catch _ { read_samples(text) }
   if samples_by_name.is_empty() { fail Problem.no_profiles }
 
-  var profiles = List<Profile>()
-  for name, samples in take samples_by_name { profiles.push(sorted_profile(name, samples, target)) }
-  profiles
+  are_all_short =
+    samples_by_name.all((_, samples) => samples.all(sample => is_short(sample.dbar, target)))
+  var kept = List<Profile>(), left_out = List<Text>()
+  for name, samples in take samples_by_name {
+    profile = sorted_profile(name, samples)
+    bottom = profile.samples[profile.samples.size - 1].dbar
+    if are_all_short { fail Problem.ends_too_shallow(profile.name, bottom) }
+    if is_short(bottom, target) { left_out.push(profile.name) } else { kept.push(profile) }
+  }
+
+  Sifted { kept, left_out }
 }
 
-fn sorted_profile(take name: Text, take samples: List<Sample>, target: Dbar) -> Profile {
+fn sorted_profile(take name: Text, take samples: List<Sample>) -> Profile {
   require not samples.is_empty()
 
   samples.sort_by(sample => sample.dbar)
@@ -98,8 +112,7 @@ fn sorted_profile(take name: Text, take samples: List<Sample>, target: Dbar) -> 
     }
   }
 
-  (top, bottom) = (samples[0].dbar, samples[samples.size - 1].dbar)
+  top = samples[0].dbar
   if top > F64(max_first_dbar) { fail Problem.starts_too_deep(name, top) }
-  if bottom < F64(target) { fail Problem.ends_too_shallow(name, bottom) }
   Profile { name, samples }
 }
