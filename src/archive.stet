@@ -79,24 +79,26 @@ fn feed(
   }
 }
 
-// Returns none if there are no profiles, or if one's rows may not all have been together.
+// Returns none if no profile is kept, or if one's rows may not all have been together.
 fn join(take parts: List<Part>) -> Sifted<Drift>? {
   count = parts.sum(part => part.starts.size)
-  if count == 0 or has_repeated_hash(parts, count) { return none }
+  if count == 0 or has_repeated_hash(parts) { return none }
 
-  var pages = List<Page>(), places = List<Place>()
+  var pages = List<Page>(), places = List<Place>(), left_out = List<Text>()
   places.reserve_exact(count)
   for index, part in take parts {
     for at in part.starts { places.push(Place { page: try u32.of(index), at }) }
     pages.push(take part.page)
+    left_out.append(take part.left_out)
   }
 
-  Sifted { kept: :packed(pages, places), left_out: [] }
+  Sifted { kept: :packed(pages, places), left_out }
 }
 
 // This runs on one core while the others wait, and a Set is slower. An empty slot is 0, so a hash
 // of 0 counts as repeated, which does no harm.
-fn has_repeated_hash(parts: [Part], count: Size) -> Bool {
+fn has_repeated_hash(parts: [Part]) -> Bool {
+  count = parts.sum(part => part.hashes.size)
   var slots = List.filled(count + count / 2 + 1, u64(0))
   for part in parts {
     for hash in part.hashes {

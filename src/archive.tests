@@ -27,6 +27,32 @@ test "each profile is read once, wherever the parts and the buffers end" {
   expect read_text(text, 100, sizes) == profiles.parse(text, 100)
 }
 
+test "it leaves out short profiles itself, wherever the parts end" {
+  rows = "z,99.99999,4,35\nz,0,4,35\na,0,4,35\na,100,4,35\n,-1,4,35\né,3,4,35\nb,100.0,5,35\nb,1,5,35\ny,0,4,35"
+  found = try read_text(header + rows, 100, Sizes { part_bytes: each(1..100), buffer_bytes: 128 })
+  expect found.left_out == ["z", "", "é", "y"]
+  expect found == profiles.parse(header + rows, 100)
+}
+
+test "it gives up on a short profile that's wrong, or that has more rows elsewhere" {
+  (before, after) = each(
+    ("", "b,10.1,4,35"),
+    ("", "b,0,4,35\nb,0.0,4,35"),
+    ("", "b,-5.1,4,35"),
+    ("", "b,0,40.001,35"),
+    ("", "b,0,4,42.001"),
+    ("b,0,4,35\n", "b,1,4,35"),
+    ("b,0,4,35\n", "b,1,4,35\nb,100,4,35"),
+    ("b,1,4,35\nb,100,4,35\n", "b,0,4,35"),
+  )
+  sizes = Sizes { part_bytes: each(7, 1000), buffer_bytes: 128 }
+  expect read_text("{header}{before}a,0,4,35\na,100,4,35\n{after}", 100, sizes) is none
+}
+
+test "it gives up on a short profile whose name isn't UTF-8" {
+  expect read_text(concat([header, "a,0,4,35\na,100,4,35\n", [u8(0xe9)], ",0,4,35"]), 100) is none
+}
+
 test "it gives up on a file that's wrong, or that has a profile in two places" {
   rows = each(
     "",
@@ -61,6 +87,7 @@ test "it gives up if a read fails" {
 }
 
 // A valid file in which each profile's rows are together, spelled in one of the common ways.
+// Some of them may be short.
 fn any_archive(edit rng: random.Rng) -> Text {
   var order = [0, 1, 2, 3, 4]
   rng.shuffle(edit order)
@@ -68,7 +95,10 @@ fn any_archive(edit rng: random.Rng) -> Text {
     (if rng.chance(0.3) { "\r\n" } else { "\n" }, if rng.chance(0.2) { "\"" } else { "" })
   names = ["profile", "pressure_dbar", "temperature_c", "salinity_psu", "flag"]
   var text = order.map(column => names[column]).join(",") + ending
-  for index in 0..rng.between(1, 6) {
+  count = rng.between(1, 6)
+  surely_deep = rng.below(count)
+  for index in 0..count {
+    end = if index != surely_deep and rng.chance(0.3) { rng.float() * 100.0 } else { 100.0 }
     var rows = List<Text>(), dbar = rng.float() * 9.0 - 1.0
     (places, gap) = (rng.below(5), if rng.chance(0.5) { 2.0 } else { 40.0 })
     loop {
@@ -80,7 +110,7 @@ fn any_archive(edit rng: random.Rng) -> Text {
         "x".repeat(rng.below(3)),
       ]
       rows.push(order.map(column => cells[column]).join(",") + ending)
-      if dbar >= 100.0 { break }
+      if dbar >= end { break }
       dbar += 1.1 + rng.float() * gap
     }
 

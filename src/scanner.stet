@@ -7,13 +7,18 @@ import xxh
 import ./design { Dbar }
 import ./drift { Page }
 import ./packing { Block, Extent, Places, powers_of_ten }
-import ./profiles { Pressure, max_first_dbar }
+import ./profiles { Pressure, is_short, max_first_dbar }
 import ./samples { block }
 import ./seawater { Celsius, Salinity }
 import ./shape { Header, Reading, Shape, Unusual, measure_count, row_bytes }
 
-// The profiles in a part, with where each starts in the page, and a hash of its name.
-pub data Part { page: Page = [], starts: List<u32> = [], hashes: List<u64> = [] }
+// The profiles in a part.
+pub data Part {
+  page: Page = [],
+  starts: List<u32> = [],     // where each one that's kept is in the page
+  left_out: List<Text> = [],  // the names of the short ones
+  hashes: List<u64> = [],     // of every name, since what looks short may go on elsewhere
+}
 
 // What the last row that was read belongs to.
 type Progress =
@@ -149,7 +154,14 @@ simd fn Scanner.pack_profile(edit self) {
     extents[measure] = packing.extent_of(@columns[measure][..blocks], count)
   }
 
-  if not is_valid(extents, @places, @target) or @name.utf8() is none { fail Unusual {} }
+  if not is_valid(extents, @places) { fail Unusual {} }
+  name = @name.utf8() else fail Unusual {}
+  @part.hashes.push(xxh.xxh64(@name))
+  (_, bottom) = ends_of(extents[0], @places[0])
+  if is_short(bottom, @target) {
+    @part.left_out.push(name)
+    return
+  }
 
   room = drift.heading_bytes + @name.size + measure_count * packing.max_bytes(count)
   if @packed.size < room { @packed.grow_to(room, 0) }
@@ -160,7 +172,6 @@ simd fn Scanner.pack_profile(edit self) {
   }
 
   @part.starts.push(u32.of(@part.page.size) else fail Unusual {})
-  @part.hashes.push(xxh.xxh64(@name))
   @part.page.extend(@packed[..size])
 }
 
@@ -188,17 +199,12 @@ inline fn Scanner.fill_columns(edit self) {
 }
 
 // Whether the plain reader would accept a profile whose sorted columns are like this.
-fn is_valid(
-  extents: [Extent; measure_count],
-  places: [Places; measure_count],
-  target: Dbar,
-) -> Bool {
+fn is_valid(extents: [Extent; measure_count], places: [Places; measure_count]) -> Bool {
   (top, bottom) = ends_of(extents[0], places[0])
   (coldest, warmest) = ends_of(extents[1], places[1])
   (freshest, saltiest) = ends_of(extents[2], places[2])
   extents[0].least_step > 0
     and top <= F64(max_first_dbar)
-    and bottom >= F64(target)
     and Pressure.of(top) is not none
     and Pressure.of(bottom) is not none
     and Celsius.of(coldest) is not none
