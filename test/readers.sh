@@ -30,6 +30,18 @@ cat drift.csv | "$PROGRAM" "$float" - --dives | cmp - in_place
 sed '$s/$/e0/' drift.csv > unusual.csv
 "$PROGRAM" "$float" unusual.csv --dives | cmp - in_place
 
+# Two profiles in five stop early. Each way of reading prints what deleting them does, and one line.
+awk -F , 'NR == 1 || $1 !~ /[2-5]$/ || $2 < 1990' drift.csv > short.csv
+awk -F , '$1 !~ /[2-5]$/' drift.csv | "$PROGRAM" "$float" - --dives | awk '
+  /^Surfaces/ {
+    print "Left out as too short: 1,200 of 3,000 profiles (the first is \"5900000_002\")."
+  }
+  { print }
+' > by_hand
+"$PROGRAM" "$float" short.csv --dives | cmp - by_hand
+cat short.csv | "$PROGRAM" "$float" - --dives | cmp - by_hand
+sed '$s/$/e0/' short.csv | "$PROGRAM" "$float" - --dives | cmp - by_hand
+
 # The limits are found from a few profiles, and have to be the extremes of all the rows.
 expect_extremes() {
   awk -F '[ ,]+' '
