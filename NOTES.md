@@ -4,7 +4,9 @@
 - SPEC.md says that the ballast "surfaces in every supplied profile". The ticket on short profiles says
   that they're left out, even of the "Surfaces" line and the battery's figures. So the rules below now
   cover only the profiles that are kept. But a short cast still measured the surface. If it had the
-  lightest water, the float may not come up there, and the exit code is 0. Should the report warn of that?
+  lightest water, the float may not come up there, and the exit code is 0. If the example's plume ends at
+  1990 dbar and has 28 psu at the top, the ballast is 620.00 g, where the whole plume allows 553.62 g.
+  Should a short profile's surface still limit the ballast, or get a warning?
 
 ## Rules that must always hold
 In these, "my profiles" and "every profile" mean those that aren't short.

@@ -26,6 +26,17 @@ It picks the sum of weights that's nearest the middle of the range that works. I
 range, it picks the heaviest that still surfaces everywhere, and reports the shortfall. Add `--dives`
 for a CSV row on each profile's dive.
 
+A profile whose deepest sample is above `target_dbar`, by however little, is too short to fly. It's left
+out, and "every profile" on this page means the rest. A line above "Surfaces" says so, though the
+message for a float that's too heavy doesn't:
+
+```text
+Left out as too short: 1 of 4 profiles (the first is "amazon-plume").
+```
+
+That's no shortfall, and the exit code can still be 0. But nothing is promised for the water that was
+left out, even at its surface: without the plume, the example's ballast goes up to 620.00 g.
+
 To park above the target, give the mission a `park_dbar`. To go on to the target on only some cycles,
 add `deep_every`. Neither changes the ballast, the limits, the shortfall or the exit code. With 1000 and
 4, the example's report gains a line, and its battery has four:
@@ -82,10 +93,11 @@ Depth is given as pressure, in decibars. A decibar is about a metre.
 
 **The profiles** are CSV, as in [examples/drift.csv](examples/drift.csv), or `-` for standard input.
 Rows may come in any order, so each cast needs a name of its own. Other columns are ignored. Each
-profile needs a sample in the top 10 dbar, and one at or below the target. The water between samples is
-interpolated, and the water above the first is taken to be like it. So lighter water up there is unseen,
-and can use up most of a reserve: if the example's plume is cut to start at 10 dbar, the limit rises by
-30 g of the 40.
+profile needs a sample in the top 10 dbar, and at least one profile has to go as deep as the target. A
+mistake is refused even in a profile that's too short. The water between samples is interpolated, and
+the water above the first is taken to be like it. So lighter water up there is unseen, and can use up
+most of a reserve: if the example's plume is cut to start at 10 dbar, the limit rises by 30 g of the
+40.
 
 ## The model
 
@@ -120,7 +132,7 @@ The model leaves out inertia, currents, the sea floor, the oil's own compression
 Sixteen SIMD lanes each fly their own ballast and profile, on every core. On four cores with AVX-512,
 an archive of 700 MB (162,000 profiles and 22 million samples) takes about 0.3 s and 81 MB to 2000
 dbar, or 0.35 s and 90 MB with `--dives`. With only AVX2 it takes about 0.45 s. Parking at 1000 dbar adds
-about a tenth.
+about a tenth. Profiles that are too short add nothing.
 
 | Stage | How it saves time | Where |
 |-|-|-|
@@ -148,7 +160,7 @@ The proofs start from each profile's table of water, a row for each decibar, and
 that the report is printed from. They're about the dive in [src/model.stet](src/model.stet), which is
 the model above for one float, rounded as the lanes round.
 
-**Proved,** for every float and drift that gets an answer:
+**Proved,** for every float and drift that gets an answer, and only of the profiles that are kept:
 - The ballast is the exact sum of the weights chosen, and you have that many of each.
 - That ballast passes the test above in every profile, and the float surfaces from both kinds of cycle:
   at each whole decibar from where it stops up to the surface, a full bladder gives it the reserve and
@@ -206,6 +218,7 @@ these stops it with a panic, and no test reaches one.
 - The lift by which a bladder is too small, and which water counts as the surface's.
 - The weights are the fewest pieces that make their sum, a tie between profiles goes to the first, and
   the battery's life for an equal mix of profiles, and the counts of deep cycles, are right.
+- Just the short profiles are left out, and the answer is the one that deleting them gives.
 - Reading the input, where the quick reader is compared with the plain one, and printing the report,
   whose figures are read back and flown in the plain version.
 
