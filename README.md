@@ -95,9 +95,9 @@ Depth is given as pressure, in decibars. A decibar is about a metre.
 Rows may come in any order, so each cast needs a name of its own. Other columns are ignored. Each
 profile needs a sample in the top 10 dbar, and at least one profile has to go as deep as the target. A
 mistake is refused even in a profile that's too short. The water between samples is interpolated, and
-the water above the first is taken to be like it. So lighter water up there is unseen, and can use up
-most of a reserve: if the example's plume is cut to start at 10 dbar, the limit rises by 30 g of the
-40.
+the water above the first is taken to be like it. So lighter water up there is unseen. If the example's
+plume is cut to start at 10 dbar, the limit rises by 30 g, of a reserve of 40. Fresher water can take
+more than the whole reserve, and keep the float from surfacing.
 
 ## The model
 
@@ -156,13 +156,18 @@ four tonnes that the input's ranges allow can take 3 GB and 13 s. More kinds tak
 
 ## What's proved, and what isn't
 
-The proofs start from each profile's table of water, a row for each decibar, and end at the plan
-that the report is printed from. They're about the dive in [src/model.stet](src/model.stet), which is
-the model above for one float, rounded as the lanes round.
+For each profile, the program first makes a *table*. At each decibar down to the target, it has the
+water's density and the float's buoyancy without ballast, from its mass and its shrinking hull. The
+proofs take those tables as given, and end at the figures that the report is printed from. So reading
+your files, working out the tables and printing the report are only tested.
+
+The proofs are about the model above, as [src/model.stet](src/model.stet) states it, with the program's
+own rounding. They say nothing of what the model leaves out. In it, no float goes below the target, even
+one that's heavier than you said or has a soft hull.
 
 **Proved,** for every float and drift that gets an answer, and only of the profiles that are kept:
 - The ballast is the exact sum of the weights chosen, and you have that many of each.
-- That ballast passes the test above in every profile, and the float surfaces from both kinds of cycle:
+- That ballast passes the surfacing test above in every profile, and the float surfaces from both kinds of cycle:
   at each whole decibar from where it stops up to the surface, a full bladder gives it the reserve and
   1 cm/s.
 - If the float is heavier than you said by less than its reserve, a full bladder still gives it lift at
@@ -177,29 +182,27 @@ the model above for one float, rounded as the lanes round.
   and it's too heavy there by just the grams given.
 - The oil stays in the bladder's range at every level of both kinds of cycle, and never falls on the
   way up. No dive's energy is negative, infinite or NaN.
-- The battery pays for the promised cycles if each is the costliest of its kind, and then has no whole
-  cycle to spare. Both allow a part in a trillion for rounding.
-- So it lasts that long whichever profile the float meets on each cycle, adding them up one at a time.
-  This covers a trillion cycles, and allows two parts in a trillion, and one more for every hundred
-  cycles, for rounding.
+- The battery lasts for the cycles on the "Battery:" line, whichever profile the float meets on each.
+  If each is the costliest of its kind, it has no whole cycle to spare. (This covers a trillion cycles.
+  For rounding, it allows two parts in a trillion, and one more for every hundred cycles.)
 - Each profile's cycles, deep and shallow, are flown with the recommended ballast in that profile's own
   table. Their depths, oil, time and energy are the model's to the last bit, whatever is in the other
   lanes.
-- Each limit is exact, to 0.01 g, for the profile that it names, and so is each row's range in
-  `--dives`.
-- Choosing the weights, flying a table and searching it never panic, given enough memory.
+- The "To reach depth" and "To surface" limits are each exact, to 0.01 g, for the profile that they
+  name. So is each row's range in `--dives`.
+- Choosing the weights, and flying or finding the limits in a table, never panic, given enough memory.
 
-None of that relies on the ranges that rule profiles out of the search. If the last flight contradicts
-the limits, they're tightened and the weights are chosen again, which can't go on for ever.
+To save time, the limits are sought only in the profiles that could set them. The recommended ballast
+doesn't rely on that shortcut: it's flown in every profile, and chosen again if a limit proves wrong.
 
 **Checked on every run:** each table's numbers are finite and within what water can be, which is all
 that the proofs know about them. Indexes and sums elsewhere in the program have run-time guards. Any of
 these stops it with a panic, and no test reaches one.
 
 **Only tested:**
-- A table holds its profile's water, the same each time. It's compared with
-  [a plain one](src/plain_column.tests) to the last bit, even when its memory starts out as junk. The
-  proofs take each table as it comes, so all that they say of a profile rests on this.
+- A table is right for its profile's water and for your float's mass and hull, and is the same each
+  time. It's compared with [a plain one](src/plain_column.tests) to the last bit. All that's proved of a
+  profile rests on this.
 - The model matches [the plain version](src/plain.tests), which uses F64 and shares no code with it, in
   both kinds of cycle: to 0.01 g of ballast and 0.01 cm³ of oil (plus a millionth of the ballast and the
   bladder's size), and to 0.1% in time and energy. Time and energy may miss that 0.1% if the drag at the
@@ -208,8 +211,9 @@ these stops it with a panic, and no test reaches one.
   version is checked against a dive worked out by hand.
 - The density is EOS-80's. It's compared with 17 published values, with a second version of the
   equation all over its range, and with a later standard for fresh water.
-- No other profile has a tighter limit than the two that are reported. If one did, the ballast could
-  be off the middle of the range, or a float that's too heavy could be so by more than is reported.
+- No other profile has a tighter limit than the two that are reported. You rely on this if you fit
+  some other ballast between them, or count on the grams "to spare". So does the amount by which a float
+  is too heavy, and the ballast's being near the middle of the range.
 - The error bounds of the shortcuts. Those on a curve's fit and on a sure range's bend are worked out
   again from [EOS-80's derivatives](src/taylor.tests), on a grid. Those on rounding are measured on
   random input, apart from `oil_rounding` in limits.stet, which the allowance beside it hides.
@@ -219,7 +223,7 @@ these stops it with a panic, and no test reaches one.
 - The weights are the fewest pieces that make their sum, a tie between profiles goes to the first, and
   the battery's life for an equal mix of profiles, and the counts of deep cycles, are right.
 - Just the short profiles are left out, and the answer is the one that deleting them gives.
-- Reading the input, where the quick reader is compared with the plain one, and printing the report,
-  whose figures are read back and flown in the plain version.
+- Reading the input, where the quick reader is compared with the plain one.
+- The exit code and the printed report, whose figures are read back and flown in the plain version.
 
 Nothing here has been compared with a real float.
