@@ -162,14 +162,14 @@ proofs take those tables as given, and end at the figures that the report is pri
 your files, working out the tables and printing the report are only tested.
 
 The proofs are about the model above, as [src/model.stet](src/model.stet) states it, with the program's
-own rounding. They say nothing of what the model leaves out. In it, no float goes below the target, even
-one that's heavier than you said or has a soft hull.
+own rounding. They say nothing of what the model leaves out, and they assume that the float never goes
+below the target, even if it's heavier than you said or has a soft hull.
 
 **Proved,** for every float and drift that gets an answer, and only of the profiles that are kept:
 - The ballast is the exact sum of the weights chosen, and you have that many of each.
-- That ballast passes the surfacing test above in every profile, and the float surfaces from both kinds of cycle:
-  at each whole decibar from where it stops up to the surface, a full bladder gives it the reserve and
-  1 cm/s.
+- That ballast passes the surfacing test above in every profile, and the float surfaces from both kinds
+  of cycle: at each whole decibar from where it stops up to the surface, a full bladder gives it the
+  reserve and 1 cm/s.
 - If the float is heavier than you said by less than its reserve, a full bladder still gives it lift at
   each whole decibar from wherever it then stops to the surface, in every profile. This allows a
   millionth of the extra mass for rounding, and doesn't promise 1 cm/s.
@@ -212,8 +212,8 @@ these stops it with a panic, and no test reaches one.
 - The density is EOS-80's. It's compared with 17 published values, with a second version of the
   equation all over its range, and with a later standard for fresh water.
 - No other profile has a tighter limit than the two that are reported. You rely on this if you fit
-  some other ballast between them, or count on the grams "to spare". So does the amount by which a float
-  is too heavy, and the ballast's being near the middle of the range.
+  some other ballast between them, or count on the grams "to spare". If one did, the ballast could also
+  be off the middle of the range, or a float that's too heavy could be so by more than is reported.
 - The error bounds of the shortcuts. Those on a curve's fit and on a sure range's bend are worked out
   again from [EOS-80's derivatives](src/taylor.tests), on a grid. Those on rounding are measured on
   random input, apart from `oil_rounding` in limits.stet, which the allowance beside it hides.
