@@ -46,3 +46,45 @@ These follow the documented rules, but could hurt a user. Each starts from the f
 The other gaps that are named did little harm. Light water between two whole decibars is ignored, two
 casts with one name are merged, and 1999.9999999999999 dbar counts as 2000. With almost no drag, the
 worst miss in time or energy was 1.3%.
+
+## 2027-01-09, of c53c7eb: no bug found
+
+The code is the same as in the review above, so this one looked elsewhere.
+
+### What I tried
+- 4,000 random drifts, with 454,000 profiles in all, aimed at the shortcuts: up to 600 casts that nearly
+  tie, bursts of samples 0.001 dbar apart, noisy and fresh water, and counts and targets around the
+  vectors' sizes. Each row's range matched a separate F64 model, within README.md's tolerance, and the two
+  limits were always the tightest of the rows. Where a bladder was called too small, adding that lift,
+  with 1% and 0.01 g over, closed the gap. The model used the program's coefficients, so it doesn't check
+  those.
+- The same drifts on one core, in a build without AVX-512, through the plain reader, and in the build from
+  before short profiles were left out (a4466fa). All printed the same. Valgrind found no error in a run
+  of 1,500 profiles.
+- The ticket's two rules on speed, with 100,000 profiles: 0.20 s before it, 0.19 s now, and 0.10 s if half
+  are short.
+- 3,000 files with short, whole and split casts laid across the quick reader's real boundaries (64 KB, 4 MB
+  and 8 MB), among blank lines. All got the plain reader's answer.
+- An archive of 5 GB, with 1.1 million profiles. It took 2 s in place, 9 s through a pipe and 15 s in the
+  plain reader, with the same output. A bad cell on its last line was reported rightly, in 53 s and 10 GB.
+- By hand: CSV in the styles of R, pandas and Excel, lone CRs, invisible characters in names, a note that
+  holds what look like rows, columns with nearly the same names, odd numbers in the JSON, and standard input
+  that's closed or partly read.
+
+### For the owner to decide
+The six cases above are still open. Each of these also starts from the files in examples/.
+
+7. **One bad reading can lose the float, even if the file flags it.** Give the plume 26 psu at 0 dbar. The
+   ballast is 515.00 g, with a shortfall. Now write 0 for that row's temperature, as if it were missing.
+   That's 566.70 g and exit code 0, and in the true water a full bladder is 11 g short of floating. A column
+   of quality flags changes nothing. Should a cast whose water is far denser than that below it get a
+   warning?
+8. **A battery that can't pay for one cycle gives exit code 0.** With `battery_wh` at 1.1, as if it were in
+   kWh, the report says "Surfaces in 4 of 4 profiles", and only its last two lines say "0 cycles". That's
+   4 kJ, and the pump alone needs 7. Should it get a warning, or another exit code?
+9. **`ascent_hours` leaves out the pump's time.** With `flow_cm3_per_s` at 0.01 it's still 6.10, though
+   going from the parked oil to a full bladder takes 9.6 hours. The battery is charged for those, but no
+   column shows them, so a timer that's set from `--dives` could be too short. Should there be one?
+10. **Two ignored columns with one name get the file refused.** Add `qc,qc` to the header, and two cells to
+    each row. The exit code is 2, with "two columns have the same name, on line 1", which doesn't say
+    which. README.md says only that other columns are ignored. Should these be too?
