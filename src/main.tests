@@ -616,6 +616,149 @@ fn run_rows(changes: [(Str, Str)], rows: [Text], options: Str = "") -> CommandRe
   run_command("changed.json rows.csv {options}")
 }
 
+// The plume, with this salinity at the surface, if its cast ends at 1990 dbar.
+fn short_plume(salinity: Str) -> Text {
+  rows_of("amazon-plume").replace("31.50", salinity).replace(",2000,", ",1990,")
+}
+
+test "a short cast's light water limits the ballast" with scenarios {
+  expected = """
+    Ballast: 543.35 g
+      2 x 250.00 g
+      1 x 28.35 g
+      3 x 5.00 g
+
+    Too short to fly, but checked for surfacing: 1 of 4 profiles (the first is "amazon-plume").
+    Surfaces in 3 of 3 profiles.
+    Reaches 2000 dbar in 3 of 3 profiles.
+
+    To reach depth: at least 530.25 g, in "equator" (13.10 g to spare)
+    To surface: at most 553.62 g, in "amazon-plume" (10.27 g to spare)
+
+    Battery: 304 cycles of 13.02 kJ in the costliest profile, "equator"
+             309 cycles of 12.82 kJ if it meets them all equally often
+
+    """
+  with_tool(() => {
+    changes: List<(Str, Str)> = [
+      (`"base_j_per_cm3": 8`, `"base_j_per_cm3": 7.93`),
+      ("0.15", "0.05"),
+      ("228", "228.7"),
+    ]
+    rows = [
+      rows_of("labrador-sea"),
+      rows_of("gulf-stream"),
+      rows_of("equator"),
+      short_plume("28.00"),
+    ]
+    expect run_rows(changes, rows) == CommandResult { stdout: expected }
+  })
+}
+
+test "a mistyped name doesn't hide light water" with scenarios {
+  expected = """
+    Ballast: 478.35 g
+      1 x 250.00 g
+      2 x 100.00 g
+      1 x 28.35 g
+
+    Too short to fly, but checked for surfacing: 1 of 5 profiles (the first is "amazon-plme").
+    Surfaces in 4 of 4 profiles.
+    Reaches 2000 dbar in 0 of 4 profiles.
+    SHORTFALL: 1009 dbar. It stops at 991 dbar in "labrador-sea".
+    No ballast can do both, since the bladder's range is 52.82 g of lift too small.
+
+    To reach depth: at least 531.48 g, in "amazon-plume" (53.13 g short)
+    To surface: at most 478.66 g, in "amazon-plme" (0.31 g to spare)
+
+    Battery: 428 cycles of 9.25 kJ in the costliest profile, "amazon-plume"
+             436 cycles of 9.08 kJ if it meets them all equally often
+
+    profile,lightest_g,heaviest_g,deepest_dbar,least_oil_cm3,parked_oil_cm3,descent_hours,ascent_hours,pump_j,cycle_j,cycles
+    labrador-sea,531.05,780.81,991,10.0,10.2,3.61,3.03,4086,8800,449
+    gulf-stream,530.90,740.66,1009,10.0,10.2,3.56,3.09,4305,9021,438
+    equator,531.28,712.47,1085,10.0,10.2,3.83,3.32,4444,9249,428
+    amazon-plume,531.48,637.15,1074,10.0,10.2,3.81,3.28,4455,9252,428
+
+    """
+  with_tool(() => {
+    changes: List<(Str, Str)> = [
+      ("25000", "25001.0"),
+      (`"base_j_per_cm3": 8`, `"base_j_per_cm3": 7.99`),
+      ("0.15", "0.05"),
+      ("228", "227.9"),
+    ]
+    rows = [
+      rows_of("labrador-sea"),
+      rows_of("gulf-stream"),
+      rows_of("equator"),
+      "amazon-plme,0,28.9,24.00\n",
+      rows_of("amazon-plume").replace(",0,28.9,31.50", ",5,28.8,32.30"),
+    ]
+    expect run_rows(changes, rows, "--dives") == CommandResult { exit_code: 1, stdout: expected }
+  })
+}
+
+test "a float can be too heavy for a short cast" with scenarios {
+  with_tool(() => {
+    changes: List<(Str, Str)> = [
+      ("25250", "25900"),
+      (`"base_j_per_cm3": 8`, `"base_j_per_cm3": 7.93`),
+      ("0.15", "0.05"),
+      ("228", "228.7"),
+    ]
+    expect run_rows(changes, [rows_of("equator"), short_plume("31.50")]) == CommandResult {
+      exit_code: 3,
+      stdout: "No ballast is safe. Even with none, the float is 29.77 g too heavy to surface in \"amazon-plume\".\n",
+    }
+  })
+}
+
+test "a short cast is tested down to its last whole decibar" with scenarios {
+  expected = """
+    Ballast: 550.05 g
+      1 x 250.00 g
+      2 x 100.00 g
+      3 x 28.35 g
+      3 x 5.00 g
+
+    Too short to fly, but checked for surfacing: 1 of 3 profiles (the first is "deep-basin").
+    Surfaces in 2 of 2 profiles.
+    Parks at 500 dbar in 2 of 2 profiles.
+    Reaches 1000 dbar in 2 of 2 profiles.
+
+    To reach depth: at least 419.42 g, in "labrador-sea" (130.63 g to spare)
+    To surface: at most 680.95 g, in "deep-basin" (130.90 g to spare)
+
+    Costliest deep cycle: 8.79 kJ, in "labrador-sea"
+    Costliest shallow cycle: 6.86 kJ, in "labrador-sea"
+    Battery: 539 cycles, 135 deep, whichever profiles it meets
+             552 cycles, 138 deep, if it meets them all equally often
+    WARNING: This hull may be too soft to park without trimming, which the battery life leaves out.
+
+    profile,lightest_g,heaviest_g,deepest_dbar,least_oil_cm3,parked_oil_cm3,descent_hours,ascent_hours,pump_j,cycle_j,cycles,parked_dbar,shallow_cycle_j
+    labrador-sea,419.42,695.93,1000,124.9,176.5,2.01,1.60,4651,8794,539,500,6858
+    gulf-stream,396.50,694.77,1000,147.4,182.0,2.25,1.69,4147,8345,567,500,6522
+
+    """
+  with_tool(() => {
+    changes: List<(Str, Str)> = [
+      ("25000", "25000.2"),
+      ("2.4e-6", "8e-6"),
+      (`"base_j_per_cm3": 8`, `"base_j_per_cm3": 8.01`),
+      ("0.15", "0.05"),
+      ("2000", "1000"),
+      ("228", `227.4, "park_dbar": 500, "deep_every": 4`),
+    ]
+    rows = [
+      rows_of("labrador-sea"),
+      "deep-basin,0,4.0,34.60\ndeep-basin,400,3.8,34.00\ndeep-basin,800.6,3.6,33.20\n",
+      rows_of("gulf-stream"),
+    ]
+    expect run_rows(changes, rows, "--dives") == CommandResult { stdout: expected }
+  })
+}
+
 test "leaves out a short profile, and says so" with scenarios {
   expected = """
     Ballast: 576.70 g
