@@ -40,6 +40,14 @@ fn uniform(edit rng: random.Rng, low: F64, high: F64) -> F64 { low + (high - low
 
 pub fn grams(value: F64) -> Grams { Grams.from_float(value, :half_even) else panic("too heavy") }
 
+// The words of the line that has this start, after it.
+pub fn words_after(text: Str, start: Str) -> List<Str>? {
+  line = try text.lines().first_where(line => line.starts_with(start))
+  line.trim_prefix(start).words().list()
+}
+
+pub fn grams_in(word: Str) -> Grams { Grams.read(word) else panic("not a mass") }
+
 // A float of 1 to 900 litres that needs a ballast of about 2% of its mass. Its hull may be stiffer
 // or softer than water, and its bladder may be too small for the dive.
 pub fn any_float(edit rng: random.Rng, max_dbar: design.Dbar) -> Design {
@@ -135,6 +143,22 @@ pub fn any_calm_drift(edit rng: random.Rng, count: Size, target: design.Dbar) ->
   }
 
   drift
+}
+
+// Ends the cast early. It may be left with one sample, or with none below the surface.
+pub fn cut_short(edit rng: random.Rng, edit profile: Profile) {
+  profile.samples.truncate(rng.between(1, max(profile.samples.size - 1, 1)))
+  if rng.chance(0.8) { return }
+  profile.samples.truncate(3)
+  for i, edit sample in profile.samples { sample.dbar = 1.5 * F64(i) - 3.0 }
+}
+
+// Cuts about half of the casts short, but never all of them.
+pub fn cut_some_short(edit rng: random.Rng, edit drift: [Profile]) {
+  spared = rng.below(drift.size)
+  for i, edit profile in drift {
+    if i != spared and rng.chance(0.5) { cut_short(edit rng, edit profile) }
+  }
 }
 
 // Water that changes slowly, as the real sea does, in a mix of long, short and tiny segments.

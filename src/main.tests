@@ -1,8 +1,12 @@
 // These tests run the real main on a simulated machine.
+import json
 import random
 import sim
 import server/scenarios { CommandResult, run_command, start_command, write_file }
-import ./fixtures { example_csv, example_json }
+import ./design { Grams }
+import ./fixtures { example_csv, example_json, grams_in, words_after }
+import ./plain
+import ./profiles { Profile, Sample }
 
 fn with_tool(scene: fn()) {
   scenarios.run(
@@ -991,6 +995,79 @@ test "the answer is the one that deleting the short profiles gives" (seed: u64) 
       stdout: by_hand.stdout.replace("Surfaces in", "{line}\nSurfaces in"),
     }
   })
+}
+
+// Up to eight casts, of which some may be short. Each has few enough digits for the quick reader.
+fn any_casts(edit rng: random.Rng, target: Dbar) -> List<Profile> {
+  var casts = fixtures.any_calm_drift(edit rng, rng.between(1, 8), target)
+  fixtures.cut_some_short(edit rng, edit casts)
+  for edit cast in casts {
+    cast.samples = cast.samples.map(sample => Sample {
+      dbar: (sample.dbar * 100.0).ceil() / 100.0,
+      celsius: (sample.celsius * 1000.0).round() / 1000.0,
+      salinity: (sample.salinity * 1000.0).round() / 1000.0,
+    })
+  }
+
+  casts
+}
+
+// Half the time the rows are mixed, which takes the plain reader.
+fn any_rows_of(edit rng: random.Rng, casts: [Profile]) -> List<Text> {
+  var rows = casts.flat_map(
+    cast => cast.samples.map(at => "{cast.name},{at.dbar},{at.celsius},{at.salinity}\n")
+  )
+  if rng.chance(0.5) { rng.shuffle(edit rows) }
+  rows
+}
+
+fn run_float(float: Design, rows: [Text]) -> CommandResult {
+  write_file("any.json", json.encode(float))
+  run_command("any.json -", input: rows_of("profile,") + rows.join(""))
+}
+
+fn named_in(casts: [Profile], line: [Str]) -> Profile {
+  casts.first_where(cast => line.any(word => word.starts_with("\"{cast.name}\"")))
+    else panic("the line names no cast")
+}
+
+// The proofs start after the file is read, so this goes from its rows to what's printed.
+test "the ballast is the best that surfaces in all the water in the file" (seed: u64)
+    with scenarios {
+  var rng = random.new(seed), float = fixtures.any_marginal_float(edit rng, 40)
+  if rng.chance(0.3) { float.bladder.max_cm3 += F32(0.01 * float.hull.volume_cm3) }
+  if rng.chance(0.1) { float.mass_g = fixtures.grams(1.03 * float.hull.volume_cm3) }
+  fixtures.park_anywhere(edit rng, edit float)
+  casts = any_casts(edit rng, float.mission.target_dbar)
+  rows = any_rows_of(edit rng, casts)
+  with_tool(() => {
+    outcome = run_float(float, rows)
+    expect outcome.stderr == ""
+    if words_after(outcome.stdout, "No ballast is safe. Even with none, the float is")
+        is some(line) {
+      expect_heaviest(float, casts, named_in(casts, line), -grams_in(line[0]))
+      return
+    }
+
+    ballast = grams_in((words_after(outcome.stdout, "Ballast:") else panic("no ballast"))[0])
+    slack = plain.tolerance(float, ballast)
+    var heavier = copy float
+    heavier.mass_g += fixtures.grams(rng.float() * float.mission.reserve_lift_g) - 0.01
+    for cast in casts {
+      expect plain.is_safe(float, cast, ballast - slack)
+      expect plain.least_lift(heavier, cast, ballast - slack) > 0.0
+    }
+
+    line = words_after(outcome.stdout, "To surface: at most") else panic("no limit")
+    expect_heaviest(float, casts, named_in(casts, line), grams_in(line[0]))
+    if outcome.exit_code != 0 { expect ballast + float.weights[0].grams > grams_in(line[0]) }
+  })
+}
+
+fn expect_heaviest(float: Design, casts: [Profile], named: Profile, limit: Grams) {
+  slack = plain.tolerance(float, limit)
+  expect casts.all(cast => plain.is_safe(float, cast, limit - slack))
+  expect not plain.is_safe(float, named, limit + 0.01 + slack)
 }
 
 test "says when it's the weights that fall short" with scenarios {

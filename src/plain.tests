@@ -70,12 +70,20 @@ fn pump_cost(float: Design, cm3: F64, dbar: Int) -> F64 {
   cm3 * float.pump.base_j_per_cm3 + work / float.pump.efficiency
 }
 
+// The target, or for a short profile its deepest sample rounded down, and at least 0.
+pub fn target_in(float: Design, profile: Profile) -> Int {
+  var dbar = float.mission.target_dbar
+  while dbar > 0 and profile.samples.all(sample => sample.dbar < F64(dbar)) { dbar -= 1 }
+  dbar
+}
+
 // Whether the float can rise from where it would stop if its mass were larger by its reserve.
-fn is_safe(float: Design, profile: Profile, ballast: Grams) -> Bool {
+pub fn is_safe(float: Design, sampled: Profile, ballast: Grams) -> Bool {
+  profile = from_surface(sampled)
   (empty, full) = (F64(float.bladder.min_cm3), F64(float.bladder.max_cm3))
   reserve = float.mission.reserve_lift_g
   var deepest = 0
-  for dbar in 0..=float.mission.target_dbar {
+  for dbar in 0..=target_in(float, profile) {
     here = place_at(float, profile, ballast, dbar)
     if reserve - here.lift(empty) < here.drag_at(stall_speed) { break }
     deepest = dbar
@@ -196,10 +204,11 @@ pub fn life(float: Design, cost: fn(Bool) -> F64) -> (Int, Int) {
 // The least lift that a full bladder gives, in grams, from where the float stops up to the surface.
 pub fn least_lift(float: Design, sampled: Profile, ballast: Grams) -> F64 {
   profile = from_surface(sampled)
-  lifts = List.filled_by(
-    fly(float, sampled, ballast).deepest_dbar + 1,
-    dbar => place_at(float, profile, ballast, dbar).lift(F64(float.bladder.max_cm3)),
-  )
+  full = F64(float.bladder.max_cm3)
+  var down = Sinking { oil: full }
+  down.descend(float, profile, ballast, 0, target_in(float, profile))
+  lifts =
+    List.filled_by(down.deepest + 1, dbar => place_at(float, profile, ballast, dbar).lift(full))
   lifts.min() else panic("there's a surface")
 }
 

@@ -1,20 +1,12 @@
 import random
 import ./design { Grams, Weight }
-import ./fixtures { any_drift, any_float, grams }
+import ./fixtures { any_drift, any_float, grams, grams_in, words_after }
 import ./limits
 import ./plain
-
-// The words of the line that has this start, after it.
-fn words_after(text: Str, start: Str) -> List<Str>? {
-  line = try text.lines().first_where(line => line.starts_with(start))
-  line.trim_prefix(start).words().list()
-}
 
 fn whole(word: Str) -> Int {
   word.replace(",", "").to_int() else panic("not a whole number")
 }
-
-fn grams_in(word: Str) -> Grams { Grams.read(word) else panic("not a mass") }
 
 // The proofs end at the Plan. This reads the printed figures back, and flies what they say to fit.
 test "what's printed holds in the plain version" (seed: u64) {
