@@ -81,13 +81,13 @@ fn feed(
 
 // Returns none if no profile is kept, or if one's rows may not all have been together.
 fn join(take parts: List<Part>) -> Sifted<Drift>? {
-  count = parts.sum(part => part.starts.size)
+  count = parts.sum(part => part.places.size)
   if count == 0 or has_repeated_hash(parts) { return none }
 
   var pages = List<Page>(), places = List<Place>(), left_out = List<Text>()
   places.reserve_exact(count)
   for index, part in take parts {
-    for at in part.starts { places.push(Place { page: try u32.of(index), at }) }
+    for place in part.places { places.push(Place { ..place, page: try u32.of(index) }) }
     pages.push(take part.page)
     left_out.append(take part.left_out)
   }

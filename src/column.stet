@@ -3,7 +3,7 @@ import masks
 import ./design { Design }
 import ./drift { Drift }
 import ./strip
-import ./layers { Layer, Scratch, is_water_of, layers_of }
+import ./layers { Layer, Scratch, layers_of }
 
 pub const lanes = 16
 
@@ -37,50 +37,56 @@ pub spec fn is_plausible(levels: [Level]) -> Bool {
 
 // Its memory is reused from one group to the next.
 pub type Table {
-  pub readonly level_count: Size,
-  blocks: List<Level>,  // the levels, and then as many as make a multiple of `lanes`
+  pub readonly max_levels: Size,
+  level_count: Size = 0,
+  blocks: List<Level>,  // room for the most levels, rounded up to a multiple of `lanes`
   scratch: Scratch = Scratch {},
   // Each lane's strip, one after another.
   strip_size: Size,
   oils: List<F32>,
   volumes: List<F32>,
 }
-  claim @level_count <= @blocks.size <= @strip_size and @blocks.size % lanes == 0
+  claim @level_count <= @max_levels <= @blocks.size <= @strip_size and @blocks.size % lanes == 0
   claim @oils.size == lanes * @strip_size and @volumes.size == @oils.size
 
 pub fn Table.new(float: Design) -> Table {
-  claim result.level_count == float.mission.target_dbar + 1
+  claim result.max_levels == float.mission.target_dbar + 1
 
-  (level_count, strip_size) = (float.mission.target_dbar + 1, strip.size_for(float))
+  (max_levels, strip_size) = (float.mission.target_dbar + 1, strip.size_for(float))
   empty = Level { neutral_oil: [0.0; lanes], specific_volume: [0.0; lanes] }
   Table {
-    level_count,
-    blocks: List.filled(level_count.round_up(lanes), empty),
+    max_levels,
+    blocks: List.filled(max_levels.round_up(lanes), empty),
     strip_size,
     oils: List.filled(lanes * strip_size, 0.0),
     volumes: List.filled(lanes * strip_size, 0.0),
   }
 }
 
-// A level for each decibar from the surface to the target.
+// A level for each decibar from the surface to the target, or to the deepest of the profiles if
+// they're all short.
 pub fn Table.levels(self) -> [Level] { @blocks[..@level_count] }
 
 // Tabulates the profiles that have these indexes. Spare lanes repeat the last.
 pub fn Table.fill(edit self, float: Design, drift: Drift, group: [Size]) {
   require 1 <= group.size <= lanes
-  proved require @level_count == float.mission.target_dbar + 1
+  proved require @max_levels == float.mission.target_dbar + 1
 
-  claim @level_count == old @level_count and is_plausible(@levels())
-  claim every k, index in group { is_water_of(float, drift, index, lane_of(@levels(), k)) }
+  claim @max_levels == old @max_levels and is_plausible(@levels())
+  claim @levels().size <= @max_levels
+  claim every k, index in group {
+    layers.can_fill_lane(float, drift, index, lane_of(@levels(), k))
+  }
 
+  count = group.map(index => layers.count_in(float, drift, index)).max() else panic("it has one")
   size = @strip_size
   for lane in 0..lanes {
     invariant every k in 0..lane {
-      layers.can_fill(
+      layers.can_fill_lane(
         float,
         drift,
         group[min(k, group.size - 1)],
-        strip_of(float, @oils, @volumes, size, k),
+        strip_of(count, @oils, @volumes, size, k),
       )
     }
 
@@ -91,6 +97,7 @@ pub fn Table.fill(edit self, float: Design, drift: Drift, group: [Size]) {
         float,
         drift,
         group[lane],
+        count,
         edit @scratch,
         edit @oils[lane * size..][..size],
         edit @volumes[lane * size..][..size],
@@ -99,22 +106,23 @@ pub fn Table.fill(edit self, float: Design, drift: Drift, group: [Size]) {
       @oils.copy_items((lane - 1) * size, lane * size, size)
       @volumes.copy_items((lane - 1) * size, lane * size, size)
       prove identical(
-        strip_of(float, @oils, @volumes, size, lane),
-        strip_of(float, oils, volumes, size, lane - 1),
+        strip_of(count, @oils, @volumes, size, lane),
+        strip_of(count, oils, volumes, size, lane - 1),
       )
     }
   }
 
-  interleave(@oils, @volumes, size, @level_count, edit @blocks)
+  @level_count = count
+  interleave(@oils, @volumes, size, count, edit @blocks[..count.round_up(lanes)])
   prove every k in 0..lanes {
-    identical(lane_of(@blocks[..@level_count], k), strip_of(float, @oils, @volumes, size, k))
+    identical(lane_of(@blocks[..count], k), strip_of(count, @oils, @volumes, size, k))
   }
 }
 
-spec fn strip_of(float: Design, oils: [F32], volumes: [F32], size: Size, k: Int) -> [Layer] {
+spec fn strip_of(count: Int, oils: [F32], volumes: [F32], size: Size, k: Int) -> [Layer] {
   require 0 <= k < lanes, oils.size == lanes * size, volumes.size == oils.size
 
-  layers_of(float, oils[k * size..][..size], volumes[k * size..][..size])
+  layers_of(count, oils[k * size..][..size], volumes[k * size..][..size])
 }
 
 const half = lanes / 2
@@ -223,15 +231,22 @@ pub fn batch_size(count: Size) -> Size { lanes * (count / 256).clamp(1, 32) }
 // The order in which to tabulate these profiles, as positions in `indexes`.
 //
 // Profiles with many samples tend to have noisy water, which slows all the lanes that they fly
-// with. So they're put together.
+// with. So they're put together, and so are short ones that end near each other.
 pub fn flying_order(float: Design, drift: Drift, indexes: [Size]) -> List<Size> {
   claim every position in 0..indexes.size { result.has(position) }
 
-  var sparse = List<Size>(), dense = List<Size>()
+  target = float.mission.target_dbar
+  var sparse = List<Size>(), dense = List<Size>(), short = List<Size>()
   for position, index in indexes {
-    is_dense = drift.sample_count(index) > float.mission.target_dbar / 8
-    if is_dense { dense.push(position) } else { sparse.push(position) }
+    if drift.is_short(index, target) {
+      short.push(position)
+    } else if drift.sample_count(index) > target / 8 {
+      dense.push(position)
+    } else {
+      sparse.push(position)
+    }
   }
 
-  sparse + dense
+  short.sort_by_int(position => drift.target_in(indexes[position], target))
+  sparse + dense + short
 }

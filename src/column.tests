@@ -59,6 +59,32 @@ test "every level is the plain one, to the last bit" (seed: u64) {
   expect tabulate(float, group) == plain_column.tabulate(float, group)
 }
 
+test "so is every level of a short profile, in a table that has been used" (seed: u64) {
+  var rng = random.new(seed)
+  float = any_float(edit rng, 300)
+  var table = Table.new(float)
+  for _ in 0..2 {
+    var group = any_drift(edit rng, 2, float.mission.target_dbar)
+    for _ in 0..rng.below(lanes - 1) {
+      group.push(fixtures.any_smooth_profile(edit rng, "smooth", float.mission.target_dbar))
+    }
+
+    for edit profile in group {
+      if rng.chance(0.8) { fixtures.cut_short(edit rng, edit profile) }
+    }
+
+    table.fill(float, :loose(group), fixtures.indexes_of(group))
+    expect table.levels() == plain_column.tabulate(float, group)
+  }
+}
+
+test "a table ends at its deepest profile's last whole decibar" {
+  (dbar, count) = each((-5.0, 1), (0.0, 1), (0.999, 1), (1.0, 2), (9.5, 10))
+  levels = tabulate(example_float(), [water("one", [(dbar, 4.0, 35.0)])])
+  expect levels.size == count
+  expect levels[count - 1].specific_volume[0] == volume_at(4.0, 35.0, F64(count - 1))
+}
+
 test "a table is the plain one for any float at all" (drawn: Design, seed: u64) {
   var rng = random.new(seed), float = copy drawn
   fixtures.set_target(edit float, 1 + float.mission.target_dbar % 200)

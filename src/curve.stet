@@ -82,11 +82,19 @@ inline fn row_at(column: [F64], first: Size) -> [F64; batch] {
 // A curve meets the equation at 0, ±1 and ± this.
 const node = 0.7071067811865476
 
-// Fits batches of segments, of which the first starts at sample `first`.
+// Fits batches of segments, of which the first starts at sample `first`. No curve has a level
+// from `level_count` on.
 //
 // Each stage is a long chain of instructions. They get a loop each, so that the processor can work
 // on several batches at once.
-pub simd fn Curves.fit(edit self, float: Design, samples: Samples, first: Size, batches: Size) {
+pub simd fn Curves.fit(
+  edit self,
+  float: Design,
+  samples: Samples,
+  first: Size,
+  batches: Size,
+  level_count: Size,
+) {
   require batches <= max_batches
 
   var above = seawater.specific_volume(
@@ -97,7 +105,7 @@ pub simd fn Curves.fit(edit self, float: Design, samples: Samples, first: Size, 
   )
   for index in 0..batches { @sample_nodes(samples, first + index * batch, index * batch) }
 
-  (mass, hull, end) = (F64(float.mass_g), Hull.of(float), F64(float.mission.target_dbar + 1))
+  (mass, hull, end) = (F64(float.mass_g), Hull.of(float), F64(level_count))
   for index in 0..batches {
     at = index * batch
     @fit_batch(mass, hull, end, samples, first + at, at, above)

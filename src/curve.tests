@@ -9,7 +9,7 @@ fn expect_bounded(given: Design, top: (F64, F64, F64), end: (F64, F64, F64)) -> 
   var samples = Samples {}, curves = Curves {}, doubts = 0
   samples.load(water("segment", [top, end]))
   (mass, hull) = (F64(float.mass_g), float.hull)
-  curves.fit(float, samples, 0, 1)
+  curves.fit(float, samples, 0, 1, float.mission.target_dbar + 1)
   for level in Int(curves.starts[0])..Int(curves.starts[1]) {
     dbar = F64(level)
     share = (dbar - top.0) / (end.0 - top.0)
@@ -176,7 +176,7 @@ test "a fitted curve's margin covers that at its farthest level" (seed: u64) {
   (t, s, top) = (43.0 * rng.float() - 3.0, 1.0 + 41.0 * rng.float(), 9000.0 * rng.float())
   var samples = Samples {}, curves = Curves {}
   samples.load(water("even", [(top, t, s), (top + 200.0 + 200.0 * rng.float(), t, s)]))
-  curves.fit(float, samples, 0, 1)
+  curves.fit(float, samples, 0, 1, float.mission.target_dbar + 1)
 
   first_x = F64(curves.start_x[0])
   x = max(-first_x, first_x + F64(curves.starts[1] - curves.starts[0] - 1))

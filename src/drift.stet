@@ -1,4 +1,5 @@
 // All the profiles, kept so that each can be flown more than once.
+import ./design { Dbar }
 import ./packing
 import ./profiles { Profile }
 import ./samples { Samples }
@@ -7,8 +8,8 @@ import ./samples { Samples }
 // samples in four bytes, and its three columns.
 pub type Page = List<u8>
 
-// Where a packed profile starts.
-pub data Place { page: u32, at: u32 }
+// Where a packed profile starts, and how deep it goes.
+pub data Place { page: u32, at: u32, last_dbar: u16 }
 
 // Profiles are packed, at about 3 bytes a sample, unless the plain reader had to read them.
 pub type Drift = packed(pages: List<Page>, places: List<Place>) | loose(List<Profile>)
@@ -57,6 +58,24 @@ pub fn Drift.sample_count(self, index: Size) -> Size {
     :packed(pages, places) => entry_at(pages, places[index]).count
     :loose(profiles) => profiles[index].samples.size
   }
+}
+
+// The depth down to which a profile is tested: the target, unless its cast ends above that.
+pub fn Drift.target_in(self, index: Size, target: Dbar) -> Size {
+  require index < @size()
+
+  last_dbar = match self {
+    :packed(_, places) => places[index].last_dbar
+    :loose(casts) => profiles.last_dbar(casts[index].samples[casts[index].samples.size - 1].dbar)
+  }
+
+  min(Int(last_dbar), target)
+}
+
+pub fn Drift.is_short(self, index: Size, target: Dbar) -> Bool {
+  require index < @size()
+
+  @target_in(index, target) < target
 }
 
 pub fn Drift.load(self, index: Size, edit samples: Samples) {

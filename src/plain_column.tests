@@ -31,23 +31,22 @@ inline fn Segments.advance(edit self, lane: Size, profile: Profile, dbar: F64) {
   (@top_salinity[lane], @bottom_salinity[lane]) = (top.salinity, bottom.salinity)
 }
 
-// Returns a level for each decibar from the surface to the target. Spare lanes repeat the last
-// profile.
+// Returns a level for each decibar from the surface to the target, or to the end of the deepest
+// profile. A shorter one repeats its last level, and spare lanes repeat the last profile.
 pub fn tabulate(float: Design, sampled: [Profile]) -> List<Level> {
   require 1 <= sampled.size <= lanes
 
   group = sampled.map(plain.from_surface)
   (hull, mass) = (float.hull, F64(float.mass_g))
   var levels = List<Level>(), at = Segments {}
-  levels.reserve(float.mission.target_dbar + 1)
-  for step in 0..=float.mission.target_dbar {
-    dbar = F64(step)
-    for k in 0..lanes {
-      if at.bottom_dbar[k] < dbar { at.advance(k, group[min(k, group.size - 1)], dbar) }
-    }
-
+  ends = group.map(profile => plain.target_in(float, profile))
+  for step in 0..=(ends.max() else panic("there's a profile")) {
     var neutral_oil = [F32(0); lanes], specific_volume = [F32(0); lanes]
     for k in 0..lanes {
+      index = min(k, group.size - 1)
+      dbar = F64(min(step, ends[index]))
+      if at.bottom_dbar[k] < dbar { at.advance(k, group[index], dbar) }
+
       share = (dbar - at.top_dbar[k]) / (at.bottom_dbar[k] - at.top_dbar[k])
       celsius = between(at.top_celsius[k], at.bottom_celsius[k], share)
       salinity = between(at.top_salinity[k], at.bottom_salinity[k], share)

@@ -14,14 +14,21 @@ pub type Pressure = F64 where -5.0 <= it <= 12_000.0, "must be -5 to 12000"
 
 pub data Sample { dbar: Pressure, celsius: Celsius, salinity: Salinity }
 
-// Those that `parse` keeps have samples that get strictly deeper, and go at least to the target.
-pub data Profile { name: Text, samples: List<Sample> }
+// Those from `parse` have samples that get strictly deeper.
+pub data Profile { name: Text, samples: List<Sample> } where samples.size > 0
 
 // The profiles that go as deep as the target, and the names of those that are too short. Both are
 // in the order in which they first appear in the file.
 pub data Sifted<T> { kept: T, left_out: List<Text> }
 
 pub fn is_short(deepest_dbar: F64, target: Dbar) -> Bool { deepest_dbar < F64(target) }
+
+// The last whole decibar that a cast has measured. One that ends at or above the surface has that.
+pub fn last_dbar(deepest: Pressure) -> u16 {
+  claim F64(result) <= max(deepest, 0.0) < F64(result + 1)
+
+  u16(max(deepest, 0.0).floor().to_int() else panic("it's in range"))
+}
 
 data Row { profile: Text, pressure_dbar: Pressure, temperature_c: Celsius, salinity_psu: Salinity }
 Row is csv.Csv

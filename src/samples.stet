@@ -34,14 +34,20 @@ pub fn Samples.load(edit self, profile: Profile) {
 }
 
 // A sample that reads below zero was taken at the surface. Leaves one sample there, with the
-// lightest of their waters, since the float has to rise through that. The profile has to go deeper.
+// lightest of their waters, since the float has to rise through that.
 pub fn Samples.merge_surface(edit self) {
   if @dbar[0] >= 0.0 { return }
 
   last = @dbar[..@count].partition_point(dbar => dbar <= 0.0) - 1
   volumes = List.filled_by(last + 1, i => seawater.specific_volume(@celsius[i], @salinity[i], 0.0))
   lightest = volumes.find_max_by(volume => volume) else panic("there's a sample")
-  (@dbar[last], @celsius[last], @salinity[last]) = (0.0, @celsius[lightest], @salinity[lightest])
+  (celsius, salinity) = (@celsius[lightest], @salinity[lightest])
+
+  // If it's the last sample too, the padding repeats it.
+  copies = if last == @count - 1 { 1 + padding } else { 1 }
+  @dbar[last..][..copies].fill(0.0)
+  @celsius[last..][..copies].fill(celsius)
+  @salinity[last..][..copies].fill(salinity)
   @count -= last
   @dbar.copy_items(last, 0, @count + padding)
   @celsius.copy_items(last, 0, @count + padding)

@@ -18,3 +18,13 @@ test "a profile is cut between two samples, at one or above the first" {
   expect samples.count == count and samples.dbar[count - 1] == dbar
   expect samples.celsius[count - 1..][..1 + padding].all(value => value == celsius)
 }
+
+test "a profile with no sample below the surface is left with its lightest water" {
+  var samples = Samples {}
+  samples.load(fixtures.water("afloat", [(-3.0, 20.0, 30.0), (each(-1.0, 0.0), 4.0, 34.0)]))
+  samples.merge_surface()
+  expect samples.count == 1
+  for i in 0..=padding {
+    expect (samples.dbar[i], samples.celsius[i], samples.salinity[i]) == (0.0, 20.0, 30.0)
+  }
+}

@@ -5,7 +5,7 @@
 // scanner skips the profile that it starts in, and runs past its part's end to finish the last.
 import xxh
 import ./design { Dbar }
-import ./drift { Page }
+import ./drift { Page, Place }
 import ./packing { Block, Extent, Places, powers_of_ten }
 import ./profiles { Pressure, is_short, max_first_dbar }
 import ./samples { block }
@@ -15,7 +15,7 @@ import ./shape { Header, Reading, Shape, Unusual, measure_count, row_bytes }
 // The profiles in a part.
 pub data Part {
   page: Page = [],
-  starts: List<u32> = [],     // where each one that's kept is in the page
+  places: List<Place> = [],   // of those that are kept, as if this were the first page
   left_out: List<Text> = [],  // the names of the short ones
   hashes: List<u64> = [],     // of every name, since what looks short may go on elsewhere
 }
@@ -171,7 +171,8 @@ simd fn Scanner.pack_profile(edit self) {
     size += packing.pack(edit @packed[size..], column, count, extents[measure], @places[measure])
   }
 
-  @part.starts.push(u32.of(@part.page.size) else fail Unusual {})
+  at = u32.of(@part.page.size) else fail Unusual {}
+  @part.places.push(Place { page: 0, at, last_dbar: profiles.last_dbar(bottom) })
   @part.page.extend(@packed[..size])
 }
 

@@ -30,19 +30,20 @@ pub fn Filler.new() -> Filler { Filler {} }
 // The first level that's still to do, and the sample that starts its segment or an earlier one.
 data Cursor { level: Size, segment: Size }
 
-// Fills in the oil that would make the float neutral with no ballast, and the specific volume.
+// Fills in the oil that would make the float neutral with no ballast, and the specific volume,
+// at the levels above `end`. The samples have to go as deep as the last of those.
 pub fn Filler.fill(
   edit self,
   float: Design,
   samples: Samples,
+  end: Size,
   edit oils: [F32],
   edit volumes: [F32],
 ) {
-  end = float.mission.target_dbar + 1
   var next = Cursor { level: 0, segment: 0 }
   while next.level < end {
     next = if suits_curves(samples, next) {
-      @follow_curves(float, samples, next.segment, edit oils, edit volumes)
+      @follow_curves(float, samples, next.segment, end, edit oils, edit volumes)
     } else {
       @work_out(float, samples, next, min(next.level + max_run, end), true, edit oils, edit volumes)
     }
@@ -64,27 +65,28 @@ simd fn Filler.follow_curves(
   float: Design,
   samples: Samples,
   first: Size,
+  end: Size,
   edit oils: [F32],
   edit volumes: [F32],
 ) -> Cursor {
   var batches: Size = 1
   while batches < max_batches
       and first + batches * batch < samples.count
-      and samples.dbar[first + batches * batch] < F64(float.mission.target_dbar)
+      and samples.dbar[first + batches * batch] < F64(end - 1)
       and spans_enough(samples, first + batches * batch) {
     batches += 1
   }
 
-  @curves.fit(float, samples, first, batches)
+  @curves.fit(float, samples, first, batches, end)
   var next = Cursor { level: Int(@curves.starts[0]), segment: 0 }
   (count, mass) = (batches * batch, F32(float.mass_g))
   var last_doubted: Size? = none
   while follow(@curves, next, count, mass, edit oils, edit volumes) is some(doubt) {
     // A second doubt suggests that the curve is too rough, so more of its levels are worked out.
     curve_end = Int(@curves.starts[doubt.segment + 1])
-    end = min(doubt.level + if doubt.segment == last_doubted { max_run } else { 1 }, curve_end)
+    until = min(doubt.level + if doubt.segment == last_doubted { max_run } else { 1 }, curve_end)
     from = Cursor { level: doubt.level, segment: first + doubt.segment }
-    reached = @work_out(float, samples, from, end, false, edit oils, edit volumes)
+    reached = @work_out(float, samples, from, until, false, edit oils, edit volumes)
     next = Cursor { level: reached.level, segment: doubt.segment }
     last_doubted = doubt.segment
   }
