@@ -862,16 +862,21 @@ pub simd fn outcomes(
   Outcomes { reaches: sinking, safe: ~stuck }
 }
 
-// The most grams of lift that a full bladder lacks to raise this ballast, in any lane at any level.
+// The most grams of lift that a full bladder lacks for this ballast to be safe, in any lane.
 pub simd fn lacking_lift(float: Design, levels: [Level], ballast: Ballast) -> F32 {
   (controls, loads) = set_up(float, [ballast; lanes])
-  var most = [F32(0); lanes]
-  for level in levels {
+  var most = [F32(0); lanes], sinking_if_heavier = all_lanes
+  for dbar, level in levels {
+    sinking_if_heavier &= masks.bitmask_x16(
+      k => can_sink_if_heavier(controls, neutral_oil(level, loads, k), level.specific_volume[k])
+    )
+
+    here = if dbar == 0 { all_lanes } else { sinking_if_heavier }
     for k in 0..lanes {
       volume = level.specific_volume[k]
       spare = controls.bladder.max_cm3 - neutral_oil(level, loads, k)
       lacking = (oil_to_rise(controls, volume) - spare) / volume
-      most[k] = if lacking > most[k] { lacking } else { most[k] }
+      most[k] = if has(here, k) & (lacking > most[k]) { lacking } else { most[k] }
     }
   }
 

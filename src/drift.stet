@@ -78,6 +78,24 @@ pub fn Drift.is_short(self, index: Size, target: Dbar) -> Bool {
   @target_in(index, target) < target
 }
 
+// The indexes of the profiles that go as deep as the target, which are the ones that are flown.
+pub fn Drift.whole(self, target: Dbar) -> List<Size> {
+  claim every index in result { index < @size() and not @is_short(index, target) }
+  claim every index in 0..@size() { @is_short(index, target) or result.has(index) }
+
+  @indexes().filter(index => not @is_short(index, target))
+}
+
+// And those of the rest, which are only checked for surfacing.
+pub fn Drift.short(self, target: Dbar) -> List<Size> {
+  claim every index in result { index < @size() }
+  claim every index in 0..@size() { not @is_short(index, target) or result.has(index) }
+
+  @indexes().filter(index => @is_short(index, target))
+}
+
+pub fn Drift.indexes(self) -> List<Size> { List.filled_by(@size(), index => index) }
+
 pub fn Drift.load(self, index: Size, edit samples: Samples) {
   match self {
     :packed(pages, places) => {

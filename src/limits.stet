@@ -1,7 +1,7 @@
 // Finds the profiles that set the two limits on the ballast.
 //
 // A profile's exact window takes a table of its water. But its samples alone give a range of
-// ballast that certainly works in it, so most profiles can be ruled out by that.
+// ballast that certainly works in it, so most whole profiles can be ruled out by that.
 import ./curve { Hull }
 import ./design { Ballast, Design }
 import ./dive
@@ -16,20 +16,36 @@ import ./window { Window }
 pub data Limit { grams: Ballast, profile: Size }
 
 pub data Limits {
-  lightest: Limit,  // that reaches the target in every profile
+  lightest: Limit,  // that reaches the target in every whole profile
   heaviest: Limit,  // that's safe in every profile
 }
 
-// Each limit is exactly that of the profile that it names. That no other profile has a tighter one
-// rests on the sure ranges, which are only tested.
+// Each limit is exactly that of the profile that it names, and no short profile has a tighter one.
+// That no whole one has rests on the sure ranges, which are only tested.
 pub spec fn Limits.are_real(self, float: Design, drift: Drift) -> Bool {
-  @lightest.is_lightest(float, drift) and @heaviest.is_heaviest(float, drift)
+  @lightest.is_lightest(float, drift)
+    and @heaviest.is_heaviest(float, drift)
+    and every index in 0..drift.size() {
+      if drift.is_short(index, float.mission.target_dbar) {
+        is_safe_up_to(float, drift, index, @heaviest.grams)
+      }
+    }
+}
+
+pub spec fn is_safe_up_to(float: Design, drift: Drift, index: Size, grams: Ballast) -> Bool {
+  any water: List<Layer> {
+    is_water_of(float, drift, index, water) and every ballast: Ballast {
+      if ballast <= grams { model.craft(float, ballast).is_safe(water) }
+    }
+  }
 }
 
 pub spec fn Limit.is_lightest(self, float: Design, drift: Drift) -> Bool {
-  @profile < drift.size() and any water: List<Layer> {
-    is_water_of(float, drift, @profile, water) and model.is_lightest(float, water, @grams)
-  }
+  @profile < drift.size()
+    and not drift.is_short(@profile, float.mission.target_dbar)
+    and any water: List<Layer> {
+      is_water_of(float, drift, @profile, water) and model.is_lightest(float, water, @grams)
+    }
 }
 
 pub spec fn Limit.is_heaviest(self, float: Design, drift: Drift) -> Bool {
@@ -50,15 +66,32 @@ data SureRange { lightest: F32, heaviest: F32 }
 const batch_size = 512
 
 pub fn find(float: Design, drift: Drift) -> Limits {
-  require drift.size() > 0
-
   claim result.are_real(float, drift)
 
-  var ranges = List.filled(drift.size(), SureRange { lightest: 0.0, heaviest: 0.0 })
+  var found = among(float, drift, contenders(float, drift))
+
+  // A short profile isn't flown, so nothing would show that its sure range was wrong. Each gets its
+  // exact window, which takes about as long as a flight.
+  short = drift.short(float.mission.target_dbar)
+  for i, exact in window.search(float, drift, short) {
+    if (exact.heaviest, short[i]) < (found.heaviest.grams, found.heaviest.profile) {
+      found.heaviest = Limit { grams: exact.heaviest, profile: short[i] }
+    }
+  }
+
+  found
+}
+
+// The whole profiles that could set a limit.
+fn contenders(float: Design, drift: Drift) -> List<Size> {
+  claim are_whole(float, drift, result)
+
+  whole = drift.whole(float.mission.target_dbar)
+  var ranges = List.filled(whole.size, SureRange { lightest: 0.0, heaviest: 0.0 })
   ranges.parallel_chunks(batch_size, (first, edit batch) => {
     var samples = Samples {}
     for i, edit range in batch {
-      drift.load(first + i, edit samples)
+      drift.load(whole[first + i], edit samples)
       samples.merge_surface()
       samples.cut_at(F64(float.mission.target_dbar))
       range = sure_range(float, samples)
@@ -67,22 +100,28 @@ pub fn find(float: Design, drift: Drift) -> Limits {
 
   hardest_to_sink = ranges.find_max_by(range => range.lightest) else panic("there's a profile")
   hardest_to_lift = ranges.find_min_by(range => range.heaviest) else panic("there's a profile")
-  likely = among(float, drift, [hardest_to_sink, hardest_to_lift])
+  likely = among(float, drift, [whole[hardest_to_sink], whole[hardest_to_lift]])
 
   // A window's edges are whole hundredths of a gram, so they may be that far inside a sure range.
   (low, high) = (F64(likely.lightest.grams - 0.01), F64(likely.heaviest.grams + 0.01))
-  var contenders = List<Size>()
-  for index, range in ranges {
-    if F64(range.lightest) >= low or F64(range.heaviest) <= high { contenders.push(index) }
+  var near = List<Size>()
+  for i, range in ranges {
+    if F64(range.lightest) >= low or F64(range.heaviest) <= high { near.push(whole[i]) }
   }
 
-  among(float, drift, contenders)
+  near
+}
+
+pub spec fn are_whole(float: Design, drift: Drift, indexes: [Size]) -> Bool {
+  every index in indexes {
+    index < drift.size() and not drift.is_short(index, float.mission.target_dbar)
+  }
 }
 
 // The limits that just these profiles set.
 pub fn among(float: Design, drift: Drift, indexes: [Size]) -> Limits {
-  proved require every index in indexes { index < drift.size() }
-  claim result.are_real(float, drift)
+  proved require are_whole(float, drift, indexes)
+  claim result.lightest.is_lightest(float, drift) and result.heaviest.is_heaviest(float, drift)
 
   windows = window.search(float, drift, indexes)
   hardest_to_sink = windows.find_max_by(each => each.lightest) else panic("there's a profile")

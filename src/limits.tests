@@ -1,5 +1,6 @@
 import random
 import ./fixtures { any_drift, any_float, any_smooth_profile, example_drift, example_float, water }
+import ./plain
 import ./plain_seawater
 import ./profiles { Profile }
 import ./taylor { Point }
@@ -70,6 +71,27 @@ test "the limits are those of all the windows, and a tie goes to the first" (see
   var drift = any_mixed_drift(edit rng, rng.between(1, 8), float.mission.target_dbar)
   drift.append(drift.reversed())
   expect find(float, :loose(drift)) == among(float, :loose(drift), fixtures.indexes_of(drift))
+}
+
+test "a short profile can only set the heaviest limit, and a tie still goes to the first" (
+  seed: u64,
+) {
+  var rng = random.new(seed)
+  float = any_float(edit rng, 30)
+  var drift = any_mixed_drift(edit rng, rng.between(1, 20), float.mission.target_dbar)
+  drift.append(drift.reversed())
+  fixtures.cut_some_short(edit rng, edit drift)
+
+  // Each is searched alone, so no layer of its table is repeated.
+  indexes = fixtures.indexes_of(drift)
+  alone = indexes.map(index => window.search(float, :loose(drift), [index])[0])
+  whole = indexes.filter(index => plain.target_in(float, drift[index]) == float.mission.target_dbar)
+  deepest = try whole.max_by(index => alone[index].lightest)
+  freshest = try indexes.min_by(index => alone[index].heaviest)
+  expect find(float, :loose(drift)) == Limits {
+    lightest: Limit { grams: alone[deepest].lightest, profile: deepest },
+    heaviest: Limit { grams: alone[freshest].heaviest, profile: freshest },
+  }
 }
 
 fn allowed_bend(change: Point) -> F64 {

@@ -81,10 +81,11 @@ const pieces_at_once = 16
 
 fn print_dives<E>(float: Design, drift: Drift, chosen: Plan, print: fn([u8]) fails E) {
   print("\n{report.dives_header(float)}")
-  for first in 0..drift.size() by rows_per_piece * pieces_at_once {
+  count = chosen.dives.size
+  for first in 0..count by rows_per_piece * pieces_at_once {
     pieces = parallel.filled_by(pieces_at_once, index => {
-      start = min(first + index * rows_per_piece, drift.size())
-      report.dive_rows(float, drift, chosen, start, min(start + rows_per_piece, drift.size()))
+      start = min(first + index * rows_per_piece, count)
+      report.dive_rows(float, drift, chosen, start, min(start + rows_per_piece, count))
     })
 
     print(pieces.join(""))

@@ -32,20 +32,20 @@ pub data Detail {
 }
 
 pub data Plan {
-  lightest: Limit,  // that reaches the target in every profile
+  lightest: Limit,  // that reaches the target in every whole profile
   heaviest: Limit,  // that's safe in every profile
   load: Load,
-  dives: List<Outcome>,   // one for each profile
+  whole: List<Size>,      // the indexes of the profiles that were flown
+  dives: List<Outcome>,   // one for each of those
   details: List<Detail>,  // likewise, if they were asked for
-  promised_cycles: Int,   // that the battery lasts, whichever profiles the float meets
+  promised_cycles: Int,   // that the battery lasts, whichever of them the float meets
 }
 
 // The float wouldn't be safe in this profile even with no ballast, unless it shed these grams.
 pub data TooHeavy { grams: Grams, profile: Size }
 
+// At least one of the profiles has to be whole.
 pub fn recommend(float: Design, drift: Drift, with_details: Bool = false) -> Plan {
-  require drift.size() > 0
-
   claim if succeeds {
     result.keeps_the_rules(float, drift) and result.has_rows(float, drift, with_details)
   }
@@ -66,11 +66,11 @@ pub fn recommend(float: Design, drift: Drift, with_details: Bool = false) -> Pla
 
   chosen = settle(float, drift, limits.find(float, drift), with_details)
   prove every index in 0..drift.size() { comes_back(float, drift, index, chosen.load.grams) } by {
-    safe_dive_comes_back(float, drift, index, chosen.dives[index], chosen.load.grams)
+    safe_ballast_comes_back(float, drift, index, chosen.load.grams)
   }
 
   prove every i, flown in chosen.dives { flown.costs().are_in_range() } by {
-    cycle_is_in_range(float, drift, i, flown, chosen.load.grams)
+    cycle_is_in_range(float, drift, chosen.whole[i], flown, chosen.load.grams)
   }
 
   prove every route: List<Outcome> {
@@ -116,8 +116,8 @@ spec fn spent_on(float: Design, route: [Outcome], count: Int) -> F64 {
   spent_on(float, route, count - 1) + if is_deep { met.cycle_j } else { met.shallow_cycle_j }
 }
 
-// Rules 2 and 7. The float surfaces in this profile from both kinds of cycle, and has lift all the
-// way up even if it's heavier than was given, by less than its reserve.
+// Rules 2 and 7. The float surfaces in this profile, short or whole, from both kinds of cycle. It
+// has lift all the way up even if it's heavier than was given, by less than its reserve.
 spec fn comes_back(float: Design, drift: Drift, index: Size, ballast: Ballast) -> Bool {
   any water: List<Layer> {
     is_water_of(float, drift, index, water)
@@ -130,17 +130,27 @@ spec fn comes_back(float: Design, drift: Drift, index: Size, ballast: Ballast) -
 // Rules 1, 2, 3 and 6 of NOTES.md.
 pub spec fn Plan.keeps_the_rules(self, float: Design, drift: Drift) -> Bool {
   @load.is_made_of(float.weights)
-    and @dives.size == drift.size()
-    and (every i, flown in @dives { flown.is_of(float, drift, i, @load.grams) and flown.is_safe })
+    and (every index in 0..drift.size() { is_safe_in(float, drift, index, @load.grams) })
+    and @whole == drift.whole(float.mission.target_dbar)
+    and @dives.size == @whole.size
+    and (every i, flown in @dives {
+      flown.is_of(float, drift, @whole[i], @load.grams) and flown.is_safe
+    })
     and (every other: Load {
       if other.is_made_of(float.weights) { is_no_better(float, drift, other.grams, @dives) }
     })
     and is_battery_life(float, @dives, @promised_cycles)
-    and @lightest.is_lightest(float, drift)
-    and @heaviest.is_heaviest(float, drift)
+    and Limits { lightest: @lightest, heaviest: @heaviest }.are_real(float, drift)
 }
 
-// The worst dive with this ballast isn't safe, or is no deeper than any of these.
+spec fn is_safe_in(float: Design, drift: Drift, index: Size, ballast: Ballast) -> Bool {
+  any water: List<Layer> {
+    is_water_of(float, drift, index, water) and craft(float, ballast).is_safe(water)
+  }
+}
+
+// This ballast isn't safe in some profile, or its worst dive is no deeper than any of these. The
+// end of a short profile doesn't count as a place where it stops.
 spec fn is_no_better(float: Design, drift: Drift, ballast: Ballast, dives: [Outcome]) -> Bool {
   every flown in dives {
     is_unsafe_or_stops_by(float, drift, ballast, flown.deepest_dbar)
@@ -152,14 +162,18 @@ spec fn is_unsafe_or_stops_by(float: Design, drift: Drift, ballast: Ballast, dba
     any water: List<Layer> {
       is_water_of(float, drift, index, water)
         and (not craft(float, ballast).is_safe(water)
-          or craft(float, ballast).deepest_dbar(water) <= dbar)
+          or (not drift.is_short(index, float.mission.target_dbar)
+            and craft(float, ballast).deepest_dbar(water) <= dbar))
     }
   }
 }
 
 spec fn Plan.has_rows(self, float: Design, drift: Drift, with_details: Bool) -> Bool {
   @details.size == (if with_details { @dives.size } else { 0 })
-    and every i, detail in @details { is_row_of(float, drift, i, @load.grams, @dives[i], detail) }
+    and @whole.size == @dives.size
+    and every i, detail in @details {
+      is_row_of(float, drift, @whole[i], @load.grams, @dives[i], detail)
+    }
 }
 
 spec fn TooHeavy.is_right(self, float: Design, drift: Drift) -> Bool {
@@ -167,7 +181,7 @@ spec fn TooHeavy.is_right(self, float: Design, drift: Drift) -> Bool {
     and Limit { grams: -@grams, profile: @profile }.is_heaviest(float, drift)
 }
 
-// Chooses a ballast within the limits, and flies it in every profile.
+// Chooses a ballast within the limits, and flies it in every whole profile.
 //
 // The first flight always bears the limits out, unless a sure range was wrong and hid a tighter
 // one. Then it's flown again with every profile's window, so the rules don't depend on those
@@ -180,6 +194,7 @@ fn settle(float: Design, drift: Drift, proposed: Limits, with_details: Bool) -> 
 
   claim if fails TooHeavy(excess) { excess.is_right(float, drift) }
 
+  whole = drift.whole(float.mission.target_dbar)
   var bounds = proposed, with_windows = with_details
   loop {
     invariant bounds.are_real(float, drift) and (with_windows or not with_details)
@@ -191,23 +206,24 @@ fn settle(float: Design, drift: Drift, proposed: Limits, with_details: Bool) -> 
     }
 
     load = kit.choose(float.weights, lightest.grams, heaviest.grams)
-    (dives, details) = fly_all(float, drift, load.grams, with_windows)
+    (dives, details) = fly_all(float, drift, whole, load.grams, with_windows)
     promised_dbar = if load.grams >= lightest.grams { float.mission.target_dbar } else { 0 }
     if dives.all(flown => flown.is_safe and flown.deepest_dbar >= promised_dbar) {
       prove every other: Load {
         if other.is_made_of(float.weights) { is_no_better(float, drift, other.grams, dives) }
       } by {
-        other_is_no_better(float, drift, heaviest, dives, load.grams, other.grams)
+        other_is_no_better(float, drift, heaviest, whole, dives, load.grams, other.grams)
       }
 
       prove every i, flown in dives { flown.costs().are_in_range() } by {
-        cycle_is_in_range(float, drift, i, flown, load.grams)
+        cycle_is_in_range(float, drift, whole[i], flown, load.grams)
       }
 
       return Plan {
         lightest,
         heaviest,
         load,
+        whole,
         dives,
         details: if with_details { details } else { [] },
         promised_cycles: cycles_in_all(float, dives),
@@ -222,8 +238,8 @@ fn settle(float: Design, drift: Drift, proposed: Limits, with_details: Bool) -> 
           and details[j].window.heaviest >= bounds.heaviest.grams
       }
 
-      prove is_flown(float, drift, i, load.grams, dives, details, i)
-      bounds.tighten(i, detail.window)
+      prove is_flown(float, drift, whole[i], load.grams, dives, details, i)
+      bounds.tighten(whole[i], detail.window)
     }
 
     prove every i, detail in details {
@@ -231,7 +247,7 @@ fn settle(float: Design, drift: Drift, proposed: Limits, with_details: Bool) -> 
         and (dives[i].deepest_dbar >= float.mission.target_dbar)
           == (load.grams >= detail.window.lightest)
     } by {
-      dive_fits_window(float, drift, i, load.grams, dives[i], detail)
+      dive_fits_window(float, drift, whole[i], load.grams, dives[i], detail)
     }
 
     with_windows = true
@@ -308,47 +324,52 @@ spec fn is_flown(
 fn fly_all(
   float: Design,
   drift: Drift,
+  indexes: [Size],
   ballast: Ballast,
   with_details: Bool,
 ) -> (List<Outcome>, List<Detail>) {
-  claim result.0.size == drift.size()
-    and result.1.size == if with_details { drift.size() } else { 0 }
-  claim every i in 0..drift.size() { is_flown(float, drift, i, ballast, result.0, result.1, i) }
+  proved require limits.are_whole(float, drift, indexes)
+  claim result.0.size == indexes.size
+    and result.1.size == if with_details { indexes.size } else { 0 }
+  claim every i in 0..indexes.size {
+    is_flown(float, drift, indexes[i], ballast, result.0, result.1, i)
+  }
 
-  (count, size) = (drift.size(), column.batch_size(drift.size()))
+  (count, size) = (indexes.size, column.batch_size(indexes.size))
   var outcomes = List.filled(count, Outcome {})
   var details = List.filled(if with_details { count } else { 0 }, Detail {})
   parallel.each_index(count.ceil_div(size), batch => {
     edit batch_outcomes = outcomes.chunk_up_to(batch, size)
     var batch_details = List.filled(if with_details { batch_outcomes.size } else { 0 }, Detail {})
-    fly_batch(float, drift, batch * size, ballast, edit batch_outcomes, edit batch_details)
+    batch_indexes = indexes[batch * size..][..batch_outcomes.size]
+    fly_batch(float, drift, batch_indexes, ballast, edit batch_outcomes, edit batch_details)
     if with_details { details.chunk_up_to(batch, size).copy_from(batch_details) }
   })
 
   (outcomes, details)
 }
 
-// Flies the profiles from `start` on. It skips the details if their list is empty.
+// It skips the details if their list is empty.
 fn fly_batch(
   float: Design,
   drift: Drift,
-  start: Size,
+  indexes: [Size],
   ballast: Ballast,
   edit outcomes: [Outcome],
   edit details: [Detail],
 ) {
-  require start + outcomes.size <= drift.size()
+  require outcomes.size == indexes.size
+  proved require limits.are_whole(float, drift, indexes)
 
   claim every i in 0..outcomes.size {
-    is_flown(float, drift, start + i, ballast, outcomes, details, i)
+    is_flown(float, drift, indexes[i], ballast, outcomes, details, i)
   }
 
   var table = Table.new(float)
-  indexes: List<Size> = List.filled_by(outcomes.size, i => start + i)
   order = column.flying_order(float, drift, indexes)
   for first in 0..order.size by lanes {
     invariant every i in order[..first] {
-      i < outcomes.size and is_flown(float, drift, start + i, ballast, outcomes, details, i)
+      i < outcomes.size and is_flown(float, drift, indexes[i], ballast, outcomes, details, i)
     }
 
     group = order[first..].first_items(lanes)
@@ -368,7 +389,7 @@ fn fly_batch(
 
     for k, position in group {
       invariant every i in order[..first + k] {
-        i < outcomes.size and is_flown(float, drift, start + i, ballast, outcomes, details, i)
+        i < outcomes.size and is_flown(float, drift, indexes[i], ballast, outcomes, details, i)
       }
 
       outcomes[position] = outcome_of(flown[k], shallow[k])
@@ -392,7 +413,7 @@ fn detail_of(flown: Dive, window: Window) -> Detail {
   Detail { window, least_oil_cm3, parked_oil_cm3, descent_s, ascent_s, pump_j }
 }
 
-// The number of profiles in which the float stops above the target.
+// The number of whole profiles in which the float stops above the target.
 pub fn Plan.short_count(self, float: Design) -> Size {
   claim (result == 0) == every flown in @dives { flown.deepest_dbar >= float.mission.target_dbar }
 
@@ -404,14 +425,13 @@ pub fn Plan.short_count(self, float: Design) -> Size {
 // The gap between the limits doesn't tell that. Weights outside the hull need less lift than they
 // weigh, and 0.01 g more may take a soft hull from the surface to far below where it can rise.
 pub fn Plan.lacking_lift(self, float: Design, drift: Drift) -> Grams {
-  require drift.size() > 0
-
-  indexes: List<Size> = List.filled_by(drift.size(), index => index)
+  indexes = drift.indexes()
   size = column.batch_size(indexes.size)
   lacking = parallel.filled_by(indexes.size.ceil_div(size), batch => {
     var table = Table.new(float), most = F32(0)
-    for group in indexes[batch * size..].first_items(size).chunks(lanes) {
-      table.fill(float, drift, group)
+    batch_indexes = indexes[batch * size..].first_items(size)
+    for group in column.flying_order(float, drift, batch_indexes).chunks(lanes) {
+      table.fill(float, drift, group.map(i => batch_indexes[i]))
       most = max(most, dive.lacking_lift(float, table.levels(), @lightest.grams))
     }
 

@@ -39,8 +39,8 @@ fn too_short(drift: Drift, left_out: [Text]) -> Text {
 
 fn outcome(float: Design, drift: Drift, chosen: Plan) -> Text {
   (target, short_count) = (float.mission.target_dbar, chosen.short_count(float))
-  of_all = "of {drift.size().with_noun("profile", "profiles")}"
-  surfaces = "Surfaces in {drift.size().with_commas()} {of_all}.\n"
+  of_all = "of {chosen.dives.size.with_noun("profile", "profiles")}"
+  surfaces = "Surfaces in {chosen.dives.size.with_commas()} {of_all}.\n"
   parks = if float.mission.park_dbar is some(dbar) {
     count = chosen.dives.count(flown => flown.parked_dbar == dbar)
     "Parks at {dbar} dbar in {count.with_commas()} {of_all}.\n"
@@ -48,7 +48,7 @@ fn outcome(float: Design, drift: Drift, chosen: Plan) -> Text {
     ""
   }
 
-  reaches = "Reaches {target} dbar in {(drift.size() - short_count).with_commas()} {of_all}.\n"
+  reaches = "Reaches {target} dbar in {(chosen.dives.size - short_count).with_commas()} {of_all}.\n"
   if short_count == 0 { return surfaces + parks + reaches }
 
   worst = chosen.shallowest()
@@ -60,7 +60,7 @@ fn outcome(float: Design, drift: Drift, chosen: Plan) -> Text {
     "No ballast can do both, since the bladder's range is {chosen.lacking_lift(float, drift)} g of lift too small."
   }
 
-  "{surfaces}{parks}{reaches}SHORTFALL: {target - depth} dbar. It stops at {depth} dbar in {name(drift, worst)}.\n{cause}\n"
+  "{surfaces}{parks}{reaches}SHORTFALL: {target - depth} dbar. It stops at {depth} dbar in {name(drift, chosen.whole[worst])}.\n{cause}\n"
 }
 
 fn margins(drift: Drift, chosen: Plan) -> Text {
@@ -87,14 +87,14 @@ fn battery(float: Design, drift: Drift, chosen: Plan) -> Text {
 
 fn deep_battery(float: Design, drift: Drift, chosen: Plan) -> Text {
   (costliest, mean) = (chosen.costliest(), chosen.mean_costs())
-  "Battery: {life(chosen.promised_cycles, chosen.dives[costliest].cycle_j)} in the costliest profile, {name(drift, costliest)}\n"
+  "Battery: {life(chosen.promised_cycles, chosen.dives[costliest].cycle_j)} in the costliest profile, {name(drift, chosen.whole[costliest])}\n"
     + "         {life(plan.cycles(float, mean), mean.deep_j)} if it meets them all equally often\n"
 }
 
 fn mixed_battery(float: Design, drift: Drift, chosen: Plan) -> Text {
   (deep, shallow) = (chosen.costliest(), chosen.costliest_shallow())
-  "Costliest deep cycle: {kilojoules(chosen.dives[deep].cycle_j)}, in {name(drift, deep)}\n"
-    + "Costliest shallow cycle: {kilojoules(chosen.dives[shallow].shallow_cycle_j)}, in {name(drift, shallow)}\n"
+  "Costliest deep cycle: {kilojoules(chosen.dives[deep].cycle_j)}, in {name(drift, chosen.whole[deep])}\n"
+    + "Costliest shallow cycle: {kilojoules(chosen.dives[shallow].shallow_cycle_j)}, in {name(drift, chosen.whole[shallow])}\n"
     + "Battery: {mixed_life(float, chosen.promised_cycles)}, whichever profiles it meets\n"
     + "         {mixed_life(float, plan.cycles(float, chosen.mean_costs()))}, if it meets them all equally often\n"
 }
@@ -119,13 +119,13 @@ pub fn dives_header(float: Design) -> Text {
   "profile,lightest_g,heaviest_g,deepest_dbar,least_oil_cm3,parked_oil_cm3,descent_hours,ascent_hours,pump_j,cycle_j,cycles{parking}\n"
 }
 
-// A row of CSV for each profile from `start` to `end`, with its own range of ballast and its dive
+// A row of CSV for each dive from `start` to `end`, with its own range of ballast and its dive
 // with the recommended one.
 pub fn dive_rows(float: Design, drift: Drift, chosen: Plan, start: Size, end: Size) -> List<u8> {
   var rows = Sheet.new(end - start)
   for i in start..end {
     (outcome, detail) = (chosen.dives[i], chosen.details[i])
-    rows.add_name(drift.name(i))
+    rows.add_name(drift.name(chosen.whole[i]))
     rows.add_units(detail.window.lightest.units, 2)
     rows.add_units(detail.window.heaviest.units, 2)
     rows.add_units(outcome.deepest_dbar, 0)

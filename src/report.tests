@@ -65,7 +65,9 @@ fn can_do_both(given: Design, drift: Drift, more_cm3: F64) -> Bool {
 
 test "a bladder that's larger by the lift that it lacks is just enough" (seed: u64) {
   var rng = random.new(seed), float = any_float(edit rng, 60)
-  drift = Drift.loose(any_drift(edit rng, rng.between(1, 40), float.mission.target_dbar))
+  var casts = any_drift(edit rng, rng.between(1, 40), float.mission.target_dbar)
+  if rng.chance(0.5) { fixtures.cut_some_short(edit rng, edit casts) }
+  drift = Drift.loose(casts)
   float.mass_g = grams(float.hull.volume_cm3 * 0.99)
   float.bladder.max_cm3 =
     float.bladder.min_cm3 + F32(float.hull.volume_cm3 * 0.004 * rng.float()) + 0.1

@@ -12,7 +12,7 @@ import ./model { craft }
 // Either edge is negative if mass has to come out of the hull. If `lightest` is above `heaviest`,
 // no ballast does both jobs.
 pub data Window {
-  lightest: Ballast,  // that reaches the target
+  lightest: Ballast,  // that reaches the target, or the end of a short profile
   heaviest: Ballast,  // that's safe
 }
 

@@ -10,7 +10,8 @@ proof fn lighter_is_no_deeper(
   ballast: Ballast,
   other: Ballast,
 ) {
-  require index < drift.size(), flown.is_of(float, drift, index, ballast)
+  require index < drift.size(), not drift.is_short(index, float.mission.target_dbar)
+  require flown.is_of(float, drift, index, ballast)
   require other <= ballast or flown.deepest_dbar >= float.mission.target_dbar
 
   claim is_unsafe_or_stops_by(float, drift, other, flown.deepest_dbar)
@@ -28,12 +29,15 @@ proof fn other_is_no_better(
   float: Design,
   drift: Drift,
   heaviest: Limit,
+  whole: [Size],
   dives: [Outcome],
   ballast: Ballast,
   other: Ballast,
 ) {
-  require heaviest.is_heaviest(float, drift), dives.size == drift.size()
-  require every i, flown in dives { flown.is_of(float, drift, i, ballast) }
+  require heaviest.is_heaviest(float, drift),
+    limits.are_whole(float, drift, whole),
+    dives.size == whole.size
+  require every i, flown in dives { flown.is_of(float, drift, whole[i], ballast) }
   require other > heaviest.grams
     or other <= ballast
     or every flown in dives { flown.deepest_dbar >= float.mission.target_dbar }
@@ -44,7 +48,9 @@ proof fn other_is_no_better(
     is_unsafe_or_stops_by(float, drift, other, flown.deepest_dbar)
   } by {
     // Anything heavier isn't safe in the profile that sets that limit.
-    if other <= heaviest.grams { lighter_is_no_deeper(float, drift, i, flown, ballast, other) }
+    if other <= heaviest.grams {
+      lighter_is_no_deeper(float, drift, whole[i], flown, ballast, other)
+    }
   }
 }
 
@@ -56,6 +62,7 @@ proof fn dive_fits_window(
   flown: Outcome,
   detail: Detail,
 ) {
+  require index < drift.size(), not drift.is_short(index, float.mission.target_dbar)
   require is_row_of(float, drift, index, ballast, flown, detail)
 
   claim flown.is_safe == (ballast <= detail.window.heaviest)
@@ -85,19 +92,13 @@ proof fn cycle_is_in_range(
   }
 }
 
-proof fn safe_dive_comes_back(
-  float: Design,
-  drift: Drift,
-  index: Size,
-  flown: Outcome,
-  ballast: Ballast,
-) {
-  require flown.is_of(float, drift, index, ballast), flown.is_safe
+proof fn safe_ballast_comes_back(float: Design, drift: Drift, index: Size, ballast: Ballast) {
+  require is_safe_in(float, drift, index, ballast)
 
   claim comes_back(float, drift, index, ballast)
 
   prove every water: List<Layer> {
-    if is_water_of(float, drift, index, water) and flown.is_right(float, water, ballast) {
+    if is_water_of(float, drift, index, water) and craft(float, ballast).is_safe(water) {
       craft(float, ballast).surfaces(water)
         and craft(float, ballast).surfaces(model.upper_water(float, water))
         and craft(float, ballast).forgives_errors(water)
