@@ -5,7 +5,6 @@
 import cores
 import ./design { Dbar }
 import ./drift { Drift, Page, Place }
-import ./profiles { Sifted }
 import ./scanner { Part, Scanner }
 import ./shape { Header, Unusual, row_bytes }
 
@@ -19,7 +18,7 @@ pub fn read(
   target: Dbar,
   sizes: Sizes,
   fill: concurrent fn(Size, edit [u8]) -> Bool,
-) -> Sifted<Drift>? {
+) -> Drift? {
   var top = List.filled(min(size, sizes.buffer_bytes), u8(0))
   if not fill(0, edit top) { return none }
   header_size = (try top.find('\n')) + 1
@@ -30,17 +29,18 @@ pub fn read(
     index => header_size + index * sizes.part_bytes,
   )
   parts = cores.map(starts, start => {
-    var scanner = Scanner.new(header, target, start == header_size, start + sizes.part_bytes)
+    var scanner = Scanner.new(header, start == header_size, start + sizes.part_bytes)
     feed(edit scanner, start, size, sizes.buffer_bytes, fill)
     scanner.finish()
   }) catch _ {
     return none
   }
 
-  join(parts)
+  found = try join(parts)
+  if found.whole(target).is_empty() { none } else { found }
 }
 
-pub fn read_bytes(bytes: [u8], target: Dbar, sizes: Sizes) -> Sifted<Drift>? {
+pub fn read_bytes(bytes: [u8], target: Dbar, sizes: Sizes) -> Drift? {
   read(bytes.size, target, sizes, (at, edit into) => {
     into.copy_from(bytes[at..][..into.size])
     true
@@ -79,20 +79,18 @@ fn feed(
   }
 }
 
-// Returns none if no profile is kept, or if one's rows may not all have been together.
-fn join(take parts: List<Part>) -> Sifted<Drift>? {
-  count = parts.sum(part => part.places.size)
-  if count == 0 or has_repeated_hash(parts) { return none }
+// Returns none if a profile's rows may not all have been together.
+fn join(take parts: List<Part>) -> Drift? {
+  if has_repeated_hash(parts) { return none }
 
-  var pages = List<Page>(), places = List<Place>(), left_out = List<Text>()
-  places.reserve_exact(count)
+  var pages = List<Page>(), places = List<Place>()
+  places.reserve_exact(parts.sum(part => part.places.size))
   for index, part in take parts {
     for place in part.places { places.push(Place { ..place, page: try u32.of(index) }) }
     pages.push(take part.page)
-    left_out.append(take part.left_out)
   }
 
-  Sifted { kept: :packed(pages, places), left_out }
+  :packed(pages, places)
 }
 
 // This runs on one core while the others wait, and a Set is slower. An empty slot is 0, so a hash

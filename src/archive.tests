@@ -5,19 +5,25 @@ import ./samples { Samples }
 
 const header = "profile,pressure_dbar,temperature_c,salinity_psu\n"
 
-fn read_text(text: [u8], target: Dbar, sizes: Sizes = Sizes {}) -> Sifted<List<Profile>>? {
-  Sifted { kept: packed, left_out } = try read_bytes(text, target, sizes)
+// It also checks what the quick reader has noted about each profile against its samples.
+fn read_text(text: [u8], target: Dbar, sizes: Sizes = Sizes {}) -> List<Profile>? {
+  packed = try read_bytes(text, target, sizes)
   var samples = Samples {}
-  kept = List.filled_by(packed.size(), index => {
+  found = List.filled_by(packed.size(), index => {
     packed.load(index, edit samples)
     Profile { name: packed.name(index), samples: fixtures.list_of(samples) }
   })
 
-  Sifted { kept, left_out }
+  loose = Drift.loose(found)
+  for index in 0..found.size {
+    expect packed.target_in(index, target) == loose.target_in(index, target)
+  }
+
+  found
 }
 
 test "the example is read as the plain reader reads it" {
-  expect read_text(example_csv, 2000) == Sifted { kept: example_drift(), left_out: [] }
+  expect read_text(example_csv, 2000) == example_drift()
 }
 
 test "each profile is read once, wherever the parts and the buffers end" {
@@ -27,11 +33,12 @@ test "each profile is read once, wherever the parts and the buffers end" {
   expect read_text(text, 100, sizes) == profiles.parse(text, 100)
 }
 
-test "it leaves out short profiles itself, wherever the parts end" {
+test "it reads short profiles itself, wherever the parts end" {
   rows = "z,99.99999,4,35\nz,0,4,35\na,0,4,35\na,100,4,35\n,-1,4,35\né,3,4,35\nb,100.0,5,35\nb,1,5,35\ny,0,4,35"
-  found = try read_text(header + rows, 100, Sizes { part_bytes: each(1..100), buffer_bytes: 128 })
-  expect found.left_out == ["z", "", "é", "y"]
-  expect found == profiles.parse(header + rows, 100)
+  sizes = Sizes { part_bytes: each(1..100), buffer_bytes: 128 }
+  found = try read_bytes(header + rows, 100, sizes)
+  expect found.short(100).map(index => "{found.name(index)}") == ["z", "", "é", "y"]
+  expect read_text(header + rows, 100, sizes) == profiles.parse(header + rows, 100)
 }
 
 test "it gives up on a short profile that's wrong, or that has more rows elsewhere" {

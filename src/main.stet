@@ -10,7 +10,7 @@ import ./archive
 import ./design { Dbar, Design }
 import ./drift { Drift }
 import ./plan { Plan }
-import ./profiles { Sifted }
+import ./profiles
 import ./report
 
 // Finds the ballast with which an ocean float reaches its target depth and still surfaces.
@@ -38,7 +38,7 @@ fn read_design(file: cli.File) -> Design {
 }
 
 // A regular file is read in place. Anything else can only be read once, so it's read whole.
-fn read_profiles(path: Path?, target: Dbar) -> Sifted<Drift> {
+fn read_profiles(path: Path?, target: Dbar) -> Drift {
   opened = if path is some(name) { io.open(name) } else { io.open_stdin() }
   some(file) = take opened else return parse_bytes(io.stdin().read_all(), target)
   if file.stat().kind is not :file { return parse_bytes(file.into_reader().read_all(), target) }
@@ -50,18 +50,17 @@ fn read_profiles(path: Path?, target: Dbar) -> Sifted<Drift> {
   })
 }
 
-fn parse_bytes(bytes: [u8], target: Dbar) -> Sifted<Drift> {
+fn parse_bytes(bytes: [u8], target: Dbar) -> Drift {
   archive.read_bytes(bytes, target, archive.Sizes {}) else parse_plainly(bytes, target)
 }
 
 data NotUtf8 {}
 
-fn parse_plainly(bytes: [u8], target: Dbar) -> Sifted<Drift> {
-  Sifted { kept, left_out } = profiles.parse(bytes.utf8() else fail NotUtf8 {}, target)
-  Sifted { kept: :loose(kept), left_out }
+fn parse_plainly(bytes: [u8], target: Dbar) -> Drift {
+  :loose(profiles.parse(bytes.utf8() else fail NotUtf8 {}, target))
 }
 
-fn read_drift(file: cli.FileOrDash, float: Design) -> Sifted<Drift> {
+fn read_drift(file: cli.FileOrDash, float: Design) -> Drift {
   read_profiles(file.path(), float.mission.target_dbar) catch e {
     message = match e {
       io.Error(error) => "{error}"
@@ -94,14 +93,14 @@ fn print_dives<E>(float: Design, drift: Drift, chosen: Plan, print: fn([u8]) fai
 
 fn run(options: Options) -> Status {
   float = read_design(options.float)
-  Sifted { kept: drift, left_out } = read_drift(options.profiles, float)
+  drift = read_drift(options.profiles, float)
   chosen = plan.recommend(float, drift, with_details: options.dives) catch excess {
     io.with_stdout(print => print(report.too_heavy(drift, excess)))
     return :too_heavy
   }
 
   io.with_stdout(print => {
-    print(report.summary(float, drift, left_out, chosen))
+    print(report.summary(float, drift, chosen))
     if options.dives { print_dives(float, drift, chosen, print) }
   })
 

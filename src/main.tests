@@ -763,14 +763,14 @@ test "a short cast is tested down to its last whole decibar" with scenarios {
   })
 }
 
-test "leaves out a short profile, and says so" with scenarios {
+test "doesn't fly a short profile, and says so" with scenarios {
   expected = """
     Ballast: 576.70 g
       2 x 250.00 g
       2 x 28.35 g
       4 x 5.00 g
 
-    Left out as too short: 1 of 5 profiles (the first is "irminger").
+    Too short to fly, but checked for surfacing: 1 of 5 profiles (the first is "irminger").
     Surfaces in 4 of 4 profiles.
     Reaches 2000 dbar in 4 of 4 profiles.
 
@@ -806,7 +806,7 @@ test "names the short profile that appears first, and gives short ones no rows" 
       1 x 100.00 g
       4 x 5.00 g
 
-    Left out as too short: 2 of 4 profiles (the first is "rockall").
+    Too short to fly, but checked for surfacing: 2 of 4 profiles (the first is "rockall").
     Surfaces in 2 of 2 profiles.
     Reaches 2000 dbar in 2 of 2 profiles.
 
@@ -858,7 +858,7 @@ test "a profile is short whether it ends above or below the parking depth" with 
       2 x 28.35 g
       4 x 5.00 g
 
-    Left out as too short: 2 of 4 profiles (the first is "irminger").
+    Too short to fly, but checked for surfacing: 2 of 4 profiles (the first is "irminger").
     Surfaces in 2 of 2 profiles.
     Parks at 1000 dbar in 2 of 2 profiles.
     Reaches 2000 dbar in 2 of 2 profiles.
@@ -893,13 +893,13 @@ test "a profile is short whether it ends above or below the parking depth" with 
   })
 }
 
-test "a shortfall is about the profiles that are kept" with scenarios {
+test "a shortfall's depth is about the whole profiles" with scenarios {
   expected = """
     Ballast: 510.00 g
       2 x 250.00 g
       2 x 5.00 g
 
-    Left out as too short: 1 of 2 profiles (the first is "irminger").
+    Too short to fly, but checked for surfacing: 1 of 2 profiles (the first is "irminger").
     Surfaces in 1 of 1 profile.
     Reaches 2000 dbar in 0 of 1 profile.
     SHORTFALL: 354 dbar. It stops at 1646 dbar in "equator".
@@ -963,21 +963,27 @@ test "short profiles are counted and named as on the other lines" with scenarios
   with_tool(() => {
     short = List.filled_by(1200, i => "{Char(u8(27))}é{i},0,4,35\n")
     expect run_rows([], short + [rows_of("equator")]).stdout.contains(
-      "\n\nLeft out as too short: 1,200 of 1,201 profiles (the first is \"\u{fffd}é0\").\nSurfaces"
+      "\n\nToo short to fly, but checked for surfacing: 1,200 of 1,201 profiles (the first is \"\u{fffd}é0\").\nSurfaces"
     )
     expect run_rows([], [rows_of("equator"), cast_to("", 1990)]).stdout
       .contains(`1 of 2 profiles (the first is "").`)
   })
 }
 
-test "the answer is the one that deleting the short profiles gives" (seed: u64) with scenarios {
+// The short ones are salty enough that they can't set the limit.
+test "short profiles in dense water give the answer that deleting them does" (seed: u64)
+    with scenarios {
   var rng = random.new(seed), all_rows = List<Text>(), deep_rows = List<Text>()
   var short_names = List<Text>()
   count = rng.between(2, 8)
   for i in 0..count {
     var profile = fixtures.any_profile(edit rng, "p{i}", 20)
     is_cut = rng.chance(0.5) and short_names.size < count - 1
-    if is_cut { profile.samples.retain(sample => sample.dbar < 19.99) }
+    if is_cut {
+      profile.samples.retain(sample => sample.dbar < 19.99)
+      for edit sample in profile.samples { sample.salinity = 42.0 - sample.salinity / 100.0 }
+    }
+
     rows = profile.samples.map(
       sample => "p{i},{sample.dbar.to_fixed(2)},{sample.celsius.to_fixed(3)},{sample.salinity.to_fixed(3)}\n"
     )
@@ -986,7 +992,7 @@ test "the answer is the one that deleting the short profiles gives" (seed: u64) 
   }
 
   first = short_names.first() else return
-  line = "Left out as too short: {short_names.size} of {count} profiles (the first is \"{first}\")."
+  line = "Too short to fly, but checked for surfacing: {short_names.size} of {count} profiles (the first is \"{first}\")."
   with_tool(() => {
     by_hand = run_rows([("2000", "20")], deep_rows, "--dives")
     expect by_hand.stderr == ""
@@ -1142,15 +1148,9 @@ test "damaged profiles are refused or flown, and never crash" (position: u16, ne
   if new_byte is some(byte) { bytes[index] = byte } else { bytes.truncate(index) }
   float.mission.target_dbar = 20
 
-  Sifted { kept: drift, left_out } = parse_bytes(
-    bytes.utf8_lossy(),
-    float.mission.target_dbar,
-  ) catch _ {
-    return
-  }
-
+  drift = parse_bytes(bytes.utf8_lossy(), float.mission.target_dbar) catch _ { return }
   chosen = plan.recommend(float, drift) catch _ { return }
-  expect report.summary(float, drift, left_out, chosen).starts_with("Ballast: ")
+  expect report.summary(float, drift, chosen).starts_with("Ballast: ")
 }
 
 test "a reader that goes away ends the tool with 141" with scenarios {

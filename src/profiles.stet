@@ -17,12 +17,6 @@ pub data Sample { dbar: Pressure, celsius: Celsius, salinity: Salinity }
 // Those from `parse` have samples that get strictly deeper.
 pub data Profile { name: Text, samples: List<Sample> } where samples.size > 0
 
-// The profiles that go as deep as the target, and the names of those that are too short. Both are
-// in the order in which they first appear in the file.
-pub data Sifted<T> { kept: T, left_out: List<Text> }
-
-pub fn is_short(deepest_dbar: F64, target: Dbar) -> Bool { deepest_dbar < F64(target) }
-
 // The last whole decibar that a cast has measured. One that ends at or above the surface has that.
 pub fn last_dbar(deepest: Pressure) -> u16 {
   claim F64(result) <= max(deepest, 0.0) < F64(result + 1)
@@ -88,8 +82,9 @@ fn read_samples_in_pieces(text: Str, piece_bytes: Size) -> Map<Text, List<Sample
   samples_by_name
 }
 
-// The rows may come in any order. At least one profile is kept, or else the text is refused.
-pub fn parse(text: Str, target: Dbar, piece_bytes: Size = 1 << 20) -> Sifted<List<Profile>> {
+// The rows may come in any order, and the profiles are returned in that of their first rows. At
+// least one goes as deep as the target, or else the text is refused.
+pub fn parse(text: Str, target: Dbar, piece_bytes: Size = 1 << 20) -> List<Profile> {
   require piece_bytes > 0
 
   // If a piece fails, reading from the top finds the first mistake, and its true line.
@@ -97,16 +92,16 @@ pub fn parse(text: Str, target: Dbar, piece_bytes: Size = 1 << 20) -> Sifted<Lis
   if samples_by_name.is_empty() { fail Problem.no_profiles }
 
   are_all_short =
-    samples_by_name.all((_, samples) => samples.all(sample => is_short(sample.dbar, target)))
-  var kept = List<Profile>(), left_out = List<Text>()
+    samples_by_name.all((_, samples) => samples.all(sample => last_dbar(sample.dbar) < target))
+  var profiles = List<Profile>()
   for name, samples in take samples_by_name {
     profile = sorted_profile(name, samples)
     bottom = profile.samples[profile.samples.size - 1].dbar
     if are_all_short { fail Problem.ends_too_shallow(profile.name, bottom) }
-    if is_short(bottom, target) { left_out.push(profile.name) } else { kept.push(profile) }
+    profiles.push(profile)
   }
 
-  Sifted { kept, left_out }
+  profiles
 }
 
 fn sorted_profile(take name: Text, take samples: List<Sample>) -> Profile {

@@ -6,7 +6,7 @@ fn refusal(text: Str) -> Text {
 }
 
 test "rows may be mixed, and in any order" {
-  expect parse("{header}b,100,4,35\na,0,20,34\nb, 2.5 ,9,33\na,120,5,35\n", 100).kept == [
+  expect parse("{header}b,100,4,35\na,0,20,34\nb, 2.5 ,9,33\na,120,5,35\n", 100) == [
     Profile { name: "b", samples: [sample(2.5, 9.0, 33.0), sample(100.0, 4.0, 35.0)] },
     Profile { name: "a", samples: [sample(0.0, 20.0, 34.0), sample(120.0, 5.0, 35.0)] },
   ]
@@ -16,7 +16,7 @@ fn sample(dbar: F64, celsius: F64, salinity: F64) -> Sample { Sample { dbar, cel
 
 test "columns are found by name, and others are ignored" {
   text = "salinity_psu,oxygen,profile,temperature_c,pressure_dbar\r\n35,,\"a, b\",4,1\r\n"
-  expect parse(text, 1).kept == [Profile { name: "a, b", samples: [sample(1.0, 4.0, 35.0)] }]
+  expect parse(text, 1) == [Profile { name: "a, b", samples: [sample(1.0, 4.0, 35.0)] }]
 }
 
 test "water that wasn't supplied isn't made up" {
@@ -29,12 +29,19 @@ test "water that wasn't supplied isn't made up" {
     == `profile "a" has two samples at 0 dbar`
 }
 
-test "a profile is short if its deepest row is above the target, by however little" {
+test "short profiles are kept, in the order of their first rows" {
   rows = "z,99.99999999999,4,35\nexact,100,4,35\none,-1,4,35\nexact,0,5,35\nz,0,4,35"
-  Sifted { kept, left_out } = parse(header + rows, 100, each(1, 40, 1000))
-  expect left_out == ["z", "one"]
-  expect kept
-    == [Profile { name: "exact", samples: [sample(0.0, 5.0, 35.0), sample(100.0, 4.0, 35.0)] }]
+  expect parse(header + rows, 100, each(1, 40, 1000)) == [
+    Profile { name: "z", samples: [sample(0.0, 4.0, 35.0), sample(99.99999999999, 4.0, 35.0)] },
+    Profile { name: "exact", samples: [sample(0.0, 5.0, 35.0), sample(100.0, 4.0, 35.0)] },
+    Profile { name: "one", samples: [sample(-1.0, 4.0, 35.0)] },
+  ]
+}
+
+test "a profile is short if its deepest row is above the target, by however little" {
+  expect [99.99999999999, 100.0, -1.0].map(dbar => last_dbar(dbar)) == [99, 100, 0]
+  expect refusal("{header}a,0,4,35\na,99.99999999999,4,35").contains("above the target")
+  expect refusal("{header}a,0,4,35\na,100,4,35") == "accepted"
 }
 
 test "a mistake in a short profile is still refused" {
@@ -67,7 +74,7 @@ test "the size of the pieces changes neither the profiles nor an error's line" {
   text = "{each("", "\n\n")}{header}{rows}"
   piece_bytes = each(1..90)
   expect parse(text, 100, piece_bytes) == parse(text, 100)
-  expect parse(text, 100).kept.map(profile => profile.samples.size) == [3, 2]
+  expect parse(text, 100).map(profile => profile.samples.size) == [3, 2]
   expect parse("{header}{rows}\nb,60,99,34\nb,70,98,34", 100, piece_bytes) fails csv.RecordError {
     line: 10,
     ..,

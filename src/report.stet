@@ -5,10 +5,10 @@ import ./drift { Drift }
 import ./plan { Plan, TooHeavy }
 import ./sheet { Sheet }
 
-pub fn summary(float: Design, drift: Drift, left_out: [Text], chosen: Plan) -> Text {
+pub fn summary(float: Design, drift: Drift, chosen: Plan) -> Text {
   [
     weights(float, chosen),
-    too_short(drift, left_out) + outcome(float, drift, chosen),
+    too_short(float, drift) + outcome(float, drift, chosen),
     margins(drift, chosen),
     battery(float, drift, chosen),
   ].join("\n")
@@ -18,9 +18,9 @@ pub fn too_heavy(drift: Drift, excess: TooHeavy) -> Text {
   "No ballast is safe. Even with none, the float is {excess.grams} g too heavy to surface in {name(drift, excess.profile)}.\n"
 }
 
-fn name(drift: Drift, index: Size) -> Text { quoted(drift.name(index)) }
-
-fn quoted(text: Str) -> Text { "\"{printf.replace_control_chars(text)}\"" }
+fn name(drift: Drift, index: Size) -> Text {
+  "\"{printf.replace_control_chars(drift.name(index))}\""
+}
 
 fn weights(float: Design, chosen: Plan) -> Text {
   var text = "Ballast: {chosen.load.grams} g\n"
@@ -31,10 +31,11 @@ fn weights(float: Design, chosen: Plan) -> Text {
   text
 }
 
-fn too_short(drift: Drift, left_out: [Text]) -> Text {
-  first = left_out.first() else return ""
-  of_all = "of {(drift.size() + left_out.size).with_noun("profile", "profiles")}"
-  "Left out as too short: {left_out.size.with_commas()} {of_all} (the first is {quoted(first)}).\n"
+fn too_short(float: Design, drift: Drift) -> Text {
+  short = drift.short(float.mission.target_dbar)
+  first = short.first() else return ""
+  of_all = "of {drift.size().with_noun("profile", "profiles")}"
+  "Too short to fly, but checked for surfacing: {short.size.with_commas()} {of_all} (the first is {name(drift, first)}).\n"
 }
 
 fn outcome(float: Design, drift: Drift, chosen: Plan) -> Text {

@@ -17,7 +17,7 @@ test "what's printed holds in the plain version" (seed: u64) {
   float.weights =
     [0.01, 0.003, 0.0005].map(share => Weight { grams: grams(volume * share), count: rng.below(5) })
   chosen = plan.recommend(float, :loose(drift)) catch _ { return }
-  text = summary(float, :loose(drift), [], chosen)
+  text = summary(float, :loose(drift), chosen)
 
   ballast = grams_in((try words_after(text, "Ballast:"))[0])
   var fitted: Grams = 0
@@ -72,7 +72,7 @@ test "a bladder that's larger by the lift that it lacks is just enough" (seed: u
   float.bladder.max_cm3 =
     float.bladder.min_cm3 + F32(float.hull.volume_cm3 * 0.004 * rng.float()) + 0.1
   chosen = plan.recommend(float, drift) catch _ { return }
-  words = words_after(summary(float, drift, [], chosen), "No ballast can do both,")
+  words = words_after(summary(float, drift, chosen), "No ballast can do both,")
   expect (words is none) == can_do_both(float, drift, 0.0)
 
   // A gram of this water takes up 0.96 to 0.99 cm³.

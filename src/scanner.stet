@@ -4,10 +4,9 @@
 // anything else. A profile belongs to the part in which the row before its first row starts. So a
 // scanner skips the profile that it starts in, and runs past its part's end to finish the last.
 import xxh
-import ./design { Dbar }
 import ./drift { Page, Place }
 import ./packing { Block, Extent, Places, powers_of_ten }
-import ./profiles { Pressure, is_short, max_first_dbar }
+import ./profiles { Pressure, max_first_dbar }
 import ./samples { block }
 import ./seawater { Celsius, Salinity }
 import ./shape { Header, Reading, Shape, Unusual, measure_count, row_bytes }
@@ -15,9 +14,8 @@ import ./shape { Header, Reading, Shape, Unusual, measure_count, row_bytes }
 // The profiles in a part.
 pub data Part {
   page: Page = [],
-  places: List<Place> = [],   // of those that are kept, as if this were the first page
-  left_out: List<Text> = [],  // the names of the short ones
-  hashes: List<u64> = [],     // of every name, since what looks short may go on elsewhere
+  places: List<Place> = [],  // as if this were the first page
+  hashes: List<u64> = [],    // of their names
 }
 
 // What the last row that was read belongs to.
@@ -32,7 +30,6 @@ const shape_bits = 8
 
 pub type Scanner {
   header: Header,
-  target: Dbar,
   end: Size,  // of the part, in the file
   progress: Progress,
   last_row_start: Size = 0,
@@ -52,8 +49,8 @@ pub type Scanner {
   part: Part = Part {},
 }
 
-pub fn Scanner.new(header: Header, target: Dbar, is_first: Bool, end: Size) -> Scanner {
-  Scanner { header, target, end, progress: if is_first { :file_start } else { :part_start } }
+pub fn Scanner.new(header: Header, is_first: Bool, end: Size) -> Scanner {
+  Scanner { header, end, progress: if is_first { :file_start } else { :part_start } }
 }
 
 pub fn Scanner.is_done(self) -> Bool { @progress is :done }
@@ -154,14 +151,8 @@ simd fn Scanner.pack_profile(edit self) {
     extents[measure] = packing.extent_of(@columns[measure][..blocks], count)
   }
 
-  if not is_valid(extents, @places) { fail Unusual {} }
-  name = @name.utf8() else fail Unusual {}
+  if not is_valid(extents, @places) or @name.utf8() is none { fail Unusual {} }
   @part.hashes.push(xxh.xxh64(@name))
-  (_, bottom) = ends_of(extents[0], @places[0])
-  if is_short(bottom, @target) {
-    @part.left_out.push(name)
-    return
-  }
 
   room = drift.heading_bytes + @name.size + measure_count * packing.max_bytes(count)
   if @packed.size < room { @packed.grow_to(room, 0) }
@@ -171,6 +162,7 @@ simd fn Scanner.pack_profile(edit self) {
     size += packing.pack(edit @packed[size..], column, count, extents[measure], @places[measure])
   }
 
+  (_, bottom) = ends_of(extents[0], @places[0])
   at = u32.of(@part.page.size) else fail Unusual {}
   @part.places.push(Place { page: 0, at, last_dbar: profiles.last_dbar(bottom) })
   @part.page.extend(@packed[..size])

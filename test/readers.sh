@@ -5,12 +5,13 @@ set -eu
 
 float=$(dirname "$0")/../examples/float.json
 
-# One profile in 13 has a sample every 2 dbar, and the rest have 70.
+# One profile in 13 has a sample every 2 dbar, and the rest have 70. 5900005_001 has the lightest water.
 awk 'BEGIN {
   srand(1)
   print "profile,pressure_dbar,temperature_c,salinity_psu"
   for (i = 0; i < 3000; i++) {
     top = 1 + 4 * rand(); warmth = 28 * rand(); salt = 33.5 + 2 * rand()
+    if (i == 1001) { warmth = 28; salt = 31.5 }
     count = i % 13 == 0 ? 1002 : 70
     for (j = 0; j < count; j++) {
       p = top + (count > 70 ? 2 * j : 0.3 * j + 0.42 * j * j)
@@ -34,13 +35,21 @@ sed '$s/$/e0/' drift.csv > unusual.csv
 awk -F , 'NR == 1 || $1 !~ /[2-5]$/ || $2 < 1990' drift.csv > short.csv
 awk -F , '$1 !~ /[2-5]$/' drift.csv | "$PROGRAM" "$float" - --dives | awk '
   /^Surfaces/ {
-    print "Left out as too short: 1,200 of 3,000 profiles (the first is \"5900000_002\")."
+    print "Too short to fly, but checked for surfacing: 1,200 of 3,000 profiles (the first is \"5900000_002\")."
   }
   { print }
 ' > by_hand
 "$PROGRAM" "$float" short.csv --dives | cmp - by_hand
 cat short.csv | "$PROGRAM" "$float" - --dives | cmp - by_hand
 sed '$s/$/e0/' short.csv | "$PROGRAM" "$float" - --dives | cmp - by_hand
+
+# If the cast in the lightest water stops early too, it still sets the same limit.
+limit_in() { grep '^To surface: .* in "5900005_001"' "$1" | cut -d '(' -f 1; }
+awk -F , '$1 != "5900005_001" || $2 < 50' short.csv > shorter.csv
+"$PROGRAM" "$float" shorter.csv --dives > shorter
+[ -n "$(limit_in shorter)" ]
+[ "$(limit_in shorter)" = "$(limit_in in_place)" ]
+sed '$s/$/e0/' shorter.csv | "$PROGRAM" "$float" - --dives | cmp - shorter
 
 # The limits are found from a few profiles, and have to be the extremes of all the rows.
 expect_extremes() {
