@@ -238,6 +238,8 @@ pub fn flying_order(float: Design, drift: Drift, indexes: [Size]) -> List<Size> 
   target = float.mission.target_dbar
   var sparse = List<Size>(), dense = List<Size>(), short = List<Size>()
   for position, index in indexes {
+    invariant every done in 0..position { sparse.has(done) or dense.has(done) or short.has(done) }
+
     if drift.is_short(index, target) {
       short.push(position)
     } else if drift.sample_count(index) > target / 8 {

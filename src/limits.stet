@@ -73,7 +73,11 @@ pub fn find(float: Design, drift: Drift) -> Limits {
   // A short profile isn't flown, so nothing would show that its sure range was wrong. Each gets its
   // exact window, which takes about as long as a flight.
   short = drift.short(float.mission.target_dbar)
-  for i, exact in window.search(float, drift, short) {
+  windows = window.search(float, drift, short)
+  for i, exact in windows {
+    invariant found.lightest.is_lightest(float, drift) and found.heaviest.is_heaviest(float, drift)
+    invariant every j in 0..i { found.heaviest.grams <= windows[j].heaviest }
+
     if (exact.heaviest, short[i]) < (found.heaviest.grams, found.heaviest.profile) {
       found.heaviest = Limit { grams: exact.heaviest, profile: short[i] }
     }

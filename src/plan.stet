@@ -209,6 +209,10 @@ fn settle(float: Design, drift: Drift, proposed: Limits, with_details: Bool) -> 
     (dives, details) = fly_all(float, drift, whole, load.grams, with_windows)
     promised_dbar = if load.grams >= lightest.grams { float.mission.target_dbar } else { 0 }
     if dives.all(flown => flown.is_safe and flown.deepest_dbar >= promised_dbar) {
+      prove every index in 0..drift.size() { is_safe_in(float, drift, index, load.grams) } by {
+        is_safe_anywhere(float, drift, bounds, whole, dives, load.grams, index)
+      }
+
       prove every other: Load {
         if other.is_made_of(float.weights) { is_no_better(float, drift, other.grams, dives) }
       } by {

@@ -19,9 +19,9 @@ pub data Profile { name: Text, samples: List<Sample> } where samples.size > 0
 
 // The last whole decibar that a cast has measured. One that ends at or above the surface has that.
 pub fn last_dbar(deepest: Pressure) -> u16 {
-  claim F64(result) <= max(deepest, 0.0) < F64(result + 1)
+  claim F64(result) <= max(deepest, 0.0) < F64(result) + 1.0
 
-  u16(max(deepest, 0.0).floor().to_int() else panic("it's in range"))
+  u16(max(deepest, 0.0).to_int() else panic("it's in range"))
 }
 
 data Row { profile: Text, pressure_dbar: Pressure, temperature_c: Celsius, salinity_psu: Salinity }

@@ -211,7 +211,19 @@ fn search_batch(float: Design, drift: Drift, indexes: [Size], edit windows: [Win
         i < indexes.size and windows[i].is_of(float, drift, indexes[i])
       }
 
+      proof is_of_its_profile(float, drift, indexes[position], lane_of(table.levels(), k), found[k])
       windows[position] = found[k]
     }
   }
+}
+
+proof fn is_of_its_profile(float: Design, drift: Drift, index: Size, lane: [Layer], found: Window) {
+  require layers.is_plausible(lane), layers.can_fill_lane(float, drift, index, lane)
+  require found.is_right(float, lane)
+
+  claim found.is_of(float, drift, index)
+
+  spec count = layers.count_in(float, drift, index)
+  model.repeats_keep_the_edges(float, lane, count, found.lightest, found.heaviest)
+  prove is_water_of(float, drift, index, lane[..count]) and found.is_right(float, lane[..count])
 }

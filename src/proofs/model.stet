@@ -343,6 +343,34 @@ pub proof fn edges_are_alike(
   heaviest_is_between(float, water, heaviest, heaviest + 0.01)
 }
 
+// Repeating a profile's last layer moves neither edge.
+pub proof fn repeats_keep_the_edges(
+  float: Design,
+  lane: [Layer],
+  count: Int,
+  lightest: Ballast,
+  heaviest: Ballast,
+) {
+  require layers.repeats_after(lane, count)
+  require is_lightest(float, lane, lightest), is_heaviest(float, lane, heaviest)
+
+  claim is_lightest(float, lane[..count], lightest) and is_heaviest(float, lane[..count], heaviest)
+
+  prove every ballast: Ballast {
+    craft(float, ballast).reaches(lane) == craft(float, ballast).reaches(lane[..count])
+      and craft(float, ballast).is_safe(lane) == craft(float, ballast).is_safe(lane[..count])
+  } by {
+    repeats_change_nothing(craft(float, ballast), lane, count)
+  }
+}
+
+proof fn repeats_change_nothing(craft: Craft, lane: [Layer], count: Int) {
+  require layers.repeats_after(lane, count)
+
+  claim craft.reaches(lane) == craft.reaches(lane[..count])
+  claim craft.is_safe(lane) == craft.is_safe(lane[..count])
+}
+
 proof fn pace_is_in_range(craft: Craft, layer: Layer, force: F32) {
   require craft.is_in_range(), layer.is_plausible()
 

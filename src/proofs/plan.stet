@@ -54,6 +54,26 @@ proof fn other_is_no_better(
   }
 }
 
+// In a whole profile the flight shows it, and in a short one the limit does.
+proof fn is_safe_anywhere(
+  float: Design,
+  drift: Drift,
+  bounds: Limits,
+  whole: [Size],
+  dives: [Outcome],
+  ballast: Ballast,
+  index: Size,
+) {
+  require bounds.are_real(float, drift), ballast <= bounds.heaviest.grams, index < drift.size()
+  require drift.is_short(index, float.mission.target_dbar) or whole.has(index)
+  require dives.size == whole.size
+  require every i, flown in dives {
+    flown.is_of(float, drift, whole[i], ballast) and flown.is_safe
+  }
+
+  claim is_safe_in(float, drift, index, ballast)
+}
+
 proof fn dive_fits_window(
   float: Design,
   drift: Drift,
