@@ -1,36 +1,33 @@
 # Notes
 
 ## Open questions about the spec
-- SPEC.md says that the ballast "surfaces in every supplied profile". The ticket on short profiles says
-  that they're left out, even of the "Surfaces" line and the battery's figures. So the rules below now
-  cover only the profiles that are kept. But a short cast still measured the surface. If it had the
-  lightest water, the float may not come up there, and the exit code is 0. If the example's plume ends at
-  1990 dbar and has 28 psu at the top, the ballast is 620.00 g, where the whole plume allows 553.62 g.
-  Should a short profile's surface still limit the ballast, or get a warning?
+None.
 
 ## Rules that must always hold
-In these, "my profiles" and "every profile" mean those that aren't short.
+A profile is *short* if its deepest sample is above `target_dbar`, wherever the float parks, and *whole*
+otherwise. "Every profile" means both kinds.
 1. The ballast I'm told to fit is exactly the sum of weights that I have.
-2. With that ballast, my float surfaces in every one of my profiles, in both deep and shallow
-   cycles. A ballast only counts as surfacing, and the code calls it *safe*, if it passes this test:
-   from where the float would stop if it were heavier by its reserve, a full bladder gives it, at its
-   true mass, the reserve and 1 cm/s at each whole decibar up to the surface.
-3. No other choice of my weights passes that test everywhere and gets deeper in its worst profile. So
-   if one also reaches the target in every profile, I'm given one that does. If none does, I'm told how
-   far short the float stops.
+2. With that ballast, my float surfaces in every profile, as far down as it was measured, in both deep
+   and shallow cycles. A ballast only counts as surfacing, and the code calls it *safe*, if it passes
+   this test: from where the float would stop if it were heavier by its reserve, a full bladder gives
+   it, at its true mass, the reserve and 1 cm/s at each whole decibar up to the surface.
+3. No other choice of my weights passes that test in every profile and gets deeper in its worst whole
+   one. So if one also reaches the target in every whole profile, I'm given one that does. If none does,
+   I'm told how far short the float stops.
 4. The bladder never holds more or less oil than its range allows, in either kind of cycle.
 5. A dive of either kind in a SIMD lane matches the plain version within tolerance, whatever is in the
    other lanes.
-6. The battery lasts at least the promised number of cycles, whichever of my profiles the float meets
+6. The battery lasts at least the promised number of cycles, whichever whole profile the float meets
    on each cycle.
 7. If my float turns out heavier than I said by less than its reserve, then with the recommended
    ballast a full bladder still gives it lift at every level, from wherever it stops to the surface, in
    every profile.
 8. Parking elsewhere never changes the ballast. It, both limits, each row's range, the shortfall and the
    exit code are worked out for `target_dbar`.
-9. A profile is *short* if its deepest sample is above `target_dbar`, wherever the float parks. I get the
-   answer that I'd get by deleting the short ones, and a report says how many there were. No other
-   profile is ever left out, and a mistake in a short one is still refused.
+9. No profile is ever left out. A short one takes the surfacing test as if the target were its deepest
+   sample, rounded down to a whole decibar and at least 0. It isn't flown, so it has no row, and no part
+   in "To reach depth", the shortfall's depth, the counts of dives or the battery's figures. A mistake
+   in it is still refused.
 
 ## Other rules
 - The battery's life doesn't steer the choice of ballast. Of two sums that are equally near the middle,
@@ -39,8 +36,9 @@ In these, "my profiles" and "every profile" mean those that aren't short.
 - The shortfall is that of the profile in which the float stops highest. Its battery life is for the
   shortened dives.
 - The lift by which a bladder is too small is what it lacks to bring back the lightest ballast that
-  reaches the target, in the worst profile, rounded up to 0.01 g.
-- Where profiles tie for a limit, the report names the first in the file.
+  reaches the target, in the worst profile, rounded up to 0.01 g. In a short profile, only the water
+  that the surfacing test covers for that ballast counts.
+- Where profiles tie for a limit, the report names the first in the file, short or whole.
 - Two samples at one pressure are refused.
 - If every profile is short, the message is about the first, even if a later one starts too deep or has
   two samples at one pressure.

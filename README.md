@@ -24,18 +24,21 @@ Battery: 228 cycles of 17.34 kJ in the costliest profile, "amazon-plume"
 
 It picks the sum of weights that's nearest the middle of the range that works. If no sum is in that
 range, it picks the heaviest that still surfaces everywhere, and reports the shortfall. Add `--dives`
-for a CSV row on each profile's dive.
+for a CSV row on each whole profile's dive.
 
-A profile whose deepest sample is above `target_dbar`, by however little, is too short to fly. It's left
-out, and "every profile" on this page means the rest. A line above "Surfaces" says so, though the
-message for a float that's too heavy doesn't:
+A profile whose deepest sample is above `target_dbar`, by however little, is *short*, and the rest are
+*whole*. A short profile takes the usual test for surfacing, as if the target were its deepest sample,
+rounded down to a whole decibar and at least 0. So it can set the "To surface" limit, and with it the
+ballast, a shortfall, the lift that's lacking and the message for a float that's too heavy. **Nothing is
+promised below a cast's end.**
+
+A short profile isn't flown. It has no row, and no part in "To reach depth", the shortfall's depth, the
+"Surfaces", "Parks" and "Reaches" counts, or the battery's figures. Being short is no shortfall, and the
+exit code can still be 0. A line above "Surfaces" counts such profiles:
 
 ```text
-Left out as too short: 1 of 4 profiles (the first is "amazon-plume").
+Too short to fly, but checked for surfacing: 1 of 4 profiles (the first is "amazon-plume").
 ```
-
-That's no shortfall, and the exit code can still be 0. But nothing is promised for the water that was
-left out, even at its surface: without the plume, the example's ballast goes up to 620.00 g.
 
 To park above the target, give the mission a `park_dbar`. To go on to the target on only some cycles,
 add `deep_every`. Neither changes the ballast, the limits, the shortfall or the exit code. With 1000 and
@@ -64,8 +67,8 @@ thumb, and the warning changes no figure and no exit code.
 
 | Exit code | Meaning |
 |-|-|
-| 0 | The ballast reaches the target and surfaces in every profile |
-| 1 | It surfaces in every profile, but stops short in at least one |
+| 0 | The ballast surfaces in every profile, and reaches the target in every whole one |
+| 1 | It surfaces in every profile, but stops above the target in at least one whole one |
 | 2 | The input or the command line is wrong |
 | 3 | The float is too heavy to surface even with no ballast |
 | 4 | The output couldn't be written |
@@ -116,7 +119,7 @@ buoyancy.
 A float that's a little heavier may sink much deeper, above all if its hull is softer than water. So a
 ballast only counts as surfacing in a profile if it passes this test:
 1. Find where the float would stop on its way down if `mass_g` were larger by `reserve_lift_g`. That's
-   never below the target.
+   never below the target, or the end of a short profile.
 2. At each whole decibar from there to the surface, a full bladder must give the float, at its true
    mass, both the reserve and 1 cm/s.
 
@@ -132,14 +135,14 @@ The model leaves out inertia, currents, the sea floor, the oil's own compression
 Sixteen SIMD lanes each fly their own ballast and profile, on every core. On four cores with AVX-512,
 an archive of 700 MB (162,000 profiles and 22 million samples) takes about 0.3 s and 81 MB to 2000
 dbar, or 0.35 s and 90 MB with `--dives`. With only AVX2 it takes about 0.45 s. Parking at 1000 dbar adds
-about a tenth. Profiles that are too short add nothing.
+about a tenth. A short profile takes no longer than a whole one.
 
 | Stage | How it saves time | Where |
 |-|-|-|
 | Reading | A row that's spelled like the last is read by a few vector instructions. Samples are kept at about 3 bytes each | archive, scanner, shape, packing |
-| The two limits | A profile's samples give a range of ballast that's sure to work, and only the profiles that could set a limit are searched | limits, window |
+| The two limits | A profile's samples give a range of ballast that's sure to work, and only the whole profiles that could set a limit are searched. Every short one is | limits, window |
 | The water | Most levels are read off a curve whose error is bounded. Any level in doubt is worked out by EOS-80 | curve, strip, layers, column |
-| The dives | Every profile is flown a decibar at a time, without masks if no lane stops | dive |
+| The dives | Every whole profile is flown a decibar at a time, without masks if no lane stops | dive |
 
 These shortcuts are meant to change no figure at all. Some input misses them, and gets the same
 answer more slowly:
@@ -156,16 +159,17 @@ four tonnes that the input's ranges allow can take 3 GB and 13 s. More kinds tak
 
 ## What's proved, and what isn't
 
-For each profile, the program first makes a *table*. At each decibar down to the target, it has the
-water's density and the float's buoyancy without ballast, from its mass and its shrinking hull. The
-proofs take those tables as given, and end at the figures that the report is printed from. So reading
-your files, working out the tables and printing the report are only tested.
+For each profile, the program first makes a *table*. At each decibar down to the target, or to the end
+of a short profile, it has the water's density and the float's buoyancy without ballast, from its mass
+and its shrinking hull. The proofs take those tables as given, and end at the figures that the report is
+printed from. So reading your files, working out the tables and where they end, and printing the report
+are only tested.
 
 The proofs are about the model above, as [src/model.stet](src/model.stet) states it, with the program's
 own rounding. They say nothing of what the model leaves out, and they assume that the float never goes
-below the target, even if it's heavier than you said or has a soft hull.
+below the target or the end of a short profile, even if it's heavier than you said or has a soft hull.
 
-**Proved,** for every float and drift that gets an answer, and only of the profiles that are kept:
+**Proved,** for every float and drift that gets an answer. "Every profile" includes the short ones:
 - The ballast is the exact sum of the weights chosen, and you have that many of each.
 - That ballast passes the surfacing test above in every profile, and the float surfaces from both kinds
   of cycle: at each whole decibar from where it stops up to the surface, a full bladder gives it the
@@ -173,27 +177,29 @@ below the target, even if it's heavier than you said or has a soft hull.
 - If the float is heavier than you said by less than its reserve, a full bladder still gives it lift at
   each whole decibar from wherever it then stops to the surface, in every profile. This allows a
   millionth of the extra mass for rounding, and doesn't promise 1 cm/s.
-- No other choice of your weights passes the test everywhere and gets deeper in its worst profile. So
-  if one also reaches the target everywhere, the recommended one does. (This covers choices of up to
-  ten tonnes, and that much sinks any float for good.)
+- No other choice of your weights passes the test in every profile and gets deeper in its worst whole
+  one. So if one also reaches the target in every whole profile, the recommended one does. (This covers
+  choices of up to ten tonnes, and that much sinks any float for good.)
 - If the reserve is 0, or the ballast reaches the target, the test asks no more than that the dive
   itself surfaces.
 - A float is only called too heavy if it fails the test with no ballast in the profile that's named,
   and it's too heavy there by just the grams given.
 - The oil stays in the bladder's range at every level of both kinds of cycle, and never falls on the
   way up. No dive's energy is negative, infinite or NaN.
-- The battery lasts for the cycles on the "Battery:" line, whichever profile the float meets on each.
-  If each is the costliest of its kind, it has no whole cycle to spare. (This covers a trillion cycles.
-  For rounding, it allows two parts in a trillion, and one more for every hundred cycles.)
-- Each profile's cycles, deep and shallow, are flown with the recommended ballast in that profile's own
-  table. Their depths, oil, time and energy are the model's to the last bit, whatever is in the other
-  lanes.
+- The battery lasts for the cycles on the "Battery:" line, whichever whole profile the float meets on
+  each. If each is the costliest of its kind, it has no whole cycle to spare. (This covers a trillion
+  cycles. For rounding, it allows two parts in a trillion, and one more for every hundred cycles.)
+- Each whole profile's cycles, deep and shallow, are flown with the recommended ballast in that
+  profile's own table. Their depths, oil, time and energy are the model's to the last bit, whatever is
+  in the other lanes.
 - The "To reach depth" and "To surface" limits are each exact, to 0.01 g, for the profile that they
-  name. So is each row's range in `--dives`.
+  name. So is each row's range in `--dives`. The first limit is always a whole profile's, and no short
+  profile has a tighter one than the second.
 - Choosing the weights, and flying or finding the limits in a table, never panic, given enough memory.
 
-To save time, the limits are sought only in the profiles that could set them. The recommended ballast
-doesn't rely on that shortcut: it's flown in every profile, and chosen again if a limit proves wrong.
+To save time, the limits are sought only in the whole profiles that could set them. The recommended
+ballast doesn't rely on that shortcut: it's flown in every whole profile, and chosen again if a limit
+proves wrong.
 
 **Checked on every run:** each table's numbers are finite and within what water can be, which is all
 that the proofs know about them. Indexes and sums elsewhere in the program have run-time guards. Any of
@@ -211,8 +217,8 @@ these stops it with a panic, and no test reaches one.
   version is checked against a dive worked out by hand.
 - The density is EOS-80's. It's compared with 17 published values, with a second version of the
   equation all over its range, and with a later standard for fresh water.
-- No other profile has a tighter limit than the two that are reported. You rely on this if you fit
-  some other ballast between them, or count on the grams "to spare". If one did, the ballast could also
+- No other whole profile has a tighter limit than the two that are reported. You rely on this if you
+  fit some other ballast between them, or count on the grams "to spare". If one did, the ballast could also
   be off the middle of the range, or a float that's too heavy could be so by more than is reported.
 - The error bounds of the shortcuts. Those on a curve's fit and on a sure range's bend are worked out
   again from [EOS-80's derivatives](src/taylor.tests), on a grid. Those on rounding are measured on
@@ -222,7 +228,8 @@ these stops it with a panic, and no test reaches one.
 - The lift by which a bladder is too small, and which water counts as the surface's.
 - The weights are the fewest pieces that make their sum, a tie between profiles goes to the first, and
   the battery's life for an equal mix of profiles, and the counts of deep cycles, are right.
-- Just the short profiles are left out, and the answer is the one that deleting them gives.
+- Which profiles are short, and that the reader loses none. From random files, the printed ballast and
+  "To surface" limit are tried in the plain version, in every cast as far down as it goes.
 - Reading the input, where the quick reader is compared with the plain one.
 - The exit code and the printed report, whose figures are read back and flown in the plain version.
 
