@@ -677,6 +677,7 @@ test "a mistyped name doesn't hide light water" with scenarios {
 
     Battery: 428 cycles of 9.25 kJ in the costliest profile, "amazon-plume"
              436 cycles of 9.08 kJ if it meets them all equally often
+    WARNING: No sample at the surface in 1 of 5 profiles (the first is "amazon-plume"). Lighter water there could keep the float down.
 
     profile,lightest_g,heaviest_g,deepest_dbar,least_oil_cm3,parked_oil_cm3,descent_hours,ascent_hours,pump_j,cycle_j,cycles
     labrador-sea,531.05,780.81,991,10.0,10.2,3.61,3.03,4086,8800,449
@@ -961,8 +962,10 @@ test "a short profile with a mistake is refused" with scenarios {
 
 test "short profiles are counted and named as on the other lines" with scenarios {
   with_tool(() => {
-    short = List.filled_by(1200, i => "{Char(u8(27))}é{i},0,4,35\n")
-    expect run_rows([], short + [rows_of("equator")]).stdout.contains(
+    short = List.filled_by(1200, i => "{Char(u8(27))}é{i},1,4,35\n")
+    printed = run_rows([], short + [rows_of("equator")]).stdout
+    expect printed.contains("surface in 1,200 of 1,201 profiles (the first is \"\u{fffd}é0\"). ")
+    expect printed.contains(
       "\n\nToo short to fly, but checked for surfacing: 1,200 of 1,201 profiles (the first is \"\u{fffd}é0\").\nSurfaces"
     )
     expect run_rows([], [rows_of("equator"), cast_to("", 1990)]).stdout
@@ -1000,6 +1003,52 @@ test "short profiles in dense water give the answer that deleting them does" (se
       ..by_hand,
       stdout: by_hand.stdout.replace("Surfaces in", "{line}\nSurfaces in"),
     }
+  })
+}
+
+test "warns of profiles with no sample at the surface, short or whole" with scenarios {
+  expected = """
+    Ballast: 583.35 g
+      1 x 250.00 g
+      3 x 100.00 g
+      1 x 28.35 g
+      1 x 5.00 g
+
+    Too short to fly, but checked for surfacing: 2 of 4 profiles (the first is "irminger").
+    Surfaces in 2 of 2 profiles.
+    Reaches 2000 dbar in 2 of 2 profiles.
+
+    To reach depth: at least 530.65 g, in "amazon-plume" (52.70 g to spare)
+    To surface: at most 636.34 g, in "amazon-plume" (52.99 g to spare)
+
+    Battery: 311 cycles of 12.72 kJ in the costliest profile, "amazon-plume"
+             311 cycles of 12.72 kJ if it meets them all equally often
+    WARNING: No sample at the surface in 2 of 4 profiles (the first is "irminger"). Lighter water there could keep the float down.
+
+    """
+  with_tool(() => {
+    changes: List<(Str, Str)> = [
+      ("25000", "25000.2"),
+      (`"base_j_per_cm3": 8`, `"base_j_per_cm3": 7.91`),
+      ("0.15", "0.05"),
+      ("228", "228.7"),
+    ]
+    rows = [
+      cast_to("irminger", 1500).replace(",0,", ",0.5,"),
+      rows_of("equator").replace(",0,", ",-1,"),
+      "red-sea,0,25.0,40.20\nred-sea,300,21.6,40.55\nred-sea,1500,21.6,40.60\n",
+      rows_of("amazon-plume").replace(",0,28.9,31.50", ",5,28.8,32.30"),
+    ]
+    expect run_rows(changes, rows) == CommandResult { stdout: expected }
+  })
+}
+
+test "a sample misses the surface if it's below 0 dbar, by however little" with scenarios {
+  (top, misses) = each(("0.0", false), ("-0", false), ("0.001", true), ("1e-300", true))
+  with_tool(() => {
+    outcome = run_rows([], [rows_of("equator").replace(",0,", ",{top},")])
+    expect outcome.exit_code == 0
+    expect outcome.stdout.contains(`surface in 1 of 1 profile (the first is "equator").`) == misses
   })
 }
 
