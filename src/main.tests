@@ -1125,6 +1125,47 @@ fn expect_heaviest(float: Design, casts: [Profile], named: Profile, limit: Grams
   expect not plain.is_safe(float, named, limit + 0.01 + slack)
 }
 
+// The warnings that this float and these rows call for.
+fn warnings_for(casts: [Profile], rows: [Text]) -> List<Text> {
+  var warnings = List<Text>()
+  unseen = casts.filter(cast => cast.samples.all(sample => sample.dbar > 0.0))
+  if rows.first_where(row => unseen.any(cast => row.starts_with("{cast.name},"))) is some(row) {
+    of_all = "of {casts.size.with_noun("profile", "profiles")}"
+    warnings.push(
+      "WARNING: No sample at the surface in {unseen.size} {of_all} (the first is \"{row.cut(',').0}\"). Lighter water there could keep the float down."
+    )
+  }
+
+  warnings
+}
+
+test "a report ends with just the warnings that it calls for" (seed: u64) with scenarios {
+  var rng = random.new(seed), float = fixtures.any_marginal_float(edit rng, 20)
+  float.hull.shrinkage_per_dbar = 2.4e-6
+  if rng.chance(0.1) { float.mass_g = fixtures.grams(1.03 * float.hull.volume_cm3) }
+  fixtures.park_anywhere(edit rng, edit float)
+  if float.mission.park_dbar is not none { float.mission.deep_every = rng.between(1, 3) }
+  var casts = any_casts(edit rng, float.mission.target_dbar)
+  for edit cast in casts {
+    if cast.samples[0].dbar > 0.0 and rng.chance(0.6) {
+      cast.samples.insert(0, Sample { ..cast.samples[0], dbar: -F64(rng.below(2)) })
+    }
+  }
+
+  rows = any_rows_of(edit rng, casts)
+  with_tool(() => {
+    outcome = run_float(float, rows)
+    lines = outcome.stdout.lines()
+    if outcome.exit_code == 3 {
+      expect lines.size == 1
+      return
+    }
+
+    battery = lines.find_where(line => line.starts_with("Battery: ")) else panic("no battery")
+    expect lines[battery + 2..].join("\n") == warnings_for(casts, rows).join("\n")
+  })
+}
+
 test "says when it's the weights that fall short" with scenarios {
   with_tool(() => {
     outcome = run_changed(`"count": `, `"count": 0 }, { "grams": 1000, "count": `)
