@@ -61,9 +61,13 @@ With `park_dbar`, `--dives` ends each row with `parked_dbar`, where the float re
 `shallow_cycle_j`. The other columns are about the deep cycle, with `descent_hours` and `least_oil_cm3`
 covering both descents. But `cycles` is the life, deep and shallow together, in that profile alone.
 
-If `shrinkage_per_dbar` is more than 4e-6, a warning under the battery's lines says that the hull may be
-too soft to park without trimming, which the battery life leaves out. That threshold is only a rule of
-thumb, and the warning changes no figure and no exit code.
+Warnings go directly under the battery's lines, in this order. They change no figure and no exit code,
+and the message for a float that's too heavy gets none.
+
+| If | The warning says |
+|-|-|
+| Any profile, short or whole, has its shallowest sample deeper than 0 dbar, by however little | No sample at the surface in 1 of 4 profiles (the first is "amazon-plume"). Lighter water there could keep the float down. |
+| `shrinkage_per_dbar` is more than 4e-6, which is only a rule of thumb | This hull may be too soft to park without trimming, which the battery life leaves out. |
 
 | Exit code | Meaning |
 |-|-|
@@ -100,7 +104,7 @@ profile needs a sample in the top 10 dbar, and at least one profile has to go as
 mistake is refused even in a profile that's too short. The water between samples is interpolated, and
 the water above the first is taken to be like it. So lighter water up there is unseen. If the example's
 plume is cut to start at 10 dbar, the limit rises by 30 g, of a reserve of 40. Fresher water can take
-more than the whole reserve, and keep the float from surfacing.
+more than the whole reserve, and keep the float from surfacing, which is why the report warns of it.
 
 ## The model
 
@@ -218,8 +222,8 @@ these stops it with a panic, and no test reaches one.
 - The density is EOS-80's. It's compared with 17 published values, with a second version of the
   equation all over its range, and with a later standard for fresh water.
 - No other whole profile has a tighter limit than the two that are reported. You rely on this if you
-  fit some other ballast between them, or count on the grams "to spare". If one did, the ballast could also
-  be off the middle of the range, or a float that's too heavy could be so by more than is reported.
+  fit some other ballast between them, or count on the grams "to spare". If one did, the ballast could
+  also be off the middle of the range, or a float that's too heavy could be so by more than is reported.
 - The error bounds of the shortcuts. Those on a curve's fit and on a sure range's bend are worked out
   again from [EOS-80's derivatives](src/taylor.tests), on a grid. Those on rounding are measured on
   random input, apart from `oil_rounding` in limits.stet, which the allowance beside it hides.
@@ -231,6 +235,6 @@ these stops it with a panic, and no test reaches one.
 - Which profiles are short, and that the reader loses none. From random files, the printed ballast and
   "To surface" limit are tried in the plain version, in every cast as far down as it goes.
 - Reading the input, where the quick reader is compared with the plain one.
-- The exit code and the printed report, whose figures are read back and flown in the plain version.
+- The exit code, the warnings and the printed report, whose figures are read back and flown in the plain version.
 
 Nothing here has been compared with a real float.

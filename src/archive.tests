@@ -14,11 +14,7 @@ fn read_text(text: [u8], target: Dbar, sizes: Sizes = Sizes {}) -> List<Profile>
     Profile { name: packed.name(index), samples: fixtures.list_of(samples) }
   })
 
-  loose = Drift.loose(found)
-  for index in 0..found.size {
-    expect packed.target_in(index, target) == loose.target_in(index, target)
-  }
-
+  for index, profile in found { expect packed.span(index) == profile.span() }
   found
 }
 

@@ -1,15 +1,15 @@
 // All the profiles, kept so that each can be flown more than once.
 import ./design { Dbar }
 import ./packing
-import ./profiles { Profile }
+import ./profiles { Profile, Span }
 import ./samples { Samples }
 
 // Packed profiles, one after another. Each is its name's size in a byte, its name, its number of
 // samples in four bytes, and its three columns.
 pub type Page = List<u8>
 
-// Where a packed profile starts, and how deep it goes.
-pub data Place { page: u32, at: u32, last_dbar: u16 }
+// Where a packed profile starts, and what can be known of it without unpacking it.
+pub data Place { page: u32, at: u32, span: Span }
 
 // Profiles are packed, at about 3 bytes a sample, unless the plain reader had to read them.
 pub type Drift = packed(pages: List<Page>, places: List<Place>) | loose(List<Profile>)
@@ -60,16 +60,20 @@ pub fn Drift.sample_count(self, index: Size) -> Size {
   }
 }
 
+pub fn Drift.span(self, index: Size) -> Span {
+  require index < @size()
+
+  match self {
+    :packed(_, places) => places[index].span
+    :loose(profiles) => profiles[index].span()
+  }
+}
+
 // The depth down to which a profile is tested: the target, unless its cast ends above that.
 pub fn Drift.target_in(self, index: Size, target: Dbar) -> Size {
   require index < @size()
 
-  last_dbar = match self {
-    :packed(_, places) => places[index].last_dbar
-    :loose(casts) => profiles.last_dbar(casts[index].samples[casts[index].samples.size - 1].dbar)
-  }
-
-  min(Int(last_dbar), target)
+  min(Int(@span(index).last_dbar), target)
 }
 
 pub fn Drift.is_short(self, index: Size, target: Dbar) -> Bool {

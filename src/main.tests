@@ -973,6 +973,12 @@ test "short profiles are counted and named as on the other lines" with scenarios
   })
 }
 
+// That warning counts short profiles too.
+fn without_surface_warning(outcome: CommandResult) -> CommandResult {
+  lines = outcome.stdout.split('\n').filter(line => not line.starts_with("WARNING: No sample"))
+  CommandResult { ..outcome, stdout: lines.join("\n") }
+}
+
 // The short ones are salty enough that they can't set the limit.
 test "short profiles in dense water give the answer that deleting them does" (seed: u64)
     with scenarios {
@@ -997,12 +1003,13 @@ test "short profiles in dense water give the answer that deleting them does" (se
   first = short_names.first() else return
   line = "Too short to fly, but checked for surfacing: {short_names.size} of {count} profiles (the first is \"{first}\")."
   with_tool(() => {
-    by_hand = run_rows([("2000", "20")], deep_rows, "--dives")
+    by_hand = without_surface_warning(run_rows([("2000", "20")], deep_rows, "--dives"))
     expect by_hand.stderr == ""
-    expect run_rows([("2000", "20")], all_rows, "--dives") == CommandResult {
-      ..by_hand,
-      stdout: by_hand.stdout.replace("Surfaces in", "{line}\nSurfaces in"),
-    }
+    expect without_surface_warning(run_rows([("2000", "20")], all_rows, "--dives"))
+      == CommandResult {
+        ..by_hand,
+        stdout: by_hand.stdout.replace("Surfaces in", "{line}\nSurfaces in"),
+      }
   })
 }
 

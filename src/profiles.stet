@@ -17,8 +17,19 @@ pub data Sample { dbar: Pressure, celsius: Celsius, salinity: Salinity }
 // Those from `parse` have samples that get strictly deeper.
 pub data Profile { name: Text, samples: List<Sample> } where samples.size > 0
 
+// How much of the water a cast has measured.
+pub data Span { has_surface: Bool, last_dbar: u16 }
+
+pub fn Span.between(shallowest: Pressure, deepest: Pressure) -> Span {
+  Span { has_surface: shallowest <= 0.0, last_dbar: last_dbar(deepest) }
+}
+
+pub fn Profile.span(self) -> Span {
+  Span.between(@samples[0].dbar, @samples[@samples.size - 1].dbar)
+}
+
 // The last whole decibar that a cast has measured. One that ends at or above the surface has that.
-pub fn last_dbar(deepest: Pressure) -> u16 {
+fn last_dbar(deepest: Pressure) -> u16 {
   claim F64(result) <= max(deepest, 0.0) < F64(result) + 1.0
 
   u16(max(deepest, 0.0).to_int() else panic("it's in range"))

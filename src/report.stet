@@ -10,7 +10,7 @@ pub fn summary(float: Design, drift: Drift, chosen: Plan) -> Text {
     weights(float, chosen),
     too_short(float, drift) + outcome(float, drift, chosen),
     margins(drift, chosen),
-    battery(float, drift, chosen),
+    battery(float, drift, chosen) + warnings(float, drift),
   ].join("\n")
 }
 
@@ -31,11 +31,18 @@ fn weights(float: Design, chosen: Plan) -> Text {
   text
 }
 
+// Counts some of the profiles in the file, and names the first.
+fn some_of(drift: Drift, indexes: [Size]) -> Text {
+  require not indexes.is_empty()
+
+  of_all = "of {drift.size().with_noun("profile", "profiles")}"
+  "{indexes.size.with_commas()} {of_all} (the first is {name(drift, indexes[0])})"
+}
+
 fn too_short(float: Design, drift: Drift) -> Text {
   short = drift.short(float.mission.target_dbar)
-  first = short.first() else return ""
-  of_all = "of {drift.size().with_noun("profile", "profiles")}"
-  "Too short to fly, but checked for surfacing: {short.size.with_commas()} {of_all} (the first is {name(drift, first)}).\n"
+  if short.is_empty() { return "" }
+  "Too short to fly, but checked for surfacing: {some_of(drift, short)}.\n"
 }
 
 fn outcome(float: Design, drift: Drift, chosen: Plan) -> Text {
@@ -77,13 +84,11 @@ fn margins(drift: Drift, chosen: Plan) -> Text {
 }
 
 fn battery(float: Design, drift: Drift, chosen: Plan) -> Text {
-  lines = if float.mission.period() == 1 {
+  if float.mission.period() == 1 {
     deep_battery(float, drift, chosen)
   } else {
     mixed_battery(float, drift, chosen)
   }
-
-  lines + if float.hull.shrinkage_per_dbar > soft_shrinkage_per_dbar { soft_warning } else { "" }
 }
 
 fn deep_battery(float: Design, drift: Drift, chosen: Plan) -> Text {
@@ -103,7 +108,23 @@ fn mixed_battery(float: Design, drift: Drift, chosen: Plan) -> Text {
 // A rule of thumb: sea water itself shrinks by a little more than this.
 const soft_shrinkage_per_dbar = 4e-6
 
-const soft_warning = "WARNING: This hull may be too soft to park without trimming, which the battery life leaves out.\n"
+fn warnings(float: Design, drift: Drift) -> Text {
+  var dangers = List<Text>()
+  unmeasured = drift.indexes().filter(index => not drift.span(index).has_surface)
+  if not unmeasured.is_empty() {
+    dangers.push(
+      "No sample at the surface in {some_of(drift, unmeasured)}. Lighter water there could keep the float down."
+    )
+  }
+
+  if float.hull.shrinkage_per_dbar > soft_shrinkage_per_dbar {
+    dangers.push(
+      "This hull may be too soft to park without trimming, which the battery life leaves out."
+    )
+  }
+
+  dangers.map(danger => "WARNING: {danger}\n").join("")
+}
 
 fn life(cycles: Int, cycle_j: F64) -> Text {
   "{cycles.with_noun("cycle", "cycles")} of {kilojoules(cycle_j)}"

@@ -6,7 +6,7 @@
 import xxh
 import ./drift { Page, Place }
 import ./packing { Block, Extent, Places, powers_of_ten }
-import ./profiles { Pressure, max_first_dbar }
+import ./profiles { Pressure, Span, max_first_dbar }
 import ./samples { block }
 import ./seawater { Celsius, Salinity }
 import ./shape { Header, Reading, Shape, Unusual, measure_count, row_bytes }
@@ -162,9 +162,9 @@ simd fn Scanner.pack_profile(edit self) {
     size += packing.pack(edit @packed[size..], column, count, extents[measure], @places[measure])
   }
 
-  (_, bottom) = ends_of(extents[0], @places[0])
+  (top, bottom) = ends_of(extents[0], @places[0])
   at = u32.of(@part.page.size) else fail Unusual {}
-  @part.places.push(Place { page: 0, at, last_dbar: profiles.last_dbar(bottom) })
+  @part.places.push(Place { page: 0, at, span: Span.between(top, bottom) })
   @part.page.extend(@packed[..size])
 }
 

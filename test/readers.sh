@@ -24,6 +24,7 @@ awk 'BEGIN {
 
 "$PROGRAM" "$float" drift.csv --dives > in_place
 grep -qxF 'Reaches 2000 dbar in 3,000 of 3,000 profiles.' in_place
+grep -qF 'No sample at the surface in 3,000 of 3,000 profiles (the first is "5900000_000").' in_place
 
 cat drift.csv | "$PROGRAM" "$float" - --dives | cmp - in_place
 
@@ -31,13 +32,14 @@ cat drift.csv | "$PROGRAM" "$float" - --dives | cmp - in_place
 sed '$s/$/e0/' drift.csv > unusual.csv
 "$PROGRAM" "$float" unusual.csv --dives | cmp - in_place
 
-# Two profiles in five stop early. Each way of reading prints what deleting them does, and one line.
+# Two profiles in five stop early. Each way of reading prints what deleting them does, apart from
+# counting them. No cast has a sample at the surface.
 awk -F , 'NR == 1 || $1 !~ /[2-5]$/ || $2 < 1990' drift.csv > short.csv
 awk -F , '$1 !~ /[2-5]$/' drift.csv | "$PROGRAM" "$float" - --dives | awk '
   /^Surfaces/ {
     print "Too short to fly, but checked for surfacing: 1,200 of 3,000 profiles (the first is \"5900000_002\")."
   }
-  { print }
+  { sub(/surface in 1,800 of 1,800/, "surface in 3,000 of 3,000"); print }
 ' > by_hand
 "$PROGRAM" "$float" short.csv --dives | cmp - by_hand
 cat short.csv | "$PROGRAM" "$float" - --dives | cmp - by_hand
