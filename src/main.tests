@@ -150,7 +150,7 @@ test "a soft hull's ballast stays a reserve away from losing the float" with sce
 
     Battery: 571 cycles of 6.93 kJ in the costliest profile, "amazon-plume"
              579 cycles of 6.83 kJ if it meets them all equally often
-    WARNING: This hull may be too soft to park without trimming, which the battery life leaves out.
+    WARNING: This hull may be too soft to park without trimming, which the battery life leaves out. Untrimmed, the float could sink and be lost.
 
     """
   with_tool(() => {
@@ -175,7 +175,7 @@ test "a row's heaviest ballast keeps the reserve too" with scenarios {
 
     Battery: 582 cycles of 6.80 kJ in the costliest profile, "gulf-stream"
              582 cycles of 6.80 kJ if it meets them all equally often
-    WARNING: This hull may be too soft to park without trimming, which the battery life leaves out.
+    WARNING: This hull may be too soft to park without trimming, which the battery life leaves out. Untrimmed, the float could sink and be lost.
 
     profile,lightest_g,heaviest_g,deepest_dbar,least_oil_cm3,parked_oil_cm3,descent_hours,ascent_hours,pump_j,cycle_j,cycles
     gulf-stream,380.26,340.25,0,10.0,10.0,0.00,0.00,3120,6796,582
@@ -204,7 +204,7 @@ test "it takes more of a weight outside the hull to make up the reserve" with sc
 
     Battery: 582 cycles of 6.80 kJ in the costliest profile, "equator"
              582 cycles of 6.80 kJ if it meets them all equally often
-    WARNING: This hull may be too soft to park without trimming, which the battery life leaves out.
+    WARNING: This hull may be too soft to park without trimming, which the battery life leaves out. Untrimmed, the float could sink and be lost.
 
     """
   with_tool(() => {
@@ -236,7 +236,7 @@ test "a soft hull's limit comes from a profile that it couldn't rise in" with sc
 
     Battery: 568 cycles of 6.97 kJ in the costliest profile, "amazon-plume"
              578 cycles of 6.84 kJ if it meets them all equally often
-    WARNING: This hull may be too soft to park without trimming, which the battery life leaves out.
+    WARNING: This hull may be too soft to park without trimming, which the battery life leaves out. Untrimmed, the float could sink and be lost.
 
     """
   with_tool(() => {
@@ -262,7 +262,7 @@ test "with no reserve, a soft hull gets no margin" with scenarios {
 
     Battery: 582 cycles of 6.80 kJ in the costliest profile, "gulf-stream"
              582 cycles of 6.80 kJ if it meets them all equally often
-    WARNING: This hull may be too soft to park without trimming, which the battery life leaves out.
+    WARNING: This hull may be too soft to park without trimming, which the battery life leaves out. Untrimmed, the float could sink and be lost.
 
     """
   with_tool(() => {
@@ -282,7 +282,7 @@ test "a soft hull that's within its reserve of being lost is too heavy" with sce
   })
 }
 
-test "warns that a soft hull's battery life leaves out trimming" with scenarios {
+test "warns that a soft hull could be lost without trimming" with scenarios {
   expected = """
     Ballast: 520.00 g
       2 x 250.00 g
@@ -296,7 +296,7 @@ test "warns that a soft hull's battery life leaves out trimming" with scenarios 
 
     Battery: 271 cycles of 14.59 kJ in the costliest profile, "labrador-sea"
              278 cycles of 14.23 kJ if it meets them all equally often
-    WARNING: This hull may be too soft to park without trimming, which the battery life leaves out.
+    WARNING: This hull may be too soft to park without trimming, which the battery life leaves out. Untrimmed, the float could sink and be lost.
 
     """
   with_tool(() => {
@@ -548,7 +548,7 @@ test "a soft hull's warning goes under all four of the battery's lines" with sce
     Costliest shallow cycle: 6.53 kJ, in "labrador-sea"
     Battery: 484 cycles, 162 deep, whichever profiles it meets
              492 cycles, 164 deep, if it meets them all equally often
-    WARNING: This hull may be too soft to park without trimming, which the battery life leaves out.
+    WARNING: This hull may be too soft to park without trimming, which the battery life leaves out. Untrimmed, the float could sink and be lost.
 
     profile,lightest_g,heaviest_g,deepest_dbar,least_oil_cm3,parked_oil_cm3,descent_hours,ascent_hours,pump_j,cycle_j,cycles,parked_dbar,shallow_cycle_j
     labrador-sea,482.01,814.65,2000,138.6,164.9,4.02,3.30,6631,11444,484,500,6533
@@ -739,7 +739,7 @@ test "a short cast is tested down to its last whole decibar" with scenarios {
     Costliest shallow cycle: 6.86 kJ, in "labrador-sea"
     Battery: 539 cycles, 135 deep, whichever profiles it meets
              552 cycles, 138 deep, if it meets them all equally often
-    WARNING: This hull may be too soft to park without trimming, which the battery life leaves out.
+    WARNING: This hull may be too soft to park without trimming, which the battery life leaves out. Untrimmed, the float could sink and be lost.
 
     profile,lightest_g,heaviest_g,deepest_dbar,least_oil_cm3,parked_oil_cm3,descent_hours,ascent_hours,pump_j,cycle_j,cycles,parked_dbar,shallow_cycle_j
     labrador-sea,419.42,695.93,1000,124.9,176.5,2.01,1.60,4651,8794,539,500,6858
