@@ -1133,7 +1133,7 @@ fn expect_heaviest(float: Design, casts: [Profile], named: Profile, limit: Grams
 }
 
 // The warnings that this float and these rows call for.
-fn warnings_for(casts: [Profile], rows: [Text]) -> List<Text> {
+fn warnings_for(float: Design, casts: [Profile], rows: [Text]) -> List<Text> {
   var warnings = List<Text>()
   unseen = casts.filter(cast => cast.samples.all(sample => sample.dbar > 0.0))
   if rows.first_where(row => unseen.any(cast => row.starts_with("{cast.name},"))) is some(row) {
@@ -1143,12 +1143,18 @@ fn warnings_for(casts: [Profile], rows: [Text]) -> List<Text> {
     )
   }
 
+  if float.hull.shrinkage_per_dbar > 4e-6 {
+    warnings.push(
+      "WARNING: This hull may be too soft to park without trimming, which the battery life leaves out. Untrimmed, the float could sink and be lost."
+    )
+  }
+
   warnings
 }
 
 test "a report ends with just the warnings that it calls for" (seed: u64) with scenarios {
   var rng = random.new(seed), float = fixtures.any_marginal_float(edit rng, 20)
-  float.hull.shrinkage_per_dbar = 2.4e-6
+  if rng.chance(0.5) { float.hull.shrinkage_per_dbar = F64(rng.below(9)) / 1e6 }
   if rng.chance(0.1) { float.mass_g = fixtures.grams(1.03 * float.hull.volume_cm3) }
   fixtures.park_anywhere(edit rng, edit float)
   if float.mission.park_dbar is not none { float.mission.deep_every = rng.between(1, 3) }
@@ -1169,7 +1175,7 @@ test "a report ends with just the warnings that it calls for" (seed: u64) with s
     }
 
     battery = lines.find_where(line => line.starts_with("Battery: ")) else panic("no battery")
-    expect lines[battery + 2..].join("\n") == warnings_for(casts, rows).join("\n")
+    expect lines[battery + 2..].join("\n") == warnings_for(float, casts, rows).join("\n")
   })
 }
 
