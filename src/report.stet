@@ -119,7 +119,7 @@ fn warnings(float: Design, drift: Drift) -> Text {
 
   if float.hull.shrinkage_per_dbar > soft_shrinkage_per_dbar {
     dangers.push(
-      "This hull may be too soft to park without trimming, which the battery life leaves out."
+      "This hull may be too soft to park without trimming, which the battery life leaves out. Untrimmed, the float could sink and be lost."
     )
   }
 
