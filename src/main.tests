@@ -1059,6 +1059,53 @@ test "a sample misses the surface if it's below 0 dbar, by however little" with 
   })
 }
 
+test "warns of a battery that can't pay for one cycle, after the other warnings" with scenarios {
+  expected = """
+    Ballast: 576.70 g
+      2 x 250.00 g
+      2 x 28.35 g
+      4 x 5.00 g
+
+    Surfaces in 2 of 2 profiles.
+    Parks at 1000 dbar in 2 of 2 profiles.
+    Reaches 2000 dbar in 2 of 2 profiles.
+
+    To reach depth: at least 437.13 g, in "equator" (139.57 g to spare)
+    To surface: at most 711.65 g, in "equator" (134.95 g to spare)
+
+    Costliest deep cycle: 10.19 kJ, in "equator"
+    Costliest shallow cycle: 7.55 kJ, in "equator"
+    Battery: 0 cycles, 0 deep, whichever profiles it meets
+             0 cycles, 0 deep, if it meets them all equally often
+    WARNING: No sample at the surface in 1 of 2 profiles (the first is "equator"). Lighter water there could keep the float down.
+    WARNING: This hull may be too soft to park without trimming, which the battery life leaves out. Untrimmed, the float could sink and be lost.
+    WARNING: The battery can't pay for one cycle, so the float may never come up.
+
+    """
+  with_tool(() => {
+    changes: List<(Str, Str)> = [
+      ("25000", "25000.2"),
+      ("2.4e-6", "4.2e-6"),
+      (`"base_j_per_cm3": 8`, `"base_j_per_cm3": 7.91`),
+      ("1100", "1.1"),
+      ("0.15", "0.05"),
+      ("228", `228.7, "park_dbar": 1000, "deep_every": 4`),
+    ]
+    rows = [rows_of("labrador-sea"), rows_of("equator").replace(",0,", ",10,")]
+    expect run_rows(changes, rows) == CommandResult { stdout: expected }
+  })
+}
+
+// The costliest cycle takes 4.816 Wh, and the mean one 4.77.
+test "it's the costliest cycle that the battery has to pay for" with scenarios {
+  with_tool(() => {
+    expect run_changed("1100", "4.8").stdout.ends_with(
+      " 1 cycle of 17.17 kJ if it meets them all equally often\nWARNING: The battery can't pay for one cycle, so the float may never come up.\n"
+    )
+    expect run_changed("1100", "4.82").stdout.ends_with("equally often\n")
+  })
+}
+
 // Up to eight casts, of which some may be short. Each has few enough digits for the quick reader.
 fn any_casts(edit rng: random.Rng, target: Dbar) -> List<Profile> {
   var casts = fixtures.any_calm_drift(edit rng, rng.between(1, 8), target)
