@@ -1179,8 +1179,8 @@ fn expect_heaviest(float: Design, casts: [Profile], named: Profile, limit: Grams
   expect not plain.is_safe(float, named, limit + 0.01 + slack)
 }
 
-// The warnings that this float and these rows call for.
-fn warnings_for(float: Design, casts: [Profile], rows: [Text]) -> List<Text> {
+// The warnings that this float, these rows and the line on its battery call for.
+fn warnings_for(float: Design, casts: [Profile], rows: [Text], battery: Str) -> List<Text> {
   var warnings = List<Text>()
   unseen = casts.filter(cast => cast.samples.all(sample => sample.dbar > 0.0))
   if rows.first_where(row => unseen.any(cast => row.starts_with("{cast.name},"))) is some(row) {
@@ -1196,6 +1196,10 @@ fn warnings_for(float: Design, casts: [Profile], rows: [Text]) -> List<Text> {
     )
   }
 
+  if battery.starts_with("Battery: 0 ") {
+    warnings.push("WARNING: The battery can't pay for one cycle, so the float may never come up.")
+  }
+
   warnings
 }
 
@@ -1205,6 +1209,7 @@ test "a report ends with just the warnings that it calls for" (seed: u64) with s
   if rng.chance(0.1) { float.mass_g = fixtures.grams(1.03 * float.hull.volume_cm3) }
   fixtures.park_anywhere(edit rng, edit float)
   if float.mission.park_dbar is not none { float.mission.deep_every = rng.between(1, 3) }
+  float.power.battery_wh = 10.0.pow(3.0 * rng.float() - 1.0)
   var casts = any_casts(edit rng, float.mission.target_dbar)
   for edit cast in casts {
     if cast.samples[0].dbar > 0.0 and rng.chance(0.6) {
@@ -1222,7 +1227,8 @@ test "a report ends with just the warnings that it calls for" (seed: u64) with s
     }
 
     battery = lines.find_where(line => line.starts_with("Battery: ")) else panic("no battery")
-    expect lines[battery + 2..].join("\n") == warnings_for(float, casts, rows).join("\n")
+    expect lines[battery + 2..].join("\n")
+      == warnings_for(float, casts, rows, lines[battery]).join("\n")
   })
 }
 
