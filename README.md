@@ -68,6 +68,7 @@ and the message for a float that's too heavy gets none.
 |-|-|
 | Any profile, short or whole, has its shallowest sample deeper than 0 dbar, by however little | No sample at the surface in 1 of 4 profiles (the first is "amazon-plume"). Lighter water there could keep the float down. |
 | `shrinkage_per_dbar` is more than 4e-6, which is only a rule of thumb | This hull may be too soft to park without trimming, which the battery life leaves out. Untrimmed, the float could sink and be lost. |
+| The count on the "Battery:" line is 0 | The battery can't pay for one cycle, so the float may never come up. |
 
 | Exit code | Meaning |
 |-|-|

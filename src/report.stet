@@ -10,7 +10,7 @@ pub fn summary(float: Design, drift: Drift, chosen: Plan) -> Text {
     weights(float, chosen),
     too_short(float, drift) + outcome(float, drift, chosen),
     margins(drift, chosen),
-    battery(float, drift, chosen) + warnings(float, drift),
+    battery(float, drift, chosen) + warnings(float, drift, chosen),
   ].join("\n")
 }
 
@@ -108,7 +108,7 @@ fn mixed_battery(float: Design, drift: Drift, chosen: Plan) -> Text {
 // A rule of thumb: sea water itself shrinks by a little more than this.
 const soft_shrinkage_per_dbar = 4e-6
 
-fn warnings(float: Design, drift: Drift) -> Text {
+fn warnings(float: Design, drift: Drift, chosen: Plan) -> Text {
   var dangers = List<Text>()
   unmeasured = drift.indexes().filter(index => not drift.span(index).has_surface)
   if not unmeasured.is_empty() {
@@ -121,6 +121,10 @@ fn warnings(float: Design, drift: Drift) -> Text {
     dangers.push(
       "This hull may be too soft to park without trimming, which the battery life leaves out. Untrimmed, the float could sink and be lost."
     )
+  }
+
+  if chosen.promised_cycles == 0 {
+    dangers.push("The battery can't pay for one cycle, so the float may never come up.")
   }
 
   dangers.map(danger => "WARNING: {danger}\n").join("")
