@@ -1255,6 +1255,47 @@ fn refused(message: Str) -> CommandResult {
   CommandResult { exit_code: 2, stderr: "ballast: {message}\n" }
 }
 
+test "two ignored columns may have one name" with scenarios {
+  expected = """
+    Ballast: 576.70 g
+      2 x 250.00 g
+      2 x 28.35 g
+      4 x 5.00 g
+
+    Too short to fly, but checked for surfacing: 1 of 3 profiles (the first is "plume-top").
+    Surfaces in 2 of 2 profiles.
+    Reaches 2000 dbar in 2 of 2 profiles.
+
+    To reach depth: at least 530.55 g, in "amazon-plume" (46.15 g to spare)
+    To surface: at most 620.33 g, in "plume-top" (43.63 g to spare)
+
+    Battery: 309 cycles of 12.79 kJ in the costliest profile, "amazon-plume"
+             309 cycles of 12.78 kJ if it meets them all equally often
+
+    """
+  top = "plume-top,0,28.9,31.50\nplume-top,15,28.6,33.80\n"
+  rows = (rows_of("equator") + top + rows_of("amazon-plume")).lines().map(row => "1,{row},2\n")
+  float = example_json
+    .replace("25000", "25000.1")
+    .replace(`"base_j_per_cm3": 8`, `"base_j_per_cm3": 7.96`)
+    .replace("0.15", "0.05")
+    .replace("228", "228.2")
+  with_tool(() => {
+    write_file("changed.json", float)
+    write_file("qc.csv", "qc,profile,pressure_dbar,temperature_c,salinity_psu,qc\n{rows.join("")}")
+    expect run_command("changed.json qc.csv") == CommandResult { stdout: expected }
+  })
+}
+
+test "a needed column that appears twice is refused by name" with scenarios {
+  rows = rows_of("equator").replace("\n", ",35.00\n")
+  with_tool(() => {
+    write_file("twice.csv", "profile,pressure_dbar,temperature_c,salinity_psu,salinity_psu\n{rows}")
+    expect run_command("float.json twice.csv")
+      == refused("twice.csv: two columns are named salinity_psu")
+  })
+}
+
 test "bad input is refused with its file's name" with scenarios {
   with_tool(() => {
     expect run_command("x drift.csv") == refused(`"x": no such file or folder`)
