@@ -148,3 +148,63 @@ test "whatever it makes of a damaged file, the plain reader agrees" (seed: u64, 
     expect found == profiles.parse(bytes.utf8() else panic("it took bad UTF-8"), 100)
   }
 }
+
+// Each is a header's cell. Some are nearly a needed name, and some have to be quoted.
+const other_names: List<Text> = [
+  "qc",
+  " qc",
+  `"qc"`,
+  "",
+  " ",
+  "é",
+  "Profile",
+  "salinity",
+  "pressure_dbar.1",
+  `"a,b"`,
+  `"a""b"`,
+]
+
+const needed_names: List<Text> = ["profile", "pressure_dbar", "temperature_c", "salinity_psu"]
+
+// The same two profiles, with these columns put in anywhere.
+fn with_columns(edit rng: random.Rng, names: [Text]) -> Text {
+  var rows = "{header}a,0,4,35\na,100,5,34\nb,1,6,33".lines()
+    .map(line => line.split(',').map(cell => "{cell}"))
+  for name in names {
+    at = rng.below(rows[0].size + 1)
+    for i, edit row in rows {
+      row.insert(at, if i == 0 { name } else { "7" })
+    }
+  }
+
+  rows.map(row => row.join(",")).join("\n")
+}
+
+fn any_other_names(edit rng: random.Rng) -> List<Text> {
+  List.filled_by(rng.below(9), _ => rng.choice(other_names) else panic("there are choices"))
+}
+
+test "other columns change nothing in either reader, whatever their names" (seed: u64) {
+  var rng = random.new(seed)
+  (expected, names) = (profiles.parse(with_columns(edit rng, []), 100), any_other_names(edit rng))
+  text = with_columns(edit rng, names)
+  expect profiles.parse(text, 100, rng.between(1, 200)) == expected
+  expect read_text(text, 100) == expected
+}
+
+test "neither reader chooses between two columns that have a needed name" (seed: u64) {
+  var rng = random.new(seed)
+  name = try rng.choice(needed_names)
+  spelled = try rng.choice([name, " {name}\t", "\"{name}\""])
+  names = any_other_names(edit rng) + [spelled]
+  text = with_columns(edit rng, names)
+  expect read_text(text, 100) is none
+  refusal = {
+    _ = profiles.parse(text, 100, rng.between(1, 200))
+    "accepted"
+  } catch e {
+    "{e}"
+  }
+
+  expect refusal == "two columns are named {name}"
+}
