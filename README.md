@@ -100,12 +100,13 @@ Depth is given as pressure, in decibars. A decibar is about a metre.
 | `weight_density_g_per_cm3` | Give this only if the weights go outside the hull, where they displace water |
 
 **The profiles** are CSV, as in [examples/drift.csv](examples/drift.csv), or `-` for standard input.
-Rows may come in any order, so each cast needs a name of its own. Other columns are ignored. Each
-profile needs a sample in the top 10 dbar, and at least one profile has to go as deep as the target. A
-mistake is refused even in a profile that's too short. The water between samples is interpolated, and
-the water above the first is taken to be like it. So lighter water up there is unseen. If the example's
-plume is cut to start at 10 dbar, the limit rises by 30 g, of a reserve of 40. Fresher water can take
-more than the whole reserve, and keep the float from surfacing, which is why the report warns of it.
+Rows may come in any order, so each cast needs a name of its own. Other columns are ignored, whatever
+their names, but each of the four that are needed may only appear once. Each profile needs a sample in
+the top 10 dbar, and at least one profile has to go as deep as the target. A mistake is refused even in
+a profile that's too short. The water between samples is interpolated, and the water above the first is
+taken to be like it. So lighter water up there is unseen. If the example's plume is cut to start at 10
+dbar, the limit rises by 30 g, of a reserve of 40. Fresher water can take more than the whole reserve,
+and keep the float from surfacing, which is why the report warns of it.
 
 ## The model
 

@@ -38,8 +38,12 @@ fn last_dbar(deepest: Pressure) -> u16 {
 data Row { profile: Text, pressure_dbar: Pressure, temperature_c: Celsius, salinity_psu: Salinity }
 Row is csv.Csv
 
+// These are ignored around a cell or a column's name.
+pub const blanks = ascii_set(" \t")
+
 pub type Problem =
   | no_profiles
+  | repeats_column(name: Text)
   | repeats_pressure(name: Text, dbar: F64)
   | starts_too_deep(name: Text, dbar: F64)
   | ends_too_shallow(name: Text, dbar: F64)
@@ -48,11 +52,41 @@ pub Problem is Shown {
   fn text(self) -> Text {
     match self {
       :no_profiles => "there are no profiles"
+      :repeats_column(name) => "two columns are named {name}"
       :repeats_pressure(name, dbar) => "profile \"{name}\" has two samples at {dbar} dbar"
       :starts_too_deep(name, dbar) =>
         "profile \"{name}\" starts at {dbar} dbar, and needs a sample in the top {max_first_dbar}"
       :ends_too_shallow(name, dbar) => "profile \"{name}\" ends at {dbar} dbar, above the target"
     }
+  }
+}
+
+// The names in the first row, without the blanks around them.
+pub fn column_names(text: Str) -> List<Text> {
+  var reader = csv.reader(text, ',')
+  if reader.next() { reader.row.map(name => "{name.trim_chars(blanks)}") } else { [] }
+}
+
+fn refuse_repeated_columns(names: [Text]) {
+  for needed in csv.column_names<Row>() {
+    if names.count(name => name == needed) > 1 { fail Problem.repeats_column(needed) }
+  }
+}
+
+// Puts a number after the name of each column that's ignored, since `csv.named_reader` refuses any
+// name that's repeated. The library's readers that don't are slower.
+fn with_distinct_names(text: Str) -> Text {
+  var header = csv.reader(text, ','), changes = List<csv.Change>()
+  _ = header.next()
+  needed = csv.column_names<Row>()
+  for column, name in header.row {
+    if not needed.has(name.trim_chars(blanks)) {
+      changes.push(:set(header.row_number, column, "{name} (column {column + 1})"))
+    }
+  }
+
+  csv.with_changes(text, csv.Writer.for_programs(','), changes) catch csv.MissingRow(_) {
+    panic("the header was just read")
   }
 }
 
@@ -93,13 +127,26 @@ fn read_samples_in_pieces(text: Str, piece_bytes: Size) -> Map<Text, List<Sample
   samples_by_name
 }
 
+// If a piece fails, reading from the top finds the first mistake, and its true line.
+fn read_all(text: Str, piece_bytes: Size) -> Map<Text, List<Sample>> {
+  require piece_bytes > 0
+
+  read_samples_in_pieces(text, piece_bytes) catch _ { read_samples(text) }
+}
+
 // The rows may come in any order, and the profiles are returned in that of their first rows. At
 // least one goes as deep as the target, or else the text is refused.
 pub fn parse(text: Str, target: Dbar, piece_bytes: Size = 1 << 20) -> List<Profile> {
   require piece_bytes > 0
 
-  // If a piece fails, reading from the top finds the first mistake, and its true line.
-  samples_by_name = read_samples_in_pieces(text, piece_bytes) catch _ { read_samples(text) }
+  refuse_repeated_columns(column_names(text))
+  samples_by_name = read_all(text, piece_bytes) catch csv.ParseError {
+    kind: :duplicate_column,
+    ..,
+  } {
+    read_all(with_distinct_names(text), piece_bytes)
+  }
+
   if samples_by_name.is_empty() { fail Problem.no_profiles }
 
   are_all_short =

@@ -19,6 +19,13 @@ test "columns are found by name, and others are ignored" {
   expect parse(text, 1) == [Profile { name: "a, b", samples: [sample(1.0, 4.0, 35.0)] }]
 }
 
+test "a mistake keeps its line if other columns share a name" {
+  top = "\n\"q\nc\",\"q\nc\",{header}"
+  expect refusal("{top}1,1,a,0,4,35\n1,1,a,100,4,35") == "accepted"
+  expect refusal("{top}1,1,a,0,4,35\n1,1,a,100,41,35")
+    == "temperature_c: must be -3 to 40, on line 6"
+}
+
 test "water that wasn't supplied isn't made up" {
   expect refusal(header) == "there are no profiles"
   expect refusal("{header}a,0,4,35\na,99.9,4,35")

@@ -1,9 +1,9 @@
 // Reads CSV rows without parsing them. One row is usually spelled like the last, with its commas
 // and points in the same places. So a row's shape is worked out once, and then each row that fits
 // it is checked and turned into numbers by a few vector instructions.
-import csv
 import masks
 import ./packing { Places, max_digits }
+import ./profiles { blanks }
 
 // The longest row that can have a shape, with its line ending. This much is read at a row's start.
 pub const row_bytes = 64
@@ -23,8 +23,8 @@ pub type Header { roles: List<Role> }
 
 pub fn Header.parse(line: [u8]) -> Header {
   text = line.utf8() else fail Unusual {}
-  names = (csv.named_reader(text, ',') catch _ { fail Unusual {} }).names
-  roles = names.map(name => role_of(name.trim_chars(blanks)))
+  names = profiles.column_names(text) catch _ { fail Unusual {} }
+  roles = names.map(name => role_of(name))
   for needed in [Role.name, :measure(0), :measure(1), :measure(2)] {
     if roles.count(role => role == needed) != 1 { fail Unusual {} }
   }
@@ -42,7 +42,6 @@ fn role_of(name: Str) -> Role {
   }
 }
 
-const blanks = ascii_set(" \t")
 const digits = ascii_set("0123456789")
 
 // No byte from this one up means anything to CSV.
