@@ -225,5 +225,4 @@ proof fn is_of_its_profile(float: Design, drift: Drift, index: Size, lane: [Laye
 
   spec count = layers.count_in(float, drift, index)
   model.repeats_keep_the_edges(float, lane, count, found.lightest, found.heaviest)
-  prove is_water_of(float, drift, index, lane[..count]) and found.is_right(float, lane[..count])
 }

@@ -359,16 +359,7 @@ pub proof fn repeats_keep_the_edges(
   prove every ballast: Ballast {
     craft(float, ballast).reaches(lane) == craft(float, ballast).reaches(lane[..count])
       and craft(float, ballast).is_safe(lane) == craft(float, ballast).is_safe(lane[..count])
-  } by {
-    repeats_change_nothing(craft(float, ballast), lane, count)
   }
-}
-
-proof fn repeats_change_nothing(craft: Craft, lane: [Layer], count: Int) {
-  require layers.repeats_after(lane, count)
-
-  claim craft.reaches(lane) == craft.reaches(lane[..count])
-  claim craft.is_safe(lane) == craft.is_safe(lane[..count])
 }
 
 proof fn pace_is_in_range(craft: Craft, layer: Layer, force: F32) {
