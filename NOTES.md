@@ -7,10 +7,11 @@ None.
 A profile is *short* if its deepest sample is above `target_dbar`, wherever the float parks, and *whole*
 otherwise. "Every profile" means both kinds.
 1. The ballast I'm told to fit is exactly the sum of weights that I have.
-2. With that ballast, my float surfaces in every profile, as far down as it was measured, in both deep
-   and shallow cycles. A ballast only counts as surfacing, and the code calls it *safe*, if it passes
-   this test: from where the float would stop if it were heavier by its reserve, a full bladder gives
-   it, at its true mass, the reserve and 1 cm/s at each whole decibar up to the surface.
+2. With that ballast, my float surfaces in every profile, from as far down as the target or the end of
+   the cast, in both deep and shallow cycles. A ballast only counts as surfacing, and the code calls it
+   *safe*, if it passes this test: from where the float would stop if it were heavier by its reserve, a
+   full bladder gives it, at its true mass, the reserve and 1 cm/s at each whole decibar up to the
+   surface.
 3. No other choice of my weights passes that test in every profile and gets deeper in its worst whole
    one. So if one also reaches the target in every whole profile, I'm given one that does. If none does,
    I'm told how far short the float stops.
@@ -40,6 +41,7 @@ otherwise. "Every profile" means both kinds.
   that the surfacing test covers for that ballast counts.
 - Where profiles tie for a limit, the report names the first in the file, short or whole.
 - Two samples at one pressure are refused.
+- Two columns count as having one name even if only one has spaces or tabs around it. Case matters.
 - If every profile is short, the message is about the first, even if a later one starts too deep or has
   two samples at one pressure.
 - A pressure is read to about 16 digits, so one that rounds to the target there isn't short.

@@ -139,8 +139,8 @@ The model leaves out inertia, currents, the sea floor, the oil's own compression
 ## Speed
 
 Sixteen SIMD lanes each fly their own ballast and profile, on every core. On four cores with AVX-512,
-an archive of 700 MB (162,000 profiles and 22 million samples) takes about 0.3 s and 81 MB to 2000
-dbar, or 0.35 s and 90 MB with `--dives`. With only AVX2 it takes about 0.45 s. Parking at 1000 dbar adds
+an archive of 700 MB (162,000 profiles and 22 million samples) takes about 0.3 s and 84 MB to 2000
+dbar, or 0.35 s and 93 MB with `--dives`. With only AVX2 it takes about 0.45 s. Parking at 1000 dbar adds
 about a tenth. A short profile takes no longer than a whole one.
 
 | Stage | How it saves time | Where |
@@ -154,7 +154,8 @@ These shortcuts are meant to change no figure at all. Some input misses them, an
 answer more slowly:
 - The quick reader needs each profile's rows to be together, rows of up to 64 bytes, and plain
   decimals of up to 8 digits. Any other file, and one with a mistake, goes to the plain reader, which
-  takes about 3 s and twice the file's size in memory for that archive.
+  takes about 3 s and twice the file's size in memory for that archive. If two ignored columns share a
+  name, it takes twice as long and holds another copy.
 - A pipe is held in memory while it's read. A file, or `- < file`, isn't.
 - Water that's sampled as coarsely as the example's suits no curve, and 100,000 such profiles take
   0.5 s.
@@ -186,8 +187,8 @@ below the target or the end of a short profile, even if it's heavier than you sa
 - No other choice of your weights passes the test in every profile and gets deeper in its worst whole
   one. So if one also reaches the target in every whole profile, the recommended one does. (This covers
   choices of up to ten tonnes, and that much sinks any float for good.)
-- If the reserve is 0, or the ballast reaches the target, the test asks no more than that the dive
-  itself surfaces.
+- If the reserve is 0, or the ballast reaches the target or a short profile's end, the test there asks
+  no more than that the dive itself surfaces.
 - A float is only called too heavy if it fails the test with no ballast in the profile that's named,
   and it's too heavy there by just the grams given.
 - The oil stays in the bladder's range at every level of both kinds of cycle, and never falls on the

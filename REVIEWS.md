@@ -1,5 +1,8 @@
 # Reviews
 
+The owner has since had cases 1, 2, 3, 5, 8 and 10 dealt with, as README.md describes, and left the
+others as they are.
+
 ## 2027-01-09, of 6513bcb: no bug found
 
 ### What I tried

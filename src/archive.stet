@@ -36,6 +36,7 @@ pub fn read(
     return none
   }
 
+  // A file has to have a whole profile.
   found = try join(parts)
   if found.whole(target).is_empty() { none } else { found }
 }

@@ -28,7 +28,7 @@ pub fn Profile.span(self) -> Span {
   Span.between(@samples[0].dbar, @samples[@samples.size - 1].dbar)
 }
 
-// The last whole decibar that a cast has measured. One that ends at or above the surface has that.
+// The last whole decibar that a cast has measured, which is 0 if it ends at or above the surface.
 fn last_dbar(deepest: Pressure) -> u16 {
   claim F64(result) <= max(deepest, 0.0) < F64(result) + 1.0
 

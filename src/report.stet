@@ -145,8 +145,8 @@ pub fn dives_header(float: Design) -> Text {
   "profile,lightest_g,heaviest_g,deepest_dbar,least_oil_cm3,parked_oil_cm3,descent_hours,ascent_hours,pump_j,cycle_j,cycles{parking}\n"
 }
 
-// A row of CSV for each dive from `start` to `end`, with its own range of ballast and its dive
-// with the recommended one.
+// A row of CSV for each whole profile from `start` to `end`, with its own range of ballast and its
+// dive with the recommended one.
 pub fn dive_rows(float: Design, drift: Drift, chosen: Plan, start: Size, end: Size) -> List<u8> {
   var rows = Sheet.new(end - start)
   for i in start..end {
