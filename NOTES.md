@@ -7,11 +7,13 @@ None.
 A profile is *short* if its deepest sample is above `target_dbar`, wherever the float parks, and *whole*
 otherwise. "Every profile" means both kinds.
 1. The ballast I'm told to fit is exactly the sum of weights that I have.
-2. With that ballast, my float surfaces in every profile, from as far down as the target or the end of
-   the cast, in both deep and shallow cycles. A ballast only counts as surfacing, and the code calls it
-   *safe*, if it passes this test: from where the float would stop if it were heavier by its reserve, a
-   full bladder gives it, at its true mass, the reserve and 1 cm/s at each whole decibar up to the
-   surface.
+2. With that ballast, my float surfaces in every profile, in both deep and shallow cycles, and no profile
+   is ever left out. A ballast only counts as surfacing, and the code calls it *safe*, if it passes this
+   test: from where the float would stop if it were heavier by its reserve, a full bladder gives it, at
+   its true mass, the reserve and 1 cm/s at each whole decibar up to the surface. So if my float turns
+   out heavier than I said by less than its reserve, it still has lift all the way up from wherever it
+   stops. The test goes down to the target or, in a short profile, to its deepest sample, rounded down to
+   a whole decibar and at least 0.
 3. No other choice of my weights passes that test in every profile and gets deeper in its worst whole
    one. So if one also reaches the target in every whole profile, I'm given one that does. If none does,
    I'm told how far short the float stops.
@@ -20,26 +22,18 @@ otherwise. "Every profile" means both kinds.
    other lanes.
 6. The battery lasts at least the promised number of cycles, whichever whole profile the float meets
    on each cycle.
-7. If my float turns out heavier than I said by less than its reserve, then with the recommended
-   ballast a full bladder still gives it lift at every level, from wherever it stops to the surface, in
-   every profile.
-8. Parking elsewhere never changes the ballast. It, both limits, each row's range, the shortfall and the
-   exit code are worked out for `target_dbar`.
-9. No profile is ever left out. A short one takes the surfacing test as if the target were its deepest
-   sample, rounded down to a whole decibar and at least 0. It isn't flown, so it has no row, and no part
-   in "To reach depth", the shortfall's depth, the counts of dives or the battery's figures. A mistake
-   in it is still refused.
+7. The ballast, both limits, each row's range, the shortfall and the exit code are worked out for
+   `target_dbar`, and never depend on where the float parks.
 
 ## Other rules
 - The battery's life doesn't steer the choice of ballast. Of two sums that are equally near the middle,
-  the lighter is chosen. It's made with the fewest pieces.
+  the lighter is chosen.
 - A negative limit in the report is mass that would have to come out of the hull.
 - The shortfall is that of the profile in which the float stops highest. Its battery life is for the
   shortened dives.
 - The lift by which a bladder is too small is what it lacks to bring back the lightest ballast that
   reaches the target, in the worst profile, rounded up to 0.01 g. In a short profile, only the water
   that the surfacing test covers for that ballast counts.
-- Where profiles tie for a limit, the report names the first in the file, short or whole.
 - Two samples at one pressure are refused.
 - Two columns count as having one name even if only one has spaces or tabs around it. Case matters.
 - If every profile is short, the message is about the first, even if a later one starts too deep or has

@@ -23,8 +23,9 @@ Battery: 228 cycles of 17.34 kJ in the costliest profile, "amazon-plume"
 ```
 
 It picks the sum of weights that's nearest the middle of the range that works. If no sum is in that
-range, it picks the heaviest that still surfaces everywhere, and reports the shortfall. Add `--dives`
-for a CSV row on each whole profile's dive.
+range, it picks the heaviest that still surfaces everywhere, and reports the shortfall. It makes the
+sum from the fewest pieces. Where profiles tie for a limit, it names the first in the file, short or
+whole. Add `--dives` for a CSV row on each whole profile's dive.
 
 A profile whose deepest sample is above `target_dbar`, by however little, is *short*, and the rest are
 *whole*. A short profile takes the usual test for surfacing, as if the target were its deepest sample,

@@ -116,8 +116,8 @@ spec fn spent_on(float: Design, route: [Outcome], count: Int) -> F64 {
   spent_on(float, route, count - 1) + if is_deep { met.cycle_j } else { met.shallow_cycle_j }
 }
 
-// Rules 2 and 7. The float surfaces in this profile, short or whole, from both kinds of cycle. It
-// has lift all the way up even if it's heavier than was given, by less than its reserve.
+// Rule 2 of NOTES.md. The float surfaces in this profile, short or whole, from both kinds of cycle.
+// It has lift all the way up even if it's heavier than was given, by less than its reserve.
 spec fn comes_back(float: Design, drift: Drift, index: Size, ballast: Ballast) -> Bool {
   any water: List<Layer> {
     is_water_of(float, drift, index, water)
