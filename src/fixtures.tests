@@ -7,6 +7,7 @@ import ./samples { Samples }
 
 pub const example_json: Str = embed "../examples/float.json"
 pub const example_csv: Str = embed "../examples/drift.csv"
+pub const csv_header = "profile,pressure_dbar,temperature_c,salinity_psu\n"
 
 pub fn example_float() -> Design { design.parse(example_json) }
 

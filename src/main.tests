@@ -3,8 +3,8 @@ import json
 import random
 import sim
 import server/scenarios { CommandResult, run_command, start_command, write_file }
-import ./design { Grams }
-import ./fixtures { example_csv, example_json, grams_in, words_after }
+import ./design { Grams, Weight }
+import ./fixtures { csv_header, example_csv, example_float, example_json, grams_in, words_after }
 import ./plain
 import ./profiles { Profile, Sample }
 
@@ -17,11 +17,35 @@ fn with_tool(scene: fn()) {
   )
 }
 
-// Runs the example with one change to its float.
-fn run_changed(from: Str, to: Str) -> CommandResult {
-  write_file("changed.json", example_json.replace(from, to))
-  run_command("changed.json drift.csv")
+// Runs the command on this float and these profiles, inside `with_tool`. The profiles are given
+// both as a file and through a pipe with no last line ending, and the two answers have to agree.
+fn run_tool(float_json: Str, csv: Str = example_csv, options: Str = "") -> CommandResult {
+  write_file("given.json", float_json)
+  write_file("given.csv", csv)
+  outcome = run_command("given.json given.csv {options}")
+  expect run_command("given.json - {options}", input: csv.trim_suffix("\n"))
+    == CommandResult { ..outcome, stderr: outcome.stderr.replace("given.csv", "-") }
+  outcome
 }
+
+// The example's float, nudged so that no figure in a test's report is near an edge at which it
+// would round the other way. Values such as 7.93 and 25000.2 mean nothing more than that, and nor
+// does the lower draw while moving, which makes the energies less sensitive to the times.
+fn nudged_float(base_j_per_cm3: F64, park_hours: F64, volume_cm3: F64 = 25000.0) -> Design {
+  var float = example_float()
+  float.hull.volume_cm3 = volume_cm3
+  float.pump.base_j_per_cm3 = base_j_per_cm3
+  float.power.moving_w = 0.05
+  float.mission.park_hours = park_hours
+  float
+}
+
+// Each kind of weight is its grams and its count.
+fn weights_of(kinds: [(Grams, Int)]) -> List<Weight> {
+  kinds.map(((grams, count)) => Weight { grams, count })
+}
+
+fn csv_of(rows: [Text]) -> Text { csv_header + rows.join("") }
 
 const example_report = """
   Ballast: 576.70 g
@@ -54,17 +78,14 @@ test "a file that only the plain reader takes gets the same report" with scenari
     example_csv.replace("equator,60,26.5,36.20\n", "") + "equator,60,26.5,36.20\n",
   )
   with_tool(() => {
-    write_file("unusual.csv", unusual)
-    expect run_command("float.json unusual.csv") == CommandResult { stdout: example_report }
-    expect run_command("float.json -", input: unusual) == CommandResult { stdout: example_report }
+    expect run_tool(example_json, unusual) == CommandResult { stdout: example_report }
   })
 }
 
 test "a surface sample that reads below zero still sets the limit" with scenarios {
   with_tool(() => {
     low_reading = example_csv.replace("amazon-plume,0,", "amazon-plume,-2,")
-    expect run_command("float.json -", input: low_reading)
-      == CommandResult { stdout: example_report }
+    expect run_tool(example_json, low_reading) == CommandResult { stdout: example_report }
   })
 }
 
@@ -101,36 +122,24 @@ test "reports the shortfall of a bladder that's too small" with scenarios {
              415 cycles of 9.54 kJ if it meets them all equally often
 
     """
+  var float = example_float()
+  float.bladder.max_cm3 = 250.0
   with_tool(() => {
-    expect run_changed(`"max_cm3": 400`, `"max_cm3": 250`)
-      == CommandResult { exit_code: 1, stdout: expected }
+    expect run_tool(json.encode(float)) == CommandResult { exit_code: 1, stdout: expected }
   })
 }
 
 // The figures are from an F64 model: 67.395 cm³ at the surface, and 134.448 cm³ at the target.
 test "says how much lift a bladder lacks, for outside weights or a soft hull" with scenarios {
+  var outside = example_float(), soft = example_float()
+  outside.bladder.max_cm3 = 250.0
+  outside.weight_density_g_per_cm3 = 2.7
+  soft.hull.shrinkage_per_dbar = 1.5e-5
   with_tool(() => {
-    small = example_json.replace(`"max_cm3": 400`, `"max_cm3": 250`)
-    write_file(
-      "outside.json",
-      small.replace(`"weights"`, `"weight_density_g_per_cm3": 2.7, "weights"`),
-    )
-    expect run_command("outside.json drift.csv").stdout.contains("is 68.71 g of lift too small")
-
-    write_file("soft.json", example_json.replace("2.4e-6", "1.5e-5"))
-    gulf = example_csv.lines().filter(line => line.starts_with("p") or line.starts_with("gulf"))
-    expect run_command("soft.json -", input: gulf.join("\n")).stdout
+    expect run_tool(json.encode(outside)).stdout.contains("is 68.71 g of lift too small")
+    expect run_tool(json.encode(soft), csv_of([rows_of("gulf-stream")])).stdout
       .contains("is 139.42 g of lift too small")
   })
-}
-
-// Runs the example with these changes to its float, in the profiles whose names start with `only`.
-fn run_with(changes: [(Str, Str)], only: Str = "", options: Str = "") -> CommandResult {
-  var float: Text = example_json
-  for (from, to) in changes { float = float.replace(from, to) }
-  write_file("changed.json", float)
-  rows = example_csv.lines().filter(line => line.starts_with("profile,") or line.starts_with(only))
-  run_command("changed.json - {options}", input: rows.join("\n"))
 }
 
 // With 370.89 g this float sinks to the target in the plume, and can't rise from there.
@@ -153,8 +162,10 @@ test "a soft hull's ballast stays a reserve away from losing the float" with sce
     WARNING: This hull may be too soft to park without trimming, which the battery life leaves out. Untrimmed, the float could sink and be lost.
 
     """
+  var float = example_float()
+  float.hull.shrinkage_per_dbar = 1.5e-5
   with_tool(() => {
-    expect run_with([("2.4e-6", "1.5e-5")]) == CommandResult { exit_code: 1, stdout: expected }
+    expect run_tool(json.encode(float)) == CommandResult { exit_code: 1, stdout: expected }
   })
 }
 
@@ -181,8 +192,11 @@ test "a row's heaviest ballast keeps the reserve too" with scenarios {
     gulf-stream,380.26,340.25,0,10.0,10.0,0.00,0.00,3120,6796,582
 
     """
+  var float = example_float()
+  float.hull.shrinkage_per_dbar = 1.5e-5
+  csv = csv_of([rows_of("gulf-stream")])
   with_tool(() => {
-    expect run_with([("2.4e-6", "1.5e-5")], only: "gulf", options: "--dives")
+    expect run_tool(json.encode(float), csv, "--dives")
       == CommandResult { exit_code: 1, stdout: expected }
   })
 }
@@ -207,15 +221,13 @@ test "it takes more of a weight outside the hull to make up the reserve" with sc
     WARNING: This hull may be too soft to park without trimming, which the battery life leaves out. Untrimmed, the float could sink and be lost.
 
     """
+  var float = example_float()
+  float.hull.volume_cm3 = 25005.0  // A nudge, as in `nudged_float`.
+  float.hull.shrinkage_per_dbar = 1.5e-5
+  float.weight_density_g_per_cm3 = 2.7
+  csv = csv_of([rows_of("equator")])
   with_tool(() => {
-    expect run_with(
-      [
-        ("2.4e-6", "1.5e-5"),
-        ("25000", "25005"),
-        (`"weights"`, `"weight_density_g_per_cm3": 2.7, "weights"`),
-      ],
-      only: "equator",
-    ) == CommandResult { exit_code: 1, stdout: expected }
+    expect run_tool(json.encode(float), csv) == CommandResult { exit_code: 1, stdout: expected }
   })
 }
 
@@ -239,9 +251,11 @@ test "a soft hull's limit comes from a profile that it couldn't rise in" with sc
     WARNING: This hull may be too soft to park without trimming, which the battery life leaves out. Untrimmed, the float could sink and be lost.
 
     """
+  var float = example_float()
+  float.hull.volume_cm3 = 25001.0  // A nudge, as in `nudged_float`.
+  float.hull.shrinkage_per_dbar = 1.3e-5
   with_tool(() => {
-    expect run_with([("2.4e-6", "1.3e-5"), ("25000", "25001")])
-      == CommandResult { exit_code: 1, stdout: expected }
+    expect run_tool(json.encode(float)) == CommandResult { exit_code: 1, stdout: expected }
   })
 }
 
@@ -265,17 +279,22 @@ test "with no reserve, a soft hull gets no margin" with scenarios {
     WARNING: This hull may be too soft to park without trimming, which the battery life leaves out. Untrimmed, the float could sink and be lost.
 
     """
+  var float = example_float()
+  float.hull.volume_cm3 = 25001.0  // A nudge, as in `nudged_float`.
+  float.hull.shrinkage_per_dbar = 1.5e-5
+  float.mission.reserve_lift_g = 0.0
+  csv = csv_of([rows_of("gulf-stream")])
   with_tool(() => {
-    expect run_with(
-      [("2.4e-6", "1.5e-5"), ("25000", "25001"), (`"reserve_lift_g": 40`, `"reserve_lift_g": 0`)],
-      only: "gulf",
-    ) == CommandResult { exit_code: 1, stdout: expected }
+    expect run_tool(json.encode(float), csv) == CommandResult { exit_code: 1, stdout: expected }
   })
 }
 
 test "a soft hull that's within its reserve of being lost is too heavy" with scenarios {
+  var float = example_float()
+  float.hull.shrinkage_per_dbar = 1.5e-5
+  float.mass_g = 25_600
   with_tool(() => {
-    expect run_with([("2.4e-6", "1.5e-5"), ("25250", "25600")]) == CommandResult {
+    expect run_tool(json.encode(float)) == CommandResult {
       exit_code: 3,
       stdout: "No ballast is safe. Even with none, the float is 19.12 g too heavy to surface in \"amazon-plume\".\n",
     }
@@ -299,9 +318,16 @@ test "warns that a soft hull could be lost without trimming" with scenarios {
     WARNING: This hull may be too soft to park without trimming, which the battery life leaves out. Untrimmed, the float could sink and be lost.
 
     """
+  var float = example_float()
+  float.hull.shrinkage_per_dbar = 6e-6
   with_tool(() => {
-    expect run_changed("2.4e-6", "6e-6") == CommandResult { stdout: expected }
+    expect run_tool(json.encode(float)) == CommandResult { stdout: expected }
   })
+}
+
+// The example's float, with its shrinkage spelled in this way.
+fn with_shrinkage(per_dbar: Str) -> Text {
+  example_json.replace(`"shrinkage_per_dbar": 2.4e-6`, "\"shrinkage_per_dbar\": {per_dbar}")
 }
 
 test "the warning starts just above 4e-6" with scenarios {
@@ -323,26 +349,9 @@ test "the warning starts just above 4e-6" with scenarios {
 
     """
   with_tool(() => {
-    expect run_changed("2.4e-6", spelling) == CommandResult { stdout: expected }
-    expect run_changed("2.4e-6", "4.000001e-6").stdout.contains("WARNING")
+    expect run_tool(with_shrinkage(spelling)) == CommandResult { stdout: expected }
+    expect run_tool(with_shrinkage("4.000001e-6")).stdout.contains("WARNING")
   })
-}
-
-const all_profiles: List<Text> = ["labrador-sea", "gulf-stream", "equator", "amazon-plume"]
-
-// Runs the example with more fields in its mission and these other changes, in the named profiles.
-fn run_parked(
-  fields: Str,
-  changes: [(Str, Str)],
-  names: [Text],
-  options: Str = "",
-) -> CommandResult {
-  var float = example_json.replace(`"park_hours"`, "{fields}, \"park_hours\"")
-  for (from, to) in changes { float = float.replace(from, to) }
-  write_file("changed.json", float)
-  rows = example_csv.lines()
-    .filter(line => line.starts_with("profile,") or names.any(name => line.starts_with(name)))
-  run_command("changed.json - {options}", input: rows.join("\n"))
 }
 
 test "parks at one depth, and profiles from another" with scenarios {
@@ -367,15 +376,11 @@ test "parks at one depth, and profiles from another" with scenarios {
     amazon-plume,531.37,621.15,2000,41.5,109.8,6.10,6.10,7530,13241,299,1000,8563
 
     """
+  var float = nudged_float(base_j_per_cm3: 8.06, park_hours: 227.9, volume_cm3: 25000.9)
+  float.mission.park_dbar = 1000
+  csv = csv_of([rows_of("labrador-sea"), rows_of("amazon-plume")])
   with_tool(() => {
-    changes: List<(Str, Str)> = [
-      ("25000", "25000.9"),
-      (`"base_j_per_cm3": 8`, `"base_j_per_cm3": 8.06`),
-      ("0.15", "0.05"),
-      ("228", "227.9"),
-    ]
-    expect run_parked(`"park_dbar": 1000`, changes, ["labrador-sea", "amazon-plume"], "--dives")
-      == CommandResult { stdout: expected }
+    expect run_tool(json.encode(float), csv, "--dives") == CommandResult { stdout: expected }
   })
 }
 
@@ -400,14 +405,12 @@ test "parking at the target is the old cycle" with scenarios {
     equator,530.25,711.44,2000,84.3,96.7,6.10,6.10,6766,12464,317,2000,12464
 
     """
+  var float = nudged_float(base_j_per_cm3: 8.05, park_hours: 227.5)
+  float.mission.park_dbar = 2000
+  float.mission.deep_every = 1
+  csv = csv_of([rows_of("equator")])
   with_tool(() => {
-    changes: List<(Str, Str)> = [
-      (`"base_j_per_cm3": 8`, `"base_j_per_cm3": 8.05`),
-      ("0.15", "0.05"),
-      ("228", "227.5"),
-    ]
-    expect run_parked(`"park_dbar": 2000, "deep_every": 1`, changes, ["equator"], "--dives")
-      == CommandResult { stdout: expected }
+    expect run_tool(json.encode(float), csv, "--dives") == CommandResult { stdout: expected }
   })
 }
 
@@ -431,16 +434,12 @@ test "goes deep on every fourth cycle" with scenarios {
              412 cycles, 103 deep, if it meets them all equally often
 
     """
+  var float = nudged_float(base_j_per_cm3: 7.96, park_hours: 228.2, volume_cm3: 25000.1)
+  float.power.battery_wh = 1102.0  // This is a nudge too.
+  float.mission.park_dbar = 1000
+  float.mission.deep_every = 4
   with_tool(() => {
-    changes: List<(Str, Str)> = [
-      ("25000", "25000.1"),
-      (`"base_j_per_cm3": 8`, `"base_j_per_cm3": 7.96`),
-      ("1100", "1102"),
-      ("0.15", "0.05"),
-      ("228", "228.2"),
-    ]
-    expect run_parked(`"park_dbar": 1000, "deep_every": 4`, changes, all_profiles)
-      == CommandResult { stdout: expected }
+    expect run_tool(json.encode(float)) == CommandResult { stdout: expected }
   })
 }
 
@@ -468,18 +467,12 @@ test "the costliest deep and shallow cycles may be in different profiles" with s
     equator,530.25,711.44,2000,84.3,153.3,6.10,6.10,7169,12877,458,1000,8169
 
     """
+  var float = nudged_float(base_j_per_cm3: 8.03, park_hours: 228.6)
+  float.mission.park_dbar = 1000
+  float.mission.deep_every = 10
+  csv = csv_of([rows_of("gulf-stream"), rows_of("equator")])
   with_tool(() => {
-    changes: List<(Str, Str)> = [
-      (`"base_j_per_cm3": 8`, `"base_j_per_cm3": 8.03`),
-      ("0.15", "0.05"),
-      ("228", "228.6"),
-    ]
-    expect run_parked(
-      `"park_dbar": 1000, "deep_every": 10`,
-      changes,
-      ["gulf-stream", "equator"],
-      "--dives",
-    ) == CommandResult { stdout: expected }
+    expect run_tool(json.encode(float), csv, "--dives") == CommandResult { stdout: expected }
   })
 }
 
@@ -510,22 +503,14 @@ test "a float may stop above, at or below its parking depth" with scenarios {
     equator,530.25,711.44,1103,10.0,14.6,3.90,3.37,4656,9481,425,1025,9134
 
     """
+  var float = nudged_float(base_j_per_cm3: 8.05, park_hours: 227.5)
+  float.mission.park_dbar = 1025
+  float.mission.deep_every = 2
+  float.weights = weights_of([(250, 1), (100, 2), (28.35, 1), (5, 0)])
+  csv = csv_of([rows_of("labrador-sea"), rows_of("gulf-stream"), rows_of("equator")])
   with_tool(() => {
-    changes: List<(Str, Str)> = [
-      (`"base_j_per_cm3": 8`, `"base_j_per_cm3": 8.05`),
-      ("0.15", "0.05"),
-      ("228", "227.5"),
-      (`"count": 2`, `"count": 1`),
-      (`100, "count": 4`, `100, "count": 2`),
-      (`"count": 3`, `"count": 1`),
-      (`"count": 4`, `"count": 0`),
-    ]
-    expect run_parked(
-      `"park_dbar": 1025, "deep_every": 2`,
-      changes,
-      ["labrador-sea", "gulf-stream", "equator"],
-      "--dives",
-    ) == CommandResult { exit_code: 1, stdout: expected }
+    expect run_tool(json.encode(float), csv, "--dives")
+      == CommandResult { exit_code: 1, stdout: expected }
   })
 }
 
@@ -555,49 +540,44 @@ test "a soft hull's warning goes under all four of the battery's lines" with sce
     gulf-stream,461.48,814.46,2000,156.2,170.6,4.42,3.38,6066,10961,501,500,6345
 
     """
+  var float = nudged_float(base_j_per_cm3: 8.06, park_hours: 227.8, volume_cm3: 25000.1)
+  float.hull.shrinkage_per_dbar = 6e-6
+  float.weight_density_g_per_cm3 = 7.9
+  float.mission.park_dbar = 500
+  float.mission.deep_every = 3
+  csv = csv_of([rows_of("labrador-sea"), rows_of("gulf-stream")])
   with_tool(() => {
-    changes: List<(Str, Str)> = [
-      ("25000", "25000.1"),
-      ("2.4e-6", "6e-6"),
-      (`"base_j_per_cm3": 8`, `"base_j_per_cm3": 8.06`),
-      ("0.15", "0.05"),
-      ("228", "227.8"),
-      (`"weights"`, `"weight_density_g_per_cm3": 7.9, "weights"`),
-    ]
-    expect run_parked(
-      `"park_dbar": 500, "deep_every": 3`,
-      changes,
-      ["labrador-sea", "gulf-stream"],
-      "--dives",
-    ) == CommandResult { stdout: expected }
+    expect run_tool(json.encode(float), csv, "--dives") == CommandResult { stdout: expected }
   })
 }
 
 test "counts of cycles have their nouns and commas" with scenarios {
+  var float = example_float()
+  float.mission.park_dbar = 1000
+  float.mission.deep_every = 2
+  (battery_wh, life) = each(
+    (0.001, "0 cycles, 0 deep"),
+    (6.0, "1 cycle, 1 deep"),
+    (11_000.0, "2,843 cycles, 1,422 deep"),  // 1,421.9 times 17.39 and 10.46 kJ
+  )
+  float.power.battery_wh = battery_wh
   with_tool(() => {
-    for (battery_wh, life) in [
-      ("0.001", "0 cycles, 0 deep"),
-      ("6", "1 cycle, 1 deep"),
-      ("11000", "2,843 cycles, 1,422 deep"),  // 1,421.9 times 17.39 and 10.46 kJ
-    ] {
-      outcome =
-        run_parked(`"park_dbar": 1000, "deep_every": 2`, [("1100", battery_wh)], ["equator"])
-      expect outcome.stdout.contains("Battery: {life}, whichever profiles it meets\n")
-    }
+    expect run_tool(json.encode(float), csv_of([rows_of("equator")])).stdout
+      .contains("Battery: {life}, whichever profiles it meets\n")
   })
 }
 
 test "deep_every is refused without park_dbar" with scenarios {
+  float = example_json.replace(`"park_hours"`, `"deep_every": 4, "park_hours"`)
   with_tool(() => {
-    expect run_parked(`"deep_every": 4`, [("0.15", "0.05")], ["labrador-sea"])
-      == refused(`changed.json: "mission": deep_every needs park_dbar`)
+    expect run_tool(float) == refused(`given.json: "mission": deep_every needs park_dbar`)
   })
 }
 
 test "parking below the target is refused" with scenarios {
+  float = example_json.replace(`"park_hours"`, `"park_dbar": 2001, "park_hours"`)
   with_tool(() => {
-    expect run_parked(`"park_dbar": 2001`, [("0.15", "0.05")], ["labrador-sea"])
-      == refused(`changed.json: "mission": park_dbar must be 1 to target_dbar`)
+    expect run_tool(float) == refused(`given.json: "mission": park_dbar must be 1 to target_dbar`)
   })
 }
 
@@ -609,15 +589,6 @@ fn rows_of(name: Str) -> Text {
 // A cast in cold water that ends at this pressure.
 fn cast_to(name: Str, dbar: Int) -> Text {
   "{name},0,4.1,34.85\n{name},300,3.9,34.88\n{name},1000,3.5,34.89\n{name},{dbar},3.3,34.92\n"
-}
-
-// Runs the example's float with these changes, on these rows.
-fn run_rows(changes: [(Str, Str)], rows: [Text], options: Str = "") -> CommandResult {
-  var float: Text = example_json
-  for (from, to) in changes { float = float.replace(from, to) }
-  write_file("changed.json", float)
-  write_file("rows.csv", rows_of("profile,") + rows.join(""))
-  run_command("changed.json rows.csv {options}")
 }
 
 // The plume, with this salinity at the surface, if its cast ends at 1990 dbar.
@@ -643,19 +614,15 @@ test "a short cast's light water limits the ballast" with scenarios {
              309 cycles of 12.82 kJ if it meets them all equally often
 
     """
+  float = nudged_float(base_j_per_cm3: 7.93, park_hours: 228.7)
+  csv = csv_of([
+    rows_of("labrador-sea"),
+    rows_of("gulf-stream"),
+    rows_of("equator"),
+    short_plume("28.00"),
+  ])
   with_tool(() => {
-    changes: List<(Str, Str)> = [
-      (`"base_j_per_cm3": 8`, `"base_j_per_cm3": 7.93`),
-      ("0.15", "0.05"),
-      ("228", "228.7"),
-    ]
-    rows = [
-      rows_of("labrador-sea"),
-      rows_of("gulf-stream"),
-      rows_of("equator"),
-      short_plume("28.00"),
-    ]
-    expect run_rows(changes, rows) == CommandResult { stdout: expected }
+    expect run_tool(json.encode(float), csv) == CommandResult { stdout: expected }
   })
 }
 
@@ -686,33 +653,26 @@ test "a mistyped name doesn't hide light water" with scenarios {
     amazon-plume,531.48,637.15,1074,10.0,10.2,3.81,3.28,4455,9252,428
 
     """
+  float = nudged_float(base_j_per_cm3: 7.99, park_hours: 227.9, volume_cm3: 25001.0)
+  csv = csv_of([
+    rows_of("labrador-sea"),
+    rows_of("gulf-stream"),
+    rows_of("equator"),
+    "amazon-plme,0,28.9,24.00\n",
+    rows_of("amazon-plume").replace(",0,28.9,31.50", ",5,28.8,32.30"),
+  ])
   with_tool(() => {
-    changes: List<(Str, Str)> = [
-      ("25000", "25001.0"),
-      (`"base_j_per_cm3": 8`, `"base_j_per_cm3": 7.99`),
-      ("0.15", "0.05"),
-      ("228", "227.9"),
-    ]
-    rows = [
-      rows_of("labrador-sea"),
-      rows_of("gulf-stream"),
-      rows_of("equator"),
-      "amazon-plme,0,28.9,24.00\n",
-      rows_of("amazon-plume").replace(",0,28.9,31.50", ",5,28.8,32.30"),
-    ]
-    expect run_rows(changes, rows, "--dives") == CommandResult { exit_code: 1, stdout: expected }
+    expect run_tool(json.encode(float), csv, "--dives")
+      == CommandResult { exit_code: 1, stdout: expected }
   })
 }
 
 test "a float can be too heavy for a short cast" with scenarios {
+  var float = nudged_float(base_j_per_cm3: 7.93, park_hours: 228.7)
+  float.mass_g = 25_900
+  csv = csv_of([rows_of("equator"), short_plume("31.50")])
   with_tool(() => {
-    changes: List<(Str, Str)> = [
-      ("25250", "25900"),
-      (`"base_j_per_cm3": 8`, `"base_j_per_cm3": 7.93`),
-      ("0.15", "0.05"),
-      ("228", "228.7"),
-    ]
-    expect run_rows(changes, [rows_of("equator"), short_plume("31.50")]) == CommandResult {
+    expect run_tool(json.encode(float), csv) == CommandResult {
       exit_code: 3,
       stdout: "No ballast is safe. Even with none, the float is 29.77 g too heavy to surface in \"amazon-plume\".\n",
     }
@@ -746,21 +706,18 @@ test "a short cast is tested down to its last whole decibar" with scenarios {
     gulf-stream,396.50,694.77,1000,147.4,182.0,2.25,1.69,4147,8345,567,500,6522
 
     """
+  var float = nudged_float(base_j_per_cm3: 8.01, park_hours: 227.4, volume_cm3: 25000.2)
+  float.hull.shrinkage_per_dbar = 8e-6
+  float.mission.target_dbar = 1000
+  float.mission.park_dbar = 500
+  float.mission.deep_every = 4
+  csv = csv_of([
+    rows_of("labrador-sea"),
+    "deep-basin,0,4.0,34.60\ndeep-basin,400,3.8,34.00\ndeep-basin,800.6,3.6,33.20\n",
+    rows_of("gulf-stream"),
+  ])
   with_tool(() => {
-    changes: List<(Str, Str)> = [
-      ("25000", "25000.2"),
-      ("2.4e-6", "8e-6"),
-      (`"base_j_per_cm3": 8`, `"base_j_per_cm3": 8.01`),
-      ("0.15", "0.05"),
-      ("2000", "1000"),
-      ("228", `227.4, "park_dbar": 500, "deep_every": 4`),
-    ]
-    rows = [
-      rows_of("labrador-sea"),
-      "deep-basin,0,4.0,34.60\ndeep-basin,400,3.8,34.00\ndeep-basin,800.6,3.6,33.20\n",
-      rows_of("gulf-stream"),
-    ]
-    expect run_rows(changes, rows, "--dives") == CommandResult { stdout: expected }
+    expect run_tool(json.encode(float), csv, "--dives") == CommandResult { stdout: expected }
   })
 }
 
@@ -782,21 +739,16 @@ test "doesn't fly a short profile, and says so" with scenarios {
              313 cycles of 12.62 kJ if it meets them all equally often
 
     """
+  float = nudged_float(base_j_per_cm3: 7.96, park_hours: 228.2, volume_cm3: 25000.1)
+  csv = csv_of([
+    rows_of("labrador-sea"),
+    cast_to("irminger", 1990),
+    rows_of("gulf-stream"),
+    rows_of("equator"),
+    rows_of("amazon-plume"),
+  ])
   with_tool(() => {
-    changes: List<(Str, Str)> = [
-      ("25000", "25000.1"),
-      (`"base_j_per_cm3": 8`, `"base_j_per_cm3": 7.96`),
-      ("0.15", "0.05"),
-      ("228", "228.2"),
-    ]
-    rows = [
-      rows_of("labrador-sea"),
-      cast_to("irminger", 1990),
-      rows_of("gulf-stream"),
-      rows_of("equator"),
-      rows_of("amazon-plume"),
-    ]
-    expect run_rows(changes, rows) == CommandResult { stdout: expected }
+    expect run_tool(json.encode(float), csv) == CommandResult { stdout: expected }
   })
 }
 
@@ -842,13 +794,10 @@ test "names the short profile that appears first, and gives short ones no rows" 
     equator,1000,4.5,34.65
     equator,2000,3.5,34.96
     """
+  float = nudged_float(base_j_per_cm3: 8.03, park_hours: 228.6)
   with_tool(() => {
-    changes: List<(Str, Str)> = [
-      (`"base_j_per_cm3": 8`, `"base_j_per_cm3": 8.03`),
-      ("0.15", "0.05"),
-      ("228", "228.6"),
-    ]
-    expect run_rows(changes, [rows], "--dives") == CommandResult { stdout: expected }
+    expect run_tool(json.encode(float), csv_of([rows]), "--dives")
+      == CommandResult { stdout: expected }
   })
 }
 
@@ -877,20 +826,17 @@ test "a profile is short whether it ends above or below the parking depth" with 
     amazon-plume,531.37,621.15,2000,41.5,109.8,6.10,6.10,7530,13241,406,1000,8563
 
     """
+  var float = nudged_float(base_j_per_cm3: 8.06, park_hours: 227.9, volume_cm3: 25000.9)
+  float.mission.park_dbar = 1000
+  float.mission.deep_every = 4
+  csv = csv_of([
+    cast_to("irminger", 1500),
+    rows_of("gulf-stream"),
+    "rockall,0,4.1,34.85\nrockall,300,3.9,34.88\nrockall,600,3.3,34.92\n",
+    rows_of("amazon-plume"),
+  ])
   with_tool(() => {
-    changes: List<(Str, Str)> = [
-      ("25000", "25000.9"),
-      (`"base_j_per_cm3": 8`, `"base_j_per_cm3": 8.06`),
-      ("0.15", "0.05"),
-      ("228", `227.9, "park_dbar": 1000, "deep_every": 4`),
-    ]
-    rows = [
-      cast_to("irminger", 1500),
-      rows_of("gulf-stream"),
-      "rockall,0,4.1,34.85\nrockall,300,3.9,34.88\nrockall,600,3.3,34.92\n",
-      rows_of("amazon-plume"),
-    ]
-    expect run_rows(changes, rows, "--dives") == CommandResult { stdout: expected }
+    expect run_tool(json.encode(float), csv, "--dives") == CommandResult { stdout: expected }
   })
 }
 
@@ -913,62 +859,55 @@ test "a shortfall's depth is about the whole profiles" with scenarios {
              356 cycles of 11.11 kJ if it meets them all equally often
 
     """
+  var float = nudged_float(base_j_per_cm3: 7.93, park_hours: 228.7)
+  float.weights = weights_of([(250, 2), (100, 0), (28.35, 0), (5, 2)])
+  csv = csv_of([rows_of("equator"), cast_to("irminger", 1200)])
   with_tool(() => {
-    changes: List<(Str, Str)> = [
-      (`"base_j_per_cm3": 8`, `"base_j_per_cm3": 7.93`),
-      ("0.15", "0.05"),
-      ("228", "228.7"),
-      (`100, "count": 4`, `100, "count": 0`),
-      (`"count": 3`, `"count": 0`),
-      (`"count": 4`, `"count": 2`),
-    ]
-    rows = [rows_of("equator"), cast_to("irminger", 1200)]
-    expect run_rows(changes, rows) == CommandResult { exit_code: 1, stdout: expected }
+    expect run_tool(json.encode(float), csv) == CommandResult { exit_code: 1, stdout: expected }
   })
 }
 
 test "a float that's too heavy gets no line on short profiles" with scenarios {
+  var float = nudged_float(base_j_per_cm3: 7.93, park_hours: 228.7)
+  float.mass_g = 25_900
+  csv = csv_of([cast_to("irminger", 1990), rows_of("amazon-plume")])
   with_tool(() => {
-    changes: List<(Str, Str)> = [
-      ("25250", "25900"),
-      (`"base_j_per_cm3": 8`, `"base_j_per_cm3": 7.93`),
-      ("0.15", "0.05"),
-      ("228", "228.7"),
-    ]
-    expect run_rows(changes, [cast_to("irminger", 1990), rows_of("amazon-plume")])
-      == CommandResult {
-        exit_code: 3,
-        stdout: "No ballast is safe. Even with none, the float is 29.77 g too heavy to surface in \"amazon-plume\".\n",
-      }
+    expect run_tool(json.encode(float), csv) == CommandResult {
+      exit_code: 3,
+      stdout: "No ballast is safe. Even with none, the float is 29.77 g too heavy to surface in \"amazon-plume\".\n",
+    }
   })
 }
 
 test "a file of nothing but short profiles is refused" with scenarios {
+  csv = csv_of([cast_to("irminger", 1990), cast_to("rockall", 1500)])
   with_tool(() => {
-    expect run_rows([("0.15", "0.05")], [cast_to("irminger", 1990), cast_to("rockall", 1500)])
-      == refused(`rows.csv: profile "irminger" ends at 1990 dbar, above the target`)
+    expect run_tool(example_json, csv)
+      == refused(`given.csv: profile "irminger" ends at 1990 dbar, above the target`)
   })
 }
 
 test "a short profile with a mistake is refused" with scenarios {
   with_tool(() => {
     (good, short) = (rows_of("equator"), cast_to("irminger", 1500))
-    expect run_rows([("0.15", "0.05")], [good, short, "irminger,300,3.8,34.87\n"])
-      == refused(`rows.csv: profile "irminger" has two samples at 300 dbar`)
-    expect run_rows([("0.15", "0.05")], [good, short.replace("irminger,0,", "irminger,50,")])
-      == refused(`rows.csv: profile "irminger" starts at 50 dbar, and needs a sample in the top 10`)
+    expect run_tool(example_json, csv_of([good, short, "irminger,300,3.8,34.87\n"]))
+      == refused(`given.csv: profile "irminger" has two samples at 300 dbar`)
+    expect run_tool(example_json, csv_of([good, short.replace("irminger,0,", "irminger,50,")]))
+      == refused(
+        `given.csv: profile "irminger" starts at 50 dbar, and needs a sample in the top 10`
+      )
   })
 }
 
 test "short profiles are counted and named as on the other lines" with scenarios {
   with_tool(() => {
     short = List.filled_by(1200, i => "{Char(u8(27))}é{i},1,4,35\n")
-    printed = run_rows([], short + [rows_of("equator")]).stdout
+    printed = run_tool(example_json, csv_of(short + [rows_of("equator")])).stdout
     expect printed.contains("surface in 1,200 of 1,201 profiles (the first is \"\u{fffd}é0\"). ")
     expect printed.contains(
       "\n\nToo short to fly, but checked for surfacing: 1,200 of 1,201 profiles (the first is \"\u{fffd}é0\").\nSurfaces"
     )
-    expect run_rows([], [rows_of("equator"), cast_to("", 1990)]).stdout
+    expect run_tool(example_json, csv_of([rows_of("equator"), cast_to("", 1990)])).stdout
       .contains(`1 of 2 profiles (the first is "").`)
   })
 }
@@ -1002,10 +941,12 @@ test "short profiles in dense water give the answer that deleting them does" (se
 
   first = short_names.first() else return
   line = "Too short to fly, but checked for surfacing: {short_names.size} of {count} profiles (the first is \"{first}\")."
+  var float = example_float()
+  float.mission.target_dbar = 20
   with_tool(() => {
-    by_hand = without_surface_warning(run_rows([("2000", "20")], deep_rows, "--dives"))
+    by_hand = without_surface_warning(run_tool(json.encode(float), csv_of(deep_rows), "--dives"))
     expect by_hand.stderr == ""
-    expect without_surface_warning(run_rows([("2000", "20")], all_rows, "--dives"))
+    expect without_surface_warning(run_tool(json.encode(float), csv_of(all_rows), "--dives"))
       == CommandResult {
         ..by_hand,
         stdout: by_hand.stdout.replace("Surfaces in", "{line}\nSurfaces in"),
@@ -1033,27 +974,22 @@ test "warns of profiles with no sample at the surface, short or whole" with scen
     WARNING: No sample at the surface in 2 of 4 profiles (the first is "irminger"). Lighter water there could keep the float down.
 
     """
+  float = nudged_float(base_j_per_cm3: 7.91, park_hours: 228.7, volume_cm3: 25000.2)
+  csv = csv_of([
+    cast_to("irminger", 1500).replace(",0,", ",0.5,"),
+    rows_of("equator").replace(",0,", ",-1,"),
+    "red-sea,0,25.0,40.20\nred-sea,300,21.6,40.55\nred-sea,1500,21.6,40.60\n",
+    rows_of("amazon-plume").replace(",0,28.9,31.50", ",5,28.8,32.30"),
+  ])
   with_tool(() => {
-    changes: List<(Str, Str)> = [
-      ("25000", "25000.2"),
-      (`"base_j_per_cm3": 8`, `"base_j_per_cm3": 7.91`),
-      ("0.15", "0.05"),
-      ("228", "228.7"),
-    ]
-    rows = [
-      cast_to("irminger", 1500).replace(",0,", ",0.5,"),
-      rows_of("equator").replace(",0,", ",-1,"),
-      "red-sea,0,25.0,40.20\nred-sea,300,21.6,40.55\nred-sea,1500,21.6,40.60\n",
-      rows_of("amazon-plume").replace(",0,28.9,31.50", ",5,28.8,32.30"),
-    ]
-    expect run_rows(changes, rows) == CommandResult { stdout: expected }
+    expect run_tool(json.encode(float), csv) == CommandResult { stdout: expected }
   })
 }
 
 test "a sample misses the surface if it's below 0 dbar, by however little" with scenarios {
   (top, misses) = each(("0.0", false), ("-0", false), ("0.001", true), ("1e-300", true))
   with_tool(() => {
-    outcome = run_rows([], [rows_of("equator").replace(",0,", ",{top},")])
+    outcome = run_tool(example_json, csv_of([rows_of("equator").replace(",0,", ",{top},")]))
     expect outcome.exit_code == 0
     expect outcome.stdout.contains(`surface in 1 of 1 profile (the first is "equator").`) == misses
   })
@@ -1082,27 +1018,26 @@ test "warns of a battery that can't pay for one cycle, after the other warnings"
     WARNING: The battery can't pay for one cycle, so the float may never come up.
 
     """
+  var float = nudged_float(base_j_per_cm3: 7.91, park_hours: 228.7, volume_cm3: 25000.2)
+  float.hull.shrinkage_per_dbar = 4.2e-6
+  float.power.battery_wh = 1.1
+  float.mission.park_dbar = 1000
+  float.mission.deep_every = 4
+  csv = csv_of([rows_of("labrador-sea"), rows_of("equator").replace(",0,", ",10,")])
   with_tool(() => {
-    changes: List<(Str, Str)> = [
-      ("25000", "25000.2"),
-      ("2.4e-6", "4.2e-6"),
-      (`"base_j_per_cm3": 8`, `"base_j_per_cm3": 7.91`),
-      ("1100", "1.1"),
-      ("0.15", "0.05"),
-      ("228", `228.7, "park_dbar": 1000, "deep_every": 4`),
-    ]
-    rows = [rows_of("labrador-sea"), rows_of("equator").replace(",0,", ",10,")]
-    expect run_rows(changes, rows) == CommandResult { stdout: expected }
+    expect run_tool(json.encode(float), csv) == CommandResult { stdout: expected }
   })
 }
 
 // The costliest cycle takes 4.816 Wh, and the mean one 4.77.
 test "it's the costliest cycle that the battery has to pay for" with scenarios {
+  var too_weak = example_float(), enough = example_float()
+  (too_weak.power.battery_wh, enough.power.battery_wh) = (4.8, 4.82)
   with_tool(() => {
-    expect run_changed("1100", "4.8").stdout.ends_with(
+    expect run_tool(json.encode(too_weak)).stdout.ends_with(
       " 1 cycle of 17.17 kJ if it meets them all equally often\nWARNING: The battery can't pay for one cycle, so the float may never come up.\n"
     )
-    expect run_changed("1100", "4.82").stdout.ends_with("equally often\n")
+    expect run_tool(json.encode(enough)).stdout.ends_with("equally often\n")
   })
 }
 
@@ -1130,11 +1065,6 @@ fn any_rows_of(edit rng: random.Rng, casts: [Profile]) -> List<Text> {
   rows
 }
 
-fn run_float(float: Design, rows: [Text]) -> CommandResult {
-  write_file("any.json", json.encode(float))
-  run_command("any.json -", input: rows_of("profile,") + rows.join(""))
-}
-
 fn named_in(casts: [Profile], line: [Str]) -> Profile {
   casts.first_where(cast => line.any(word => word.starts_with("\"{cast.name}\"")))
     else panic("the line names no cast")
@@ -1150,7 +1080,7 @@ test "the ballast is the best that surfaces in all the water in the file" (seed:
   casts = any_casts(edit rng, float.mission.target_dbar)
   rows = any_rows_of(edit rng, casts)
   with_tool(() => {
-    outcome = run_float(float, rows)
+    outcome = run_tool(json.encode(float), csv_of(rows))
     expect outcome.stderr == ""
     if words_after(outcome.stdout, "No ballast is safe. Even with none, the float is")
         is some(line) {
@@ -1219,7 +1149,7 @@ test "a report ends with just the warnings that it calls for" (seed: u64) with s
 
   rows = any_rows_of(edit rng, casts)
   with_tool(() => {
-    outcome = run_float(float, rows)
+    outcome = run_tool(json.encode(float), csv_of(rows))
     lines = outcome.stdout.lines()
     if outcome.exit_code == 3 {
       expect lines.size == 1
@@ -1233,8 +1163,11 @@ test "a report ends with just the warnings that it calls for" (seed: u64) with s
 }
 
 test "says when it's the weights that fall short" with scenarios {
+  // Each kind that would fit has run out, and the rest are too heavy.
+  var float = example_float()
+  float.weights = float.weights.flat_map(kind => weights_of([(kind.grams, 0), (1000, kind.count)]))
   with_tool(() => {
-    outcome = run_changed(`"count": `, `"count": 0 }, { "grams": 1000, "count": `)
+    outcome = run_tool(json.encode(float))
     expect outcome.exit_code == 1
     expect outcome.stdout.starts_with("Ballast: 0.00 g\n\nSurfaces in 4 of 4 profiles.\n")
     expect outcome.stdout.contains("SHORTFALL: 2000 dbar. It stops at 0 dbar")
@@ -1243,8 +1176,10 @@ test "says when it's the weights that fall short" with scenarios {
 }
 
 test "recommends nothing for a float that can't surface" with scenarios {
+  var float = example_float()
+  float.mass_g = 26_000
   with_tool(() => {
-    expect run_changed("25250", "26000") == CommandResult {
+    expect run_tool(json.encode(float)) == CommandResult {
       exit_code: 3,
       stdout: "No ballast is safe. Even with none, the float is 129.77 g too heavy to surface in \"amazon-plume\".\n",
     }
@@ -1275,24 +1210,18 @@ test "two ignored columns may have one name" with scenarios {
     """
   top = "plume-top,0,28.9,31.50\nplume-top,15,28.6,33.80\n"
   rows = (rows_of("equator") + top + rows_of("amazon-plume")).lines().map(row => "1,{row},2\n")
-  float = example_json
-    .replace("25000", "25000.1")
-    .replace(`"base_j_per_cm3": 8`, `"base_j_per_cm3": 7.96`)
-    .replace("0.15", "0.05")
-    .replace("228", "228.2")
+  float = nudged_float(base_j_per_cm3: 7.96, park_hours: 228.2, volume_cm3: 25000.1)
+  csv = "qc,profile,pressure_dbar,temperature_c,salinity_psu,qc\n{rows.join("")}"
   with_tool(() => {
-    write_file("changed.json", float)
-    write_file("qc.csv", "qc,profile,pressure_dbar,temperature_c,salinity_psu,qc\n{rows.join("")}")
-    expect run_command("changed.json qc.csv") == CommandResult { stdout: expected }
+    expect run_tool(json.encode(float), csv) == CommandResult { stdout: expected }
   })
 }
 
 test "a needed column that appears twice is refused by name" with scenarios {
   rows = rows_of("equator").replace("\n", ",35.00\n")
+  csv = "profile,pressure_dbar,temperature_c,salinity_psu,salinity_psu\n{rows}"
   with_tool(() => {
-    write_file("twice.csv", "profile,pressure_dbar,temperature_c,salinity_psu,salinity_psu\n{rows}")
-    expect run_command("float.json twice.csv")
-      == refused("twice.csv: two columns are named salinity_psu")
+    expect run_tool(example_json, csv) == refused("given.csv: two columns are named salinity_psu")
   })
 }
 
@@ -1300,10 +1229,10 @@ test "bad input is refused with its file's name" with scenarios {
   with_tool(() => {
     expect run_command("x drift.csv") == refused(`"x": no such file or folder`)
     expect run_command("float.json x") == refused(`"x": no such file or folder`)
-    expect run_changed("0.4 ", "40 ")
-      == refused(`changed.json: "pump.efficiency": must be 0.001 to 1`)
-    expect run_changed("2000", "2500")
-      == refused(`drift.csv: profile "labrador-sea" ends at 2000 dbar, above the target`)
+    expect run_tool(example_json.replace(`"efficiency": 0.4`, `"efficiency": 40`))
+      == refused(`given.json: "pump.efficiency": must be 0.001 to 1`)
+    expect run_tool(example_json.replace(`"target_dbar": 2000`, `"target_dbar": 2500`))
+      == refused(`given.csv: profile "labrador-sea" ends at 2000 dbar, above the target`)
     expect run_command("float.json -", input: "") == refused("-: there are no profiles")
     write_file("latin.csv", [u8(0xe9)])
     expect run_command("float.json latin.csv") == refused("latin.csv: it isn't UTF-8")
@@ -1313,7 +1242,7 @@ test "bad input is refused with its file's name" with scenarios {
 
 // Both versions have the plume, but the new one's first bytes are a whole drift without it.
 test "profiles that are rewritten while they're read aren't mixed" with scenarios {
-  plume = example_csv.lines().filter(line => line.starts_with("amazon")).join("\n")
+  plume = rows_of("amazon-plume").trim_suffix("\n")
   longer = example_csv.replace("amazon-plume", "salty-tropic").replace("31.50", "35.50") + plume
   operation = each(1..=12)
   with_tool(() => {
@@ -1334,13 +1263,13 @@ test "profiles that are rewritten while they're read aren't mixed" with scenario
 test "a profile's name can't control the terminal" with scenarios {
   with_tool(() => {
     escape = "{Char(u8(27))}"
-    outcome = run_command("float.json -", input: example_csv.replace("amazon", escape))
+    outcome = run_tool(example_json, example_csv.replace("amazon", escape))
     expect outcome.exit_code == 0 and not outcome.stdout.contains(escape)
   })
 }
 
 test "damaged profiles are refused or flown, and never crash" (position: u16, new_byte: u8?) {
-  var bytes = copy example_csv.bytes, float = fixtures.example_float()
+  var bytes = copy example_csv.bytes, float = example_float()
   index = Int(position) % bytes.size
   if new_byte is some(byte) { bytes[index] = byte } else { bytes.truncate(index) }
   float.mission.target_dbar = 20
