@@ -1,4 +1,5 @@
-// These tests run the real main on a simulated machine.
+// These tests run the real main on a simulated machine. The helpers come first, and then the tests,
+// by subject.
 import json
 import random
 import sim
@@ -7,6 +8,8 @@ import ./design { Grams, Weight }
 import ./fixtures { csv_header, example_csv, example_float, example_json, grams_in, words_after }
 import ./plain
 import ./profiles { Profile, Sample }
+
+// --- Running the command ---
 
 fn with_tool(scene: fn()) {
   scenarios.run(
@@ -28,6 +31,18 @@ fn run_tool(float_json: Str, csv: Str = example_csv, options: Str = "") -> Comma
   outcome
 }
 
+fn refused(message: Str) -> CommandResult {
+  CommandResult { exit_code: 2, stderr: "ballast: {message}\n" }
+}
+
+// The warning of an unmeasured surface counts short profiles too, so deleting them changes it.
+fn without_surface_warning(outcome: CommandResult) -> CommandResult {
+  lines = outcome.stdout.split('\n').filter(line => not line.starts_with("WARNING: No sample"))
+  CommandResult { ..outcome, stdout: lines.join("\n") }
+}
+
+// --- Floats and profiles to give it ---
+
 // The example's float, nudged so that no figure in a test's report is near an edge at which it
 // would round the other way. Values such as 7.93 and 25000.2 mean nothing more than that, and nor
 // does the lower draw while moving, which makes the energies less sensitive to the times.
@@ -40,12 +55,58 @@ fn nudged_float(base_j_per_cm3: F64, park_hours: F64, volume_cm3: F64 = 25000.0)
   float
 }
 
+// The example's float, with its shrinkage spelled in this way.
+fn with_shrinkage(per_dbar: Str) -> Text {
+  example_json.replace(`"shrinkage_per_dbar": 2.4e-6`, "\"shrinkage_per_dbar\": {per_dbar}")
+}
+
 // Each kind of weight is its grams and its count.
 fn weights_of(kinds: [(Grams, Int)]) -> List<Weight> {
   kinds.map(((grams, count)) => Weight { grams, count })
 }
 
 fn csv_of(rows: [Text]) -> Text { csv_header + rows.join("") }
+
+// The example's rows for one profile.
+fn rows_of(name: Str) -> Text {
+  example_csv.lines().filter(line => line.starts_with(name)).map(line => "{line}\n").join("")
+}
+
+// A cast in cold water that ends at this pressure.
+fn cast_to(name: Str, dbar: Int) -> Text {
+  "{name},0,4.1,34.85\n{name},300,3.9,34.88\n{name},1000,3.5,34.89\n{name},{dbar},3.3,34.92\n"
+}
+
+// The plume, with this salinity at the surface, if its cast ends at 1990 dbar.
+fn short_plume(salinity: Str) -> Text {
+  rows_of("amazon-plume").replace("31.50", salinity).replace(",2000,", ",1990,")
+}
+
+// Up to eight casts, of which some may be short. Each has few enough digits for the quick reader.
+fn any_casts(edit rng: random.Rng, target: Dbar) -> List<Profile> {
+  var casts = fixtures.any_calm_drift(edit rng, rng.between(1, 8), target)
+  fixtures.cut_some_short(edit rng, edit casts)
+  for edit cast in casts {
+    cast.samples = cast.samples.map(sample => Sample {
+      dbar: (sample.dbar * 100.0).ceil() / 100.0,
+      celsius: (sample.celsius * 1000.0).round() / 1000.0,
+      salinity: (sample.salinity * 1000.0).round() / 1000.0,
+    })
+  }
+
+  casts
+}
+
+// Half the time the rows are mixed, which takes the plain reader.
+fn any_rows_of(edit rng: random.Rng, casts: [Profile]) -> List<Text> {
+  var rows = casts.flat_map(
+    cast => cast.samples.map(at => "{cast.name},{at.dbar},{at.celsius},{at.salinity}\n")
+  )
+  if rng.chance(0.5) { rng.shuffle(edit rows) }
+  rows
+}
+
+// --- What a report should say ---
 
 const example_report = """
   Ballast: 576.70 g
@@ -64,28 +125,48 @@ const example_report = """
 
   """
 
+fn named_in(casts: [Profile], line: [Str]) -> Profile {
+  casts.first_where(cast => line.any(word => word.starts_with("\"{cast.name}\"")))
+    else panic("the line names no cast")
+}
+
+fn expect_heaviest(float: Design, casts: [Profile], named: Profile, limit: Grams) {
+  slack = plain.tolerance(float, limit)
+  expect casts.all(cast => plain.is_safe(float, cast, limit - slack))
+  expect not plain.is_safe(float, named, limit + 0.01 + slack)
+}
+
+// The warnings that this float, these rows and the line on its battery call for.
+fn warnings_for(float: Design, casts: [Profile], rows: [Text], battery: Str) -> List<Text> {
+  var warnings = List<Text>()
+  unseen = casts.filter(cast => cast.samples.all(sample => sample.dbar > 0.0))
+  if rows.first_where(row => unseen.any(cast => row.starts_with("{cast.name},"))) is some(row) {
+    of_all = "of {casts.size.with_noun("profile", "profiles")}"
+    warnings.push(
+      "WARNING: No sample at the surface in {unseen.size} {of_all} (the first is \"{row.cut(',').0}\"). Lighter water there could keep the float down."
+    )
+  }
+
+  if float.hull.shrinkage_per_dbar > 4e-6 {
+    warnings.push(
+      "WARNING: This hull may be too soft to park without trimming, which the battery life leaves out. Untrimmed, the float could sink and be lost."
+    )
+  }
+
+  if battery.starts_with("Battery: 0 ") {
+    warnings.push("WARNING: The battery can't pay for one cycle, so the float may never come up.")
+  }
+
+  warnings
+}
+
+// --- The ballast ---
+
 test "recommends weights for the example" with scenarios {
   with_tool(() => {
     expect run_command("float.json drift.csv") == CommandResult { stdout: example_report }
     expect run_command("float.json -", input: example_csv)
       == CommandResult { stdout: example_report }
-  })
-}
-
-test "a file that only the plain reader takes gets the same report" with scenarios {
-  unusual = each(
-    example_csv.replace(",2000,", ",2e3,"),
-    example_csv.replace("equator,60,26.5,36.20\n", "") + "equator,60,26.5,36.20\n",
-  )
-  with_tool(() => {
-    expect run_tool(example_json, unusual) == CommandResult { stdout: example_report }
-  })
-}
-
-test "a surface sample that reads below zero still sets the limit" with scenarios {
-  with_tool(() => {
-    low_reading = example_csv.replace("amazon-plume,0,", "amazon-plume,-2,")
-    expect run_tool(example_json, low_reading) == CommandResult { stdout: example_report }
   })
 }
 
@@ -102,6 +183,48 @@ test "--dives adds a row for each profile" with scenarios {
       == CommandResult { stdout: "{example_report}\n{rows}\n" }
   })
 }
+
+test "a surface sample that reads below zero still sets the limit" with scenarios {
+  with_tool(() => {
+    low_reading = example_csv.replace("amazon-plume,0,", "amazon-plume,-2,")
+    expect run_tool(example_json, low_reading) == CommandResult { stdout: example_report }
+  })
+}
+
+// The proofs start after the file is read, so this goes from its rows to what's printed.
+test "the ballast is the best that surfaces in all the water in the file" (seed: u64)
+    with scenarios {
+  var rng = random.new(seed), float = fixtures.any_marginal_float(edit rng, 40)
+  if rng.chance(0.3) { float.bladder.max_cm3 += F32(0.01 * float.hull.volume_cm3) }
+  if rng.chance(0.1) { float.mass_g = fixtures.grams(1.03 * float.hull.volume_cm3) }
+  fixtures.park_anywhere(edit rng, edit float)
+  casts = any_casts(edit rng, float.mission.target_dbar)
+  rows = any_rows_of(edit rng, casts)
+  with_tool(() => {
+    outcome = run_tool(json.encode(float), csv_of(rows))
+    expect outcome.stderr == ""
+    if words_after(outcome.stdout, "No ballast is safe. Even with none, the float is")
+        is some(line) {
+      expect_heaviest(float, casts, named_in(casts, line), -grams_in(line[0]))
+      return
+    }
+
+    ballast = grams_in((words_after(outcome.stdout, "Ballast:") else panic("no ballast"))[0])
+    slack = plain.tolerance(float, ballast)
+    var heavier = copy float
+    heavier.mass_g += fixtures.grams(rng.float() * float.mission.reserve_lift_g) - 0.01
+    for cast in casts {
+      expect plain.is_safe(float, cast, ballast - slack)
+      expect plain.least_lift(heavier, cast, ballast - slack) > 0.0
+    }
+
+    line = words_after(outcome.stdout, "To surface: at most") else panic("no limit")
+    expect_heaviest(float, casts, named_in(casts, line), grams_in(line[0]))
+    if outcome.exit_code != 0 { expect ballast + float.weights[0].grams > grams_in(line[0]) }
+  })
+}
+
+// --- Shortfalls, and floats that are too heavy ---
 
 test "reports the shortfall of a bladder that's too small" with scenarios {
   expected = """
@@ -141,6 +264,32 @@ test "says how much lift a bladder lacks, for outside weights or a soft hull" wi
       .contains("is 139.42 g of lift too small")
   })
 }
+
+test "says when it's the weights that fall short" with scenarios {
+  // Each kind that would fit has run out, and the rest are too heavy.
+  var float = example_float()
+  float.weights = float.weights.flat_map(kind => weights_of([(kind.grams, 0), (1000, kind.count)]))
+  with_tool(() => {
+    outcome = run_tool(json.encode(float))
+    expect outcome.exit_code == 1
+    expect outcome.stdout.starts_with("Ballast: 0.00 g\n\nSurfaces in 4 of 4 profiles.\n")
+    expect outcome.stdout.contains("SHORTFALL: 2000 dbar. It stops at 0 dbar")
+    expect outcome.stdout.contains("No sum of these weights is from 530.45 to 620.23 g.\n")
+  })
+}
+
+test "recommends nothing for a float that can't surface" with scenarios {
+  var float = example_float()
+  float.mass_g = 26_000
+  with_tool(() => {
+    expect run_tool(json.encode(float)) == CommandResult {
+      exit_code: 3,
+      stdout: "No ballast is safe. Even with none, the float is 129.77 g too heavy to surface in \"amazon-plume\".\n",
+    }
+  })
+}
+
+// --- The reserve of a soft hull ---
 
 // With 370.89 g this float sinks to the target in the plume, and can't rise from there.
 test "a soft hull's ballast stays a reserve away from losing the float" with scenarios {
@@ -301,58 +450,7 @@ test "a soft hull that's within its reserve of being lost is too heavy" with sce
   })
 }
 
-test "warns that a soft hull could be lost without trimming" with scenarios {
-  expected = """
-    Ballast: 520.00 g
-      2 x 250.00 g
-      4 x 5.00 g
-
-    Surfaces in 4 of 4 profiles.
-    Reaches 2000 dbar in 4 of 4 profiles.
-
-    To reach depth: at least 419.22 g, in "labrador-sea" (100.78 g to spare)
-    To surface: at most 620.23 g, in "amazon-plume" (100.23 g to spare)
-
-    Battery: 271 cycles of 14.59 kJ in the costliest profile, "labrador-sea"
-             278 cycles of 14.23 kJ if it meets them all equally often
-    WARNING: This hull may be too soft to park without trimming, which the battery life leaves out. Untrimmed, the float could sink and be lost.
-
-    """
-  var float = example_float()
-  float.hull.shrinkage_per_dbar = 6e-6
-  with_tool(() => {
-    expect run_tool(json.encode(float)) == CommandResult { stdout: expected }
-  })
-}
-
-// The example's float, with its shrinkage spelled in this way.
-fn with_shrinkage(per_dbar: Str) -> Text {
-  example_json.replace(`"shrinkage_per_dbar": 2.4e-6`, "\"shrinkage_per_dbar\": {per_dbar}")
-}
-
-test "the warning starts just above 4e-6" with scenarios {
-  spelling = each("4e-6", "4e-06", "0.000004")
-  expected = """
-    Ballast: 533.35 g
-      2 x 250.00 g
-      1 x 28.35 g
-      1 x 5.00 g
-
-    Surfaces in 4 of 4 profiles.
-    Reaches 2000 dbar in 4 of 4 profiles.
-
-    To reach depth: at least 447.49 g, in "amazon-plume" (85.86 g to spare)
-    To surface: at most 620.23 g, in "amazon-plume" (86.88 g to spare)
-
-    Battery: 264 cycles of 15.00 kJ in the costliest profile, "amazon-plume"
-             266 cycles of 14.83 kJ if it meets them all equally often
-
-    """
-  with_tool(() => {
-    expect run_tool(with_shrinkage(spelling)) == CommandResult { stdout: expected }
-    expect run_tool(with_shrinkage("4.000001e-6")).stdout.contains("WARNING")
-  })
-}
+// --- Parking, and shallow cycles ---
 
 test "parks at one depth, and profiles from another" with scenarios {
   expected = """
@@ -514,43 +612,6 @@ test "a float may stop above, at or below its parking depth" with scenarios {
   })
 }
 
-test "a soft hull's warning goes under all four of the battery's lines" with scenarios {
-  expected = """
-    Ballast: 648.35 g
-      2 x 250.00 g
-      1 x 100.00 g
-      1 x 28.35 g
-      4 x 5.00 g
-
-    Surfaces in 2 of 2 profiles.
-    Parks at 500 dbar in 2 of 2 profiles.
-    Reaches 2000 dbar in 2 of 2 profiles.
-
-    To reach depth: at least 482.01 g, in "labrador-sea" (166.34 g to spare)
-    To surface: at most 814.46 g, in "gulf-stream" (166.11 g to spare)
-
-    Costliest deep cycle: 11.44 kJ, in "labrador-sea"
-    Costliest shallow cycle: 6.53 kJ, in "labrador-sea"
-    Battery: 484 cycles, 162 deep, whichever profiles it meets
-             492 cycles, 164 deep, if it meets them all equally often
-    WARNING: This hull may be too soft to park without trimming, which the battery life leaves out. Untrimmed, the float could sink and be lost.
-
-    profile,lightest_g,heaviest_g,deepest_dbar,least_oil_cm3,parked_oil_cm3,descent_hours,ascent_hours,pump_j,cycle_j,cycles,parked_dbar,shallow_cycle_j
-    labrador-sea,482.01,814.65,2000,138.6,164.9,4.02,3.30,6631,11444,484,500,6533
-    gulf-stream,461.48,814.46,2000,156.2,170.6,4.42,3.38,6066,10961,501,500,6345
-
-    """
-  var float = nudged_float(base_j_per_cm3: 8.06, park_hours: 227.8, volume_cm3: 25000.1)
-  float.hull.shrinkage_per_dbar = 6e-6
-  float.weight_density_g_per_cm3 = 7.9
-  float.mission.park_dbar = 500
-  float.mission.deep_every = 3
-  csv = csv_of([rows_of("labrador-sea"), rows_of("gulf-stream")])
-  with_tool(() => {
-    expect run_tool(json.encode(float), csv, "--dives") == CommandResult { stdout: expected }
-  })
-}
-
 test "counts of cycles have their nouns and commas" with scenarios {
   var float = example_float()
   float.mission.park_dbar = 1000
@@ -581,145 +642,7 @@ test "parking below the target is refused" with scenarios {
   })
 }
 
-// The example's rows for one profile.
-fn rows_of(name: Str) -> Text {
-  example_csv.lines().filter(line => line.starts_with(name)).map(line => "{line}\n").join("")
-}
-
-// A cast in cold water that ends at this pressure.
-fn cast_to(name: Str, dbar: Int) -> Text {
-  "{name},0,4.1,34.85\n{name},300,3.9,34.88\n{name},1000,3.5,34.89\n{name},{dbar},3.3,34.92\n"
-}
-
-// The plume, with this salinity at the surface, if its cast ends at 1990 dbar.
-fn short_plume(salinity: Str) -> Text {
-  rows_of("amazon-plume").replace("31.50", salinity).replace(",2000,", ",1990,")
-}
-
-test "a short cast's light water limits the ballast" with scenarios {
-  expected = """
-    Ballast: 543.35 g
-      2 x 250.00 g
-      1 x 28.35 g
-      3 x 5.00 g
-
-    Too short to fly, but checked for surfacing: 1 of 4 profiles (the first is "amazon-plume").
-    Surfaces in 3 of 3 profiles.
-    Reaches 2000 dbar in 3 of 3 profiles.
-
-    To reach depth: at least 530.25 g, in "equator" (13.10 g to spare)
-    To surface: at most 553.62 g, in "amazon-plume" (10.27 g to spare)
-
-    Battery: 304 cycles of 13.02 kJ in the costliest profile, "equator"
-             309 cycles of 12.82 kJ if it meets them all equally often
-
-    """
-  float = nudged_float(base_j_per_cm3: 7.93, park_hours: 228.7)
-  csv = csv_of([
-    rows_of("labrador-sea"),
-    rows_of("gulf-stream"),
-    rows_of("equator"),
-    short_plume("28.00"),
-  ])
-  with_tool(() => {
-    expect run_tool(json.encode(float), csv) == CommandResult { stdout: expected }
-  })
-}
-
-test "a mistyped name doesn't hide light water" with scenarios {
-  expected = """
-    Ballast: 478.35 g
-      1 x 250.00 g
-      2 x 100.00 g
-      1 x 28.35 g
-
-    Too short to fly, but checked for surfacing: 1 of 5 profiles (the first is "amazon-plme").
-    Surfaces in 4 of 4 profiles.
-    Reaches 2000 dbar in 0 of 4 profiles.
-    SHORTFALL: 1009 dbar. It stops at 991 dbar in "labrador-sea".
-    No ballast can do both, since the bladder's range is 52.82 g of lift too small.
-
-    To reach depth: at least 531.48 g, in "amazon-plume" (53.13 g short)
-    To surface: at most 478.66 g, in "amazon-plme" (0.31 g to spare)
-
-    Battery: 428 cycles of 9.25 kJ in the costliest profile, "amazon-plume"
-             436 cycles of 9.08 kJ if it meets them all equally often
-    WARNING: No sample at the surface in 1 of 5 profiles (the first is "amazon-plume"). Lighter water there could keep the float down.
-
-    profile,lightest_g,heaviest_g,deepest_dbar,least_oil_cm3,parked_oil_cm3,descent_hours,ascent_hours,pump_j,cycle_j,cycles
-    labrador-sea,531.05,780.81,991,10.0,10.2,3.61,3.03,4086,8800,449
-    gulf-stream,530.90,740.66,1009,10.0,10.2,3.56,3.09,4305,9021,438
-    equator,531.28,712.47,1085,10.0,10.2,3.83,3.32,4444,9249,428
-    amazon-plume,531.48,637.15,1074,10.0,10.2,3.81,3.28,4455,9252,428
-
-    """
-  float = nudged_float(base_j_per_cm3: 7.99, park_hours: 227.9, volume_cm3: 25001.0)
-  csv = csv_of([
-    rows_of("labrador-sea"),
-    rows_of("gulf-stream"),
-    rows_of("equator"),
-    "amazon-plme,0,28.9,24.00\n",
-    rows_of("amazon-plume").replace(",0,28.9,31.50", ",5,28.8,32.30"),
-  ])
-  with_tool(() => {
-    expect run_tool(json.encode(float), csv, "--dives")
-      == CommandResult { exit_code: 1, stdout: expected }
-  })
-}
-
-test "a float can be too heavy for a short cast" with scenarios {
-  var float = nudged_float(base_j_per_cm3: 7.93, park_hours: 228.7)
-  float.mass_g = 25_900
-  csv = csv_of([rows_of("equator"), short_plume("31.50")])
-  with_tool(() => {
-    expect run_tool(json.encode(float), csv) == CommandResult {
-      exit_code: 3,
-      stdout: "No ballast is safe. Even with none, the float is 29.77 g too heavy to surface in \"amazon-plume\".\n",
-    }
-  })
-}
-
-test "a short cast is tested down to its last whole decibar" with scenarios {
-  expected = """
-    Ballast: 550.05 g
-      1 x 250.00 g
-      2 x 100.00 g
-      3 x 28.35 g
-      3 x 5.00 g
-
-    Too short to fly, but checked for surfacing: 1 of 3 profiles (the first is "deep-basin").
-    Surfaces in 2 of 2 profiles.
-    Parks at 500 dbar in 2 of 2 profiles.
-    Reaches 1000 dbar in 2 of 2 profiles.
-
-    To reach depth: at least 419.42 g, in "labrador-sea" (130.63 g to spare)
-    To surface: at most 680.95 g, in "deep-basin" (130.90 g to spare)
-
-    Costliest deep cycle: 8.79 kJ, in "labrador-sea"
-    Costliest shallow cycle: 6.86 kJ, in "labrador-sea"
-    Battery: 539 cycles, 135 deep, whichever profiles it meets
-             552 cycles, 138 deep, if it meets them all equally often
-    WARNING: This hull may be too soft to park without trimming, which the battery life leaves out. Untrimmed, the float could sink and be lost.
-
-    profile,lightest_g,heaviest_g,deepest_dbar,least_oil_cm3,parked_oil_cm3,descent_hours,ascent_hours,pump_j,cycle_j,cycles,parked_dbar,shallow_cycle_j
-    labrador-sea,419.42,695.93,1000,124.9,176.5,2.01,1.60,4651,8794,539,500,6858
-    gulf-stream,396.50,694.77,1000,147.4,182.0,2.25,1.69,4147,8345,567,500,6522
-
-    """
-  var float = nudged_float(base_j_per_cm3: 8.01, park_hours: 227.4, volume_cm3: 25000.2)
-  float.hull.shrinkage_per_dbar = 8e-6
-  float.mission.target_dbar = 1000
-  float.mission.park_dbar = 500
-  float.mission.deep_every = 4
-  csv = csv_of([
-    rows_of("labrador-sea"),
-    "deep-basin,0,4.0,34.60\ndeep-basin,400,3.8,34.00\ndeep-basin,800.6,3.6,33.20\n",
-    rows_of("gulf-stream"),
-  ])
-  with_tool(() => {
-    expect run_tool(json.encode(float), csv, "--dives") == CommandResult { stdout: expected }
-  })
-}
+// --- Short profiles ---
 
 test "doesn't fly a short profile, and says so" with scenarios {
   expected = """
@@ -801,6 +724,19 @@ test "names the short profile that appears first, and gives short ones no rows" 
   })
 }
 
+test "short profiles are counted and named as on the other lines" with scenarios {
+  with_tool(() => {
+    short = List.filled_by(1200, i => "{Char(u8(27))}é{i},1,4,35\n")
+    printed = run_tool(example_json, csv_of(short + [rows_of("equator")])).stdout
+    expect printed.contains("surface in 1,200 of 1,201 profiles (the first is \"\u{fffd}é0\"). ")
+    expect printed.contains(
+      "\n\nToo short to fly, but checked for surfacing: 1,200 of 1,201 profiles (the first is \"\u{fffd}é0\").\nSurfaces"
+    )
+    expect run_tool(example_json, csv_of([rows_of("equator"), cast_to("", 1990)])).stdout
+      .contains(`1 of 2 profiles (the first is "").`)
+  })
+}
+
 test "a profile is short whether it ends above or below the parking depth" with scenarios {
   expected = """
     Ballast: 576.70 g
@@ -840,6 +776,119 @@ test "a profile is short whether it ends above or below the parking depth" with 
   })
 }
 
+test "a short cast's light water limits the ballast" with scenarios {
+  expected = """
+    Ballast: 543.35 g
+      2 x 250.00 g
+      1 x 28.35 g
+      3 x 5.00 g
+
+    Too short to fly, but checked for surfacing: 1 of 4 profiles (the first is "amazon-plume").
+    Surfaces in 3 of 3 profiles.
+    Reaches 2000 dbar in 3 of 3 profiles.
+
+    To reach depth: at least 530.25 g, in "equator" (13.10 g to spare)
+    To surface: at most 553.62 g, in "amazon-plume" (10.27 g to spare)
+
+    Battery: 304 cycles of 13.02 kJ in the costliest profile, "equator"
+             309 cycles of 12.82 kJ if it meets them all equally often
+
+    """
+  float = nudged_float(base_j_per_cm3: 7.93, park_hours: 228.7)
+  csv = csv_of([
+    rows_of("labrador-sea"),
+    rows_of("gulf-stream"),
+    rows_of("equator"),
+    short_plume("28.00"),
+  ])
+  with_tool(() => {
+    expect run_tool(json.encode(float), csv) == CommandResult { stdout: expected }
+  })
+}
+
+test "a mistyped name doesn't hide light water" with scenarios {
+  expected = """
+    Ballast: 478.35 g
+      1 x 250.00 g
+      2 x 100.00 g
+      1 x 28.35 g
+
+    Too short to fly, but checked for surfacing: 1 of 5 profiles (the first is "amazon-plme").
+    Surfaces in 4 of 4 profiles.
+    Reaches 2000 dbar in 0 of 4 profiles.
+    SHORTFALL: 1009 dbar. It stops at 991 dbar in "labrador-sea".
+    No ballast can do both, since the bladder's range is 52.82 g of lift too small.
+
+    To reach depth: at least 531.48 g, in "amazon-plume" (53.13 g short)
+    To surface: at most 478.66 g, in "amazon-plme" (0.31 g to spare)
+
+    Battery: 428 cycles of 9.25 kJ in the costliest profile, "amazon-plume"
+             436 cycles of 9.08 kJ if it meets them all equally often
+    WARNING: No sample at the surface in 1 of 5 profiles (the first is "amazon-plume"). Lighter water there could keep the float down.
+
+    profile,lightest_g,heaviest_g,deepest_dbar,least_oil_cm3,parked_oil_cm3,descent_hours,ascent_hours,pump_j,cycle_j,cycles
+    labrador-sea,531.05,780.81,991,10.0,10.2,3.61,3.03,4086,8800,449
+    gulf-stream,530.90,740.66,1009,10.0,10.2,3.56,3.09,4305,9021,438
+    equator,531.28,712.47,1085,10.0,10.2,3.83,3.32,4444,9249,428
+    amazon-plume,531.48,637.15,1074,10.0,10.2,3.81,3.28,4455,9252,428
+
+    """
+  float = nudged_float(base_j_per_cm3: 7.99, park_hours: 227.9, volume_cm3: 25001.0)
+  csv = csv_of([
+    rows_of("labrador-sea"),
+    rows_of("gulf-stream"),
+    rows_of("equator"),
+    "amazon-plme,0,28.9,24.00\n",
+    rows_of("amazon-plume").replace(",0,28.9,31.50", ",5,28.8,32.30"),
+  ])
+  with_tool(() => {
+    expect run_tool(json.encode(float), csv, "--dives")
+      == CommandResult { exit_code: 1, stdout: expected }
+  })
+}
+
+test "a short cast is tested down to its last whole decibar" with scenarios {
+  expected = """
+    Ballast: 550.05 g
+      1 x 250.00 g
+      2 x 100.00 g
+      3 x 28.35 g
+      3 x 5.00 g
+
+    Too short to fly, but checked for surfacing: 1 of 3 profiles (the first is "deep-basin").
+    Surfaces in 2 of 2 profiles.
+    Parks at 500 dbar in 2 of 2 profiles.
+    Reaches 1000 dbar in 2 of 2 profiles.
+
+    To reach depth: at least 419.42 g, in "labrador-sea" (130.63 g to spare)
+    To surface: at most 680.95 g, in "deep-basin" (130.90 g to spare)
+
+    Costliest deep cycle: 8.79 kJ, in "labrador-sea"
+    Costliest shallow cycle: 6.86 kJ, in "labrador-sea"
+    Battery: 539 cycles, 135 deep, whichever profiles it meets
+             552 cycles, 138 deep, if it meets them all equally often
+    WARNING: This hull may be too soft to park without trimming, which the battery life leaves out. Untrimmed, the float could sink and be lost.
+
+    profile,lightest_g,heaviest_g,deepest_dbar,least_oil_cm3,parked_oil_cm3,descent_hours,ascent_hours,pump_j,cycle_j,cycles,parked_dbar,shallow_cycle_j
+    labrador-sea,419.42,695.93,1000,124.9,176.5,2.01,1.60,4651,8794,539,500,6858
+    gulf-stream,396.50,694.77,1000,147.4,182.0,2.25,1.69,4147,8345,567,500,6522
+
+    """
+  var float = nudged_float(base_j_per_cm3: 8.01, park_hours: 227.4, volume_cm3: 25000.2)
+  float.hull.shrinkage_per_dbar = 8e-6
+  float.mission.target_dbar = 1000
+  float.mission.park_dbar = 500
+  float.mission.deep_every = 4
+  csv = csv_of([
+    rows_of("labrador-sea"),
+    "deep-basin,0,4.0,34.60\ndeep-basin,400,3.8,34.00\ndeep-basin,800.6,3.6,33.20\n",
+    rows_of("gulf-stream"),
+  ])
+  with_tool(() => {
+    expect run_tool(json.encode(float), csv, "--dives") == CommandResult { stdout: expected }
+  })
+}
+
 test "a shortfall's depth is about the whole profiles" with scenarios {
   expected = """
     Ballast: 510.00 g
@@ -867,6 +916,18 @@ test "a shortfall's depth is about the whole profiles" with scenarios {
   })
 }
 
+test "a float can be too heavy for a short cast" with scenarios {
+  var float = nudged_float(base_j_per_cm3: 7.93, park_hours: 228.7)
+  float.mass_g = 25_900
+  csv = csv_of([rows_of("equator"), short_plume("31.50")])
+  with_tool(() => {
+    expect run_tool(json.encode(float), csv) == CommandResult {
+      exit_code: 3,
+      stdout: "No ballast is safe. Even with none, the float is 29.77 g too heavy to surface in \"amazon-plume\".\n",
+    }
+  })
+}
+
 test "a float that's too heavy gets no line on short profiles" with scenarios {
   var float = nudged_float(base_j_per_cm3: 7.93, park_hours: 228.7)
   float.mass_g = 25_900
@@ -877,45 +938,6 @@ test "a float that's too heavy gets no line on short profiles" with scenarios {
       stdout: "No ballast is safe. Even with none, the float is 29.77 g too heavy to surface in \"amazon-plume\".\n",
     }
   })
-}
-
-test "a file of nothing but short profiles is refused" with scenarios {
-  csv = csv_of([cast_to("irminger", 1990), cast_to("rockall", 1500)])
-  with_tool(() => {
-    expect run_tool(example_json, csv)
-      == refused(`given.csv: profile "irminger" ends at 1990 dbar, above the target`)
-  })
-}
-
-test "a short profile with a mistake is refused" with scenarios {
-  with_tool(() => {
-    (good, short) = (rows_of("equator"), cast_to("irminger", 1500))
-    expect run_tool(example_json, csv_of([good, short, "irminger,300,3.8,34.87\n"]))
-      == refused(`given.csv: profile "irminger" has two samples at 300 dbar`)
-    expect run_tool(example_json, csv_of([good, short.replace("irminger,0,", "irminger,50,")]))
-      == refused(
-        `given.csv: profile "irminger" starts at 50 dbar, and needs a sample in the top 10`
-      )
-  })
-}
-
-test "short profiles are counted and named as on the other lines" with scenarios {
-  with_tool(() => {
-    short = List.filled_by(1200, i => "{Char(u8(27))}é{i},1,4,35\n")
-    printed = run_tool(example_json, csv_of(short + [rows_of("equator")])).stdout
-    expect printed.contains("surface in 1,200 of 1,201 profiles (the first is \"\u{fffd}é0\"). ")
-    expect printed.contains(
-      "\n\nToo short to fly, but checked for surfacing: 1,200 of 1,201 profiles (the first is \"\u{fffd}é0\").\nSurfaces"
-    )
-    expect run_tool(example_json, csv_of([rows_of("equator"), cast_to("", 1990)])).stdout
-      .contains(`1 of 2 profiles (the first is "").`)
-  })
-}
-
-// That warning counts short profiles too.
-fn without_surface_warning(outcome: CommandResult) -> CommandResult {
-  lines = outcome.stdout.split('\n').filter(line => not line.starts_with("WARNING: No sample"))
-  CommandResult { ..outcome, stdout: lines.join("\n") }
 }
 
 // The short ones are salty enough that they can't set the limit.
@@ -953,6 +975,28 @@ test "short profiles in dense water give the answer that deleting them does" (se
       }
   })
 }
+
+test "a file of nothing but short profiles is refused" with scenarios {
+  csv = csv_of([cast_to("irminger", 1990), cast_to("rockall", 1500)])
+  with_tool(() => {
+    expect run_tool(example_json, csv)
+      == refused(`given.csv: profile "irminger" ends at 1990 dbar, above the target`)
+  })
+}
+
+test "a short profile with a mistake is refused" with scenarios {
+  with_tool(() => {
+    (good, short) = (rows_of("equator"), cast_to("irminger", 1500))
+    expect run_tool(example_json, csv_of([good, short, "irminger,300,3.8,34.87\n"]))
+      == refused(`given.csv: profile "irminger" has two samples at 300 dbar`)
+    expect run_tool(example_json, csv_of([good, short.replace("irminger,0,", "irminger,50,")]))
+      == refused(
+        `given.csv: profile "irminger" starts at 50 dbar, and needs a sample in the top 10`
+      )
+  })
+}
+
+// --- Warnings ---
 
 test "warns of profiles with no sample at the surface, short or whole" with scenarios {
   expected = """
@@ -992,6 +1036,91 @@ test "a sample misses the surface if it's below 0 dbar, by however little" with 
     outcome = run_tool(example_json, csv_of([rows_of("equator").replace(",0,", ",{top},")]))
     expect outcome.exit_code == 0
     expect outcome.stdout.contains(`surface in 1 of 1 profile (the first is "equator").`) == misses
+  })
+}
+
+test "warns that a soft hull could be lost without trimming" with scenarios {
+  expected = """
+    Ballast: 520.00 g
+      2 x 250.00 g
+      4 x 5.00 g
+
+    Surfaces in 4 of 4 profiles.
+    Reaches 2000 dbar in 4 of 4 profiles.
+
+    To reach depth: at least 419.22 g, in "labrador-sea" (100.78 g to spare)
+    To surface: at most 620.23 g, in "amazon-plume" (100.23 g to spare)
+
+    Battery: 271 cycles of 14.59 kJ in the costliest profile, "labrador-sea"
+             278 cycles of 14.23 kJ if it meets them all equally often
+    WARNING: This hull may be too soft to park without trimming, which the battery life leaves out. Untrimmed, the float could sink and be lost.
+
+    """
+  var float = example_float()
+  float.hull.shrinkage_per_dbar = 6e-6
+  with_tool(() => {
+    expect run_tool(json.encode(float)) == CommandResult { stdout: expected }
+  })
+}
+
+test "the warning starts just above 4e-6" with scenarios {
+  spelling = each("4e-6", "4e-06", "0.000004")
+  expected = """
+    Ballast: 533.35 g
+      2 x 250.00 g
+      1 x 28.35 g
+      1 x 5.00 g
+
+    Surfaces in 4 of 4 profiles.
+    Reaches 2000 dbar in 4 of 4 profiles.
+
+    To reach depth: at least 447.49 g, in "amazon-plume" (85.86 g to spare)
+    To surface: at most 620.23 g, in "amazon-plume" (86.88 g to spare)
+
+    Battery: 264 cycles of 15.00 kJ in the costliest profile, "amazon-plume"
+             266 cycles of 14.83 kJ if it meets them all equally often
+
+    """
+  with_tool(() => {
+    expect run_tool(with_shrinkage(spelling)) == CommandResult { stdout: expected }
+    expect run_tool(with_shrinkage("4.000001e-6")).stdout.contains("WARNING")
+  })
+}
+
+test "a soft hull's warning goes under all four of the battery's lines" with scenarios {
+  expected = """
+    Ballast: 648.35 g
+      2 x 250.00 g
+      1 x 100.00 g
+      1 x 28.35 g
+      4 x 5.00 g
+
+    Surfaces in 2 of 2 profiles.
+    Parks at 500 dbar in 2 of 2 profiles.
+    Reaches 2000 dbar in 2 of 2 profiles.
+
+    To reach depth: at least 482.01 g, in "labrador-sea" (166.34 g to spare)
+    To surface: at most 814.46 g, in "gulf-stream" (166.11 g to spare)
+
+    Costliest deep cycle: 11.44 kJ, in "labrador-sea"
+    Costliest shallow cycle: 6.53 kJ, in "labrador-sea"
+    Battery: 484 cycles, 162 deep, whichever profiles it meets
+             492 cycles, 164 deep, if it meets them all equally often
+    WARNING: This hull may be too soft to park without trimming, which the battery life leaves out. Untrimmed, the float could sink and be lost.
+
+    profile,lightest_g,heaviest_g,deepest_dbar,least_oil_cm3,parked_oil_cm3,descent_hours,ascent_hours,pump_j,cycle_j,cycles,parked_dbar,shallow_cycle_j
+    labrador-sea,482.01,814.65,2000,138.6,164.9,4.02,3.30,6631,11444,484,500,6533
+    gulf-stream,461.48,814.46,2000,156.2,170.6,4.42,3.38,6066,10961,501,500,6345
+
+    """
+  var float = nudged_float(base_j_per_cm3: 8.06, park_hours: 227.8, volume_cm3: 25000.1)
+  float.hull.shrinkage_per_dbar = 6e-6
+  float.weight_density_g_per_cm3 = 7.9
+  float.mission.park_dbar = 500
+  float.mission.deep_every = 3
+  csv = csv_of([rows_of("labrador-sea"), rows_of("gulf-stream")])
+  with_tool(() => {
+    expect run_tool(json.encode(float), csv, "--dives") == CommandResult { stdout: expected }
   })
 }
 
@@ -1041,98 +1170,6 @@ test "it's the costliest cycle that the battery has to pay for" with scenarios {
   })
 }
 
-// Up to eight casts, of which some may be short. Each has few enough digits for the quick reader.
-fn any_casts(edit rng: random.Rng, target: Dbar) -> List<Profile> {
-  var casts = fixtures.any_calm_drift(edit rng, rng.between(1, 8), target)
-  fixtures.cut_some_short(edit rng, edit casts)
-  for edit cast in casts {
-    cast.samples = cast.samples.map(sample => Sample {
-      dbar: (sample.dbar * 100.0).ceil() / 100.0,
-      celsius: (sample.celsius * 1000.0).round() / 1000.0,
-      salinity: (sample.salinity * 1000.0).round() / 1000.0,
-    })
-  }
-
-  casts
-}
-
-// Half the time the rows are mixed, which takes the plain reader.
-fn any_rows_of(edit rng: random.Rng, casts: [Profile]) -> List<Text> {
-  var rows = casts.flat_map(
-    cast => cast.samples.map(at => "{cast.name},{at.dbar},{at.celsius},{at.salinity}\n")
-  )
-  if rng.chance(0.5) { rng.shuffle(edit rows) }
-  rows
-}
-
-fn named_in(casts: [Profile], line: [Str]) -> Profile {
-  casts.first_where(cast => line.any(word => word.starts_with("\"{cast.name}\"")))
-    else panic("the line names no cast")
-}
-
-// The proofs start after the file is read, so this goes from its rows to what's printed.
-test "the ballast is the best that surfaces in all the water in the file" (seed: u64)
-    with scenarios {
-  var rng = random.new(seed), float = fixtures.any_marginal_float(edit rng, 40)
-  if rng.chance(0.3) { float.bladder.max_cm3 += F32(0.01 * float.hull.volume_cm3) }
-  if rng.chance(0.1) { float.mass_g = fixtures.grams(1.03 * float.hull.volume_cm3) }
-  fixtures.park_anywhere(edit rng, edit float)
-  casts = any_casts(edit rng, float.mission.target_dbar)
-  rows = any_rows_of(edit rng, casts)
-  with_tool(() => {
-    outcome = run_tool(json.encode(float), csv_of(rows))
-    expect outcome.stderr == ""
-    if words_after(outcome.stdout, "No ballast is safe. Even with none, the float is")
-        is some(line) {
-      expect_heaviest(float, casts, named_in(casts, line), -grams_in(line[0]))
-      return
-    }
-
-    ballast = grams_in((words_after(outcome.stdout, "Ballast:") else panic("no ballast"))[0])
-    slack = plain.tolerance(float, ballast)
-    var heavier = copy float
-    heavier.mass_g += fixtures.grams(rng.float() * float.mission.reserve_lift_g) - 0.01
-    for cast in casts {
-      expect plain.is_safe(float, cast, ballast - slack)
-      expect plain.least_lift(heavier, cast, ballast - slack) > 0.0
-    }
-
-    line = words_after(outcome.stdout, "To surface: at most") else panic("no limit")
-    expect_heaviest(float, casts, named_in(casts, line), grams_in(line[0]))
-    if outcome.exit_code != 0 { expect ballast + float.weights[0].grams > grams_in(line[0]) }
-  })
-}
-
-fn expect_heaviest(float: Design, casts: [Profile], named: Profile, limit: Grams) {
-  slack = plain.tolerance(float, limit)
-  expect casts.all(cast => plain.is_safe(float, cast, limit - slack))
-  expect not plain.is_safe(float, named, limit + 0.01 + slack)
-}
-
-// The warnings that this float, these rows and the line on its battery call for.
-fn warnings_for(float: Design, casts: [Profile], rows: [Text], battery: Str) -> List<Text> {
-  var warnings = List<Text>()
-  unseen = casts.filter(cast => cast.samples.all(sample => sample.dbar > 0.0))
-  if rows.first_where(row => unseen.any(cast => row.starts_with("{cast.name},"))) is some(row) {
-    of_all = "of {casts.size.with_noun("profile", "profiles")}"
-    warnings.push(
-      "WARNING: No sample at the surface in {unseen.size} {of_all} (the first is \"{row.cut(',').0}\"). Lighter water there could keep the float down."
-    )
-  }
-
-  if float.hull.shrinkage_per_dbar > 4e-6 {
-    warnings.push(
-      "WARNING: This hull may be too soft to park without trimming, which the battery life leaves out. Untrimmed, the float could sink and be lost."
-    )
-  }
-
-  if battery.starts_with("Battery: 0 ") {
-    warnings.push("WARNING: The battery can't pay for one cycle, so the float may never come up.")
-  }
-
-  warnings
-}
-
 test "a report ends with just the warnings that it calls for" (seed: u64) with scenarios {
   var rng = random.new(seed), float = fixtures.any_marginal_float(edit rng, 20)
   if rng.chance(0.5) { float.hull.shrinkage_per_dbar = F64(rng.below(9)) / 1e6 }
@@ -1162,32 +1199,16 @@ test "a report ends with just the warnings that it calls for" (seed: u64) with s
   })
 }
 
-test "says when it's the weights that fall short" with scenarios {
-  // Each kind that would fit has run out, and the rest are too heavy.
-  var float = example_float()
-  float.weights = float.weights.flat_map(kind => weights_of([(kind.grams, 0), (1000, kind.count)]))
-  with_tool(() => {
-    outcome = run_tool(json.encode(float))
-    expect outcome.exit_code == 1
-    expect outcome.stdout.starts_with("Ballast: 0.00 g\n\nSurfaces in 4 of 4 profiles.\n")
-    expect outcome.stdout.contains("SHORTFALL: 2000 dbar. It stops at 0 dbar")
-    expect outcome.stdout.contains("No sum of these weights is from 530.45 to 620.23 g.\n")
-  })
-}
+// --- Reading the input ---
 
-test "recommends nothing for a float that can't surface" with scenarios {
-  var float = example_float()
-  float.mass_g = 26_000
+test "a file that only the plain reader takes gets the same report" with scenarios {
+  unusual = each(
+    example_csv.replace(",2000,", ",2e3,"),
+    example_csv.replace("equator,60,26.5,36.20\n", "") + "equator,60,26.5,36.20\n",
+  )
   with_tool(() => {
-    expect run_tool(json.encode(float)) == CommandResult {
-      exit_code: 3,
-      stdout: "No ballast is safe. Even with none, the float is 129.77 g too heavy to surface in \"amazon-plume\".\n",
-    }
+    expect run_tool(example_json, unusual) == CommandResult { stdout: example_report }
   })
-}
-
-fn refused(message: Str) -> CommandResult {
-  CommandResult { exit_code: 2, stderr: "ballast: {message}\n" }
 }
 
 test "two ignored columns may have one name" with scenarios {
@@ -1260,14 +1281,6 @@ test "profiles that are rewritten while they're read aren't mixed" with scenario
   })
 }
 
-test "a profile's name can't control the terminal" with scenarios {
-  with_tool(() => {
-    escape = "{Char(u8(27))}"
-    outcome = run_tool(example_json, example_csv.replace("amazon", escape))
-    expect outcome.exit_code == 0 and not outcome.stdout.contains(escape)
-  })
-}
-
 test "damaged profiles are refused or flown, and never crash" (position: u16, new_byte: u8?) {
   var bytes = copy example_csv.bytes, float = example_float()
   index = Int(position) % bytes.size
@@ -1277,6 +1290,16 @@ test "damaged profiles are refused or flown, and never crash" (position: u16, ne
   drift = parse_bytes(bytes.utf8_lossy(), float.mission.target_dbar) catch _ { return }
   chosen = plan.recommend(float, drift) catch _ { return }
   expect report.summary(float, drift, chosen).starts_with("Ballast: ")
+}
+
+// --- Writing the output ---
+
+test "a profile's name can't control the terminal" with scenarios {
+  with_tool(() => {
+    escape = "{Char(u8(27))}"
+    outcome = run_tool(example_json, example_csv.replace("amazon", escape))
+    expect outcome.exit_code == 0 and not outcome.stdout.contains(escape)
+  })
 }
 
 test "a reader that goes away ends the tool with 141" with scenarios {
