@@ -224,6 +224,80 @@ test "the ballast is the best that surfaces in all the water in the file" (seed:
   })
 }
 
+test "the ballast may be nothing, and a limit may be negative" with scenarios {
+  expected = """
+    Ballast: 0.00 g
+
+    Surfaces in 4 of 4 profiles.
+    Reaches 2000 dbar in 4 of 4 profiles.
+
+    To reach depth: at least -19.45 g, in "amazon-plume" (19.45 g to spare)
+    To surface: at most 70.33 g, in "amazon-plume" (70.33 g to spare)
+
+    Battery: 304 cycles of 12.99 kJ in the costliest profile, "amazon-plume"
+             308 cycles of 12.83 kJ if it meets them all equally often
+
+    """
+  var float = nudged_float(base_j_per_cm3: 7.96, park_hours: 228.2, volume_cm3: 25000.1)
+  float.mass_g = 25_800
+  float.weights = weights_of([(250, 2), (100, 4)])
+  with_tool(() => {
+    expect run_tool(json.encode(float)) == CommandResult { stdout: expected }
+  })
+}
+
+// 600 and 641.69 g are each 20.845 g from the middle.
+test "of two sums as near the middle, the lighter is made from the fewest pieces" with scenarios {
+  expected = """
+    Ballast: 600.00 g
+      2 x 300.00 g
+
+    Surfaces in 1 of 1 profile.
+    Reaches 2000 dbar in 1 of 1 profile.
+
+    To reach depth: at least 530.25 g, in "equator" (69.75 g to spare)
+    To surface: at most 711.44 g, in "equator" (111.44 g to spare)
+
+    Battery: 314 cycles of 12.57 kJ in the costliest profile, "equator"
+             314 cycles of 12.57 kJ if it meets them all equally often
+
+    """
+  var float = nudged_float(base_j_per_cm3: 7.93, park_hours: 227.0)
+  float.weights = weights_of([(641.69, 1), (300, 2), (150, 4)])
+  csv = csv_of([rows_of("equator")])
+  with_tool(() => {
+    expect run_tool(json.encode(float), csv) == CommandResult { stdout: expected }
+  })
+}
+
+test "light water between two whole decibars doesn't stop the float" with scenarios {
+  expected = """
+    Ballast: 655.00 g
+      1 x 250.00 g
+      4 x 100.00 g
+      1 x 5.00 g
+
+    Surfaces in 1 of 1 profile.
+    Reaches 2000 dbar in 1 of 1 profile.
+
+    To reach depth: at least 530.02 g, in "labrador-sea" (124.98 g to spare)
+    To surface: at most 779.79 g, in "labrador-sea" (124.79 g to spare)
+
+    Battery: 336 cycles of 11.76 kJ in the costliest profile, "labrador-sea"
+             336 cycles of 11.76 kJ if it meets them all equally often
+
+    profile,lightest_g,heaviest_g,deepest_dbar,least_oil_cm3,parked_oil_cm3,descent_hours,ascent_hours,pump_j,cycle_j,cycles
+    labrador-sea,530.02,779.79,2000,118.3,130.7,6.10,6.10,6063,11761,336
+
+    """
+  float = nudged_float(base_j_per_cm3: 7.93, park_hours: 228.7)
+  lens = "labrador-sea,50,3.4,34.65\nlabrador-sea,50.5,3.4,5.00\nlabrador-sea,51,3.4,34.65\n"
+  csv = csv_of([rows_of("labrador-sea").replace("labrador-sea,200,", lens + "labrador-sea,200,")])
+  with_tool(() => {
+    expect run_tool(json.encode(float), csv, "--dives") == CommandResult { stdout: expected }
+  })
+}
+
 // --- Shortfalls, and floats that are too heavy ---
 
 test "reports the shortfall of a bladder that's too small" with scenarios {
@@ -889,6 +963,34 @@ test "a short cast is tested down to its last whole decibar" with scenarios {
   })
 }
 
+test "a cast with no sample below the surface sets the limit by its lightest water" with scenarios {
+  expected = """
+    Ballast: 566.70 g
+      2 x 250.00 g
+      2 x 28.35 g
+      2 x 5.00 g
+
+    Too short to fly, but checked for surfacing: 1 of 2 profiles (the first is "bucket").
+    Surfaces in 1 of 1 profile.
+    Reaches 2000 dbar in 1 of 1 profile.
+
+    To reach depth: at least 530.46 g, in "equator" (36.24 g to spare)
+    To surface: at most 604.01 g, in "bucket" (37.31 g to spare)
+
+    Battery: 308 cycles of 12.83 kJ in the costliest profile, "equator"
+             308 cycles of 12.83 kJ if it meets them all equally often
+
+    """
+  float = nudged_float(base_j_per_cm3: 7.91, park_hours: 228.7, volume_cm3: 25000.2)
+  csv = csv_of([
+    rows_of("equator"),
+    "bucket,-2,27.0,35.00\nbucket,-1,28.5,30.50\nbucket,-0.2,27.5,34.00\n",
+  ])
+  with_tool(() => {
+    expect run_tool(json.encode(float), csv) == CommandResult { stdout: expected }
+  })
+}
+
 test "a shortfall's depth is about the whole profiles" with scenarios {
   expected = """
     Ballast: 510.00 g
@@ -1211,6 +1313,47 @@ test "a file that only the plain reader takes gets the same report" with scenari
   })
 }
 
+test "columns may come in any order, with CR LF and a quoted name" with scenarios {
+  expected = """
+    Ballast: 576.70 g
+      2 x 250.00 g
+      2 x 28.35 g
+      4 x 5.00 g
+
+    Surfaces in 2 of 2 profiles.
+    Reaches 2000 dbar in 2 of 2 profiles.
+
+    To reach depth: at least 530.65 g, in "plume, north" (46.05 g to spare)
+    To surface: at most 620.43 g, in "plume, north" (43.73 g to spare)
+
+    Battery: 309 cycles of 12.78 kJ in the costliest profile, "plume, north"
+             315 cycles of 12.56 kJ if it meets them all equally often
+
+    profile,lightest_g,heaviest_g,deepest_dbar,least_oil_cm3,parked_oil_cm3,descent_hours,ascent_hours,pump_j,cycle_j,cycles
+    labrador-sea,530.23,779.99,2000,42.6,55.0,6.10,6.10,6640,12353,320
+    "plume, north",530.65,620.43,2000,42.2,54.6,6.10,6.10,7061,12776,309
+
+    """
+  float = nudged_float(base_j_per_cm3: 7.91, park_hours: 228.7, volume_cm3: 25000.2)
+  csv = [
+    `salinity_psu,temperature_c,profile,pressure_dbar`,
+    `34.60,3.4,labrador-sea,0`,
+    `34.80,3.6,labrador-sea,200`,
+    `34.86,3.5,labrador-sea,1000`,
+    `34.92,3.2,labrador-sea,2000`,
+    `31.50,28.9,"plume, north",0`,
+    `33.80,28.6,"plume, north",15`,
+    `36.20,27.9,"plume, north",40`,
+    `36.00,17.0,"plume, north",150`,
+    `34.75,7.6,"plume, north",500`,
+    `34.72,4.9,"plume, north",1000`,
+    `34.97,3.5,"plume, north",2000`,
+  ].join("\r\n")
+  with_tool(() => {
+    expect run_tool(json.encode(float), csv, "--dives") == CommandResult { stdout: expected }
+  })
+}
+
 test "two ignored columns may have one name" with scenarios {
   expected = """
     Ballast: 576.70 g
@@ -1243,6 +1386,26 @@ test "a needed column that appears twice is refused by name" with scenarios {
   csv = "profile,pressure_dbar,temperature_c,salinity_psu,salinity_psu\n{rows}"
   with_tool(() => {
     expect run_tool(example_json, csv) == refused("given.csv: two columns are named salinity_psu")
+  })
+}
+
+test "a misspelled field, or a weight that's finer than 0.01 g, is refused" with scenarios {
+  misspelled = example_json.replace(`"weights"`, `"weight_density": 11.3, "weights"`)
+  too_fine = example_json.replace(`"grams": 28.35`, `"grams": 28.355`)
+  with_tool(() => {
+    expect run_tool(misspelled) == refused(
+      `given.json: line 20: the name at column 3 isn't allowed here. Did you mean weight_density_g_per_cm3?`
+    )
+    expect run_tool(too_fine)
+      == refused(`given.json: "weights[2].grams": must have at most 2 digits after the point`)
+  })
+}
+
+test "one empty cell in a needed column refuses the whole file" with scenarios {
+  csv = csv_of([rows_of("equator").replace(",13.5,35.35", ",13.5,")])
+  with_tool(() => {
+    expect run_tool(example_json, csv)
+      == refused("given.csv: salinity_psu: is empty, but must be a number, on line 4")
   })
 }
 
