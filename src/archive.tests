@@ -1,9 +1,7 @@
 import random
-import ./fixtures { example_csv, example_drift }
+import ./fixtures { csv_header, example_csv, example_drift }
 import ./profiles { Profile }
 import ./samples { Samples }
-
-const header = "profile,pressure_dbar,temperature_c,salinity_psu\n"
 
 // It also checks what the quick reader has noted about each profile against its samples.
 fn read_text(text: [u8], target: Dbar, sizes: Sizes = Sizes {}) -> List<Profile>? {
@@ -24,7 +22,7 @@ test "the example is read as the plain reader reads it" {
 
 test "each profile is read once, wherever the parts and the buffers end" {
   rows = "\n\nb,0,4,35\r\nb,2.5,-1.25,33\n\r\nb,100,5,35\n\"é\",120,5,35\n\"é\",-0.5,20,34.001\nc,1,2,3\nc,101,2,3"
-  text = header + rows + each("", "\n", "\n\n")
+  text = csv_header + rows + each("", "\n", "\n\n")
   sizes = Sizes { part_bytes: each(1..100), buffer_bytes: each(128, 131) }
   expect read_text(text, 100, sizes) == profiles.parse(text, 100)
 }
@@ -32,9 +30,9 @@ test "each profile is read once, wherever the parts and the buffers end" {
 test "it reads short profiles itself, wherever the parts end" {
   rows = "z,99.99999,4,35\nz,0,4,35\na,0,4,35\na,100,4,35\n,-1,4,35\né,3,4,35\nb,100.0,5,35\nb,1,5,35\ny,0,4,35"
   sizes = Sizes { part_bytes: each(1..100), buffer_bytes: 128 }
-  found = try read_bytes(header + rows, 100, sizes)
+  found = try read_bytes(csv_header + rows, 100, sizes)
   expect found.short(100).map(index => "{found.name(index)}") == ["z", "", "é", "y"]
-  expect read_text(header + rows, 100, sizes) == profiles.parse(header + rows, 100)
+  expect read_text(csv_header + rows, 100, sizes) == profiles.parse(csv_header + rows, 100)
 }
 
 test "it gives up on a short profile that's wrong, or that has more rows elsewhere" {
@@ -49,11 +47,12 @@ test "it gives up on a short profile that's wrong, or that has more rows elsewhe
     ("b,1,4,35\nb,100,4,35\n", "b,0,4,35"),
   )
   sizes = Sizes { part_bytes: each(7, 1000), buffer_bytes: 128 }
-  expect read_text("{header}{before}a,0,4,35\na,100,4,35\n{after}", 100, sizes) is none
+  expect read_text("{csv_header}{before}a,0,4,35\na,100,4,35\n{after}", 100, sizes) is none
 }
 
 test "it gives up on a short profile whose name isn't UTF-8" {
-  expect read_text(concat([header, "a,0,4,35\na,100,4,35\n", [u8(0xe9)], ",0,4,35"]), 100) is none
+  expect read_text(concat([csv_header, "a,0,4,35\na,100,4,35\n", [u8(0xe9)], ",0,4,35"]), 100)
+    is none
 }
 
 test "it gives up on a file that's wrong, or that has a profile in two places" {
@@ -74,11 +73,11 @@ test "it gives up on a file that's wrong, or that has a profile in two places" {
     "a,0,4,35\na,100,4,35\nb,0,4,35\nb,100,4,35\na,1,4,35\na,101,4,35",
   )
   sizes = Sizes { part_bytes: each(7, 1000), buffer_bytes: 128 }
-  expect read_text(header + rows, 100, sizes) is none
+  expect read_text(csv_header + rows, 100, sizes) is none
 }
 
 test "it takes values at the very ends of their ranges" {
-  text = "{header}a,-5,-3,0\na,12000,40,42\n,10,0,0\n,100,0,0"
+  text = "{csv_header}a,-5,-3,0\na,12000,40,42\n,10,0,0\n,100,0,0"
   expect read_text(text, 100) == profiles.parse(text, 100)
 }
 
@@ -168,7 +167,7 @@ const needed_names: List<Text> = ["profile", "pressure_dbar", "temperature_c", "
 
 // The same two profiles, with these columns put in anywhere.
 fn with_columns(edit rng: random.Rng, names: [Text]) -> Text {
-  var rows = "{header}a,0,4,35\na,100,5,34\nb,1,6,33".lines()
+  var rows = "{csv_header}a,0,4,35\na,100,5,34\nb,1,6,33".lines()
     .map(line => line.split(',').map(cell => "{cell}"))
   for name in names {
     at = rng.below(rows[0].size + 1)

@@ -73,7 +73,8 @@ test "so is every level of a short profile, in a table that has been used" (seed
       if rng.chance(0.8) { fixtures.cut_short(edit rng, edit profile) }
     }
 
-    table.fill(float, :loose(group), fixtures.indexes_of(group))
+    drift = Drift.loose(group)
+    table.fill(float, drift, drift.indexes())
     expect table.levels() == plain_column.tabulate(float, group)
   }
 }

@@ -1,12 +1,12 @@
-const example: Str = embed "../examples/float.json"
+import ./fixtures { example_json }
 
 fn refusal(from: Str, to: Str) -> Text {
-  _ = parse(example.replace(from, to)) catch e { return "{e}" }
+  _ = parse(example_json.replace(from, to)) catch e { return "{e}" }
   "accepted"
 }
 
 test "reads the example, with exact weights" {
-  design = parse(example)
+  design = parse(example_json)
   expect design.mission.target_dbar == 2000
   expect design.weights[2] == Weight { grams: 28.35, count: 3 }
   expect design.weight_density_g_per_cm3 is none

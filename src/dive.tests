@@ -204,21 +204,32 @@ fn any_ballasts(edit rng: random.Rng, float: Design, levels: [Level]) -> [Ballas
   ballasts
 }
 
-test "every lane matches the plain version" (seed: u64) {
-  var rng = random.new(seed), float = any_float(edit rng, 120)
+// A float, with a profile and a ballast for each lane, and the table of their water.
+data Group { float: Design, drift: List<Profile>, levels: List<Level>, ballasts: [Ballast; lanes] }
+
+// The float may park anywhere.
+fn any_group(edit rng: random.Rng, take float: Design, is_calm: Bool = false) -> Group {
   park_anywhere(edit rng, edit float)
-  drift = any_drift(edit rng, lanes, float.mission.target_dbar)
+  drift = if is_calm {
+    fixtures.any_calm_drift(edit rng, lanes, float.mission.target_dbar)
+  } else {
+    any_drift(edit rng, lanes, float.mission.target_dbar)
+  }
+
   levels = tabulate(float, drift)
   ballasts = any_ballasts(edit rng, float, levels)
+  Group { float, drift, levels, ballasts }
+}
+
+test "every lane matches the plain version" (seed: u64) {
+  var rng = random.new(seed)
+  Group { float, drift, levels, ballasts } = any_group(edit rng, any_float(edit rng, 120))
   for k, dive in fly(float, levels, ballasts) { expect_plain(dive, float, drift[k], ballasts[k]) }
 }
 
 test "so does a shallow cycle, which parks as the deep one does" (seed: u64) {
-  var rng = random.new(seed), float = any_float(edit rng, 120)
-  park_anywhere(edit rng, edit float)
-  drift = any_drift(edit rng, lanes, float.mission.target_dbar)
-  levels = tabulate(float, drift)
-  ballasts = any_ballasts(edit rng, float, levels)
+  var rng = random.new(seed)
+  Group { float, drift, levels, ballasts } = any_group(edit rng, any_float(edit rng, 120))
   deep = fly(float, levels, ballasts)
   for k, dive in fly_shallow(float, levels, ballasts) {
     expect_near(dive, float, ballasts[k], tried => plain.fly_shallow(float, drift[k], tried))
@@ -230,13 +241,10 @@ test "so does a shallow cycle, which parks as the deep one does" (seed: u64) {
 
 // Below this share an F32 is too coarse for a float that coasts, as README.md says.
 test "so does any lane whose drag is a five-thousandth of its ballast and bladder" (seed: u64) {
-  var rng = random.new(seed), float = any_float(edit rng, 120)
-  park_anywhere(edit rng, edit float)
-  float.hull.drag_area_cm2 = 0.1 * 1e7.pow(rng.float())
-  float.mission.speed_m_per_s = 0.02 * 100.0.pow(rng.float())
-  drift = any_drift(edit rng, lanes, float.mission.target_dbar)
-  levels = tabulate(float, drift)
-  ballasts = any_ballasts(edit rng, float, levels)
+  var rng = random.new(seed), drawn = any_float(edit rng, 120)
+  drawn.hull.drag_area_cm2 = 0.1 * 1e7.pow(rng.float())
+  drawn.mission.speed_m_per_s = 0.02 * 100.0.pow(rng.float())
+  Group { float, drift, levels, ballasts } = any_group(edit rng, drawn)
   for k, dive in fly(float, levels, ballasts) {
     scale = F64(ballasts[k]).abs() + F64(float.bladder.max_cm3)
     if F64(controls_of(float).cruise_oil) >= scale / 5000.0 {
@@ -263,21 +271,16 @@ test "the deepest dive matches the plain version" {
 }
 
 test "a lane isn't affected by the others" (seed: u64) {
-  var rng = random.new(seed), float = any_float(edit rng, 120)
-  park_anywhere(edit rng, edit float)
-  drift = any_drift(edit rng, lanes, float.mission.target_dbar)
-  levels = tabulate(float, drift)
-  ballasts = any_ballasts(edit rng, float, levels)
+  var rng = random.new(seed)
+  Group { float, drift, levels, ballasts } = any_group(edit rng, any_float(edit rng, 120))
   k = rng.below(lanes)
   alone = fly(float, tabulate(float, [drift[k]]), [ballasts[k]; lanes])[0]
   expect fly(float, levels, ballasts)[k] == alone
 }
 
 test "a lane's outcome is that of its whole dive" (seed: u64) {
-  var rng = random.new(seed), float = any_float(edit rng, 120)
-  park_anywhere(edit rng, edit float)
-  levels = tabulate(float, any_drift(edit rng, lanes, float.mission.target_dbar))
-  ballasts = any_ballasts(edit rng, float, levels)
+  var rng = random.new(seed)
+  Group { float, levels, ballasts, .. } = any_group(edit rng, any_float(edit rng, 120))
   found = outcomes(float, levels, ballasts, ballasts)
   for k, dive in fly(float, levels, ballasts) {
     expect has(found.reaches, k) == (dive.deepest_dbar == float.mission.target_dbar)
@@ -286,11 +289,9 @@ test "a lane's outcome is that of its whole dive" (seed: u64) {
 }
 
 test "so is that of a float that's near its limits, and both are the plain version's" (seed: u64) {
-  var rng = random.new(seed), float = fixtures.any_marginal_float(edit rng, 60)
-  park_anywhere(edit rng, edit float)
-  drift = fixtures.any_calm_drift(edit rng, lanes, float.mission.target_dbar)
-  levels = tabulate(float, drift)
-  ballasts = any_ballasts(edit rng, float, levels)
+  var rng = random.new(seed)
+  Group { float, drift, levels, ballasts } =
+    any_group(edit rng, fixtures.any_marginal_float(edit rng, 60), is_calm: true)
   found = outcomes(float, levels, ballasts, ballasts)
   for k, dive in fly(float, levels, ballasts) {
     expect has(found.safe, k) == dive.is_safe

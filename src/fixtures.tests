@@ -2,6 +2,7 @@
 import random
 import ./column { Level, Table }
 import ./design { Design, Grams }
+import ./drift { Drift }
 import ./profiles { Profile, Sample }
 import ./samples { Samples }
 
@@ -29,11 +30,10 @@ pub fn list_of(samples: Samples) -> List<Sample> {
   })
 }
 
-pub fn indexes_of(drift: [Profile]) -> List<Size> { List.filled_by(drift.size, i => i) }
-
 pub fn tabulate(float: Design, group: [Profile]) -> List<Level> {
   var table = Table.new(float)
-  table.fill(float, :loose(group), indexes_of(group))
+  drift = Drift.loose(group)
+  table.fill(float, drift, drift.indexes())
   table.levels()
 }
 

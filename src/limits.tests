@@ -13,9 +13,10 @@ fn range_of(float: Design, profile: Profile) -> SureRange {
   sure_range(float, samples)
 }
 
-fn expect_sure(float: Design, drift: [Profile]) {
-  for i, exact in window.search(float, :loose(drift), fixtures.indexes_of(drift)) {
-    range = range_of(float, drift[i])
+fn expect_sure(float: Design, casts: [Profile]) {
+  drift = Drift.loose(casts)
+  for i, exact in window.search(float, drift, drift.indexes()) {
+    range = range_of(float, casts[i])
     expect F64(exact.lightest - 0.01) < F64(range.lightest)
     expect F64(exact.heaviest + 0.01) > F64(range.heaviest)
   }
@@ -68,9 +69,9 @@ test "closely sampled water has a sure range that's nearly its window" {
 test "the limits are those of all the windows, and a tie goes to the first" (seed: u64) {
   var rng = random.new(seed)
   float = any_float(edit rng, 30)
-  var drift = any_mixed_drift(edit rng, rng.between(1, 8), float.mission.target_dbar)
-  drift.append(drift.reversed())
-  expect find(float, :loose(drift)) == among(float, :loose(drift), fixtures.indexes_of(drift))
+  casts = any_mixed_drift(edit rng, rng.between(1, 8), float.mission.target_dbar)
+  drift = Drift.loose(casts + casts.reversed())
+  expect find(float, drift) == among(float, drift, drift.indexes())
 }
 
 test "a short profile can only set the heaviest limit, and a tie still goes to the first" (
@@ -83,7 +84,7 @@ test "a short profile can only set the heaviest limit, and a tie still goes to t
   fixtures.cut_some_short(edit rng, edit drift)
 
   // Each is searched alone, so no layer of its table is repeated.
-  indexes = fixtures.indexes_of(drift)
+  indexes = Drift.loose(drift).indexes()
   alone = indexes.map(index => window.search(float, :loose(drift), [index])[0])
   whole = indexes.filter(index => plain.target_in(float, drift[index]) == float.mission.target_dbar)
   deepest = try whole.max_by(index => alone[index].lightest)

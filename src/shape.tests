@@ -1,4 +1,4 @@
-const usual = "profile,pressure_dbar,temperature_c,salinity_psu\n"
+import ./fixtures { csv_header }
 
 // The first row's name, and the rows that are read along with it.
 fn read(header: Str, rows: Str) -> (Text, List<Reading>) {
@@ -22,7 +22,7 @@ test "rows are read until the shape or the name changes" {
     "a1,10.5,-1.2/0,34.700\n",
     "a1,10.5,-1.250,34.700",
   )
-  expect read(usual, rows + other) == ("a1", [[105, -1250, 34_700, 0], [999, -1, 1, 0]])
+  expect read(csv_header, rows + other) == ("a1", [[105, -1250, 34_700, 0], [999, -1, 1, 0]])
 }
 
 test "columns are found by name, with quotes, blanks and CR LF" {
@@ -35,17 +35,19 @@ test "columns are found by name, with quotes, blanks and CR LF" {
 test "a number is counted in the most places that its measure has had" {
   var places: [Places; measure_count] = [2, 1, 0], out = [[i32(0); 4]; 1]
   text = concat(["a,7,1.25,3\n", [u8(0); row_bytes]])
-  shape = Shape.of(text[..11], Header.parse(usual), edit places)
+  shape = Shape.of(text[..11], Header.parse(csv_header), edit places)
   expect places == [2, 2, 0]
   expect shape.read_rows(text, edit out) == 1 and out[0] == [700, 125, 3, 0]
 }
 
 test "what it isn't sure of is left to the plain reader" {
   number = each("", "-", "1.", ".5", "+1", "1e1", "1 2", "NaN", "1.2.3", "123456789", "0.12345678")
-  expect read(usual, "a,1,{number},3\n") fails Unusual {}
+  expect read(csv_header, "a,1,{number},3\n") fails Unusual {}
   expect read(
-    usual,
+    csv_header,
     each("a,1,2\n", "a,1,2,3,\n", "a\",1,2,3\n", "\"a,b\",1,2\n", "a\r,1,2,3\n"),
   ) fails Unusual {}
-  expect Header.parse(each("profile,depth\n", "profile ,{usual}", "\"{usual}")) fails Unusual {}
+  expect Header.parse(
+    each("profile,depth\n", "profile ,{csv_header}", "\"{csv_header}")
+  ) fails Unusual {}
 }

@@ -1,14 +1,16 @@
 import random
 import ./fixtures {
-  any_calm_drift, any_drift, any_float, any_marginal_float, example_drift, example_float,
-  indexes_of, tabulate, water,
+  any_calm_drift, any_drift, any_float, any_marginal_float, example_drift, example_float, tabulate,
+  water,
 }
 import ./plain
 import ./profiles
 
+fn search_all(float: Design, drift: Drift) -> List<Window> { search(float, drift, drift.indexes()) }
+
 // The plain version changes its answer within a tolerance of each edge.
 fn expect_edges(float: Design, drift: [profiles.Profile]) {
-  windows = search(float, :loose(drift), indexes_of(drift))
+  windows = search_all(float, :loose(drift))
   expect windows.size == drift.size
 
   target = float.mission.target_dbar
@@ -43,7 +45,7 @@ test "the lanes change their answers at the edges, and nowhere else" (drawn: Des
   var rng = random.new(seed), float = copy drawn
   fixtures.set_target(edit float, 1 + float.mission.target_dbar % 30)
   drift = any_drift(edit rng, 1, float.mission.target_dbar)
-  window = search(float, :loose(drift), indexes_of(drift))[0]
+  window = search_all(float, :loose(drift))[0]
 
   var ballasts: [Ballast; lanes] = [window.lightest; lanes]
   for k, edit ballast in ballasts {
@@ -99,7 +101,7 @@ test "a bracket closes on its edge from any guess, and quickly from a good one" 
 test "the example's edges are estimated to a hundredth of a gram" {
   (float, drift) = (example_float(), example_drift())
   (lightest, heaviest) = dive.estimate_edges(float, tabulate(float, drift))
-  for k, window in search(float, :loose(drift), indexes_of(drift)) {
+  for k, window in search_all(float, :loose(drift)) {
     expect F64(lightest[k]).is_near(F64(window.lightest), 0.011)
     expect F64(heaviest[k]).is_near(F64(window.heaviest), 0.011)
   }
@@ -111,7 +113,7 @@ test "so are a soft hull's, which the search would otherwise have to feel for" {
   float.weight_density_g_per_cm3 = each(none, 2.7)
   drift = example_drift()
   (_, heaviest) = dive.estimate_edges(float, tabulate(float, drift))
-  for k, window in search(float, :loose(drift), indexes_of(drift)) {
+  for k, window in search_all(float, :loose(drift)) {
     expect F64(heaviest[k]).is_near(F64(window.heaviest), 0.011)
   }
 }
