@@ -147,19 +147,22 @@ pub fn parse(text: Str, target: Dbar, piece_bytes: Size = 1 << 20) -> List<Profi
     read_all(with_distinct_names(text), piece_bytes)
   }
 
-  if samples_by_name.is_empty() { fail Problem.no_profiles }
-
-  are_all_short =
-    samples_by_name.all((_, samples) => samples.all(sample => last_dbar(sample.dbar) < target))
+  refuse_unless_one_is_whole(samples_by_name, target)
   var profiles = List<Profile>()
-  for name, samples in take samples_by_name {
-    profile = sorted_profile(name, samples)
-    bottom = profile.samples[profile.samples.size - 1].dbar
-    if are_all_short { fail Problem.ends_too_shallow(profile.name, bottom) }
-    profiles.push(profile)
+  for name, samples in take samples_by_name { profiles.push(sorted_profile(name, samples)) }
+  profiles
+}
+
+// Only whole profiles are flown, so without one there's no depth or battery life to report. The
+// message is then about the first profile, whatever is wrong with the later ones.
+fn refuse_unless_one_is_whole(samples_by_name: Map<Text, List<Sample>>, target: Dbar) {
+  if samples_by_name.any((_, samples) => samples.any(sample => last_dbar(sample.dbar) >= target)) {
+    return
   }
 
-  profiles
+  if samples_by_name.is_empty() { fail Problem.no_profiles }
+  first = sorted_profile(samples_by_name.key_at(0), samples_by_name.value_at(0))
+  fail Problem.ends_too_shallow(first.name, first.samples[first.samples.size - 1].dbar)
 }
 
 fn sorted_profile(take name: Text, take samples: List<Sample>) -> Profile {

@@ -66,6 +66,11 @@ test "if every profile is short, the first is refused" {
     == `profile "b" ends at 60 dbar, above the target`
 }
 
+test "but a mistake in the first is named before its end" {
+  expect refusal("{csv_header}b,11,4,35\na,0,4,35").starts_with(`profile "b" starts at 11 dbar`)
+  expect refusal("{csv_header}b,0,4,35\nb,0,4,35") == `profile "b" has two samples at 0 dbar`
+}
+
 test "a bad cell is refused with its line" {
   expect refusal("{csv_header}a,0,4,35\na,100,99999,35")
     == "temperature_c: must be -3 to 40, on line 3"
