@@ -104,7 +104,7 @@ fn run(options: Options) -> Status {
     if options.dives { print_dives(float, drift, chosen, print) }
   })
 
-  if chosen.short_count(float) == 0 { :success } else { :shortfall }
+  if chosen.shortfall_count(float) == 0 { :success } else { :shortfall }
 }
 
 fn report_error(status: Status, message: Str) -> u8 {

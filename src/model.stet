@@ -2,7 +2,8 @@
 // shortcuts. None of this is compiled. It rounds as the lanes do, so that they can be proved to
 // match exactly.
 //
-// The water has a layer for each decibar, from the surface to the target.
+// The water has a layer for each decibar, from the surface to the target or, in a short profile, to
+// the last whole decibar of its cast.
 part proofs/model
 
 import ./design { Ballast, Design, Grams, decisive }

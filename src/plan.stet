@@ -418,7 +418,7 @@ fn detail_of(flown: Dive, window: Window) -> Detail {
 }
 
 // The number of whole profiles in which the float stops above the target.
-pub fn Plan.short_count(self, float: Design) -> Size {
+pub fn Plan.shortfall_count(self, float: Design) -> Size {
   claim (result == 0) == every flown in @dives { flown.deepest_dbar >= float.mission.target_dbar }
 
   @dives.count(flown => flown.deepest_dbar < float.mission.target_dbar)

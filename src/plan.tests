@@ -9,7 +9,7 @@ import ./profiles
 test "the example gets a ballast near the middle of its range" {
   float = example_float()
   plan = recommend(float, :loose(example_drift()))
-  expect plan.short_count(float) == 0
+  expect plan.shortfall_count(float) == 0
 
   // The plume has both the lightest surface and the saltiest deep water.
   expect (plan.lightest.profile, plan.heaviest.profile) == (3, 3)
@@ -57,7 +57,7 @@ test "coarse weights fall short instead of sinking the float" {
   var float = example_float()
   float.weights = [Weight { grams: 350, count: 2 }]
   plan = recommend(float, :loose(example_drift()))
-  expect plan.load.grams == 350 and plan.short_count(float) == 4
+  expect plan.load.grams == 350 and plan.shortfall_count(float) == 4
 }
 
 test "shedding just the reported grams lets a heavy float surface" {
@@ -265,7 +265,7 @@ test "a shortfall gets the heaviest sum that's safe in every profile" (seed: u64
   (ballast, step) = (plan.load.grams, float.weights[0].grams)
   slack = plain.tolerance(float, ballast)
   expect drift.all(profile => plain.fly(float, profile, ballast - slack).is_safe)
-  if plan.short_count(float) > 0 {
+  if plan.shortfall_count(float) > 0 {
     expect drift.any(profile => not plain.fly(float, profile, ballast + step + slack).is_safe)
   }
 }
@@ -299,7 +299,7 @@ test "no other choice of weights does better" (seed: u64) {
   expect least_depth(float, drift, ballast - slack)
     <= depth
     <= least_depth(float, drift, ballast + slack)
-  expect (plan.short_count(float) == 0) == (depth == float.mission.target_dbar)
+  expect (plan.shortfall_count(float) == 0) == (depth == float.mission.target_dbar)
   for i in 0..=large.count {
     for j in 0..=small.count {
       other = large.grams * i + small.grams * j

@@ -8,7 +8,7 @@ import ./sheet { Sheet }
 pub fn summary(float: Design, drift: Drift, chosen: Plan) -> Text {
   [
     weights(float, chosen),
-    too_short(float, drift) + outcome(float, drift, chosen),
+    short_profiles(float, drift) + depths(float, drift, chosen),
     margins(drift, chosen),
     battery(float, drift, chosen) + warnings(float, drift, chosen),
   ].join("\n")
@@ -39,14 +39,15 @@ fn some_of(drift: Drift, indexes: [Size]) -> Text {
   "{indexes.size.with_commas()} {of_all} (the first is {name(drift, indexes[0])})"
 }
 
-fn too_short(float: Design, drift: Drift) -> Text {
+fn short_profiles(float: Design, drift: Drift) -> Text {
   short = drift.short(float.mission.target_dbar)
   if short.is_empty() { return "" }
   "Too short to fly, but checked for surfacing: {some_of(drift, short)}.\n"
 }
 
-fn outcome(float: Design, drift: Drift, chosen: Plan) -> Text {
-  (target, short_count) = (float.mission.target_dbar, chosen.short_count(float))
+// How far the float gets in the whole profiles, and the cause of any shortfall.
+fn depths(float: Design, drift: Drift, chosen: Plan) -> Text {
+  (target, shortfall_count) = (float.mission.target_dbar, chosen.shortfall_count(float))
   of_all = "of {chosen.dives.size.with_noun("profile", "profiles")}"
   surfaces = "Surfaces in {chosen.dives.size.with_commas()} {of_all}.\n"
   parks = if float.mission.park_dbar is some(dbar) {
@@ -56,8 +57,9 @@ fn outcome(float: Design, drift: Drift, chosen: Plan) -> Text {
     ""
   }
 
-  reaches = "Reaches {target} dbar in {(chosen.dives.size - short_count).with_commas()} {of_all}.\n"
-  if short_count == 0 { return surfaces + parks + reaches }
+  reaches =
+    "Reaches {target} dbar in {(chosen.dives.size - shortfall_count).with_commas()} {of_all}.\n"
+  if shortfall_count == 0 { return surfaces + parks + reaches }
 
   worst = chosen.shallowest()
   depth = Int(chosen.dives[worst].deepest_dbar)

@@ -1,6 +1,6 @@
 import ./fixtures { example_drift }
 
-test "a short profile leaves nothing of a longer one in its padding" {
+test "a profile leaves nothing in its padding of one that had more samples" {
   var samples = Samples {}
   for profile in reverse example_drift() {
     samples.load(profile)
