@@ -12,7 +12,7 @@ import ./samples { Samples, block }
 import ./seawater
 import ./window { Window }
 
-// A limit on the ballast, and the index of the first profile that sets it.
+// A limit on the ballast, and the first profile that sets it, as an index into the drift.
 pub data Limit { grams: Ballast, profile: Size }
 
 pub data Limits {
@@ -20,16 +20,19 @@ pub data Limits {
   heaviest: Limit,  // that's safe in every profile
 }
 
-// Each limit is exactly that of the profile that it names, and no short profile has a tighter one.
-// That no whole one has rests on the sure ranges, which are only tested.
-pub spec fn Limits.are_real(self, float: Design, drift: Drift) -> Bool {
-  @lightest.is_lightest(float, drift)
-    and @heaviest.is_heaviest(float, drift)
-    and every index in 0..drift.size() {
-      if drift.is_short(index, float.mission.target_dbar) {
-        is_safe_up_to(float, drift, index, @heaviest.grams)
-      }
+// Each limit is exactly that of the profile that it names.
+pub spec fn Limits.are_exact(self, float: Design, drift: Drift) -> Bool {
+  @lightest.is_lightest(float, drift) and @heaviest.is_heaviest(float, drift)
+}
+
+// No short profile has a tighter limit. That no whole one has rests on the sure ranges, which are
+// only tested.
+pub spec fn Limits.cover_short_profiles(self, float: Design, drift: Drift) -> Bool {
+  every index in 0..drift.size() {
+    if drift.is_short(index, float.mission.target_dbar) {
+      is_safe_up_to(float, drift, index, @heaviest.grams)
     }
+  }
 }
 
 pub spec fn is_safe_up_to(float: Design, drift: Drift, index: Size, grams: Ballast) -> Bool {
@@ -54,10 +57,39 @@ pub spec fn Limit.is_heaviest(self, float: Design, drift: Drift) -> Bool {
   }
 }
 
-// Narrows the limits to a profile's window, if they aren't inside it already.
-pub fn Limits.tighten(edit self, profile: Size, to: Window) {
-  if to.lightest > @lightest.grams { @lightest = Limit { grams: to.lightest, profile } }
-  if to.heaviest < @heaviest.grams { @heaviest = Limit { grams: to.heaviest, profile } }
+// Narrows the limits to the windows of the profiles that have these indexes. A short profile isn't
+// flown, so it can only set the heaviest. Of profiles that tie, the first in the drift is named.
+pub fn Limits.tighten(edit self, float: Design, drift: Drift, indexes: [Size], windows: [Window]) {
+  proved require @are_exact(float, drift), windows.size == indexes.size
+  proved require every i, exact in windows { exact.is_of(float, drift, indexes[i]) }
+  claim @are_exact(float, drift) and @are_within(old self)
+  claim every i, exact in windows { @fit(float, drift, indexes[i], exact) }
+
+  for i, exact in windows {
+    invariant @are_exact(float, drift) and @are_within(old self)
+    invariant every j in 0..i { @fit(float, drift, indexes[j], windows[j]) }
+
+    profile = indexes[i]
+    if (-exact.lightest, profile) < (-@lightest.grams, @lightest.profile)
+        and not drift.is_short(profile, float.mission.target_dbar) {
+      @lightest = Limit { grams: exact.lightest, profile }
+    }
+
+    if (exact.heaviest, profile) < (@heaviest.grams, @heaviest.profile) {
+      @heaviest = Limit { grams: exact.heaviest, profile }
+    }
+  }
+}
+
+pub spec fn Limits.are_within(self, other: Limits) -> Bool {
+  @lightest.grams >= other.lightest.grams and @heaviest.grams <= other.heaviest.grams
+}
+
+// This profile's window can't narrow them.
+pub spec fn Limits.fit(self, float: Design, drift: Drift, index: Size, exact: Window) -> Bool {
+  index < drift.size()
+    and @heaviest.grams <= exact.heaviest
+    and (drift.is_short(index, float.mission.target_dbar) or @lightest.grams >= exact.lightest)
 }
 
 // Any ballast from `lightest` up reaches the target, and any up to `heaviest` is safe.
@@ -66,23 +98,14 @@ data SureRange { lightest: F32, heaviest: F32 }
 const batch_size = 512
 
 pub fn find(float: Design, drift: Drift) -> Limits {
-  claim result.are_real(float, drift)
+  claim result.are_exact(float, drift) and result.cover_short_profiles(float, drift)
 
   var found = among(float, drift, contenders(float, drift))
 
   // A short profile isn't flown, so nothing would show that its sure range was wrong. Each gets its
   // exact window, which takes about as long as a flight.
   short = drift.short(float.mission.target_dbar)
-  windows = window.search(float, drift, short)
-  for i, exact in windows {
-    invariant found.lightest.is_lightest(float, drift) and found.heaviest.is_heaviest(float, drift)
-    invariant every j in 0..i { found.heaviest.grams <= windows[j].heaviest }
-
-    if (exact.heaviest, short[i]) < (found.heaviest.grams, found.heaviest.profile) {
-      found.heaviest = Limit { grams: exact.heaviest, profile: short[i] }
-    }
-  }
-
+  found.tighten(float, drift, short, window.search(float, drift, short))
   found
 }
 
@@ -125,15 +148,17 @@ pub spec fn are_whole(float: Design, drift: Drift, indexes: [Size]) -> Bool {
 // The limits that just these profiles set.
 pub fn among(float: Design, drift: Drift, indexes: [Size]) -> Limits {
   proved require are_whole(float, drift, indexes)
-  claim result.lightest.is_lightest(float, drift) and result.heaviest.is_heaviest(float, drift)
+  claim result.are_exact(float, drift)
 
   windows = window.search(float, drift, indexes)
-  hardest_to_sink = windows.find_max_by(each => each.lightest) else panic("there's a profile")
-  hardest_to_lift = windows.find_min_by(each => each.heaviest) else panic("there's a profile")
-  Limits {
-    lightest: Limit { grams: windows[hardest_to_sink].lightest, profile: indexes[hardest_to_sink] },
-    heaviest: Limit { grams: windows[hardest_to_lift].heaviest, profile: indexes[hardest_to_lift] },
+  first = windows.first() else panic("there's a profile")
+  var found = Limits {
+    lightest: Limit { grams: first.lightest, profile: indexes[0] },
+    heaviest: Limit { grams: first.heaviest, profile: indexes[0] },
   }
+
+  found.tighten(float, drift, indexes, windows)
+  found
 }
 
 type Block = [F32; block]

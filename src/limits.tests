@@ -95,6 +95,12 @@ test "a short profile can only set the heaviest limit, and a tie still goes to t
   }
 }
 
+test "a tie goes to the first in the drift, in whatever order the windows come" {
+  (float, twin) = (example_float(), example_drift()[1])
+  found = among(float, :loose([twin, twin, twin]), each([0, 1, 2], [2, 0, 1], [1, 2, 0]))
+  expect (found.lightest.profile, found.heaviest.profile) == (0, 0)
+}
+
 fn allowed_bend(change: Point) -> F64 {
   F64(change_of(F32(change.dbar), F32(change.celsius), F32(change.salinity))).powi(2)
 }

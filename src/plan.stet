@@ -32,8 +32,7 @@ pub data Detail {
 }
 
 pub data Plan {
-  lightest: Limit,  // that reaches the target in every whole profile
-  heaviest: Limit,  // that's safe in every profile
+  limits: Limits,
   load: Load,
   whole: List<Size>,      // the indexes of the profiles that were flown
   dives: List<Outcome>,   // one for each of those
@@ -140,7 +139,8 @@ pub spec fn Plan.keeps_the_rules(self, float: Design, drift: Drift) -> Bool {
       if other.is_made_of(float.weights) { is_no_better(float, drift, other.grams, @dives) }
     })
     and is_battery_life(float, @dives, @promised_cycles)
-    and Limits { lightest: @lightest, heaviest: @heaviest }.are_real(float, drift)
+    and @limits.are_exact(float, drift)
+    and @limits.cover_short_profiles(float, drift)
 }
 
 spec fn is_safe_in(float: Design, drift: Drift, index: Size, ballast: Ballast) -> Bool {
@@ -187,7 +187,7 @@ spec fn TooHeavy.is_right(self, float: Design, drift: Drift) -> Bool {
 // one. Then it's flown again with every profile's window, so the rules don't depend on those
 // ranges.
 fn settle(float: Design, drift: Drift, proposed: Limits, with_details: Bool) -> Plan {
-  proved require proposed.are_real(float, drift)
+  proved require proposed.are_exact(float, drift), proposed.cover_short_profiles(float, drift)
   claim if succeeds {
     result.keeps_the_rules(float, drift) and result.has_rows(float, drift, with_details)
   }
@@ -197,7 +197,8 @@ fn settle(float: Design, drift: Drift, proposed: Limits, with_details: Bool) -> 
   whole = drift.whole(float.mission.target_dbar)
   var bounds = proposed, with_windows = with_details
   loop {
-    invariant bounds.are_real(float, drift) and (with_windows or not with_details)
+    invariant bounds.are_exact(float, drift) and bounds.cover_short_profiles(float, drift)
+    invariant with_windows or not with_details
 
     spec room = room_to_retry(bounds, with_windows)
     Limits { lightest, heaviest } = bounds
@@ -224,8 +225,7 @@ fn settle(float: Design, drift: Drift, proposed: Limits, with_details: Bool) -> 
       }
 
       return Plan {
-        lightest,
-        heaviest,
+        limits: bounds,
         load,
         whole,
         dives,
@@ -234,16 +234,12 @@ fn settle(float: Design, drift: Drift, proposed: Limits, with_details: Bool) -> 
       }
     }
 
-    for i, detail in details {
-      invariant bounds.are_real(float, drift)
-      invariant bounds.lightest.grams >= lightest.grams and bounds.heaviest.grams <= heaviest.grams
-      invariant every j in 0..i {
-        details[j].window.lightest <= bounds.lightest.grams
-          and details[j].window.heaviest >= bounds.heaviest.grams
-      }
-
+    prove every i, detail in details { detail.window.is_of(float, drift, whole[i]) } by {
       prove is_flown(float, drift, whole[i], load.grams, dives, details, i)
-      bounds.tighten(whole[i], detail.window)
+    }
+
+    if with_windows {
+      bounds.tighten(float, drift, whole, details.map(detail => detail.window))
     }
 
     prove every i, detail in details {
@@ -436,7 +432,7 @@ pub fn Plan.lacking_lift(self, float: Design, drift: Drift) -> Grams {
     batch_indexes = indexes[batch * size..].first_items(size)
     for group in column.flying_order(float, drift, batch_indexes).chunks(lanes) {
       table.fill(float, drift, group.map(i => batch_indexes[i]))
-      most = max(most, dive.lacking_lift(float, table.levels(), @lightest.grams))
+      most = max(most, dive.lacking_lift(float, table.levels(), @limits.lightest.grams))
     }
 
     most

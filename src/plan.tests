@@ -12,16 +12,20 @@ test "the example gets a ballast near the middle of its range" {
   expect plan.shortfall_count(float) == 0
 
   // The plume has both the lightest surface and the saltiest deep water.
-  expect (plan.lightest.profile, plan.heaviest.profile) == (3, 3)
-  expect (plan.load.grams * 2 - plan.lightest.grams - plan.heaviest.grams).abs() < 5
+  expect (plan.limits.lightest.profile, plan.limits.heaviest.profile) == (3, 3)
+  expect (plan.load.grams * 2 - plan.limits.lightest.grams - plan.limits.heaviest.grams).abs() < 5
 }
 
 test "a tie between profiles goes to the first" {
   twin = example_drift()[1]
   plan = recommend(each(example_float(), going_deep_every(4)), :loose([twin, twin]))
   expect plan.costliest_shallow() == 0
-  expect [plan.lightest.profile, plan.heaviest.profile, plan.shallowest(), plan.costliest()]
-    == [0; 4]
+  expect [
+    plan.limits.lightest.profile,
+    plan.limits.heaviest.profile,
+    plan.shallowest(),
+    plan.costliest(),
+  ] == [0; 4]
 }
 
 test "so does one between a short profile and a whole one" {
@@ -29,7 +33,8 @@ test "so does one between a short profile and a whole one" {
   var top = copy plume
   top.samples.truncate(2)
   drift = each([top, plume, top], [plume, top, plume])
-  expect recommend(example_float(), :loose(drift)).heaviest == Limit { grams: 620.23, profile: 0 }
+  expect recommend(example_float(), :loose(drift)).limits.heaviest
+    == Limit { grams: 620.23, profile: 0 }
 }
 
 test "a short profile whose end the float can't reach doesn't ask for more ballast" {
@@ -104,8 +109,7 @@ test "parking elsewhere never changes the ballast, the limits or the depths" (se
   }
 
   after = recommend(parking, drift, with_details: true)
-  expect (after.load, after.lightest, after.heaviest)
-    == (before.load, before.lightest, before.heaviest)
+  expect (after.load, after.limits) == (before.load, before.limits)
   expect after.details.map(row => row.window) == before.details.map(row => row.window)
   expect after.dives.map(flown => flown.deepest_dbar)
     == before.dives.map(flown => flown.deepest_dbar)
@@ -282,11 +286,11 @@ test "no other choice of weights does better" (seed: u64) {
     return
   }
 
-  expect plan.details[plan.lightest.profile].window.lightest == plan.lightest.grams
-  expect plan.details[plan.heaviest.profile].window.heaviest == plan.heaviest.grams
+  expect plan.details[plan.limits.lightest.profile].window.lightest == plan.limits.lightest.grams
+  expect plan.details[plan.limits.heaviest.profile].window.heaviest == plan.limits.heaviest.grams
   expect plan.details.all(
-    each => each.window.lightest <= plan.lightest.grams
-      and each.window.heaviest >= plan.heaviest.grams
+    each => each.window.lightest <= plan.limits.lightest.grams
+      and each.window.heaviest >= plan.limits.heaviest.grams
   )
 
   ballast = plan.load.grams

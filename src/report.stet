@@ -2,6 +2,7 @@
 import printf
 import ./design { Design }
 import ./drift { Drift }
+import ./limits { Limits }
 import ./plan { Plan, TooHeavy }
 import ./sheet { Sheet }
 
@@ -63,7 +64,7 @@ fn depths(float: Design, drift: Drift, chosen: Plan) -> Text {
 
   worst = chosen.shallowest()
   depth = Int(chosen.dives[worst].deepest_dbar)
-  (lightest, heaviest) = (chosen.lightest.grams, chosen.heaviest.grams)
+  (lightest, heaviest) = (chosen.limits.lightest.grams, chosen.limits.heaviest.grams)
   cause = if lightest <= heaviest {
     "No sum of these weights is from {lightest} to {heaviest} g."
   } else {
@@ -74,7 +75,8 @@ fn depths(float: Design, drift: Drift, chosen: Plan) -> Text {
 }
 
 fn margins(drift: Drift, chosen: Plan) -> Text {
-  (ballast, lightest, heaviest) = (chosen.load.grams, chosen.lightest, chosen.heaviest)
+  ballast = chosen.load.grams
+  Limits { lightest, heaviest } = chosen.limits
   depth_margin = if ballast >= lightest.grams {
     "{ballast - lightest.grams} g to spare"
   } else {

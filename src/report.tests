@@ -77,7 +77,7 @@ test "a bladder that's larger by the lift that it lacks is just enough" (seed: u
 
   // A gram of this water takes up 0.96 to 0.99 cm³.
   lacking = F64(grams_in((words else return)[5]))
-  slack = F64(plain.tolerance(float, chosen.lightest.grams))
+  slack = F64(plain.tolerance(float, chosen.limits.lightest.grams))
   expect can_do_both(float, drift, 0.99 * lacking + slack)
   expect not can_do_both(float, drift, 0.96 * lacking - slack)
 }

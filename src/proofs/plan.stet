@@ -64,7 +64,9 @@ proof fn is_safe_anywhere(
   ballast: Ballast,
   index: Size,
 ) {
-  require bounds.are_real(float, drift), ballast <= bounds.heaviest.grams, index < drift.size()
+  require bounds.cover_short_profiles(float, drift),
+    ballast <= bounds.heaviest.grams,
+    index < drift.size()
   require drift.is_short(index, float.mission.target_dbar) or whole.has(index)
   require dives.size == whole.size
   require every i, flown in dives {
