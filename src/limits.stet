@@ -6,6 +6,7 @@ import ./curve { Hull }
 import ./design { Ballast, Design }
 import ./dive
 import ./drift { Drift }
+import ./forces
 import ./layers { Layer, is_water_of }
 import ./model
 import ./samples { Samples, block }
@@ -166,7 +167,7 @@ type Block = [F32; block]
 // If the specific volume went in a straight line from one sample to the next, the ballasts that
 // just sink and just rise would be at their worst at a sample. This allows for how far it can bend.
 simd fn sure_range(float: Design, samples: Samples) -> SureRange {
-  (controls, hull, mass) = (dive.controls_of(float), Hull.of(float), F32(float.mass_g))
+  (controls, hull, mass) = (forces.controls_of(float), Hull.of(float), F32(float.mass_g))
   (at_zero, per_c, per_dbar) = (F32(hull.at_zero), F32(hull.per_c), F32(hull.per_dbar))
   other_terms = 2.0 * at_zero + controls.bladder.max_cm3 + controls.stall_oil + mass
   grams_per_cm3 = 1.0 / (least_volume - controls.weight_cm3_per_gram)

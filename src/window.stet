@@ -6,6 +6,7 @@ import ./column { Level, Row, Table, lane_of, lanes }
 import ./design { Ballast, Design, Grams, decisive }
 import ./dive
 import ./drift { Drift }
+import ./forces
 import ./layers { Layer, is_water_of }
 import ./model { craft }
 
@@ -91,8 +92,8 @@ fn search_levels(float: Design, levels: [Level]) -> List<Window> {
 
     found = dive.outcomes(float, levels, to_reach, to_be_safe)
     for k in 0..lanes {
-      reaching[k].narrow(to_reach[k], dive.has(found.reaches, k))
-      sticking[k].narrow(to_be_safe[k], not dive.has(found.safe, k))
+      reaching[k].narrow(to_reach[k], forces.has(found.reaches, k))
+      sticking[k].narrow(to_be_safe[k], not forces.has(found.safe, k))
     }
   }
 
