@@ -3,7 +3,9 @@ import ./design { Grams }
 import ./fixtures {
   any_drift, any_float, example_drift, example_float, grams, park_anywhere, tabulate, water,
 }
+import ./forces { controls_of }
 import ./plain
+import ./probe
 import ./profiles { Profile }
 
 // A rigid 25-litre hull, in water whose density was published with the equation of state: 1.027675
@@ -278,10 +280,10 @@ test "a lane isn't affected by the others" (seed: u64) {
   expect fly(float, levels, ballasts)[k] == alone
 }
 
-test "a lane's outcome is that of its whole dive" (seed: u64) {
+test "a lane's verdict is that of its whole dive" (seed: u64) {
   var rng = random.new(seed)
   Group { float, levels, ballasts, .. } = any_group(edit rng, any_float(edit rng, 120))
-  found = outcomes(float, levels, ballasts, ballasts)
+  found = probe.verdicts(float, levels, ballasts, ballasts)
   for k, dive in fly(float, levels, ballasts) {
     expect has(found.reaches, k) == (dive.deepest_dbar == float.mission.target_dbar)
     expect has(found.safe, k) == dive.is_safe
@@ -292,7 +294,7 @@ test "so is that of a float that's near its limits, and both are the plain versi
   var rng = random.new(seed)
   Group { float, drift, levels, ballasts } =
     any_group(edit rng, fixtures.any_marginal_float(edit rng, 60), is_calm: true)
-  found = outcomes(float, levels, ballasts, ballasts)
+  found = probe.verdicts(float, levels, ballasts, ballasts)
   for k, dive in fly(float, levels, ballasts) {
     expect has(found.safe, k) == dive.is_safe
     expect_plain(dive, float, drift[k], ballasts[k])

@@ -4,11 +4,11 @@
 // ballast that certainly works in it, so most whole profiles can be ruled out by that.
 import ./curve { Hull }
 import ./design { Ballast, Design }
-import ./dive
 import ./drift { Drift }
 import ./forces
 import ./layers { Layer, is_water_of }
 import ./model
+import ./probe
 import ./samples { Samples, block }
 import ./seawater
 import ./window { Window }
@@ -201,7 +201,7 @@ simd fn sure_range(float: Design, samples: Samples) -> SureRange {
     for k in 0..block {
       volume = seawater.specific_volume(celsius[k], salinity[k], dbar[k], true)
       neutral = mass.mul_add(volume, -per_c.mul_add(celsius[k], per_dbar.mul_add(dbar[k], at_zero)))
-      (least, most) = dive.edges_at(controls, neutral, volume)
+      (least, most) = probe.edges_at(controls, neutral, volume)
 
       larger = if change[k] > change_above[k] { change[k] } else { change_above[k] }
       volume_error = larger.mul_add(larger, volume_rounding)

@@ -420,28 +420,6 @@ pub fn Plan.shortfall_count(self, float: Design) -> Size {
   @dives.count(flown => flown.deepest_dbar < float.mission.target_dbar)
 }
 
-// The lift that the bladder lacks to bring back the lightest ballast that reaches the target.
-//
-// The gap between the limits doesn't tell that. Weights outside the hull need less lift than they
-// weigh, and 0.01 g more may take a soft hull from the surface to far below where it can rise.
-pub fn Plan.lacking_lift(self, float: Design, drift: Drift) -> Grams {
-  indexes = drift.indexes()
-  size = column.batch_size(indexes.size)
-  lacking = parallel.filled_by(indexes.size.ceil_div(size), batch => {
-    var table = Table.new(float), most = F32(0)
-    batch_indexes = indexes[batch * size..].first_items(size)
-    for group in column.flying_order(float, drift, batch_indexes).chunks(lanes) {
-      table.fill(float, drift, group.map(i => batch_indexes[i]))
-      most = max(most, dive.lacking_lift(float, table.levels(), @limits.lightest.grams))
-    }
-
-    most
-  })
-
-  most = lacking.max() else panic("there's a profile")
-  Grams.from_float(F64(most), :up) else panic("a table's numbers are in range")
-}
-
 pub fn Plan.shallowest(self) -> Size {
   claim result < @dives.size
     and every flown in @dives { @dives[result].deepest_dbar <= flown.deepest_dbar }

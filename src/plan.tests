@@ -44,20 +44,6 @@ test "a short profile whose end the float can't reach doesn't ask for more balla
   expect plan == recommend(float, :loose(whole), with_details: true)
 }
 
-// No bladder could lift the float from the fresh water. With 10 g more the brine still holds it up,
-// and with 60 g it doesn't.
-test "a short profile's water only adds to the lacking lift if the heavier float gets down to it" {
-  var float = example_float()
-  float.bladder.max_cm3 = 250.0
-  (reserve_g, sinks) = each((10.0, false), (60.0, true))
-  float.mission.reserve_lift_g = reserve_g
-  lid = fixtures.water("lid", [(0.0, 0.0, 42.0), (10.0, 0.0, 42.0), (20.0, 0.0, 0.0)])
-  (without, both) = (Drift.loose(example_drift()), Drift.loose([lid] + example_drift()))
-  usual = recommend(float, without).lacking_lift(float, without)
-  lacking = recommend(float, both).lacking_lift(float, both)
-  expect if sinks { lacking > usual + 500 } else { lacking == usual }
-}
-
 test "coarse weights fall short instead of sinking the float" {
   var float = example_float()
   float.weights = [Weight { grams: 350, count: 2 }]

@@ -2,6 +2,7 @@
 import printf
 import ./design { Design }
 import ./drift { Drift }
+import ./lift
 import ./limits { Limits }
 import ./plan { Plan, TooHeavy }
 import ./sheet { Sheet }
@@ -68,7 +69,7 @@ fn depths(float: Design, drift: Drift, chosen: Plan) -> Text {
   cause = if lightest <= heaviest {
     "No sum of these weights is from {lightest} to {heaviest} g."
   } else {
-    "No ballast can do both, since the bladder's range is {chosen.lacking_lift(float, drift)} g of lift too small."
+    "No ballast can do both, since the bladder's range is {lift.lacking(float, drift, lightest)} g of lift too small."
   }
 
   "{surfaces}{parks}{reaches}SHORTFALL: {target - depth} dbar. It stops at {depth} dbar in {name(drift, chosen.whole[worst])}.\n{cause}\n"

@@ -4,11 +4,11 @@
 // can close in on the two edges of its own profile's range.
 import ./column { Level, Row, Table, lane_of, lanes }
 import ./design { Ballast, Design, Grams, decisive }
-import ./dive
 import ./drift { Drift }
 import ./forces
 import ./layers { Layer, is_water_of }
 import ./model { craft }
+import ./probe
 
 // Either edge is negative if mass has to come out of the hull. If `lightest` is above `heaviest`,
 // no ballast does both jobs.
@@ -71,7 +71,7 @@ fn search_levels(float: Design, levels: [Level]) -> List<Window> {
   claim result.size == lanes
     and every k in 0..lanes { result[k].is_right(float, lane_of(levels, k)) }
 
-  (lightest, heaviest) = dive.estimate_edges(float, levels)
+  (lightest, heaviest) = probe.estimate_edges(float, levels)
   var reaching = lightest.map(guess => Bracket { guess: grams_of(guess) })
   var sticking = heaviest.map(guess => Bracket { guess: grams_of(guess) })
   prove every k in 0..lanes {
@@ -90,7 +90,7 @@ fn search_levels(float: Design, levels: [Level]) -> List<Window> {
       (to_reach[k], to_be_safe[k]) = (reaching[k].next_try(), sticking[k].next_try())
     }
 
-    found = dive.outcomes(float, levels, to_reach, to_be_safe)
+    found = probe.verdicts(float, levels, to_reach, to_be_safe)
     for k in 0..lanes {
       reaching[k].narrow(to_reach[k], forces.has(found.reaches, k))
       sticking[k].narrow(to_be_safe[k], not forces.has(found.safe, k))
@@ -123,7 +123,7 @@ pub fn search_group(float: Design, levels: [Level]) -> List<Window> {
   claim result.size == lanes
     and every k in 0..lanes { result[k].is_right(float, lane_of(levels, k)) }
 
-  (lightest, heaviest) = dive.estimate_edges(float, levels, stride)
+  (lightest, heaviest) = probe.estimate_edges(float, levels, stride)
   var light: [Ballast; lanes] = [0; lanes], heavy: [Ballast; lanes] = [0; lanes]
   for k in 0..lanes {
     // A soft hull's `most` errs on the low side, as `least` does, but its edge is seldom above
@@ -133,7 +133,7 @@ pub fn search_group(float: Design, levels: [Level]) -> List<Window> {
   }
 
   for _ in 0..2 {
-    risky = dive.risky_levels(float, levels, light, heavy)
+    risky = probe.risky_levels(float, levels, light, heavy)
     windows = search_levels(float, risky)
     if (every k in 0..lanes { windows[k].is_between(light[k], heavy[k]) }) {
       prove every k in 0..lanes { windows[k].is_right(float, lane_of(levels, k)) } by {

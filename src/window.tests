@@ -1,4 +1,5 @@
 import random
+import ./dive
 import ./fixtures {
   any_calm_drift, any_drift, any_float, any_marginal_float, example_drift, example_float, tabulate,
   water,
@@ -100,7 +101,7 @@ test "a bracket closes on its edge from any guess, and quickly from a good one" 
 
 test "the example's edges are estimated to a hundredth of a gram" {
   (float, drift) = (example_float(), example_drift())
-  (lightest, heaviest) = dive.estimate_edges(float, tabulate(float, drift))
+  (lightest, heaviest) = probe.estimate_edges(float, tabulate(float, drift))
   for k, window in search_all(float, :loose(drift)) {
     expect F64(lightest[k]).is_near(F64(window.lightest), 0.011)
     expect F64(heaviest[k]).is_near(F64(window.heaviest), 0.011)
@@ -112,7 +113,7 @@ test "so are a soft hull's, which the search would otherwise have to feel for" {
   float.hull.shrinkage_per_dbar = each(1.3e-5, 1.5e-5)
   float.weight_density_g_per_cm3 = each(none, 2.7)
   drift = example_drift()
-  (_, heaviest) = dive.estimate_edges(float, tabulate(float, drift))
+  (_, heaviest) = probe.estimate_edges(float, tabulate(float, drift))
   for k, window in search_all(float, :loose(drift)) {
     expect F64(heaviest[k]).is_near(F64(window.heaviest), 0.011)
   }

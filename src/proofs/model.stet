@@ -262,7 +262,7 @@ spec fn Craft.reaches_if_heavier(self, water: [Layer]) -> Bool {
   @passed_if_heavier(water) == water.size
 }
 
-// Two columns of water give the same outcomes for the ballasts from `light` to `heavy`, and agree
+// Two columns of water give the same verdicts for the ballasts from `light` to `heavy`, and agree
 // on whether any heavier one reaches the target.
 pub spec fn are_alike(
   float: Design,
