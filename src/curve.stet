@@ -40,18 +40,18 @@ pub data Curves {
 }
 
 // The hull's volume in cm³, which is linear in the temperature and the pressure.
-pub data Hull { at_zero: F64, per_c: F64, per_dbar: F64 }
+pub data HullVolume { at_zero: F64, per_c: F64, per_dbar: F64 }
 
-pub fn Hull.of(float: Design) -> Hull {
+pub fn HullVolume.of(float: Design) -> HullVolume {
   per_c = float.hull.volume_cm3 * float.hull.shrinkage_per_c
-  Hull {
+  HullVolume {
     at_zero: float.hull.volume_cm3 - per_c * float.hull.reference_temperature_c,
     per_c,
     per_dbar: -float.hull.volume_cm3 * float.hull.shrinkage_per_dbar,
   }
 }
 
-inline fn Hull.at(self, celsius: F64, dbar: F64) -> F64 {
+inline fn HullVolume.at(self, celsius: F64, dbar: F64) -> F64 {
   @per_c.mul_add(celsius, @per_dbar.mul_add(dbar, @at_zero))
 }
 
@@ -105,7 +105,7 @@ pub simd fn Curves.fit(
   )
   for index in 0..batches { @sample_nodes(samples, first + index * batch, index * batch) }
 
-  (mass, hull, end) = (F64(float.mass_g), Hull.of(float), F64(level_count))
+  (mass, hull, end) = (F64(float.mass_g), HullVolume.of(float), F64(level_count))
   for index in 0..batches {
     at = index * batch
     @fit_batch(mass, hull, end, samples, first + at, at, above)
@@ -148,7 +148,7 @@ inline fn Curves.sample_nodes(edit self, samples: Samples, first: Size, at: Size
 inline fn Curves.fit_batch(
   edit self,
   mass: F64,
-  hull: Hull,
+  hull: HullVolume,
   end: F64,
   samples: Samples,
   first: Size,

@@ -46,14 +46,15 @@ pub fn fill(
   claim can_fill_lane(float, drift, index, layers_of(count, oils, volumes))
 
   spec memory = Memory { scratch, oils, volumes }
-  work_out(float, drift, index, edit scratch, edit oils, edit volumes)
+  fill_own(float, drift, index, edit scratch, edit oils, edit volumes)
   own = count_in(float, drift, index)
   prove gives(float, drift, index, memory, layers_of(own, oils, volumes))
   oils[own..count].fill(oils[own - 1])
   volumes[own..count].fill(volumes[own - 1])
 }
 
-fn work_out(
+// Fills in just the profile's own layers.
+fn fill_own(
   float: Design,
   drift: Drift,
   index: Size,
@@ -77,7 +78,7 @@ pub spec fn layers_of(count: Int, oils: [F32], volumes: [F32]) -> [Layer] {
     .map(i => Layer { neutral_oil: oils[i], specific_volume: volumes[i] })
 }
 
-// Whether `work_out` can give these layers for this profile. That they're the same whatever was in
+// Whether `fill_own` can give these layers for this profile. That they're the same whatever was in
 // its memory, and are those of the equation of state, is only tested.
 spec fn can_fill(float: Design, drift: Drift, index: Size, water: [Layer]) -> Bool {
   any memory: Memory { gives(float, drift, index, memory, water) }
@@ -104,13 +105,13 @@ pub spec fn repeats_after(lane: [Layer], count: Int) -> Bool {
 data Memory { scratch: Scratch, oils: List<F32>, volumes: List<F32> }
 
 spec fn gives(float: Design, drift: Drift, index: Size, memory: Memory, water: [Layer]) -> Bool {
-  worked_out(float, drift, index, memory) is some(after)
+  memory_after_filling(float, drift, index, memory) is some(after)
     and identical(water, layers_of(water.size, after.oils, after.volumes))
 }
 
-// `work_out`, in a form that a claim can call. To a proof, it's none if that panics.
-fn worked_out(float: Design, drift: Drift, index: Size, before: Memory) -> Memory? {
+// `fill_own`, in a form that a claim can call. To a proof, it's none if that panics.
+fn memory_after_filling(float: Design, drift: Drift, index: Size, before: Memory) -> Memory? {
   var memory = copy before
-  work_out(float, drift, index, edit memory.scratch, edit memory.oils, edit memory.volumes)
+  fill_own(float, drift, index, edit memory.scratch, edit memory.oils, edit memory.volumes)
   memory
 }

@@ -2,7 +2,7 @@
 //
 // A profile's exact window takes a table of its water. But its samples alone give a range of
 // ballast that certainly works in it, so most whole profiles can be ruled out by that.
-import ./curve { Hull }
+import ./curve { HullVolume }
 import ./design { Ballast, Design }
 import ./drift { Drift }
 import ./forces
@@ -167,7 +167,7 @@ type Block = [F32; block]
 // If the specific volume went in a straight line from one sample to the next, the ballasts that
 // just sink and just rise would be at their worst at a sample. This allows for how far it can bend.
 simd fn sure_range(float: Design, samples: Samples) -> SureRange {
-  (controls, hull, mass) = (forces.controls_of(float), Hull.of(float), F32(float.mass_g))
+  (controls, hull, mass) = (forces.controls_of(float), HullVolume.of(float), F32(float.mass_g))
   (at_zero, per_c, per_dbar) = (F32(hull.at_zero), F32(hull.per_c), F32(hull.per_dbar))
   other_terms = 2.0 * at_zero + controls.bladder.max_cm3 + controls.stall_oil + mass
   grams_per_cm3 = 1.0 / (least_volume - controls.weight_cm3_per_gram)

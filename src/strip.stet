@@ -45,7 +45,15 @@ pub fn Filler.fill(
     next = if suits_curves(samples, next) {
       @follow_curves(float, samples, next.segment, end, edit oils, edit volumes)
     } else {
-      @work_out(float, samples, next, min(next.level + max_run, end), true, edit oils, edit volumes)
+      @apply_equation(
+        float,
+        samples,
+        next,
+        min(next.level + max_run, end),
+        true,
+        edit oils,
+        edit volumes,
+      )
     }
   }
 }
@@ -86,7 +94,7 @@ simd fn Filler.follow_curves(
     curve_end = Int(@curves.starts[doubt.segment + 1])
     until = min(doubt.level + if doubt.segment == last_doubted { max_run } else { 1 }, curve_end)
     from = Cursor { level: doubt.level, segment: first + doubt.segment }
-    reached = @work_out(float, samples, from, until, false, edit oils, edit volumes)
+    reached = @apply_equation(float, samples, from, until, false, edit oils, edit volumes)
     next = Cursor { level: reached.level, segment: doubt.segment }
     last_doubted = doubt.segment
   }
@@ -142,7 +150,7 @@ inline fn store(edit strip: [F32], level: Size, values: [F32; block]) {
 
 // Works out levels by the equation of state, until it reaches `end` or, if `prefers_curves`, water
 // that suits them.
-simd fn Filler.work_out(
+simd fn Filler.apply_equation(
   edit self,
   float: Design,
   samples: Samples,
