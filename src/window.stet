@@ -123,15 +123,22 @@ pub fn search_group(float: Design, levels: [Level]) -> List<Window> {
   claim result.size == lanes
     and every k in 0..lanes { result[k].is_right(float, lane_of(levels, k)) }
 
+  // The estimates skip levels, so they miss some of the water that stops a float. That makes
+  // `least` too low and `most` too high, which is the right way round for a range.
+  //
+  // But a soft hull may only be safe while denser water keeps it from sinking. Missing some of that
+  // makes `most` too low as well. Such a hull's limit is mostly below `least`, so the range goes up
+  // to the larger of the two.
   (lightest, heaviest) = probe.estimate_edges(float, levels, stride)
   var light: [Ballast; lanes] = [0; lanes], heavy: [Ballast; lanes] = [0; lanes]
   for k in 0..lanes {
-    // A soft hull's `most` errs on the low side, as `least` does, but its edge is seldom above
-    // both.
     (least, most) = (grams_of(lightest[k]), grams_of(heaviest[k]))
     (light[k], heavy[k]) = (below(min(least, most)), above(max(least, most)))
   }
 
+  // If an edge is outside the range, the true one is between it and the range. So once the range
+  // has been widened to take it in, a second try is enough. That isn't proved, which is why the
+  // whole table is still searched if both fail.
   for _ in 0..2 {
     risky = probe.risky_levels(float, levels, light, heavy)
     windows = search_levels(float, risky)
