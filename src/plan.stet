@@ -1,35 +1,13 @@
 // Recommends a ballast for a whole drift.
 part proofs/plan
 
-import parallel
-import ./column { Table, lane_of, lanes }
 import ./design { Ballast, Design, Grams }
-import ./dive { Dive }
 import ./drift { Drift }
+import ./flight { Costs, Detail, Outcome, is_flown, is_row_of }
 import ./kit { Load }
 import ./layers { Layer, is_water_of }
-import ./model { craft }
 import ./limits { Limit, Limits }
-import ./window { Window }
-
-// What the summary needs to know of a profile's deep cycle, and what its shallow one costs.
-pub data Outcome {
-  cycle_j: F64 = 0.0,
-  shallow_cycle_j: F64 = 0.0,
-  parked_dbar: u16 = 0,
-  deepest_dbar: u16 = 0,
-  is_safe: Bool = false,
-}
-
-// The rest of what's listed about a profile.
-pub data Detail {
-  window: Window = Window { lightest: 0, heaviest: 0 },
-  least_oil_cm3: F32 = 0.0,
-  parked_oil_cm3: F32 = 0.0,
-  descent_s: F64 = 0.0,
-  ascent_s: F64 = 0.0,
-  pump_j: F64 = 0.0,
-}
+import ./model { craft }
 
 pub data Plan {
   limits: Limits,
@@ -68,7 +46,7 @@ pub fn recommend(float: Design, drift: Drift, with_details: Bool = false) -> Pla
     safe_ballast_comes_back(float, drift, index, chosen.load.grams)
   }
 
-  prove every i, flown in chosen.dives { flown.costs().are_in_range() } by {
+  prove every i, flown in chosen.dives { flown.costs.are_in_range() } by {
     cycle_is_in_range(float, drift, chosen.whole[i], flown, chosen.load.grams)
   }
 
@@ -112,7 +90,7 @@ spec fn spent_on(float: Design, route: [Outcome], count: Int) -> F64 {
   if count == 0 { return 0.0 }
   met = route[count - 1]
   is_deep = (count - 1) % (float.mission.deep_every else 1) == 0
-  spent_on(float, route, count - 1) + if is_deep { met.cycle_j } else { met.shallow_cycle_j }
+  spent_on(float, route, count - 1) + if is_deep { met.costs.deep_j } else { met.costs.shallow_j }
 }
 
 // Rule 2 of NOTES.md. The float surfaces in this profile, short or whole, from both kinds of cycle.
@@ -207,7 +185,7 @@ fn settle(float: Design, drift: Drift, proposed: Limits, with_details: Bool) -> 
     }
 
     load = kit.choose(float.weights, lightest.grams, heaviest.grams)
-    (dives, details) = fly_all(float, drift, whole, load.grams, with_windows)
+    (dives, details) = flight.fly_all(float, drift, whole, load.grams, with_windows)
     promised_dbar = if load.grams >= lightest.grams { float.mission.target_dbar } else { 0 }
     if dives.all(flown => flown.is_safe and flown.deepest_dbar >= promised_dbar) {
       prove every index in 0..drift.size() { is_safe_in(float, drift, index, load.grams) } by {
@@ -220,7 +198,7 @@ fn settle(float: Design, drift: Drift, proposed: Limits, with_details: Bool) -> 
         other_is_no_better(float, drift, heaviest, whole, dives, load.grams, other.grams)
       }
 
-      prove every i, flown in dives { flown.costs().are_in_range() } by {
+      prove every i, flown in dives { flown.costs.are_in_range() } by {
         cycle_is_in_range(float, drift, whole[i], flown, load.grams)
       }
 
@@ -257,162 +235,6 @@ fn settle(float: Design, drift: Drift, proposed: Limits, with_details: Bool) -> 
   }
 }
 
-// What came of flying this ballast in this profile's own water.
-pub spec fn Outcome.is_of(
-  self,
-  float: Design,
-  drift: Drift,
-  index: Size,
-  ballast: Ballast,
-) -> Bool {
-  any water: List<Layer> {
-    is_water_of(float, drift, index, water) and @is_right(float, water, ballast)
-  }
-}
-
-spec fn Outcome.is_right(self, float: Design, water: [Layer], ballast: Ballast) -> Bool {
-  require layers.is_plausible(water)
-
-  flown = model.dive_in(float, water, ballast)
-  @is_safe == flown.is_safe
-    and @deepest_dbar == flown.deepest_dbar
-    and @parked_dbar == flown.parked_dbar
-    and identical(@cycle_j, flown.cycle_j)
-    and identical(@shallow_cycle_j, model.shallow_dive_in(float, water, ballast).cycle_j)
-}
-
-// The same for the whole of a profile's row in --dives.
-spec fn is_row_of(
-  float: Design,
-  drift: Drift,
-  index: Size,
-  ballast: Ballast,
-  outcome: Outcome,
-  detail: Detail,
-) -> Bool {
-  any water: List<Layer> {
-    is_water_of(float, drift, index, water)
-      and outcome.is_right(float, water, ballast)
-      and detail.is_right(float, water, ballast)
-  }
-}
-
-spec fn Detail.is_right(self, float: Design, water: [Layer], ballast: Ballast) -> Bool {
-  require layers.is_plausible(water)
-
-  flown = model.dive_in(float, water, ballast)
-  @window.is_right(float, water)
-    and identical((@least_oil_cm3, @parked_oil_cm3), (flown.least_oil_cm3, flown.parked_oil_cm3))
-    and identical((@descent_s, @ascent_s, @pump_j), (flown.descent_s, flown.ascent_s, flown.pump_j))
-}
-
-// Whether item `i` of these lists is about the profile at `index`. There may be no details.
-spec fn is_flown(
-  float: Design,
-  drift: Drift,
-  index: Size,
-  ballast: Ballast,
-  outcomes: [Outcome],
-  details: [Detail],
-  i: Int,
-) -> Bool {
-  0 <= i < outcomes.size
-    and outcomes[i].is_of(float, drift, index, ballast)
-    and (i >= details.size or is_row_of(float, drift, index, ballast, outcomes[i], details[i]))
-}
-
-fn fly_all(
-  float: Design,
-  drift: Drift,
-  indexes: [Size],
-  ballast: Ballast,
-  with_details: Bool,
-) -> (List<Outcome>, List<Detail>) {
-  proved require limits.are_whole(float, drift, indexes)
-  claim result.0.size == indexes.size
-    and result.1.size == if with_details { indexes.size } else { 0 }
-  claim every i in 0..indexes.size {
-    is_flown(float, drift, indexes[i], ballast, result.0, result.1, i)
-  }
-
-  (count, size) = (indexes.size, column.batch_size(indexes.size))
-  var outcomes = List.filled(count, Outcome {})
-  var details = List.filled(if with_details { count } else { 0 }, Detail {})
-  parallel.each_index(count.ceil_div(size), batch => {
-    edit batch_outcomes = outcomes.chunk_up_to(batch, size)
-    var batch_details = List.filled(if with_details { batch_outcomes.size } else { 0 }, Detail {})
-    batch_indexes = indexes[batch * size..][..batch_outcomes.size]
-    fly_batch(float, drift, batch_indexes, ballast, edit batch_outcomes, edit batch_details)
-    if with_details { details.chunk_up_to(batch, size).copy_from(batch_details) }
-  })
-
-  (outcomes, details)
-}
-
-// It skips the details if their list is empty.
-fn fly_batch(
-  float: Design,
-  drift: Drift,
-  indexes: [Size],
-  ballast: Ballast,
-  edit outcomes: [Outcome],
-  edit details: [Detail],
-) {
-  require outcomes.size == indexes.size
-  proved require limits.are_whole(float, drift, indexes)
-
-  claim every i in 0..outcomes.size {
-    is_flown(float, drift, indexes[i], ballast, outcomes, details, i)
-  }
-
-  var table = Table.new(float)
-  order = column.flying_order(float, drift, indexes)
-  for first in 0..order.size by lanes {
-    invariant every i in order[..first] {
-      i < outcomes.size and is_flown(float, drift, indexes[i], ballast, outcomes, details, i)
-    }
-
-    group = order[first..].first_items(lanes)
-    table.fill(float, drift, group.map(i => indexes[i]))
-    flown = dive.fly(float, table.levels(), [ballast; lanes])
-    shallow = if float.mission.parking_dbar() < float.mission.target_dbar {
-      dive.fly_shallow(float, table.levels(), [ballast; lanes])
-    } else {
-      copy flown
-    }
-
-    windows = if details.is_empty() {
-      List<Window>()
-    } else {
-      window.search_group(float, table.levels())
-    }
-
-    for k, position in group {
-      invariant every i in order[..first + k] {
-        i < outcomes.size and is_flown(float, drift, indexes[i], ballast, outcomes, details, i)
-      }
-
-      outcomes[position] = outcome_of(flown[k], shallow[k])
-      if not details.is_empty() { details[position] = detail_of(flown[k], windows[k]) }
-    }
-  }
-}
-
-fn outcome_of(deep: Dive, shallow: Dive) -> Outcome {
-  Outcome {
-    cycle_j: deep.cycle_j,
-    shallow_cycle_j: shallow.cycle_j,
-    parked_dbar: u16(deep.parked_dbar),
-    deepest_dbar: u16(deep.deepest_dbar),
-    is_safe: deep.is_safe,
-  }
-}
-
-fn detail_of(flown: Dive, window: Window) -> Detail {
-  Dive { least_oil_cm3, parked_oil_cm3, descent_s, ascent_s, pump_j, .. } = flown
-  Detail { window, least_oil_cm3, parked_oil_cm3, descent_s, ascent_s, pump_j }
-}
-
 // The number of whole profiles in which the float stops above the target.
 pub fn Plan.shortfall_count(self, float: Design) -> Size {
   claim (result == 0) == every flown in @dives { flown.deepest_dbar >= float.mission.target_dbar }
@@ -428,24 +250,17 @@ pub fn Plan.shallowest(self) -> Size {
 }
 
 pub fn Plan.costliest(self) -> Size {
-  @dives.find_max_by(flown => flown.cycle_j) else panic("there's a profile")
+  @dives.find_max_by(flown => flown.costs.deep_j) else panic("there's a profile")
 }
 
 pub fn Plan.costliest_shallow(self) -> Size {
-  @dives.find_max_by(flown => flown.shallow_cycle_j) else panic("there's a profile")
+  @dives.find_max_by(flown => flown.costs.shallow_j) else panic("there's a profile")
 }
-
-// The energy of a cycle of each kind.
-pub data Costs { deep_j: F64, shallow_j: F64 }
-
-spec fn Costs.are_in_range(self) -> Bool { 1e-5 <= @deep_j <= 1e30 and 1e-5 <= @shallow_j <= 1e30 }
-
-pub fn Outcome.costs(self) -> Costs { Costs { deep_j: @cycle_j, shallow_j: @shallow_cycle_j } }
 
 pub fn Plan.mean_costs(self) -> Costs {
   Costs {
-    deep_j: @dives.sum(flown => flown.cycle_j) / F64(@dives.size),
-    shallow_j: @dives.sum(flown => flown.shallow_cycle_j) / F64(@dives.size),
+    deep_j: @dives.sum(flown => flown.costs.deep_j) / F64(@dives.size),
+    shallow_j: @dives.sum(flown => flown.costs.shallow_j) / F64(@dives.size),
   }
 }
 
@@ -510,13 +325,13 @@ spec fn can_spare(float: Design, count: Int, costs: Costs) -> Bool {
 
 // The cycles that the battery can pay for, whichever profile the float meets on each.
 fn cycles_in_all(float: Design, dives: [Outcome]) -> Int {
-  proved require dives.size > 0 and every flown in dives { flown.costs().are_in_range() }
+  proved require dives.size > 0 and every flown in dives { flown.costs.are_in_range() }
   claim never panics
   claim is_battery_life(float, dives, result)
 
-  deep = dives.max_by(flown => flown.cycle_j) else panic("there's a profile")
-  shallow = dives.max_by(flown => flown.shallow_cycle_j) else panic("there's a profile")
-  cycles(float, Costs { deep_j: deep.cycle_j, shallow_j: shallow.shallow_cycle_j })
+  deep = dives.max_by(flown => flown.costs.deep_j) else panic("there's a profile")
+  shallow = dives.max_by(flown => flown.costs.shallow_j) else panic("there's a profile")
+  cycles(float, Costs { deep_j: deep.costs.deep_j, shallow_j: shallow.costs.shallow_j })
 }
 
 // Rule 6, and that the promise isn't needlessly low. The battery pays for just this many cycles if
@@ -531,8 +346,8 @@ spec fn is_battery_life(float: Design, dives: [Outcome], count: Int) -> Bool {
 
 spec fn are_costliest(dives: [Outcome], worst: Costs) -> Bool {
   (every flown in dives {
-    flown.cycle_j <= worst.deep_j and flown.shallow_cycle_j <= worst.shallow_j
+    flown.costs.deep_j <= worst.deep_j and flown.costs.shallow_j <= worst.shallow_j
   })
-    and (any flown in dives { flown.cycle_j == worst.deep_j })
-    and any flown in dives { flown.shallow_cycle_j == worst.shallow_j }
+    and (any flown in dives { flown.costs.deep_j == worst.deep_j })
+    and any flown in dives { flown.costs.shallow_j == worst.shallow_j }
 }

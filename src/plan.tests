@@ -1,5 +1,6 @@
 import random
 import ./design { Weight }
+import ./dive { Dive }
 import ./fixtures {
   any_calm_drift, any_drift, any_float, any_marginal_float, example_drift, example_float, grams,
 }
@@ -63,24 +64,6 @@ test "shedding just the reported grams lets a heavy float surface" {
   }
 
   expect false
-}
-
-test "each profile of several batches gets its own dive, with or without the details" {
-  var rng = random.new(1), float = example_float()
-  float.mission.target_dbar = 20
-  if each(false, true) { float.mission.park_dbar = 8 }
-  float.mass_g = 25_000
-  var drift = any_drift(edit rng, 40, 20)
-  drift[3] = fixtures.water("sparse", [(0.0, 9.0, 35.0), (20.0, 8.0, 35.0)])
-  plan = recommend(float, :loose(drift), with_details: true)
-  expect recommend(float, :loose(drift)) == Plan { ..plan, details: [] }
-  for i, profile in drift {
-    levels = fixtures.tabulate(float, [profile])
-    alone = dive.fly(float, levels, [plan.load.grams; lanes])[0]
-    shallow = dive.fly_shallow(float, levels, [plan.load.grams; lanes])[0]
-    expect plan.dives[i] == outcome_of(alone, shallow)
-    expect plan.details[i] == detail_of(alone, window.search_group(float, levels)[0])
-  }
 }
 
 test "parking elsewhere never changes the ballast, the limits or the depths" (seed: u64) {
@@ -299,7 +282,7 @@ test "no other choice of weights does better" (seed: u64) {
     }
   }
 
-  expect plan.promised_cycles == cycles(float, plan.dives[plan.costliest()].costs())
+  expect plan.promised_cycles == cycles(float, plan.dives[plan.costliest()].costs)
   promised = F64(plan.promised_cycles)
   for profile in drift {
     cycle_j = min(

@@ -98,14 +98,14 @@ fn battery(float: Design, drift: Drift, chosen: Plan) -> Text {
 
 fn deep_battery(float: Design, drift: Drift, chosen: Plan) -> Text {
   (costliest, mean) = (chosen.costliest(), chosen.mean_costs())
-  "Battery: {life(chosen.promised_cycles, chosen.dives[costliest].cycle_j)} in the costliest profile, {name(drift, chosen.whole[costliest])}\n"
+  "Battery: {life(chosen.promised_cycles, chosen.dives[costliest].costs.deep_j)} in the costliest profile, {name(drift, chosen.whole[costliest])}\n"
     + "         {life(plan.cycles(float, mean), mean.deep_j)} if it meets them all equally often\n"
 }
 
 fn mixed_battery(float: Design, drift: Drift, chosen: Plan) -> Text {
   (deep, shallow) = (chosen.costliest(), chosen.costliest_shallow())
-  "Costliest deep cycle: {kilojoules(chosen.dives[deep].cycle_j)}, in {name(drift, chosen.whole[deep])}\n"
-    + "Costliest shallow cycle: {kilojoules(chosen.dives[shallow].shallow_cycle_j)}, in {name(drift, chosen.whole[shallow])}\n"
+  "Costliest deep cycle: {kilojoules(chosen.dives[deep].costs.deep_j)}, in {name(drift, chosen.whole[deep])}\n"
+    + "Costliest shallow cycle: {kilojoules(chosen.dives[shallow].costs.shallow_j)}, in {name(drift, chosen.whole[shallow])}\n"
     + "Battery: {mixed_life(float, chosen.promised_cycles)}, whichever profiles it meets\n"
     + "         {mixed_life(float, plan.cycles(float, chosen.mean_costs()))}, if it meets them all equally often\n"
 }
@@ -165,11 +165,11 @@ pub fn dive_rows(float: Design, drift: Drift, chosen: Plan, start: Size, end: Si
     rows.add_rounded(detail.descent_s / 3600.0, 2)
     rows.add_rounded(detail.ascent_s / 3600.0, 2)
     rows.add_rounded(detail.pump_j, 0)
-    rows.add_rounded(outcome.cycle_j, 0)
-    rows.add_units(plan.cycles(float, outcome.costs()), 0)
+    rows.add_rounded(outcome.costs.deep_j, 0)
+    rows.add_units(plan.cycles(float, outcome.costs), 0)
     if float.mission.park_dbar is not none {
       rows.add_units(outcome.parked_dbar, 0)
-      rows.add_rounded(outcome.shallow_cycle_j, 0)
+      rows.add_rounded(outcome.costs.shallow_j, 0)
     }
 
     rows.end_row()

@@ -100,11 +100,11 @@ proof fn cycle_is_in_range(
 ) {
   require flown.is_of(float, drift, index, ballast), flown.is_safe
 
-  claim flown.costs().are_in_range()
+  claim flown.costs.are_in_range()
 
   prove every water: List<Layer> {
     if is_water_of(float, drift, index, water) and flown.is_right(float, water, ballast) {
-      flown.costs().are_in_range()
+      flown.costs.are_in_range()
     }
   } by {
     model.craft_is_in_range(float, ballast)
@@ -270,8 +270,7 @@ proof fn regroup(r: F64, n: F64, d: F64, s: F64, deep: F64, shallow: F64, costs:
 }
 
 proof fn any_route_is_paid(float: Design, dives: [Outcome], count: Int, route: [Outcome]) {
-  require is_battery_life(float, dives, count),
-    every flown in dives { flown.costs().are_in_range() }
+  require is_battery_life(float, dives, count), every flown in dives { flown.costs.are_in_range() }
   require route.size <= min(count, 1 << 40), is_route(dives, route)
 
   claim lasts_for(float, route)
@@ -336,7 +335,7 @@ proof fn fewer_cost_no_more(float: Design, few: Int, many: Int, costs: Costs) {
 proof fn route_costs_no_more(float: Design, route: [Outcome], count: Int, worst: Costs) {
   require 0 <= count <= route.size <= 1 << 40, worst.are_in_range()
   require every met in route {
-    0.0 <= met.cycle_j <= worst.deep_j and 0.0 <= met.shallow_cycle_j <= worst.shallow_j
+    0.0 <= met.costs.deep_j <= worst.deep_j and 0.0 <= met.costs.shallow_j <= worst.shallow_j
   }
 
   claim 0.0 <= spent_on(float, route, count) <= energy_of(float, count, worst) * room_for(count)
@@ -346,7 +345,10 @@ proof fn route_costs_no_more(float: Design, route: [Outcome], count: Int, worst:
     energy_grows(float, count - 1, worst)
     spec (met, is_deep) = (route[count - 1], (count - 1) % float.mission.period() == 0)
     one_more_cycle(
-      (spent_on(float, route, count - 1), if is_deep { met.cycle_j } else { met.shallow_cycle_j }),
+      (
+        spent_on(float, route, count - 1),
+        if is_deep { met.costs.deep_j } else { met.costs.shallow_j },
+      ),
       (energy_of(float, count - 1, worst), if is_deep { worst.deep_j } else { worst.shallow_j }),
       energy_of(float, count, worst),
       (room_for(count - 1), room_for(count)),
