@@ -18,6 +18,7 @@ pub spec fn Costs.are_in_range(self) -> Bool {
 
 // What the summary needs to know of a profile's dives.
 pub data Outcome {
+  profile: Size = 0,  // as an index into the drift
   costs: Costs = Costs { deep_j: 0.0, shallow_j: 0.0 },
   parked_dbar: u16 = 0,
   deepest_dbar: u16 = 0,
@@ -34,16 +35,15 @@ pub data Detail {
   pump_j: F64 = 0.0,
 }
 
-// What came of flying this ballast in this profile's own water.
-pub spec fn Outcome.is_of(
-  self,
-  float: Design,
-  drift: Drift,
-  index: Size,
-  ballast: Ballast,
-) -> Bool {
+// There's an outcome for each of the profiles that have these indexes, in the same order.
+pub spec fn are_for(outcomes: [Outcome], indexes: [Size]) -> Bool {
+  outcomes.size == indexes.size and every i, flown in outcomes { flown.profile == indexes[i] }
+}
+
+// What came of flying this ballast in the profile's own water.
+pub spec fn Outcome.is_of(self, float: Design, drift: Drift, ballast: Ballast) -> Bool {
   any water: List<Layer> {
-    is_water_of(float, drift, index, water) and @is_right(float, water, ballast)
+    is_water_of(float, drift, @profile, water) and @is_right(float, water, ballast)
   }
 }
 
@@ -62,13 +62,12 @@ pub spec fn Outcome.is_right(self, float: Design, water: [Layer], ballast: Balla
 pub spec fn is_row_of(
   float: Design,
   drift: Drift,
-  index: Size,
   ballast: Ballast,
   outcome: Outcome,
   detail: Detail,
 ) -> Bool {
   any water: List<Layer> {
-    is_water_of(float, drift, index, water)
+    is_water_of(float, drift, outcome.profile, water)
       and outcome.is_right(float, water, ballast)
       and detail.is_right(float, water, ballast)
   }
@@ -94,8 +93,9 @@ pub spec fn is_flown(
   i: Int,
 ) -> Bool {
   0 <= i < outcomes.size
-    and outcomes[i].is_of(float, drift, index, ballast)
-    and (i >= details.size or is_row_of(float, drift, index, ballast, outcomes[i], details[i]))
+    and outcomes[i].profile == index
+    and outcomes[i].is_of(float, drift, ballast)
+    and (i >= details.size or is_row_of(float, drift, ballast, outcomes[i], details[i]))
 }
 
 // Returns an outcome for each of the profiles that have these indexes, and details if asked.
@@ -170,14 +170,15 @@ fn fly_batch(
         i < outcomes.size and is_flown(float, drift, indexes[i], ballast, outcomes, details, i)
       }
 
-      outcomes[position] = outcome_of(flown[k], shallow[k])
+      outcomes[position] = outcome_of(indexes[position], flown[k], shallow[k])
       if not details.is_empty() { details[position] = detail_of(flown[k], windows[k]) }
     }
   }
 }
 
-fn outcome_of(deep: Dive, shallow: Dive) -> Outcome {
+fn outcome_of(profile: Size, deep: Dive, shallow: Dive) -> Outcome {
   Outcome {
+    profile,
     costs: Costs { deep_j: deep.cycle_j, shallow_j: shallow.cycle_j },
     parked_dbar: u16(deep.parked_dbar),
     deepest_dbar: u16(deep.deepest_dbar),

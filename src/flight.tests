@@ -15,7 +15,7 @@ test "each profile of several batches gets its own dive, with or without the det
     levels = fixtures.tabulate(float, [profile])
     alone = dive.fly(float, levels, [chosen.load.grams; lanes])[0]
     shallow = dive.fly_shallow(float, levels, [chosen.load.grams; lanes])[0]
-    expect chosen.dives[i] == outcome_of(alone, shallow)
+    expect chosen.dives[i] == outcome_of(i, alone, shallow)
     expect chosen.details[i] == detail_of(alone, window.search_group(float, levels)[0])
   }
 }

@@ -12,9 +12,8 @@ import ./model { craft }
 pub data Plan {
   limits: Limits,
   load: Load,
-  whole: List<Size>,      // the indexes of the profiles that were flown
-  dives: List<Outcome>,   // one for each of those
-  details: List<Detail>,  // likewise, if they were asked for
+  dives: List<Outcome>,   // one for each whole profile, in the drift's order
+  details: List<Detail>,  // one for each dive, if they were asked for
   promised_cycles: Int,   // that the battery lasts, whichever of them the float meets
 }
 
@@ -46,8 +45,8 @@ pub fn recommend(float: Design, drift: Drift, with_details: Bool = false) -> Pla
     safe_ballast_comes_back(float, drift, index, chosen.load.grams)
   }
 
-  prove every i, flown in chosen.dives { flown.costs.are_in_range() } by {
-    cycle_is_in_range(float, drift, chosen.whole[i], flown, chosen.load.grams)
+  prove every flown in chosen.dives { flown.costs.are_in_range() } by {
+    cycle_is_in_range(float, drift, flown, chosen.load.grams)
   }
 
   prove every route: List<Outcome> {
@@ -108,11 +107,8 @@ spec fn comes_back(float: Design, drift: Drift, index: Size, ballast: Ballast) -
 pub spec fn Plan.keeps_the_rules(self, float: Design, drift: Drift) -> Bool {
   @load.is_made_of(float.weights)
     and (every index in 0..drift.size() { is_safe_in(float, drift, index, @load.grams) })
-    and @whole == drift.whole(float.mission.target_dbar)
-    and @dives.size == @whole.size
-    and (every i, flown in @dives {
-      flown.is_of(float, drift, @whole[i], @load.grams) and flown.is_safe
-    })
+    and flight.are_for(@dives, drift.whole(float.mission.target_dbar))
+    and (every flown in @dives { flown.is_of(float, drift, @load.grams) and flown.is_safe })
     and (every other: Load {
       if other.is_made_of(float.weights) { is_no_better(float, drift, other.grams, @dives) }
     })
@@ -148,10 +144,7 @@ spec fn is_unsafe_or_stops_by(float: Design, drift: Drift, ballast: Ballast, dba
 
 spec fn Plan.has_rows(self, float: Design, drift: Drift, with_details: Bool) -> Bool {
   @details.size == (if with_details { @dives.size } else { 0 })
-    and @whole.size == @dives.size
-    and every i, detail in @details {
-      is_row_of(float, drift, @whole[i], @load.grams, @dives[i], detail)
-    }
+    and every i, detail in @details { is_row_of(float, drift, @load.grams, @dives[i], detail) }
 }
 
 spec fn TooHeavy.is_right(self, float: Design, drift: Drift) -> Bool {
@@ -198,14 +191,13 @@ fn settle(float: Design, drift: Drift, proposed: Limits, with_details: Bool) -> 
         other_is_no_better(float, drift, heaviest, whole, dives, load.grams, other.grams)
       }
 
-      prove every i, flown in dives { flown.costs.are_in_range() } by {
-        cycle_is_in_range(float, drift, whole[i], flown, load.grams)
+      prove every flown in dives { flown.costs.are_in_range() } by {
+        cycle_is_in_range(float, drift, flown, load.grams)
       }
 
       return Plan {
         limits: bounds,
         load,
-        whole,
         dives,
         details: if with_details { details } else { [] },
         promised_cycles: cycles_in_all(float, dives),
@@ -225,7 +217,7 @@ fn settle(float: Design, drift: Drift, proposed: Limits, with_details: Bool) -> 
         and (dives[i].deepest_dbar >= float.mission.target_dbar)
           == (load.grams >= detail.window.lightest)
     } by {
-      dive_fits_window(float, drift, whole[i], load.grams, dives[i], detail)
+      dive_fits_window(float, drift, load.grams, dives[i], detail)
     }
 
     with_windows = true
@@ -242,19 +234,20 @@ pub fn Plan.shortfall_count(self, float: Design) -> Size {
   @dives.count(flown => flown.deepest_dbar < float.mission.target_dbar)
 }
 
-pub fn Plan.shallowest(self) -> Size {
-  claim result < @dives.size
-    and every flown in @dives { @dives[result].deepest_dbar <= flown.deepest_dbar }
+// The first of the dives that stop highest.
+pub fn Plan.shallowest(self) -> Outcome {
+  claim any flown in @dives { identical(flown, result) }
+  claim every flown in @dives { result.deepest_dbar <= flown.deepest_dbar }
 
-  @dives.find_min_by(flown => flown.deepest_dbar) else panic("there's a profile")
+  @dives.min_by(flown => flown.deepest_dbar) else panic("there's a profile")
 }
 
-pub fn Plan.costliest(self) -> Size {
-  @dives.find_max_by(flown => flown.costs.deep_j) else panic("there's a profile")
+pub fn Plan.costliest(self) -> Outcome {
+  @dives.max_by(flown => flown.costs.deep_j) else panic("there's a profile")
 }
 
-pub fn Plan.costliest_shallow(self) -> Size {
-  @dives.find_max_by(flown => flown.costs.shallow_j) else panic("there's a profile")
+pub fn Plan.costliest_shallow(self) -> Outcome {
+  @dives.max_by(flown => flown.costs.shallow_j) else panic("there's a profile")
 }
 
 pub fn Plan.mean_costs(self) -> Costs {

@@ -6,6 +6,7 @@ import ./fixtures {
 }
 import ./plain
 import ./profiles
+import ./window
 
 test "the example gets a ballast near the middle of its range" {
   float = example_float()
@@ -20,12 +21,12 @@ test "the example gets a ballast near the middle of its range" {
 test "a tie between profiles goes to the first" {
   twin = example_drift()[1]
   plan = recommend(each(example_float(), going_deep_every(4)), :loose([twin, twin]))
-  expect plan.costliest_shallow() == 0
+  expect plan.costliest_shallow().profile == 0
   expect [
     plan.limits.lightest.profile,
     plan.limits.heaviest.profile,
-    plan.shallowest(),
-    plan.costliest(),
+    plan.shallowest().profile,
+    plan.costliest().profile,
   ] == [0; 4]
 }
 
@@ -117,7 +118,7 @@ test "any one profile's limits lead to as deep a dive as the true ones" (seed: u
 
   plan = settle(float, drift, missed, false)
   expect plan.dives.all(flown => flown.is_safe)
-  expect plan.dives[plan.shallowest()].deepest_dbar == best.dives[best.shallowest()].deepest_dbar
+  expect plan.shallowest().deepest_dbar == best.shallowest().deepest_dbar
 }
 
 // The plain version gets one surface sample at a time, so it has none to choose between.
@@ -243,54 +244,71 @@ test "a shortfall gets the heaviest sum that's safe in every profile" (seed: u64
   }
 }
 
-// The rules in NOTES.md, checked by flying every choice of weights in the plain version.
+// Rules 1, 2, 3 and 6 of NOTES.md, checked by flying every choice of weights in the plain version.
 test "no other choice of weights does better" (seed: u64) {
   var rng = random.new(seed), float = any_float(edit rng, 25)
-  drift = any_drift(edit rng, rng.choice([1, 2, 3, 17]) else 1, float.mission.target_dbar)
+  target = float.mission.target_dbar
+  var drift = any_drift(edit rng, rng.choice([1, 2, 3, 17]) else 1, target)
+  for _ in 0..if rng.chance(0.5) { 0 } else { 2 } {
+    var extra = fixtures.any_profile(edit rng, "extra", target)
+    fixtures.cut_short(edit rng, edit extra)
+    drift.insert(rng.below(drift.size), extra)
+  }
+
+  whole = drift.filter(profile => plain.target_in(float, profile) == target)
   (large, small) = (any_weight(edit rng, float, 0.012), any_weight(edit rng, float, 0.003))
   float.weights = [large, small]
 
   plan = recommend(float, :loose(drift), with_details: true) catch too_heavy {
-    expect not plain.fly(float, drift[too_heavy.profile], plain.tolerance(float, 0)).is_safe
+    expect not plain.is_safe(float, drift[too_heavy.profile], plain.tolerance(float, 0))
     return
   }
 
-  expect plan.details[plan.limits.lightest.profile].window.lightest == plan.limits.lightest.grams
-  expect plan.details[plan.limits.heaviest.profile].window.heaviest == plan.limits.heaviest.grams
+  // A short profile has no row, so it's searched alone.
+  Limits { lightest, heaviest } = plan.limits
+  expect plan.details.size == whole.size
+  expect window_in(plan, lightest.profile)?.lightest == lightest.grams
+  expect (window_in(plan, heaviest.profile)
+      else window.search(float, :loose(drift), [heaviest.profile])[0]).heaviest
+    == heaviest.grams
   expect plan.details.all(
-    each => each.window.lightest <= plan.limits.lightest.grams
-      and each.window.heaviest >= plan.limits.heaviest.grams
+    each => each.window.lightest <= lightest.grams and each.window.heaviest >= heaviest.grams
   )
 
   ballast = plan.load.grams
   slack = plain.tolerance(float, ballast)
   expect ballast == large.grams * plan.load.counts[0] + small.grams * plan.load.counts[1]
   expect plan.load.counts[0] <= large.count and plan.load.counts[1] <= small.count
-  expect drift.all(profile => plain.fly(float, profile, ballast - slack).is_safe)
+  expect drift.all(profile => plain.is_safe(float, profile, ballast - slack))
 
-  depth = plan.dives[plan.shallowest()].deepest_dbar
-  expect least_depth(float, drift, ballast - slack)
+  depth = plan.shallowest().deepest_dbar
+  expect least_depth(float, whole, ballast - slack)
     <= depth
-    <= least_depth(float, drift, ballast + slack)
-  expect (plan.shortfall_count(float) == 0) == (depth == float.mission.target_dbar)
+    <= least_depth(float, whole, ballast + slack)
+  expect (plan.shortfall_count(float) == 0) == (depth == target)
   for i in 0..=large.count {
     for j in 0..=small.count {
       other = large.grams * i + small.grams * j
-      if drift.all(profile => plain.fly(float, profile, other + slack).is_safe) {
-        expect least_depth(float, drift, other - slack) <= depth
+      if drift.all(profile => plain.is_safe(float, profile, other + slack)) {
+        expect least_depth(float, whole, other - slack) <= depth
       }
     }
   }
 
-  expect plan.promised_cycles == cycles(float, plan.dives[plan.costliest()].costs)
+  expect plan.promised_cycles == cycles(float, plan.costliest().costs)
   promised = F64(plan.promised_cycles)
-  for profile in drift {
+  for profile in whole {
     cycle_j = min(
       plain.fly(float, profile, ballast - slack).cycle_j,
       plain.fly(float, profile, ballast + slack).cycle_j,
     )
     expect promised * cycle_j * 0.999 <= float.power.battery_wh * 3600.0
   }
+}
+
+// The window in this profile's row, if it has one.
+fn window_in(plan: Plan, profile: Size) -> window.Window? {
+  plan.details[try plan.dives.find_where(flown => flown.profile == profile)].window
 }
 
 fn any_weight(edit rng: random.Rng, float: Design, share: F64) -> Weight {

@@ -64,7 +64,7 @@ fn depths(float: Design, drift: Drift, chosen: Plan) -> Text {
   if shortfall_count == 0 { return surfaces + parks + reaches }
 
   worst = chosen.shallowest()
-  depth = Int(chosen.dives[worst].deepest_dbar)
+  depth = Int(worst.deepest_dbar)
   (lightest, heaviest) = (chosen.limits.lightest.grams, chosen.limits.heaviest.grams)
   cause = if lightest <= heaviest {
     "No sum of these weights is from {lightest} to {heaviest} g."
@@ -72,7 +72,7 @@ fn depths(float: Design, drift: Drift, chosen: Plan) -> Text {
     "No ballast can do both, since the bladder's range is {lift.lacking(float, drift, lightest)} g of lift too small."
   }
 
-  "{surfaces}{parks}{reaches}SHORTFALL: {target - depth} dbar. It stops at {depth} dbar in {name(drift, chosen.whole[worst])}.\n{cause}\n"
+  "{surfaces}{parks}{reaches}SHORTFALL: {target - depth} dbar. It stops at {depth} dbar in {name(drift, worst.profile)}.\n{cause}\n"
 }
 
 fn margins(drift: Drift, chosen: Plan) -> Text {
@@ -98,14 +98,14 @@ fn battery(float: Design, drift: Drift, chosen: Plan) -> Text {
 
 fn deep_battery(float: Design, drift: Drift, chosen: Plan) -> Text {
   (costliest, mean) = (chosen.costliest(), chosen.mean_costs())
-  "Battery: {life(chosen.promised_cycles, chosen.dives[costliest].costs.deep_j)} in the costliest profile, {name(drift, chosen.whole[costliest])}\n"
+  "Battery: {life(chosen.promised_cycles, costliest.costs.deep_j)} in the costliest profile, {name(drift, costliest.profile)}\n"
     + "         {life(plan.cycles(float, mean), mean.deep_j)} if it meets them all equally often\n"
 }
 
 fn mixed_battery(float: Design, drift: Drift, chosen: Plan) -> Text {
   (deep, shallow) = (chosen.costliest(), chosen.costliest_shallow())
-  "Costliest deep cycle: {kilojoules(chosen.dives[deep].costs.deep_j)}, in {name(drift, chosen.whole[deep])}\n"
-    + "Costliest shallow cycle: {kilojoules(chosen.dives[shallow].costs.shallow_j)}, in {name(drift, chosen.whole[shallow])}\n"
+  "Costliest deep cycle: {kilojoules(deep.costs.deep_j)}, in {name(drift, deep.profile)}\n"
+    + "Costliest shallow cycle: {kilojoules(shallow.costs.shallow_j)}, in {name(drift, shallow.profile)}\n"
     + "Battery: {mixed_life(float, chosen.promised_cycles)}, whichever profiles it meets\n"
     + "         {mixed_life(float, plan.cycles(float, chosen.mean_costs()))}, if it meets them all equally often\n"
 }
@@ -150,13 +150,13 @@ pub fn dives_header(float: Design) -> Text {
   "profile,lightest_g,heaviest_g,deepest_dbar,least_oil_cm3,parked_oil_cm3,descent_hours,ascent_hours,pump_j,cycle_j,cycles{parking}\n"
 }
 
-// A row of CSV for each whole profile from `start` to `end`, with its own range of ballast and its
-// dive with the recommended one.
+// A row of CSV for each of the plan's dives from `start` to `end`, with its profile's own range of
+// ballast.
 pub fn dive_rows(float: Design, drift: Drift, chosen: Plan, start: Size, end: Size) -> List<u8> {
   var rows = Sheet.new(end - start)
   for i in start..end {
     (outcome, detail) = (chosen.dives[i], chosen.details[i])
-    rows.add_name(drift.name(chosen.whole[i]))
+    rows.add_name(drift.name(outcome.profile))
     rows.add_units(detail.window.lightest.units, 2)
     rows.add_units(detail.window.heaviest.units, 2)
     rows.add_units(outcome.deepest_dbar, 0)

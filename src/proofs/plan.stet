@@ -5,19 +5,18 @@ part of plan
 proof fn lighter_is_no_deeper(
   float: Design,
   drift: Drift,
-  index: Size,
   flown: Outcome,
   ballast: Ballast,
   other: Ballast,
 ) {
-  require index < drift.size(), not drift.is_short(index, float.mission.target_dbar)
-  require flown.is_of(float, drift, index, ballast)
+  require flown.profile < drift.size(), not drift.is_short(flown.profile, float.mission.target_dbar)
+  require flown.is_of(float, drift, ballast)
   require other <= ballast or flown.deepest_dbar >= float.mission.target_dbar
 
   claim is_unsafe_or_stops_by(float, drift, other, flown.deepest_dbar)
 
   prove every water: List<Layer> {
-    if is_water_of(float, drift, index, water) and flown.is_right(float, water, ballast) {
+    if is_water_of(float, drift, flown.profile, water) and flown.is_right(float, water, ballast) {
       craft(float, other).deepest_dbar(water) <= flown.deepest_dbar
     }
   } by {
@@ -36,21 +35,19 @@ proof fn other_is_no_better(
 ) {
   require heaviest.is_heaviest(float, drift),
     limits.are_whole(float, drift, whole),
-    dives.size == whole.size
-  require every i, flown in dives { flown.is_of(float, drift, whole[i], ballast) }
+    flight.are_for(dives, whole)
+  require every flown in dives { flown.is_of(float, drift, ballast) }
   require other > heaviest.grams
     or other <= ballast
     or every flown in dives { flown.deepest_dbar >= float.mission.target_dbar }
 
   claim is_no_better(float, drift, other, dives)
 
-  prove every i, flown in dives {
+  prove every flown in dives {
     is_unsafe_or_stops_by(float, drift, other, flown.deepest_dbar)
   } by {
     // Anything heavier isn't safe in the profile that sets that limit.
-    if other <= heaviest.grams {
-      lighter_is_no_deeper(float, drift, whole[i], flown, ballast, other)
-    }
+    if other <= heaviest.grams { lighter_is_no_deeper(float, drift, flown, ballast, other) }
   }
 }
 
@@ -68,10 +65,8 @@ proof fn is_safe_anywhere(
     ballast <= bounds.heaviest.grams,
     index < drift.size()
   require drift.is_short(index, float.mission.target_dbar) or whole.has(index)
-  require dives.size == whole.size
-  require every i, flown in dives {
-    flown.is_of(float, drift, whole[i], ballast) and flown.is_safe
-  }
+  require flight.are_for(dives, whole)
+  require every flown in dives { flown.is_of(float, drift, ballast) and flown.is_safe }
 
   claim is_safe_in(float, drift, index, ballast)
 }
@@ -79,31 +74,24 @@ proof fn is_safe_anywhere(
 proof fn dive_fits_window(
   float: Design,
   drift: Drift,
-  index: Size,
   ballast: Ballast,
   flown: Outcome,
   detail: Detail,
 ) {
-  require index < drift.size(), not drift.is_short(index, float.mission.target_dbar)
-  require is_row_of(float, drift, index, ballast, flown, detail)
+  require flown.profile < drift.size(), not drift.is_short(flown.profile, float.mission.target_dbar)
+  require is_row_of(float, drift, ballast, flown, detail)
 
   claim flown.is_safe == (ballast <= detail.window.heaviest)
   claim (flown.deepest_dbar >= float.mission.target_dbar) == (ballast >= detail.window.lightest)
 }
 
-proof fn cycle_is_in_range(
-  float: Design,
-  drift: Drift,
-  index: Size,
-  flown: Outcome,
-  ballast: Ballast,
-) {
-  require flown.is_of(float, drift, index, ballast), flown.is_safe
+proof fn cycle_is_in_range(float: Design, drift: Drift, flown: Outcome, ballast: Ballast) {
+  require flown.is_of(float, drift, ballast), flown.is_safe
 
   claim flown.costs.are_in_range()
 
   prove every water: List<Layer> {
-    if is_water_of(float, drift, index, water) and flown.is_right(float, water, ballast) {
+    if is_water_of(float, drift, flown.profile, water) and flown.is_right(float, water, ballast) {
       flown.costs.are_in_range()
     }
   } by {
