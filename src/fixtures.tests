@@ -14,6 +14,15 @@ pub fn example_float() -> Design { design.parse(example_json) }
 
 pub fn example_drift() -> List<Profile> { profiles.parse(example_csv, 2000) }
 
+// The example's float, parked at 1000 dbar, with 3,600 J in its battery.
+pub fn going_deep_every(period: design.Period) -> Design {
+  var float = example_float()
+  float.power.battery_wh = 1.0
+  float.mission.park_dbar = 1000
+  float.mission.deep_every = period
+  float
+}
+
 // Each sample is a pressure, a temperature and a salinity.
 pub fn water(name: Str, samples: [(F64, F64, F64)]) -> Profile {
   Profile {

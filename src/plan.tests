@@ -20,7 +20,7 @@ test "the example gets a ballast near the middle of its range" {
 
 test "a tie between profiles goes to the first" {
   twin = example_drift()[1]
-  plan = recommend(each(example_float(), going_deep_every(4)), :loose([twin, twin]))
+  plan = recommend(each(example_float(), fixtures.going_deep_every(4)), :loose([twin, twin]))
   expect plan.costliest_shallow().profile == 0
   expect [
     plan.limits.lightest.profile,
@@ -155,45 +155,6 @@ test "a float that's heavier by less than its reserve still has lift all the way
   }
 }
 
-test "a cycle that the battery can't finish isn't counted" {
-  var float = example_float()
-  float.power.battery_wh = 1.0
-  expect [1200.0, 1200.1, 3601.0].map(deep_j => cycles(float, Costs { deep_j, shallow_j: 1.0 }))
-    == [3, 2, 0]
-}
-
-// A float with 3,600 J.
-fn going_deep_every(period: design.Period) -> Design {
-  var float = example_float()
-  float.power.battery_wh = 1.0
-  float.mission.park_dbar = 1000
-  float.mission.deep_every = period
-  float
-}
-
-test "nor is a cheaper one after it" {
-  float = going_deep_every(4)
-  expect cycles(float, Costs { deep_j: 3601.0, shallow_j: 1.0 }) == 0
-  expect cycles(float, Costs { deep_j: 1800.0, shallow_j: 1.0 }) == 4
-  expect cycles(float, Costs { deep_j: 1500.0, shallow_j: 200.0 }) == 5
-  expect cycles(float, Costs { deep_j: 1.0, shallow_j: 1800.0 }) == 2
-}
-
-// Whole hundreds of joules add up exactly, and often to just what the battery has.
-test "the life is what paying for a cycle at a time gives" (seed: u64) {
-  var rng = random.new(seed)
-  float = going_deep_every(rng.between(1, if rng.chance(0.8) { 6 } else { 1000 }))
-  unit_j = if rng.chance(0.5) { 100.0 } else { 0.25 }
-  costs = Costs {
-    deep_j: F64(rng.between(1, 40)) * unit_j,
-    shallow_j: F64(rng.between(1, 12)) * unit_j,
-  }
-
-  count = cycles(float, costs)
-  expect (count, deep_cycles(float, count))
-    == plain.life(float, is_deep => if is_deep { costs.deep_j } else { costs.shallow_j })
-}
-
 test "the battery lasts as promised, whichever profile it meets on each cycle" (seed: u64) {
   var rng = random.new(seed), float = any_float(edit rng, 40)
   float.mass_g = grams(float.hull.volume_cm3 * 0.99)
@@ -295,7 +256,7 @@ test "no other choice of weights does better" (seed: u64) {
     }
   }
 
-  expect plan.promised_cycles == cycles(float, plan.costliest().costs)
+  expect plan.promised_cycles == battery.cycles(float, plan.costliest().costs)
   promised = F64(plan.promised_cycles)
   for profile in whole {
     cycle_j = min(

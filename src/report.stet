@@ -1,5 +1,6 @@
 // Puts a plan into words.
 import printf
+import ./battery
 import ./design { Design }
 import ./drift { Drift }
 import ./lift
@@ -12,7 +13,7 @@ pub fn summary(float: Design, drift: Drift, chosen: Plan) -> Text {
     weights(float, chosen),
     short_profiles(float, drift) + depths(float, drift, chosen),
     margins(drift, chosen),
-    battery(float, drift, chosen) + warnings(float, drift, chosen),
+    battery_life(float, drift, chosen) + warnings(float, drift, chosen),
   ].join("\n")
 }
 
@@ -88,7 +89,7 @@ fn margins(drift: Drift, chosen: Plan) -> Text {
     + "To surface: at most {heaviest.grams} g, in {name(drift, heaviest.profile)} ({heaviest.grams - ballast} g to spare)\n"
 }
 
-fn battery(float: Design, drift: Drift, chosen: Plan) -> Text {
+fn battery_life(float: Design, drift: Drift, chosen: Plan) -> Text {
   if float.mission.period() == 1 {
     deep_battery(float, drift, chosen)
   } else {
@@ -97,9 +98,9 @@ fn battery(float: Design, drift: Drift, chosen: Plan) -> Text {
 }
 
 fn deep_battery(float: Design, drift: Drift, chosen: Plan) -> Text {
-  (costliest, mean) = (chosen.costliest(), chosen.mean_costs())
+  (costliest, mean) = (chosen.costliest(), battery.mean_costs(chosen.dives))
   "Battery: {life(chosen.promised_cycles, costliest.costs.deep_j)} in the costliest profile, {name(drift, costliest.profile)}\n"
-    + "         {life(plan.cycles(float, mean), mean.deep_j)} if it meets them all equally often\n"
+    + "         {life(battery.cycles(float, mean), mean.deep_j)} if it meets them all equally often\n"
 }
 
 fn mixed_battery(float: Design, drift: Drift, chosen: Plan) -> Text {
@@ -107,7 +108,7 @@ fn mixed_battery(float: Design, drift: Drift, chosen: Plan) -> Text {
   "Costliest deep cycle: {kilojoules(deep.costs.deep_j)}, in {name(drift, deep.profile)}\n"
     + "Costliest shallow cycle: {kilojoules(shallow.costs.shallow_j)}, in {name(drift, shallow.profile)}\n"
     + "Battery: {mixed_life(float, chosen.promised_cycles)}, whichever profiles it meets\n"
-    + "         {mixed_life(float, plan.cycles(float, chosen.mean_costs()))}, if it meets them all equally often\n"
+    + "         {mixed_life(float, battery.cycles(float, battery.mean_costs(chosen.dives)))}, if it meets them all equally often\n"
 }
 
 // A rule of thumb: sea water itself shrinks by a little more than this.
@@ -140,7 +141,7 @@ fn life(cycles: Int, cycle_j: F64) -> Text {
 }
 
 fn mixed_life(float: Design, cycles: Int) -> Text {
-  "{cycles.with_noun("cycle", "cycles")}, {plan.deep_cycles(float, cycles).with_commas()} deep"
+  "{cycles.with_noun("cycle", "cycles")}, {battery.deep_cycles(float, cycles).with_commas()} deep"
 }
 
 fn kilojoules(joules: F64) -> Text { "{(joules / 1000.0).to_fixed(2)} kJ" }
@@ -166,7 +167,7 @@ pub fn dive_rows(float: Design, drift: Drift, chosen: Plan, start: Size, end: Si
     rows.add_rounded(detail.ascent_s / 3600.0, 2)
     rows.add_rounded(detail.pump_j, 0)
     rows.add_rounded(outcome.costs.deep_j, 0)
-    rows.add_units(plan.cycles(float, outcome.costs), 0)
+    rows.add_units(battery.cycles(float, outcome.costs), 0)
     if float.mission.park_dbar is not none {
       rows.add_units(outcome.parked_dbar, 0)
       rows.add_rounded(outcome.costs.shallow_j, 0)
