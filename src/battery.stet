@@ -4,6 +4,37 @@ part proofs/battery
 import ./design { Design }
 import ./flight { Costs, Outcome }
 
+// The cycles that the battery can pay for, whichever profile the float meets on each, and the dives
+// that those are charged as. Of dives that cost the same, it has the first.
+pub data Promise { cycles: Int, costliest_deep: Outcome, costliest_shallow: Outcome }
+
+pub fn promise(float: Design, dives: [Outcome]) -> Promise {
+  proved require dives.size > 0 and every flown in dives { flown.costs.are_in_range() }
+  claim never panics
+  claim result.is_right(float, dives)
+
+  deep = dives.max_by(flown => flown.costs.deep_j) else panic("there's a profile")
+  shallow = dives.max_by(flown => flown.costs.shallow_j) else panic("there's a profile")
+  worst = Costs { deep_j: deep.costs.deep_j, shallow_j: shallow.costs.shallow_j }
+  Promise { cycles: cycles(float, worst), costliest_deep: deep, costliest_shallow: shallow }
+}
+
+// Rule 6 of NOTES.md, and that the promise isn't needlessly low. The battery pays for just this
+// many cycles if each is charged as the costliest of its kind.
+pub spec fn Promise.is_right(self, float: Design, dives: [Outcome]) -> Bool {
+  (any flown in dives { identical(flown, @costliest_deep) })
+    and (any flown in dives { identical(flown, @costliest_shallow) })
+    and (every flown in dives {
+      flown.costs.deep_j <= @worst().deep_j and flown.costs.shallow_j <= @worst().shallow_j
+    })
+    and can_pay_for(float, @cycles, @worst())
+    and not can_spare(float, @cycles + 1, @worst())
+}
+
+spec fn Promise.worst(self) -> Costs {
+  Costs { deep_j: @costliest_deep.costs.deep_j, shallow_j: @costliest_shallow.costs.shallow_j }
+}
+
 pub fn mean_costs(dives: [Outcome]) -> Costs {
   Costs {
     deep_j: dives.sum(flown => flown.costs.deep_j) / F64(dives.size),
@@ -70,35 +101,6 @@ spec fn can_spare(float: Design, count: Int, costs: Costs) -> Bool {
     and energy_of(float, count, costs) < float.power.battery_wh * 3600.0 * (1.0 - 1e-12)
 }
 
-// The cycles that the battery can pay for, whichever profile the float meets on each.
-pub fn cycles_in_all(float: Design, dives: [Outcome]) -> Int {
-  proved require dives.size > 0 and every flown in dives { flown.costs.are_in_range() }
-  claim never panics
-  claim is_battery_life(float, dives, result)
-
-  deep = dives.max_by(flown => flown.costs.deep_j) else panic("there's a profile")
-  shallow = dives.max_by(flown => flown.costs.shallow_j) else panic("there's a profile")
-  cycles(float, Costs { deep_j: deep.costs.deep_j, shallow_j: shallow.costs.shallow_j })
-}
-
-// Rule 6, and that the promise isn't needlessly low. The battery pays for just this many cycles if
-// each is charged as the costliest of its kind.
-pub spec fn is_battery_life(float: Design, dives: [Outcome], count: Int) -> Bool {
-  any worst: Costs {
-    are_costliest(dives, worst)
-      and can_pay_for(float, count, worst)
-      and not can_spare(float, count + 1, worst)
-  }
-}
-
-spec fn are_costliest(dives: [Outcome], worst: Costs) -> Bool {
-  (every flown in dives {
-    flown.costs.deep_j <= worst.deep_j and flown.costs.shallow_j <= worst.shallow_j
-  })
-    and (any flown in dives { flown.costs.deep_j == worst.deep_j })
-    and any flown in dives { flown.costs.shallow_j == worst.shallow_j }
-}
-
 // A route has a profile's outcome for each cycle.
 pub spec fn is_route(dives: [Outcome], route: [Outcome]) -> Bool {
   every met in route {
@@ -106,7 +108,7 @@ pub spec fn is_route(dives: [Outcome], route: [Outcome]) -> Bool {
   }
 }
 
-// Rule 6 of NOTES.md as the float meets it, a cycle at a time. Each cycle adds a little room for
+// Rule 6 as the float meets it, a cycle at a time. Each cycle adds a little room for
 // rounding, so this stops at a trillion.
 pub spec fn lasts_for(float: Design, route: [Outcome]) -> Bool {
   route.size > 1 << 40

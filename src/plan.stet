@@ -1,7 +1,7 @@
 // Recommends a ballast for a whole drift.
 part proofs/plan
 
-import ./battery
+import ./battery { Promise }
 import ./design { Ballast, Design, Grams }
 import ./drift { Drift }
 import ./flight { Detail, Outcome, is_flown, is_row_of }
@@ -15,7 +15,7 @@ pub data Plan {
   load: Load,
   dives: List<Outcome>,   // one for each whole profile, in the drift's order
   details: List<Detail>,  // one for each dive, if they were asked for
-  promised_cycles: Int,   // that the battery lasts, whichever of them the float meets
+  promise: Promise,
 }
 
 // The float wouldn't be safe in this profile even with no ballast, unless it shed these grams.
@@ -33,7 +33,7 @@ pub fn recommend(float: Design, drift: Drift, with_details: Bool = false) -> Pla
 
   claim if succeeds {
     every route: List<Outcome> {
-      if route.size <= result.promised_cycles and battery.is_route(result.dives, route) {
+      if route.size <= result.promise.cycles and battery.is_route(result.dives, route) {
         battery.lasts_for(float, route)
       }
     }
@@ -51,12 +51,12 @@ pub fn recommend(float: Design, drift: Drift, with_details: Bool = false) -> Pla
   }
 
   prove every route: List<Outcome> {
-    if route.size <= chosen.promised_cycles and battery.is_route(chosen.dives, route) {
+    if route.size <= chosen.promise.cycles and battery.is_route(chosen.dives, route) {
       battery.lasts_for(float, route)
     }
   } by {
     if route.size <= 1 << 40 {
-      battery.any_route_is_paid(float, chosen.dives, chosen.promised_cycles, route)
+      battery.any_route_is_paid(float, chosen.dives, chosen.promise, route)
     }
   }
 
@@ -83,7 +83,7 @@ pub spec fn Plan.keeps_the_rules(self, float: Design, drift: Drift) -> Bool {
     and (every other: Load {
       if other.is_made_of(float.weights) { is_no_better(float, drift, other.grams, @dives) }
     })
-    and battery.is_battery_life(float, @dives, @promised_cycles)
+    and @promise.is_right(float, @dives)
     and @limits.are_exact(float, drift)
     and @limits.cover_short_profiles(float, drift)
 }
@@ -171,7 +171,7 @@ fn settle(float: Design, drift: Drift, proposed: Limits, with_details: Bool) -> 
         load,
         dives,
         details: if with_details { details } else { [] },
-        promised_cycles: battery.cycles_in_all(float, dives),
+        promise: battery.promise(float, dives),
       }
     }
 
@@ -211,12 +211,4 @@ pub fn Plan.shallowest(self) -> Outcome {
   claim every flown in @dives { result.deepest_dbar <= flown.deepest_dbar }
 
   @dives.min_by(flown => flown.deepest_dbar) else panic("there's a profile")
-}
-
-pub fn Plan.costliest(self) -> Outcome {
-  @dives.max_by(flown => flown.costs.deep_j) else panic("there's a profile")
-}
-
-pub fn Plan.costliest_shallow(self) -> Outcome {
-  @dives.max_by(flown => flown.costs.shallow_j) else panic("there's a profile")
 }

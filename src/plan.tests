@@ -21,12 +21,12 @@ test "the example gets a ballast near the middle of its range" {
 test "a tie between profiles goes to the first" {
   twin = example_drift()[1]
   plan = recommend(each(example_float(), fixtures.going_deep_every(4)), :loose([twin, twin]))
-  expect plan.costliest_shallow().profile == 0
+  expect plan.promise.costliest_shallow.profile == 0
   expect [
     plan.limits.lightest.profile,
     plan.limits.heaviest.profile,
     plan.shallowest().profile,
-    plan.costliest().profile,
+    plan.promise.costliest_deep.profile,
   ] == [0; 4]
 }
 
@@ -186,7 +186,7 @@ test "the battery lasts as promised, whichever profile it meets on each cycle" (
     float,
     is_deep => 0.999 * ((if is_deep { deep_j } else { shallow_j }).max() else panic("no profiles")),
   )
-  expect wandering.0 >= plan.promised_cycles and unluckiest.0 >= plan.promised_cycles
+  expect wandering.0 >= plan.promise.cycles and unluckiest.0 >= plan.promise.cycles
 }
 
 fn least_j(dives: [Dive]) -> F64 {
@@ -256,8 +256,8 @@ test "no other choice of weights does better" (seed: u64) {
     }
   }
 
-  expect plan.promised_cycles == battery.cycles(float, plan.costliest().costs)
-  promised = F64(plan.promised_cycles)
+  expect plan.promise.cycles == battery.cycles(float, plan.promise.costliest_deep.costs)
+  promised = F64(plan.promise.cycles)
   for profile in whole {
     cycle_j = min(
       plain.fly(float, profile, ballast - slack).cycle_j,

@@ -98,16 +98,16 @@ fn battery_life(float: Design, drift: Drift, chosen: Plan) -> Text {
 }
 
 fn deep_battery(float: Design, drift: Drift, chosen: Plan) -> Text {
-  (costliest, mean) = (chosen.costliest(), battery.mean_costs(chosen.dives))
-  "Battery: {life(chosen.promised_cycles, costliest.costs.deep_j)} in the costliest profile, {name(drift, costliest.profile)}\n"
+  (costliest, mean) = (chosen.promise.costliest_deep, battery.mean_costs(chosen.dives))
+  "Battery: {life(chosen.promise.cycles, costliest.costs.deep_j)} in the costliest profile, {name(drift, costliest.profile)}\n"
     + "         {life(battery.cycles(float, mean), mean.deep_j)} if it meets them all equally often\n"
 }
 
 fn mixed_battery(float: Design, drift: Drift, chosen: Plan) -> Text {
-  (deep, shallow) = (chosen.costliest(), chosen.costliest_shallow())
+  (deep, shallow) = (chosen.promise.costliest_deep, chosen.promise.costliest_shallow)
   "Costliest deep cycle: {kilojoules(deep.costs.deep_j)}, in {name(drift, deep.profile)}\n"
     + "Costliest shallow cycle: {kilojoules(shallow.costs.shallow_j)}, in {name(drift, shallow.profile)}\n"
-    + "Battery: {mixed_life(float, chosen.promised_cycles)}, whichever profiles it meets\n"
+    + "Battery: {mixed_life(float, chosen.promise.cycles)}, whichever profiles it meets\n"
     + "         {mixed_life(float, battery.cycles(float, battery.mean_costs(chosen.dives)))}, if it meets them all equally often\n"
 }
 
@@ -129,7 +129,7 @@ fn warnings(float: Design, drift: Drift, chosen: Plan) -> Text {
     )
   }
 
-  if chosen.promised_cycles == 0 {
+  if chosen.promise.cycles == 0 {
     dangers.push("The battery can't pay for one cycle, so the float may never come up.")
   }
 

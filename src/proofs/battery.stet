@@ -133,25 +133,22 @@ proof fn regroup(r: F64, n: F64, d: F64, s: F64, deep: F64, shallow: F64, costs:
     <= total_j * (1.0 + 0.8e-14)
 }
 
-pub proof fn any_route_is_paid(float: Design, dives: [Outcome], count: Int, route: [Outcome]) {
-  require is_battery_life(float, dives, count), every flown in dives { flown.costs.are_in_range() }
-  require route.size <= min(count, 1 << 40), is_route(dives, route)
+pub proof fn any_route_is_paid(float: Design, dives: [Outcome], given: Promise, route: [Outcome]) {
+  require given.is_right(float, dives), every flown in dives { flown.costs.are_in_range() }
+  require route.size <= min(given.cycles, 1 << 40), is_route(dives, route)
 
   claim lasts_for(float, route)
 
-  prove every worst: Costs {
-    if are_costliest(dives, worst) and can_pay_for(float, count, worst) { lasts_for(float, route) }
-  } by {
-    prove worst.are_in_range()
-    route_costs_no_more(float, route, route.size, worst)
-    fewer_cost_no_more(float, route.size, count, worst)
-    is_within(
-      spent_on(float, route, route.size),
-      energy_of(float, route.size, worst),
-      float.power.battery_wh * 3600.0,
-      room_for(route.size),
-    )
-  }
+  spec worst = given.worst()
+  prove worst.are_in_range()
+  route_costs_no_more(float, route, route.size, worst)
+  fewer_cost_no_more(float, route.size, given.cycles, worst)
+  is_within(
+    spent_on(float, route, route.size),
+    energy_of(float, route.size, worst),
+    float.power.battery_wh * 3600.0,
+    room_for(route.size),
+  )
 }
 
 proof fn is_within(spent_j: F64, worst_j: F64, battery_j: F64, room: F64) {
