@@ -47,7 +47,6 @@ otherwise. "Every profile" means both kinds.
 - A field that the float's file shouldn't have is refused, and so is a mass finer than 0.01 g.
 - The time that the pump runs is charged as moving time, on top of the travel. The valve is free.
 - The recommended ballast may be 0.00 g, with no weights listed.
-- `park_dbar` and `deep_every` may be left out, but not null. Without `park_dbar`, even a `deep_every`
-  of 1 is refused.
+- `park_dbar` and `deep_every` may be left out, but not null.
 - A float that gets to `park_dbar` and no deeper still tries the second descent of a deep cycle, and
   pays to pump back the oil that it let out.
