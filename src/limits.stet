@@ -67,9 +67,6 @@ pub fn Limits.tighten(edit self, float: Design, drift: Drift, indexes: [Size], w
   claim every i, exact in windows { @fit(float, drift, indexes[i], exact) }
 
   for i, exact in windows {
-    invariant @are_exact(float, drift) and @are_within(old self)
-    invariant every j in 0..i { @fit(float, drift, indexes[j], windows[j]) }
-
     profile = indexes[i]
     if (-exact.lightest, profile) < (-@lightest.grams, @lightest.profile)
         and not drift.is_short(profile, float.mission.target_dbar) {

@@ -175,9 +175,7 @@ fn settle(float: Design, drift: Drift, proposed: Limits, with_details: Bool) -> 
       }
     }
 
-    prove every i, detail in details { detail.window.is_of(float, drift, whole[i]) } by {
-      prove is_flown(float, drift, whole[i], load.grams, dives, details, i)
-    }
+    prove every i, detail in details { detail.window.is_of(float, drift, whole[i]) }
 
     if with_windows {
       bounds.tighten(float, drift, whole, details.map(detail => detail.window))
